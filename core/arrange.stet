@@ -1,0 +1,40 @@
+// Lays out items that have no earlier places to keep.
+import ./geometry { Room, Weight }
+import ./tree { Item, Node, join }
+
+// Ties go by id, so that the order in which a caller lists the items makes no difference.
+pub fn heaviest_first(take items: List<Item>) -> List<Item> {
+  items.sort_with((a, b) => a.weight > b.weight or (a.weight == b.weight and a.id < b.id))
+  items
+}
+
+// Halves the weight again and again, each time across the room's longer side. The tiles come out
+// nearest to square if the items are heaviest first.
+pub fn arrange(items: [Item], room: Room) -> Node {
+  require not items.is_empty()
+
+  if items.size == 1 { return :leaf(items[0]) }
+
+  total = items.sum(item => item.weight)
+  middle = weight_midpoint(items, total)
+  axis = room.crosswise()
+  (first_room, second_room) = room.divide(axis, items[..middle].sum(item => item.weight), total)
+  join(axis, arrange(items[..middle], first_room), arrange(items[middle..], second_room))
+}
+
+// How many items, from the start, come nearest to half of the total.
+fn weight_midpoint(items: [Item], total: Weight) -> Size {
+  require items.size >= 2
+  claim 1 <= result < items.size
+
+  // Taking weightless items one at a time would make a tree as deep as the list is long.
+  if total == 0 { return items.size / 2 }
+
+  var count = 1, taken = items[0].weight
+  while count < items.size - 1 and taken < total - taken - items[count].weight {
+    taken += items[count].weight
+    count += 1
+  }
+
+  count
+}

@@ -1,0 +1,55 @@
+// A map as a tree: each wall divides a room in two, and each leaf is an item's tile. The tree holds
+// no positions. They follow from the weights, so changing a weight slides the walls.
+import ./geometry { Axis, Rect, Room, Weight }
+
+pub data Item { id: Text, weight: Weight }
+pub data Tile { item: Item, rect: Rect }
+
+pub type Node = leaf(Item) | wall(Frozen<Wall>)
+
+// `first` is on the left of the wall, or above it.
+pub data Wall { axis: Axis, first: Node, second: Node, weight: Weight, tile_count: Size }
+  where weight == first.weight() + second.weight()
+    and tile_count == first.tile_count() + second.tile_count()
+
+pub fn Node.weight(self) -> Weight {
+  match self {
+    :leaf(item) => item.weight
+    :wall(wall) => wall.weight
+  }
+}
+
+pub fn Node.tile_count(self) -> Size {
+  match self {
+    :leaf(_) => 1
+    :wall(wall) => wall.tile_count
+  }
+}
+
+pub fn join(axis: Axis, take first: Node, take second: Node) -> Node {
+  weight = first.weight() + second.weight()
+  tile_count = first.tile_count() + second.tile_count()
+  :wall(Frozen.of(Wall { axis, first, second, weight, tile_count }))
+}
+
+// The rooms of `first` and `second`.
+pub fn Wall.divide(self, room: Room) -> (Room, Room) {
+  room.divide(@axis, @first.weight(), @weight)
+}
+
+pub fn Node.tiles(self, room: Room) -> List<Tile> {
+  var tiles = List<Tile>()
+  @add_tiles(room, edit tiles)
+  tiles
+}
+
+fn Node.add_tiles(self, room: Room, edit tiles: List<Tile>) {
+  match self {
+    :leaf(item) => tiles.push(Tile { item, rect: room.rounded() })
+    :wall(wall) => {
+      (first_room, second_room) = wall.divide(room)
+      wall.first.add_tiles(first_room, edit tiles)
+      wall.second.add_tiles(second_room, edit tiles)
+    }
+  }
+}

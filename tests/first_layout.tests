@@ -1,0 +1,36 @@
+import random
+import treemap { Layout, Rect }
+import ./helpers { expect_sound, items_of, mean_ratio, numbered, random_items, rect, rect_of }
+
+test "the heaviest item comes first, and each wall crosses the longer side" {
+  layout = Layout.new(Rect.sized(200, 100), items_of([("c", 1), ("a", 2), ("b", 1)]))
+  expect rect_of(layout, "a") == rect(0, 0, 100, 100)
+  expect rect_of(layout, "b") == rect(100, 0, 150, 100)
+  expect rect_of(layout, "c") == rect(150, 0, 200, 100)
+}
+
+test "any weights in any frame are laid out soundly" (frame: Rect, weights: List<u32>) {
+  items = numbered(weights.map(weight => Int(weight)))
+  if not items.is_empty() and weights.all(weight => weight == 0) {
+    expect Layout.new(frame, items) fails :no_weight
+  } else {
+    expect_sound(Layout.new(frame, items), items)
+  }
+}
+
+test "the largest weights fit the largest frame" {
+  items = numbered([Int.max_value() / 2, Int.max_value() / 2, 1, 0])
+  expect_sound(Layout.new(Rect.sized(1_000_000, 1_000_000), items), items)
+}
+
+test "bad items are refused" {
+  frame = Rect.sized(10, 10)
+  expect Layout.new(frame, items_of([("a", 1), ("b", 1), ("a", 1)])) fails :duplicate_id("a")
+  expect Layout.new(frame, numbered([0, 0])) fails :no_weight
+  expect Layout.new(frame, numbered([Int.max_value(), 1])) fails :too_much_weight
+}
+
+test "a first layout's tiles are close to square" {
+  var rng = random.new(1)
+  expect mean_ratio(Layout.new(Rect.sized(1600, 900), random_items(edit rng, 300))) < 1.7
+}

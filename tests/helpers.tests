@@ -1,0 +1,78 @@
+// Inputs for the tests, and the spec's rules as checks on rectangles alone. The checks call nothing
+// that the package uses to place a tile.
+import random
+import treemap { Item, Layout, Rect, Tile, Weight }
+
+pub fn items_of(pairs: [(Str, Weight)]) -> List<Item> {
+  pairs.map(((id, weight)) => Item { id, weight })
+}
+
+// Items whose ids are their positions.
+pub fn numbered(weights: [Weight]) -> List<Item> {
+  List.filled_by(weights.size, at => Item { id: "{at}", weight: weights[at] })
+}
+
+// Weights from 100 to 10,000, with as many below 1,000 as above.
+pub fn random_weight(edit rng: random.Rng) -> Weight {
+  (100.0 * (100.0).pow(rng.float())).to_int_clamped(100, 10_000)
+}
+
+pub fn random_items(edit rng: random.Rng, count: Size) -> List<Item> {
+  numbered(List.filled_by(count, _ => random_weight(edit rng)))
+}
+
+pub fn rect(left: Int, top: Int, right: Int, bottom: Int) -> Rect {
+  Rect { left, top, right, bottom }
+}
+
+pub fn rect_of(layout: Layout, id: Str) -> Rect {
+  tiles = layout.tiles()
+  tiles.first_where(tile => tile.item.id == id)?.rect else panic("no tile for {id}")
+}
+
+// The long side over the short one, which is infinite for an empty rectangle.
+pub fn ratio(r: Rect) -> F64 {
+  (width, height) = (F64(r.right - r.left), F64(r.bottom - r.top))
+  if width == 0.0 or height == 0.0 { F64.infinity() } else { max(width / height, height / width) }
+}
+
+pub fn mean_ratio(layout: Layout) -> F64 {
+  tiles = layout.tiles()
+  tiles.sum(tile => ratio(tile.rect)) / F64(tiles.size)
+}
+
+// Rules 1 to 3 of NOTES.md.
+pub fn expect_sound(layout: Layout, items: [Item]) {
+  tiles = layout.tiles()
+  expect tiles.map(tile => tile.item).sorted_by(item => item.id) == items.sorted_by(item => item.id)
+  if items.is_empty() { return }
+
+  expect_cover(layout.frame, tiles)
+  total = items.sum(item => F64(item.weight))
+  for tile in tiles {
+    // Each edge may be off by half a unit.
+    (width, height) = (F64(tile.rect.width()), F64(tile.rect.height()))
+    share = F64(layout.frame.area()) * F64(tile.item.weight) / total
+    expect max(width - 1.0, 0.0) * max(height - 1.0, 0.0) <= share <= (width + 1.0) * (height + 1.0)
+    if tile.item.weight == 0 { expect tile.rect.area() == 0 }
+  }
+}
+
+fn expect_cover(frame: Rect, tiles: [Tile]) {
+  expect tiles.sum(tile => tile.rect.area()) == frame.area()
+  for at, tile in tiles {
+    expect is_inside(tile.rect, frame)
+    expect not tiles[..at].any(other => overlaps(tile.rect, other.rect))
+  }
+}
+
+pub fn is_inside(inner: Rect, outer: Rect) -> Bool {
+  outer.left <= inner.left
+    and inner.right <= outer.right
+    and outer.top <= inner.top
+    and inner.bottom <= outer.bottom
+}
+
+fn overlaps(a: Rect, b: Rect) -> Bool {
+  max(a.left, b.left) < min(a.right, b.right) and max(a.top, b.top) < min(a.bottom, b.bottom)
+}
