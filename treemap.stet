@@ -4,6 +4,7 @@ pub module
 
 import ./core/arrange { arrange, heaviest_first }
 import ./core/geometry { Room }
+import ./core/reweigh { reweigh }
 import ./core/tree { Node }
 
 // A whole number from 0 to 1,000,000. For fractions of a pixel, scale the frame up.
@@ -16,7 +17,7 @@ pub type Rect = geometry.Rect
 pub type Item = tree.Item
 pub type Tile = tree.Tile
 
-pub type ItemError = duplicate_id(Text) | no_weight | too_much_weight
+pub type ItemError = duplicate_id(Text) | no_weight | too_much_weight | unknown_id(Text)
 
 ItemError is Shown {
   fn text(self) -> Text {
@@ -24,12 +25,20 @@ ItemError is Shown {
       :duplicate_id(id) => "more than one item has the id {id}"
       :no_weight => "every weight is 0, so no tile can cover the frame"
       :too_much_weight => "the weights add up to more than an Int holds"
+      :unknown_id(id) => "the layout has no tile for {id}"
     }
   }
 }
 
 // A frame that's divided among items. It never changes, and a copy shares its memory.
 pub type Layout { pub readonly frame: Rect, root: Node? }
+
+pub data Options {
+  // A new frame to stretch the layout to, as when a window is resized.
+  frame: Rect? = none,
+}
+
+pub data Update { layout: Layout }
 
 // Makes a first layout. With no items, it has no tiles.
 pub fn Layout.new(frame: Rect, items: [Item]) -> Layout fails ItemError {
@@ -43,6 +52,16 @@ pub fn Layout.new(frame: Rect, items: [Item]) -> Layout fails ItemError {
 pub fn Layout.tiles(self) -> List<Tile> {
   root = @root else return []
   root.tiles(Room.of(@frame))
+}
+
+// Returns the layout for `items`, which lists everything that's to be shown, in any order.
+pub fn Layout.update(self, items: [Item], options: Options = Options {}) -> Update fails ItemError {
+  frame = options.frame else @frame
+  var unplaced = weights_by_id(items)
+  root = if @root is some(previous) { reweigh(previous, edit unplaced) } else { none }
+  for id, _ in unplaced { fail :unknown_id(id) }
+
+  Update { layout: Layout { frame, root } }
 }
 
 fn weights_by_id(items: [Item]) -> Map<Text, Weight> fails ItemError {

@@ -1,0 +1,17 @@
+// Gives a map its new weights, and closes the spaces of the items that have left.
+import ./geometry { Weight }
+import ./tree { Item, Node, join }
+
+// Takes each tile's new weight out of `unplaced`, so that only the newcomers are left there. A tile
+// that has no new weight goes, and so does its wall, which leaves the room to the other side.
+// Returns none if every tile has gone.
+pub fn reweigh(node: Node, edit unplaced: Map<Text, Weight>) -> Node? {
+  match node {
+    :leaf(item) => :leaf(Item { id: item.id, weight: try unplaced.swap_remove(item.id) })
+    :wall(wall) => {
+      first = reweigh(wall.first, edit unplaced)
+      second = reweigh(wall.second, edit unplaced)
+      if first is some(a) and second is some(b) { join(wall.axis, a, b) } else { first else second }
+    }
+  }
+}
