@@ -2,10 +2,12 @@
 
 pub module
 
+import ./core/admit { admit }
 import ./core/arrange { arrange, heaviest_first }
 import ./core/geometry { Room }
 import ./core/reweigh { reweigh }
 import ./core/tree { Node }
+import ./search/hosts { choose_hosts }
 
 // A whole number from 0 to 1,000,000. For fractions of a pixel, scale the frame up.
 pub type Coordinate = geometry.Coordinate
@@ -17,7 +19,7 @@ pub type Rect = geometry.Rect
 pub type Item = tree.Item
 pub type Tile = tree.Tile
 
-pub type ItemError = duplicate_id(Text) | no_weight | too_much_weight | unknown_id(Text)
+pub type ItemError = duplicate_id(Text) | no_weight | too_much_weight
 
 ItemError is Shown {
   fn text(self) -> Text {
@@ -25,7 +27,6 @@ ItemError is Shown {
       :duplicate_id(id) => "more than one item has the id {id}"
       :no_weight => "every weight is 0, so no tile can cover the frame"
       :too_much_weight => "the weights add up to more than an Int holds"
-      :unknown_id(id) => "the layout has no tile for {id}"
     }
   }
 }
@@ -42,10 +43,7 @@ pub data Update { layout: Layout }
 
 // Makes a first layout. With no items, it has no tiles.
 pub fn Layout.new(frame: Rect, items: [Item]) -> Layout fails ItemError {
-  _ = weights_by_id(items)
-  if items.is_empty() { return Layout { frame, root: none } }
-
-  Layout { frame, root: arrange(heaviest_first(copy items), Room.of(frame)) }
+  Layout { frame, root: refit(none, frame, items) }
 }
 
 // One tile for each item. A tile whose item weighs little or nothing may be empty.
@@ -57,11 +55,18 @@ pub fn Layout.tiles(self) -> List<Tile> {
 // Returns the layout for `items`, which lists everything that's to be shown, in any order.
 pub fn Layout.update(self, items: [Item], options: Options = Options {}) -> Update fails ItemError {
   frame = options.frame else @frame
-  var unplaced = weights_by_id(items)
-  root = if @root is some(previous) { reweigh(previous, edit unplaced) } else { none }
-  for id, _ in unplaced { fail :unknown_id(id) }
+  Update { layout: Layout { frame, root: refit(@root, frame, items) } }
+}
 
-  Update { layout: Layout { frame, root } }
+// Slides the walls, closes the spaces of departures, and splits a tile for each newcomer.
+fn refit(previous: Node?, frame: Rect, items: [Item]) -> Node? fails ItemError {
+  var unplaced = weights_by_id(items)
+  kept = if previous is some(root) { reweigh(root, edit unplaced) } else { none }
+  if unplaced.is_empty() { return kept }
+
+  newcomers = heaviest_first(unplaced.map((id, weight) => Item { id, weight }))
+  root = kept else return arrange(newcomers, Room.of(frame))
+  admit(root, Room.of(frame), choose_hosts(root, frame, newcomers))
 }
 
 fn weights_by_id(items: [Item]) -> Map<Text, Weight> fails ItemError {

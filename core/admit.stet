@@ -1,0 +1,30 @@
+// Splits tiles to make room for newcomers.
+import ./arrange { arrange, heaviest_first }
+import ./geometry { Room }
+import ./tree { Item, Node, join }
+
+// `host` is the position, in the order of `Node.tiles`, of the tile that's to be split.
+pub data Guest { host: Size, item: Item }
+
+// Splits each host's tile among itself and its guests, who have to be in order of their hosts.
+// `start` is the position of the node's first tile.
+pub fn admit(node: Node, room: Room, guests: [Guest], start: Int = 0) -> Node {
+  if guests.is_empty() { return node }
+
+  match node {
+    :leaf(host) => arrange(heaviest_first(guests.map(guest => guest.item) + [host]), room)
+    :wall(wall) => {
+      middle = start + wall.first.tile_count()
+      count = guests.count(guest => guest.host < middle)
+      (first_guests, second_guests) = (guests[..count], guests[count..])
+
+      // The new walls have to suit the rooms as they'll be once everyone has moved in.
+      first_weight = wall.first.weight() + first_guests.sum(guest => guest.item.weight)
+      second_weight = wall.second.weight() + second_guests.sum(guest => guest.item.weight)
+      (first_room, second_room) = room.divide(wall.axis, first_weight, first_weight + second_weight)
+      first = admit(wall.first, first_room, first_guests, start)
+      second = admit(wall.second, second_room, second_guests, middle)
+      join(wall.axis, first, second)
+    }
+  }
+}

@@ -1,0 +1,26 @@
+// Rough geometry, for guessing which change will give good shapes. No tile is placed by it.
+import ../core/geometry { Axis, Rect, Weight }
+
+// Width over height.
+pub type Aspect = F64
+
+// An empty frame has no aspect, and no tile in it can be seen, so any will do.
+pub fn aspect_of(frame: Rect) -> Aspect {
+  if frame.is_empty() { 1.0 } else { F64(frame.width()) / F64(frame.height()) }
+}
+
+// The aspect of the part of a room that lies on one side of a wall, and has `fraction` of its area.
+pub fn part_of(room: Aspect, axis: Axis, fraction: F64) -> Aspect {
+  match axis {
+    :vertical => room * fraction
+    :horizontal => room / fraction
+  }
+}
+
+// The long side over the short one.
+pub fn thinness(aspect: Aspect) -> F64 { max(aspect, 1.0 / aspect) }
+
+// A weight that's safe to divide by. Nothing counts as a little less than the least real weight.
+pub fn mass_of(weight: Weight) -> F64 {
+  if weight == 0 { 0.5 } else { F64(weight) }
+}

@@ -1,0 +1,99 @@
+// Chooses the tile to split for each newcomer. Only looks depend on the choice, and no rule does.
+import random
+import ../core/admit { Guest }
+import ../core/geometry { Rect }
+import ../core/tree { Item, Node }
+import ./estimate { Aspect, aspect_of, mass_of, part_of, thinness }
+
+// Trying every tile for every newcomer would be quadratic, so a large map is sampled.
+const sample_size = 32
+
+// A split gives good shapes if the host weighs about as much as its guest, or a few times more.
+const lightest_host = 0.5
+const heaviest_host = 6.0
+
+// What each wall around a host adds to its cost. This keeps a stream of newcomers from digging one
+// ever deeper branch.
+const cost_per_level = 1.05
+
+type Host {
+  position: Size,
+  mass: F64,
+  thinness: F64,
+  depth_cost: F64,
+  guest_mass: F64 = 0.0,
+  lightest_guest: F64 = 0.0,
+}
+
+// The newcomers have to be heaviest first. The guests are returned in order of their hosts.
+pub fn choose_hosts(root: Node, frame: Rect, newcomers: [Item]) -> List<Guest> {
+  var hosts = List<Host>()
+  add_hosts(root, aspect_of(frame), 1.0, edit hosts)
+  hosts.sort_by(host => host.mass)
+
+  growth = 1.0 + newcomers.sum(item => mass_of(item.weight)) / mass_of(root.weight())
+  var guests = List<Guest>(), rng = random.new(u64(hosts.size)), best = 0
+  for item in newcomers {
+    mass = mass_of(item.weight)
+
+    // The last newcomer's host is always tried, since small newcomers do best side by side.
+    options = sample(hosts, mass, edit rng) + [best]
+    best = options.min_by(at => hosts[at].cost(mass, growth)) else panic("there is an option")
+    hosts[best].guest_mass += mass
+    hosts[best].lightest_guest = mass
+    guests.push(Guest { host: hosts[best].position, item })
+  }
+
+  guests.sort_by_int(guest => guest.host)
+  guests
+}
+
+fn add_hosts(node: Node, aspect: Aspect, depth_cost: F64, edit hosts: List<Host>) {
+  match node {
+    :leaf(item) => {
+      mass = mass_of(item.weight)
+      hosts.push(Host { position: hosts.size, mass, thinness: thinness(aspect), depth_cost })
+    }
+    :wall(wall) => {
+      (first, second) = (mass_of(wall.first.weight()), mass_of(wall.second.weight()))
+      deeper = depth_cost * cost_per_level
+      add_hosts(
+        wall.first,
+        part_of(aspect, wall.axis, first / (first + second)),
+        deeper,
+        edit hosts,
+      )
+      add_hosts(
+        wall.second,
+        part_of(aspect, wall.axis, second / (first + second)),
+        deeper,
+        edit hosts,
+      )
+    }
+  }
+}
+
+// Returns some hosts of about the right weight, or the nearest to it. `hosts` is lightest first.
+fn sample(hosts: [Host], mass: F64, edit rng: random.Rng) -> List<Int> {
+  lightest = hosts.partition_point(host => host.mass < mass * lightest_host)
+  heaviest = hosts.partition_point(host => host.mass <= mass * heaviest_host)
+  start = max(lightest - sample_size / 2, 0)
+  count = min(heaviest + sample_size / 2, hosts.size) - start
+  if count <= sample_size { return List.filled_by(count, at => start + at) }
+
+  List.filled_by(sample_size, _ => start + rng.below(count))
+}
+
+// Guesses the worst shape in this tile if it takes one more guest, and adds to that for crowding.
+// `growth` is the factor by which all the newcomers multiply the map's weight. Walls move least if
+// each tile grows by about that much.
+fn Host.cost(self, mass: F64, growth: F64) -> F64 {
+  // The guests share a strip across one end of the tile.
+  strip_mass = @guest_mass + mass
+  total = @mass + strip_mass
+  host_shape = thinness(@thinness * @mass / total)
+  strip_shape = thinness(@thinness * strip_mass / total)
+  guest_shape = max(strip_shape * mass / strip_mass, @lightest_guest / mass)
+  crowding = 1.0 + strip_mass / (@mass * growth)
+  max(host_shape, guest_shape) * crowding * @depth_cost
+}

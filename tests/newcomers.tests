@@ -1,0 +1,52 @@
+import random
+import treemap { Item, Layout, Rect }
+import ./helpers { expect_sound, items_of, mean_ratio, numbered, random_items, rect, rect_of }
+
+test "a newcomer splits the tile that suits it, and the others keep their places" {
+  before = Layout.new(Rect.sized(100, 100), items_of([("big", 8), ("small", 1)]))
+  after = before.update(items_of([("big", 8), ("small", 1), ("new", 1)])).layout
+  expect rect_of(after, "big") == rect(0, 0, 80, 100)
+  expect rect_of(after, "new") == rect(80, 0, 100, 50)
+  expect rect_of(after, "small") == rect(80, 50, 100, 100)
+}
+
+test "if nothing stays, the newcomers get a first layout" {
+  frame = Rect.sized(300, 200)
+  items = numbered([5, 4, 3, 2, 1])
+  expect Layout.new(frame, each([], items_of([("gone", 1)]))).update(items).layout.tiles()
+    == Layout.new(frame, items).tiles()
+}
+
+// Few ids, so that items often stay, leave and come back.
+type Id = Int where 0 <= it < 12
+
+test "any comings and goings give sound layouts" (frame: Rect, updates: List<Map<Id, u32>>) {
+  var layout = Layout.new(frame, [])
+  for weights in updates {
+    items = weights.map((id, weight) => Item { id: "{id}", weight })
+    if not items.is_empty() and items.all(item => item.weight == 0) {
+      expect layout.update(items) fails :no_weight
+      continue
+    }
+
+    // The order of the items makes no difference.
+    expect layout.update(items.reversed()).layout.tiles() == layout.update(items).layout.tiles()
+    layout = layout.update(items).layout
+    expect_sound(layout, items)
+  }
+}
+
+test "shapes stay fair however many newcomers there are" {
+  var rng = random.new(2)
+  items = random_items(edit rng, 400)
+  before = Layout.new(Rect.sized(16_000, 9_000), items[..each(1, 10, 100, 390)])
+  after = before.update(items).layout
+  expect_sound(after, items)
+  expect mean_ratio(after) < 2.5
+}
+
+test "equal newcomers spread out" {
+  items = numbered(List.filled(500, 7))
+  before = Layout.new(Rect.sized(16_000, 9_000), items[..250])
+  expect mean_ratio(before.update(items).layout) < 2.5
+}
