@@ -5,6 +5,7 @@ pub module
 import ./core/admit { admit }
 import ./core/arrange { arrange, heaviest_first }
 import ./core/geometry { Room }
+import ./core/moves { compare }
 import ./core/reweigh { reweigh }
 import ./core/tree { Node }
 import ./search/hosts { choose_hosts }
@@ -18,6 +19,7 @@ pub type Weight = geometry.Weight
 pub type Rect = geometry.Rect
 pub type Item = tree.Item
 pub type Tile = tree.Tile
+pub type Move = moves.Move
 
 pub type ItemError = duplicate_id(Text) | no_weight | too_much_weight
 
@@ -39,7 +41,16 @@ pub data Options {
   frame: Rect? = none,
 }
 
-pub data Update { layout: Layout }
+pub data Update {
+  layout: Layout,
+
+  // One for each item that stayed, even if its tile didn't move.
+  moves: List<Move>,
+
+  // The newcomers' tiles in the new layout, and the departed items' tiles in the old one.
+  arrivals: List<Tile>,
+  departures: List<Tile>,
+}
 
 // Makes a first layout. With no items, it has no tiles.
 pub fn Layout.new(frame: Rect, items: [Item]) -> Layout fails ItemError {
@@ -55,7 +66,14 @@ pub fn Layout.tiles(self) -> List<Tile> {
 // Returns the layout for `items`, which lists everything that's to be shown, in any order.
 pub fn Layout.update(self, items: [Item], options: Options = Options {}) -> Update fails ItemError {
   frame = options.frame else @frame
-  Update { layout: Layout { frame, root: refit(@root, frame, items) } }
+  layout = Layout { frame, root: refit(@root, frame, items) }
+  changes = compare(@tiles(), layout.tiles())
+  Update {
+    layout,
+    moves: changes.moves,
+    arrivals: changes.arrivals,
+    departures: changes.departures,
+  }
 }
 
 // Slides the walls, closes the spaces of departures, and splits a tile for each newcomer.
