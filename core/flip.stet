@@ -1,0 +1,70 @@
+// A flip takes out one wall and puts in another. The block of tiles on one side of the old wall
+// moves in with a block on the other side, and the new wall goes between the two.
+//
+//     +-+-------+      +---------+           +-+-------+      +---+-----+
+//     | |       |      |    m    |           | |   a   |      | m |  a  |
+//     |m|   a   |  ->  +---------+     or    |m+-------+  ->  +---+-----+
+//     | |       |      |    a    |           | |   b   |      |    b    |
+//     +-+-------+      +---------+           +-+-------+      +---------+
+//
+// Nothing outside the old wall's room moves.
+import ./geometry { Axis, Rect, Room, Weight }
+import ./shape { improves }
+import ./tree { Node, Tile, Wall, join }
+
+pub type Side = first | second
+
+// A node of the tree, named by the run of tiles that it holds, in the order of `Node.tiles`.
+pub data Block { start: Size, tile_count: Size }
+
+// The wall that divides `room` goes, and the block on its `mover` side moves in with `host`.
+pub data Proposal { room: Block, mover: Side, host: Block, axis: Axis }
+
+// All the tiles that a flip touched. They start at position `start` of the map's tiles.
+pub data Flip { start: Size, before: List<Tile>, after: List<Tile> }
+
+// Returns the flipped map, or none if the flip wouldn't improve the worst shape that it touches.
+pub fn try_flip(root: Node, frame: Rect, proposal: Proposal) -> (Node, Flip)? {
+  (flipped, flip) = try flip_within(root, Room.of(frame), 0, proposal)
+  if improves(flip.before, flip.after, frame, root.weight()) { (flipped, flip) } else { none }
+}
+
+// `start` is the position of the node's first tile. Returns none if the proposal names no wall.
+fn flip_within(node: Node, room: Room, start: Size, proposal: Proposal) -> (Node, Flip)? {
+  :wall(wall) = node else return none
+  middle = start + wall.first.tile_count()
+  if wall.tile_count == proposal.room.tile_count {
+    flipped = match proposal.mover {
+      :first => move_in(wall.first, wall.second, middle, proposal)
+      :second => move_in(wall.second, wall.first, start, proposal)
+    }
+
+    return (flipped, Flip { start, before: node.tiles(room), after: flipped.tiles(room) })
+  }
+
+  (first_room, second_room) = wall.divide(room)
+  if proposal.room.start < middle {
+    (first, flip) = try flip_within(wall.first, first_room, start, proposal)
+    (join(wall.axis, first, wall.second), flip)
+  } else {
+    (second, flip) = try flip_within(wall.second, second_room, middle, proposal)
+    (join(wall.axis, wall.first, second), flip)
+  }
+}
+
+// Finds the host inside `node`, whose first tile is at `start`, and puts `mover` beside it.
+fn move_in(mover: Node, node: Node, start: Size, proposal: Proposal) -> Node {
+  if node is :wall(wall) and wall.tile_count > proposal.host.tile_count {
+    middle = start + wall.first.tile_count()
+    return if proposal.host.start < middle {
+      join(wall.axis, move_in(mover, wall.first, start, proposal), wall.second)
+    } else {
+      join(wall.axis, wall.first, move_in(mover, wall.second, middle, proposal))
+    }
+  }
+
+  match proposal.mover {
+    :first => join(proposal.axis, mover, node)
+    :second => join(proposal.axis, node, mover)
+  }
+}
