@@ -4,10 +4,12 @@ pub module
 
 import ./core/admit { admit }
 import ./core/arrange { arrange, heaviest_first }
+import ./core/flip
 import ./core/geometry { Room }
 import ./core/moves { compare }
 import ./core/reweigh { reweigh }
 import ./core/tree { Node }
+import ./repair { repair }
 import ./search/hosts { choose_hosts }
 
 // A whole number from 0 to 1,000,000. For fractions of a pixel, scale the frame up.
@@ -20,6 +22,10 @@ pub type Rect = geometry.Rect
 pub type Item = tree.Item
 pub type Tile = tree.Tile
 pub type Move = moves.Move
+pub type Flip = flip.Flip
+
+// A rectangle's long side over its short one.
+pub type Ratio = F64 where it >= 1.0
 
 pub type ItemError = duplicate_id(Text) | no_weight | too_much_weight
 
@@ -37,6 +43,12 @@ ItemError is Shown {
 pub type Layout { pub readonly frame: Rect, root: Node? }
 
 pub data Options {
+  // More flips give better shapes, and fewer give a steadier picture.
+  max_flips: Size = 4,
+
+  // No flip is spent on a tile that's at least this close to square.
+  good_enough: Ratio = 2.0,
+
   // A new frame to stretch the layout to, as when a window is resized.
   frame: Rect? = none,
 }
@@ -50,6 +62,9 @@ pub data Update {
   // The newcomers' tiles in the new layout, and the departed items' tiles in the old one.
   arrivals: List<Tile>,
   departures: List<Tile>,
+
+  // In the order that they were made, which was after all the other changes.
+  flips: List<Flip>,
 }
 
 // Makes a first layout. With no items, it has no tiles.
@@ -66,14 +81,22 @@ pub fn Layout.tiles(self) -> List<Tile> {
 // Returns the layout for `items`, which lists everything that's to be shown, in any order.
 pub fn Layout.update(self, items: [Item], options: Options = Options {}) -> Update fails ItemError {
   frame = options.frame else @frame
-  layout = Layout { frame, root: refit(@root, frame, items) }
+  refitted = Layout { frame, root: refit(@root, frame, items) }
+  (layout, flips) = refitted.repaired(options)
   changes = compare(@tiles(), layout.tiles())
   Update {
     layout,
     moves: changes.moves,
     arrivals: changes.arrivals,
     departures: changes.departures,
+    flips,
   }
+}
+
+fn Layout.repaired(self, options: Options) -> (Layout, List<Flip>) {
+  root = @root else return (self, [])
+  (flipped, flips) = repair(root, @frame, options.max_flips, options.good_enough)
+  (Layout { frame: @frame, root: flipped }, flips)
 }
 
 // Slides the walls, closes the spaces of departures, and splits a tile for each newcomer.

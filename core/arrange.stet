@@ -12,6 +12,7 @@ pub fn heaviest_first(take items: List<Item>) -> List<Item> {
 // nearest to square if the items are heaviest first.
 pub fn arrange(items: [Item], room: Room) -> Node {
   require not items.is_empty()
+  claim terminates
 
   if items.size == 1 { return :leaf(items[0]) }
 

@@ -9,11 +9,12 @@ pub fn aspect_of(frame: Rect) -> Aspect {
   if frame.is_empty() { 1.0 } else { F64(frame.width()) / F64(frame.height()) }
 }
 
-// The aspect of the part of a room that lies on one side of a wall, and has `fraction` of its area.
-pub fn part_of(room: Aspect, axis: Axis, fraction: F64) -> Aspect {
+// The aspects of the two parts into which a wall divides a room.
+pub fn divide(room: Aspect, axis: Axis, one_mass: F64, other_mass: F64) -> (Aspect, Aspect) {
+  mass = one_mass + other_mass
   match axis {
-    :vertical => room * fraction
-    :horizontal => room / fraction
+    :vertical => (room * one_mass / mass, room * other_mass / mass)
+    :horizontal => (room * mass / one_mass, room * mass / other_mass)
   }
 }
 

@@ -3,7 +3,7 @@ import random
 import ../core/admit { Guest }
 import ../core/geometry { Rect }
 import ../core/tree { Item, Node }
-import ./estimate { Aspect, aspect_of, mass_of, part_of, thinness }
+import ./estimate { Aspect, aspect_of, divide, mass_of, thinness }
 
 // Trying every tile for every newcomer would be quadratic, so a large map is sampled.
 const sample_size = 32
@@ -55,20 +55,10 @@ fn add_hosts(node: Node, aspect: Aspect, depth_cost: F64, edit hosts: List<Host>
       hosts.push(Host { position: hosts.size, mass, thinness: thinness(aspect), depth_cost })
     }
     :wall(wall) => {
-      (first, second) = (mass_of(wall.first.weight()), mass_of(wall.second.weight()))
-      deeper = depth_cost * cost_per_level
-      add_hosts(
-        wall.first,
-        part_of(aspect, wall.axis, first / (first + second)),
-        deeper,
-        edit hosts,
-      )
-      add_hosts(
-        wall.second,
-        part_of(aspect, wall.axis, second / (first + second)),
-        deeper,
-        edit hosts,
-      )
+      (first, second) =
+        divide(aspect, wall.axis, mass_of(wall.first.weight()), mass_of(wall.second.weight()))
+      add_hosts(wall.first, first, depth_cost * cost_per_level, edit hosts)
+      add_hosts(wall.second, second, depth_cost * cost_per_level, edit hosts)
     }
   }
 }

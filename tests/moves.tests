@@ -13,9 +13,9 @@ test "only a tile that's exactly where it was has moved by 0" (from: Rect, to: R
   expect Move { id: "a", from, to: from }.distance() == 0.0
 }
 
-test "the same weights move nothing" (frame: Rect, weights: List<u32>) {
+test "the same weights move nothing, unless there's a flip" (frame: Rect, weights: List<u32>) {
   items = numbered(weights.map(weight => Int(weight) + 1))
-  update = Layout.new(frame, items).update(items)
+  update = Layout.new(frame, items).update(items, Options { max_flips: 0 })
   expect update.moves.size == items.size and update.moves.all(move => move.distance() == 0.0)
 }
 

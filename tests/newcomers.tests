@@ -1,10 +1,12 @@
 import random
-import treemap { Item, Layout, Rect }
+import treemap { Item, Layout, Options, Rect }
 import ./helpers { expect_sound, items_of, mean_ratio, numbered, random_items, rect, rect_of }
+
+const no_flips = Options { max_flips: 0 }
 
 test "a newcomer splits the tile that suits it, and the others keep their places" {
   before = Layout.new(Rect.sized(100, 100), items_of([("big", 8), ("small", 1)]))
-  after = before.update(items_of([("big", 8), ("small", 1), ("new", 1)])).layout
+  after = before.update(items_of([("big", 8), ("small", 1), ("new", 1)]), no_flips).layout
   expect rect_of(after, "big") == rect(0, 0, 80, 100)
   expect rect_of(after, "new") == rect(80, 0, 100, 50)
   expect rect_of(after, "small") == rect(80, 50, 100, 100)
@@ -13,7 +15,7 @@ test "a newcomer splits the tile that suits it, and the others keep their places
 test "if nothing stays, the newcomers get a first layout" {
   frame = Rect.sized(300, 200)
   items = numbered([5, 4, 3, 2, 1])
-  expect Layout.new(frame, each([], items_of([("gone", 1)]))).update(items).layout.tiles()
+  expect Layout.new(frame, each([], items_of([("gone", 1)]))).update(items, no_flips).layout.tiles()
     == Layout.new(frame, items).tiles()
 }
 
@@ -40,7 +42,7 @@ test "shapes stay fair however many newcomers there are" {
   var rng = random.new(2)
   items = random_items(edit rng, 400)
   before = Layout.new(Rect.sized(16_000, 9_000), items[..each(1, 10, 100, 390)])
-  after = before.update(items).layout
+  after = before.update(items, no_flips).layout
   expect_sound(after, items)
   expect mean_ratio(after) < 2.5
 }
@@ -48,5 +50,5 @@ test "shapes stay fair however many newcomers there are" {
 test "equal newcomers spread out" {
   items = numbered(List.filled(500, 7))
   before = Layout.new(Rect.sized(16_000, 9_000), items[..250])
-  expect mean_ratio(before.update(items).layout) < 2.5
+  expect mean_ratio(before.update(items, no_flips).layout) < 2.5
 }

@@ -2,20 +2,22 @@ import random
 import treemap { Layout, Options, Rect }
 import ./helpers { expect_sound, items_of, numbered, random_items, rect, rect_of }
 
+const no_flips = Options { max_flips: 0 }
+
 // a is on the left, and b is above c on the right.
 fn three_tiles() -> Layout {
   Layout.new(Rect.sized(120, 100), items_of([("a", 2), ("b", 1), ("c", 1)]))
 }
 
 test "walls slide to match the new weights" {
-  layout = three_tiles().update(items_of([("a", 2), ("b", 1), ("c", 3)])).layout
+  layout = three_tiles().update(items_of([("a", 2), ("b", 1), ("c", 3)]), no_flips).layout
   expect rect_of(layout, "a") == rect(0, 0, 40, 100)
   expect rect_of(layout, "b") == rect(40, 0, 120, 25)
   expect rect_of(layout, "c") == rect(40, 25, 120, 100)
 }
 
 test "a departure's space goes to the other side of its wall" {
-  layout = three_tiles().update(items_of([("b", 1), ("c", 1)])).layout
+  layout = three_tiles().update(items_of([("b", 1), ("c", 1)]), no_flips).layout
   expect rect_of(layout, "b") == rect(0, 0, 120, 50)
   expect rect_of(layout, "c") == rect(0, 50, 120, 100)
 }
@@ -31,7 +33,7 @@ test "an item keeps its place while it weighs nothing" {
 
 test "a layout stretches to a new frame" {
   items = items_of([("a", 2), ("b", 1), ("c", 1)])
-  layout = three_tiles().update(items, Options { frame: rect(10, 10, 70, 210) }).layout
+  layout = three_tiles().update(items, Options { ..no_flips, frame: rect(10, 10, 70, 210) }).layout
   expect layout.frame == rect(10, 10, 70, 210)
   expect rect_of(layout, "b") == rect(40, 10, 70, 110)
 }
@@ -51,7 +53,7 @@ test "any new weights give a sound layout" (frame: Rect, changes: List<(u16, u32
 test "tiles that face each other across a wall still do, whatever the new weights" (seed: u32) {
   var rng = random.new(seed)
   before = Layout.new(Rect.sized(1_000_000, 700_000), random_items(edit rng, 20))
-  after = before.update(random_items(edit rng, 20)).layout
+  after = before.update(random_items(edit rng, 20), no_flips).layout
   now = Map.of(after.tiles(), tile => (tile.item.id, tile.rect))
   tiles = before.tiles()
   for a in tiles {

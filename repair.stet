@@ -1,0 +1,33 @@
+// Spends a budget of flips on the thinnest tiles.
+import ./core/flip { Flip, try_flip }
+import ./core/geometry { Rect }
+import ./core/tree { Node }
+import ./search/flips { propose_flips }
+
+// Returns the repaired map, and its flips in the order that they were made.
+pub fn repair(root: Node, frame: Rect, max_flips: Size, good_enough: F64) -> (Node, List<Flip>) {
+  var map = root, flips = List<Flip>()
+  while flips.size < max_flips {
+    // A round spends only half of what's left, since the thinnest tile may need several flips, and
+    // it can only get one in each round.
+    made_before = flips.size
+    limit = made_before + (max_flips - made_before).ceil_div(2)
+    var is_touched = List.filled(map.tile_count(), false)
+    for proposal in propose_flips(map, frame, good_enough) {
+      if flips.size == limit { break }
+
+      // A proposal is out of date once a flip has touched its room.
+      (start, end) = (proposal.room.start, proposal.room.start + proposal.room.tile_count)
+      if is_touched[start..end].has(true) { continue }
+
+      (flipped, flip) = try_flip(map, frame, proposal) else continue
+      is_touched[start..end].fill(true)
+      map = flipped
+      flips.push(flip)
+    }
+
+    if flips.size == made_before { break }
+  }
+
+  (map, flips)
+}

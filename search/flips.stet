@@ -1,0 +1,156 @@
+// Looks for flips that would help the thinnest tiles. It only proposes them, and core/flip decides.
+//
+// A block's tiles all stretch alike when its room changes shape. So knowing just the widest and the
+// tallest tile of each block, a flip can be judged without laying anything out.
+import ../core/flip { Block, Proposal, Side }
+import ../core/geometry { Axis, Rect }
+import ../core/tree { Node }
+import ./estimate { Aspect, aspect_of, divide, mass_of }
+
+// A flip's worth is the logarithm of the factor by which it improves the worst shape, less a charge
+// for each tile that it stretches. The charge keeps flips local, and the minimum keeps a wall from
+// flipping back and forth as weights waver.
+const charge_per_stretch = 0.02
+const least_worth = 0.1
+
+// A node of the tree as it lies now. `widest` is the greatest width over height among its tiles,
+// and `tallest` the greatest height over width.
+type Patch { block: Block, mass: F64, aspect: Aspect, widest: F64, tallest: F64, split: Split? }
+
+// `first` and `second` are positions in the list of patches.
+type Split { axis: Axis, first: Size, second: Size }
+
+// What a flip would do to the tiles that have been accounted for so far.
+type Outcome { worst: F64 = 0.0, stretch: F64 = 0.0 }
+
+type Candidate { proposal: Proposal, worst_now: F64, worth: F64 }
+
+// The search for the best flip of one wall.
+type Search { room: Patch, axis: Axis, side: Side, mover: Patch }
+
+// Returns the best flip of each wall that has a tile thinner than `good_enough` in its room,
+// starting with those that help the thinnest tiles.
+pub fn propose_flips(root: Node, frame: Rect, good_enough: F64) -> List<Proposal> {
+  if frame.is_empty() { return [] }
+
+  var patches = List<Patch>()
+  _ = survey(root, aspect_of(frame), 0, F64(root.weight()) / F64(frame.area()), edit patches)
+  var candidates = patches.filter_map(room => if room.worst() > good_enough {
+    best_flip(patches, room)
+  } else {
+    none
+  })
+
+  candidates.sort_by(candidate => (-candidate.worst_now, -candidate.worth))
+  candidates.map(candidate => candidate.proposal)
+}
+
+// Adds a patch for each node, and returns the position of this node's. A tile that weighs less than
+// `unit_mass` is owed less than a square unit, so no flip could give it a good shape.
+fn survey(
+  node: Node,
+  aspect: Aspect,
+  start: Size,
+  unit_mass: F64,
+  edit patches: List<Patch>,
+) -> Size {
+  block = Block { start, tile_count: node.tile_count() }
+  var patch = Patch {
+    block,
+    mass: mass_of(node.weight()),
+    aspect,
+    widest: 0.0,
+    tallest: 0.0,
+    split: none,
+  }
+
+  match node {
+    :leaf(item) => if F64(item.weight) >= unit_mass {
+      patch.widest = aspect
+      patch.tallest = 1.0 / aspect
+    }
+    :wall(wall) => {
+      (first_aspect, second_aspect) =
+        divide(aspect, wall.axis, mass_of(wall.first.weight()), mass_of(wall.second.weight()))
+      middle = start + wall.first.tile_count()
+      first = survey(wall.first, first_aspect, start, unit_mass, edit patches)
+      second = survey(wall.second, second_aspect, middle, unit_mass, edit patches)
+      patch.widest = max(patches[first].widest, patches[second].widest)
+      patch.tallest = max(patches[first].tallest, patches[second].tallest)
+      patch.split = Split { axis: wall.axis, first, second }
+    }
+  }
+
+  patches.push(patch)
+  patches.size - 1
+}
+
+fn best_flip(patches: [Patch], room: Patch) -> Candidate? {
+  split = try room.split
+  var best: Candidate? = none
+  for side in Side.all {
+    search = Search { room, axis: split.axis, side, mover: patches[split.on(side)] }
+    search.try_hosts(patches, patches[split.opposite(side)], room.aspect, Outcome {}, edit best)
+  }
+
+  best
+}
+
+// Tries the mover beside `host`, and then beside each part of it that touches the old wall.
+// `aspect` is that of the host's room with the mover in it, and `outside` covers the tiles around
+// that room.
+fn Search.try_hosts(
+  self,
+  patches: [Patch],
+  host: Patch,
+  aspect: Aspect,
+  outside: Outcome,
+  edit best: Candidate?,
+) {
+  if @worth(outside) <= worth_to_beat(best) { return }
+
+  for axis in Axis.all {
+    (mover_aspect, host_aspect) = divide(aspect, axis, @mover.mass, host.mass)
+    worth = @worth(outside.including(@mover, mover_aspect).including(host, host_aspect))
+    if worth > worth_to_beat(best) {
+      proposal = Proposal { room: @room.block, mover: @side, host: host.block, axis }
+      best = Candidate { proposal, worst_now: @room.worst(), worth }
+    }
+  }
+
+  split = host.split else return
+  for side in Side.all {
+    if split.axis == @axis and side != @side { continue }
+
+    (part, rest) = (patches[split.on(side)], patches[split.opposite(side)])
+    (part_aspect, rest_aspect) = divide(aspect, split.axis, part.mass + @mover.mass, rest.mass)
+
+    // allow(may-not-terminate): a patch's parts come before it in the list.
+    @try_hosts(patches, part, part_aspect, outside.including(rest, rest_aspect), edit best)
+  }
+}
+
+fn Search.worth(self, outcome: Outcome) -> F64 {
+  (@room.worst() / outcome.worst).ln() - charge_per_stretch * outcome.stretch
+}
+
+fn worth_to_beat(best: Candidate?) -> F64 { best?.worth else least_worth }
+
+// Accounts for a patch whose room takes on a new aspect.
+fn Outcome.including(self, patch: Patch, aspect: Aspect) -> Outcome {
+  widening = aspect / patch.aspect
+  Outcome {
+    worst: max(@worst, max(patch.widest * widening, patch.tallest / widening)),
+    stretch: @stretch + F64(patch.block.tile_count) * widening.ln().abs(),
+  }
+}
+
+fn Patch.worst(self) -> F64 { max(@widest, @tallest) }
+
+fn Split.on(self, side: Side) -> Size {
+  if side == :first { @first } else { @second }
+}
+
+fn Split.opposite(self, side: Side) -> Size {
+  if side == :first { @second } else { @first }
+}

@@ -1,0 +1,116 @@
+import random
+import treemap { Item, Layout, Options, Rect, Tile }
+import ./helpers {
+  expect_sound, items_of, mean_ratio, numbered, random_items, random_weight, ratio, rect, rect_of,
+}
+
+fn with_flips(max_flips: Size) -> Options { Options { max_flips } }
+
+test "a tile that has become thin is flipped" {
+  before = Layout.new(Rect.sized(120, 100), items_of([("a", 2), ("b", 1), ("c", 1)]))
+  items = items_of([("b", 1), ("c", 1)])
+  expect rect_of(before.update(items, with_flips(0)).layout, "b") == rect(0, 0, 120, 50)
+
+  update = before.update(items)
+  expect update.flips.size == 1 and rect_of(update.layout, "b") == rect(0, 0, 60, 100)
+  expect update.moves[0].to == rect(0, 0, 60, 100)
+  expect before.update(items, Options { good_enough: 2.5 }).flips.is_empty()
+}
+
+test "a single flip goes to the thinnest tile" {
+  // There are two columns of two tiles. In a wide frame, the heavier column's are the thinner.
+  before = Layout.new(Rect.sized(100, 100), numbered([1, 1, 1, 1]))
+  (left, right, thinnest) = each((30, 20, "0"), (20, 30, "2"))
+  items = numbered([left, left, right, right])
+  update = before.update(items, Options { max_flips: 1, frame: Rect.sized(400, 100) })
+  expect update.flips.size == 1 and update.flips[0].before.any(tile => tile.item.id == thinnest)
+}
+
+// The worst ratio among tiles that can be seen, or that are owed a square unit.
+fn worst_ratio(tiles: [Tile], frame: Rect, items: [Item]) -> F64 {
+  total = items.sum(item => item.weight)
+  tiles
+      .filter(tile => tile.rect.area() > 0 or tile.item.weight * frame.area() >= total)
+      .map(tile => ratio(tile.rect))
+      .max_by(each_ratio => each_ratio)
+    else 0.0
+}
+
+// Small frames, so that rounding matters.
+type Length = Int where 1 <= it <= 300
+
+test "each flip improves the worst shape that it changes, and nothing else changes" (
+  seed: u32,
+  width: Length,
+  height: Length,
+  max_flips: u8,
+) {
+  var rng = random.new(seed)
+  frame = Rect.sized(width, height)
+  before = Layout.new(frame, random_items(edit rng, 5 + rng.below(30)))
+  items = numbered([1] + List.filled_by(25, _ => random_weight(edit rng) >> rng.below(10)))
+  update = before.update(items, with_flips(max_flips))
+  expect_sound(update.layout, items)
+  expect update.flips.size <= max_flips
+
+  var tiles = before.update(items, with_flips(0)).layout.tiles()
+  for flip in update.flips {
+    end = flip.start + flip.before.size
+    expect tiles[flip.start..end] == flip.before
+    expect worst_ratio(flip.after.filter(tile => not flip.before.has(tile)), frame, items)
+      < worst_ratio(flip.before.filter(tile => not flip.after.has(tile)), frame, items)
+    tiles = tiles[..flip.start] + flip.after + tiles[end..]
+  }
+
+  expect tiles == update.layout.tiles()
+}
+
+test "with no limit the flips run out, and then the map stands still" (seed: u32) {
+  var rng = random.new(seed)
+  before = Layout.new(Rect.sized(1600, 900), random_items(edit rng, 40))
+  items = random_items(edit rng, 40)
+  settled = before.update(items, Options { max_flips: 1 << 56, good_enough: 1.0 }).layout
+  again = settled.update(items)
+  expect again.flips.is_empty() and again.moves.all(move => move.distance() == 0.0)
+}
+
+test "weights that waver don't keep walls flipping" {
+  var rng = random.new(3)
+  items = random_items(edit rng, 100)
+  var layout = Layout.new(Rect.sized(1600, 900), random_items(edit rng, 100)), late_flips = 0
+  for step in 0..100 {
+    wavering = items.map(item => Item { ..item, weight: item.weight * (990 + rng.below(21)) })
+    update = layout.update(wavering, with_flips(100))
+    if step >= 50 { late_flips += update.flips.size }
+    layout = update.layout
+  }
+
+  expect late_flips <= 2
+}
+
+test "over a long run, flips keep shapes fair, and the map far steadier than starting afresh" {
+  var rng = random.new(4)
+  frame = Rect.sized(1600, 900)
+  var items = random_items(edit rng, 60)
+  var flipped = Layout.new(frame, items), unflipped = flipped, afresh = flipped
+  var travel = 0.0, afresh_travel = 0.0
+  for step in 0..200 {
+    for edit item in items { item.weight = item.weight * (90 + rng.below(21)) / 100 + 1 }
+    items[rng.below(60)] = Item { id: "new {step}", weight: random_weight(edit rng) }
+
+    update = flipped.update(items)
+    travel += update.moves.sum(move => move.distance())
+    flipped = update.layout
+    unflipped = unflipped.update(items, with_flips(0)).layout
+
+    was = Map.of(afresh.tiles(), tile => (tile.item.id, tile.rect))
+    afresh = Layout.new(frame, items)
+    for tile in afresh.tiles() {
+      from = was.get(tile.item.id) else continue
+      afresh_travel += treemap.Move { id: tile.item.id, from, to: tile.rect }.distance()
+    }
+  }
+
+  expect mean_ratio(flipped) < 2.2 and mean_ratio(unflipped) > 3.0
+  expect travel * 5.0 < afresh_travel
+}
