@@ -3,6 +3,7 @@
 pub module
 
 import ./core/admit { admit }
+import ./core/adopt { adopt }
 import ./core/arrange { arrange, heaviest_first }
 import ./core/flip
 import ./core/geometry { Room }
@@ -23,6 +24,8 @@ pub type Item = tree.Item
 pub type Tile = tree.Tile
 pub type Move = moves.Move
 pub type Flip = flip.Flip
+pub type Placement = adopt.Placement
+pub type MapError = adopt.MapError
 
 // A rectangle's long side over its short one.
 pub type Ratio = F64 where it >= 1.0
@@ -70,6 +73,14 @@ pub data Update {
 // Makes a first layout. With no items, it has no tiles.
 pub fn Layout.new(frame: Rect, items: [Item]) -> Layout fails ItemError {
   Layout { frame, root: refit(none, frame, items) }
+}
+
+// Takes over a map that was made some other way, and leaves every tile exactly where it is. Until
+// the first update, a tile's weight is its area.
+pub fn Layout.adopt(frame: Rect, placements: [Placement]) -> Layout fails MapError {
+  if placements.is_empty() { return Layout { frame, root: none } }
+
+  Layout { frame, root: adopt(frame, placements) }
 }
 
 // One tile for each item. A tile whose item weighs little or nothing may be empty.

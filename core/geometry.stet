@@ -33,6 +33,26 @@ pub fn Rect.is_empty(self) -> Bool { @left == @right or @top == @bottom }
 
 pub fn Rect.has(self, x: Int, y: Int) -> Bool { @left <= x < @right and @top <= y < @bottom }
 
+internal fn Axis.turned(self) -> Axis {
+  if self == :vertical { :horizontal } else { :vertical }
+}
+
+// The position of a rectangle's second edge on this axis.
+internal fn Rect.end(self, axis: Axis) -> Int {
+  if axis == :vertical { @right } else { @bottom }
+}
+
+internal fn Rect.cut(self, axis: Axis, position: Int) -> (Rect, Rect) {
+  match axis {
+    :vertical => (Rect { ..self, right: position }, Rect { ..self, left: position })
+    :horizontal => (Rect { ..self, bottom: position }, Rect { ..self, top: position })
+  }
+}
+
+internal fn Rect.contains(self, inner: Rect) -> Bool {
+  @left <= inner.left and inner.right <= @right and @top <= inner.top and inner.bottom <= @bottom
+}
+
 pub fn Room.of(rect: Rect) -> Room {
   Room {
     left: rect.left * fine_per_unit,

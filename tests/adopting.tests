@@ -1,0 +1,123 @@
+import random
+import treemap { Layout, Options, Placement, Rect }
+import ./helpers { expect_sound, mean_ratio, numbered, rect, rect_of }
+
+fn named(rects: [Rect]) -> List<Placement> {
+  List.filled_by(rects.size, at => Placement { id: "{at}", rect: rects[at] })
+}
+
+fn expect_adopted(frame: Rect, rects: [Rect]) {
+  layout = Layout.adopt(frame, named(rects))
+  expect layout.tiles()
+      .map(tile => Placement { id: tile.item.id, rect: tile.rect })
+      .sorted_by(tile => tile.id)
+    == named(rects).sorted_by(tile => tile.id)
+}
+
+// The frame is small, so that walls often line up and cross.
+test "any map of straight cuts is adopted exactly" (seed: u32, cuts: u8) {
+  var rng = random.new(seed)
+  frame = rect(3, 5, 12, 12)
+  var rects: List<Rect> = [frame]
+  for _ in 0..cuts {
+    at = rng.below(rects.size)
+    r = rects[at]
+    if rng.below(2) == 0 and r.width() > 1 {
+      x = r.left + 1 + rng.below(r.width() - 1)
+      rects[at] = Rect { ..r, right: x }
+      rects.push(Rect { ..r, left: x })
+    } else if r.height() > 1 {
+      y = r.top + 1 + rng.below(r.height() - 1)
+      rects[at] = Rect { ..r, bottom: y }
+      rects.push(Rect { ..r, top: y })
+    }
+  }
+
+  rng.shuffle(edit rects)
+  expect_adopted(frame, rects)
+}
+
+test "an adopted map's walls slide" {
+  before = Layout.adopt(
+    Rect.sized(90, 60),
+    named([rect(0, 0, 90, 20), rect(0, 20, 30, 60), rect(30, 20, 90, 60)]),
+  )
+  after = before.update(numbered([2, 1, 1]), Options { max_flips: 0 }).layout
+  expect rect_of(after, "0") == rect(0, 0, 90, 30) and rect_of(after, "2") == rect(45, 30, 90, 60)
+}
+
+test "flips repair a map of slivers" {
+  before = Layout.adopt(
+    Rect.sized(1000, 1000),
+    named(List.filled_by(50, at => rect(at * 20, 0, at * 20 + 20, 1000))),
+  )
+  items = numbered(List.filled(50, 1))
+  after = before.update(items, Options { max_flips: 1000 }).layout
+  expect_sound(after, items)
+  expect mean_ratio(after) < 2.0
+}
+
+test "a map with no tiles is adopted" {
+  expect Layout.adopt(Rect.sized(5, 5), []).tiles().is_empty()
+}
+
+test "a map that isn't a cover is refused" {
+  frame = Rect.sized(4, 2)
+  left = rect(0, 0, 2, 2)
+  expect Layout.adopt(frame, named([left])) fails :gap_or_overlap
+  expect Layout.adopt(frame, named([left, left])) fails :gap_or_overlap
+  expect Layout.adopt(frame, named([left, left, frame])) fails :gap_or_overlap
+  expect Layout.adopt(frame, named([left, rect(2, 0, 5, 2)])) fails :outside_frame("1")
+  expect Layout.adopt(frame, named([frame, rect(4, 0, 4, 2)])) fails :empty_tile("1")
+  expect Layout.adopt(frame, named([left]) + named([rect(2, 0, 4, 2)])) fails :duplicate_id("0")
+}
+
+type Cell = Int where 0 <= it < 3
+
+test "a few rectangles are adopted exactly if each cell is in one of them" (
+  corners: [(Cell, Cell, Cell); 3],
+  count: Cell,
+) {
+  frame = Rect.sized(3, 2)
+  rects = corners[..count + 1].map(
+    ((a, b, rows)) => rect(min(a, b), rows / 2, max(a, b) + 1, 1 + min(rows, 1))
+  )
+  if [0, 1, 2].all(x => [0, 1].all(y => rects.count(r => r.has(x, y)) == 1)) {
+    expect_adopted(frame, rects)
+  } else {
+    expect Layout.adopt(frame, named(rects)) fails :gap_or_overlap
+  }
+}
+
+test "a pinwheel is refused, and the error says where it is" {
+  rects = [
+    rect(0, 0, 2, 1),
+    rect(2, 0, 3, 2),
+    rect(1, 2, 3, 3),
+    rect(0, 1, 1, 3),
+    rect(1, 1, 2, 2),
+    rect(3, 0, 5, 3),
+  ]
+  expect Layout.adopt(Rect.sized(5, 3), named(rects)) fails :interlocked(rect(0, 0, 3, 3))
+}
+
+// Each tile takes a strip from the left or the top of what's left, in turn.
+fn staircase(count: Size, side: Int) -> List<Rect> {
+  List.filled_by(count, at => {
+    (left, top) = ((at + 1) / 2, at / 2)
+    if at == count - 1 {
+      rect(left, top, side, side)
+    } else if at % 2 == 0 {
+      rect(left, top, left + 1, side)
+    } else {
+      rect(left, top, side, top + 1)
+    }
+  })
+}
+
+test "the deepest map that's allowed can be updated, and a deeper one is refused" {
+  frame = Rect.sized(6000, 6000)
+  layout = Layout.adopt(frame, named(staircase(4096, 6000)))
+  expect layout.update(numbered(List.filled(4097, 1)), Options { max_flips: 1 }).moves.size == 4096
+  expect Layout.adopt(frame, named(staircase(4097, 6000))) fails :too_deep
+}
