@@ -7,8 +7,10 @@ import ./core/adopt { adopt }
 import ./core/arrange { arrange, heaviest_first }
 import ./core/flip
 import ./core/geometry { Room }
+import ./core/item_list { weights_by_id }
 import ./core/moves { compare }
 import ./core/reweigh { reweigh }
+import ./core/saved
 import ./core/tree { Node }
 import ./repair { repair }
 import ./search/hosts { choose_hosts }
@@ -20,27 +22,17 @@ pub type Coordinate = geometry.Coordinate
 pub type Weight = geometry.Weight
 
 pub type Rect = geometry.Rect
-pub type Item = tree.Item
+pub type Item = item_list.Item
 pub type Tile = tree.Tile
 pub type Move = moves.Move
 pub type Flip = flip.Flip
 pub type Placement = adopt.Placement
+pub type ItemError = item_list.ItemError
+pub type BadSave = saved.BadSave
 pub type MapError = adopt.MapError
 
 // A rectangle's long side over its short one.
 pub type Ratio = F64 where it >= 1.0
-
-pub type ItemError = duplicate_id(Text) | no_weight | too_much_weight
-
-ItemError is Shown {
-  fn text(self) -> Text {
-    match self {
-      :duplicate_id(id) => "more than one item has the id {id}"
-      :no_weight => "every weight is 0, so no tile can cover the frame"
-      :too_much_weight => "the weights add up to more than an Int holds"
-    }
-  }
-}
 
 // A frame that's divided among items. It never changes, and a copy shares its memory.
 pub type Layout { pub readonly frame: Rect, root: Node? }
@@ -83,6 +75,14 @@ pub fn Layout.adopt(frame: Rect, placements: [Placement]) -> Layout fails MapErr
   Layout { frame, root: adopt(frame, placements) }
 }
 
+// Restores exactly the layout that `to_json` saved.
+pub fn Layout.from_json(text: Str) -> Layout fails BadSave {
+  (frame, root) = saved.load(text)
+  Layout { frame, root }
+}
+
+pub fn Layout.to_json(self) -> Text { saved.save(@frame, @root) }
+
 // One tile for each item. A tile whose item weighs little or nothing may be empty.
 pub fn Layout.tiles(self) -> List<Tile> {
   root = @root else return []
@@ -119,16 +119,4 @@ fn refit(previous: Node?, frame: Rect, items: [Item]) -> Node? fails ItemError {
   newcomers = heaviest_first(unplaced.map((id, weight) => Item { id, weight }))
   root = kept else return arrange(newcomers, Room.of(frame))
   admit(root, Room.of(frame), choose_hosts(root, frame, newcomers))
-}
-
-fn weights_by_id(items: [Item]) -> Map<Text, Weight> fails ItemError {
-  var weights = Map<Text, Weight>(), total = 0
-  for item in items {
-    if weights.has(item.id) { fail :duplicate_id(item.id) }
-    weights[item.id] = item.weight
-    total = total.checked_add(item.weight) else fail :too_much_weight
-  }
-
-  if total == 0 and not items.is_empty() { fail :no_weight }
-  weights
 }

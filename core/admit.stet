@@ -1,7 +1,8 @@
 // Splits tiles to make room for newcomers.
 import ./arrange { arrange, heaviest_first }
 import ./geometry { Room }
-import ./tree { Item, Node, join }
+import ./item_list { Item }
+import ./tree { Node, join }
 
 // `host` is the position, in the order of `Node.tiles`, of the tile that's to be split.
 pub data Guest { host: Size, item: Item }

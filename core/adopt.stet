@@ -1,6 +1,7 @@
 // Finds the walls of a map that's given as rectangles, such as one that another program made.
 import ./geometry { Axis, Rect }
-import ./tree { Item, Node, join }
+import ./item_list { Item }
+import ./tree { Node, join }
 
 // The code recurses over the tree, so a map from outside has to be shallow enough for the stack. A
 // squarified map of a million tiles nests about 2,000 deep.

@@ -1,6 +1,7 @@
 // Lays out items that have no earlier places to keep.
 import ./geometry { Room, Weight }
-import ./tree { Item, Node, join }
+import ./item_list { Item }
+import ./tree { Node, join }
 
 // Ties go by id, so that the order in which a caller lists the items makes no difference.
 pub fn heaviest_first(take items: List<Item>) -> List<Item> {

@@ -1,4 +1,4 @@
-import ./tree { Item }
+import ./item_list { Item }
 
 fn leaf(id: Str, weight: Weight) -> Node { :leaf(Item { id, weight }) }
 

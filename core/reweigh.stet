@@ -1,6 +1,7 @@
 // Gives a map its new weights, and closes the spaces of the items that have left.
 import ./geometry { Weight }
-import ./tree { Item, Node, join }
+import ./item_list { Item }
+import ./tree { Node, join }
 
 // Takes each tile's new weight out of `unplaced`, so that only the newcomers are left there. A tile
 // that has no new weight goes, and so does its wall, which leaves the room to the other side.

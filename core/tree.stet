@@ -1,8 +1,8 @@
 // A map as a tree: each wall divides a room in two, and each leaf is an item's tile. The tree holds
 // no positions. They follow from the weights, so changing a weight slides the walls.
 import ./geometry { Axis, Rect, Room, Weight }
+import ./item_list { Item }
 
-pub data Item { id: Text, weight: Weight }
 pub data Tile { item: Item, rect: Rect }
 
 pub type Node = leaf(Item) | wall(Frozen<Wall>)

@@ -2,7 +2,8 @@
 import random
 import ../core/admit { Guest }
 import ../core/geometry { Rect }
-import ../core/tree { Item, Node }
+import ../core/item_list { Item }
+import ../core/tree { Node }
 import ./estimate { Aspect, aspect_of, divide, mass_of, thinness }
 
 // Trying every tile for every newcomer would be quadratic, so a large map is sampled.

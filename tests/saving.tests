@@ -1,0 +1,65 @@
+import random
+import treemap { BadSave, Item, Layout, Rect }
+import ./helpers { items_of, numbered, random_items, rect, rect_of }
+
+test "a restored layout has the same tiles, and the same future" (
+  frame: Rect,
+  weights: List<u8>,
+  seed: u32,
+) {
+  var rng = random.new(seed)
+  items = numbered([1] + weights.map(weight => Int(weight)))
+  layout = Layout.new(frame, random_items(edit rng, 10)).update(items).layout
+  restored = Layout.from_json(layout.to_json())
+  expect restored.frame == frame and restored.tiles() == layout.tiles()
+
+  next = random_items(edit rng, 20)
+  expect restored.update(next).layout.tiles() == layout.update(next).layout.tiles()
+}
+
+test "any id is restored" (id: Text) {
+  layout = Layout.new(Rect.sized(4, 4), [Item { id, weight: Int.max_value() }])
+  expect Layout.from_json(layout.to_json()).tiles() == layout.tiles()
+}
+
+fn document(parts: [Text]) -> Text {
+  `{"frame":{"left":0,"top":0,"right":4,"bottom":2},"parts":[` + parts.join(",") + "]}"
+}
+
+fn tile(id: Str, weight: Int) -> Text { `{"tile":{"id":"` + "{id}\",\"weight\":{weight}}}" }
+
+const wall = `{"wall":"vertical"}`
+
+test "the format stays as it is" {
+  text = document([tile("a", 3), tile("b", 1), wall])
+  expect Layout.new(Rect.sized(4, 2), items_of([("a", 3), ("b", 1)])).to_json() == text
+  expect rect_of(Layout.from_json(text), "b") == rect(3, 0, 4, 2)
+  expect Layout.new(Rect.sized(4, 2), []).to_json() == document([])
+  expect Layout.from_json(document([])).tiles().is_empty()
+}
+
+test "a damaged save is refused" {
+  text = each(
+    "",
+    document([wall]),
+    document([tile("a", 1), wall]),
+    document([tile("a", 1), tile("b", 1)]),
+    document([tile("a", 1), tile("a", 1), wall]),
+    document([tile("a", 0)]),
+    document([tile("a", -1)]),
+    document([tile("a", Int.max_value()), tile("b", 1), wall]),
+    document([tile("a", 1)]).replace(`"left":0`, `"left":5`),
+  )
+  expect Layout.from_json(text) fails BadSave { .. }
+}
+
+fn row(walls: Size) -> Text {
+  document(List.filled_by(walls + 1, at => tile("{at}", 1)) + List.filled(walls, Text(wall)))
+}
+
+test "the deepest save that's allowed can be updated, and a deeper one is refused" {
+  set_time_limit(120s)
+  layout = Layout.from_json(row(50_000))
+  expect layout.update(numbered(List.filled(50_002, 1))).moves.size == 50_001
+  expect Layout.from_json(row(50_001)) fails BadSave { reason: "its walls nest over 50000 deep" }
+}
