@@ -21,6 +21,8 @@ pub fn arrange(items: [Item], room: Room) -> Node {
   middle = weight_midpoint(items, total)
   axis = room.crosswise()
   (first_room, second_room) = room.divide(axis, items[..middle].sum(item => item.weight), total)
+
+  // allow(deep-input): the weight or the count shrinks by a constant factor every level or two.
   join(axis, arrange(items[..middle], first_room), arrange(items[middle..], second_room))
 }
 
