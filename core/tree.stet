@@ -37,13 +37,28 @@ pub fn Wall.divide(self, room: Room) -> (Room, Room) {
   room.divide(@axis, @first.weight(), @weight)
 }
 
+// What `tiles` returns, in the form that the proofs use.
+pub spec fn Node.laid_out(self, room: Room) -> [Tile] {
+  claim result.size == @tile_count()
+
+  match self {
+    :leaf(item) => [Tile { item, rect: room.rounded() }]
+    :wall(wall) =>
+      wall.first.laid_out(wall.divide(room).0) + wall.second.laid_out(wall.divide(room).1)
+  }
+}
+
 pub fn Node.tiles(self, room: Room) -> List<Tile> {
+  claim result == @laid_out(room)
+
   var tiles = List<Tile>()
   @add_tiles(room, edit tiles)
   tiles
 }
 
 fn Node.add_tiles(self, room: Room, edit tiles: List<Tile>) {
+  claim tiles == old tiles + @laid_out(room)
+
   match self {
     :leaf(item) => tiles.push(Tile { item, rect: room.rounded() })
     :wall(wall) => {
