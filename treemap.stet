@@ -12,6 +12,7 @@ import ./core/moves { compare }
 import ./core/reweigh { reweigh }
 import ./core/saved
 import ./core/tree { Node }
+import ./laws/area
 import ./laws/cover
 import ./repair { repair }
 import ./search/hosts { choose_hosts }
@@ -87,9 +88,11 @@ pub fn Layout.to_json(self) -> Text { saved.save(@frame, @root) }
 // One tile for each item. A tile whose item weighs little or nothing may be empty.
 pub fn Layout.tiles(self) -> List<Tile> {
   claim result.is_empty() or cover.is_exact(result, @frame)
+  claim if result.size <= area.max_tiles { area.matches_weights(result, @frame) }
 
   root = @root else return []
   proof cover.covers_frame(root, @frame)
+  proof area.shares_frame(root, @frame)
   root.tiles(Room.of(@frame))
 }
 

@@ -9,7 +9,8 @@ pub type Node = leaf(Item) | wall(Frozen<Wall>)
 
 // `first` is on the left of the wall, or above it.
 pub data Wall { axis: Axis, first: Node, second: Node, weight: Weight, tile_count: Size }
-  where weight == first.weight() + second.weight()
+  where tile_count >= 2
+    and weight == first.weight() + second.weight()
     and tile_count == first.tile_count() + second.tile_count()
 
 pub fn Node.weight(self) -> Weight {
