@@ -1,11 +1,14 @@
 // Spends a budget of flips on the thinnest tiles.
 import ./core/flip { Flip, try_flip }
 import ./core/geometry { Rect }
+import ./core/item_list { Item }
 import ./core/tree { Node }
 import ./search/flips { propose_flips }
 
 // Returns the repaired map, and its flips in the order that they were made.
 pub fn repair(root: Node, frame: Rect, max_flips: Size, good_enough: F64) -> (Node, List<Flip>) {
+  claim every item: Item { result.0.count_of(item) == root.count_of(item) }
+
   var map = root, flips = List<Flip>()
   while flips.size < max_flips {
     // A round spends only half of what's left, since the thinnest tile may need several flips, and

@@ -7,11 +7,11 @@ import ./core/adopt { adopt }
 import ./core/arrange { arrange, heaviest_first }
 import ./core/flip
 import ./core/geometry { Room }
-import ./core/item_list { weights_by_id }
+import ./core/item_list { can_be_shown, items_of, weights_by_id }
 import ./core/moves { compare }
 import ./core/reweigh { reweigh }
 import ./core/saved
-import ./core/tree { Node }
+import ./core/tree { Node, count_in }
 import ./laws/area
 import ./laws/cover
 import ./repair { repair }
@@ -66,6 +66,11 @@ pub data Update {
 
 // Makes a first layout. With no items, it has no tiles.
 pub fn Layout.new(frame: Rect, items: [Item]) -> Layout fails ItemError {
+  claim succeeds == can_be_shown(items)
+  claim if succeeds {
+    result.frame == frame and shows_exactly(result.tiles(), items)
+  }
+
   Layout { frame, root: refit(none, frame, items) }
 }
 
@@ -87,6 +92,10 @@ pub fn Layout.to_json(self) -> Text { saved.save(@frame, @root) }
 
 // One tile for each item. A tile whose item weighs little or nothing may be empty.
 pub fn Layout.tiles(self) -> List<Tile> {
+  claim every item: Item {
+    result.count(tile => tile.item == item) == count_in(@root, item)
+  }
+
   claim result.is_empty() or cover.is_exact(result, @frame)
   claim if result.size <= area.max_tiles { area.matches_weights(result, @frame) }
 
@@ -98,6 +107,10 @@ pub fn Layout.tiles(self) -> List<Tile> {
 
 // Returns the layout for `items`, which lists everything that's to be shown, in any order.
 pub fn Layout.update(self, items: [Item], options: Options = Options {}) -> Update fails ItemError {
+  claim succeeds == can_be_shown(items)
+  claim if succeeds { result.layout.frame == (options.frame else @frame) }
+  claim if succeeds { shows_exactly(result.layout.tiles(), items) }
+
   frame = options.frame else @frame
   refitted = Layout { frame, root: refit(@root, frame, items) }
   (layout, flips) = refitted.repaired(options)
@@ -119,11 +132,23 @@ fn Layout.repaired(self, options: Options) -> (Layout, List<Flip>) {
 
 // Slides the walls, closes the spaces of departures, and splits a tile for each newcomer.
 fn refit(previous: Node?, frame: Rect, items: [Item]) -> Node? fails ItemError {
+  claim succeeds == can_be_shown(items)
+  claim if succeeds {
+    every item: Item { count_in(result, item) == items.count_of(item) }
+  }
+
   var unplaced = weights_by_id(items)
   kept = if previous is some(root) { reweigh(root, edit unplaced) } else { none }
   if unplaced.is_empty() { return kept }
 
-  newcomers = heaviest_first(unplaced.map((id, weight) => Item { id, weight }))
+  newcomers = heaviest_first(items_of(unplaced))
   root = kept else return arrange(newcomers, Room.of(frame))
   admit(root, Room.of(frame), choose_hosts(root, frame, newcomers))
+}
+
+// Each item has one tile, which carries its id and weight, and there are no other tiles.
+pub spec fn shows_exactly(tiles: [Tile], items: [Item]) -> Bool {
+  every item: Item {
+    tiles.count(tile => tile.item == item) == items.count_of(item)
+  }
 }

@@ -10,6 +10,10 @@ pub data Guest { host: Size, item: Item }
 // Splits each host's tile among itself and its guests, who have to be in order of their hosts.
 // `start` is the position of the node's first tile.
 pub fn admit(node: Node, room: Room, guests: [Guest], start: Int = 0) -> Node {
+  claim every item: Item {
+    result.count_of(item) == node.count_of(item) + guests.count(guest => guest.item == item)
+  }
+
   if guests.is_empty() { return node }
 
   match node {

@@ -5,6 +5,8 @@ import ./tree { Node, join }
 
 // Ties go by id, so that the order in which a caller lists the items makes no difference.
 pub fn heaviest_first(take items: List<Item>) -> List<Item> {
+  claim is_permutation(result, old items)
+
   items.sort_with((a, b) => a.weight > b.weight or (a.weight == b.weight and a.id < b.id))
   items
 }
@@ -14,6 +16,7 @@ pub fn heaviest_first(take items: List<Item>) -> List<Item> {
 pub fn arrange(items: [Item], room: Room) -> Node {
   require not items.is_empty()
   claim terminates
+  claim every item: Item { result.count_of(item) == items.count_of(item) }
 
   if items.size == 1 { return :leaf(items[0]) }
 

@@ -9,6 +9,7 @@
 //
 // Nothing outside the old wall's room moves.
 import ./geometry { Axis, Rect, Room, Weight }
+import ./item_list { Item }
 import ./shape { improves }
 import ./tree { Node, Tile, Wall, join }
 
@@ -31,6 +32,10 @@ pub fn try_flip(root: Node, frame: Rect, proposal: Proposal) -> (Node, Flip)? {
 
 // `start` is the position of the node's first tile. Returns none if the proposal names no wall.
 fn flip_within(node: Node, room: Room, start: Size, proposal: Proposal) -> (Node, Flip)? {
+  claim if result is some((flipped, _)) {
+    every item: Item { flipped.count_of(item) == node.count_of(item) }
+  }
+
   :wall(wall) = node else return none
   middle = start + wall.first.tile_count()
   if wall.tile_count == proposal.room.tile_count {
@@ -54,6 +59,10 @@ fn flip_within(node: Node, room: Room, start: Size, proposal: Proposal) -> (Node
 
 // Finds the host inside `node`, whose first tile is at `start`, and puts `mover` beside it.
 fn move_in(mover: Node, node: Node, start: Size, proposal: Proposal) -> Node {
+  claim every item: Item {
+    result.count_of(item) == mover.count_of(item) + node.count_of(item)
+  }
+
   if node is :wall(wall) and wall.tile_count > proposal.host.tile_count {
     middle = start + wall.first.tile_count()
     return if proposal.host.start < middle {

@@ -1,5 +1,3 @@
-import ./item_list { Item }
-
 fn leaf(id: Str, weight: Weight) -> Node { :leaf(Item { id, weight }) }
 
 fn outline(tiles: [Tile]) -> List<Text> {

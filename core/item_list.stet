@@ -15,14 +15,46 @@ ItemError is Shown {
   }
 }
 
+// No two items share an id, and their total weight is above 0 and fits in an Int.
+pub spec fn can_be_shown(items: [Item]) -> Bool {
+  (every i in 0..items.size {
+    every j in 0..i { items[i].id != items[j].id }
+  }) and (items.size == 0 or 0 < items.sum(item => item.weight) <= Int.max_value())
+}
+
+// 1 if the item is among the weights, and otherwise 0.
+pub spec fn times_listed(weights: Map<Text, Weight>, item: Item) -> Int {
+  Int(weights.get(item.id) == item.weight)
+}
+
 pub fn weights_by_id(items: [Item]) -> Map<Text, Weight> fails ItemError {
+  claim succeeds == can_be_shown(items)
+  claim if succeeds {
+    every item: Item { times_listed(result, item) == items.count_of(item) }
+  }
+
   var weights = Map<Text, Weight>(), total = 0
-  for item in items {
-    if weights.has(item.id) { fail :duplicate_id(item.id) }
+  for done, item in items {
+    invariant every other: Item {
+      times_listed(weights, other) == items[..done].count_of(other)
+    }
+
+    if weights.has(item.id) {
+      prove items[..done].count_of(Item { id: item.id, weight: weights[item.id] }) == 1
+      prove any earlier in 0..done { items[earlier].id == item.id }
+      fail :duplicate_id(item.id)
+    }
+
     weights[item.id] = item.weight
     total = total.checked_add(item.weight) else fail :too_much_weight
   }
 
   if total == 0 and not items.is_empty() { fail :no_weight }
   weights
+}
+
+pub fn items_of(weights: Map<Text, Weight>) -> List<Item> {
+  claim every item: Item { result.count_of(item) == times_listed(weights, item) }
+
+  weights.map((id, weight) => Item { id, weight })
 }

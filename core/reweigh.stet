@@ -1,12 +1,16 @@
 // Gives a map its new weights, and closes the spaces of the items that have left.
 import ./geometry { Weight }
-import ./item_list { Item }
-import ./tree { Node, join }
+import ./item_list { Item, times_listed }
+import ./tree { Node, count_in, join }
 
 // Takes each tile's new weight out of `unplaced`, so that only the newcomers are left there. A tile
 // that has no new weight goes, and so does its wall, which leaves the room to the other side.
 // Returns none if every tile has gone.
 pub fn reweigh(node: Node, edit unplaced: Map<Text, Weight>) -> Node? {
+  claim every item: Item {
+    count_in(result, item) + times_listed(unplaced, item) == times_listed(old unplaced, item)
+  }
+
   match node {
     :leaf(item) => :leaf(Item { id: item.id, weight: try unplaced.swap_remove(item.id) })
     :wall(wall) => {

@@ -38,9 +38,24 @@ pub fn Wall.divide(self, room: Room) -> (Room, Room) {
   room.divide(@axis, @first.weight(), @weight)
 }
 
+// How many of the tiles have this id and weight.
+pub spec fn Node.count_of(self, item: Item) -> Int {
+  claim result >= 0
+
+  match self {
+    :leaf(held) => Int(held == item)
+    :wall(wall) => wall.first.count_of(item) + wall.second.count_of(item)
+  }
+}
+
+pub spec fn count_in(root: Node?, item: Item) -> Int {
+  if root is some(node) { node.count_of(item) } else { 0 }
+}
+
 // What `tiles` returns, in the form that the proofs use.
 pub spec fn Node.laid_out(self, room: Room) -> [Tile] {
   claim result.size == @tile_count()
+  claim every item: Item { result.count(tile => tile.item == item) == @count_of(item) }
 
   match self {
     :leaf(item) => [Tile { item, rect: room.rounded() }]

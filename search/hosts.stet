@@ -28,13 +28,21 @@ type Host {
 
 // The newcomers have to be heaviest first. The guests are returned in order of their hosts.
 pub fn choose_hosts(root: Node, frame: Rect, newcomers: [Item]) -> List<Guest> {
+  claim every item: Item {
+    result.count(guest => guest.item == item) == newcomers.count_of(item)
+  }
+
   var hosts = List<Host>()
   add_hosts(root, aspect_of(frame), 1.0, edit hosts)
   hosts.sort_by(host => host.mass)
 
   growth = 1.0 + newcomers.sum(item => mass_of(item.weight)) / mass_of(root.weight())
   var guests = List<Guest>(), rng = random.new(u64(hosts.size)), best = 0
-  for item in newcomers {
+  for done, item in newcomers {
+    invariant every other: Item {
+      guests.count(guest => guest.item == other) == newcomers[..done].count_of(other)
+    }
+
     mass = mass_of(item.weight)
 
     // The last newcomer's host is always tried, since small newcomers do best side by side.
