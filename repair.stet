@@ -7,6 +7,8 @@ import ./search/flips { propose_flips }
 
 // Returns the repaired map, and its flips in the order that they were made.
 pub fn repair(root: Node, frame: Rect, max_flips: Size, good_enough: F64) -> (Node, List<Flip>) {
+  claim result.1.size <= max_flips
+  claim if result.1.is_empty() { result.0 == root }
   claim every item: Item { result.0.count_of(item) == root.count_of(item) }
 
   var map = root, flips = List<Flip>()

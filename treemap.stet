@@ -11,9 +11,10 @@ import ./core/item_list { can_be_shown, items_of, weights_by_id }
 import ./core/moves { compare }
 import ./core/reweigh { reweigh }
 import ./core/saved
-import ./core/tree { Node, count_in }
+import ./core/tree { Node, count_in, tiles_of }
 import ./laws/area
 import ./laws/cover
+import ./laws/sides { has_same_ids }
 import ./repair { repair }
 import ./search/hosts { choose_hosts }
 
@@ -92,6 +93,7 @@ pub fn Layout.to_json(self) -> Text { saved.save(@frame, @root) }
 
 // One tile for each item. A tile whose item weighs little or nothing may be empty.
 pub fn Layout.tiles(self) -> List<Tile> {
+  claim result == tiles_of(@root, @frame) and sides.keeps_all_sides(@root, result)
   claim every item: Item {
     result.count(tile => tile.item == item) == count_in(@root, item)
   }
@@ -102,6 +104,7 @@ pub fn Layout.tiles(self) -> List<Tile> {
   root = @root else return []
   proof cover.covers_frame(root, @frame)
   proof area.shares_frame(root, @frame)
+  proof sides.keeps_own_sides(root, Room.of(@frame))
   root.tiles(Room.of(@frame))
 }
 
@@ -110,10 +113,12 @@ pub fn Layout.update(self, items: [Item], options: Options = Options {}) -> Upda
   claim succeeds == can_be_shown(items)
   claim if succeeds { result.layout.frame == (options.frame else @frame) }
   claim if succeeds { shows_exactly(result.layout.tiles(), items) }
+  claim if succeeds { result.flips.size <= options.max_flips }
+  claim if succeeds and result.flips.is_empty() and has_same_ids(@tiles(), items) {
+    sides.keeps_all_sides(@root, result.layout.tiles())
+  }
 
-  frame = options.frame else @frame
-  refitted = Layout { frame, root: refit(@root, frame, items) }
-  (layout, flips) = refitted.repaired(options)
+  (layout, flips) = @refitted(options.frame else @frame, items).repaired(options)
   changes = compare(@tiles(), layout.tiles())
   Update {
     layout,
@@ -122,6 +127,22 @@ pub fn Layout.update(self, items: [Item], options: Options = Options {}) -> Upda
     departures: changes.departures,
     flips,
   }
+}
+
+// The layout for the new items, before any flips.
+fn Layout.refitted(self, frame: Rect, items: [Item]) -> Layout fails ItemError {
+  claim succeeds == can_be_shown(items)
+  claim if succeeds {
+    result.frame == frame and shows_exactly(tiles_of(result.root, frame), items)
+  }
+
+  claim if succeeds and has_same_ids(tiles_of(@root, @frame), items) {
+    sides.keeps_all_sides(@root, tiles_of(result.root, frame))
+  }
+
+  root = refit(@root, frame, items)
+  proof sides.same_ids_keep_sides(@root, @frame, root, frame, items)
+  Layout { frame, root }
 }
 
 fn Layout.repaired(self, options: Options) -> (Layout, List<Flip>) {
@@ -136,6 +157,8 @@ fn refit(previous: Node?, frame: Rect, items: [Item]) -> Node? fails ItemError {
   claim if succeeds {
     every item: Item { count_in(result, item) == items.count_of(item) }
   }
+
+  claim if succeeds { sides.slides_if_it_can(previous, result, items) }
 
   var unplaced = weights_by_id(items)
   kept = if previous is some(root) { reweigh(root, edit unplaced) } else { none }

@@ -33,8 +33,16 @@ pub fn weights_by_id(items: [Item]) -> Map<Text, Weight> fails ItemError {
     every item: Item { times_listed(result, item) == items.count_of(item) }
   }
 
+  claim if succeeds {
+    every id: Text { Int(result.has(id)) == items.count(item => item.id == id) }
+  }
+
   var weights = Map<Text, Weight>(), total = 0
   for done, item in items {
+    invariant every id: Text {
+      Int(weights.has(id)) == items[..done].count(other => other.id == id)
+    }
+
     invariant every other: Item {
       times_listed(weights, other) == items[..done].count_of(other)
     }

@@ -1,4 +1,5 @@
 // Gives a map its new weights, and closes the spaces of the items that have left.
+import ../laws/sides { has_same_walls, uses_of }
 import ./geometry { Weight }
 import ./item_list { Item, times_listed }
 import ./tree { Node, count_in, join }
@@ -9,6 +10,12 @@ import ./tree { Node, count_in, join }
 pub fn reweigh(node: Node, edit unplaced: Map<Text, Weight>) -> Node? {
   claim every item: Item {
     count_in(result, item) + times_listed(unplaced, item) == times_listed(old unplaced, item)
+  }
+
+  claim if every id: Text { uses_of(node, id) <= Int((old unplaced).has(id)) } {
+    result is some(kept) and has_same_walls(node, kept) and every id: Text {
+      uses_of(node, id) + Int(unplaced.has(id)) == Int((old unplaced).has(id))
+    }
   }
 
   match node {

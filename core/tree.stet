@@ -64,6 +64,10 @@ pub spec fn Node.laid_out(self, room: Room) -> [Tile] {
   }
 }
 
+pub spec fn tiles_of(root: Node?, frame: Rect) -> [Tile] {
+  if root is some(node) { node.laid_out(Room.of(frame)) } else { [] }
+}
+
 pub fn Node.tiles(self, room: Room) -> List<Tile> {
   claim result == @laid_out(room)
 
