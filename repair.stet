@@ -1,24 +1,36 @@
 // Spends a budget of flips on the thinnest tiles.
 import ./core/flip { Flip, try_flip }
-import ./core/geometry { Rect }
+import ./core/geometry { Rect, Room }
 import ./core/item_list { Item }
 import ./core/tree { Node }
+import ./laws/area
+import ./laws/improvement { lead_to }
 import ./search/flips { propose_flips }
 
 // Returns the repaired map, and its flips in the order that they were made.
 pub fn repair(root: Node, frame: Rect, max_flips: Size, good_enough: F64) -> (Node, List<Flip>) {
   claim result.1.size <= max_flips
-  claim if result.1.is_empty() { result.0 == root }
+  claim lead_to(result.1, root.laid_out(Room.of(frame)), result.0.laid_out(Room.of(frame)), frame)
   claim every item: Item { result.0.count_of(item) == root.count_of(item) }
 
   var map = root, flips = List<Flip>()
+  spec first = root.laid_out(Room.of(frame))
+  proof area.weights_add_up(root, Room.of(frame))
   while flips.size < max_flips {
+    invariant map.weight() == root.weight()
+    invariant every item: Item { map.count_of(item) == root.count_of(item) }
+    invariant lead_to(flips, first, map.laid_out(Room.of(frame)), frame)
+
     // A round spends only half of what's left, since the thinnest tile may need several flips, and
     // it can only get one in each round.
     made_before = flips.size
     limit = made_before + (max_flips - made_before).ceil_div(2)
     var is_touched = List.filled(map.tile_count(), false)
     for proposal in propose_flips(map, frame, good_enough) {
+      invariant map.weight() == root.weight()
+      invariant every item: Item { map.count_of(item) == root.count_of(item) }
+      invariant lead_to(flips, first, map.laid_out(Room.of(frame)), frame)
+
       if flips.size == limit { break }
 
       // A proposal is out of date once a flip has touched its room.

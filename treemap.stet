@@ -14,6 +14,7 @@ import ./core/saved
 import ./core/tree { Node, count_in, tiles_of }
 import ./laws/area
 import ./laws/cover
+import ./laws/improvement { lead_to }
 import ./laws/sides { has_same_ids }
 import ./repair { repair }
 import ./search/hosts { choose_hosts }
@@ -114,6 +115,16 @@ pub fn Layout.update(self, items: [Item], options: Options = Options {}) -> Upda
   claim if succeeds { result.layout.frame == (options.frame else @frame) }
   claim if succeeds { shows_exactly(result.layout.tiles(), items) }
   claim if succeeds { result.flips.size <= options.max_flips }
+  claim if succeeds {
+    frame = result.layout.frame
+    lead_to(
+      result.flips,
+      tiles_of(@refitted(frame, items).root, frame),
+      result.layout.tiles(),
+      frame,
+    )
+  }
+
   claim if succeeds and result.flips.is_empty() and has_same_ids(@tiles(), items) {
     sides.keeps_all_sides(@root, result.layout.tiles())
   }

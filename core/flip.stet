@@ -8,6 +8,7 @@
 //     +-+-------+      +---------+           +-+-------+      +---------+
 //
 // Nothing outside the old wall's room moves.
+import ../laws/improvement { improves_worst, is_only_change }
 import ./geometry { Axis, Rect, Room, Weight }
 import ./item_list { Item }
 import ./shape { improves }
@@ -26,6 +27,18 @@ pub data Flip { start: Size, before: List<Tile>, after: List<Tile> }
 
 // Returns the flipped map, or none if the flip wouldn't improve the worst shape that it touches.
 pub fn try_flip(root: Node, frame: Rect, proposal: Proposal) -> (Node, Flip)? {
+  claim if result is some((flipped, flip)) {
+    flipped.weight() == root.weight()
+      and (every item: Item { flipped.count_of(item) == root.count_of(item) })
+      and is_only_change(
+        flip,
+        flip.start,
+        root.laid_out(Room.of(frame)),
+        flipped.laid_out(Room.of(frame)),
+      )
+      and improves_worst(flip.before, flip.after, frame, root.weight())
+  }
+
   (flipped, flip) = try flip_within(root, Room.of(frame), 0, proposal)
   if improves(flip.before, flip.after, frame, root.weight()) { (flipped, flip) } else { none }
 }
@@ -34,6 +47,12 @@ pub fn try_flip(root: Node, frame: Rect, proposal: Proposal) -> (Node, Flip)? {
 fn flip_within(node: Node, room: Room, start: Size, proposal: Proposal) -> (Node, Flip)? {
   claim if result is some((flipped, _)) {
     every item: Item { flipped.count_of(item) == node.count_of(item) }
+  }
+
+  claim if result is some((flipped, flip)) {
+    flipped.weight() == node.weight()
+      and flipped.tile_count() == node.tile_count()
+      and is_only_change(flip, flip.start - start, node.laid_out(room), flipped.laid_out(room))
   }
 
   :wall(wall) = node else return none
@@ -59,6 +78,8 @@ fn flip_within(node: Node, room: Room, start: Size, proposal: Proposal) -> (Node
 
 // Finds the host inside `node`, whose first tile is at `start`, and puts `mover` beside it.
 fn move_in(mover: Node, node: Node, start: Size, proposal: Proposal) -> Node {
+  claim result.weight() == mover.weight() + node.weight()
+  claim result.tile_count() == mover.tile_count() + node.tile_count()
   claim every item: Item {
     result.count_of(item) == mover.count_of(item) + node.count_of(item)
   }

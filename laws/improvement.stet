@@ -1,0 +1,51 @@
+// A flip is made only if it improves the worst shape that it touches.
+import ../core/flip { Flip }
+import ../core/geometry { Rect }
+import ../core/tree { Tile }
+
+// The flips are all that lies between `first` and `last`, and each of them was an improvement.
+pub spec fn lead_to(flips: [Flip], first: [Tile], last: [Tile], frame: Rect) -> Bool {
+  flip = flips.last() else return first == last
+  end = flip.start + flip.after.size
+  end <= last.size
+    and last[flip.start..end] == flip.after
+    and improves_worst(flip.before, flip.after, frame, first.sum(tile => tile.item.weight))
+    and lead_to(
+      flips[..flips.size - 1],
+      first,
+      last[..flip.start] + flip.before + last[end..],
+      frame,
+    )
+}
+
+// The flip's tiles are the only difference between `was` and `now`, and start at position `at`.
+pub spec fn is_only_change(flip: Flip, at: Int, was: [Tile], now: [Tile]) -> Bool {
+  end = at + flip.after.size
+  0 <= at
+    and end <= now.size
+    and now[at..end] == flip.after
+    and was == now[..at] + flip.before + now[end..]
+}
+
+// Some tile before the flip was thinner than every tile after it.
+pub spec fn improves_worst(before: [Tile], after: [Tile], frame: Rect, total: Int) -> Bool {
+  any worst in before {
+    counts(worst, frame, total) and every tile in after {
+      not counts(tile, frame, total) or is_thinner(worst.rect, tile.rect)
+    }
+  }
+}
+
+// A tile counts if it can be seen, or is owed at least one square unit.
+pub spec fn counts(tile: Tile, frame: Rect, total: Int) -> Bool {
+  short_side(tile.rect) > 0 or tile.item.weight * long_side(frame) * short_side(frame) >= total
+}
+
+// An empty rectangle is thinner than any that isn't.
+pub spec fn is_thinner(a: Rect, b: Rect) -> Bool {
+  short_side(b) > 0
+    and (short_side(a) == 0 or long_side(a) * short_side(b) > long_side(b) * short_side(a))
+}
+
+spec fn long_side(rect: Rect) -> Int { max(rect.right - rect.left, rect.bottom - rect.top) }
+spec fn short_side(rect: Rect) -> Int { min(rect.right - rect.left, rect.bottom - rect.top) }
