@@ -8,7 +8,7 @@ import ./core/arrange { arrange, heaviest_first }
 import ./core/flip
 import ./core/geometry { Room }
 import ./core/item_list { can_be_shown, items_of, weights_by_id }
-import ./core/moves { compare }
+import ./core/moves { are_true, compare }
 import ./core/reweigh { reweigh }
 import ./core/saved
 import ./core/tree { Node, count_in, tiles_of }
@@ -114,6 +114,7 @@ pub fn Layout.update(self, items: [Item], options: Options = Options {}) -> Upda
   claim succeeds == can_be_shown(items)
   claim if succeeds { result.layout.frame == (options.frame else @frame) }
   claim if succeeds { shows_exactly(result.layout.tiles(), items) }
+  claim if succeeds { are_true(result.moves, @tiles(), result.layout.tiles()) }
   claim if succeeds { result.flips.size <= options.max_flips }
   claim if succeeds {
     frame = result.layout.frame

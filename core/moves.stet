@@ -15,10 +15,26 @@ pub fn Move.distance(self) -> F64 {
 
 pub data Changes { moves: List<Move>, arrivals: List<Tile>, departures: List<Tile> }
 
+// Each move starts at its item's old tile, and ends at its new one.
+pub spec fn are_true(moves: [Move], before: [Tile], after: [Tile]) -> Bool {
+  every move in moves {
+    has_tile(before, move.id, move.from) and has_tile(after, move.id, move.to)
+  }
+}
+
+spec fn has_tile(tiles: [Tile], id: Text, rect: Rect) -> Bool {
+  any tile in tiles { tile.item.id == id and tile.rect == rect }
+}
+
 pub fn compare(before: [Tile], after: [Tile]) -> Changes {
+  claim are_true(result.moves, before, after)
+
   var unmatched = Map.of(before, tile => (tile.item.id, tile.rect))
   var moves = List<Move>(), arrivals = List<Tile>()
   for tile in after {
+    invariant every id, rect in unmatched { has_tile(before, id, rect) }
+    invariant are_true(moves, before, after)
+
     if unmatched.swap_remove(tile.item.id) is some(from) {
       moves.push(Move { id: tile.item.id, from, to: tile.rect })
     } else {
