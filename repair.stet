@@ -14,12 +14,12 @@ pub fn repair(root: Node, frame: Rect, max_flips: Size, good_enough: F64) -> (No
   claim every item: Item { result.0.count_of(item) == root.count_of(item) }
 
   var map = root, flips = List<Flip>()
-  spec first = root.laid_out(Room.of(frame))
   proof area.weights_add_up(root, Room.of(frame))
   while flips.size < max_flips {
     invariant map.weight() == root.weight()
-    invariant every item: Item { map.count_of(item) == root.count_of(item) }
-    invariant lead_to(flips, first, map.laid_out(Room.of(frame)), frame)
+
+    // The flips so far account for every difference between the first map and this one.
+    invariant lead_to(flips, root.laid_out(Room.of(frame)), map.laid_out(Room.of(frame)), frame)
 
     // A round spends only half of what's left, since the thinnest tile may need several flips, and
     // it can only get one in each round.
@@ -27,10 +27,6 @@ pub fn repair(root: Node, frame: Rect, max_flips: Size, good_enough: F64) -> (No
     limit = made_before + (max_flips - made_before).ceil_div(2)
     var is_touched = List.filled(map.tile_count(), false)
     for proposal in propose_flips(map, frame, good_enough) {
-      invariant map.weight() == root.weight()
-      invariant every item: Item { map.count_of(item) == root.count_of(item) }
-      invariant lead_to(flips, first, map.laid_out(Room.of(frame)), frame)
-
       if flips.size == limit { break }
 
       // A proposal is out of date once a flip has touched its room.

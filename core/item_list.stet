@@ -47,11 +47,7 @@ pub fn weights_by_id(items: [Item]) -> Map<Text, Weight> fails ItemError {
       times_listed(weights, other) == items[..done].count_of(other)
     }
 
-    if weights.has(item.id) {
-      prove items[..done].count_of(Item { id: item.id, weight: weights[item.id] }) == 1
-      prove any earlier in 0..done { items[earlier].id == item.id }
-      fail :duplicate_id(item.id)
-    }
+    if weights.has(item.id) { fail :duplicate_id(item.id) }
 
     weights[item.id] = item.weight
     total = total.checked_add(item.weight) else fail :too_much_weight

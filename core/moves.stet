@@ -33,7 +33,6 @@ pub fn compare(before: [Tile], after: [Tile]) -> Changes {
   var moves = List<Move>(), arrivals = List<Tile>()
   for tile in after {
     invariant every id, rect in unmatched { has_tile(before, id, rect) }
-    invariant are_true(moves, before, after)
 
     if unmatched.swap_remove(tile.item.id) is some(from) {
       moves.push(Move { id: tile.item.id, from, to: tile.rect })

@@ -78,6 +78,4 @@ proof fn ratios_order(long_a: Int, short_a: Int, long_b: Int, short_b: Int) {
   between = long_a * square / short_a
   prove long_b * square < between * short_b
   prove between * short_a <= long_a * square
-  mul_monotonic(long_b * square + 1, between * short_b, short_a)
-  mul_monotonic(between * short_a, long_a * square, short_b)
 }

@@ -89,9 +89,6 @@ proof fn cut_is_near(length: Int, across: Int, cut: Int, part: Int, weight: Int)
   require 0 <= across <= sliver, weight >= 0
   require is_near(cut * weight, length * part, weight)
   claim is_near(cut * across * weight, length * across * part, sliver * weight)
-
-  scale_near(cut * weight, length * part, weight, across)
-  mul_monotonic(across, sliver, weight)
 }
 
 proof fn scale_near(a: Int, b: Int, tolerance: Int, factor: Int) {
@@ -121,7 +118,6 @@ proof fn rounding_is_fair(tile: Tile, room: Room, total: Int, frame: Rect, error
 
   (width, height) = (tile.rect.right - tile.rect.left, tile.rect.bottom - tile.rect.top)
   frame_area = (frame.right - frame.left) * (frame.bottom - frame.top)
-  prove area(Room.of(frame)) == frame_area * fine_square
   sides_are_near(width, height, room.right - room.left, room.bottom - room.top)
   errors_add_up(
     width * height,
@@ -143,6 +139,7 @@ proof fn sides_are_near(width: Int, height: Int, fine_width: Int, fine_height: I
     (width + height + 1) * fine_square,
   )
 
+  // Rounding the width changes the area by at most the height, and the other way around.
   scale_near(width * fine_per_unit, fine_width, fine_per_unit, fine_height)
   scale_near(height * fine_per_unit, fine_height, fine_per_unit, width * fine_per_unit)
 }
@@ -152,7 +149,4 @@ proof fn errors_add_up(rounded: Int, fine: Int, rounding: Int, owed: Int, total:
   require is_near(rounded * fine_square, fine, rounding * fine_square)
   require is_near(fine * total, owed * fine_square, error * total)
   claim is_near(rounded * total, owed, (rounding + 1) * total)
-
-  scale_near(rounded * fine_square, fine, rounding * fine_square, total)
-  mul_monotonic(error, fine_square, total)
 }

@@ -26,8 +26,6 @@ pub spec fn is_inside(inner: Rect, outer: Rect) -> Bool {
 pub proof fn covers_frame(root: Node, frame: Rect) {
   claim is_exact(root.laid_out(Room.of(frame)), frame)
 
-  prove Room.of(frame).rounded() == frame
-
   stays_inside(root, Room.of(frame))
   prove every x: Int {
     every y: Int {

@@ -116,8 +116,6 @@ proof fn same_walls_keep_sides(before: Node, after: Node, room: Room) {
     cover.stays_inside(wall.second, second)
     same_walls_keep_sides(was.first, wall.first, first)
     same_walls_keep_sides(was.second, wall.second, second)
-    prove after.laid_out(room)[..was.first.tile_count()] == wall.first.laid_out(first)
-    prove after.laid_out(room)[was.first.tile_count()..] == wall.second.laid_out(second)
   }
 }
 
