@@ -13,3 +13,17 @@
 5. A flip is made only if it improves the worst shape that it touches.
 6. I never get more flips than I allowed.
 7. The moves that I'm told of are the moves that happened.
+
+## Other rules that a user would notice
+- The same layout and items always give the same result, in whatever order the items are listed.
+- If none of the old items stays, the newcomers get a first layout.
+- Otherwise a newcomer splits a tile that stays. It isn't handed a departed item's tile, where it could be mistaken for that item.
+- Several newcomers may split the same tile.
+- A flip touches every tile in the room of the wall that it takes out. Their shapes are judged after rounding, as the long side over the short one. An empty tile is the worst shape of all, unless it's owed less than one square unit, and then it doesn't count.
+- A flip has to promise a shape that's about 10% better, and more if it stretches many tiles. So a thin tile may stay thin while there are flips to spare, as a very light one beside heavy ones must.
+- An update may flip even if no weight has changed, since earlier updates may have run out of flips.
+- Tiles are listed with those left of or above a wall first, and moves and arrivals are in the same order.
+- A frame may be empty, and then so is every tile.
+- `adopt` refuses an empty tile, since nothing says where it belongs. Leave it out, and it arrives with the next update.
+- Where two walls cross in an adopted map, the shorter one goes through, and the other is two walls that slide separately.
+- To protect the stack, `adopt` refuses rooms that nest more than 4,096 deep, and `from_json` walls that nest more than 50,000 deep.
