@@ -121,3 +121,10 @@ test "the deepest map that's allowed can be updated, and a deeper one is refused
   expect layout.update(numbered(List.filled(4097, 1)), Options { max_flips: 1 }).moves.size == 4096
   expect Layout.adopt(frame, named(staircase(4097, 6000))) fails :too_deep
 }
+
+test "where two walls cross, the shorter one stays straight" {
+  rects = [rect(0, 0, 60, 40), rect(0, 40, 60, 80), rect(60, 0, 120, 40), rect(60, 40, 120, 80)]
+  before = Layout.adopt(Rect.sized(120, 80), named(rects))
+  after = before.update(numbered([1, 3, 1, 1]), Options { max_flips: 0 }).layout
+  expect rect_of(after, "0") == rect(0, 0, 80, 20) and rect_of(after, "3") == rect(80, 40, 120, 80)
+}

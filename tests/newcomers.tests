@@ -52,3 +52,22 @@ test "equal newcomers spread out" {
   before = Layout.new(Rect.sized(16_000, 9_000), items[..250])
   expect mean_ratio(before.update(items, no_flips).layout) < 2.5
 }
+
+test "neighbors who stay keep their sides while others come and go" (seed: u32) {
+  var rng = random.new(seed)
+  before = Layout.new(Rect.sized(1_000_000, 700_000), random_items(edit rng, 20))
+  items = random_items(edit rng, 30).filter(_ => rng.below(4) > 0)
+  moves = before.update(items, no_flips).moves
+  for a in moves {
+    for b in moves {
+      (p, q) = (a.from, b.from)
+      if p.right == q.left and max(p.top, q.top) < min(p.bottom, q.bottom) {
+        expect a.to.right <= b.to.left
+      }
+
+      if p.bottom == q.top and max(p.left, q.left) < min(p.right, q.right) {
+        expect a.to.bottom <= b.to.top
+      }
+    }
+  }
+}
