@@ -4,13 +4,14 @@ import ./core/geometry { Rect, Room }
 import ./core/item_list { Item }
 import ./core/tree { Node }
 import ./laws/area
-import ./laws/improvement { lead_to }
+import ./laws/improvement { are_needed, lead_to }
 import ./search/flips { propose_flips }
 
 // Returns the repaired map, and its flips in the order that they were made.
 pub fn repair(root: Node, frame: Rect, max_flips: Size, good_enough: F64) -> (Node, List<Flip>) {
   claim result.1.size <= max_flips
   claim lead_to(result.1, root.laid_out(Room.of(frame)), result.0.laid_out(Room.of(frame)), frame)
+  claim are_needed(result.1, root.laid_out(Room.of(frame)), frame, good_enough)
   claim every item: Item { result.0.count_of(item) == root.count_of(item) }
 
   var map = root, flips = List<Flip>()
@@ -33,7 +34,7 @@ pub fn repair(root: Node, frame: Rect, max_flips: Size, good_enough: F64) -> (No
       (start, end) = (proposal.room.start, proposal.room.start + proposal.room.tile_count)
       if is_touched[start..end].has(true) { continue }
 
-      (flipped, flip) = try_flip(map, frame, proposal) else continue
+      (flipped, flip) = try_flip(map, frame, proposal, good_enough) else continue
       is_touched[start..end].fill(true)
       map = flipped
       flips.push(flip)

@@ -14,7 +14,7 @@ import ./core/saved
 import ./core/tree { Node, count_in, tiles_of }
 import ./laws/area
 import ./laws/cover
-import ./laws/improvement { lead_to }
+import ./laws/improvement { are_needed, lead_to }
 import ./laws/sides { has_same_ids }
 import ./repair { repair }
 import ./search/hosts { choose_hosts }
@@ -123,6 +123,16 @@ pub fn Layout.update(self, items: [Item], options: Options = Options {}) -> Upda
       tiles_of(@refitted(frame, items).root, frame),
       result.layout.tiles(),
       frame,
+    )
+  }
+
+  claim if succeeds {
+    frame = result.layout.frame
+    are_needed(
+      result.flips,
+      tiles_of(@refitted(frame, items).root, frame),
+      frame,
+      options.good_enough,
     )
   }
 

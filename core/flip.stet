@@ -8,10 +8,10 @@
 //     +-+-------+      +---------+           +-+-------+      +---------+
 //
 // Nothing outside the old wall's room moves.
-import ../laws/improvement { improves_worst, is_only_change }
+import ../laws/improvement { has_thin_tile, improves_worst, is_only_change }
 import ./geometry { Axis, Rect, Room, Weight }
 import ./item_list { Item }
-import ./shape { improves }
+import ./shape { improves, needs_flip }
 import ./tree { Node, Tile, Wall, join }
 
 pub type Side = first | second
@@ -25,8 +25,9 @@ pub data Proposal { room: Block, mover: Side, host: Block, axis: Axis }
 // All the tiles that a flip touched. They start at position `start` of the map's tiles.
 pub data Flip { start: Size, before: List<Tile>, after: List<Tile> }
 
-// Returns the flipped map, or none if the flip wouldn't improve the worst shape that it touches.
-pub fn try_flip(root: Node, frame: Rect, proposal: Proposal) -> (Node, Flip)? {
+// Returns the flipped map, or none if the worst shape that the flip touches is good enough already,
+// or wouldn't improve. The search has asked both, but of shapes that weren't rounded.
+pub fn try_flip(root: Node, frame: Rect, proposal: Proposal, good_enough: F64) -> (Node, Flip)? {
   claim if result is some((flipped, flip)) {
     flipped.weight() == root.weight()
       and (every item: Item { flipped.count_of(item) == root.count_of(item) })
@@ -36,10 +37,13 @@ pub fn try_flip(root: Node, frame: Rect, proposal: Proposal) -> (Node, Flip)? {
         root.laid_out(Room.of(frame)),
         flipped.laid_out(Room.of(frame)),
       )
+      and has_thin_tile(flip.before, frame, root.weight(), good_enough)
       and improves_worst(flip.before, flip.after, frame, root.weight())
   }
 
   (flipped, flip) = try flip_within(root, Room.of(frame), 0, proposal)
+  if not needs_flip(flip.before, frame, root.weight(), good_enough) { return none }
+
   if improves(flip.before, flip.after, frame, root.weight()) { (flipped, flip) } else { none }
 }
 

@@ -19,7 +19,7 @@ fn turn(start: Size, axis: Axis) -> Proposal {
 test "a wall between two thin tiles turns, and nothing outside its room moves" {
   root = join(:vertical, leaf("a", 2), join(:vertical, leaf("b", 1), leaf("c", 1)))
   frame = Rect.sized(100, 100)
-  (flipped, flip) = try_flip(root, frame, turn(1, :horizontal)) else panic("it improves")
+  (flipped, flip) = try_flip(root, frame, turn(1, :horizontal), 1.0) else panic("it improves")
   expect outline(flipped.tiles(Room.of(frame))) == ["a 0,0 50x100", "b 50,0 50x50", "c 50,50 50x50"]
   expect flip.start == 1
   expect outline(flip.before) == ["b 50,0 25x100", "c 75,0 25x100"]
@@ -29,25 +29,32 @@ test "a wall between two thin tiles turns, and nothing outside its room moves" {
 test "a thin tile moves in with one of its neighbors" {
   root = join(:vertical, leaf("m", 1), join(:horizontal, leaf("a", 1), leaf("b", 2)))
   proposal = Proposal { ..turn(0, :vertical), room: Block { start: 0, tile_count: 3 } }
-  (_, flip) = try_flip(root, Rect.sized(100, 100), proposal) else panic("it improves")
+  (_, flip) = try_flip(root, Rect.sized(100, 100), proposal, 1.0) else panic("it improves")
   expect outline(flip.after) == ["m 0,0 50x50", "a 50,0 50x50", "b 0,50 100x50"]
 }
 
 test "a flip is refused if the worst shape would get worse, or stay as bad" {
   root = join(:vertical, leaf("a", 1), leaf("b", 1))
-  expect try_flip(root, Rect.sized(each(200, 100), 100), turn(0, :horizontal)) is none
-  expect try_flip(root, Rect.sized(99, 100), turn(0, :horizontal)) is not none
+  expect try_flip(root, Rect.sized(each(200, 100), 100), turn(0, :horizontal), 1.0) is none
+  expect try_flip(root, Rect.sized(99, 100), turn(0, :horizontal), 1.0) is not none
+}
+
+test "a flip is refused if the worst shape is good enough, even if only just" {
+  // Each tile is 10 by 23.
+  (root, frame) = (join(:vertical, leaf("a", 1), leaf("b", 1)), Rect.sized(20, 23))
+  expect try_flip(root, frame, turn(0, :horizontal), 2.3) is none
+  expect try_flip(root, frame, turn(0, :horizontal), 2.29) is not none
 }
 
 test "a flip is refused if it would round a tile away" {
   // b is 1 by 10, and would be 0.4 by 25 if its wall were turned.
   root = join(:vertical, leaf("a", 24), leaf("b", 1))
-  expect try_flip(root, Rect.sized(25, 10), turn(0, :horizontal)) is none
+  expect try_flip(root, Rect.sized(25, 10), turn(0, :horizontal), 1.0) is none
 }
 
 test "a flip may bring back a tile that was rounded away" {
   root = join(:horizontal, leaf("a", 24), leaf("b", 1))
-  (_, flip) = try_flip(root, Rect.sized(25, 10), turn(0, :vertical)) else panic("it improves")
+  (_, flip) = try_flip(root, Rect.sized(25, 10), turn(0, :vertical), 1.0) else panic("it improves")
   expect outline(flip.before)[1] == "b 0,10 25x0" and outline(flip.after)[1] == "b 24,0 1x10"
 }
 
@@ -63,5 +70,5 @@ test "a tile that's too small to see doesn't prevent a flip" {
     host: Block { start: 1, tile_count: 2 },
   }
 
-  expect try_flip(root, Rect.sized(50, 100), proposal) is not none
+  expect try_flip(root, Rect.sized(50, 100), proposal, 1.0) is not none
 }

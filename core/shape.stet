@@ -1,6 +1,6 @@
 // What it means for a flip to improve the worst shape that it touches. Shapes are judged on the
 // rounded tiles, since those are what a viewer sees.
-import ../laws/improvement { counts, improves_worst, is_thinner }
+import ../laws/improvement { counts, has_thin_tile, improves_worst, is_thinner }
 import ./geometry { Rect, Weight, max_coordinate }
 import ./tree { Tile }
 
@@ -23,6 +23,18 @@ pub fn improves(before: [Tile], after: [Tile], frame: Rect, total: Weight) -> Bo
   }
 
   worst_thinness(after, frame, total) < worst_thinness(before, frame, total)
+}
+
+// Whether any of the tiles is thinner than `good_enough`.
+pub fn needs_flip(tiles: [Tile], frame: Rect, total: Weight, good_enough: F64) -> Bool {
+  claim result == has_thin_tile(tiles, frame, total, good_enough)
+
+  tiles.any(tile => has_shape(tile, frame, total) and is_thin(tile.rect, good_enough))
+}
+
+fn is_thin(rect: Rect, good_enough: F64) -> Bool {
+  (long, short) = (max(rect.width(), rect.height()), min(rect.width(), rect.height()))
+  short == 0 or F64(long) / F64(short) > good_enough
 }
 
 fn worst_thinness(tiles: [Tile], frame: Rect, total: Weight) -> Int {

@@ -1,4 +1,4 @@
-// A flip is made only if it improves the worst shape that it touches.
+// A flip is made only if the worst shape that it touches isn't good enough, and it improves that.
 import ../core/flip { Flip }
 import ../core/geometry { Rect }
 import ../core/tree { Tile }
@@ -18,6 +18,13 @@ pub spec fn lead_to(flips: [Flip], first: [Tile], last: [Tile], frame: Rect) -> 
     )
 }
 
+// Each flip touched a tile that wasn't good enough. `map` is all the tiles, for their total weight.
+pub spec fn are_needed(flips: [Flip], map: [Tile], frame: Rect, good_enough: F64) -> Bool {
+  every flip in flips {
+    has_thin_tile(flip.before, frame, map.sum(tile => tile.item.weight), good_enough)
+  }
+}
+
 // The flip's tiles are the only difference between `was` and `now`, and start at position `at`.
 pub spec fn is_only_change(flip: Flip, at: Int, was: [Tile], now: [Tile]) -> Bool {
   end = at + flip.after.size
@@ -33,6 +40,15 @@ pub spec fn improves_worst(before: [Tile], after: [Tile], frame: Rect, total: In
     counts(worst, frame, total) and every tile in after {
       not counts(tile, frame, total) or is_thinner(worst.rect, tile.rect)
     }
+  }
+}
+
+// Some tile is empty, or has a long side that's more than `good_enough` times its short one.
+pub spec fn has_thin_tile(tiles: [Tile], frame: Rect, total: Int, good_enough: F64) -> Bool {
+  any tile in tiles {
+    counts(tile, frame, total)
+      and (short_side(tile.rect) == 0
+        or F64(long_side(tile.rect)) / F64(short_side(tile.rect)) > good_enough)
   }
 }
 

@@ -65,6 +65,32 @@ test "each flip improves the worst shape that it changes, and nothing else chang
   expect tiles == update.layout.tiles()
 }
 
+test "no flip is spent on a tile that rounding has made good enough" {
+  // Before rounding, the tile that's 71 by 24 is a little thinner than 3.
+  before = Layout.new(Rect.sized(100, 100), numbered([1, 1, 4, 4, 2, 5]))
+  items = numbered([3, 5, 1, 4, 5, 6])
+  update = before.update(items, Options { good_enough: 3.0 })
+  expect update.flips.all(flip => worst_ratio(flip.before, before.frame, items) > 3.0)
+  expect update.layout.tiles().any(tile => ratio(tile.rect) == 71.0 / 24.0)
+}
+
+type Tenths = Int where 10 <= it <= 50
+
+test "every flip touches a tile that isn't good enough" (
+  seed: u32,
+  width: Length,
+  height: Length,
+  tenths: Tenths,
+) {
+  var rng = random.new(seed)
+  frame = Rect.sized(width, height)
+  items = random_items(edit rng, 30)
+  options = Options { max_flips: 100, good_enough: F64(tenths) / 10.0 }
+  for flip in Layout.new(frame, random_items(edit rng, 30)).update(items, options).flips {
+    expect worst_ratio(flip.before, frame, items) > options.good_enough
+  }
+}
+
 test "with no limit the flips run out, and then the map stands still" (seed: u32) {
   var rng = random.new(seed)
   before = Layout.new(Rect.sized(1600, 900), random_items(edit rng, 40))
