@@ -15,7 +15,9 @@ import ./core/tree { Node, count_in, tiles_of }
 import ./laws/area
 import ./laws/cover
 import ./laws/improvement { are_needed, lead_to }
+import ./laws/saving
 import ./laws/sides { has_same_ids }
+import ./laws/soundness { is_sound }
 import ./repair { repair }
 import ./search/hosts { choose_hosts }
 
@@ -86,11 +88,21 @@ pub fn Layout.adopt(frame: Rect, placements: [Placement]) -> Layout fails MapErr
 
 // Restores exactly the layout that `to_json` saved.
 pub fn Layout.from_json(text: Str) -> Layout fails BadSave {
+  claim if succeeds {
+    saved.holds_map(text, result.frame, result.root) and is_sound(result.root)
+  }
+
+  claim never panics
+
   (frame, root) = saved.load(text)
   Layout { frame, root }
 }
 
-pub fn Layout.to_json(self) -> Text { saved.save(@frame, @root) }
+pub fn Layout.to_json(self) -> Text {
+  claim if is_sound(@root) and saving.is_shallow(@root) { Layout.from_json(result) == self }
+
+  saved.save(@frame, @root)
+}
 
 // One tile for each item. A tile whose item weighs little or nothing may be empty.
 pub fn Layout.tiles(self) -> List<Tile> {

@@ -1,6 +1,8 @@
 // A map as JSON. Its rectangles wouldn't be enough, since they don't say where an empty tile
 // belongs, or which of two crossing walls goes through.
 import json { Json }
+import ../laws/saving { depths_after, is_shallow, parts_in, parts_of }
+import ../laws/soundness { is_sound }
 import ./geometry { Axis, Rect }
 import ./item_list { Item, weights_by_id }
 import ./tree { Node, join }
@@ -12,7 +14,7 @@ const max_saved_depth = 50_000
 // The tree is written flat, with each wall after its two sides, so that JSON's own limit on nesting
 // doesn't apply.
 data Saved is Json { frame: Rect, parts: List<Part> }
-type Part = tile(Item) | wall(Axis)
+pub type Part = tile(Item) | wall(Axis)
 
 pub data BadSave { reason: Text }
 
@@ -21,12 +23,25 @@ BadSave is Shown {
 }
 
 pub fn save(frame: Rect, root: Node?) -> Text {
+  claim holds_map(result, frame, root)
+
   var parts = List<Part>()
   if root is some(node) { add_parts(node, edit parts) }
   json.encode(Saved { frame, parts })
 }
 
+// The text is JSON that lists this frame, and these tiles and walls.
+pub spec fn holds_map(text: Str, frame: Rect, root: Node?) -> Bool {
+  any saved: Saved {
+    json.means(json.unmarked(text), saved)
+      and saved.frame == frame
+      and saved.parts == parts_in(root)
+  }
+}
+
 fn add_parts(node: Node, edit parts: List<Part>) {
+  claim parts == old parts + parts_of(node)
+
   match node {
     :leaf(item) => parts.push(:tile(item))
     :wall(wall) => {
@@ -38,8 +53,26 @@ fn add_parts(node: Node, edit parts: List<Part>) {
 }
 
 pub fn load(text: Str) -> (Rect, Node?) fails BadSave {
+  claim if succeeds { holds_map(text, result.0, result.1) and is_sound(result.1) }
+  claim every frame: Rect {
+    every root: Node? {
+      if holds_map(text, frame, root) and is_sound(root) and is_shallow(root) {
+        succeeds and result.0 == frame and result.1 == root
+      }
+    }
+  }
+
   saved = json.decode<Saved>(text) catch e { fail BadSave { reason: "{e}" } }
-  _ = weights_by_id(saved.parts.filter_map(part => if part is :tile(item) {
+  proof saving.only_map(saved.parts)
+  (saved.frame, assemble(saved.parts))
+}
+
+fn assemble(parts: [Part]) -> Node? fails BadSave {
+  claim succeeds == saving.is_whole(parts)
+  claim if succeeds { parts_in(result) == parts }
+  claim never panics
+
+  _ = weights_by_id(parts.filter_map(part => if part is :tile(item) {
     some(item)
   } else {
     none
@@ -47,8 +80,17 @@ pub fn load(text: Str) -> (Rect, Node?) fails BadSave {
     fail BadSave { reason: "{e}" }
   }
 
+  proof saving.weights_among(parts)
   var unjoined = List<(Node, Int)>()
-  for part in saved.parts {
+  for done, part in parts {
+    invariant parts[..done] == saving.parts_of_all(unjoined)
+    invariant unjoined.sum(((node, _)) => node.weight()) == saving.weight_among(parts[..done])
+    invariant unjoined.sum(((node, _)) => node.tile_count()) <= done
+    invariant every (_, depth) in unjoined { 0 <= depth <= max_saved_depth }
+    invariant depths_after(parts[..done]) == unjoined.map(((_, depth)) => depth)
+
+    proof saving.stays_broken(parts, done + 1)
+    prove saving.weight_among(parts[..done]) <= saving.weight_among(parts) <= Int.max_value()
     match part {
       :tile(item) => unjoined.push((:leaf(item), 0))
       :wall(axis) => {
@@ -59,11 +101,15 @@ pub fn load(text: Str) -> (Rect, Node?) fails BadSave {
           fail BadSave { reason: "its walls nest over {max_saved_depth} deep" }
         }
 
+        prove unjoined.sum(((node, _)) => node.weight()) >= 0
+        prove unjoined.sum(((node, _)) => node.tile_count()) >= 0
+        prove first.weight() + second.weight() <= saving.weight_among(parts[..done])
+        prove first.tile_count() + second.tile_count() <= done
         unjoined.push((join(axis, first, second), depth))
       }
     }
   }
 
   if unjoined.size > 1 { fail BadSave { reason: "a wall is missing" } }
-  (saved.frame, unjoined.pop()?.0)
+  unjoined.pop()?.0
 }

@@ -1,6 +1,6 @@
 import random
 import treemap { BadSave, Item, Layout, Rect }
-import ./helpers { items_of, numbered, random_items, rect, rect_of }
+import ./helpers { expect_sound, items_of, numbered, random_items, rect, rect_of }
 
 test "a restored layout has the same tiles, and the same future" (
   frame: Rect,
@@ -51,6 +51,29 @@ test "a damaged save is refused" {
     document([tile("a", 1)]).replace(`"left":0`, `"left":5`),
   )
   expect Layout.from_json(text) fails BadSave { .. }
+}
+
+test "every short list of parts is restored if it's one map, and otherwise refused" {
+  choices: List<Text> = [tile("a", 0), tile("b", 1), tile("c", 2), wall]
+  for size in 1..=5 {
+    for number in 0..(4).pow(size) {
+      picks = List.filled_by(size, at => (number >> (2 * at)) & 3)
+      text = document(picks.map(pick => choices[pick]))
+      items =
+        picks.filter(pick => pick < 3).map(pick => Item { id: ["a", "b", "c"][pick], weight: pick })
+
+      // A tile adds a piece, and a wall makes two pieces one.
+      pieces =
+        List.filled_by(size, at => picks[..at + 1].sum(pick => if pick == 3 { -1 } else { 1 }))
+      is_one_map = pieces.all(count => count >= 1) and pieces.last() == 1
+      if is_one_map and Set.of(items).size == items.size and items.any(item => item.weight > 0) {
+        expect_sound(Layout.from_json(text), items)
+        expect Layout.from_json(text).to_json() == text
+      } else {
+        expect Layout.from_json(text) fails BadSave { .. }
+      }
+    }
+  }
 }
 
 fn row(walls: Size) -> Text {

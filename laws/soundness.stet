@@ -1,0 +1,46 @@
+// What's true of every map, however it was made.
+import ../core/item_list { Item, can_be_shown }
+import ../core/tree { Node }
+import ./sides { uses_of }
+
+// No two tiles share an id, and not all of them weigh 0.
+pub spec fn is_sound(root: Node?) -> Bool {
+  node = root else return true
+  node.weight() > 0 and every id: Text { uses_of(node, id) <= 1 }
+}
+
+// The tiles' items, in order.
+pub spec fn items_in(node: Node) -> [Item] {
+  claim result.size == node.tile_count()
+  claim result.sum(item => item.weight) == node.weight()
+  claim every item: Item { result.count_of(item) == node.count_of(item) }
+  claim every id: Text { result.count(item => item.id == id) == uses_of(node, id) }
+
+  match node {
+    :leaf(item) => [item]
+    :wall(wall) => items_in(wall.first) + items_in(wall.second)
+  }
+}
+
+pub proof fn sound_if_shown(node: Node) {
+  claim is_sound(node) == can_be_shown(items_in(node))
+
+  distinct_ids(items_in(node))
+}
+
+pub proof fn distinct_ids(items: [Item]) {
+  claim (every i in 0..items.size {
+    every j in 0..i { items[i].id != items[j].id }
+  }) == every id: Text { items.count(item => item.id == id) <= 1 }
+
+  if items.last() is some(last) {
+    earlier = items[..items.size - 1]
+    distinct_ids(earlier)
+    prove every id: Text {
+      items.count(item => item.id == id)
+        == earlier.count(item => item.id == id) + Int(last.id == id)
+    }
+
+    count_range(earlier, item => item.id == last.id)
+  }
+}
