@@ -12,6 +12,7 @@ import ./core/moves { are_true, compare }
 import ./core/reweigh { reweigh }
 import ./core/saved
 import ./core/tree { Node, count_in, tiles_of }
+import ./laws/adoption
 import ./laws/area
 import ./laws/cover
 import ./laws/improvement { are_needed, lead_to }
@@ -81,6 +82,12 @@ pub fn Layout.new(frame: Rect, items: [Item]) -> Layout fails ItemError {
 // Takes over a map that was made some other way, and leaves every tile exactly where it is. Until
 // the first update, a tile's weight is its area.
 pub fn Layout.adopt(frame: Rect, placements: [Placement]) -> Layout fails MapError {
+  claim if succeeds {
+    result.frame == frame and adoption.reproduces(result.tiles(), placements)
+  }
+
+  claim if succeeds { is_sound(result.root) }
+
   if placements.is_empty() { return Layout { frame, root: none } }
 
   Layout { frame, root: adopt(frame, placements) }

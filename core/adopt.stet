@@ -1,5 +1,7 @@
 // Finds the walls of a map that's given as rectangles, such as one that another program made.
-import ./geometry { Axis, Rect }
+import ../laws/adoption { could_cover, fits, has_area, is_filed, is_joined, is_row, reproduces }
+import ../laws/soundness { is_sound }
+import ./geometry { Axis, Rect, Room }
 import ./item_list { Item }
 import ./tree { Node, join }
 
@@ -31,21 +33,38 @@ MapError is Shown {
 }
 
 // Each tile, by its top left corner.
-type Corners = Map<(Int, Int), Placement>
+pub type Corners = Map<(Int, Int), Placement>
 
 // Each tile's weight is its area, so the tree puts every tile exactly where it was given.
 pub fn adopt(frame: Rect, placements: [Placement]) -> Node fails MapError {
+  require not placements.is_empty()
+  claim if succeeds {
+    reproduces(result.laid_out(Room.of(frame)), placements) and is_sound(result)
+  }
+
   check_cover(frame, placements)
   corners = Map.of(placements, tile => ((Int(tile.rect.left), Int(tile.rect.top)), tile))
-  node_in(frame, corners) catch TooDeep(_) { fail MapError.too_deep }
+  root = node_in(frame, corners) catch TooDeep(_) { fail MapError.too_deep }
+  proof adoption.all_are_placed(root, frame, corners, placements)
+  root
 }
 
 // Rectangles cover a frame exactly if their areas add up to its area, and their corners pair off
 // everywhere but at its corners.
 fn check_cover(frame: Rect, placements: [Placement]) fails MapError {
+  claim if succeeds {
+    could_cover(placements, frame) and (placements.is_empty() or has_area(frame))
+  }
+
   var ids = Set<Text>(), unpaired = Set<(Int, Int)>(), area_left = Int(frame.area())
   pair_corners(frame, edit unpaired)
-  for tile in placements {
+  for done, tile in placements {
+    invariant every id: Text {
+      Int(ids.has(id)) == placements[..done].count(other => other.id == id)
+    }
+
+    invariant 0 <= area_left and area_left == frame.area() - adoption.total_area(placements[..done])
+
     if ids.has(tile.id) { fail :duplicate_id(tile.id) }
     if tile.rect.is_empty() { fail :empty_tile(tile.id) }
     if not frame.contains(tile.rect) { fail :outside_frame(tile.id) }
@@ -70,8 +89,10 @@ fn pair_corners(rect: Rect, edit unpaired: Set<(Int, Int)>) {
 // `room` is covered exactly by some of the tiles.
 fn node_in(room: Rect, corners: Corners) -> Node {
   max_depth max_nesting
+  proved require is_filed(corners), has_area(room)
+  claim if succeeds { fits(result, room, corners) }
 
-  tile = corners[(room.left, room.top)]
+  tile = corner_tile(room, corners)
   if tile.rect == room { return :leaf(Item { id: tile.id, weight: room.area() }) }
 
   // Where walls cross, either could be the one that goes through. The shorter is taken.
@@ -86,24 +107,42 @@ fn node_in(room: Rect, corners: Corners) -> Node {
     strips = strips_of(room, axis, corners)
     if strips.size == 1 { continue }
 
-    for strip in strips { nodes.push(node_in(strip, corners)) }
-    return join_all(axis, nodes)
+    for done, strip in strips {
+      invariant nodes.size == done and every i in 0..done { fits(nodes[i], strips[i], corners) }
+
+      nodes.push(node_in(strip, corners))
+    }
+
+    node = join_all(axis, nodes)
+    proof adoption.row_fits(node, axis, nodes, strips, room, corners)
+    return node
   }
 
   fail MapError.interlocked(room)
 }
 
+// The tile in a room's top left corner.
+fn corner_tile(room: Rect, corners: Corners) -> read Placement {
+  corners.get((room.left, room.top)) else fail MapError.gap_or_overlap
+}
+
 // Cuts a room at every wall on this axis that goes right across it.
 fn strips_of(room: Rect, axis: Axis, corners: Corners) -> List<Rect> {
-  var strips = List<Rect>(), rest = room, tile = corners[(room.left, room.top)].rect
+  proved require is_filed(corners), has_area(room)
+  claim if succeeds { is_row(result, room, axis) }
+
+  var strips = List<Rect>(), rest = room, tile = corner_tile(room, corners).rect
   while tile.end(axis) < room.end(axis) {
-    (strip, beyond) = room.cut(axis, tile.end(axis))
+    invariant adoption.start_of(rest, axis) < tile.end(axis)
+    invariant is_row(strips + [rest], room, axis)
+
+    (strip, beyond) = rest.cut(axis, tile.end(axis))
     if starts_with_wall(beyond, axis, corners) {
-      strips.push(Rect { ..strip, left: rest.left, top: rest.top })
+      strips.push(strip)
       rest = beyond
     }
 
-    tile = corners[(beyond.left, beyond.top)].rect
+    tile = corner_tile(beyond, corners).rect
   }
 
   strips + [rest]
@@ -125,6 +164,7 @@ fn starts_with_wall(room: Rect, axis: Axis, corners: Corners) -> Bool {
 fn join_all(axis: Axis, nodes: [Node]) -> Node {
   require not nodes.is_empty()
   claim terminates
+  claim is_joined(result, axis, nodes)
 
   if nodes.size == 1 { return nodes[0] }
 

@@ -12,7 +12,7 @@ pub spec fn is_exact(tiles: [Tile], frame: Rect) -> Bool {
   }) and every tile in tiles { is_inside(tile.rect, frame) }
 }
 
-spec fn has(rect: Rect, x: Int, y: Int) -> Bool {
+pub spec fn has(rect: Rect, x: Int, y: Int) -> Bool {
   rect.left <= x < rect.right and rect.top <= y < rect.bottom
 }
 
@@ -45,7 +45,7 @@ pub proof fn stays_inside(node: Node, room: Room) {
   }
 }
 
-proof fn covers_square(node: Node, room: Room, x: Int, y: Int) {
+pub proof fn covers_square(node: Node, room: Room, x: Int, y: Int) {
   claim node.laid_out(room).count(tile => has(tile.rect, x, y)) == Int(has(room.rounded(), x, y))
 
   if node is :wall(wall) {

@@ -95,7 +95,7 @@ pub proof fn same_ids_keep_sides(
   }
 }
 
-proof fn uses_are_tiles(node: Node, room: Room) {
+pub proof fn uses_are_tiles(node: Node, room: Room) {
   claim every id: Text {
     node.laid_out(room).count(tile => tile.item.id == id) == uses_of(node, id)
   }

@@ -89,6 +89,57 @@ test "a few rectangles are adopted exactly if each cell is in one of them" (
   }
 }
 
+// Every way to fill the rest of a frame with rectangles.
+fn tilings(frame: Rect, placed: [Rect]) -> List<List<Rect>> {
+  cells = List.filled_by(frame.area(), at => (at % frame.width(), at / frame.width()))
+  (left, top) =
+    cells.first_where(((x, y)) => not placed.any(r => r.has(x, y))) else return [copy placed]
+  var found = List<List<Rect>>()
+  for right in left + 1..=frame.right {
+    if placed.any(r => r.has(right - 1, top)) { break }
+
+    for bottom in top + 1..=frame.bottom {
+      found.append(tilings(frame, placed + [rect(left, top, right, bottom)]))
+    }
+  }
+
+  found
+}
+
+// Tries every straight cut that has some of the rectangles on each side.
+fn comes_apart(rects: [Rect]) -> Bool {
+  rects.size == 1 or rects.any(at => {
+    (left, right) = (rects.filter(r => r.right <= at.right), rects.filter(r => r.left >= at.right))
+    (above, below) =
+      (rects.filter(r => r.bottom <= at.bottom), rects.filter(r => r.top >= at.bottom))
+    [(left, right), (above, below)].any(
+      ((first, second)) => not second.is_empty()
+        and first.size + second.size == rects.size
+        and comes_apart(first)
+        and comes_apart(second)
+    )
+  })
+}
+
+test "every map of a small frame is adopted, unless no straight cuts take it apart" {
+  frame = each(Rect.sized(4, 3), Rect.sized(3, 4))
+  maps = tilings(frame, [])
+  expect maps.size == 3164
+  for rects in maps {
+    if comes_apart(rects) {
+      expect_adopted(frame, rects)
+    } else {
+      expect Layout.adopt(frame, named(rects)) fails :interlocked(_)
+    }
+  }
+}
+
+test "tiles that overlap are refused, even if their corners pair off or their areas add up" {
+  // The corners are right for a frame that's 3 wide, and the area for one that's 5 wide.
+  rects = [rect(0, 0, 2, 1), rect(1, 0, 3, 1), rect(1, 0, 2, 1)]
+  expect Layout.adopt(Rect.sized(each(3, 5), 1), named(rects)) fails :gap_or_overlap
+}
+
 test "a pinwheel is refused, and the error says where it is" {
   rects = [
     rect(0, 0, 2, 1),
