@@ -43,6 +43,7 @@ pub type Ratio = F64 where it >= 1.0
 
 // A frame that's divided among items. It never changes, and a copy shares its memory.
 pub type Layout { pub readonly frame: Rect, root: Node? }
+  claim is_sound(@root)
 
 pub data Options {
   // More flips give better shapes, and fewer give a steadier picture.
@@ -76,7 +77,9 @@ pub fn Layout.new(frame: Rect, items: [Item]) -> Layout fails ItemError {
     result.frame == frame and shows_exactly(result.tiles(), items)
   }
 
-  Layout { frame, root: refit(none, frame, items) }
+  root = refit(none, frame, items)
+  proof soundness.has_just(root, items)
+  Layout { frame, root }
 }
 
 // Takes over a map that was made some other way, and leaves every tile exactly where it is. Until
@@ -86,8 +89,6 @@ pub fn Layout.adopt(frame: Rect, placements: [Placement]) -> Layout fails MapErr
     result.frame == frame and adoption.reproduces(result.tiles(), placements)
   }
 
-  claim if succeeds { is_sound(result.root) }
-
   if placements.is_empty() { return Layout { frame, root: none } }
 
   Layout { frame, root: adopt(frame, placements) }
@@ -95,10 +96,7 @@ pub fn Layout.adopt(frame: Rect, placements: [Placement]) -> Layout fails MapErr
 
 // Restores exactly the layout that `to_json` saved.
 pub fn Layout.from_json(text: Str) -> Layout fails BadSave {
-  claim if succeeds {
-    saved.holds_map(text, result.frame, result.root) and is_sound(result.root)
-  }
-
+  claim if succeeds { saved.holds_map(text, result.frame, result.root) }
   claim never panics
 
   (frame, root) = saved.load(text)
@@ -106,7 +104,7 @@ pub fn Layout.from_json(text: Str) -> Layout fails BadSave {
 }
 
 pub fn Layout.to_json(self) -> Text {
-  claim if is_sound(@root) and saving.is_shallow(@root) { Layout.from_json(result) == self }
+  claim if saving.is_shallow(@root) { Layout.from_json(result) == self }
 
   saved.save(@frame, @root)
 }
@@ -118,12 +116,18 @@ pub fn Layout.tiles(self) -> List<Tile> {
     result.count(tile => tile.item == item) == count_in(@root, item)
   }
 
+  claim every id: Text { result.count(tile => tile.item.id == id) <= 1 }
   claim result.is_empty() or cover.is_exact(result, @frame)
   claim if result.size <= area.max_tiles { area.matches_weights(result, @frame) }
+  claim area.hides_weightless(result)
+  claim result.is_empty() or result.sum(tile => tile.item.weight) > 0
 
   root = @root else return []
   proof cover.covers_frame(root, @frame)
   proof area.shares_frame(root, @frame)
+  proof area.weightless_are_empty(root, Room.of(@frame))
+  proof area.weights_add_up(root, Room.of(@frame))
+  proof sides.uses_are_tiles(root, Room.of(@frame))
   proof sides.keeps_own_sides(root, Room.of(@frame))
   root.tiles(Room.of(@frame))
 }
@@ -182,6 +186,7 @@ fn Layout.refitted(self, frame: Rect, items: [Item]) -> Layout fails ItemError {
   }
 
   root = refit(@root, frame, items)
+  proof soundness.has_just(root, items)
   proof sides.same_ids_keep_sides(@root, @frame, root, frame, items)
   Layout { frame, root }
 }
@@ -189,6 +194,7 @@ fn Layout.refitted(self, frame: Rect, items: [Item]) -> Layout fails ItemError {
 fn Layout.repaired(self, options: Options) -> (Layout, List<Flip>) {
   root = @root else return (self, [])
   (flipped, flips) = repair(root, @frame, options.max_flips, options.good_enough)
+  proof soundness.has_just(flipped, soundness.items_in(root))
   (Layout { frame: @frame, root: flipped }, flips)
 }
 

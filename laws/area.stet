@@ -19,6 +19,13 @@ pub spec fn matches_weights(tiles: [Tile], frame: Rect) -> Bool {
   every tile in tiles { is_fair(tile, tiles.sum(other => other.item.weight), frame) }
 }
 
+// An item that weighs 0 gets no area at all, not even by rounding.
+pub spec fn hides_weightless(tiles: [Tile]) -> Bool {
+  every tile in tiles {
+    tile.item.weight > 0 or tile.rect.left == tile.rect.right or tile.rect.top == tile.rect.bottom
+  }
+}
+
 spec fn is_fair(tile: Tile, total: Int, frame: Rect) -> Bool {
   (width, height) = (tile.rect.right - tile.rect.left, tile.rect.bottom - tile.rect.top)
   frame_area = (frame.right - frame.left) * (frame.bottom - frame.top)
@@ -35,6 +42,16 @@ pub proof fn shares_frame(root: Node, frame: Rect) {
   weights_add_up(root, Room.of(frame))
   if root.tile_count() <= max_tiles {
     tiles_are_fair(root, Room.of(frame), root.weight(), frame, 0)
+  }
+}
+
+pub proof fn weightless_are_empty(node: Node, room: Room) {
+  require node.weight() > 0 or room.left == room.right or room.top == room.bottom
+  claim hides_weightless(node.laid_out(room))
+
+  if node is :wall(wall) {
+    weightless_are_empty(wall.first, wall.divide(room).0)
+    weightless_are_empty(wall.second, wall.divide(room).1)
   }
 }
 

@@ -1,6 +1,6 @@
 // What's true of every map, however it was made.
 import ../core/item_list { Item, can_be_shown }
-import ../core/tree { Node }
+import ../core/tree { Node, count_in }
 import ./sides { uses_of }
 
 // No two tiles share an id, and not all of them weigh 0.
@@ -20,6 +20,21 @@ pub spec fn items_in(node: Node) -> [Item] {
     :leaf(item) => [item]
     :wall(wall) => items_in(wall.first) + items_in(wall.second)
   }
+}
+
+// What follows if the map has a tile for each of the items, and no others.
+pub proof fn has_just(root: Node?, items: [Item]) {
+  require every item: Item { count_in(root, item) == items.count_of(item) }
+  claim if root is some(node) {
+    node.weight() == items.sum(item => item.weight)
+      and node.tile_count() == items.size
+      and every id: Text { uses_of(node, id) == items.count(item => item.id == id) }
+  }
+
+  claim if can_be_shown(items) { is_sound(root) }
+
+  distinct_ids(items)
+  if root is some(node) { prove is_permutation(items_in(node), items) }
 }
 
 pub proof fn sound_if_shown(node: Node) {

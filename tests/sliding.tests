@@ -69,3 +69,13 @@ test "tiles that face each other across a wall still do, whatever the new weight
     }
   }
 }
+
+test "an item that weighs nothing has an empty tile, even where its edge is rounded" {
+  // A wall between two equal weights is halfway between two units.
+  before = Layout.new(Rect.sized(1001, 3), numbered([1, 1, 1, 1]))
+  items = numbered(each([1, 0, 0, 1], [0, 1, 1, 0], [0, 0, 0, 1], [1, 0, 0, 0]))
+  for tile in before.update(items, Options { frame: each(none, Rect.sized(3, 1000)) }).layout
+      .tiles() {
+    expect tile.rect.is_empty() == (tile.item.weight == 0)
+  }
+}
