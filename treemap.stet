@@ -8,7 +8,7 @@ import ./core/arrange { arrange, heaviest_first }
 import ./core/flip
 import ./core/geometry { Room }
 import ./core/item_list { can_be_shown, items_of, weights_by_id }
-import ./core/moves { are_true, compare }
+import ./core/moves { compare }
 import ./core/reweigh { reweigh }
 import ./core/saved
 import ./core/tree { Node, count_in, tiles_of }
@@ -16,6 +16,7 @@ import ./laws/adoption
 import ./laws/area
 import ./laws/cover
 import ./laws/improvement { are_needed, lead_to }
+import ./laws/reports { are_all_moves, are_true, only_in }
 import ./laws/saving
 import ./laws/sides { has_same_ids }
 import ./laws/soundness { is_sound }
@@ -137,7 +138,14 @@ pub fn Layout.update(self, items: [Item], options: Options = Options {}) -> Upda
   claim succeeds == can_be_shown(items)
   claim if succeeds { result.layout.frame == (options.frame else @frame) }
   claim if succeeds { shows_exactly(result.layout.tiles(), items) }
-  claim if succeeds { are_true(result.moves, @tiles(), result.layout.tiles()) }
+  claim if succeeds {
+    (before, after) = (@tiles(), result.layout.tiles())
+    are_true(result.moves, before, after)
+      and are_all_moves(result.moves, before, after)
+      and result.arrivals == only_in(after, before)
+      and result.departures == only_in(before, after)
+  }
+
   claim if succeeds { result.flips.size <= options.max_flips }
   claim if succeeds {
     frame = result.layout.frame

@@ -1,4 +1,5 @@
 // Compares two maps, and says what became of each tile.
+import ../laws/reports { are_all_moves, are_true, has_id, has_tile, only_in }
 import ./geometry { Rect }
 import ./tree { Tile }
 
@@ -15,25 +16,24 @@ pub fn Move.distance(self) -> F64 {
 
 pub data Changes { moves: List<Move>, arrivals: List<Tile>, departures: List<Tile> }
 
-// Each move starts at its item's old tile, and ends at its new one.
-pub spec fn are_true(moves: [Move], before: [Tile], after: [Tile]) -> Bool {
-  every move in moves {
-    has_tile(before, move.id, move.from) and has_tile(after, move.id, move.to)
-  }
-}
-
-spec fn has_tile(tiles: [Tile], id: Text, rect: Rect) -> Bool {
-  any tile in tiles { tile.item.id == id and tile.rect == rect }
-}
-
 pub fn compare(before: [Tile], after: [Tile]) -> Changes {
-  claim are_true(result.moves, before, after)
+  proved require every id: Text { after.count(tile => tile.item.id == id) <= 1 }
+  claim are_true(result.moves, before, after) and are_all_moves(result.moves, before, after)
+  claim result.arrivals == only_in(after, before)
+  claim result.departures == only_in(before, after)
 
   var unmatched = Map.of(before, tile => (tile.item.id, tile.rect))
   var moves = List<Move>(), arrivals = List<Tile>()
-  for tile in after {
+  for done, tile in after {
+    invariant every id: Text {
+      unmatched.has(id) == (has_id(before, id) and not has_id(after[..done], id))
+    }
+
+    invariant are_all_moves(moves, before, after[..done])
+    invariant arrivals == only_in(after[..done], before)
     invariant every id, rect in unmatched { has_tile(before, id, rect) }
 
+    prove not has_id(after[..done], tile.item.id)
     if unmatched.swap_remove(tile.item.id) is some(from) {
       moves.push(Move { id: tile.item.id, from, to: tile.rect })
     } else {
