@@ -20,6 +20,7 @@ import ./laws/reports { are_all_moves, are_true, only_in }
 import ./laws/saving
 import ./laws/sides { has_same_ids }
 import ./laws/soundness { is_sound }
+import ./laws/stayers
 import ./repair { repair }
 import ./search/hosts { choose_hosts }
 
@@ -171,8 +172,13 @@ pub fn Layout.update(self, items: [Item], options: Options = Options {}) -> Upda
     sides.keeps_all_sides(@root, result.layout.tiles())
   }
 
+  claim if succeeds and result.flips.is_empty() {
+    stayers.keep_sides(@root, result.layout.tiles()) and stayers.never_cross(result.moves)
+  }
+
   (layout, flips) = @refitted(options.frame else @frame, items).repaired(options)
   changes = compare(@tiles(), layout.tiles())
+  proof stayers.moves_never_cross(@root, @frame, layout.tiles(), changes.moves)
   Update {
     layout,
     moves: changes.moves,
@@ -193,8 +199,11 @@ fn Layout.refitted(self, frame: Rect, items: [Item]) -> Layout fails ItemError {
     sides.keeps_all_sides(@root, tiles_of(result.root, frame))
   }
 
+  claim if succeeds { stayers.keep_sides(@root, tiles_of(result.root, frame)) }
+
   root = refit(@root, frame, items)
   proof soundness.has_just(root, items)
+  proof stayers.walls_keep_sides(@root, root, frame)
   proof sides.same_ids_keep_sides(@root, @frame, root, frame, items)
   Layout { frame, root }
 }
@@ -214,14 +223,20 @@ fn refit(previous: Node?, frame: Rect, items: [Item]) -> Node? fails ItemError {
   }
 
   claim if succeeds { sides.slides_if_it_can(previous, result, items) }
+  claim if succeeds and is_sound(previous) { stayers.keeps_walls(previous, result) }
 
   var unplaced = weights_by_id(items)
   kept = if previous is some(root) { reweigh(root, edit unplaced) } else { none }
   if unplaced.is_empty() { return kept }
 
   newcomers = heaviest_first(items_of(unplaced))
-  root = kept else return arrange(newcomers, Room.of(frame))
-  admit(root, Room.of(frame), choose_hosts(root, frame, newcomers))
+  filled = match kept {
+    some(root) => admit(root, Room.of(frame), choose_hosts(root, frame, newcomers))
+    none => arrange(newcomers, Room.of(frame))
+  }
+
+  proof soundness.has_just(filled, items)
+  filled
 }
 
 // Each item has one tile, which carries its id and weight, and there are no other tiles.

@@ -1,6 +1,7 @@
 // Splits tiles to make room for newcomers.
+import ../laws/stayers { holds, separates }
 import ./arrange { arrange, heaviest_first }
-import ./geometry { Room }
+import ./geometry { Axis, Room }
 import ./item_list { Item }
 import ./tree { Node, join }
 
@@ -14,10 +15,27 @@ pub fn admit(node: Node, room: Room, guests: [Guest], start: Int = 0) -> Node {
     result.count_of(item) == node.count_of(item) + guests.count(guest => guest.item == item)
   }
 
+  claim every id: Text {
+    if holds(node, id) { holds(result, id) }
+  }
+
+  claim every a: Text {
+    every b: Text {
+      every axis: Axis {
+        if separates(node, a, b, axis) { separates(result, a, b, axis) }
+      }
+    }
+  }
+
   if guests.is_empty() { return node }
 
   match node {
-    :leaf(host) => arrange(heaviest_first(guests.map(guest => guest.item) + [host]), room)
+    :leaf(host) => {
+      split = arrange(heaviest_first(guests.map(guest => guest.item) + [host]), room)
+      proof stayers.holds_items(split)
+      prove split.count_of(host) > 0
+      split
+    }
     :wall(wall) => {
       middle = start + wall.first.tile_count()
       count = guests.count(guest => guest.host < middle)

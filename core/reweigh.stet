@@ -1,5 +1,6 @@
 // Gives a map its new weights, and closes the spaces of the items that have left.
 import ../laws/sides { has_same_walls, uses_of }
+import ../laws/stayers { holds, keeps_walls }
 import ./geometry { Weight }
 import ./item_list { Item, times_listed }
 import ./tree { Node, count_in, join }
@@ -17,6 +18,16 @@ pub fn reweigh(node: Node, edit unplaced: Map<Text, Weight>) -> Node? {
       uses_of(node, id) + Int(unplaced.has(id)) == Int((old unplaced).has(id))
     }
   }
+
+  claim every id: Text {
+    (result is some(kept) and holds(kept, id)) == (holds(node, id) and (old unplaced).has(id))
+  }
+
+  claim every id: Text {
+    unplaced.has(id) == ((old unplaced).has(id) and not holds(node, id))
+  }
+
+  claim if every id: Text { uses_of(node, id) <= 1 } { keeps_walls(node, result) }
 
   match node {
     :leaf(item) => :leaf(Item { id: item.id, weight: try unplaced.swap_remove(item.id) })

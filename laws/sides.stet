@@ -34,7 +34,7 @@ spec fn keeps_sides(node: Node, tiles: [Tile]) -> Bool {
   }
 }
 
-spec fn is_before(a: Rect, b: Rect, axis: Axis) -> Bool {
+pub spec fn is_before(a: Rect, b: Rect, axis: Axis) -> Bool {
   match axis {
     :vertical => a.right <= b.left
     :horizontal => a.bottom <= b.top

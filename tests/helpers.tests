@@ -76,3 +76,36 @@ pub fn is_inside(inner: Rect, outer: Rect) -> Bool {
 fn overlaps(a: Rect, b: Rect) -> Bool {
   max(a.left, b.left) < min(a.right, b.right) and max(a.top, b.top) < min(a.bottom, b.bottom)
 }
+
+// Whether `before` comes apart by straight cuts, none of which has been crossed in `after`. No tile
+// of `before` may be empty.
+pub fn keep_sides(before: [Tile], after: [Tile]) -> Bool {
+  before.size == 1 or before.any(at => [true, false].any(is_vertical => {
+    (first, second) = cut_after(at, before, is_vertical) else return false
+    rects_in(after, first).all(
+      a => rects_in(after, second).all(b => end_of(a, is_vertical) <= start_of(b, is_vertical))
+    )
+      and keep_sides(first, after)
+      and keep_sides(second, after)
+  }))
+}
+
+// The tiles on each side of the line along the right or the bottom edge of `at`, if it's a wall.
+pub fn cut_after(at: Tile, tiles: [Tile], is_vertical: Bool) -> (List<Tile>, List<Tile>)? {
+  edge = end_of(at.rect, is_vertical)
+  first = tiles.filter(tile => end_of(tile.rect, is_vertical) <= edge)
+  second = tiles.filter(tile => start_of(tile.rect, is_vertical) >= edge)
+  if second.is_empty() or first.size + second.size < tiles.size { none } else { (first, second) }
+}
+
+fn rects_in(tiles: [Tile], wanted: [Tile]) -> List<Rect> {
+  tiles.filter(tile => wanted.any(other => other.item.id == tile.item.id)).map(tile => tile.rect)
+}
+
+fn start_of(r: Rect, is_vertical: Bool) -> Int {
+  if is_vertical { r.left } else { r.top }
+}
+
+fn end_of(r: Rect, is_vertical: Bool) -> Int {
+  if is_vertical { r.right } else { r.bottom }
+}

@@ -1,6 +1,8 @@
 import random
 import treemap { Item, Layout, Options, Rect }
-import ./helpers { expect_sound, items_of, mean_ratio, numbered, random_items, rect, rect_of }
+import ./helpers {
+  expect_sound, items_of, keep_sides, mean_ratio, numbered, random_items, rect, rect_of,
+}
 
 const no_flips = Options { max_flips: 0 }
 
@@ -70,4 +72,17 @@ test "neighbors who stay keep their sides while others come and go" (seed: u32) 
       }
     }
   }
+}
+
+test "tiles that stay keep their sides of each wall, even if they're far apart" (seed: u32) {
+  var rng = random.new(seed)
+  before = Layout.new(Rect.sized(1_000_000, 700_000), random_items(edit rng, 20))
+  items = random_items(edit rng, 30).filter(_ => rng.below(4) > 0)
+  expect keep_sides(before.tiles(), before.update(items, no_flips).layout.tiles())
+}
+
+test "the check on sides sees when two tiles have changed places" {
+  (one, other) = (numbered([3, 2, 1]), numbered([3, 1, 2]))
+  frame = Rect.sized(100, 100)
+  expect not keep_sides(Layout.new(frame, one).tiles(), Layout.new(frame, other).tiles())
 }
