@@ -5,6 +5,7 @@ import ./core/item_list { Item }
 import ./core/tree { Node }
 import ./laws/area
 import ./laws/improvement { are_needed, lead_to }
+import ./laws/locality { are_local, are_steps }
 import ./search/flips { propose_flips }
 
 // Returns the repaired map, and its flips in the order that they were made.
@@ -12,15 +13,18 @@ pub fn repair(root: Node, frame: Rect, max_flips: Size, good_enough: F64) -> (No
   claim result.1.size <= max_flips
   claim lead_to(result.1, root.laid_out(Room.of(frame)), result.0.laid_out(Room.of(frame)), frame)
   claim are_needed(result.1, root.laid_out(Room.of(frame)), frame, good_enough)
+  claim are_local(result.1, root, result.0, frame)
   claim every item: Item { result.0.count_of(item) == root.count_of(item) }
 
   var map = root, flips = List<Flip>()
+  spec var maps: [Node] = []
   proof area.weights_add_up(root, Room.of(frame))
   while flips.size < max_flips {
     invariant map.weight() == root.weight()
 
     // The flips so far account for every difference between the first map and this one.
     invariant lead_to(flips, root.laid_out(Room.of(frame)), map.laid_out(Room.of(frame)), frame)
+    invariant are_steps(flips, maps, root, map, frame)
 
     // A round spends only half of what's left, since the thinnest tile may need several flips, and
     // it can only get one in each round.
@@ -36,6 +40,7 @@ pub fn repair(root: Node, frame: Rect, max_flips: Size, good_enough: F64) -> (No
 
       (flipped, flip) = try_flip(map, frame, proposal, good_enough) else continue
       is_touched[start..end].fill(true)
+      spec maps = maps + [map]
       map = flipped
       flips.push(flip)
     }

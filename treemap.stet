@@ -16,6 +16,7 @@ import ./laws/adoption
 import ./laws/area
 import ./laws/cover
 import ./laws/improvement { are_needed, lead_to }
+import ./laws/locality { are_local }
 import ./laws/reports { are_all_moves, are_true, only_in }
 import ./laws/saving
 import ./laws/sides { has_same_ids }
@@ -166,6 +167,11 @@ pub fn Layout.update(self, items: [Item], options: Options = Options {}) -> Upda
       frame,
       options.good_enough,
     )
+  }
+
+  claim if succeeds {
+    frame = result.layout.frame
+    are_local(result.flips, @refitted(frame, items).root, result.layout.root, frame)
   }
 
   claim if succeeds and result.flips.is_empty() and has_same_ids(@tiles(), items) {

@@ -9,6 +9,7 @@
 //
 // Nothing outside the old wall's room moves.
 import ../laws/improvement { has_thin_tile, improves_worst, is_only_change }
+import ../laws/locality { is_one_flip, moves_in }
 import ./geometry { Axis, Rect, Room, Weight }
 import ./item_list { Item }
 import ./shape { improves, needs_flip }
@@ -37,6 +38,7 @@ pub fn try_flip(root: Node, frame: Rect, proposal: Proposal, good_enough: F64) -
         root.laid_out(Room.of(frame)),
         flipped.laid_out(Room.of(frame)),
       )
+      and is_one_flip(flip, root, flipped, Room.of(frame))
       and has_thin_tile(flip.before, frame, root.weight(), good_enough)
       and improves_worst(flip.before, flip.after, frame, root.weight())
   }
@@ -59,12 +61,14 @@ fn flip_within(node: Node, room: Room, start: Size, proposal: Proposal) -> (Node
       and is_only_change(flip, flip.start - start, node.laid_out(room), flipped.laid_out(room))
   }
 
+  claim if result is some((flipped, flip)) { is_one_flip(flip, node, flipped, room) }
+
   :wall(wall) = node else return none
   middle = start + wall.first.tile_count()
   if wall.tile_count == proposal.room.tile_count {
     flipped = match proposal.mover {
-      :first => move_in(wall.first, wall.second, middle, proposal)
-      :second => move_in(wall.second, wall.first, start, proposal)
+      :first => move_in(wall.first, wall.second, middle, wall.axis, proposal)
+      :second => move_in(wall.second, wall.first, start, wall.axis, proposal)
     }
 
     return (flipped, Flip { start, before: node.tiles(room), after: flipped.tiles(room) })
@@ -81,7 +85,9 @@ fn flip_within(node: Node, room: Room, start: Size, proposal: Proposal) -> (Node
 }
 
 // Finds the host inside `node`, whose first tile is at `start`, and puts `mover` beside it.
-fn move_in(mover: Node, node: Node, start: Size, proposal: Proposal) -> Node {
+// `old_axis` is that of the wall that was between the two.
+fn move_in(mover: Node, node: Node, start: Size, old_axis: Axis, proposal: Proposal) -> Node {
+  claim moves_in(mover, proposal.mover, old_axis, node, result)
   claim result.weight() == mover.weight() + node.weight()
   claim result.tile_count() == mover.tile_count() + node.tile_count()
   claim every item: Item {
@@ -90,10 +96,18 @@ fn move_in(mover: Node, node: Node, start: Size, proposal: Proposal) -> Node {
 
   if node is :wall(wall) and wall.tile_count > proposal.host.tile_count {
     middle = start + wall.first.tile_count()
-    return if proposal.host.start < middle {
-      join(wall.axis, move_in(mover, wall.first, start, proposal), wall.second)
+
+    // Whatever is proposed, the mover doesn't jump a wall that runs alongside its old one.
+    is_first = if wall.axis == old_axis {
+      proposal.mover == :first
     } else {
-      join(wall.axis, wall.first, move_in(mover, wall.second, middle, proposal))
+      proposal.host.start < middle
+    }
+
+    return if is_first {
+      join(wall.axis, move_in(mover, wall.first, start, old_axis, proposal), wall.second)
+    } else {
+      join(wall.axis, wall.first, move_in(mover, wall.second, middle, old_axis, proposal))
     }
   }
 

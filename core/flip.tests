@@ -72,3 +72,16 @@ test "a tile that's too small to see doesn't prevent a flip" {
 
   expect try_flip(root, Rect.sized(50, 100), proposal, 1.0) is not none
 }
+
+test "a block doesn't jump over its neighbor, even if that's what is proposed" {
+  row = join(:vertical, leaf("m", 1), join(:vertical, leaf("near", 2), leaf("far", 1)))
+  proposal = Proposal {
+    room: Block { start: 0, tile_count: 3 },
+    mover: :first,
+    host: Block { start: 2, tile_count: 1 },
+    axis: :horizontal,
+  }
+
+  (_, flip) = flip_within(row, Room.of(Rect.sized(120, 90)), 0, proposal) else panic("it's a wall")
+  expect outline(flip.after) == ["m 0,0 90x30", "near 0,30 90x60", "far 90,0 30x90"]
+}

@@ -1,7 +1,8 @@
 import random
 import treemap { Item, Layout, Options, Rect, Tile }
 import ./helpers {
-  expect_sound, items_of, mean_ratio, numbered, random_items, random_weight, ratio, rect, rect_of,
+  cut_after, expect_sound, items_of, keep_sides, mean_ratio, numbered, random_items, random_weight,
+  ratio, rect, rect_of,
 }
 
 fn with_flips(max_flips: Size) -> Options { Options { max_flips } }
@@ -63,6 +64,18 @@ test "each flip improves the worst shape that it changes, and nothing else chang
   }
 
   expect tiles == update.layout.tiles()
+}
+
+test "a flip moves one block past another, and changes no sides within either" (seed: u32) {
+  var rng = random.new(seed)
+  before = Layout.new(Rect.sized(1_000_000, 700_000), random_items(edit rng, 25))
+  update = before.update(random_items(edit rng, 25), Options { max_flips: 20, good_enough: 1.0 })
+  for flip in update.flips {
+    expect flip.before.any(at => [true, false].any(is_vertical => {
+      (first, second) = cut_after(at, flip.before, is_vertical) else return false
+      keep_sides(first, flip.after) and keep_sides(second, flip.after)
+    }))
+  }
 }
 
 test "no flip is spent on a tile that rounding has made good enough" {
