@@ -16,7 +16,7 @@ import ./laws/adoption
 import ./laws/area
 import ./laws/cover
 import ./laws/improvement { are_needed, lead_to }
-import ./laws/locality { are_local }
+import ./laws/locality { are_local, only_flips_cross }
 import ./laws/reports { are_all_moves, are_true, only_in }
 import ./laws/saving
 import ./laws/sides { has_same_ids }
@@ -178,11 +178,14 @@ pub fn Layout.update(self, items: [Item], options: Options = Options {}) -> Upda
     sides.keeps_all_sides(@root, result.layout.tiles())
   }
 
+  claim if succeeds { only_flips_cross(@root, result.layout.tiles(), result.flips) }
   claim if succeeds and result.flips.is_empty() {
     stayers.keep_sides(@root, result.layout.tiles()) and stayers.never_cross(result.moves)
   }
 
-  (layout, flips) = @refitted(options.frame else @frame, items).repaired(options)
+  unflipped = @refitted(options.frame else @frame, items)
+  (layout, flips) = unflipped.repaired(options)
+  proof locality.flips_keep_other_sides(@root, unflipped.root, layout.root, flips, layout.frame)
   changes = compare(@tiles(), layout.tiles())
   proof stayers.moves_never_cross(@root, @frame, layout.tiles(), changes.moves)
   Update {
@@ -205,6 +208,7 @@ fn Layout.refitted(self, frame: Rect, items: [Item]) -> Layout fails ItemError {
     sides.keeps_all_sides(@root, tiles_of(result.root, frame))
   }
 
+  claim if succeeds { stayers.keeps_walls(@root, result.root) }
   claim if succeeds { stayers.keep_sides(@root, tiles_of(result.root, frame)) }
 
   root = refit(@root, frame, items)

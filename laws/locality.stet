@@ -1,12 +1,35 @@
 // A flip is local. It takes out one wall and puts in one, and every other wall keeps its tiles.
 import ../core/flip { Flip, Side }
 import ../core/geometry { Axis, Rect, Room }
-import ../core/tree { Node }
+import ../core/tree { Node, Tile, tiles_of }
+import ./reports { has_id }
+import ./sides { is_before, uses_of }
+import ./soundness { is_sound }
+import ./stayers { keeps_walls, separates }
 
 // The flips turn the map `first` into `last`, one wall at a time.
 pub spec fn are_local(flips: [Flip], first: Node?, last: Node?, frame: Rect) -> Bool {
   start = first else return last is none and flips.size == 0
   last is some(end) and any maps: List<Node> { are_steps(flips, maps, start, end, frame) }
+}
+
+// If a wall of the map `root` had two of the tiles on opposite sides, they're on those sides still,
+// unless a flip touched them both.
+pub spec fn only_flips_cross(root: Node?, tiles: [Tile], flips: [Flip]) -> Bool {
+  node = root else return true
+  every a in tiles {
+    every b in tiles {
+      every axis: Axis {
+        if separates(node, a.item.id, b.item.id, axis) {
+          is_before(a.rect, b.rect, axis) or touch_both(flips, a.item.id, b.item.id)
+        }
+      }
+    }
+  }
+}
+
+spec fn touch_both(flips: [Flip], a: Text, b: Text) -> Bool {
+  any flip in flips { has_id(flip.before, a) and has_id(flip.before, b) }
 }
 
 // `maps` has the map that each flip was made in.
@@ -58,4 +81,68 @@ pub spec fn moves_in(mover: Node, side: Side, axis: Axis, rest: Node, now: Node)
       or ((is_crosswise or side == :second)
         and identical(other.first, wall.first)
         and moves_in(mover, side, axis, wall.second, other.second)))
+}
+
+pub proof fn flips_keep_other_sides(
+  root: Node?,
+  first: Node?,
+  last: Node?,
+  flips: [Flip],
+  frame: Rect,
+) {
+  require keeps_walls(root, first), are_local(flips, first, last, frame), is_sound(last)
+  claim only_flips_cross(root, tiles_of(last, frame), flips)
+
+  if first is some(start) and last is some(end) {
+    stayers.tiles_are_held(end, Room.of(frame))
+    stayers.own_walls_part_tiles(end, Room.of(frame))
+    prove every maps: List<Node> {
+      if are_steps(flips, maps, start, end, frame) { keeps_other_walls(flips, start, end) }
+    } by {
+      steps_keep_walls(flips, maps, start, end, frame)
+    }
+  }
+}
+
+spec fn keeps_other_walls(flips: [Flip], was: Node, now: Node) -> Bool {
+  (every id: Text { uses_of(now, id) == uses_of(was, id) }) and every a: Text {
+    every b: Text {
+      every axis: Axis {
+        if separates(was, a, b, axis) { separates(now, a, b, axis) or touch_both(flips, a, b) }
+      }
+    }
+  }
+}
+
+proof fn steps_keep_walls(flips: [Flip], maps: [Node], first: Node, last: Node, frame: Rect) {
+  require are_steps(flips, maps, first, last, frame)
+  claim keeps_other_walls(flips, first, last)
+
+  if flips.last() is some(flip) and maps.last() is some(was) {
+    steps_keep_walls(flips[..flips.size - 1], maps[..maps.size - 1], first, was, frame)
+    flip_keeps_walls(flip, was, last, Room.of(frame))
+  }
+}
+
+proof fn flip_keeps_walls(flip: Flip, was: Node, now: Node, room: Room) {
+  claim if is_one_flip(flip, was, now, room) { keeps_other_walls([flip], was, now) }
+
+  if was is :wall(wall) and now is :wall(other) {
+    sides.uses_are_tiles(was, room)
+    keeps_ids(wall.first, :first, wall.axis, wall.second, now)
+    keeps_ids(wall.second, :second, wall.axis, wall.first, now)
+    flip_keeps_walls(flip, wall.first, other.first, wall.divide(room).0)
+    flip_keeps_walls(flip, wall.second, other.second, wall.divide(room).1)
+  }
+}
+
+proof fn keeps_ids(mover: Node, side: Side, axis: Axis, rest: Node, now: Node) {
+  claim if moves_in(mover, side, axis, rest, now) {
+    every id: Text { uses_of(now, id) == uses_of(mover, id) + uses_of(rest, id) }
+  }
+
+  if rest is :wall(wall) and now is :wall(other) {
+    keeps_ids(mover, side, axis, wall.first, other.first)
+    keeps_ids(mover, side, axis, wall.second, other.second)
+  }
 }
