@@ -92,6 +92,9 @@ pub fn Layout.adopt(frame: Rect, placements: [Placement]) -> Layout fails MapErr
     result.frame == frame and adoption.reproduces(result.tiles(), placements)
   }
 
+  claim never panics except ["deep recursion"]
+  claim terminates
+
   if placements.is_empty() { return Layout { frame, root: none } }
 
   Layout { frame, root: adopt(frame, placements) }
@@ -101,6 +104,7 @@ pub fn Layout.adopt(frame: Rect, placements: [Placement]) -> Layout fails MapErr
 pub fn Layout.from_json(text: Str) -> Layout fails BadSave {
   claim if succeeds { saved.holds_map(text, result.frame, result.root) }
   claim never panics
+  claim terminates
 
   (frame, root) = saved.load(text)
   Layout { frame, root }
@@ -108,6 +112,8 @@ pub fn Layout.from_json(text: Str) -> Layout fails BadSave {
 
 pub fn Layout.to_json(self) -> Text {
   claim if saving.is_shallow(@root) { Layout.from_json(result) == self }
+  claim never panics except ["deep recursion"]
+  claim terminates
 
   saved.save(@frame, @root)
 }
@@ -124,6 +130,8 @@ pub fn Layout.tiles(self) -> List<Tile> {
   claim if result.size <= area.max_tiles { area.matches_weights(result, @frame) }
   claim area.hides_weightless(result)
   claim result.is_empty() or result.sum(tile => tile.item.weight) > 0
+  claim never panics except ["deep recursion"]
+  claim terminates
 
   root = @root else return []
   proof cover.covers_frame(root, @frame)

@@ -113,6 +113,7 @@ fn node_in(room: Rect, corners: Corners) -> Node {
       nodes.push(node_in(strip, corners))
     }
 
+    proof adoption.row_adds_up(nodes, strips, room, axis, corners)
     node = join_all(axis, nodes)
     proof adoption.row_fits(node, axis, nodes, strips, room, corners)
     return node
@@ -133,6 +134,7 @@ fn strips_of(room: Rect, axis: Axis, corners: Corners) -> List<Rect> {
 
   var strips = List<Rect>(), rest = room, tile = corner_tile(room, corners).rect
   while tile.end(axis) < room.end(axis) {
+    decreases room.end(axis) - tile.end(axis)
     invariant adoption.start_of(rest, axis) < tile.end(axis)
     invariant is_row(strips + [rest], room, axis)
 
@@ -150,19 +152,27 @@ fn strips_of(room: Rect, axis: Axis, corners: Corners) -> List<Rect> {
 
 // Whether tiles begin all along the left edge of `room`, or for a horizontal wall, its top edge.
 fn starts_with_wall(room: Rect, axis: Axis, corners: Corners) -> Bool {
+  proved require is_filed(corners)
+
   along = axis.turned()
   var rest = room
-  while not rest.is_empty() {
-    tile = corners.get((rest.left, rest.top)) else return false
+  while corners.get((rest.left, rest.top)) is some(tile) {
+    decreases room.end(along) - adoption.start_of(rest, along)
+    invariant rest.end(along) == room.end(along)
+
+    if tile.rect.end(along) >= room.end(along) { return true }
+
     rest = rest.cut(along, tile.rect.end(along)).1
   }
 
-  true
+  false
 }
 
 // Keeps the tree shallow, however long a row is.
 fn join_all(axis: Axis, nodes: [Node]) -> Node {
   require not nodes.is_empty()
+  proved require nodes.sum(node => node.weight()) <= Int.max_value()
+  proved require nodes.sum(node => node.tile_count()) <= 1 << 56
   claim terminates
   claim is_joined(result, axis, nodes)
 

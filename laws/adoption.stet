@@ -39,10 +39,13 @@ pub spec fn is_filed(corners: Corners) -> Bool {
 
 // Laid out in `room`, the node has only tiles that were given, and exactly where they were given.
 pub spec fn fits(node: Node, room: Rect, corners: Corners) -> Bool {
-  has_area(room) and node.weight() == area_of(room) and every tile in node.laid_out(Room.of(room)) {
-    corners.get((tile.rect.left, tile.rect.top)) == placement_of(tile)
-      and tile.item.weight == area_of(tile.rect)
-  }
+  has_area(room)
+    and node.tile_count() <= node.weight()
+    and node.weight() == area_of(room)
+    and every tile in node.laid_out(Room.of(room)) {
+      corners.get((tile.rect.left, tile.rect.top)) == placement_of(tile)
+        and tile.item.weight == area_of(tile.rect)
+    }
 }
 
 // A wall on this axis divides `room` into `first` and `second`.
@@ -86,6 +89,7 @@ pub spec fn end_of(rect: Rect, axis: Axis) -> Int {
 // The walls of `node` on this axis have just these nodes between them.
 pub spec fn is_joined(node: Node, axis: Axis, nodes: [Node]) -> Bool {
   claim if result { node.weight() == nodes.sum(part => part.weight()) }
+  claim if result { node.tile_count() == nodes.sum(part => part.tile_count()) }
 
   if nodes.size <= 1 { return nodes.size == 1 and identical(node, nodes[0]) }
 
@@ -120,6 +124,26 @@ pub proof fn row_fits(
     row_fits(wall.first, axis, nodes[..middle], strips[..middle], first, corners)
     row_fits(wall.second, axis, nodes[middle..], strips[middle..], second, corners)
     wall_is_exact(room, axis, first, second)
+  }
+}
+
+pub proof fn row_adds_up(nodes: [Node], strips: [Rect], room: Rect, axis: Axis, corners: Corners) {
+  require is_row(strips, room, axis), nodes.size == strips.size
+  require every i in 0..nodes.size { fits(nodes[i], strips[i], corners) }
+  claim nodes.sum(node => node.tile_count()) <= nodes.sum(node => node.weight())
+  claim nodes.sum(node => node.weight()) == area_of(room)
+  decreases nodes.size
+
+  last = strips.size - 1
+  if last > 0 {
+    row_rises(strips, room, axis, last)
+    first = match axis {
+      :vertical => Rect { ..room, right: strips[last].left }
+      :horizontal => Rect { ..room, bottom: strips[last].top }
+    }
+
+    row_adds_up(nodes[..last], strips[..last], first, axis, corners)
+    wall_is_exact(room, axis, first, strips[last])
   }
 }
 
