@@ -20,6 +20,7 @@ pub fn repair(root: Node, frame: Rect, max_flips: Size, good_enough: F64) -> (No
   spec var maps: [Node] = []
   proof area.weights_add_up(root, Room.of(frame))
   while flips.size < max_flips {
+    decreases max_flips - flips.size
     invariant map.weight() == root.weight()
 
     // The flips so far account for every difference between the first map and this one.
@@ -35,7 +36,7 @@ pub fn repair(root: Node, frame: Rect, max_flips: Size, good_enough: F64) -> (No
       if flips.size == limit { break }
 
       // A proposal is out of date once a flip has touched its room.
-      (start, end) = (proposal.room.start, proposal.room.start + proposal.room.tile_count)
+      (start, end) = (proposal.room.start, proposal.room.end())
       if is_touched[start..end].has(true) { continue }
 
       (flipped, flip) = try_flip(map, frame, proposal, good_enough) else continue

@@ -80,6 +80,9 @@ pub fn Layout.new(frame: Rect, items: [Item]) -> Layout fails ItemError {
     result.frame == frame and shows_exactly(result.tiles(), items)
   }
 
+  claim never panics except ["deep recursion"]
+  claim terminates
+
   root = refit(none, frame, items)
   proof soundness.has_just(root, items)
   Layout { frame, root }
@@ -190,6 +193,9 @@ pub fn Layout.update(self, items: [Item], options: Options = Options {}) -> Upda
   claim if succeeds and result.flips.is_empty() {
     stayers.keep_sides(@root, result.layout.tiles()) and stayers.never_cross(result.moves)
   }
+
+  claim never panics except ["deep recursion"]
+  claim terminates
 
   unflipped = @refitted(options.frame else @frame, items)
   (layout, flips) = unflipped.repaired(options)

@@ -11,6 +11,10 @@ pub data Guest { host: Size, item: Item }
 // Splits each host's tile among itself and its guests, who have to be in order of their hosts.
 // `start` is the position of the node's first tile.
 pub fn admit(node: Node, room: Room, guests: [Guest], start: Int = 0) -> Node {
+  spec weight = node.weight() + guests.sum(guest => guest.item.weight)
+  spec tile_count = node.tile_count() + guests.size
+  proved require weight <= Int.max_value(), 0 <= start, start + tile_count <= 1 << 56
+  claim result.weight() == weight and result.tile_count() == tile_count
   claim every item: Item {
     result.count_of(item) == node.count_of(item) + guests.count(guest => guest.item == item)
   }

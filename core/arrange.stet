@@ -15,7 +15,9 @@ pub fn heaviest_first(take items: List<Item>) -> List<Item> {
 // nearest to square if the items are heaviest first.
 pub fn arrange(items: [Item], room: Room) -> Node {
   require not items.is_empty()
+  proved require items.sum(item => item.weight) <= Int.max_value()
   claim terminates
+  claim result.weight() == items.sum(item => item.weight) and result.tile_count() == items.size
   claim every item: Item { result.count_of(item) == items.count_of(item) }
 
   if items.size == 1 { return :leaf(items[0]) }
@@ -32,6 +34,7 @@ pub fn arrange(items: [Item], room: Room) -> Node {
 // How many items, from the start, come nearest to half of the total.
 fn weight_midpoint(items: [Item], total: Weight) -> Size {
   require items.size >= 2
+  proved require total == items.sum(item => item.weight)
   claim 1 <= result < items.size
 
   // Taking weightless items one at a time would make a tree as deep as the list is long.
@@ -39,6 +42,8 @@ fn weight_midpoint(items: [Item], total: Weight) -> Size {
 
   var count = 1, taken = items[0].weight
   while count < items.size - 1 and taken < total - taken - items[count].weight {
+    invariant taken == items[..count].sum(item => item.weight)
+
     taken += items[count].weight
     count += 1
   }

@@ -20,6 +20,8 @@ pub type Side = first | second
 // A node of the tree, named by the run of tiles that it holds, in the order of `Node.tiles`.
 pub data Block { start: Size, tile_count: Size }
 
+pub fn Block.end(self) -> Int { @start + @tile_count }
+
 // The wall that divides `room` goes, and the block on its `mover` side moves in with `host`.
 pub data Proposal { room: Block, mover: Side, host: Block, axis: Axis }
 
@@ -51,6 +53,7 @@ pub fn try_flip(root: Node, frame: Rect, proposal: Proposal, good_enough: F64) -
 
 // `start` is the position of the node's first tile. Returns none if the proposal names no wall.
 fn flip_within(node: Node, room: Room, start: Size, proposal: Proposal) -> (Node, Flip)? {
+  proved require start + node.tile_count() <= 1 << 56
   claim if result is some((flipped, _)) {
     every item: Item { flipped.count_of(item) == node.count_of(item) }
   }
@@ -87,6 +90,9 @@ fn flip_within(node: Node, room: Room, start: Size, proposal: Proposal) -> (Node
 // Finds the host inside `node`, whose first tile is at `start`, and puts `mover` beside it.
 // `old_axis` is that of the wall that was between the two.
 fn move_in(mover: Node, node: Node, start: Size, old_axis: Axis, proposal: Proposal) -> Node {
+  proved require mover.weight() + node.weight() <= Int.max_value()
+  proved require start + node.tile_count() <= 1 << 56,
+    mover.tile_count() + node.tile_count() <= 1 << 56
   claim moves_in(mover, proposal.mover, old_axis, node, result)
   claim result.weight() == mover.weight() + node.weight()
   claim result.tile_count() == mover.tile_count() + node.tile_count()

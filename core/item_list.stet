@@ -37,6 +37,10 @@ pub fn weights_by_id(items: [Item]) -> Map<Text, Weight> fails ItemError {
     every id: Text { Int(result.has(id)) == items.count(item => item.id == id) }
   }
 
+  claim if succeeds {
+    result.size == items.size and result.values().sum() == items.sum(item => item.weight)
+  }
+
   var weights = Map<Text, Weight>(), total = 0
   for done, item in items {
     invariant every id: Text {
@@ -46,6 +50,8 @@ pub fn weights_by_id(items: [Item]) -> Map<Text, Weight> fails ItemError {
     invariant every other: Item {
       times_listed(weights, other) == items[..done].count_of(other)
     }
+
+    invariant weights.size == done and weights.values().sum() == total
 
     if weights.has(item.id) { fail :duplicate_id(item.id) }
 
@@ -59,6 +65,7 @@ pub fn weights_by_id(items: [Item]) -> Map<Text, Weight> fails ItemError {
 
 pub fn items_of(weights: Map<Text, Weight>) -> List<Item> {
   claim every item: Item { result.count_of(item) == times_listed(weights, item) }
+  claim result.size == weights.size and result.sum(item => item.weight) == weights.values().sum()
 
   weights.map((id, weight) => Item { id, weight })
 }

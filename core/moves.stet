@@ -9,6 +9,8 @@ pub data Move { id: Text, from: Rect, to: Rect }
 // The mean distance that the four corners traveled, in the frame's units. It counts a change of
 // shape as well as of place, and is 0 only if the tile is exactly where it was.
 pub fn Move.distance(self) -> F64 {
+  claim never panics
+
   (left, right) = (F64(@to.left - @from.left), F64(@to.right - @from.right))
   (top, bottom) = (F64(@to.top - @from.top), F64(@to.bottom - @from.bottom))
   (left.hypot(top) + right.hypot(top) + left.hypot(bottom) + right.hypot(bottom)) / 4.0

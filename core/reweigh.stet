@@ -9,6 +9,9 @@ import ./tree { Node, count_in, join }
 // that has no new weight goes, and so does its wall, which leaves the room to the other side.
 // Returns none if every tile has gone.
 pub fn reweigh(node: Node, edit unplaced: Map<Text, Weight>) -> Node? {
+  proved require unplaced.values().sum() <= Int.max_value()
+  claim (result?.weight() else 0) + unplaced.values().sum() == (old unplaced).values().sum()
+  claim (result?.tile_count() else 0) + unplaced.size == (old unplaced).size
   claim every item: Item {
     count_in(result, item) + times_listed(unplaced, item) == times_listed(old unplaced, item)
   }

@@ -28,9 +28,24 @@ type Candidate { proposal: Proposal, worst_now: F64, worth: F64 }
 // The search for the best flip of one wall.
 type Search { room: Patch, axis: Axis, side: Side, mover: Patch }
 
+// If the patch has parts, they're smaller patches of the list.
+spec fn is_linked(patch: Patch, patches: [Patch]) -> Bool {
+  split = patch.split else return true
+  split.first < patches.size
+    and split.second < patches.size
+    and patches[split.first].block.tile_count < patch.block.tile_count
+    and patches[split.second].block.tile_count < patch.block.tile_count
+}
+
+spec fn are_linked(patches: [Patch]) -> Bool {
+  every patch in patches { is_linked(patch, patches) }
+}
+
 // Returns the best flip of each wall that has a tile thinner than `good_enough` in its room,
 // starting with those that help the thinnest tiles.
 pub fn propose_flips(root: Node, frame: Rect, good_enough: F64) -> List<Proposal> {
+  claim every proposal in result { proposal.room.end() <= root.tile_count() }
+
   if frame.is_empty() { return [] }
 
   var patches = List<Patch>()
@@ -54,6 +69,15 @@ fn survey(
   unit_mass: F64,
   edit patches: List<Patch>,
 ) -> Size {
+  proved require start + node.tile_count() <= 1 << 56, are_linked(patches)
+  claim are_linked(patches) and result == patches.size - 1 and result >= (old patches).size
+  claim every at in 0..(old patches).size { patches[at].block == (old patches)[at].block }
+  claim every at in (old patches).size..patches.size {
+    patches[at].block.end() <= start + node.tile_count()
+  }
+
+  claim patches[result].block.tile_count == node.tile_count()
+
   block = Block { start, tile_count: node.tile_count() }
   var patch = Patch {
     block,
@@ -86,6 +110,9 @@ fn survey(
 }
 
 fn best_flip(patches: [Patch], room: Patch) -> Candidate? {
+  proved require are_linked(patches), is_linked(room, patches)
+  claim result is none or result?.proposal.room == room.block
+
   split = try room.split
   var best: Candidate? = none
   for side in Side.all {
@@ -107,6 +134,11 @@ fn Search.try_hosts(
   outside: Outcome,
   edit best: Candidate?,
 ) {
+  proved require are_linked(patches), is_linked(host, patches)
+  claim best?.proposal.room == (old best)?.proposal.room or best?.proposal.room == @room.block
+  claim terminates
+  decreases host.block.tile_count
+
   if @worth(outside) <= worth_to_beat(best) { return }
 
   for axis in Axis.all {
@@ -125,7 +157,7 @@ fn Search.try_hosts(
     (part, rest) = (patches[split.on(side)], patches[split.opposite(side)])
     (part_aspect, rest_aspect) = divide(aspect, split.axis, part.mass + @mover.mass, rest.mass)
 
-    // allow(may-not-terminate): a patch's parts come before it in the list.
+    // allow(deep-input): it goes no deeper than the tree does.
     @try_hosts(patches, part, part_aspect, outside.including(rest, rest_aspect), edit best)
   }
 }

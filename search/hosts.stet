@@ -32,6 +32,9 @@ pub fn choose_hosts(root: Node, frame: Rect, newcomers: [Item]) -> List<Guest> {
     result.count(guest => guest.item == item) == newcomers.count_of(item)
   }
 
+  claim result.size == newcomers.size
+  claim result.sum(guest => guest.item.weight) == newcomers.sum(item => item.weight)
+
   var hosts = List<Host>()
   add_hosts(root, aspect_of(frame), 1.0, edit hosts)
   hosts.sort_by(host => host.mass)
@@ -42,6 +45,9 @@ pub fn choose_hosts(root: Node, frame: Rect, newcomers: [Item]) -> List<Guest> {
     invariant every other: Item {
       guests.count(guest => guest.item == other) == newcomers[..done].count_of(other)
     }
+
+    invariant guests.sum(guest => guest.item.weight) == newcomers[..done].sum(other => other.weight)
+    invariant 0 <= best < hosts.size
 
     mass = mass_of(item.weight)
 
@@ -58,6 +64,8 @@ pub fn choose_hosts(root: Node, frame: Rect, newcomers: [Item]) -> List<Guest> {
 }
 
 fn add_hosts(node: Node, aspect: Aspect, depth_cost: F64, edit hosts: List<Host>) {
+  claim hosts.size > (old hosts).size
+
   match node {
     :leaf(item) => {
       mass = mass_of(item.weight)
@@ -74,8 +82,10 @@ fn add_hosts(node: Node, aspect: Aspect, depth_cost: F64, edit hosts: List<Host>
 
 // Returns some hosts of about the right weight, or the nearest to it. `hosts` is lightest first.
 fn sample(hosts: [Host], mass: F64, edit rng: random.Rng) -> List<Int> {
+  claim every at in result { 0 <= at < hosts.size }
+
   lightest = hosts.partition_point(host => host.mass < mass * lightest_host)
-  heaviest = hosts.partition_point(host => host.mass <= mass * heaviest_host)
+  heaviest = lightest + hosts[lightest..].partition_point(host => host.mass <= mass * heaviest_host)
   start = max(lightest - sample_size / 2, 0)
   count = min(heaviest + sample_size / 2, hosts.size) - start
   if count <= sample_size { return List.filled_by(count, at => start + at) }

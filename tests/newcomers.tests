@@ -40,6 +40,21 @@ test "any comings and goings give sound layouts" (frame: Rect, updates: List<Map
   }
 }
 
+type Bits = Int where 0 <= it < 60
+
+test "any weights that can be shown are, however lopsided" (
+  frame: Rect,
+  updates: List<Map<Id, Bits>>,
+) {
+  var layout = Layout.new(frame, [])
+  for weights in updates {
+    // Twelve of the largest weights still fit in an Int.
+    items = weights.map((id, bits) => Item { id: "{id}", weight: 1 << bits })
+    layout = layout.update(items, Options { max_flips: 1 << 56, good_enough: 1.0 }).layout
+    expect_sound(layout, items)
+  }
+}
+
 test "shapes stay fair however many newcomers there are" {
   var rng = random.new(2)
   items = random_items(edit rng, 400)
