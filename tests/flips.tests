@@ -18,6 +18,15 @@ test "a tile that has become thin is flipped" {
   expect before.update(items, Options { good_enough: 2.5 }).flips.is_empty()
 }
 
+test "an update spends the flips that the last one ran out of" {
+  before = Layout.new(Rect.sized(100, 100), numbered([1, 1, 1, 1]))
+  items = numbered([1, 1, 1, 1])
+  first = before.update(items, Options { max_flips: 1, frame: Rect.sized(400, 100) })
+  second = first.layout.update(items, with_flips(1))
+  expect first.flips.size == 1 and second.flips.size == 1
+  expect second.layout.tiles().all(tile => ratio(tile.rect) == 1.0)
+}
+
 test "a single flip goes to the thinnest tile" {
   // There are two columns of two tiles. In a wide frame, the heavier column's are the thinner.
   before = Layout.new(Rect.sized(100, 100), numbered([1, 1, 1, 1]))

@@ -47,3 +47,17 @@ test "a tile that leaves is reported where it last was" {
   expect update.moves == [Move { id: "a", from: rect(0, 0, 50, 50), to: rect(0, 0, 100, 50) }]
   expect update.departures.map(tile => tile.rect) == [rect(50, 0, 100, 50)]
 }
+
+test "a distance counts each corner's own journey" (from: Rect, to: Rect) {
+  (starts, ends) = (corners_of(from), corners_of(to))
+  journeys = List.filled_by(4, at => {
+    (across, down) = (ends[at].0 - starts[at].0, ends[at].1 - starts[at].1)
+    F64(across * across + down * down).sqrt()
+  })
+
+  expect (Move { id: "a", from, to }.distance() - journeys.sum() / 4.0).abs() < 1e-6
+}
+
+fn corners_of(r: Rect) -> [(Int, Int); 4] {
+  [(r.left, r.top), (r.right, r.top), (r.left, r.bottom), (r.right, r.bottom)]
+}

@@ -14,6 +14,15 @@ test "a newcomer splits the tile that suits it, and the others keep their places
   expect rect_of(after, "small") == rect(80, 50, 100, 100)
 }
 
+test "a newcomer isn't handed the tile of an item that leaves" {
+  before = Layout.new(Rect.sized(120, 100), items_of([("gone", 2), ("b", 1), ("c", 1)]))
+  after = before.update(items_of([("new", 2), ("b", 1), ("c", 1)]), no_flips).layout
+
+  // The wall beside the old tile has gone, so the one between b and c crosses the whole frame.
+  expect after.tiles().count(tile => tile.rect.width() == 120) == 1
+  expect rect_of(after, "new") != rect_of(before, "gone")
+}
+
 test "if nothing stays, the newcomers get a first layout" {
   frame = Rect.sized(300, 200)
   items = numbered([5, 4, 3, 2, 1])

@@ -53,6 +53,15 @@ test "a damaged save is refused" {
   expect Layout.from_json(text) fails BadSave { .. }
 }
 
+test "a refusal says what's wrong with the save" {
+  _ = Layout.from_json(document([tile("a", 1), tile("a", 1), wall])) catch e {
+    expect "{e}" == "this isn't a saved layout: more than one item has the id a"
+    return
+  }
+
+  expect false
+}
+
 test "every short list of parts is restored if it's one map, and otherwise refused" {
   choices: List<Text> = [tile("a", 0), tile("b", 1), tile("c", 2), wall]
   for size in 1..=5 {
