@@ -95,6 +95,7 @@ pub fn Layout.adopt(frame: Rect, placements: [Placement]) -> Layout fails MapErr
     result.frame == frame and adoption.reproduces(result.tiles(), placements)
   }
 
+  claim if fails error { adoption.is_deserved(error, frame, placements) }
   claim never panics except ["deep recursion"]
   claim terminates
 

@@ -56,6 +56,8 @@ fn check_cover(frame: Rect, placements: [Placement]) fails MapError {
     could_cover(placements, frame) and (placements.is_empty() or has_area(frame))
   }
 
+  claim if fails error { adoption.is_deserved(error, frame, placements) }
+
   var ids = Set<Text>(), unpaired = Set<(Int, Int)>(), area_left = Int(frame.area())
   pair_corners(frame, edit unpaired)
   for done, tile in placements {
@@ -91,6 +93,7 @@ fn node_in(room: Rect, corners: Corners) -> Node {
   max_depth max_nesting
   proved require is_filed(corners), has_area(room)
   claim if succeeds { fits(result, room, corners) }
+  claim if fails MapError(error) { error is :gap_or_overlap | :interlocked(_) }
 
   tile = corner_tile(room, corners)
   if tile.rect == room { return :leaf(Item { id: tile.id, weight: room.area() }) }

@@ -1,5 +1,5 @@
 // An adopted map has exactly the tiles that it was given.
-import ../core/adopt { Corners, Placement }
+import ../core/adopt { Corners, MapError, Placement }
 import ../core/geometry { Axis, Rect, Room, fine_per_unit }
 import ../core/tree { Node, Tile }
 import ./area
@@ -12,6 +12,18 @@ import ./soundness { is_sound }
 pub spec fn reproduces(tiles: [Tile], placements: [Placement]) -> Bool {
   (every tile in tiles { tile.item.weight == area_of(tile.rect) }) and every placement: Placement {
     tiles.map(tile => placement_of(tile)).count_of(placement) == placements.count_of(placement)
+  }
+}
+
+// An error that names a tile is right about it. Nothing is said here of the other errors.
+pub spec fn is_deserved(error: MapError, frame: Rect, placements: [Placement]) -> Bool {
+  match error {
+    :duplicate_id(id) => placements.count(tile => tile.id == id) > 1
+    :empty_tile(id) => any tile in placements { tile.id == id and not has_area(tile.rect) }
+    :outside_frame(id) => any tile in placements {
+      tile.id == id and not cover.is_inside(tile.rect, frame)
+    }
+    :gap_or_overlap | :interlocked(_) | :too_deep => true
   }
 }
 

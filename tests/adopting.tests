@@ -37,6 +37,14 @@ test "any map of straight cuts is adopted exactly" (seed: u32, cuts: u8) {
   expect_adopted(frame, rects)
 }
 
+test "the tiles of any layout are adopted, in a frame of any size" (
+  frame: Rect,
+  weights: List<u32>,
+) {
+  layout = Layout.new(frame, numbered(weights.map(weight => Int(weight) + 1)))
+  expect_adopted(frame, layout.tiles().map(tile => tile.rect).filter(r => not r.is_empty()))
+}
+
 test "an adopted map's walls slide" {
   before = Layout.adopt(
     Rect.sized(90, 60),
