@@ -52,6 +52,7 @@ pub fn weights_by_id(items: [Item]) -> Map<Text, Weight> fails ItemError {
     }
 
     invariant weights.size == done and weights.values().sum() == total
+    invariant total == items[..done].sum(other => other.weight)
 
     if weights.has(item.id) { fail :duplicate_id(item.id) }
 
