@@ -161,7 +161,6 @@ fn starts_with_wall(room: Rect, axis: Axis, corners: Corners) -> Bool {
   var rest = room
   while corners.get((rest.left, rest.top)) is some(tile) {
     decreases room.end(along) - adoption.start_of(rest, along)
-    invariant rest.end(along) == room.end(along)
 
     if tile.rect.end(along) >= room.end(along) { return true }
 

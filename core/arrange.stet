@@ -42,8 +42,6 @@ fn weight_midpoint(items: [Item], total: Weight) -> Size {
 
   var count = 1, taken = items[0].weight
   while count < items.size - 1 and taken < total - taken - items[count].weight {
-    invariant taken == items[..count].sum(item => item.weight)
-
     taken += items[count].weight
     count += 1
   }

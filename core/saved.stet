@@ -101,6 +101,7 @@ fn assemble(parts: [Part]) -> Node? fails BadSave {
           fail BadSave { reason: "its walls nest over {max_saved_depth} deep" }
         }
 
+        // The new wall's totals can't overflow, since they're part of the whole map's.
         prove unjoined.sum(((node, _)) => node.weight()) >= 0
         prove unjoined.sum(((node, _)) => node.tile_count()) >= 0
         prove first.weight() + second.weight() <= saving.weight_among(parts[..done])

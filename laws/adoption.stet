@@ -155,18 +155,12 @@ pub proof fn row_adds_up(nodes: [Node], strips: [Rect], room: Rect, axis: Axis, 
     }
 
     row_adds_up(nodes[..last], strips[..last], first, axis, corners)
-    wall_is_exact(room, axis, first, strips[last])
   }
 }
 
 proof fn row_rises(strips: [Rect], room: Rect, axis: Axis, at: Int) {
   require is_row(strips, room, axis), 0 <= at < strips.size
   claim start_of(room, axis) <= start_of(strips[at], axis) < end_of(room, axis)
-
-  prove every i in 0..strips.size { start_of(strips[0], axis) <= start_of(strips[i], axis) }
-  prove every i in 0..strips.size {
-    end_of(strips[strips.size - 1 - i], axis) <= end_of(strips[strips.size - 1], axis)
-  }
 }
 
 // With areas for weights, a wall lands exactly where it was.
@@ -245,7 +239,5 @@ proof fn none_is_missing(some_of: [Placement], all: [Placement]) {
   if all.last() is some(last) {
     rest = if some_of.find(last) is some(at) { some_of.without(at) } else { some_of }
     none_is_missing(rest, all[..all.size - 1])
-  } else if some_of.size > 0 {
-    prove some_of.count_of(some_of[0]) > 0
   }
 }

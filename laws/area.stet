@@ -156,8 +156,10 @@ proof fn sides_are_near(width: Int, height: Int, fine_width: Int, fine_height: I
     (width + height + 1) * fine_square,
   )
 
-  // Rounding the width changes the area by at most the height, and the other way around.
+  // Rounding the width changes the area by at most the height.
   scale_near(width * fine_per_unit, fine_width, fine_per_unit, fine_height)
+
+  // Rounding the height changes it by at most the width.
   scale_near(height * fine_per_unit, fine_height, fine_per_unit, width * fine_per_unit)
 }
 

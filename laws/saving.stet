@@ -122,9 +122,6 @@ pub proof fn parts_differ(before_a: [Part], a: Node, before_b: [Part], b: Node) 
   require before_a + parts_of(a) == before_b + parts_of(b)
   claim a == b and before_a == before_b
 
-  prove (before_a + parts_of(a)).last() == parts_of(a).last()
-  prove (before_b + parts_of(b)).last() == parts_of(b).last()
-
   if a is :wall(one) and b is :wall(other) {
     parts_differ(
       before_a + parts_of(one.first),

@@ -51,11 +51,6 @@ pub proof fn distinct_ids(items: [Item]) {
   if items.last() is some(last) {
     earlier = items[..items.size - 1]
     distinct_ids(earlier)
-    prove every id: Text {
-      items.count(item => item.id == id)
-        == earlier.count(item => item.id == id) + Int(last.id == id)
-    }
-
     count_range(earlier, item => item.id == last.id)
   }
 }

@@ -46,7 +46,6 @@ pub fn choose_hosts(root: Node, frame: Rect, newcomers: [Item]) -> List<Guest> {
       guests.count(guest => guest.item == other) == newcomers[..done].count_of(other)
     }
 
-    invariant guests.sum(guest => guest.item.weight) == newcomers[..done].sum(other => other.weight)
     invariant 0 <= best < hosts.size
 
     mass = mass_of(item.weight)
