@@ -8,11 +8,13 @@
 ## Rules that must always hold
 1. The tiles cover the frame exactly, with no gap, no overlap and nothing outside.
 2. Each of my items has one tile, and no other tile is left over.
-3. A tile's area is its weight's share of the frame, apart from the rounding of its own edges.
-4. If only weights change and I allow no flips, every tile stays on the same side of each wall.
-5. A flip is made only if it improves the worst shape that it touches.
-6. I never get more flips than I allowed.
-7. The moves that I'm told of are the moves that happened.
+3. A tile's area is its weight's share of the frame, apart from the rounding of its own edges. An item that weighs 0 has an empty tile.
+4. If I allow no flips, every tile that stays is on the same side of each wall, even if others come and go.
+5. A flip is made only if the worst shape that it touches isn't good enough, and the flip improves it.
+6. I never get more flips than I allowed, and each takes out just one wall and puts in one.
+7. I'm told of every move, arrival and departure, and of none that didn't happen.
+8. A map that I adopt, or save and restore, is exactly the map that I gave.
+9. Whatever I pass in, a call answers or refuses. It doesn't panic or run forever.
 
 ## Other rules that a user would notice
 - The same layout and items always give the same result, in whatever order the items are listed.
@@ -20,10 +22,11 @@
 - Otherwise a newcomer splits a tile that stays. It isn't handed a departed item's tile, where it could be mistaken for that item.
 - Several newcomers may split the same tile.
 - A flip touches every tile in the room of the wall that it takes out. Their shapes are judged after rounding, as the long side over the short one. An empty tile is the worst shape of all, unless it's owed less than one square unit, and then it doesn't count.
+- `good_enough` is judged on those same shapes, and one that equals it is good enough. A flip for a thinner tile may still move tiles that are good enough.
 - A flip has to promise a shape that's about 10% better, and more if it stretches many tiles. So a thin tile may stay thin while there are flips to spare, as a very light one beside heavy ones must.
 - An update may flip even if no weight has changed, since earlier updates may have run out of flips.
 - Tiles are listed with those left of or above a wall first, and moves and arrivals are in the same order.
 - A frame may be empty, and then so is every tile.
 - `adopt` refuses an empty tile, since nothing says where it belongs. Leave it out, and it arrives with the next update.
 - Where two walls cross in an adopted map, the shorter one goes through, and the other is two walls that slide separately.
-- To protect the stack, `adopt` refuses rooms that nest more than 4,096 deep, and `from_json` walls that nest more than 50,000 deep.
+- To protect the stack, `adopt` refuses rooms that nest more than 4,096 deep, and `from_json` walls that nest more than 50,000 deep. `update` and `to_json` have no such limit, so a map that's restored near it may grow too deep to restore again.

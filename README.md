@@ -69,17 +69,29 @@ A flip takes out one wall and puts in another, and nothing outside the old wall'
 In bench/main.stet, an update takes under 1 ms for 1,000 tiles, 0.15 s for 100,000, and 2 s for a million.
 
 ## What's proved
-These hold for every call that returns. laws/ has their exact wording.
-- A layout's tiles, if it has any, cover the frame exactly: no gap, no overlap and nothing outside.
-- After `new` or `update`, each item has exactly one tile, and there are no others. Those calls refuse only the three kinds of list above.
+laws/ has the exact wording, and the claims are on the calls in treemap.stet.
+
+Of every layout, however it was made:
+- Its tiles, if it has any, cover the frame exactly: no gap, no overlap and nothing outside. No two have the same id, and not all of them weigh 0.
 - A tile's area is its weight's share of the frame, give or take its width + its height + 2. That's about half a unit on each edge. The proof is for up to 8 million tiles.
-- If no item comes or goes and no flip is made, every tile stays on the same side of each wall whose rectangle it's in.
-- There are never more than `max_flips` flips. Each makes the worst shape among the tiles that it touches strictly better, leaving aside empty tiles that are owed less than one square unit. That rule is checked on every flip, and what's proved is that the check is right and that nothing gets around it.
-- Each reported move starts at its item's old tile and ends at its new one.
+- An item that weighs 0 has an empty tile.
+
+Of `new` and `update`:
+- Each item has exactly one tile, and there are no others. They refuse only the three kinds of list above.
+- Two tiles that stay, on opposite sides of a wall whose rectangle they're both in, keep those sides unless a flip touches them both. That holds whether or not they touch, and whatever else comes or goes. So with no flips, of any two tiles that stay, one was to the left of the other and still is, or was above it and still is.
+- Every tile is reported once, as a move, an arrival or a departure, in the order of the tiles. A move starts at its item's old tile and ends at its new one.
+- There are never more than `max_flips` flips. Each takes out one wall and puts in one. The block on one side of the old wall moves in with a block that faced it across that wall, every other wall keeps its tiles on their sides, and nothing outside the old wall's rectangle moves. That rectangle may be the whole frame.
+- The worst shape that a flip touches is thinner than `good_enough`, and the flip makes it strictly better. That leaves aside empty tiles that are owed less than one square unit. These two rules are checked on every flip, and what's proved is that the checks are right and that nothing gets around them.
+
+Of the other calls:
+- If `adopt` accepts a map, the layout has exactly the ids and rectangles that it was given, each weighing its area. If it blames a tile for a repeated id, no area or reaching outside the frame, it's right.
+- `from_json` restores exactly the layout that `to_json` saved, if its walls nest at most 50,000 deep. For any other text, it either fails or returns the layout that the text describes.
+
+None of the calls in the table above panics, unless it runs out of stack or memory. `new`, `update`, `tiles`, `adopt`, `to_json` and `from_json` always come to an end.
 
 ## What's only tested
-- That every tile is reported once, as a move, an arrival or a departure, and that the distances are right.
+- That `adopt` accepts every map that comes apart by straight cuts, and that it's right when it reports a gap, a pinwheel or too deep a map. The tests try every tiling of a 4 by 3 frame, and random larger ones.
+- That the stack is enough. The tests update the deepest maps that `adopt` and `from_json` allow, and see that a stream of newcomers leaves a map shallow. Nothing proves a limit on how deep updates can make it.
+- That the distances are right.
 - How good the choices are: that newcomers get suitable tiles, that flips are found and go to the thinnest tiles first, and that the map moves far less than one that's laid out afresh.
-- That the other tiles keep their places when items come and go.
-- That `adopt` and `from_json` reproduce a map exactly, and refuse bad input.
-- That no call panics or runs forever. Overflow and indexes that aren't proved safe are checked at run time.
+- That a newcomer splits a tile that stays, and that the order of the items makes no difference.
