@@ -1,6 +1,7 @@
 // An item that weighs 0 can't be seen, so it mustn't decide how the other tiles look.
-import treemap { Layout, Options, Rect }
-import ./helpers { numbered, ratio }
+import random
+import treemap { Item, Layout, Options, Rect, Tile }
+import ./helpers { numbered, random_items, ratio }
 
 fn worst_in_sight(layout: Layout) -> F64 {
   ratios = layout.tiles().filter(tile => not tile.rect.is_empty()).map(tile => ratio(tile.rect))
@@ -19,4 +20,33 @@ test "a crowd of tiles that are too light to see doesn't prevent a flip" {
   before = Layout.new(Rect.sized(100, 100), items)
   after = before.update(items, Options { frame: Rect.sized(100, 200) }).layout
   expect worst_in_sight(after) == 1.0
+}
+
+// Weights from 0 to 3, as counts of things often are.
+fn small_counts(edit rng: random.Rng, count: Size) -> List<Item> {
+  numbered([1] + List.filled_by(count - 1, _ => rng.below(4)))
+}
+
+fn weighted_tiles(layout: Layout) -> List<Tile> {
+  layout.tiles().filter(tile => tile.item.weight > 0)
+}
+
+test "newcomers that weigh nothing change nothing that can be seen" (seed: u32, crowd: u8) {
+  var rng = random.new(seed)
+  before = Layout.new(Rect.sized(1600, 900), random_items(edit rng, 20))
+  items = small_counts(edit rng, 30).filter(item => item.weight > 0)
+  weightless = List.filled_by(crowd, at => Item { id: "weightless {at}", weight: 0 })
+  options = Options { max_flips: 20 }
+  expect weighted_tiles(before.update(items + weightless, options).layout)
+    == before.update(items, options).layout.tiles()
+}
+
+test "the unit of the weights makes no difference to the flips" (seed: u32) {
+  var rng = random.new(seed)
+  before = Layout.new(Rect.sized(1600, 900), random_items(edit rng, 30))
+  kilobytes = small_counts(edit rng, 30)
+  bytes = kilobytes.map(item => Item { ..item, weight: item.weight * 1024 })
+  options = Options { max_flips: 20 }
+  expect weighted_tiles(before.update(kilobytes, options).layout).map(tile => tile.rect)
+    == weighted_tiles(before.update(bytes, options).layout).map(tile => tile.rect)
 }
