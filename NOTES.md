@@ -23,7 +23,8 @@
 - Several newcomers may split the same tile.
 - A flip touches every tile in the room of the wall that it takes out. Their shapes are judged after rounding, as the long side over the short one. An empty tile is the worst shape of all, unless it's owed less than one square unit, and then it doesn't count.
 - `good_enough` is judged on those same shapes, and one that equals it is good enough. A flip for a thinner tile may still move tiles that are good enough.
-- A flip has to promise a shape that's about 10% better, and more if it stretches many tiles. So a thin tile may stay thin while there are flips to spare, as a very light one beside heavy ones must.
+- A flip has to promise a shape that's about 10% better, and more if it stretches many tiles that can be seen. So a thin tile may stay thin while there are flips to spare, as a very light one beside heavy ones must.
+- A newcomer that weighs 0 changes nothing that can be seen. But an empty tile keeps its place, so no flip carries a neighbor past it to the tiles beyond.
 - An update may flip even if no weight has changed, since earlier updates may have run out of flips.
 - Tiles are listed with those left of or above a wall first, and moves and arrivals are in the same order.
 - A frame may be empty, and then so is every tile.

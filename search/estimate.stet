@@ -1,5 +1,5 @@
 // Rough geometry, for guessing which change will give good shapes. No tile is placed by it.
-import ../core/geometry { Axis, Rect, Weight }
+import ../core/geometry { Axis, Rect }
 
 // Width over height.
 pub type Aspect = F64
@@ -9,9 +9,11 @@ pub fn aspect_of(frame: Rect) -> Aspect {
   if frame.is_empty() { 1.0 } else { F64(frame.width()) / F64(frame.height()) }
 }
 
-// The aspects of the two parts into which a wall divides a room.
-pub fn divide(room: Aspect, axis: Axis, one_mass: F64, other_mass: F64) -> (Aspect, Aspect) {
-  mass = one_mass + other_mass
+// The aspects of the two parts into which a wall divides a room. A part that weighs nothing takes
+// nothing from the other.
+pub fn divide(room: Aspect, axis: Axis, one_weight: F64, other_weight: F64) -> (Aspect, Aspect) {
+  (one_mass, other_mass) = (mass_of(one_weight), mass_of(other_weight))
+  mass = mass_of(one_weight + other_weight)
   match axis {
     :vertical => (room * one_mass / mass, room * other_mass / mass)
     :horizontal => (room * mass / one_mass, room * mass / other_mass)
@@ -22,6 +24,4 @@ pub fn divide(room: Aspect, axis: Axis, one_mass: F64, other_mass: F64) -> (Aspe
 pub fn thinness(aspect: Aspect) -> F64 { max(aspect, 1.0 / aspect) }
 
 // A weight that's safe to divide by. Nothing counts as a little less than the least real weight.
-pub fn mass_of(weight: Weight) -> F64 {
-  if weight == 0 { 0.5 } else { F64(weight) }
-}
+pub fn mass_of(weight: F64) -> F64 { max(weight, 0.5) }

@@ -5,17 +5,26 @@
 import ../core/flip { Block, Proposal, Side }
 import ../core/geometry { Axis, Rect }
 import ../core/tree { Node }
-import ./estimate { Aspect, aspect_of, divide, mass_of }
+import ./estimate { Aspect, aspect_of, divide }
 
 // A flip's worth is the logarithm of the factor by which it improves the worst shape, less a charge
-// for each tile that it stretches. The charge keeps flips local, and the minimum keeps a wall from
-// flipping back and forth as weights waver.
+// for each tile in sight that it stretches. The charge keeps flips local, and the minimum keeps a
+// wall from flipping back and forth as weights waver.
 const charge_per_stretch = 0.02
 const least_worth = 0.1
 
 // A node of the tree as it lies now. `widest` is the greatest width over height among its tiles,
-// and `tallest` the greatest height over width.
-type Patch { block: Block, mass: F64, aspect: Aspect, widest: F64, tallest: F64, split: Split? }
+// and `tallest` the greatest height over width. `in_sight` counts its tiles, but one that's owed
+// less than a square unit only counts for the part that it's owed.
+type Patch {
+  block: Block,
+  weight: F64,
+  in_sight: F64,
+  aspect: Aspect,
+  widest: F64,
+  tallest: F64,
+  split: Split?,
+}
 
 // `first` and `second` are positions in the list of patches.
 type Split { axis: Axis, first: Size, second: Size }
@@ -61,12 +70,12 @@ pub fn propose_flips(root: Node, frame: Rect, good_enough: F64) -> List<Proposal
 }
 
 // Adds a patch for each node, and returns the position of this node's. A tile that weighs less than
-// `unit_mass` is owed less than a square unit, so no flip could give it a good shape.
+// `unit_weight` is owed less than a square unit, so no flip could give it a good shape.
 fn survey(
   node: Node,
   aspect: Aspect,
   start: Size,
-  unit_mass: F64,
+  unit_weight: F64,
   edit patches: List<Patch>,
 ) -> Size {
   proved require start + node.tile_count() <= 1 << 56, are_linked(patches)
@@ -81,7 +90,8 @@ fn survey(
   block = Block { start, tile_count: node.tile_count() }
   var patch = Patch {
     block,
-    mass: mass_of(node.weight()),
+    weight: F64(node.weight()),
+    in_sight: 0.0,
     aspect,
     widest: 0.0,
     tallest: 0.0,
@@ -89,16 +99,20 @@ fn survey(
   }
 
   match node {
-    :leaf(item) => if F64(item.weight) >= unit_mass {
-      patch.widest = aspect
-      patch.tallest = 1.0 / aspect
+    :leaf(_) => {
+      patch.in_sight = min(patch.weight / unit_weight, 1.0)
+      if patch.weight >= unit_weight {
+        patch.widest = aspect
+        patch.tallest = 1.0 / aspect
+      }
     }
     :wall(wall) => {
       (first_aspect, second_aspect) =
-        divide(aspect, wall.axis, mass_of(wall.first.weight()), mass_of(wall.second.weight()))
+        divide(aspect, wall.axis, F64(wall.first.weight()), F64(wall.second.weight()))
       middle = start + wall.first.tile_count()
-      first = survey(wall.first, first_aspect, start, unit_mass, edit patches)
-      second = survey(wall.second, second_aspect, middle, unit_mass, edit patches)
+      first = survey(wall.first, first_aspect, start, unit_weight, edit patches)
+      second = survey(wall.second, second_aspect, middle, unit_weight, edit patches)
+      patch.in_sight = patches[first].in_sight + patches[second].in_sight
       patch.widest = max(patches[first].widest, patches[second].widest)
       patch.tallest = max(patches[first].tallest, patches[second].tallest)
       patch.split = Split { axis: wall.axis, first, second }
@@ -139,10 +153,12 @@ fn Search.try_hosts(
   claim terminates
   decreases host.block.tile_count
 
+  // A wall beside a weightless block can't be seen, so it's not worth taking out or putting in.
+  if @mover.weight == 0.0 or host.weight == 0.0 { return }
   if @worth(outside) <= worth_to_beat(best) { return }
 
   for axis in Axis.all {
-    (mover_aspect, host_aspect) = divide(aspect, axis, @mover.mass, host.mass)
+    (mover_aspect, host_aspect) = divide(aspect, axis, @mover.weight, host.weight)
     worth = @worth(outside.including(@mover, mover_aspect).including(host, host_aspect))
     if worth > worth_to_beat(best) {
       proposal = Proposal { room: @room.block, mover: @side, host: host.block, axis }
@@ -155,7 +171,8 @@ fn Search.try_hosts(
     if split.axis == @axis and side != @side { continue }
 
     (part, rest) = (patches[split.on(side)], patches[split.opposite(side)])
-    (part_aspect, rest_aspect) = divide(aspect, split.axis, part.mass + @mover.mass, rest.mass)
+    (part_aspect, rest_aspect) =
+      divide(aspect, split.axis, part.weight + @mover.weight, rest.weight)
 
     // allow(deep-input): it goes no deeper than the tree does.
     @try_hosts(patches, part, part_aspect, outside.including(rest, rest_aspect), edit best)
@@ -173,7 +190,7 @@ fn Outcome.including(self, patch: Patch, aspect: Aspect) -> Outcome {
   widening = aspect / patch.aspect
   Outcome {
     worst: max(@worst, max(patch.widest * widening, patch.tallest / widening)),
-    stretch: @stretch + F64(patch.block.tile_count) * widening.ln().abs(),
+    stretch: @stretch + patch.in_sight * widening.ln().abs(),
   }
 }
 

@@ -39,7 +39,7 @@ pub fn choose_hosts(root: Node, frame: Rect, newcomers: [Item]) -> List<Guest> {
   add_hosts(root, aspect_of(frame), 1.0, edit hosts)
   hosts.sort_by(host => host.mass)
 
-  growth = 1.0 + newcomers.sum(item => mass_of(item.weight)) / mass_of(root.weight())
+  growth = 1.0 + newcomers.sum(item => F64(item.weight)) / mass_of(F64(root.weight()))
   var guests = List<Guest>(), rng = random.new(u64(hosts.size)), best = 0
   for done, item in newcomers {
     invariant every other: Item {
@@ -48,7 +48,7 @@ pub fn choose_hosts(root: Node, frame: Rect, newcomers: [Item]) -> List<Guest> {
 
     invariant 0 <= best < hosts.size
 
-    mass = mass_of(item.weight)
+    mass = mass_of(F64(item.weight))
 
     // The last newcomer's host is always tried, since small newcomers do best side by side.
     options = sample(hosts, mass, edit rng) + [best]
@@ -67,12 +67,12 @@ fn add_hosts(node: Node, aspect: Aspect, depth_cost: F64, edit hosts: List<Host>
 
   match node {
     :leaf(item) => {
-      mass = mass_of(item.weight)
+      mass = mass_of(F64(item.weight))
       hosts.push(Host { position: hosts.size, mass, thinness: thinness(aspect), depth_cost })
     }
     :wall(wall) => {
       (first, second) =
-        divide(aspect, wall.axis, mass_of(wall.first.weight()), mass_of(wall.second.weight()))
+        divide(aspect, wall.axis, F64(wall.first.weight()), F64(wall.second.weight()))
       add_hosts(wall.first, first, depth_cost * cost_per_level, edit hosts)
       add_hosts(wall.second, second, depth_cost * cost_per_level, edit hosts)
     }
