@@ -1,7 +1,7 @@
 // Inputs for the tests, and the spec's rules as checks on rectangles alone. The checks call nothing
 // that the package uses to place a tile.
 import random
-import treemap { Item, Layout, Rect, Tile, Weight }
+import treemap { Item, Layout, Placement, Rect, Tile, Weight }
 
 pub fn items_of(pairs: [(Str, Weight)]) -> List<Item> {
   pairs.map(((id, weight)) => Item { id, weight })
@@ -25,6 +25,38 @@ pub fn rect(left: Int, top: Int, right: Int, bottom: Int) -> Rect {
   Rect { left, top, right, bottom }
 }
 
+// A map such as the usual squarified algorithm makes, which is far deeper than ours. Each strip of
+// tiles takes the left or the top of what remains. The items have to be heaviest first.
+pub fn squarified(frame: Rect, items: [Item]) -> List<Placement> {
+  var placements = List<Placement>(), room = frame, remaining = items.sum(item => item.weight)
+  while placements.size < items.size {
+    rest = items[placements.size..]
+    (long, short) = (max(room.width(), room.height()), min(room.width(), room.height()))
+    strip = rest.first_items(max((remaining / rest[0].weight * short / long).isqrt(), 1))
+    total = strip.sum(item => item.weight)
+    thickness = long * total / remaining
+    is_column = room.width() >= room.height()
+    var done = 0
+    for item in strip {
+      (start, end) = (short * done / total, short * (done + item.weight) / total)
+      (left, top) = (room.left, room.top)
+      place = if is_column {
+        rect(left, top + start, left + thickness, top + end)
+      } else {
+        rect(left + start, top, left + end, top + thickness)
+      }
+
+      placements.push(Placement { id: item.id, rect: place })
+      done += item.weight
+    }
+
+    if is_column { room.left += thickness } else { room.top += thickness }
+    remaining -= total
+  }
+
+  placements
+}
+
 pub fn rect_of(layout: Layout, id: Str) -> Rect {
   tiles = layout.tiles()
   tiles.first_where(tile => tile.item.id == id)?.rect else panic("no tile for {id}")
@@ -39,6 +71,11 @@ pub fn ratio(r: Rect) -> F64 {
 pub fn mean_ratio(layout: Layout) -> F64 {
   tiles = layout.tiles()
   tiles.sum(tile => ratio(tile.rect)) / F64(tiles.size)
+}
+
+pub fn median_ratio(layout: Layout) -> F64 {
+  ratios = layout.tiles().map(tile => ratio(tile.rect)).sorted_by(each_ratio => each_ratio)
+  ratios[ratios.size / 2]
 }
 
 // Rules 1 to 3 of NOTES.md.

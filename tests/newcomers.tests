@@ -1,7 +1,8 @@
 import random
 import treemap { Item, Layout, Options, Rect }
 import ./helpers {
-  expect_sound, items_of, keep_sides, mean_ratio, numbered, random_items, rect, rect_of,
+  expect_sound, items_of, keep_sides, mean_ratio, median_ratio, numbered, random_items,
+  random_weight, ratio, rect, rect_of, squarified,
 }
 
 const no_flips = Options { max_flips: 0 }
@@ -77,6 +78,28 @@ test "equal newcomers spread out" {
   items = numbered(List.filled(500, 7))
   before = Layout.new(Rect.sized(16_000, 9_000), items[..250])
   expect mean_ratio(before.update(items, no_flips).layout) < 2.5
+}
+
+test "newcomers that start light, and then catch up, don't turn the map into slivers" {
+  var layout = Layout.new(Rect.sized(1_000_000, 600_000), [])
+  for count in 0..1000 {
+    layout = layout.update(numbered(List.filled(count, 1000) + [1])).layout
+  }
+
+  expect median_ratio(layout) < 2.0
+}
+
+test "a newcomer to a squarified map gets a fair shape, however deep its peers lie" {
+  var rng = random.new(5)
+  frame = Rect.sized(1_000_000, 600_000)
+  items = random_items(edit rng, 1000).sorted_by(item => -item.weight)
+  before = Layout.adopt(frame, squarified(frame, items))
+  ratios = List.filled_by(40, _ => {
+    newcomer = Item { id: "new", weight: random_weight(edit rng) }
+    ratio(rect_of(before.update(items + [newcomer], no_flips).layout, "new"))
+  })
+
+  expect ratios.sum() / 40.0 < 2.0
 }
 
 test "neighbors who stay keep their sides while others come and go" (seed: u32) {
