@@ -1,5 +1,6 @@
 // Tests that need to see a layout's tree. The rest are in tests/.
-import ./tests/helpers { numbered }
+import random
+import ./tests/helpers { median_ratio, numbered, random_weight }
 
 fn depth(node: Node) -> Int {
   match node {
@@ -31,4 +32,21 @@ test "twice as many newcomers, one at a time, make the tree only a little deeper
   }
 
   expect layout.depth() <= min(halfway + 16, 70)
+}
+
+test "newcomers that grow spread over the map, however they start and end" {
+  set_time_limit(120s)
+  (birth, growth, are_alike) = (each(1, 10), each(1, 100, 10_000), each(true, false))
+  max_flips = each(0, 4)
+  var rng = random.new(6), full_sizes = List<Int>()
+  var layout = Layout.new(Rect.sized(1_000_000, 600_000), [])
+  for step in 1..=700 {
+    full_sizes.push(if are_alike { 1000 } else { random_weight(edit rng) })
+    items =
+      numbered(List.filled_by(step, at => min(birth + (step - 1 - at) * growth, full_sizes[at])))
+    layout = layout.update(items, Options { max_flips }).layout
+  }
+
+  expect layout.depth() <= 70
+  if max_flips > 0 { expect median_ratio(layout) < 2.5 }
 }
