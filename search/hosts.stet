@@ -9,13 +9,16 @@ import ./estimate { Aspect, aspect_of, divide, mass_of, thinness }
 // Trying every tile for every newcomer would be quadratic, so a large map is sampled.
 const sample_size = 32
 
+// Hosts that are too heavy are tried as well, in case all those of the right weight are buried.
+const heavy_sample_size = 8
+
 // A split gives good shapes if the host weighs about as much as its guest, or a few times more.
 const lightest_host = 0.5
 const heaviest_host = 6.0
 
-// What each wall around a host adds to its cost. This keeps a stream of newcomers from digging one
-// ever deeper branch.
-const cost_per_level = 1.05
+// What a wall around a host adds to its cost, if there's one tile on its other side. This keeps a
+// stream of newcomers from digging one ever deeper branch, which squeezes those tiles into slivers.
+const cost_per_level = 1.2
 
 type Host {
   position: Size,
@@ -73,23 +76,37 @@ fn add_hosts(node: Node, aspect: Aspect, depth_cost: F64, edit hosts: List<Host>
     :wall(wall) => {
       (first, second) =
         divide(aspect, wall.axis, F64(wall.first.weight()), F64(wall.second.weight()))
-      add_hosts(wall.first, first, depth_cost * cost_per_level, edit hosts)
-      add_hosts(wall.second, second, depth_cost * cost_per_level, edit hosts)
+      add_hosts(wall.first, first, depth_cost * cost_beside(wall.second), edit hosts)
+      add_hosts(wall.second, second, depth_cost * cost_beside(wall.first), edit hosts)
     }
   }
 }
 
-// Returns some hosts of about the right weight, or the nearest to it. `hosts` is lightest first.
+// A wall costs less if many tiles share its other side, as they do in a squarified map, which is
+// deep but has no slivers.
+fn cost_beside(other: Node) -> F64 { cost_per_level.pow(1.0 / F64(other.tile_count())) }
+
+// Returns some hosts of about the right weight, or the nearest to it, and a few heavier ones.
+// `hosts` is lightest first.
 fn sample(hosts: [Host], mass: F64, edit rng: random.Rng) -> List<Int> {
   claim every at in result { 0 <= at < hosts.size }
 
   lightest = hosts.partition_point(host => host.mass < mass * lightest_host)
   heaviest = lightest + hosts[lightest..].partition_point(host => host.mass <= mass * heaviest_host)
   start = max(lightest - sample_size / 2, 0)
-  count = min(heaviest + sample_size / 2, hosts.size) - start
-  if count <= sample_size { return List.filled_by(count, at => start + at) }
+  end = min(heaviest + sample_size / 2, hosts.size)
+  pick(start, end, sample_size, edit rng) + pick(end, hosts.size, heavy_sample_size, edit rng)
+}
 
-  List.filled_by(sample_size, _ => start + rng.below(count))
+// Returns `size` positions from the range, or all of them if there are no more than that.
+fn pick(start: Size, end: Size, size: Size, edit rng: random.Rng) -> List<Int> {
+  proved require start <= end
+  claim every at in result { start <= at < end }
+
+  count = end - start
+  if count <= size { return List.filled_by(count, at => start + at) }
+
+  List.filled_by(size, _ => start + rng.below(count))
 }
 
 // Guesses the worst shape in this tile if it takes one more guest, and adds to that for crowding.
