@@ -1,5 +1,5 @@
 import random
-import treemap { BadSave, Item, Layout, Rect }
+import treemap { BadSave, Item, Layout, Options, Rect }
 import ./helpers { expect_sound, items_of, numbered, random_items, rect, rect_of }
 
 test "a restored layout has the same tiles, and the same future" (
@@ -94,4 +94,29 @@ test "the deepest save that's allowed can be updated, and a deeper one is refuse
   layout = Layout.from_json(row(50_000))
   expect layout.update(numbered(List.filled(50_002, 1))).moves.size == 50_001
   expect Layout.from_json(row(50_001)) fails BadSave { reason: "its walls nest over 50000 deep" }
+}
+
+test "the deepest map can still be restored after newcomers have split its deepest tiles" {
+  set_time_limit(120s)
+
+  // The last tiles of the row are its deepest, and they're its lightest and its heaviest.
+  stayers = List.filled(49_980, 2) + [1] + List.filled(20, 3)
+  items = numbered(List.filled_by(50_041, at => stayers.get(at) else (1 << (at - 49_990))))
+  layout = Layout.from_json(row(50_000)).update(items, Options { max_flips: 0 }).layout
+  expect Layout.from_json(layout.to_json()).tiles() == layout.tiles()
+}
+
+test "the deepest map can still be restored after an update that may flip" {
+  set_time_limit(120s)
+
+  // A thin column stands beside two wide rows, and would be squarer beside the upper one. But then
+  // the weightless tiles that hang from the column would be one wall deeper.
+  column = [tile("0", 1)] + List.filled_by(49_999, at => tile("{at + 3}", 0))
+  rows: List<Text> = [tile("1", 4), tile("2", 15), `{"wall":"horizontal"}`]
+  before = Layout.from_json(document(column + List.filled(49_999, Text(wall)) + rows + [wall]))
+  layout = before.update(before.tiles().map(shown => shown.item), Options {
+    frame: Rect.sized(100, 100),
+  }).layout
+
+  expect Layout.from_json(layout.to_json()).tiles() == layout.tiles()
 }
