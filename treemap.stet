@@ -46,7 +46,7 @@ pub type Ratio = F64 where it >= 1.0
 
 // A frame that's divided among items. It never changes, and a copy shares its memory.
 pub type Layout { pub readonly frame: Rect, root: Node? }
-  claim is_sound(@root)
+  claim is_sound(@root) and saving.is_shallow(@root)
 
 pub data Options {
   // More flips give better shapes, and fewer give a steadier picture.
@@ -115,7 +115,7 @@ pub fn Layout.from_json(text: Str) -> Layout fails BadSave {
 }
 
 pub fn Layout.to_json(self) -> Text {
-  claim if saving.is_shallow(@root) { Layout.from_json(result) == self }
+  claim Layout.from_json(result) == self
   claim never panics except ["deep recursion"]
   claim terminates
 
