@@ -13,7 +13,7 @@
 5. A flip is made only if the worst shape that it touches isn't good enough, and the flip improves it.
 6. I never get more flips than I allowed, and each takes out just one wall and puts in one.
 7. I'm told of every move, arrival and departure, and of none that didn't happen.
-8. A map that I adopt, or save and restore, is exactly the map that I gave.
+8. A map that I adopt, or save and restore, is exactly the map that I gave. Any layout that I save can be restored.
 9. Whatever I pass in, a call answers or refuses. It doesn't panic or run forever.
 
 ## Other rules that a user would notice
@@ -30,4 +30,4 @@
 - A frame may be empty, and then so is every tile.
 - `adopt` refuses an empty tile, since nothing says where it belongs. Leave it out, and it arrives with the next update.
 - Where two walls cross in an adopted map, the shorter one goes through, and the other is two walls that slide separately.
-- To protect the stack, `adopt` refuses rooms that nest more than 4,096 deep, and `from_json` walls that nest more than 50,000 deep. `update` and `to_json` have no such limit, so a map that's restored near it may grow too deep to restore again.
+- To protect the stack, `adopt` refuses rooms that nest more than 4,096 deep, and `from_json` walls that nest more than 50,000 deep. `update` stays within that limit too. Near it, a newcomer takes a shallower tile than the one that suits it, and a flip that would pass it isn't made.

@@ -75,6 +75,7 @@ Of every layout, however it was made:
 - Its tiles, if it has any, cover the frame exactly: no gap, no overlap and nothing outside. No two have the same id, and not all of them weigh 0.
 - A tile's area is its weight's share of the frame, give or take its width + its height + 2. That's about half a unit on each edge. The proof is for up to 8 million tiles.
 - An item that weighs 0 has an empty tile.
+- Its walls nest at most 50,000 deep.
 
 Of `new` and `update`:
 - Each item has exactly one tile, and there are no others. They refuse only the three kinds of list above.
@@ -85,13 +86,13 @@ Of `new` and `update`:
 
 Of the other calls:
 - If `adopt` accepts a map, the layout has exactly the ids and rectangles that it was given, each weighing its area. If it blames a tile for a repeated id, no area or reaching outside the frame, it's right.
-- `from_json` restores exactly the layout that `to_json` saved, if its walls nest at most 50,000 deep. For any other text, it either fails or returns the layout that the text describes.
+- `from_json` restores exactly the layout that `to_json` saved. For any other text, it either fails or returns the layout that the text describes.
 
 None of the calls in the table above panics, unless it runs out of stack or memory. `new`, `update`, `tiles`, `adopt`, `to_json` and `from_json` always come to an end.
 
 ## What's only tested
 - That `adopt` accepts every map that comes apart by straight cuts, and that it's right when it reports a gap, a pinwheel or too deep a map. The tests try every tiling of a 4 by 3 frame, and random larger ones.
-- That the stack is enough. The tests update the deepest maps that `adopt` and `from_json` allow, and see that a stream of newcomers leaves a map shallow. Nothing proves a limit on how deep updates can make it.
+- That the stack is enough. The tests update the deepest maps that `adopt` and `from_json` allow, with the 64 MiB of stack that a native test gets. Where there's far less, as in a browser, a map that's thousands of walls deep may use it up.
 - That the distances are right.
 - How good the choices are: that newcomers get suitable tiles, that flips are found and go to the thinnest tiles first, and that the map moves far less than one that's laid out afresh.
 - That a newcomer splits a tile that stays, and that the order of the items makes no difference.

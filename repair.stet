@@ -2,7 +2,7 @@
 import ./core/flip { Flip, try_flip }
 import ./core/geometry { Rect, Room }
 import ./core/item_list { Item }
-import ./core/tree { Node }
+import ./core/tree { Node, deepest_map }
 import ./laws/area
 import ./laws/improvement { are_needed, lead_to }
 import ./laws/locality { are_local, are_steps }
@@ -11,6 +11,7 @@ import ./search/flips { propose_flips }
 // Returns the repaired map, and its flips in the order that they were made.
 pub fn repair(root: Node, frame: Rect, max_flips: Size, good_enough: F64) -> (Node, List<Flip>) {
   claim result.1.size <= max_flips
+  claim result.0.depth() <= max(root.depth(), deepest_map)
   claim lead_to(result.1, root.laid_out(Room.of(frame)), result.0.laid_out(Room.of(frame)), frame)
   claim are_needed(result.1, root.laid_out(Room.of(frame)), frame, good_enough)
   claim are_local(result.1, root, result.0, frame)

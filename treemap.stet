@@ -15,6 +15,7 @@ import ./core/tree { Node, count_in, tiles_of }
 import ./laws/adoption
 import ./laws/area
 import ./laws/cover
+import ./laws/depth
 import ./laws/improvement { are_needed, lead_to }
 import ./laws/locality { are_local, only_flips_cross }
 import ./laws/reports { are_all_moves, are_true, only_in }
@@ -247,6 +248,7 @@ fn refit(previous: Node?, frame: Rect, items: [Item]) -> Node? fails ItemError {
     every item: Item { count_in(result, item) == items.count_of(item) }
   }
 
+  claim if succeeds and saving.is_shallow(previous) { saving.is_shallow(result) }
   claim if succeeds { sides.slides_if_it_can(previous, result, items) }
   claim if succeeds and is_sound(previous) { stayers.keeps_walls(previous, result) }
 
@@ -255,11 +257,14 @@ fn refit(previous: Node?, frame: Rect, items: [Item]) -> Node? fails ItemError {
   if unplaced.is_empty() { return kept }
 
   newcomers = heaviest_first(items_of(unplaced))
+  proof depth.shrinkings_are_few(kept?.tile_count() else 0)
   filled = match kept {
     some(root) => admit(root, Room.of(frame), choose_hosts(root, frame, newcomers))
     none => arrange(newcomers, Room.of(frame))
   }
 
+  proof depth.shrinkings_are_few(filled.weight())
+  proof depth.shrinkings_are_few(filled.tile_count())
   proof soundness.has_just(filled, items)
   filled
 }

@@ -2,13 +2,6 @@
 import random
 import ./tests/helpers { median_ratio, numbered, random_weight }
 
-fn depth(node: Node) -> Int {
-  match node {
-    :leaf(_) => 0
-    :wall(wall) => 1 + max(depth(wall.first), depth(wall.second))
-  }
-}
-
 type Stream = weightless | equal | rising | falling
 
 table weight_at(stream: Stream, step: Int) -> Int {
@@ -18,7 +11,7 @@ table weight_at(stream: Stream, step: Int) -> Int {
   :falling    | _ => 1_000_000 / (step * step)
 }
 
-fn Layout.depth(self) -> Int { depth(@root else return 0) }
+fn Layout.depth(self) -> Int { @root?.depth() else 0 }
 
 // The code recurses over the tree, so a long branch would be slow, and in the end fatal. The depth
 // should grow as a logarithm does.

@@ -3,7 +3,7 @@ import ../laws/adoption { could_cover, fits, has_area, is_filed, is_joined, is_r
 import ../laws/soundness { is_sound }
 import ./geometry { Axis, Rect, Room }
 import ./item_list { Item }
-import ./tree { Node, join }
+import ./tree { Node, deepest_map, join }
 
 // The code recurses over the tree, so a map from outside has to be shallow enough for the stack. A
 // squarified map of a million tiles nests about 2,000 deep.
@@ -42,9 +42,15 @@ pub fn adopt(frame: Rect, placements: [Placement]) -> Node fails MapError {
     reproduces(result.laid_out(Room.of(frame)), placements) and is_sound(result)
   }
 
+  claim if succeeds { result.depth() <= deepest_map }
+
   check_cover(frame, placements)
   corners = Map.of(placements, tile => ((Int(tile.rect.left), Int(tile.rect.top)), tile))
   root = node_in(frame, corners) catch TooDeep(_) { fail MapError.too_deep }
+
+  // A row of strips nests only once, but takes several levels of the tree.
+  if root.depth() > deepest_map { fail MapError.too_deep }
+
   proof adoption.all_are_placed(root, frame, corners, placements)
   root
 }

@@ -13,7 +13,7 @@ import ../laws/locality { is_one_flip, moves_in }
 import ./geometry { Axis, Rect, Room, Weight }
 import ./item_list { Item }
 import ./shape { improves, needs_flip }
-import ./tree { Node, Tile, Wall, join }
+import ./tree { Node, Tile, Wall, deepest_map, join }
 
 pub type Side = first | second
 
@@ -29,10 +29,12 @@ pub data Proposal { room: Block, mover: Side, host: Block, axis: Axis }
 pub data Flip { start: Size, before: List<Tile>, after: List<Tile> }
 
 // Returns the flipped map, or none if the worst shape that the flip touches is good enough already,
-// or wouldn't improve. The search has asked both, but of shapes that weren't rounded.
+// or wouldn't improve. The search has asked both, but of shapes that weren't rounded. A flip is
+// also refused if it would leave the map too deep.
 pub fn try_flip(root: Node, frame: Rect, proposal: Proposal, good_enough: F64) -> (Node, Flip)? {
   claim if result is some((flipped, flip)) {
     flipped.weight() == root.weight()
+      and flipped.depth() <= deepest_map
       and (every item: Item { flipped.count_of(item) == root.count_of(item) })
       and is_only_change(
         flip,
@@ -46,6 +48,7 @@ pub fn try_flip(root: Node, frame: Rect, proposal: Proposal, good_enough: F64) -
   }
 
   (flipped, flip) = try flip_within(root, Room.of(frame), 0, proposal)
+  if flipped.depth() > deepest_map { return none }
   if not needs_flip(flip.before, frame, root.weight(), good_enough) { return none }
 
   if improves(flip.before, flip.after, frame, root.weight()) { (flipped, flip) } else { none }

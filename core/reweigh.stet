@@ -12,6 +12,7 @@ pub fn reweigh(node: Node, edit unplaced: Map<Text, Weight>) -> Node? {
   proved require unplaced.values().sum() <= Int.max_value()
   claim (result?.weight() else 0) + unplaced.values().sum() == (old unplaced).values().sum()
   claim (result?.tile_count() else 0) + unplaced.size == (old unplaced).size
+  claim (result?.depth() else 0) <= node.depth()
   claim every item: Item {
     count_in(result, item) + times_listed(unplaced, item) == times_listed(old unplaced, item)
   }

@@ -5,11 +5,7 @@ import ../laws/saving { depths_after, is_shallow, parts_in, parts_of }
 import ../laws/soundness { is_sound }
 import ./geometry { Axis, Rect }
 import ./item_list { Item, weights_by_id }
-import ./tree { Node, join }
-
-// The code recurses over the tree, so a map from outside has to be shallow enough for the stack.
-// Updates and adoption come nowhere near this.
-const max_saved_depth = 50_000
+import ./tree { Node, deepest_map, join }
 
 // The tree is written flat, with each wall after its two sides, so that JSON's own limit on nesting
 // doesn't apply.
@@ -53,7 +49,10 @@ fn add_parts(node: Node, edit parts: List<Part>) {
 }
 
 pub fn load(text: Str) -> (Rect, Node?) fails BadSave {
-  claim if succeeds { holds_map(text, result.0, result.1) and is_sound(result.1) }
+  claim if succeeds {
+    holds_map(text, result.0, result.1) and is_sound(result.1) and is_shallow(result.1)
+  }
+
   claim every frame: Rect {
     every root: Node? {
       if holds_map(text, frame, root) and is_sound(root) and is_shallow(root) {
@@ -69,7 +68,7 @@ pub fn load(text: Str) -> (Rect, Node?) fails BadSave {
 
 fn assemble(parts: [Part]) -> Node? fails BadSave {
   claim succeeds == saving.is_whole(parts)
-  claim if succeeds { parts_in(result) == parts }
+  claim if succeeds { parts_in(result) == parts and is_shallow(result) }
   claim never panics
 
   _ = weights_by_id(parts.filter_map(part => if part is :tile(item) {
@@ -81,36 +80,35 @@ fn assemble(parts: [Part]) -> Node? fails BadSave {
   }
 
   proof saving.weights_among(parts)
-  var unjoined = List<(Node, Int)>()
+  var unjoined = List<Node>()
   for done, part in parts {
     invariant parts[..done] == saving.parts_of_all(unjoined)
-    invariant unjoined.sum(((node, _)) => node.weight()) == saving.weight_among(parts[..done])
-    invariant unjoined.sum(((node, _)) => node.tile_count()) <= done
-    invariant every (_, depth) in unjoined { 0 <= depth <= max_saved_depth }
-    invariant depths_after(parts[..done]) == unjoined.map(((_, depth)) => depth)
+    invariant unjoined.sum(node => node.weight()) == saving.weight_among(parts[..done])
+    invariant unjoined.sum(node => node.tile_count()) <= done
+    invariant every node in unjoined { node.depth() <= deepest_map }
+    invariant depths_after(parts[..done]) == unjoined.map(node => node.depth())
 
     proof saving.stays_broken(parts, done + 1)
     prove saving.weight_among(parts[..done]) <= saving.weight_among(parts) <= Int.max_value()
     match part {
-      :tile(item) => unjoined.push((:leaf(item), 0))
+      :tile(item) => unjoined.push(:leaf(item))
       :wall(axis) => {
-        (second, second_depth) = unjoined.pop() else fail BadSave { reason: "a wall has no sides" }
-        (first, first_depth) = unjoined.pop() else fail BadSave { reason: "a wall has one side" }
-        depth = max(first_depth, second_depth) + 1
-        if depth > max_saved_depth {
-          fail BadSave { reason: "its walls nest over {max_saved_depth} deep" }
+        second = unjoined.pop() else fail BadSave { reason: "a wall has no sides" }
+        first = unjoined.pop() else fail BadSave { reason: "a wall has one side" }
+        if max(first.depth(), second.depth()) >= deepest_map {
+          fail BadSave { reason: "its walls nest over {deepest_map} deep" }
         }
 
         // The new wall's totals can't overflow, since they're part of the whole map's.
-        prove unjoined.sum(((node, _)) => node.weight()) >= 0
-        prove unjoined.sum(((node, _)) => node.tile_count()) >= 0
+        prove unjoined.sum(node => node.weight()) >= 0
+        prove unjoined.sum(node => node.tile_count()) >= 0
         prove first.weight() + second.weight() <= saving.weight_among(parts[..done])
         prove first.tile_count() + second.tile_count() <= done
-        unjoined.push((join(axis, first, second), depth))
+        unjoined.push(join(axis, first, second))
       }
     }
   }
 
   if unjoined.size > 1 { fail BadSave { reason: "a wall is missing" } }
-  unjoined.pop()?.0
+  unjoined.pop()
 }

@@ -3,15 +3,26 @@
 import ./geometry { Axis, Rect, Room, Weight }
 import ./item_list { Item }
 
+// The code recurses over the tree, so no map's walls may nest deeper than the stack allows.
+pub const deepest_map = 50_000
+
 pub data Tile { item: Item, rect: Rect }
 
 pub type Node = leaf(Item) | wall(Frozen<Wall>)
 
 // `first` is on the left of the wall, or above it.
-pub data Wall { axis: Axis, first: Node, second: Node, weight: Weight, tile_count: Size }
-  where tile_count >= 2
+pub data Wall {
+  axis: Axis,
+  first: Node,
+  second: Node,
+  weight: Weight,
+  tile_count: Size,
+  depth: Size,
+}
+  where 1 <= depth < tile_count
     and weight == first.weight() + second.weight()
     and tile_count == first.tile_count() + second.tile_count()
+    and depth == 1 + max(first.depth(), second.depth())
 
 pub fn Node.weight(self) -> Weight {
   match self {
@@ -27,10 +38,19 @@ pub fn Node.tile_count(self) -> Size {
   }
 }
 
+// The most walls that are around any one tile.
+pub fn Node.depth(self) -> Size {
+  match self {
+    :leaf(_) => 0
+    :wall(wall) => wall.depth
+  }
+}
+
 pub fn join(axis: Axis, take first: Node, take second: Node) -> Node {
   weight = first.weight() + second.weight()
   tile_count = first.tile_count() + second.tile_count()
-  :wall(Frozen.of(Wall { axis, first, second, weight, tile_count }))
+  depth = 1 + max(first.depth(), second.depth())
+  :wall(Frozen.of(Wall { axis, first, second, weight, tile_count, depth }))
 }
 
 // The rooms of `first` and `second`.

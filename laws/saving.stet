@@ -20,9 +20,9 @@ pub spec fn parts_of(node: Node) -> [Part] {
   }
 }
 
-pub spec fn parts_of_all(nodes: [(Node, Int)]) -> [Part] {
+pub spec fn parts_of_all(nodes: [Node]) -> [Part] {
   last = nodes.last() else return []
-  parts_of_all(nodes[..nodes.size - 1]) + parts_of(last.0)
+  parts_of_all(nodes[..nodes.size - 1]) + parts_of(last)
 }
 
 pub spec fn weight_among(parts: [Part]) -> Int {
@@ -38,7 +38,7 @@ pub spec fn is_shallow(root: Node?) -> Bool {
 }
 
 pub spec fn depth_of(node: Node) -> Int {
-  claim result >= 0
+  claim result == node.depth()
 
   match node {
     :leaf(_) => 0
