@@ -73,7 +73,7 @@ laws/ has the exact wording, and the claims are on the calls in treemap.stet.
 
 Of every layout, however it was made:
 - Its tiles, if it has any, cover the frame exactly: no gap, no overlap and nothing outside. No two have the same id, and not all of them weigh 0.
-- A tile's area is its weight's share of the frame, give or take its width + its height + 2. That's about half a unit on each edge. The proof is for up to 8 million tiles.
+- A tile's area is its weight's share of the frame, give or take its width + its height + 2. That's about half a unit on each edge.
 - An item that weighs 0 has an empty tile.
 - Its walls nest at most 50,000 deep.
 

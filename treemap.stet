@@ -132,7 +132,7 @@ pub fn Layout.tiles(self) -> List<Tile> {
 
   claim every id: Text { result.count(tile => tile.item.id == id) <= 1 }
   claim result.is_empty() or cover.is_exact(result, @frame)
-  claim if result.size <= area.max_tiles { area.matches_weights(result, @frame) }
+  claim area.matches_weights(result, @frame)
   claim area.hides_weightless(result)
   claim result.is_empty() or result.sum(tile => tile.item.weight) > 0
   claim never panics except ["deep recursion"]

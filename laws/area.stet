@@ -5,13 +5,10 @@
 // which adds up to less than one square unit. The rest of the error comes from rounding its own
 // edges.
 import ../core/geometry { Axis, Rect, Room, fine_per_unit, max_coordinate }
-import ../core/tree { Node, Tile }
+import ../core/tree { Node, Tile, deepest_map }
 
 const sliver = max_coordinate * fine_per_unit
 const fine_square = i128(fine_per_unit) * i128(fine_per_unit)
-
-// No map of this many tiles is deep enough for its slivers to add up to a square unit.
-pub const max_tiles = 8_000_000
 
 // Each tile's area is within its width + its height + 2 of its weight's share of the frame. That's
 // about what moving each edge by half a unit would add or take away.
@@ -37,12 +34,11 @@ spec fn is_near(a: Int, b: Int, tolerance: Int) -> Bool { -tolerance <= a - b <=
 spec fn area(room: Room) -> Int { (room.right - room.left) * (room.bottom - room.top) }
 
 pub proof fn shares_frame(root: Node, frame: Rect) {
-  claim if root.tile_count() <= max_tiles { matches_weights(root.laid_out(Room.of(frame)), frame) }
+  require root.depth() <= deepest_map
+  claim matches_weights(root.laid_out(Room.of(frame)), frame)
 
   weights_add_up(root, Room.of(frame))
-  if root.tile_count() <= max_tiles {
-    tiles_are_fair(root, Room.of(frame), root.weight(), frame, 0)
-  }
+  tiles_are_fair(root, Room.of(frame), root.weight(), frame, 0)
 }
 
 pub proof fn weightless_are_empty(node: Node, room: Room) {
@@ -67,7 +63,7 @@ pub proof fn weights_add_up(node: Node, room: Room) {
 // `error` is how far the room's area may already be from its share.
 proof fn tiles_are_fair(node: Node, room: Room, total: Int, frame: Rect, error: Int) {
   require total >= 0, error >= 0
-  require error + node.tile_count() * sliver <= fine_square
+  require error + node.depth() * sliver <= fine_square
   require is_near(area(room) * total, node.weight() * area(Room.of(frame)), error * total)
   claim every tile in node.laid_out(room) { is_fair(tile, total, frame) }
 
