@@ -1,5 +1,6 @@
 // A deep map mustn't take much longer to adopt than a flat one with as many tiles. This is a script
 // because a test's clock is simulated.
+import random
 import treemap { Layout, Placement, Rect }
 
 const levels = 2000
@@ -53,17 +54,33 @@ fn Drawing.time_to_adopt(self) -> Duration {
   best
 }
 
-// Whether a grid is adopted about as quickly with a strip around it at each level as without.
-fn is_quick(name: Str, columns: Size, rows: Size, side_at: fn(Int) -> Side) -> Bool {
-  var drawing = Drawing.grid(columns, rows)
+// Whether a grid is adopted about as quickly with strips around it as without. Their sides are
+// drawn from `across` and `down` in turn.
+fn is_quick(columns: Size, rows: Size, across: [Side], down: [Side]) -> Bool {
+  var drawing = Drawing.grid(columns, rows), rng = random.new(1)
   flat = drawing.time_to_adopt()
-  for level in 0..levels { drawing.add_strip(side_at(level)) }
+  for level in 0..levels {
+    sides = if level % 2 == 0 { across } else { down }
+    drawing.add_strip(sides[rng.below(sides.size)])
+  }
 
   deep = drawing.time_to_adopt()
-  Console.print("{columns} by {rows}, {name}: {deep}, and {flat} without the strips")
+  Console.print("{columns} by {rows}, strips at {across} and {down}: {deep}, and {flat} without")
   deep < flat * most_slowdown
 }
 
 fn main() -> u8 {
-  if is_quick("in the top left corner", 200, 200, level => Side.all[2 + level % 2]) { 0 } else { 1 }
+  acrosses: List<List<Side>> = [[:left], [:right], [:left, :right]]
+  downs: List<List<Side>> = [[:top], [:bottom], [:top, :bottom]]
+  var slow = 0
+  for (columns, rows) in [(200, 200), (40_000, 1), (1, 40_000)] {
+    for across in acrosses {
+      for down in downs {
+        if not is_quick(columns, rows, across, down) { slow += 1 }
+      }
+    }
+  }
+
+  Console.print("{slow} were too slow")
+  if slow == 0 { 0 } else { 1 }
 }
