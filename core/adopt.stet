@@ -4,6 +4,7 @@ import ../laws/soundness { is_sound }
 import ./geometry { Axis, Rect, Room }
 import ./item_list { Item }
 import ./tree { Node, deepest_map, join }
+import ./wall_index { Runs, WallIndex, leads_onward }
 
 // The code recurses over the tree, so a map from outside has to be shallow enough for the stack. A
 // squarified map of a million tiles nests about 2,000 deep.
@@ -46,7 +47,8 @@ pub fn adopt(frame: Rect, placements: [Placement]) -> Node fails MapError {
 
   check_cover(frame, placements)
   corners = Map.of(placements, tile => ((Int(tile.rect.left), Int(tile.rect.top)), tile))
-  root = node_in(frame, corners) catch TooDeep(_) { fail MapError.too_deep }
+  walls = WallIndex.of(placements.map(tile => tile.rect))
+  root = node_in(frame, corners, walls) catch TooDeep(_) { fail MapError.too_deep }
 
   // A row of strips nests only once, but takes several levels of the tree.
   if root.depth() > deepest_map { fail MapError.too_deep }
@@ -95,9 +97,9 @@ fn pair_corners(rect: Rect, edit unpaired: Set<(Int, Int)>) {
 }
 
 // `room` is covered exactly by some of the tiles.
-fn node_in(room: Rect, corners: Corners) -> Node {
+fn node_in(room: Rect, corners: Corners, walls: WallIndex) -> Node {
   max_depth max_nesting
-  proved require is_filed(corners), has_area(room)
+  proved require is_filed(corners), walls.is_valid(), has_area(room)
   claim if succeeds { fits(result, room, corners) }
   claim if fails MapError(error) { error is :gap_or_overlap | :interlocked(_) }
 
@@ -113,13 +115,13 @@ fn node_in(room: Rect, corners: Corners) -> Node {
 
   for axis in axes {
     var nodes = List<Node>()
-    strips = strips_of(room, axis, corners)
+    strips = strips_of(room, axis, corners, walls.on(axis))
     if strips.size == 1 { continue }
 
     for done, strip in strips {
       invariant nodes.size == done and every i in 0..done { fits(nodes[i], strips[i], corners) }
 
-      nodes.push(node_in(strip, corners))
+      nodes.push(node_in(strip, corners, walls))
     }
 
     proof adoption.row_adds_up(nodes, strips, room, axis, corners)
@@ -136,44 +138,31 @@ fn corner_tile(room: Rect, corners: Corners) -> read Placement {
   corners.get((room.left, room.top)) else fail MapError.gap_or_overlap
 }
 
-// Cuts a room at every wall on this axis that goes right across it.
-fn strips_of(room: Rect, axis: Axis, corners: Corners) -> List<Rect> {
-  proved require is_filed(corners), has_area(room)
+// Cuts a room at every wall on this axis that goes right across it. `runs` are those on the axis.
+fn strips_of(room: Rect, axis: Axis, corners: Corners, runs: Runs) -> List<Rect> {
+  proved require is_filed(corners), leads_onward(runs), has_area(room)
   claim if succeeds { is_row(result, room, axis) }
 
-  var strips = List<Rect>(), rest = room, tile = corner_tile(room, corners).rect
-  while tile.end(axis) < room.end(axis) {
-    decreases room.end(axis) - tile.end(axis)
-    invariant adoption.start_of(rest, axis) < tile.end(axis)
+  along = axis.turned()
+  var strips = List<Rect>(), rest = room, position = corner_tile(room, corners).rect.end(axis)
+  while position < room.end(axis) {
+    decreases room.end(axis) - position
+    invariant adoption.start_of(rest, axis) < position
     invariant is_row(strips + [rest], room, axis)
 
-    (strip, beyond) = rest.cut(axis, tile.end(axis))
-    if starts_with_wall(beyond, axis, corners) {
-      strips.push(strip)
-      rest = beyond
+    run = runs.get((position, room.start(along))) else fail MapError.gap_or_overlap
+    if run.end < room.end(along) {
+      position = run.next_longer
+      continue
     }
 
-    tile = corner_tile(beyond, corners).rect
+    (strip, beyond) = rest.cut(axis, position)
+    strips.push(strip)
+    rest = beyond
+    position = corner_tile(beyond, corners).rect.end(axis)
   }
 
   strips + [rest]
-}
-
-// Whether tiles begin all along the left edge of `room`, or for a horizontal wall, its top edge.
-fn starts_with_wall(room: Rect, axis: Axis, corners: Corners) -> Bool {
-  proved require is_filed(corners)
-
-  along = axis.turned()
-  var rest = room
-  while corners.get((rest.left, rest.top)) is some(tile) {
-    decreases room.end(along) - adoption.start_of(rest, along)
-
-    if tile.rect.end(along) >= room.end(along) { return true }
-
-    rest = rest.cut(along, tile.rect.end(along)).1
-  }
-
-  false
 }
 
 // Keeps the tree shallow, however long a row is.

@@ -37,8 +37,12 @@ internal fn Axis.turned(self) -> Axis {
   if self == :vertical { :horizontal } else { :vertical }
 }
 
-// The position of a rectangle's second edge on this axis.
-internal fn Rect.end(self, axis: Axis) -> Int {
+// The positions of a rectangle's first and second edges on this axis.
+internal fn Rect.start(self, axis: Axis) -> Coordinate {
+  if axis == :vertical { @left } else { @top }
+}
+
+internal fn Rect.end(self, axis: Axis) -> Coordinate {
   if axis == :vertical { @right } else { @bottom }
 }
 

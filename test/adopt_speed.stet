@@ -5,7 +5,7 @@ import treemap { Layout, Placement, Rect }
 
 const levels = 2000
 
-// It's about 1 if each tile is looked at a few times, and over 100 if that happens at each level.
+// It's under 3 if each tile is looked at a few times, and over 40 if that happens at each level.
 const most_slowdown = 10
 
 type Side = left | top | right | bottom
