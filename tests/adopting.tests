@@ -129,17 +129,40 @@ fn comes_apart(rects: [Rect]) -> Bool {
   })
 }
 
+fn expect_adopted_if_it_comes_apart(frame: Rect, rects: [Rect]) {
+  if comes_apart(rects) {
+    expect_adopted(frame, rects)
+  } else {
+    expect Layout.adopt(frame, named(rects)) fails :interlocked(_)
+  }
+}
+
 test "every map of a small frame is adopted, unless no straight cuts take it apart" {
   frame = each(Rect.sized(4, 3), Rect.sized(3, 4))
   maps = tilings(frame, [])
   expect maps.size == 3164
-  for rects in maps {
-    if comes_apart(rects) {
-      expect_adopted(frame, rects)
-    } else {
-      expect Layout.adopt(frame, named(rects)) fails :interlocked(_)
+  for rects in maps { expect_adopted_if_it_comes_apart(frame, rects) }
+}
+
+// Unlike a map that's drawn by cutting, this one may have a pinwheel anywhere.
+test "any larger map is adopted, unless no straight cuts take it apart" (seed: u32) {
+  var rng = random.new(seed), rects = List<Rect>()
+  frame = Rect.sized(7, 7)
+  for top in 0..frame.bottom {
+    for left in 0..frame.right {
+      if rects.any(r => r.has(left, top)) { continue }
+
+      var right = left + 1
+      while right < frame.right and not rects.any(r => r.has(right, top)) and rng.below(3) > 0 {
+        right += 1
+      }
+
+      rects.push(rect(left, top, right, min(top + 1 + rng.below(3), frame.bottom)))
     }
   }
+
+  rng.shuffle(edit rects)
+  expect_adopted_if_it_comes_apart(frame, rects)
 }
 
 test "tiles that overlap are refused, even if their corners pair off or their areas add up" {
