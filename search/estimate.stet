@@ -10,13 +10,13 @@ pub fn aspect_of(frame: Rect) -> Aspect {
 }
 
 // The aspects of the two parts into which a wall divides a room. A part that weighs nothing takes
-// nothing from the other.
+// nothing from the other, whose share is exactly 1.
 pub fn divide(room: Aspect, axis: Axis, one_weight: F64, other_weight: F64) -> (Aspect, Aspect) {
-  (one_mass, other_mass) = (mass_of(one_weight), mass_of(other_weight))
   mass = mass_of(one_weight + other_weight)
+  (one_share, other_share) = (mass_of(one_weight) / mass, mass_of(other_weight) / mass)
   match axis {
-    :vertical => (room * one_mass / mass, room * other_mass / mass)
-    :horizontal => (room * mass / one_mass, room * mass / other_mass)
+    :vertical => (room * one_share, room * other_share)
+    :horizontal => (room / one_share, room / other_share)
   }
 }
 

@@ -31,7 +31,7 @@ fn weighted_tiles(layout: Layout) -> List<Tile> {
   layout.tiles().filter(tile => tile.item.weight > 0)
 }
 
-test "newcomers that weigh nothing change nothing that can be seen" (seed: u32, crowd: u8) {
+fn expect_unnoticed(seed: u32, crowd: Size) {
   var rng = random.new(seed)
   before = Layout.new(Rect.sized(1600, 900), random_items(edit rng, 20))
   items = small_counts(edit rng, 30).filter(item => item.weight > 0)
@@ -39,6 +39,14 @@ test "newcomers that weigh nothing change nothing that can be seen" (seed: u32, 
   options = Options { max_flips: 20 }
   expect weighted_tiles(before.update(items + weightless, options).layout)
     == before.update(items, options).layout.tiles()
+}
+
+test "newcomers that weigh nothing change nothing that can be seen" (seed: u32, crowd: u8) {
+  expect_unnoticed(seed, crowd)
+}
+
+test "a newcomer that weighs nothing doesn't tip a tie between two flips" {
+  expect_unnoticed(2_312_844_076, 1)
 }
 
 test "the unit of the weights makes no difference to the flips" (seed: u32) {
