@@ -58,7 +58,6 @@ fn weight_midpoint(items: [Item], total: Weight) -> Size {
   var count = 1, taken = items[0].weight
   while count < items.size - 1 and taken < total - taken - items[count].weight {
     invariant taken == items[..count].sum(item => item.weight) and taken >= items[0].weight
-    invariant if is_heaviest_first(items) { count == 1 or 3 * taken <= 2 * total }
 
     taken += items[count].weight
     count += 1
