@@ -4,6 +4,8 @@
 - **How far does a wall reach?** Here a wall divides one rectangle, its *room*, in two, and only the tiles in that room have a side of it. If walls were endless lines, no layout could both keep every side and match every weight.
 - **Must every map of rectangles be accepted?** Here a map has to come apart by straight cuts, as those of the usual treemap algorithms do. Splitting tiles, closing spaces and flipping never lead out of that family.
 - **What is rounding?** Here coordinates are whole numbers, so that neighbors share an edge exactly. A caller who wants fractions of a pixel passes a larger frame.
+- **Should tiles that can't be seen yet be placed for later?** Here they're placed for the frame and weights of the moment. So a first layout in an empty frame, or of many items that weigh 0, is a row of slivers once it can be seen, and takes many flips to mend. The alternative is to place them as if they had a square frame and equal weights, which is only a guess.
+- **Where should a newcomer go that outweighs every tile?** Here it splits one of the heaviest. If each newcomer then shrinks, they all land in one part of the map, whose tiles grow thin. The alternative is to spread them out, which keeps the map shallower but can move its tiles several times as far.
 
 ## Rules that must always hold
 1. The tiles cover the frame exactly, with no gap, no overlap and nothing outside.
@@ -29,5 +31,5 @@
 - Tiles are listed with those left of or above a wall first, and moves and arrivals are in the same order.
 - A frame may be empty, and then so is every tile.
 - `adopt` refuses an empty tile, since nothing says where it belongs. Leave it out, and it arrives with the next update.
-- Where two walls cross in an adopted map, the shorter one goes through, and the other is two walls that slide separately.
+- Where two walls cross in an adopted map, one goes through, and the other is two walls that slide separately. If both go right across their room, it's the shorter that goes through.
 - To protect the stack, `adopt` refuses rooms that nest more than 4,096 deep, and `from_json` walls that nest more than 50,000 deep. `update` stays within that limit too. Near it, a newcomer takes a shallower tile than the one that suits it, and a flip that would pass it isn't made.

@@ -91,8 +91,9 @@ Of the other calls:
 None of the calls in the table above panics, unless it runs out of stack or memory. `new`, `update`, `tiles`, `adopt`, `to_json` and `from_json` always come to an end.
 
 ## What's only tested
-- That `adopt` accepts every map that comes apart by straight cuts, and that it's right when it reports a gap, a pinwheel or too deep a map. The tests try every tiling of a 4 by 3 frame, and random larger ones.
+- That `adopt` accepts every map that comes apart by straight cuts, and that it's right when it reports a gap, a pinwheel or too deep a map. The tests try every tiling of a 4 by 3 frame, and random larger ones. A script checks that a deep map takes about as long as a flat one.
 - That the stack is enough. The tests update the deepest maps that `adopt` and `from_json` allow, with the 64 MiB of stack that a native test gets. Where there's far less, as in a browser, a map that's thousands of walls deep may use it up.
 - That the distances are right.
 - How good the choices are: that newcomers get suitable tiles, that flips are found and go to the thinnest tiles first, and that the map moves far less than one that's laid out afresh.
+- That newcomers which weigh 0 change nothing that can be seen, and that a stream of newcomers leaves a map shallow if they keep their weights or grow.
 - That a newcomer splits a tile that stays, and that the order of the items makes no difference.
