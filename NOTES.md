@@ -1,11 +1,7 @@
 # Notes
 
 ## Open questions about the spec
-- **How far does a wall reach?** Here a wall divides one rectangle, its *room*, in two, and only the tiles in that room have a side of it. If walls were endless lines, no layout could both keep every side and match every weight.
-- **Must every map of rectangles be accepted?** Here a map has to come apart by straight cuts, as those of the usual treemap algorithms do. Splitting tiles, closing spaces and flipping never lead out of that family.
-- **What is rounding?** Here coordinates are whole numbers, so that neighbors share an edge exactly. A caller who wants fractions of a pixel passes a larger frame.
 - **Should tiles that can't be seen yet be placed for later?** Here they're placed for the frame and weights of the moment. So a first layout in an empty frame, or of many items that weigh 0, is a row of slivers once it can be seen, and takes many flips to mend. The alternative is to place them as if they had a square frame and equal weights, which is only a guess.
-- **Where should a newcomer go that outweighs every tile?** Here it splits one of the heaviest. If each newcomer then shrinks, they all land in one part of the map, whose tiles grow thin. The alternative is to spread them out, which keeps the map shallower but can move its tiles several times as far.
 
 ## Rules that must always hold
 1. The tiles cover the frame exactly, with no gap, no overlap and nothing outside.
@@ -19,10 +15,14 @@
 9. Whatever I pass in, a call answers or refuses. It doesn't panic or run forever.
 
 ## Other rules that a user would notice
+- A wall divides one rectangle, its *room*, in two, and reaches no further. Only the tiles in that room have a side of it.
+- Only maps that come apart by straight cuts are accepted. Splitting tiles, closing spaces and flipping never lead out of that family.
+- Coordinates and weights are whole numbers, so neighbors share an edge exactly.
 - The same layout and items always give the same result, in whatever order the items are listed.
 - If none of the old items stays, the newcomers get a first layout.
 - Otherwise a newcomer splits a tile that stays. It isn't handed a departed item's tile, where it could be mistaken for that item.
 - Several newcomers may split the same tile.
+- A newcomer that outweighs every tile splits one of the heaviest, since steadiness matters more there than shape. So if each such newcomer then shrinks, they gather in one part of the map.
 - A flip touches every tile in the room of the wall that it takes out. Their shapes are judged after rounding, as the long side over the short one. An empty tile is the worst shape of all, unless it's owed less than one square unit, and then it doesn't count.
 - `good_enough` is judged on those same shapes, and one that equals it is good enough. A flip for a thinner tile may still move tiles that are good enough.
 - A flip has to promise a shape that's about 10% better, and more if it stretches many tiles that can be seen. So a thin tile may stay thin while there are flips to spare, as a very light one beside heavy ones must.
