@@ -1,7 +1,7 @@
 # Notes
 
 ## Open questions about the spec
-- **Should tiles that can't be seen yet be placed for later?** Here they're placed for the frame and weights of the moment. So a first layout in an empty frame, or of many items that weigh 0, is a row of slivers once it can be seen, and takes many flips to mend. The alternative is to place them as if they had a square frame and equal weights, which is only a guess.
+- **Should tiles that can't be seen yet be placed for later?** Here they're placed for the weights of the moment. So many items that weigh 0 are slivers once they can be seen. The owner has answered yes, and that's done for an empty frame.
 
 ## Rules that must always hold
 1. The tiles cover the frame exactly, with no gap, no overlap and nothing outside.
@@ -29,7 +29,7 @@
 - A newcomer that weighs 0 changes nothing that can be seen. But an empty tile keeps its place, so no flip carries a neighbor past it to the tiles beyond.
 - An update may flip even if no weight has changed, since earlier updates may have run out of flips.
 - Tiles are listed with those left of or above a wall first, and moves and arrivals are in the same order.
-- A frame may be empty, and then so is every tile.
+- A frame may be empty. Then so is every tile, and an update makes no flips.
 - `adopt` refuses an empty tile, since nothing says where it belongs. Leave it out, and it arrives with the next update.
 - Where two walls cross in an adopted map, one goes through, and the other is two walls that slide separately. If both go right across their room, it's the shorter that goes through.
 - To protect the stack, `adopt` refuses rooms that nest more than 4,096 deep, and `from_json` walls that nest more than 50,000 deep. `update` stays within that limit too. Near it, a newcomer takes a shallower tile than the one that suits it, and a flip that would pass it isn't made.

@@ -24,6 +24,7 @@ import ./laws/sides { has_same_ids }
 import ./laws/soundness { is_sound }
 import ./laws/stayers
 import ./repair { repair }
+import ./search/expected { expected_frame }
 import ./search/hosts { choose_hosts }
 
 // A whole number from 0 to 1,000,000. For fractions of a pixel, scale the frame up.
@@ -257,10 +258,11 @@ fn refit(previous: Node?, frame: Rect, items: [Item]) -> Node? fails ItemError {
   if unplaced.is_empty() { return kept }
 
   newcomers = heaviest_first(items_of(unplaced))
+  expected = expected_frame(frame)
   proof depth.shrinkings_are_few(kept?.tile_count() else 0)
   filled = match kept {
-    some(root) => admit(root, Room.of(frame), choose_hosts(root, frame, newcomers))
-    none => arrange(newcomers, Room.of(frame))
+    some(root) => admit(root, Room.of(expected), choose_hosts(root, expected, newcomers))
+    none => arrange(newcomers, Room.of(expected))
   }
 
   proof depth.shrinkings_are_few(filled.weight())

@@ -4,9 +4,10 @@ import ../core/geometry { Axis, Rect }
 // Width over height.
 pub type Aspect = F64
 
-// An empty frame has no aspect, and no tile in it can be seen, so any will do.
 pub fn aspect_of(frame: Rect) -> Aspect {
-  if frame.is_empty() { 1.0 } else { F64(frame.width()) / F64(frame.height()) }
+  proved require not frame.is_empty()
+
+  F64(frame.width()) / F64(frame.height())
 }
 
 // The aspects of the two parts into which a wall divides a room. A part that weighs nothing takes

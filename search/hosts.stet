@@ -31,6 +31,7 @@ type Host {
 
 // The newcomers have to be heaviest first. The guests are returned in order of their hosts.
 pub fn choose_hosts(root: Node, frame: Rect, newcomers: [Item]) -> List<Guest> {
+  proved require not frame.is_empty()
   claim every item: Item {
     result.count(guest => guest.item == item) == newcomers.count_of(item)
   }
