@@ -1,6 +1,7 @@
 // A first layout is at rest: if nothing changes, the next update has nothing to do.
-import treemap { Layout, Options, Placement, Rect }
-import ./helpers { items_of, ratio, rect, rect_of }
+import random
+import treemap { Item, Layout, Options, Placement, Rect }
+import ./helpers { expect_sound, items_of, numbered, random_items, ratio, rect, rect_of }
 
 const frame = Rect.sized(600, 400)
 
@@ -42,4 +43,45 @@ test "a saved map is restored as it was, though the next update flips it" {
   restored = Layout.from_json(text)
   expect restored.to_json() == text and rect_of(restored, "c") == rect(267, 320, 600, 400)
   expect restored.update(uneven).flips.size == 1
+}
+
+fn expect_at_rest(layout: Layout, items: [Item]) {
+  expect_sound(layout, items)
+  update = layout.update(items.reversed())
+  expect update.flips.is_empty() and update.layout.tiles() == layout.tiles()
+}
+
+// From 1 to 200 items, whose weights may be alike or far apart. Some lists have many that weigh 0.
+fn drawn_items(edit rng: random.Rng) -> List<Item> {
+  (spread, weightless_tenths) = (1 + rng.below(24), max(rng.below(16) - 7, 0))
+  numbered(List.filled_by(1 + rng.below(1 + rng.below(200)), at => {
+    is_weightless = at > 0 and rng.below(10) < weightless_tenths
+    if is_weightless { 0 } else { (1 + rng.below(9)) << rng.below(spread) }
+  }))
+}
+
+test "any first layout is at rest, in any frame" (seed: u32, drawn: Rect) {
+  var rng = random.new(seed)
+  items = drawn_items(edit rng)
+  small = Rect.sized(1 + rng.below(60), 1 + rng.below(60))
+  for bounds in [drawn, small, Rect.sized(1600, 900)] {
+    expect_at_rest(Layout.new(bounds, items), items)
+  }
+}
+
+type Tenths = Int where 10 <= it <= 50
+
+test "if nothing stays, any options give the same first layout, and no flips" (
+  seed: u32,
+  max_flips: u8,
+  tenths: Tenths,
+  new_frame: Rect?,
+) {
+  var rng = random.new(seed)
+  gone = random_items(edit rng, rng.below(4)).map(item => Item { ..item, id: "gone {item.id}" })
+  items = drawn_items(edit rng)
+  options = Options { max_flips, good_enough: F64(tenths) / 10.0, frame: new_frame }
+  update = Layout.new(frame, gone).update(items, options)
+  expect update.flips.is_empty()
+  expect update.layout.to_json() == Layout.new(new_frame else frame, items).to_json()
 }
