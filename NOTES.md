@@ -13,13 +13,14 @@
 7. I'm told of every move, arrival and departure, and of none that didn't happen.
 8. A map that I adopt, or save and restore, is exactly the map that I gave. Any layout that I save can be restored.
 9. Whatever I pass in, a call answers or refuses. It doesn't panic or run forever.
+10. If I update a first layout with the same items, frame and default options, nothing moves.
 
 ## Other rules that a user would notice
 - A wall divides one rectangle, its *room*, in two, and reaches no further. Only the tiles in that room have a side of it.
 - Only maps that come apart by straight cuts are accepted. Splitting tiles, closing spaces and flipping never lead out of that family.
 - Coordinates and weights are whole numbers, so neighbors share an edge exactly.
 - The same layout and items always give the same result, in whatever order the items are listed.
-- If none of the old items stays, the newcomers get a first layout.
+- If none of the old items stays, the newcomers get a first layout. It's the same whatever that update's options, and no flips are reported or counted for it.
 - Otherwise a newcomer splits a tile that stays. It isn't handed a departed item's tile, where it could be mistaken for that item.
 - Several newcomers may split the same tile.
 - A newcomer that outweighs every tile splits one of the heaviest, since steadiness matters more there than shape. So if each such newcomer then shrinks, they gather in one part of the map.
@@ -27,7 +28,7 @@
 - `good_enough` is judged on those same shapes, and one that equals it is good enough. A flip for a thinner tile may still move tiles that are good enough.
 - A flip has to promise a shape that's about 10% better, and more if it stretches many tiles that can be seen. So a thin tile may stay thin while there are flips to spare, as a very light one beside heavy ones must.
 - A newcomer that weighs 0 changes nothing that can be seen. But an empty tile keeps its place, so no flip carries a neighbor past it to the tiles beyond.
-- An update may flip even if no weight has changed, since earlier updates may have run out of flips.
+- An update may flip even if no weight has changed, since earlier updates may have run out of flips. So may the first update of an adopted or restored map, or of a first layout if `good_enough` is below the default.
 - Tiles are listed with those left of or above a wall first, and moves and arrivals are in the same order.
 - A frame may be empty. Then so is every tile, and an update makes no flips.
 - `adopt` refuses an empty tile, since nothing says where it belongs. Leave it out, and it arrives with the next update.

@@ -41,7 +41,7 @@ To watch an updated map beside one that's laid out afresh each time, build the d
 ## The calls
 | Call | What it does |
 |-|-|
-| `Layout.new(frame, items)` | Makes a first layout. |
+| `Layout.new(frame, items)` | Makes a first layout. It's at rest: an update with the same items and the default options moves nothing. |
 | `layout.update(items, options)` | Returns the next `layout`, with its `moves`, `arrivals`, `departures` and `flips`. `items` lists everything that's to be shown, in any order. The old layout is unchanged. |
 | `layout.tiles()` | Returns each `item` with its `rect`. |
 | `move.distance()` | The mean distance that the tile's four corners traveled. `move.from` and `move.to` are what you'd animate between. |

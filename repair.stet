@@ -8,6 +8,12 @@ import ./laws/improvement { are_needed, lead_to }
 import ./laws/locality { are_local, are_steps }
 import ./search/flips { propose_flips }
 
+// Makes every flip that can be found, so that none is left for an update to make. They run out,
+// since each improves the worst shape that it touches.
+pub fn settle(root: Node, frame: Rect, good_enough: F64) -> Node {
+  repair(root, frame, Size.largest(), good_enough).0
+}
+
 // Returns the repaired map, and its flips in the order that they were made.
 pub fn repair(root: Node, frame: Rect, max_flips: Size, good_enough: F64) -> (Node, List<Flip>) {
   claim result.1.size <= max_flips

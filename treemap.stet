@@ -23,7 +23,7 @@ import ./laws/saving
 import ./laws/sides { has_same_ids }
 import ./laws/soundness { is_sound }
 import ./laws/stayers
-import ./repair { repair }
+import ./repair { repair, settle }
 import ./search/expected { expected_frame }
 import ./search/hosts { choose_hosts }
 
@@ -75,7 +75,11 @@ pub data Update {
   flips: List<Flip>,
 }
 
-// Makes a first layout. With no items, it has no tiles.
+// A map for new items, before an update's flips. `is_first` says that none of the old items stayed.
+type Refit { root: Node?, is_first: Bool }
+
+// Makes a first layout, which an update with the same items and the default options leaves as it
+// is. With no items, it has no tiles.
 pub fn Layout.new(frame: Rect, items: [Item]) -> Layout fails ItemError {
   claim succeeds == can_be_shown(items)
   claim if succeeds {
@@ -85,7 +89,7 @@ pub fn Layout.new(frame: Rect, items: [Item]) -> Layout fails ItemError {
   claim never panics except ["deep recursion"]
   claim terminates
 
-  root = refit(none, frame, items)
+  root = refit(none, frame, items).root
   proof soundness.has_just(root, items)
   Layout { frame, root }
 }
@@ -200,8 +204,13 @@ pub fn Layout.update(self, items: [Item], options: Options = Options {}) -> Upda
   claim never panics except ["deep recursion"]
   claim terminates
 
-  unflipped = @refitted(options.frame else @frame, items)
-  (layout, flips) = unflipped.repaired(options)
+  new_frame = options.frame else @frame
+  Refit { root, is_first } = @refitted(new_frame, items)
+  unflipped = Layout { frame: new_frame, root }
+
+  // A first layout has had its flips already, and is the same whatever the options.
+  max_flips = if is_first { 0 } else { options.max_flips }
+  (layout, flips) = unflipped.repaired(Options { ..options, max_flips })
   proof locality.flips_keep_other_sides(@root, unflipped.root, layout.root, flips, layout.frame)
   changes = compare(@tiles(), layout.tiles())
   proof stayers.moves_never_cross(@root, @frame, layout.tiles(), changes.moves)
@@ -214,13 +223,10 @@ pub fn Layout.update(self, items: [Item], options: Options = Options {}) -> Upda
   }
 }
 
-// The layout for the new items, before any flips.
-fn Layout.refitted(self, frame: Rect, items: [Item]) -> Layout fails ItemError {
+fn Layout.refitted(self, frame: Rect, items: [Item]) -> Refit fails ItemError {
   claim succeeds == can_be_shown(items)
-  claim if succeeds {
-    result.frame == frame and shows_exactly(tiles_of(result.root, frame), items)
-  }
-
+  claim if succeeds { is_sound(result.root) and saving.is_shallow(result.root) }
+  claim if succeeds { shows_exactly(tiles_of(result.root, frame), items) }
   claim if succeeds and has_same_ids(tiles_of(@root, @frame), items) {
     sides.keeps_all_sides(@root, tiles_of(result.root, frame))
   }
@@ -228,11 +234,11 @@ fn Layout.refitted(self, frame: Rect, items: [Item]) -> Layout fails ItemError {
   claim if succeeds { stayers.keeps_walls(@root, result.root) }
   claim if succeeds { stayers.keep_sides(@root, tiles_of(result.root, frame)) }
 
-  root = refit(@root, frame, items)
-  proof soundness.has_just(root, items)
-  proof stayers.walls_keep_sides(@root, root, frame)
-  proof sides.same_ids_keep_sides(@root, @frame, root, frame, items)
-  Layout { frame, root }
+  next = refit(@root, frame, items)
+  proof soundness.has_just(next.root, items)
+  proof stayers.walls_keep_sides(@root, next.root, frame)
+  proof sides.same_ids_keep_sides(@root, @frame, next.root, frame, items)
+  next
 }
 
 fn Layout.repaired(self, options: Options) -> (Layout, List<Flip>) {
@@ -243,32 +249,33 @@ fn Layout.repaired(self, options: Options) -> (Layout, List<Flip>) {
 }
 
 // Slides the walls, closes the spaces of departures, and splits a tile for each newcomer.
-fn refit(previous: Node?, frame: Rect, items: [Item]) -> Node? fails ItemError {
+fn refit(previous: Node?, frame: Rect, items: [Item]) -> Refit fails ItemError {
   claim succeeds == can_be_shown(items)
   claim if succeeds {
-    every item: Item { count_in(result, item) == items.count_of(item) }
+    every item: Item { count_in(result.root, item) == items.count_of(item) }
   }
 
-  claim if succeeds and saving.is_shallow(previous) { saving.is_shallow(result) }
-  claim if succeeds { sides.slides_if_it_can(previous, result, items) }
-  claim if succeeds and is_sound(previous) { stayers.keeps_walls(previous, result) }
+  claim if succeeds and saving.is_shallow(previous) { saving.is_shallow(result.root) }
+  claim if succeeds { sides.slides_if_it_can(previous, result.root, items) }
+  claim if succeeds and is_sound(previous) { stayers.keeps_walls(previous, result.root) }
 
   var unplaced = weights_by_id(items)
   kept = if previous is some(root) { reweigh(root, edit unplaced) } else { none }
-  if unplaced.is_empty() { return kept }
+  is_first = kept is none
+  if unplaced.is_empty() { return Refit { root: kept, is_first } }
 
   newcomers = heaviest_first(items_of(unplaced))
   expected = expected_frame(frame)
   proof depth.shrinkings_are_few(kept?.tile_count() else 0)
   filled = match kept {
     some(root) => admit(root, Room.of(expected), choose_hosts(root, expected, newcomers))
-    none => arrange(newcomers, Room.of(expected))
+    none => settle(arrange(newcomers, Room.of(expected)), expected, Options {}.good_enough)
   }
 
   proof depth.shrinkings_are_few(filled.weight())
   proof depth.shrinkings_are_few(filled.tile_count())
   proof soundness.has_just(filled, items)
-  filled
+  Refit { root: filled, is_first }
 }
 
 // Each item has one tile, which carries its id and weight, and there are no other tiles.
