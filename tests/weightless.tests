@@ -1,7 +1,11 @@
-// An item that weighs 0 can't be seen, so it mustn't decide how the other tiles look.
+// An item that weighs 0 can't be seen, so it mustn't decide how the other tiles look. It's placed
+// for the day when it weighs something.
 import random
 import treemap { Item, Layout, Options, Rect, Tile }
-import ./helpers { numbered, random_items, ratio }
+import ./helpers { median_ratio, numbered, random_items, ratio }
+
+const screen = Rect.sized(1600, 900)
+const no_flips = Options { max_flips: 0 }
 
 fn worst_in_sight(layout: Layout) -> F64 {
   ratios = layout.tiles().filter(tile => not tile.rect.is_empty()).map(tile => ratio(tile.rect))
@@ -57,4 +61,18 @@ test "the unit of the weights makes no difference to the flips" (seed: u32) {
   options = Options { max_flips: 20 }
   expect weighted_tiles(before.update(kilobytes, options).layout).map(tile => tile.rect)
     == weighted_tiles(before.update(bytes, options).layout).map(tile => tile.rect)
+}
+
+test "newcomers that start at 0 have fair shapes once they weigh what the others do" {
+  before = Layout.new(screen, numbered(List.filled(50, 100)))
+  update = before.update(numbered(List.filled(50, 100) + List.filled(50, 0)), no_flips)
+  expect update.moves.count(move => move.from == move.to) == 50
+  expect update.arrivals.count(tile => tile.rect.is_empty()) == 50
+  expect median_ratio(update.layout.update(numbered(List.filled(100, 100)), no_flips).layout) <= 3.0
+}
+
+test "items that start at 0 in a first layout have fair shapes once they weigh what the others do" {
+  first = Layout.new(screen, numbered(List.filled(10, 100) + List.filled(40, 0)))
+  expect weighted_tiles(first) == Layout.new(screen, numbered(List.filled(10, 100))).tiles()
+  expect median_ratio(first.update(numbered(List.filled(50, 100)), no_flips).layout) <= 3.0
 }
