@@ -2,7 +2,7 @@
 // for the day when it weighs something.
 import random
 import treemap { Item, Layout, Options, Rect, Tile }
-import ./helpers { median_ratio, numbered, random_items, ratio }
+import ./helpers { expect_sound, median_ratio, numbered, random_items, ratio }
 
 const screen = Rect.sized(1600, 900)
 const no_flips = Options { max_flips: 0 }
@@ -35,13 +35,16 @@ fn weighted_tiles(layout: Layout) -> List<Tile> {
   layout.tiles().filter(tile => tile.item.weight > 0)
 }
 
+fn weightless(count: Size) -> List<Item> {
+  List.filled_by(count, at => Item { id: "weightless {at}", weight: 0 })
+}
+
 fn expect_unnoticed(seed: u32, crowd: Size) {
   var rng = random.new(seed)
   before = Layout.new(Rect.sized(1600, 900), random_items(edit rng, 20))
   items = small_counts(edit rng, 30).filter(item => item.weight > 0)
-  weightless = List.filled_by(crowd, at => Item { id: "weightless {at}", weight: 0 })
   options = Options { max_flips: 20 }
-  expect weighted_tiles(before.update(items + weightless, options).layout)
+  expect weighted_tiles(before.update(items + weightless(crowd), options).layout)
     == before.update(items, options).layout.tiles()
 }
 
@@ -75,4 +78,54 @@ test "items that start at 0 in a first layout have fair shapes once they weigh w
   first = Layout.new(screen, numbered(List.filled(10, 100) + List.filled(40, 0)))
   expect weighted_tiles(first) == Layout.new(screen, numbered(List.filled(10, 100))).tiles()
   expect median_ratio(first.update(numbered(List.filled(50, 100)), no_flips).layout) <= 3.0
+}
+
+test "items that weigh nothing change nothing that can be seen in a first layout" (
+  seed: u32,
+  frame: Rect,
+  crowd: u8,
+) {
+  var rng = random.new(seed)
+  count = 1 + rng.below(40)
+  items = each(random_items(edit rng, count), small_counts(edit rng, count))
+  expect weighted_tiles(Layout.new(frame, items + weightless(crowd)))
+    == Layout.new(frame, items.filter(item => item.weight > 0)).tiles()
+}
+
+// What the items weigh if the guess comes true. It's in sixteenths, so the mean is a whole number
+// if 1, 2, 4, 8 or 16 of them weigh something.
+fn as_guessed(items: [Item]) -> List<Item> {
+  mean = 16 * items.sum(item => item.weight) / items.count(item => item.weight > 0)
+  items.map(item => Item { ..item, weight: if item.weight == 0 { mean } else { 16 * item.weight } })
+}
+
+test "an item that starts at 0 gets the place that it would have got with the mean weight" (
+  seed: u32,
+  frame: Rect,
+  crowd: u8,
+) {
+  var rng = random.new(seed)
+
+  // Anything may come or go in the same update, and earlier items may weigh 0 too.
+  earlier = weightless(rng.below(crowd + 1))
+  before = Layout.new(frame, each([], random_items(edit rng, 1 + rng.below(20)) + earlier))
+  heaviest = each(3, 10_000)
+  weighty = numbered(List.filled_by(1 << rng.below(5), _ => 1 + rng.below(heaviest)))
+  items = weighty + weightless(crowd)
+
+  placed = before.update(items, no_flips).layout
+  stayers = if before.tiles().is_empty() { [] } else { earlier }
+  waiting = before.update(weighty + stayers, no_flips).layout
+  expect placed.update(as_guessed(items), no_flips).layout.tiles()
+    == waiting.update(as_guessed(items), no_flips).layout.tiles()
+}
+
+test "items that start at 0 one at a time spread out, even if the guess wouldn't fit in an Int" {
+  weighty = numbered(List.filled(10, each(1, Int.max_value() / 10)))
+  var layout = Layout.new(screen, weighty)
+  for count in 1..=90 { layout = layout.update(weighty + weightless(count)).layout }
+  expect_sound(layout, weighty + weightless(90))
+
+  grown = (weighty + weightless(90)).map(item => Item { ..item, weight: 1 })
+  expect median_ratio(layout.update(grown, no_flips).layout) <= 3.0
 }
