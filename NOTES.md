@@ -1,7 +1,7 @@
 # Notes
 
 ## Open questions about the spec
-- **Should tiles that can't be seen yet be placed for later?** Here they're placed for the weights of the moment. So many items that weigh 0 are slivers once they can be seen. The owner has answered yes, and that's done for an empty frame.
+None.
 
 ## Rules that must always hold
 1. The tiles cover the frame exactly, with no gap, no overlap and nothing outside.
@@ -14,6 +14,7 @@
 8. A map that I adopt, or save and restore, is exactly the map that I gave. Any layout that I save can be restored.
 9. Whatever I pass in, a call answers or refuses. It doesn't panic or run forever.
 10. If I update a first layout with the same items, frame and default options, nothing moves.
+11. An item that weighs 0 changes nothing that can be seen when it's placed.
 
 ## Other rules that a user would notice
 - A wall divides one rectangle, its *room*, in two, and reaches no further. Only the tiles in that room have a side of it.
@@ -27,10 +28,11 @@
 - A flip touches every tile in the room of the wall that it takes out. Their shapes are judged after rounding, as the long side over the short one. An empty tile is the worst shape of all, unless it's owed less than one square unit, and then it doesn't count.
 - `good_enough` is judged on those same shapes, and one that equals it is good enough. A flip for a thinner tile may still move tiles that are good enough.
 - A flip has to promise a shape that's about 10% better, and more if it stretches many tiles that can be seen. So a thin tile may stay thin while there are flips to spare, as a very light one beside heavy ones must.
-- A newcomer that weighs 0 changes nothing that can be seen. But an empty tile keeps its place, so no flip carries a neighbor past it to the tiles beyond.
+- Newcomers that weigh 0 are placed after the others, and before an update's flips. For that, every item that weighs 0 is taken to weigh the mean, even one that was there already. Other newcomers and flips go by the real weights.
+- An empty tile keeps its place, so no flip carries a neighbor past it to the tiles beyond.
 - An update may flip even if no weight has changed, since earlier updates may have run out of flips. So may the first update of an adopted or restored map, or of a first layout if `good_enough` is below the default.
 - Tiles are listed with those left of or above a wall first, and moves and arrivals are in the same order.
 - A frame may be empty. Then so is every tile, and an update makes no flips.
 - `adopt` refuses an empty tile, since nothing says where it belongs. Leave it out, and it arrives with the next update.
 - Where two walls cross in an adopted map, one goes through, and the other is two walls that slide separately. If both go right across their room, it's the shorter that goes through.
-- To protect the stack, `adopt` refuses rooms that nest more than 4,096 deep, and `from_json` walls that nest more than 50,000 deep. `update` stays within that limit too. Near it, a newcomer takes a shallower tile than the one that suits it, and a flip that would pass it isn't made.
+- To protect the stack, `adopt` refuses rooms that nest more than 4,096 deep, and `from_json` walls that nest more than 50,000 deep. `update` stays within that limit too. Near it, a newcomer takes a shallower tile than the one that suits it, and a flip that would pass it isn't made. That holds even if it's newcomers that weigh 0 that would pass it, so there rule 8 outranks rule 11.

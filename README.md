@@ -59,6 +59,7 @@ To watch an updated map beside one that's laid out afresh each time, build the d
 - `new` and `update` fail with an `ItemError` if two items share an id, if all the weights are 0, or if their total doesn't fit in an Int. An empty list gives a layout with no tiles.
 
 What can't be seen yet is placed for later, by a guess. Where a guess is far off, flips have to mend the shapes.
+- An item that weighs 0 when it's first placed, in a first layout or as a newcomer, is placed as if it will come to weigh the mean of the listed items that weigh something. Until then its tile is empty, and the other tiles are exactly those that you'd get without it.
 - If the frame has no width or no height, a first layout is arranged, and newcomers are placed, exactly as in a frame of 1,000 by 1,000. The tiles are still empty, and inside the real frame.
 
 A flip takes out one wall and puts in another, and nothing outside the old wall's rectangle moves:

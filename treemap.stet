@@ -2,9 +2,7 @@
 
 pub module
 
-import ./core/admit { admit }
 import ./core/adopt { adopt }
-import ./core/arrange { arrange, heaviest_first }
 import ./core/flip
 import ./core/geometry { Room }
 import ./core/item_list { can_be_shown, items_of, weights_by_id }
@@ -15,7 +13,6 @@ import ./core/tree { Node, count_in, tiles_of }
 import ./laws/adoption
 import ./laws/area
 import ./laws/cover
-import ./laws/depth
 import ./laws/improvement { are_needed, lead_to }
 import ./laws/locality { are_local, only_flips_cross }
 import ./laws/reports { are_all_moves, are_true, only_in }
@@ -23,9 +20,9 @@ import ./laws/saving
 import ./laws/sides { has_same_ids }
 import ./laws/soundness { is_sound }
 import ./laws/stayers
-import ./repair { repair, settle }
-import ./search/expected { expected_frame }
-import ./search/hosts { choose_hosts }
+import ./place { first_map, place, place_weightless }
+import ./repair { repair }
+import ./search/expected { Forecast, expected_frame }
 
 // A whole number from 0 to 1,000,000. For fractions of a pixel, scale the frame up.
 pub type Coordinate = geometry.Coordinate
@@ -264,16 +261,20 @@ fn refit(previous: Node?, frame: Rect, items: [Item]) -> Refit fails ItemError {
   is_first = kept is none
   if unplaced.is_empty() { return Refit { root: kept, is_first } }
 
-  newcomers = heaviest_first(items_of(unplaced))
+  // Newcomers that weigh 0 come last, so that they have no say in where the others go.
+  newcomers = items_of(unplaced)
+  weighty = newcomers.filter(item => item.weight > 0)
+  weightless = newcomers.filter(item => item.weight == 0)
   expected = expected_frame(frame)
-  proof depth.shrinkings_are_few(kept?.tile_count() else 0)
-  filled = match kept {
-    some(root) => admit(root, Room.of(expected), choose_hosts(root, expected, newcomers))
-    none => settle(arrange(newcomers, Room.of(expected)), expected, Options {}.good_enough)
+  var filled = match kept {
+    some(root) => place(root, expected, weighty)
+    none => first_map(weighty, expected, Options {}.good_enough)
   }
 
-  proof depth.shrinkings_are_few(filled.weight())
-  proof depth.shrinkings_are_few(filled.tile_count())
+  if not weightless.is_empty() {
+    filled = place_weightless(filled, expected, weightless, Forecast(items))
+  }
+
   proof soundness.has_just(filled, items)
   Refit { root: filled, is_first }
 }
