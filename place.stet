@@ -2,32 +2,72 @@
 import ./core/admit { admit }
 import ./core/arrange { arrange, heaviest_first }
 import ./core/geometry { Rect, Room }
-import ./core/item_list { Item }
+import ./core/item_list { Item, can_be_shown }
 import ./core/reserve { reserve }
-import ./core/tree { Node }
+import ./core/tree { Node, deepest_map }
+import ./laws/depth
+import ./laws/sides { uses_of }
+import ./laws/soundness { items_in }
+import ./laws/splitting { only_splits }
 import ./repair { settle }
 import ./search/expected { Forecast }
 import ./search/hosts { choose_hosts }
 
 // Makes a first map, in which no flip is left to make for a tile that's thinner than `good_enough`.
 pub fn first_map(items: [Item], frame: Rect, good_enough: F64) -> Node {
-  settle(arrange(heaviest_first(items), Room.of(frame)), frame, good_enough)
+  proved require 0 < items.sum(item => item.weight) <= Int.max_value()
+  claim result.depth() <= deepest_map
+  claim every item: Item { result.count_of(item) == items.count_of(item) }
+
+  arranged = arrange(heaviest_first(items), Room.of(frame))
+  proof depth.shrinkings_are_few(arranged.weight())
+  proof depth.shrinkings_are_few(arranged.tile_count())
+  settle(arranged, frame, good_enough)
 }
 
 // Splits a tile for each newcomer.
 pub fn place(root: Node, frame: Rect, newcomers: [Item]) -> Node {
-  proved require not frame.is_empty()
+  proved require not frame.is_empty(), root.tile_count() + newcomers.size <= 1 << 56
+  proved require root.weight() + newcomers.sum(item => item.weight) <= Int.max_value()
+  claim only_splits(root, result) and result.depth() <= max(root.depth(), deepest_map)
+  claim every item: Item {
+    result.count_of(item) == root.count_of(item) + newcomers.count_of(item)
+  }
 
+  proof splitting.splits_itself(root)
   if newcomers.is_empty() { return root }
 
+  proof depth.shrinkings_are_few(root.tile_count())
   admit(root, Room.of(frame), choose_hosts(root, frame, heaviest_first(newcomers)))
 }
 
 // Places newcomers that weigh 0 in the map as it's expected to be later. For now each of them takes
-// nothing from the tile that it splits.
-pub fn place_weightless(root: Node, frame: Rect, newcomers: [Item], forecast: Forecast) -> Node {
-  proved require not frame.is_empty()
+// nothing from the tile that it splits. `items` are those of the map and the newcomers together.
+pub fn place_weightless(root: Node, frame: Rect, newcomers: [Item], items: [Item]) -> Node {
+  proved require not frame.is_empty(), not items.is_empty(), can_be_shown(items)
+  proved require every item in newcomers { item.weight == 0 }
+  proved require every item: Item {
+    root.count_of(item) + newcomers.count_of(item) == items.count_of(item)
+  }
 
+  claim only_splits(root, result) and result.depth() <= max(root.depth(), deepest_map)
+  claim every item: Item { result.count_of(item) == items.count_of(item) }
+
+  proof splitting.splits_itself(root)
+  if newcomers.is_empty() { return root }
+
+  proof soundness.has_all_but(root, newcomers, items)
+  proof soundness.distinct_ids(items)
+  forecast = Forecast(items)
+  expected = forecast.for_map(root)
   grown = newcomers.map(item => forecast.for_item(item))
-  reserve(root, place(forecast.for_map(root), frame, grown))
+  proof sum_bounds(grown, item => item.weight, 0, forecast.most)
+  plan = place(expected, frame, grown)
+  proof soundness.has_just(plan, items_in(expected) + grown)
+  proof splitting.weights_dont_matter(root, expected, plan)
+  prove every id: Text {
+    uses_of(plan, id) == uses_of(root, id) + newcomers.count(item => item.id == id)
+  }
+
+  reserve(root, plan)
 }

@@ -11,6 +11,9 @@ import ./search/flips { propose_flips }
 // Makes every flip that can be found, so that none is left for an update to make. They run out,
 // since each improves the worst shape that it touches.
 pub fn settle(root: Node, frame: Rect, good_enough: F64) -> Node {
+  claim result.depth() <= max(root.depth(), deepest_map)
+  claim every item: Item { result.count_of(item) == root.count_of(item) }
+
   repair(root, frame, Size.largest(), good_enough).0
 }
 

@@ -19,10 +19,11 @@ import ./laws/reports { are_all_moves, are_true, only_in }
 import ./laws/saving
 import ./laws/sides { has_same_ids }
 import ./laws/soundness { is_sound }
+import ./laws/splitting
 import ./laws/stayers
 import ./place { first_map, place, place_weightless }
 import ./repair { repair }
-import ./search/expected { Forecast, expected_frame }
+import ./search/expected { expected_frame }
 
 // A whole number from 0 to 1,000,000. For fractions of a pixel, scale the frame up.
 pub type Coordinate = geometry.Coordinate
@@ -266,15 +267,14 @@ fn refit(previous: Node?, frame: Rect, items: [Item]) -> Refit fails ItemError {
   weighty = newcomers.filter(item => item.weight > 0)
   weightless = newcomers.filter(item => item.weight == 0)
   expected = expected_frame(frame)
-  var filled = match kept {
+  in_sight = match kept {
     some(root) => place(root, expected, weighty)
     none => first_map(weighty, expected, Options {}.good_enough)
   }
 
-  if not weightless.is_empty() {
-    filled = place_weightless(filled, expected, weightless, Forecast(items))
-  }
-
+  filled = place_weightless(in_sight, expected, weightless, items)
+  proof if kept is some(root) { splitting.splits_keep_walls(root, in_sight) }
+  proof splitting.splits_keep_walls(in_sight, filled)
   proof soundness.has_just(filled, items)
   Refit { root: filled, is_first }
 }

@@ -1,8 +1,9 @@
 // Splits tiles to make room for newcomers.
 import ../laws/depth { most_shrinkings, shrinkings }
-import ../laws/stayers { holds, separates }
+import ../laws/splitting { only_splits }
+import ../laws/stayers
 import ./arrange { arrange, heaviest_first }
-import ./geometry { Axis, Room }
+import ./geometry { Room }
 import ./item_list { Item }
 import ./tree { Node, deepest_map, join }
 
@@ -27,18 +28,9 @@ pub fn admit(node: Node, room: Room, guests: [Guest], start: Int = 0, level: Siz
     result.count_of(item) == node.count_of(item) + guests.count(guest => guest.item == item)
   }
 
-  claim every id: Text {
-    if holds(node, id) { holds(result, id) }
-  }
+  claim only_splits(node, result)
 
-  claim every a: Text {
-    every b: Text {
-      every axis: Axis {
-        if separates(node, a, b, axis) { separates(result, a, b, axis) }
-      }
-    }
-  }
-
+  proof splitting.splits_itself(node)
   if guests.is_empty() { return node }
 
   match node {

@@ -37,6 +37,20 @@ pub proof fn has_just(root: Node?, items: [Item]) {
   if root is some(node) { prove is_permutation(items_in(node), items) }
 }
 
+// What follows if the map lacks just the newcomers.
+pub proof fn has_all_but(node: Node, newcomers: [Item], items: [Item]) {
+  require every item: Item {
+    node.count_of(item) + newcomers.count_of(item) == items.count_of(item)
+  }
+
+  claim node.tile_count() + newcomers.size == items.size
+  claim every id: Text {
+    uses_of(node, id) + newcomers.count(item => item.id == id) == items.count(item => item.id == id)
+  }
+
+  prove is_permutation(items_in(node) + newcomers, items)
+}
+
 pub proof fn sound_if_shown(node: Node) {
   claim is_sound(node) == can_be_shown(items_in(node))
 

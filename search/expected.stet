@@ -2,6 +2,7 @@
 import ../core/geometry { Rect, Weight }
 import ../core/item_list { Item }
 import ../core/tree { Node, join }
+import ../laws/sides { has_same_walls, uses_of }
 
 // An empty frame is usually a panel that hasn't been shown yet.
 pub fn expected_frame(frame: Rect) -> Rect {
@@ -16,6 +17,7 @@ pub type Forecast { mean: F64, scale: F64, pub readonly most: Weight } where mos
 
 pub fn Forecast.new(items: [Item]) -> Forecast {
   proved require 0 < items.sum(item => item.weight) <= Int.max_value()
+  claim items.size * result.most <= Int.max_value()
 
   mean = F64(items.sum(item => item.weight)) / F64(items.count(item => item.weight > 0))
   heaviest = items.max_by(item => item.weight) else never
@@ -27,11 +29,18 @@ pub fn Forecast.new(items: [Item]) -> Forecast {
 }
 
 pub fn Forecast.for_item(self, item: Item) -> Item {
+  claim result.id == item.id and result.weight <= @most
+
   weight = if item.weight == 0 { @mean } else { F64(item.weight) }
   Item { id: item.id, weight: (weight * @scale).to_int_clamped(1, @most) }
 }
 
 pub fn Forecast.for_map(self, node: Node) -> Node {
+  proved require node.tile_count() * @most <= Int.max_value()
+  claim has_same_walls(node, result) and result.depth() == node.depth()
+  claim result.weight() <= node.tile_count() * @most
+  claim every id: Text { uses_of(result, id) == uses_of(node, id) }
+
   match node {
     :leaf(item) => :leaf(@for_item(item))
     :wall(wall) => join(wall.axis, @for_map(wall.first), @for_map(wall.second))
