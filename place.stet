@@ -6,6 +6,7 @@ import ./core/item_list { Item, can_be_shown }
 import ./core/reserve { reserve }
 import ./core/tree { Node, deepest_map }
 import ./laws/depth
+import ./laws/rest { is_at_rest }
 import ./laws/sides { uses_of }
 import ./laws/soundness { items_in }
 import ./laws/splitting { only_splits }
@@ -16,7 +17,7 @@ import ./search/hosts { choose_hosts }
 // Makes a first map, in which no flip is left to make for a tile that's thinner than `good_enough`.
 pub fn first_map(items: [Item], frame: Rect, good_enough: F64) -> Node {
   proved require 0 < items.sum(item => item.weight) <= Int.max_value()
-  claim result.depth() <= deepest_map
+  claim result.depth() <= deepest_map and is_at_rest(result, frame, good_enough)
   claim every item: Item { result.count_of(item) == items.count_of(item) }
 
   arranged = arrange(heaviest_first(items), Room.of(frame))
@@ -52,6 +53,7 @@ pub fn place_weightless(root: Node, frame: Rect, newcomers: [Item], items: [Item
 
   claim only_splits(root, result) and result.depth() <= max(root.depth(), deepest_map)
   claim every item: Item { result.count_of(item) == items.count_of(item) }
+  claim if newcomers.is_empty() { identical(result, root) }
 
   proof splitting.splits_itself(root)
   if newcomers.is_empty() { return root }

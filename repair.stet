@@ -6,11 +6,13 @@ import ./core/tree { Node, deepest_map }
 import ./laws/area
 import ./laws/improvement { are_needed, lead_to }
 import ./laws/locality { are_local, are_steps }
+import ./laws/rest { is_at_rest }
 import ./search/flips { propose_flips }
 
 // Makes every flip that can be found, so that none is left for an update to make. They run out,
 // since each improves the worst shape that it touches.
 pub fn settle(root: Node, frame: Rect, good_enough: F64) -> Node {
+  claim is_at_rest(result, frame, good_enough)
   claim result.depth() <= max(root.depth(), deepest_map)
   claim every item: Item { result.count_of(item) == root.count_of(item) }
 
@@ -20,6 +22,9 @@ pub fn settle(root: Node, frame: Rect, good_enough: F64) -> Node {
 // Returns the repaired map, and its flips in the order that they were made.
 pub fn repair(root: Node, frame: Rect, max_flips: Size, good_enough: F64) -> (Node, List<Flip>) {
   claim result.1.size <= max_flips
+  claim result.1.size == max_flips or is_at_rest(result.0, frame, good_enough)
+  claim if is_at_rest(root, frame, good_enough) { result.1.is_empty() }
+  claim if result.1.is_empty() { identical(result.0, root) }
   claim result.0.depth() <= max(root.depth(), deepest_map)
   claim lead_to(result.1, root.laid_out(Room.of(frame)), result.0.laid_out(Room.of(frame)), frame)
   claim are_needed(result.1, root.laid_out(Room.of(frame)), frame, good_enough)
@@ -42,7 +47,16 @@ pub fn repair(root: Node, frame: Rect, max_flips: Size, good_enough: F64) -> (No
     made_before = flips.size
     limit = made_before + (max_flips - made_before).ceil_div(2)
     var is_touched = List.filled(map.tile_count(), false)
-    for proposal in propose_flips(map, frame, good_enough) {
+    proposals = propose_flips(map, frame, good_enough)
+    spec surveyed = map
+    for done, proposal in proposals {
+      // A round makes no flip only if it has tried every proposal.
+      invariant if flips.size == made_before {
+        identical(map, surveyed) and not is_touched.has(true) and every tried in proposals[..done] {
+          try_flip(surveyed, frame, tried, good_enough) is none
+        }
+      }
+
       if flips.size == limit { break }
 
       // A proposal is out of date once a flip has touched its room.

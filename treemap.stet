@@ -16,6 +16,7 @@ import ./laws/cover
 import ./laws/improvement { are_needed, lead_to }
 import ./laws/locality { are_local, only_flips_cross }
 import ./laws/reports { are_all_moves, are_true, only_in }
+import ./laws/rest { is_at_rest }
 import ./laws/saving
 import ./laws/sides { has_same_ids }
 import ./laws/soundness { is_sound }
@@ -82,6 +83,10 @@ pub fn Layout.new(frame: Rect, items: [Item]) -> Layout fails ItemError {
   claim succeeds == can_be_shown(items)
   claim if succeeds {
     result.frame == frame and shows_exactly(result.tiles(), items)
+  }
+
+  claim if succeeds and every item in items { item.weight > 0 } {
+    is_at_rest(result.root, frame, Options {}.good_enough)
   }
 
   claim never panics except ["deep recursion"]
@@ -199,6 +204,12 @@ pub fn Layout.update(self, items: [Item], options: Options = Options {}) -> Upda
     stayers.keep_sides(@root, result.layout.tiles()) and stayers.never_cross(result.moves)
   }
 
+  claim if succeeds and shows_exactly(@tiles(), items) and result.layout.frame == @frame {
+    if is_at_rest(@root, @frame, options.good_enough) {
+      result.flips.is_empty() and result.layout == self
+    }
+  }
+
   claim never panics except ["deep recursion"]
   claim terminates
 
@@ -229,6 +240,10 @@ fn Layout.refitted(self, frame: Rect, items: [Item]) -> Refit fails ItemError {
     sides.keeps_all_sides(@root, tiles_of(result.root, frame))
   }
 
+  claim if succeeds and shows_exactly(tiles_of(@root, @frame), items) {
+    identical(result.root, @root)
+  }
+
   claim if succeeds { stayers.keeps_walls(@root, result.root) }
   claim if succeeds { stayers.keep_sides(@root, tiles_of(result.root, frame)) }
 
@@ -236,6 +251,7 @@ fn Layout.refitted(self, frame: Rect, items: [Item]) -> Refit fails ItemError {
   proof soundness.has_just(next.root, items)
   proof stayers.walls_keep_sides(@root, next.root, frame)
   proof sides.same_ids_keep_sides(@root, @frame, next.root, frame, items)
+  proof rest.same_items_keep_map(@root, next.root, items)
   next
 }
 
@@ -256,6 +272,9 @@ fn refit(previous: Node?, frame: Rect, items: [Item]) -> Refit fails ItemError {
   claim if succeeds and saving.is_shallow(previous) { saving.is_shallow(result.root) }
   claim if succeeds { sides.slides_if_it_can(previous, result.root, items) }
   claim if succeeds and is_sound(previous) { stayers.keeps_walls(previous, result.root) }
+  claim if succeeds and previous is none and every item in items { item.weight > 0 } {
+    is_at_rest(result.root, frame, Options {}.good_enough)
+  }
 
   var unplaced = weights_by_id(items)
   kept = if previous is some(root) { reweigh(root, edit unplaced) } else { none }
@@ -266,6 +285,10 @@ fn refit(previous: Node?, frame: Rect, items: [Item]) -> Refit fails ItemError {
   newcomers = items_of(unplaced)
   weighty = newcomers.filter(item => item.weight > 0)
   weightless = newcomers.filter(item => item.weight == 0)
+  prove if weightless.first() is some(item) {
+    newcomers.count_of(item) > 0 and items.count_of(item) > 0
+  }
+
   expected = expected_frame(frame)
   in_sight = match kept {
     some(root) => place(root, expected, weighty)

@@ -54,6 +54,7 @@ spec fn are_linked(patches: [Patch]) -> Bool {
 // starting with those that help the thinnest tiles.
 pub fn propose_flips(root: Node, frame: Rect, good_enough: F64) -> List<Proposal> {
   claim every proposal in result { proposal.room.end() <= root.tile_count() }
+  claim if frame.is_empty() { result.is_empty() }
 
   if frame.is_empty() { return [] }
 
