@@ -87,6 +87,7 @@ Of `new` and `update`:
 - Every tile is reported once, as a move, an arrival or a departure, in the order of the tiles. A move starts at its item's old tile and ends at its new one.
 - There are never more than `max_flips` flips. Each takes out one wall and puts in one. The block on one side of the old wall moves in with a block that faced it across that wall, every other wall keeps its tiles on their sides, and nothing outside the old wall's rectangle moves. That rectangle may be the whole frame.
 - The worst shape that a flip touches is thinner than `good_enough`, and the flip makes it strictly better. That leaves aside empty tiles that are owed less than one square unit. These two rules are checked on every flip, and what's proved is that the checks are right and that nothing gets around them.
+- In a layout from `new`, the items that weigh something have the same tiles as they would without those that weigh 0. In an update, the step that places newcomers which weigh 0 changes no tile that weighs something.
 - If every item weighs something, a layout from `new` is at rest. An update with the same items, in any order, and the default options makes no flip and returns the same layout.
 
 Of the other calls:

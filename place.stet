@@ -1,21 +1,57 @@
-// Gives newcomers their first places.
+// Gives newcomers their first places. Those that weigh 0 come last, so that they have no say in
+// where the others go.
 import ./core/admit { admit }
 import ./core/arrange { arrange, heaviest_first }
 import ./core/geometry { Rect, Room }
 import ./core/item_list { Item, can_be_shown }
 import ./core/reserve { reserve }
-import ./core/tree { Node, deepest_map }
+import ./core/tree { Node, count_in, deepest_map }
 import ./laws/depth
 import ./laws/rest { is_at_rest }
 import ./laws/sides { uses_of }
 import ./laws/soundness { items_in }
 import ./laws/splitting { only_splits }
+import ./laws/weightless { look_alike }
 import ./repair { settle }
-import ./search/expected { Forecast }
+import ./search/expected { Forecast, expected_frame }
 import ./search/hosts { choose_hosts }
 
 // Makes a first map, in which no flip is left to make for a tile that's thinner than `good_enough`.
-pub fn first_map(items: [Item], frame: Rect, good_enough: F64) -> Node {
+pub fn first_map(items: [Item], frame: Rect, good_enough: F64) -> Node? {
+  proved require can_be_shown(items)
+  claim (result?.depth() else 0) <= deepest_map
+  claim every item: Item { count_in(result, item) == items.count_of(item) }
+  claim if every item in items { item.weight > 0 } { is_at_rest(result, frame, good_enough) }
+
+  if items.is_empty() { return none }
+
+  expected = expected_frame(frame)
+  in_sight = arrange_at_rest(items.filter(item => item.weight > 0), expected, good_enough)
+  weightless = items.filter(item => item.weight == 0)
+  prove if weightless.first() is some(item) { items.count_of(item) > 0 }
+  place_weightless(in_sight, expected, weightless, items)
+}
+
+// Splits a tile for each newcomer. `items` are those of the map and the newcomers together.
+pub fn place_newcomers(root: Node, frame: Rect, newcomers: [Item], items: [Item]) -> Node {
+  proved require not items.is_empty(), can_be_shown(items)
+  proved require every item: Item {
+    root.count_of(item) + newcomers.count_of(item) == items.count_of(item)
+  }
+
+  claim only_splits(root, result) and result.depth() <= max(root.depth(), deepest_map)
+  claim every item: Item { result.count_of(item) == items.count_of(item) }
+  claim if newcomers.is_empty() { identical(result, root) }
+
+  proof soundness.has_all_but(root, newcomers, items)
+  expected = expected_frame(frame)
+  in_sight = place(root, expected, newcomers.filter(item => item.weight > 0))
+  filled = place_weightless(in_sight, expected, newcomers.filter(item => item.weight == 0), items)
+  proof splitting.splits_twice(root, in_sight, filled)
+  filled
+}
+
+fn arrange_at_rest(items: [Item], frame: Rect, good_enough: F64) -> Node {
   proved require 0 < items.sum(item => item.weight) <= Int.max_value()
   claim result.depth() <= deepest_map and is_at_rest(result, frame, good_enough)
   claim every item: Item { result.count_of(item) == items.count_of(item) }
@@ -26,8 +62,7 @@ pub fn first_map(items: [Item], frame: Rect, good_enough: F64) -> Node {
   settle(arranged, frame, good_enough)
 }
 
-// Splits a tile for each newcomer.
-pub fn place(root: Node, frame: Rect, newcomers: [Item]) -> Node {
+fn place(root: Node, frame: Rect, newcomers: [Item]) -> Node {
   proved require not frame.is_empty(), root.tile_count() + newcomers.size <= 1 << 56
   proved require root.weight() + newcomers.sum(item => item.weight) <= Int.max_value()
   claim only_splits(root, result) and result.depth() <= max(root.depth(), deepest_map)
@@ -43,8 +78,8 @@ pub fn place(root: Node, frame: Rect, newcomers: [Item]) -> Node {
 }
 
 // Places newcomers that weigh 0 in the map as it's expected to be later. For now each of them takes
-// nothing from the tile that it splits. `items` are those of the map and the newcomers together.
-pub fn place_weightless(root: Node, frame: Rect, newcomers: [Item], items: [Item]) -> Node {
+// nothing from the tile that it splits.
+fn place_weightless(root: Node, frame: Rect, newcomers: [Item], items: [Item]) -> Node {
   proved require not frame.is_empty(), not items.is_empty(), can_be_shown(items)
   proved require every item in newcomers { item.weight == 0 }
   proved require every item: Item {
@@ -53,6 +88,7 @@ pub fn place_weightless(root: Node, frame: Rect, newcomers: [Item], items: [Item
 
   claim only_splits(root, result) and result.depth() <= max(root.depth(), deepest_map)
   claim every item: Item { result.count_of(item) == items.count_of(item) }
+  claim look_alike(root, result)
   claim if newcomers.is_empty() { identical(result, root) }
 
   proof splitting.splits_itself(root)

@@ -22,9 +22,8 @@ import ./laws/sides { has_same_ids }
 import ./laws/soundness { is_sound }
 import ./laws/splitting
 import ./laws/stayers
-import ./place { first_map, place, place_weightless }
+import ./place { first_map, place_newcomers }
 import ./repair { repair }
-import ./search/expected { expected_frame }
 
 // A whole number from 0 to 1,000,000. For fractions of a pixel, scale the frame up.
 pub type Coordinate = geometry.Coordinate
@@ -272,34 +271,21 @@ fn refit(previous: Node?, frame: Rect, items: [Item]) -> Refit fails ItemError {
   claim if succeeds and saving.is_shallow(previous) { saving.is_shallow(result.root) }
   claim if succeeds { sides.slides_if_it_can(previous, result.root, items) }
   claim if succeeds and is_sound(previous) { stayers.keeps_walls(previous, result.root) }
-  claim if succeeds and previous is none and every item in items { item.weight > 0 } {
-    is_at_rest(result.root, frame, Options {}.good_enough)
+  claim if succeeds and previous is none { result.is_first }
+  claim if succeeds and result.is_first {
+    identical(result.root, first_map(items, frame, Options {}.good_enough))
   }
 
   var unplaced = weights_by_id(items)
   kept = if previous is some(root) { reweigh(root, edit unplaced) } else { none }
-  is_first = kept is none
-  if unplaced.is_empty() { return Refit { root: kept, is_first } }
-
-  // Newcomers that weigh 0 come last, so that they have no say in where the others go.
-  newcomers = items_of(unplaced)
-  weighty = newcomers.filter(item => item.weight > 0)
-  weightless = newcomers.filter(item => item.weight == 0)
-  prove if weightless.first() is some(item) {
-    newcomers.count_of(item) > 0 and items.count_of(item) > 0
+  filled = match kept {
+    some(root) => some(place_newcomers(root, frame, items_of(unplaced), items))
+    none => first_map(items, frame, Options {}.good_enough)
   }
 
-  expected = expected_frame(frame)
-  in_sight = match kept {
-    some(root) => place(root, expected, weighty)
-    none => first_map(weighty, expected, Options {}.good_enough)
-  }
-
-  filled = place_weightless(in_sight, expected, weightless, items)
-  proof if kept is some(root) { splitting.splits_keep_walls(root, in_sight) }
-  proof splitting.splits_keep_walls(in_sight, filled)
+  proof if kept is some(root) and filled is some(now) { splitting.splits_keep_walls(root, now) }
   proof soundness.has_just(filled, items)
-  Refit { root: filled, is_first }
+  Refit { root: filled, is_first: kept is none }
 }
 
 // Each item has one tile, which carries its id and weight, and there are no other tiles.

@@ -1,13 +1,16 @@
 // Keeps places for newcomers that weigh 0, without changing anything that can be seen.
 import ../laws/sides { uses_of }
 import ../laws/splitting { only_splits }
+import ../laws/weightless { look_alike, weighty_tiles }
+import ./geometry { Room }
 import ./item_list { Item }
-import ./tree { Node, join }
+import ./tree { Node, Tile, join }
 
 // `plan` is the map `node` with other weights, and with newcomers in some of its tiles. Returns the
 // plan with the real weights, which for a newcomer is 0.
 pub fn reserve(node: Node, plan: Node) -> Node {
   proved require only_splits(node, plan), every id: Text { uses_of(plan, id) <= 1 }
+  claim look_alike(node, result)
   claim only_splits(node, result) and result.weight() == node.weight()
   claim result.tile_count() == plan.tile_count() and result.depth() == plan.depth()
   claim every item: Item {
@@ -35,6 +38,11 @@ fn give_to(host: Item, split: Node) -> Node {
   proved require uses_of(split, host.id) <= 1
   claim result.weight() == if uses_of(split, host.id) == 1 { host.weight } else { 0 }
   claim result.tile_count() == split.tile_count() and result.depth() == split.depth()
+  claim every room: Room {
+    weighty_tiles(result.laid_out(room))
+      == if result.weight() > 0 { [Tile { item: host, rect: room.rounded() }] } else { [] }
+  }
+
   claim uses_of(result, host.id) == uses_of(split, host.id)
   claim every item: Item {
     weight = if item.id == host.id { host.weight } else { 0 }

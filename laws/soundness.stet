@@ -44,6 +44,7 @@ pub proof fn has_all_but(node: Node, newcomers: [Item], items: [Item]) {
   }
 
   claim node.tile_count() + newcomers.size == items.size
+  claim node.weight() + newcomers.sum(item => item.weight) == items.sum(item => item.weight)
   claim every id: Text {
     uses_of(node, id) + newcomers.count(item => item.id == id) == items.count(item => item.id == id)
   }

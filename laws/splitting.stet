@@ -19,6 +19,17 @@ pub spec fn only_splits(before: Node, after: Node) -> Bool {
 
 pub proof fn splits_itself(node: Node) { claim only_splits(node, node) }
 
+pub proof fn splits_twice(before: Node, between: Node, after: Node) {
+  require only_splits(before, between), only_splits(between, after)
+  claim only_splits(before, after)
+
+  splits_keep_walls(between, after)
+  if before is :wall(a) and between is :wall(b) and after is :wall(c) {
+    splits_twice(a.first, b.first, c.first)
+    splits_twice(a.second, b.second, c.second)
+  }
+}
+
 pub proof fn weights_dont_matter(before: Node, reweighed: Node, after: Node) {
   require has_same_walls(before, reweighed), only_splits(reweighed, after)
   claim only_splits(before, after)

@@ -1,0 +1,23 @@
+// An item that weighs 0 changes nothing that can be seen when it's placed.
+import ../core/geometry { Rect, Room }
+import ../core/item_list { Item, can_be_shown }
+import ../core/tree { Node, Tile }
+import ../treemap { Layout }
+
+pub proof fn first_layout_ignores_them(frame: Rect, items: [Item], weighty: [Item]) {
+  require can_be_shown(items), can_be_shown(weighty)
+  require weighty == items.filter(item => item.weight > 0)
+  claim weighty_tiles(Layout.new(frame, items).tiles())
+    == weighty_tiles(Layout.new(frame, weighty).tiles())
+
+  prove weighty.filter(item => item.weight > 0) == weighty
+}
+
+// In any room, the items that weigh something have the same tiles in both maps.
+pub spec fn look_alike(a: Node, b: Node) -> Bool {
+  every room: Room {
+    weighty_tiles(a.laid_out(room)) == weighty_tiles(b.laid_out(room))
+  }
+}
+
+pub spec fn weighty_tiles(tiles: [Tile]) -> [Tile] { tiles.filter(tile => tile.item.weight > 0) }
