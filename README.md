@@ -89,6 +89,7 @@ Of `new` and `update`:
 - The worst shape that a flip touches is thinner than `good_enough`, and the flip makes it strictly better. That leaves aside empty tiles that are owed less than one square unit. These two rules are checked on every flip, and what's proved is that the checks are right and that nothing gets around them.
 - In a layout from `new`, the items that weigh something have the same tiles as they would without those that weigh 0. In an update, the step that places newcomers which weigh 0 changes no tile that weighs something.
 - If every item weighs something, a layout from `new` is at rest. An update with the same items, in any order, and the default options makes no flip and returns the same layout.
+- If none of the old items stays, `update` returns the layout that `new` would, whatever its other options, and reports no flips.
 
 Of the other calls:
 - If `adopt` accepts a map, the layout has exactly the ids and rectangles that it was given, each weighing its area. If it blames a tile for a repeated id, no area or reaching outside the frame, it's right.

@@ -203,6 +203,10 @@ pub fn Layout.update(self, items: [Item], options: Options = Options {}) -> Upda
     stayers.keep_sides(@root, result.layout.tiles()) and stayers.never_cross(result.moves)
   }
 
+  claim if succeeds and result.moves.is_empty() {
+    result.flips.is_empty() and result.layout == Layout.new(result.layout.frame, items)
+  }
+
   claim if succeeds and shows_exactly(@tiles(), items) and result.layout.frame == @frame {
     if is_at_rest(@root, @frame, options.good_enough) {
       result.flips.is_empty() and result.layout == self
@@ -221,6 +225,9 @@ pub fn Layout.update(self, items: [Item], options: Options = Options {}) -> Upda
   (layout, flips) = unflipped.repaired(Options { ..options, max_flips })
   proof locality.flips_keep_other_sides(@root, unflipped.root, layout.root, flips, layout.frame)
   changes = compare(@tiles(), layout.tiles())
+  proof stayers.stayers_have_moves(
+    @root, @frame, unflipped.root, layout.root, layout.frame, changes.moves,
+  )
   proof stayers.moves_never_cross(@root, @frame, layout.tiles(), changes.moves)
   Update {
     layout,
@@ -271,7 +278,7 @@ fn refit(previous: Node?, frame: Rect, items: [Item]) -> Refit fails ItemError {
   claim if succeeds and saving.is_shallow(previous) { saving.is_shallow(result.root) }
   claim if succeeds { sides.slides_if_it_can(previous, result.root, items) }
   claim if succeeds and is_sound(previous) { stayers.keeps_walls(previous, result.root) }
-  claim if succeeds and previous is none { result.is_first }
+  claim if succeeds and not stayers.any_stays(previous, result.root) { result.is_first }
   claim if succeeds and result.is_first {
     identical(result.root, first_map(items, frame, Options {}.good_enough))
   }
@@ -284,6 +291,7 @@ fn refit(previous: Node?, frame: Rect, items: [Item]) -> Refit fails ItemError {
   }
 
   proof if kept is some(root) and filled is some(now) { splitting.splits_keep_walls(root, now) }
+  prove if kept is some(root) { stayers.holds(root, soundness.items_in(root)[0].id) }
   proof soundness.has_just(filled, items)
   Refit { root: filled, is_first: kept is none }
 }

@@ -2,11 +2,11 @@
 import ../core/geometry { Axis, Rect, Room }
 import ../core/item_list { Item }
 import ../core/moves { Move }
-import ../core/tree { Node, Tile, tiles_of }
+import ../core/tree { Node, Tile, count_in, tiles_of }
 import ./cover
-import ./reports { are_true }
+import ./reports { are_all_moves, are_true }
 import ./sides { is_before, uses_of }
-import ./soundness { is_sound }
+import ./soundness { is_sound, items_in }
 
 // If a wall of the map `root` had two of the tiles on opposite sides, they're on those sides still.
 // They needn't touch, and the tiles between them may have come or gone.
@@ -32,6 +32,10 @@ pub spec fn separates(node: Node, a: Text, b: Text, axis: Axis) -> Bool {
 }
 
 pub spec fn holds(node: Node, id: Text) -> Bool { uses_of(node, id) > 0 }
+
+pub spec fn any_stays(before: Node?, after: Node?) -> Bool {
+  before is some(was) and after is some(now) and any id: Text { holds(was, id) and holds(now, id) }
+}
 
 // The same rule with no mention of walls: of any two tiles that stayed, one was to the left of the
 // other and still is, or was above it and still is.
@@ -143,6 +147,25 @@ pub proof fn moves_never_cross(root: Node?, frame: Rect, after: [Tile], moves: [
     } by {
       has_wall_between(node, a.id, b.id)
     }
+  }
+}
+
+pub proof fn stayers_have_moves(
+  before: Node?,
+  old_frame: Rect,
+  unflipped: Node?,
+  after: Node?,
+  frame: Rect,
+  moves: [Move],
+) {
+  require are_all_moves(moves, tiles_of(before, old_frame), tiles_of(after, frame))
+  require every item: Item { count_in(unflipped, item) == count_in(after, item) }
+  claim if any_stays(before, unflipped) { moves.size > 0 }
+
+  if before is some(was) and unflipped is some(between) {
+    soundness.has_just(after, items_in(between))
+    sides.uses_are_tiles(was, Room.of(old_frame))
+    if after is some(now) { sides.uses_are_tiles(now, Room.of(frame)) }
   }
 }
 
