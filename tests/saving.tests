@@ -120,3 +120,12 @@ test "the deepest map can still be restored after an update that may flip" {
 
   expect Layout.from_json(layout.to_json()).tiles() == layout.tiles()
 }
+
+test "the deepest map can still be restored after newcomers that weigh 0 have found places" {
+  set_time_limit(120s)
+
+  // Only the row's deepest tiles are heavy enough to suit a newcomer of the mean weight.
+  items = numbered(List.filled(49_980, 1) + List.filled(21, 1 << 40) + List.filled(500, 0))
+  layout = Layout.from_json(row(50_000)).update(items, Options { max_flips: 0 }).layout
+  expect Layout.from_json(layout.to_json()).tiles() == layout.tiles()
+}
