@@ -35,4 +35,4 @@ None.
 - A frame may be empty. Then so is every tile, and an update makes no flips.
 - `adopt` refuses an empty tile, since nothing says where it belongs. Leave it out, and it arrives with the next update.
 - Where two walls cross in an adopted map, one goes through, and the other is two walls that slide separately. If both go right across their room, it's the shorter that goes through.
-- To protect the stack, `adopt` refuses rooms that nest more than 4,096 deep, and `from_json` walls that nest more than 50,000 deep. `update` stays within that limit too. Near it, a newcomer takes a shallower tile than the one that suits it, and a flip that would pass it isn't made. That holds even if it's newcomers that weigh 0 that would pass it, so there rule 8 outranks rule 11.
+- To protect the stack, `adopt` refuses rooms that nest more than 4,096 deep, and `from_json` walls that nest more than 50,000 deep. `update` stays within that limit too. Near it, a newcomer takes a shallower tile than the one that suits it, and a flip that would pass it isn't made. That's so even if the tiles that would be too deep are newcomers that weigh 0, and there rule 8 outranks rule 11.

@@ -70,7 +70,7 @@ A flip takes out one wall and puts in another, and nothing outside the old wall'
     | |       |      |    a    |           | |   b   |      |    b    |
     +-+-------+      +---------+           +-+-------+      +---------+
 
-In bench/main.stet, an update takes under 1 ms for 1,000 tiles, 0.15 s for 100,000, and 2 s for a million.
+In bench/main.stet, an update takes under 1 ms for 1,000 tiles, 0.15 s for 100,000, and 2 s for a million. A first layout takes about half as long. Newcomers that weigh 0 can make either take up to twice its usual time.
 
 ## What's proved
 laws/ has the exact wording, and the claims are on the calls in treemap.stet.
@@ -102,5 +102,8 @@ None of the calls in the table above panics, unless it runs out of stack or memo
 - That the stack is enough. The tests update the deepest maps that `adopt` and `from_json` allow, with the 64 MiB of stack that a native test gets. Where there's far less, as in a browser, a map that's thousands of walls deep may use it up.
 - That the distances are right.
 - How good the choices are: that newcomers get suitable tiles, that flips are found and go to the thinnest tiles first, and that the map moves far less than one that's laid out afresh.
-- That newcomers which weigh 0 change nothing that can be seen, and that a stream of newcomers leaves a map shallow if they keep their weights or grow.
+- That newcomers which weigh 0 have no say in where an update puts the others, or in its flips, and that a first layout with such items is at rest too.
+- That both guesses are the ones described above, and that an update in an empty frame makes no flips.
+- That a first layout takes at most a few times as long as an update, which a script checks.
+- That a stream of newcomers leaves a map shallow if they keep their weights or grow.
 - That a newcomer splits a tile that stays, and that the order of the items makes no difference.
