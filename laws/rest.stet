@@ -35,7 +35,6 @@ pub proof fn same_items_keep_map(before: Node?, after: Node?, items: [Item]) {
   if every item: Item { count_in(before, item) == items.count_of(item) } {
     soundness.has_just(before, items)
     if before is some(was) and after is some(now) { is_same_map(was, now) }
-    if items.first() is some(item) { prove count_in(before, item) > 0 }
   }
 }
 
@@ -54,8 +53,6 @@ proof fn is_same_map(a: Node, b: Node) {
     stayers.holds_items(other.second)
     is_same_map(one.first, other.first)
     is_same_map(one.second, other.second)
-  } else if a is :leaf(item) {
-    prove b.count_of(item) == 1
   }
 }
 

@@ -23,7 +23,6 @@ pub proof fn splits_twice(before: Node, between: Node, after: Node) {
   require only_splits(before, between), only_splits(between, after)
   claim only_splits(before, after)
 
-  splits_keep_walls(between, after)
   if before is :wall(a) and between is :wall(b) and after is :wall(c) {
     splits_twice(a.first, b.first, c.first)
     splits_twice(a.second, b.second, c.second)

@@ -1,8 +1,9 @@
 // An item that weighs 0 changes nothing that can be seen when it's placed.
 import ../core/geometry { Rect, Room }
 import ../core/item_list { Item, can_be_shown }
-import ../core/tree { Node, Tile }
-import ../treemap { Layout }
+import ../core/tree { Node, Tile, tiles_of }
+import ../place { first_map }
+import ../treemap { Layout, Options }
 
 pub proof fn first_layout_ignores_them(frame: Rect, items: [Item], weighty: [Item]) {
   require can_be_shown(items), can_be_shown(weighty)
@@ -10,7 +11,12 @@ pub proof fn first_layout_ignores_them(frame: Rect, items: [Item], weighty: [Ite
   claim weighty_tiles(Layout.new(frame, items).tiles())
     == weighty_tiles(Layout.new(frame, weighty).tiles())
 
+  // Both maps start from the same arrangement of the same items.
   prove weighty.filter(item => item.weight > 0) == weighty
+
+  good_enough = Options {}.good_enough
+  prove weighty_tiles(tiles_of(first_map(items, frame, good_enough), frame))
+    == weighty_tiles(tiles_of(first_map(weighty, frame, good_enough), frame))
 }
 
 // In any room, the items that weigh something have the same tiles in both maps.
