@@ -5,6 +5,8 @@ pub module
 import ./core/adopt { adopt }
 import ./core/flip
 import ./core/geometry { Room }
+import ./core/group_path
+import ./core/groups { groups_in }
 import ./core/item_list { can_be_shown, items_of, weights_by_id }
 import ./core/moves { compare }
 import ./core/reweigh { reweigh }
@@ -31,9 +33,13 @@ pub type Coordinate = geometry.Coordinate
 // A whole number that isn't negative, such as cents or bytes.
 pub type Weight = geometry.Weight
 
+// The names of a group and of those around it, outermost first. There may be up to 100.
+pub type GroupPath = group_path.GroupPath
+
 pub type Rect = geometry.Rect
 pub type Item = item_list.Item
 pub type Tile = tree.Tile
+pub type Group = groups.Group
 pub type Move = moves.Move
 pub type Flip = flip.Flip
 pub type Placement = adopt.Placement
@@ -153,6 +159,16 @@ pub fn Layout.tiles(self) -> List<Tile> {
   proof sides.uses_are_tiles(root, Room.of(@frame))
   proof sides.keeps_own_sides(root, Room.of(@frame))
   root.tiles(Room.of(@frame))
+}
+
+// One for each group that has an item in it. They're in the order of the tiles, and each comes
+// before those inside it.
+pub fn Layout.groups(self) -> List<Group> {
+  claim never panics except ["deep recursion"]
+  claim terminates
+
+  root = @root else return []
+  groups_in(root, Room.of(@frame))
 }
 
 // Returns the layout for `items`, which lists everything that's to be shown, in any order.

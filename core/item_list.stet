@@ -1,9 +1,14 @@
 // What a caller asks to have shown, and the checks on it.
+import json { Json }
 import ./geometry { Weight }
+import ./group_path { GroupPath, max_names }
 
-pub data Item { id: Text, weight: Weight }
+pub data Item { id: Text, weight: Weight, group: GroupPath = [] }
 
-pub type ItemError = duplicate_id(Text) | no_weight | too_much_weight
+// An item that's in no group is saved as it was before there were groups.
+pub Item is Json { omits_defaults = true }
+
+pub type ItemError = duplicate_id(Text) | no_weight | too_much_weight | long_path(Text)
 
 ItemError is Shown {
   fn text(self) -> Text {
@@ -11,15 +16,19 @@ ItemError is Shown {
       :duplicate_id(id) => "more than one item has the id {id}"
       :no_weight => "every weight is 0, so no tile can cover the frame"
       :too_much_weight => "the weights add up to more than an Int holds"
+      :long_path(id) => "the group of the item {id} has a path of over {max_names} names"
     }
   }
 }
 
-// No two items share an id, and their total weight is above 0 and fits in an Int.
+// No two items share an id, no path has over 100 names, and their total weight is above 0 and fits
+// in an Int.
 pub spec fn can_be_shown(items: [Item]) -> Bool {
   (every i in 0..items.size {
     every j in 0..i { items[i].id != items[j].id }
-  }) and (items.size == 0 or 0 < items.sum(item => item.weight) <= Int.max_value())
+  })
+    and (every item in items { item.group.size <= 100 })
+    and (items.size == 0 or 0 < items.sum(item => item.weight) <= Int.max_value())
 }
 
 // 1 if the item is among the weights, and otherwise 0.
@@ -55,6 +64,7 @@ pub fn weights_by_id(items: [Item]) -> Map<Text, Weight> fails ItemError {
     invariant total == items[..done].sum(other => other.weight)
 
     if weights.has(item.id) { fail :duplicate_id(item.id) }
+    if item.group.size > max_names { fail :long_path(item.id) }
 
     weights[item.id] = item.weight
     total = total.checked_add(item.weight) else fail :too_much_weight

@@ -4,6 +4,7 @@ import json { Json }
 import ../laws/saving { depths_after, is_shallow, parts_in, parts_of }
 import ../laws/soundness { is_sound }
 import ./geometry { Axis, Rect }
+import ./groups { has_broken_group }
 import ./item_list { Item, weights_by_id }
 import ./tree { Node, deepest_map, join }
 
@@ -63,7 +64,12 @@ pub fn load(text: Str) -> (Rect, Node?) fails BadSave {
 
   saved = json.decode<Saved>(text) catch e { fail BadSave { reason: "{e}" } }
   proof saving.only_map(saved.parts)
-  (saved.frame, assemble(saved.parts))
+  root = assemble(saved.parts)
+  if root is some(node) and has_broken_group(node) {
+    fail BadSave { reason: "a group is broken up" }
+  }
+
+  (saved.frame, root)
 }
 
 fn assemble(parts: [Part]) -> Node? fails BadSave {

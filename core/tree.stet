@@ -1,6 +1,9 @@
 // A map as a tree: each wall divides a room in two, and each leaf is an item's tile. The tree holds
 // no positions. They follow from the weights, so changing a weight slides the walls.
+//
+// A group has no node of its own. It's the block of all the tiles whose items are in it.
 import ./geometry { Axis, Rect, Room, Weight }
+import ./group_path { GroupPath, shared_path }
 import ./item_list { Item }
 
 // The code recurses over the tree, so no map's walls may nest deeper than the stack allows.
@@ -18,6 +21,8 @@ pub data Wall {
   weight: Weight,
   tile_count: Size,
   depth: Size,
+  group: GroupPath,
+  longest_path: Size,
 }
   where 1 <= depth < tile_count
     and weight == first.weight() + second.weight()
@@ -46,11 +51,30 @@ pub fn Node.depth(self) -> Size {
   }
 }
 
+// The innermost group that holds all the tiles. If the node is a wall, it's between members of that
+// group.
+pub fn Node.group(self) -> [Text] {
+  match self {
+    :leaf(item) => item.group
+    :wall(wall) => wall.group
+  }
+}
+
+// The most groups that any one tile is in.
+pub fn Node.longest_path(self) -> Size {
+  match self {
+    :leaf(item) => item.group.size
+    :wall(wall) => wall.longest_path
+  }
+}
+
 pub fn join(axis: Axis, take first: Node, take second: Node) -> Node {
   weight = first.weight() + second.weight()
   tile_count = first.tile_count() + second.tile_count()
   depth = 1 + max(first.depth(), second.depth())
-  :wall(Frozen.of(Wall { axis, first, second, weight, tile_count, depth }))
+  group = shared_path(first.group(), second.group())
+  longest_path = max(first.longest_path(), second.longest_path())
+  :wall(Frozen.of(Wall { axis, first, second, weight, tile_count, depth, group, longest_path }))
 }
 
 // The rooms of `first` and `second`.

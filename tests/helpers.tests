@@ -1,10 +1,23 @@
 // Inputs for the tests, and the spec's rules as checks on rectangles alone. The checks call nothing
 // that the package uses to place a tile.
 import random
-import treemap { Item, Layout, Placement, Rect, Tile, Weight }
+import treemap { GroupPath, Item, Layout, Placement, Rect, Tile, Weight }
 
 pub fn items_of(pairs: [(Str, Weight)]) -> List<Item> {
   pairs.map(((id, weight)) => Item { id, weight })
+}
+
+// Reads "home/ann" as the path home, ann.
+pub fn path_of(text: Str) -> GroupPath {
+  if text.is_empty() { [] } else { text.split('/').map(name => Text(name)) }
+}
+
+// Reads "home/ann/a" as the item a, in the group home/ann.
+pub fn filed(pairs: [(Str, Weight)]) -> List<Item> {
+  pairs.map(((text, weight)) => {
+    names = path_of(text)
+    Item { id: names[names.size - 1], weight, group: names[..names.size - 1] }
+  })
 }
 
 // Items whose ids are their positions.
@@ -62,6 +75,11 @@ pub fn rect_of(layout: Layout, id: Str) -> Rect {
   tiles.first_where(tile => tile.item.id == id)?.rect else panic("no tile for {id}")
 }
 
+pub fn group_rect(layout: Layout, path: Str) -> Rect {
+  groups = layout.groups()
+  groups.first_where(group => group.path == path_of(path))?.rect else panic("no group {path}")
+}
+
 // The long side over the short one, which is infinite for an empty rectangle.
 pub fn ratio(r: Rect) -> F64 {
   (width, height) = (F64(r.right - r.left), F64(r.bottom - r.top))
@@ -78,10 +96,11 @@ pub fn median_ratio(layout: Layout) -> F64 {
   ratios[ratios.size / 2]
 }
 
-// Rules 1 to 3 of NOTES.md.
+// Rules 1 to 3 and 12 of NOTES.md.
 pub fn expect_sound(layout: Layout, items: [Item]) {
   tiles = layout.tiles()
   expect tiles.map(tile => tile.item).sorted_by(item => item.id) == items.sorted_by(item => item.id)
+  expect_whole_groups(layout)
   if items.is_empty() { return }
 
   expect_cover(layout.frame, tiles)
@@ -92,6 +111,25 @@ pub fn expect_sound(layout: Layout, items: [Item]) {
     share = F64(layout.frame.area()) * F64(tile.item.weight) / total
     expect max(width - 1.0, 0.0) * max(height - 1.0, 0.0) <= share <= (width + 1.0) * (height + 1.0)
     if tile.item.weight == 0 { expect tile.rect.area() == 0 }
+  }
+}
+
+fn expect_whole_groups(layout: Layout) {
+  tiles = layout.tiles()
+  var paths = List<GroupPath>()
+  for tile in tiles {
+    for size in 1..=tile.item.group.size { paths.push_unique(tile.item.group[..size]) }
+  }
+
+  expect layout.groups().map(group => group.path) == paths
+  for group in layout.groups() {
+    inside = tiles.filter(tile => tile.item.group.starts_with(group.path))
+    expect_cover(group.rect, inside)
+    expect tiles.all(
+      tile => tile.item.group.starts_with(group.path) or not overlaps(tile.rect, group.rect)
+    )
+    expect group.weight == inside.sum(tile => tile.item.weight)
+    if group.weight == 0 { expect group.rect.is_empty() }
   }
 }
 

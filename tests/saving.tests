@@ -1,6 +1,7 @@
+import json
 import random
-import treemap { BadSave, Item, Layout, Options, Rect }
-import ./helpers { expect_sound, items_of, numbered, random_items, rect, rect_of }
+import treemap { BadSave, Group, Item, Layout, Options, Rect }
+import ./helpers { expect_sound, filed, items_of, numbered, path_of, random_items, rect, rect_of }
 
 test "a restored layout has the same tiles, and the same future" (
   frame: Rect,
@@ -83,6 +84,35 @@ test "every short list of parts is restored if it's one map, and otherwise refus
       }
     }
   }
+}
+
+fn tile_in(group: Str, id: Str, weight: Int) -> Text {
+  `{"tile":{"id":"` + "{id}\",\"weight\":{weight},\"group\":{json.encode(path_of(group))}}}"
+}
+
+test "a save keeps the groups" {
+  text = document([tile_in("x/y", "a", 1), tile_in("x", "b", 2), wall, tile("c", 1), wall])
+  layout = Layout.from_json(text)
+  expect_sound(layout, filed([("x/y/a", 1), ("x/b", 2), ("c", 1)]))
+  expect layout.to_json() == text
+  expect layout.groups() == [
+    Group { path: ["x"], weight: 3, rect: rect(0, 0, 3, 2) },
+    Group { path: ["x", "y"], weight: 1, rect: rect(0, 0, 1, 2) },
+  ]
+}
+
+test "a save in which a group is broken up is refused" {
+  (a, b, other) =
+    (tile_in("x/y", "a", 1), tile_in("x/y", "b", 1), tile_in(each("", "x", "y"), "c", each(0, 1)))
+
+  // In the second, a and b are side by side, but only until a flip or a departure.
+  text = each(document([a, other, wall, b, wall]), document([a, b, other, wall, wall]))
+  expect Layout.from_json(text) fails BadSave { reason: "a group is broken up" }
+}
+
+test "a save may have a path of 100 names, and no more" {
+  expect Layout.from_json(document([tile_in("x/".repeat(99), "a", 1)])).groups().size == 100
+  expect Layout.from_json(document([tile_in("x/".repeat(100), "a", 1)])) fails BadSave { .. }
 }
 
 fn row(walls: Size) -> Text {
