@@ -1,16 +1,18 @@
 // Finds the walls of a map that's given as rectangles, such as one that another program made.
 import ../laws/adoption { could_cover, fits, has_area, is_filed, is_joined, is_row, reproduces }
 import ../laws/soundness { is_sound }
-import ./geometry { Axis, Rect, Room }
+import ./floors { Floors, floors_of, walls_in }
+import ./geometry { Axis, Coordinate, Rect, Room }
+import ./group_path { GroupPath, max_names }
 import ./item_list { Item }
 import ./tree { Node, deepest_map, join }
-import ./wall_index { Runs, WallIndex, leads_onward }
+import ./wall_index { Run, Runs, leads_onward }
 
 // The code recurses over the tree, so a map from outside has to be shallow enough for the stack. A
 // squarified map of a million tiles nests about 2,000 deep.
 const max_nesting = 4096
 
-pub data Placement { id: Text, rect: Rect }
+pub data Placement { id: Text, rect: Rect, group: GroupPath = [] }
 
 pub type MapError =
   | duplicate_id(Text)
@@ -19,6 +21,8 @@ pub type MapError =
   | gap_or_overlap
   | interlocked(Rect)
   | too_deep
+  | long_path(Text)
+  | broken_group(GroupPath)
 
 MapError is Shown {
   fn text(self) -> Text {
@@ -29,6 +33,8 @@ MapError is Shown {
       :gap_or_overlap => "the tiles overlap, or leave a gap in the frame"
       :interlocked(room) => "no straight wall crosses the tiles from {room.left},{room.top} to {room.right},{room.bottom}"
       :too_deep => "the rooms are nested more than {max_nesting} deep"
+      :long_path(id) => "the group of the tile {id} has a path of over {max_names} names"
+      :broken_group(path) => "the tiles of the group {path.join("/")} don't fill one rectangle"
     }
   }
 }
@@ -47,8 +53,8 @@ pub fn adopt(frame: Rect, placements: [Placement]) -> Node fails MapError {
 
   check_cover(frame, placements)
   corners = Map.of(placements, tile => ((Int(tile.rect.left), Int(tile.rect.top)), tile))
-  walls = WallIndex.of(placements.map(tile => tile.rect))
-  root = node_in(frame, corners, walls) catch TooDeep(_) { fail MapError.too_deep }
+  floors = floors_of(frame, placements)
+  root = node_in(frame, corners, floors) catch TooDeep(_) { fail MapError.too_deep }
 
   // A row of strips nests only once, but takes several levels of the tree.
   if root.depth() > deepest_map { fail MapError.too_deep }
@@ -78,6 +84,7 @@ fn check_cover(frame: Rect, placements: [Placement]) fails MapError {
     if ids.has(tile.id) { fail :duplicate_id(tile.id) }
     if tile.rect.is_empty() { fail :empty_tile(tile.id) }
     if not frame.contains(tile.rect) { fail :outside_frame(tile.id) }
+    if tile.group.size > max_names { fail :long_path(tile.id) }
     if tile.rect.area() > area_left { fail :gap_or_overlap }
 
     ids.add(tile.id)
@@ -97,14 +104,18 @@ fn pair_corners(rect: Rect, edit unpaired: Set<(Int, Int)>) {
 }
 
 // `room` is covered exactly by some of the tiles.
-fn node_in(room: Rect, corners: Corners, walls: WallIndex) -> Node {
+fn node_in(room: Rect, corners: Corners, floors: Floors) -> Node {
   max_depth max_nesting
-  proved require is_filed(corners), walls.is_valid(), has_area(room)
+  proved require is_filed(corners), has_area(room)
   claim if succeeds { fits(result, room, corners) }
   claim if fails MapError(error) { error is :gap_or_overlap | :interlocked(_) }
 
   tile = corner_tile(room, corners)
-  if tile.rect == room { return :leaf(Item { id: tile.id, weight: room.area() }) }
+  if tile.rect == room {
+    return :leaf(Item { id: tile.id, weight: room.area(), group: tile.group })
+  }
+
+  walls = walls_in(room, tile.group, floors) else fail MapError.gap_or_overlap
 
   // Where walls cross, either could be the one that goes through. The shorter is taken.
   axes: [Axis; 2] = if room.width() >= room.height() {
@@ -115,13 +126,13 @@ fn node_in(room: Rect, corners: Corners, walls: WallIndex) -> Node {
 
   for axis in axes {
     var nodes = List<Node>()
-    strips = strips_of(room, axis, corners, walls.on(axis))
+    strips = strips_of(room, axis, walls.on(axis))
     if strips.size == 1 { continue }
 
     for done, strip in strips {
       invariant nodes.size == done and every i in 0..done { fits(nodes[i], strips[i], corners) }
 
-      nodes.push(node_in(strip, corners, walls))
+      nodes.push(node_in(strip, corners, floors))
     }
 
     proof adoption.row_adds_up(nodes, strips, room, axis, corners)
@@ -139,18 +150,19 @@ fn corner_tile(room: Rect, corners: Corners) -> read Placement {
 }
 
 // Cuts a room at every wall on this axis that goes right across it. `runs` are those on the axis.
-fn strips_of(room: Rect, axis: Axis, corners: Corners, runs: Runs) -> List<Rect> {
-  proved require is_filed(corners), leads_onward(runs), has_area(room)
+fn strips_of(room: Rect, axis: Axis, runs: Runs) -> List<Rect> {
+  proved require leads_onward(runs), has_area(room)
   claim if succeeds { is_row(result, room, axis) }
 
   along = axis.turned()
-  var strips = List<Rect>(), rest = room, position = corner_tile(room, corners).rect.end(axis)
+  var strips = List<Rect>(), rest = room
+  var position = run_at(room.start(axis), room.start(along), runs).next
   while position < room.end(axis) {
     decreases room.end(axis) - position
     invariant adoption.start_of(rest, axis) < position
     invariant is_row(strips + [rest], room, axis)
 
-    run = runs.get((position, room.start(along))) else fail MapError.gap_or_overlap
+    run = run_at(position, room.start(along), runs)
     if run.end < room.end(along) {
       position = run.next_longer
       continue
@@ -159,10 +171,14 @@ fn strips_of(room: Rect, axis: Axis, corners: Corners, runs: Runs) -> List<Rect>
     (strip, beyond) = rest.cut(axis, position)
     strips.push(strip)
     rest = beyond
-    position = corner_tile(beyond, corners).rect.end(axis)
+    position = run.next
   }
 
   strips + [rest]
+}
+
+fn run_at(position: Coordinate, start: Coordinate, runs: Runs) -> Run {
+  runs.get((position, start)) else fail MapError.gap_or_overlap
 }
 
 // Keeps the tree shallow, however long a row is.

@@ -3,8 +3,9 @@
 import ./geometry { Axis, Coordinate, Rect, max_coordinate }
 
 // A wall, from a tile's top left corner on. A vertical one runs down to `end`, and a horizontal one
-// runs right. Of the walls that start level with it, none before `next_longer` runs any farther.
-pub data Run { end: Coordinate, next_longer: Coordinate }
+// runs right. Of the walls that start level with it, `next` is the one across that tile, and none
+// before `next_longer` runs any farther.
+pub data Run { end: Coordinate, next: Coordinate, next_longer: Coordinate }
 
 // The runs on one axis, by the wall's position and then where along it the run starts.
 pub type Runs = Map<(Coordinate, Coordinate), Run>
@@ -12,7 +13,7 @@ pub type Runs = Map<(Coordinate, Coordinate), Run>
 pub data WallIndex { vertical: Runs, horizontal: Runs }
 
 pub spec fn leads_onward(runs: Runs) -> Bool {
-  every corner, run in runs { run.next_longer > corner.0 }
+  every corner, run in runs { run.next > corner.0 and run.next_longer > corner.0 }
 }
 
 pub spec fn WallIndex.is_valid(self) -> Bool {
@@ -51,7 +52,7 @@ fn runs_of(rects: [Rect], axis: Axis) -> Runs {
       next_longer = next.next_longer
     }
 
-    runs[(position, start)] = Run { end, next_longer }
+    runs[(position, start)] = Run { end, next: rect.end(axis), next_longer }
   }
 
   runs

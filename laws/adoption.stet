@@ -7,7 +7,7 @@ import ./cover
 import ./sides { uses_of }
 import ./soundness { is_sound }
 
-// Each placement has one tile, with its id and its rectangle, and there are no other tiles. A
+// Each placement has one tile, with its id, rectangle and group, and there are no other tiles. A
 // tile's weight is its area.
 pub spec fn reproduces(tiles: [Tile], placements: [Placement]) -> Bool {
   (every tile in tiles { tile.item.weight == area_of(tile.rect) }) and every placement: Placement {
@@ -23,11 +23,15 @@ pub spec fn is_deserved(error: MapError, frame: Rect, placements: [Placement]) -
     :outside_frame(id) => any tile in placements {
       tile.id == id and not cover.is_inside(tile.rect, frame)
     }
-    :gap_or_overlap | :interlocked(_) | :too_deep => true
+    :long_path(id) => any tile in placements { tile.id == id and tile.group.size > 100 }
+    :gap_or_overlap | :interlocked(_) | :too_deep | :broken_group(_) => true
   }
 }
 
-spec fn placement_of(tile: Tile) -> Placement { Placement { id: tile.item.id, rect: tile.rect } }
+spec fn placement_of(tile: Tile) -> Placement {
+  Placement { id: tile.item.id, rect: tile.rect, group: tile.item.group }
+}
+
 spec fn area_of(rect: Rect) -> Int { (rect.right - rect.left) * (rect.bottom - rect.top) }
 pub spec fn has_area(rect: Rect) -> Bool { rect.left < rect.right and rect.top < rect.bottom }
 

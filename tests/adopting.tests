@@ -1,6 +1,8 @@
 import random
-import treemap { Layout, Options, Placement, Rect }
-import ./helpers { expect_sound, mean_ratio, numbered, rect, rect_of }
+import treemap { GroupPath, Layout, Options, Placement, Rect }
+import ./helpers {
+  expect_sound, grid, group_rect, mean_ratio, numbered, path_of, placed, rows, rect, rect_of,
+}
 
 fn named(rects: [Rect]) -> List<Placement> {
   List.filled_by(rects.size, at => Placement { id: "{at}", rect: rects[at] })
@@ -209,4 +211,89 @@ test "where two walls cross, the shorter one stays straight" {
   before = Layout.adopt(Rect.sized(120, 80), named(rects))
   after = before.update(numbered([1, 3, 1, 1]), Options { max_flips: 0 }).layout
   expect rect_of(after, "0") == rect(0, 0, 80, 20) and rect_of(after, "3") == rect(80, 40, 120, 80)
+}
+
+test "where two walls cross, the one that would cut a group doesn't go through" {
+  expect group_rect(rows(), "top") == rect(0, 0, 400, 200)
+  expect group_rect(grid(["left/a", "b", "left/c", "d"]), "left") == rect(0, 0, 200, 400)
+}
+
+test "a group whose tiles don't fill one rectangle is refused by name" {
+  expect grid(["odd/a", "b", "c", "odd/d"]) fails :broken_group(path_of("odd"))
+  expect grid(["x/odd/a", "x/odd/b", "x/odd/c", "x/d"]) fails :broken_group(path_of("x/odd"))
+  expect grid(["z/a", "y/b", "y/c", "z/d"]) fails :broken_group(path_of("y"))
+}
+
+test "a map is refused if its groups make a pinwheel, though its tiles don't" {
+  paths = ["n", "n", "e", "w", "", "e", "w", "s", "s"]
+  placements = List.filled_by(9, at => Placement {
+    id: "{at}",
+    rect: rect(at % 3, at / 3, at % 3 + 1, at / 3 + 1),
+    group: path_of(paths[at]),
+  })
+
+  expect Layout.adopt(Rect.sized(3, 3), placements) fails :interlocked(rect(0, 0, 3, 3))
+}
+
+test "an adopted tile may have a path of 100 names, and no more" {
+  frame = Rect.sized(3, 3)
+  expect Layout.adopt(frame, placed([("x/".repeat(100) + "a", frame)])).groups().size == 100
+  expect Layout.adopt(frame, placed([("x/".repeat(101) + "a", frame)])) fails :long_path("a")
+}
+
+// The least rectangle around a group's tiles, if they fill it.
+fn filled_rect(path: GroupPath, placements: [Placement]) -> Rect? {
+  rects = placements.filter(tile => tile.group.starts_with(path)).map(tile => tile.rect)
+  around = rect(
+    try rects.map(r => r.left).min(),
+    try rects.map(r => r.top).min(),
+    try rects.map(r => r.right).max(),
+    try rects.map(r => r.bottom).max(),
+  )
+  if rects.sum(r => r.area()) == around.area() { around } else { none }
+}
+
+fn groups_come_apart(path: GroupPath, paths: [GroupPath], placements: [Placement]) -> Bool {
+  inner = paths.filter(other => other.size == path.size + 1 and other.starts_with(path))
+  comes_apart(
+    placements.filter(tile => tile.group == path).map(tile => tile.rect)
+      + inner.filter_map(other => filled_rect(other, placements))
+  )
+}
+
+test "a map with groups is adopted exactly if each group is a rectangle, and comes apart" {
+  var rng = random.new(1), adopted = 0, interlocked = 0
+  frame = Rect.sized(4, 3)
+  for rects in tilings(frame, []) {
+    // Each window puts the tiles that start in it one group deeper.
+    var placements = named(rects)
+    for name in 0..1 + rng.below(4) {
+      (left, top) = (rng.below(4), rng.below(3))
+      window = rect(left, top, left + 1 + rng.below(3), top + 1 + rng.below(3))
+      for edit tile in placements {
+        if window.has(tile.rect.left, tile.rect.top) { tile.group.push("{name}") }
+      }
+    }
+
+    paths = Set.of(
+      placements.flat_map(
+        tile => List.filled_by(tile.group.size + 1, size => copy tile.group[..size])
+      )
+    ).keys()
+    if paths.filter(path => filled_rect(path, placements) is none).min() is some(broken) {
+      expect Layout.adopt(frame, placements) fails :broken_group(broken)
+    } else if paths.all(path => groups_come_apart(path, paths, placements)) {
+      layout = Layout.adopt(frame, placements)
+      expect_sound(layout, layout.tiles().map(tile => tile.item))
+      expect Set.of(layout.tiles()
+          .map(tile => Placement { id: tile.item.id, rect: tile.rect, group: tile.item.group }))
+        == Set.of(placements)
+      adopted += 1
+    } else {
+      expect Layout.adopt(frame, placements) fails :interlocked(_)
+      interlocked += 1
+    }
+  }
+
+  expect adopted > 1000 and interlocked > 10
 }

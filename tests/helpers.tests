@@ -38,6 +38,27 @@ pub fn rect(left: Int, top: Int, right: Int, bottom: Int) -> Rect {
   Rect { left, top, right, bottom }
 }
 
+// Reads "home/ann/a" as the tile a, in the group home/ann.
+pub fn placed(pairs: [(Str, Rect)]) -> List<Placement> {
+  pairs.map(((text, place)) => {
+    item = filed([(text, 0)])[0]
+    Placement { id: item.id, rect: place, group: item.group }
+  })
+}
+
+// Four squares, in reading order.
+pub fn grid(names: [Str; 4]) -> Layout {
+  squares = [
+    rect(0, 0, 200, 200),
+    rect(200, 0, 400, 200),
+    rect(0, 200, 200, 400),
+    rect(200, 200, 400, 400),
+  ]
+  Layout.adopt(Rect.sized(400, 400), placed(List.filled_by(4, at => (names[at], squares[at]))))
+}
+
+pub fn rows() -> Layout { grid(["top/a", "top/b", "bottom/c", "bottom/d"]) }
+
 // A map such as the usual squarified algorithm makes, which is far deeper than ours. Each strip of
 // tiles takes the left or the top of what remains. The items have to be heaviest first.
 pub fn squarified(frame: Rect, items: [Item]) -> List<Placement> {
