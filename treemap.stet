@@ -7,7 +7,7 @@ import ./core/flip
 import ./core/geometry { Room }
 import ./core/group_path
 import ./core/groups { groups_in }
-import ./core/item_list { can_be_shown, items_of, weights_by_id }
+import ./core/item_list { can_be_shown, items_of, by_id }
 import ./core/moves { compare }
 import ./core/reweigh { reweigh }
 import ./core/saved
@@ -299,7 +299,7 @@ fn refit(previous: Node?, frame: Rect, items: [Item]) -> Refit fails ItemError {
     identical(result.root, first_map(items, frame, Options {}.good_enough))
   }
 
-  var unplaced = weights_by_id(items)
+  var unplaced = by_id(items)
   kept = if previous is some(root) { reweigh(root, edit unplaced) } else { none }
   filled = match kept {
     some(root) => some(place_newcomers(root, frame, items_of(unplaced), items))

@@ -7,7 +7,8 @@
 //     | |       |      |    a    |           | |   b   |      |    b    |
 //     +-+-------+      +---------+           +-+-------+      +---------+
 //
-// Nothing outside the old wall's room moves.
+// Nothing outside the old wall's room moves. Both blocks are made of members of the group that the
+// old wall was in, so a flip may carry a whole group, but takes no tile into or out of one.
 import ../laws/improvement { has_thin_tile, improves_worst, is_only_change }
 import ../laws/locality { is_one_flip, moves_in }
 import ./geometry { Axis, Rect, Room, Weight }
@@ -73,8 +74,8 @@ fn flip_within(node: Node, room: Room, start: Size, proposal: Proposal) -> (Node
   middle = start + wall.first.tile_count()
   if wall.tile_count == proposal.room.tile_count {
     flipped = match proposal.mover {
-      :first => move_in(wall.first, wall.second, middle, wall.axis, proposal)
-      :second => move_in(wall.second, wall.first, start, wall.axis, proposal)
+      :first => move_in(wall.first, wall.second, middle, wall, proposal)
+      :second => move_in(wall.second, wall.first, start, wall, proposal)
     }
 
     return (flipped, Flip { start, before: node.tiles(room), after: flipped.tiles(room) })
@@ -91,32 +92,34 @@ fn flip_within(node: Node, room: Room, start: Size, proposal: Proposal) -> (Node
 }
 
 // Finds the host inside `node`, whose first tile is at `start`, and puts `mover` beside it.
-// `old_axis` is that of the wall that was between the two.
-fn move_in(mover: Node, node: Node, start: Size, old_axis: Axis, proposal: Proposal) -> Node {
+// `old_wall` was between the two.
+fn move_in(mover: Node, node: Node, start: Size, old_wall: Wall, proposal: Proposal) -> Node {
   proved require mover.weight() + node.weight() <= Int.max_value()
   proved require start + node.tile_count() <= 1 << 56,
     mover.tile_count() + node.tile_count() <= 1 << 56
-  claim moves_in(mover, proposal.mover, old_axis, node, result)
+  claim moves_in(mover, proposal.mover, old_wall.axis, node, result)
   claim result.weight() == mover.weight() + node.weight()
   claim result.tile_count() == mover.tile_count() + node.tile_count()
   claim every item: Item {
     result.count_of(item) == mover.count_of(item) + node.count_of(item)
   }
 
-  if node is :wall(wall) and wall.tile_count > proposal.host.tile_count {
+  if node is :wall(wall)
+      and wall.tile_count > proposal.host.tile_count
+      and wall.group == old_wall.group {
     middle = start + wall.first.tile_count()
 
     // Whatever is proposed, the mover doesn't jump a wall that runs alongside its old one.
-    is_first = if wall.axis == old_axis {
+    is_first = if wall.axis == old_wall.axis {
       proposal.mover == :first
     } else {
       proposal.host.start < middle
     }
 
     return if is_first {
-      join(wall.axis, move_in(mover, wall.first, start, old_axis, proposal), wall.second)
+      join(wall.axis, move_in(mover, wall.first, start, old_wall, proposal), wall.second)
     } else {
-      join(wall.axis, wall.first, move_in(mover, wall.second, middle, old_axis, proposal))
+      join(wall.axis, wall.first, move_in(mover, wall.second, middle, old_wall, proposal))
     }
   }
 

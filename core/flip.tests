@@ -85,3 +85,11 @@ test "a block doesn't jump over its neighbor, even if that's what is proposed" {
   (_, flip) = flip_within(row, Room.of(Rect.sized(120, 90)), 0, proposal) else panic("it's a wall")
   expect outline(flip.after) == ["m 0,0 90x30", "near 0,30 90x60", "far 90,0 30x90"]
 }
+
+test "a block doesn't enter a group, even if that's what is proposed" {
+  (a, b) = (Item { id: "a", weight: 1, group: ["g"] }, Item { id: "b", weight: 2, group: ["g"] })
+  root = join(:vertical, leaf("m", 1), join(:horizontal, :leaf(a), :leaf(b)))
+  proposal = Proposal { ..turn(0, :horizontal), room: Block { start: 0, tile_count: 3 } }
+  (_, flip) = flip_within(root, Room.of(Rect.sized(80, 80)), 0, proposal) else panic("it's a wall")
+  expect outline(flip.after) == ["m 0,0 80x20", "a 0,20 80x20", "b 0,40 80x40"]
+}

@@ -8,6 +8,11 @@ pub data Item { id: Text, weight: Weight, group: GroupPath = [] }
 // An item that's in no group is saved as it was before there were groups.
 pub Item is Json { omits_defaults = true }
 
+// The rest of an item, for keeping under its id.
+pub data Listing { weight: Weight, group: GroupPath }
+
+pub type Listings = Map<Text, Listing>
+
 pub type ItemError = duplicate_id(Text) | no_weight | too_much_weight | long_path(Text)
 
 ItemError is Shown {
@@ -31,12 +36,20 @@ pub spec fn can_be_shown(items: [Item]) -> Bool {
     and (items.size == 0 or 0 < items.sum(item => item.weight) <= Int.max_value())
 }
 
-// 1 if the item is among the weights, and otherwise 0.
-pub spec fn times_listed(weights: Map<Text, Weight>, item: Item) -> Int {
-  Int(weights.get(item.id) == item.weight)
+// 1 if the item is among the listings, and otherwise 0.
+pub spec fn times_listed(listings: Listings, item: Item) -> Int {
+  Int(
+    listings.get(item.id) is some(listing)
+      and listing.weight == item.weight
+      and listing.group == item.group
+  )
 }
 
-pub fn weights_by_id(items: [Item]) -> Map<Text, Weight> fails ItemError {
+pub spec fn listed_weight(listings: Listings) -> Int {
+  listings.values().sum(listing => listing.weight)
+}
+
+pub fn by_id(items: [Item]) -> Listings fails ItemError {
   claim succeeds == can_be_shown(items)
   claim if succeeds {
     every item: Item { times_listed(result, item) == items.count_of(item) }
@@ -47,36 +60,36 @@ pub fn weights_by_id(items: [Item]) -> Map<Text, Weight> fails ItemError {
   }
 
   claim if succeeds {
-    result.size == items.size and result.values().sum() == items.sum(item => item.weight)
+    result.size == items.size and listed_weight(result) == items.sum(item => item.weight)
   }
 
-  var weights = Map<Text, Weight>(), total = 0
+  var listings = Listings(), total = 0
   for done, item in items {
     invariant every id: Text {
-      Int(weights.has(id)) == items[..done].count(other => other.id == id)
+      Int(listings.has(id)) == items[..done].count(other => other.id == id)
     }
 
     invariant every other: Item {
-      times_listed(weights, other) == items[..done].count_of(other)
+      times_listed(listings, other) == items[..done].count_of(other)
     }
 
-    invariant weights.size == done and weights.values().sum() == total
+    invariant listings.size == done and listed_weight(listings) == total
     invariant total == items[..done].sum(other => other.weight)
 
-    if weights.has(item.id) { fail :duplicate_id(item.id) }
+    if listings.has(item.id) { fail :duplicate_id(item.id) }
     if item.group.size > max_names { fail :long_path(item.id) }
 
-    weights[item.id] = item.weight
+    listings[item.id] = Listing { weight: item.weight, group: item.group }
     total = total.checked_add(item.weight) else fail :too_much_weight
   }
 
   if total == 0 and not items.is_empty() { fail :no_weight }
-  weights
+  listings
 }
 
-pub fn items_of(weights: Map<Text, Weight>) -> List<Item> {
-  claim every item: Item { result.count_of(item) == times_listed(weights, item) }
-  claim result.size == weights.size and result.sum(item => item.weight) == weights.values().sum()
+pub fn items_of(listings: Listings) -> List<Item> {
+  claim every item: Item { result.count_of(item) == times_listed(listings, item) }
+  claim result.size == listings.size and result.sum(item => item.weight) == listed_weight(listings)
 
-  weights.map((id, weight) => Item { id, weight })
+  listings.map((id, listing) => Item { id, weight: listing.weight, group: listing.group })
 }

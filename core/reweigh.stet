@@ -1,16 +1,15 @@
 // Gives a map its new weights, and closes the spaces of the items that have left.
 import ../laws/sides { has_same_walls, uses_of }
 import ../laws/stayers { holds, keeps_walls }
-import ./geometry { Weight }
-import ./item_list { Item, times_listed }
+import ./item_list { Item, Listings, listed_weight, times_listed }
 import ./tree { Node, count_in, join }
 
 // Takes each tile's new weight out of `unplaced`, so that only the newcomers are left there. A tile
 // that has no new weight goes, and so does its wall, which leaves the room to the other side.
 // Returns none if every tile has gone.
-pub fn reweigh(node: Node, edit unplaced: Map<Text, Weight>) -> Node? {
-  proved require unplaced.values().sum() <= Int.max_value()
-  claim (result?.weight() else 0) + unplaced.values().sum() == (old unplaced).values().sum()
+pub fn reweigh(node: Node, edit unplaced: Listings) -> Node? {
+  proved require listed_weight(unplaced) <= Int.max_value()
+  claim (result?.weight() else 0) + listed_weight(unplaced) == listed_weight(old unplaced)
   claim (result?.tile_count() else 0) + unplaced.size == (old unplaced).size
   claim (result?.depth() else 0) <= node.depth()
   claim every item: Item {
@@ -34,7 +33,10 @@ pub fn reweigh(node: Node, edit unplaced: Map<Text, Weight>) -> Node? {
   claim if every id: Text { uses_of(node, id) <= 1 } { keeps_walls(node, result) }
 
   match node {
-    :leaf(item) => :leaf(Item { id: item.id, weight: try unplaced.swap_remove(item.id) })
+    :leaf(item) => {
+      listing = try unplaced.swap_remove(item.id)
+      :leaf(Item { id: item.id, weight: listing.weight, group: listing.group })
+    }
     :wall(wall) => {
       first = reweigh(wall.first, edit unplaced)
       second = reweigh(wall.second, edit unplaced)

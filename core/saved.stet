@@ -5,7 +5,7 @@ import ../laws/saving { depths_after, is_shallow, parts_in, parts_of }
 import ../laws/soundness { is_sound }
 import ./geometry { Axis, Rect }
 import ./groups { has_broken_group }
-import ./item_list { Item, weights_by_id }
+import ./item_list { Item, by_id }
 import ./tree { Node, deepest_map, join }
 
 // The tree is written flat, with each wall after its two sides, so that JSON's own limit on nesting
@@ -77,11 +77,7 @@ fn assemble(parts: [Part]) -> Node? fails BadSave {
   claim if succeeds { parts_in(result) == parts and is_shallow(result) }
   claim never panics
 
-  _ = weights_by_id(parts.filter_map(part => if part is :tile(item) {
-    some(item)
-  } else {
-    none
-  })) catch e {
+  _ = by_id(parts.filter_map(part => if part is :tile(item) { some(item) } else { none })) catch e {
     fail BadSave { reason: "{e}" }
   }
 

@@ -26,8 +26,9 @@ type Patch {
   split: Split?,
 }
 
-// `first` and `second` are positions in the list of patches.
-type Split { axis: Axis, first: Size, second: Size }
+// `first` and `second` are positions in the list of patches, and `level` is how many groups the
+// wall is in.
+type Split { axis: Axis, level: Size, first: Size, second: Size }
 
 // What a flip would do to the tiles that have been accounted for so far.
 type Outcome { worst: F64 = 0.0, stretch: F64 = 0.0 }
@@ -35,7 +36,7 @@ type Outcome { worst: F64 = 0.0, stretch: F64 = 0.0 }
 type Candidate { proposal: Proposal, worst_now: F64, worth: F64 }
 
 // The search for the best flip of one wall.
-type Search { room: Patch, axis: Axis, side: Side, mover: Patch }
+type Search { room: Patch, axis: Axis, level: Size, side: Side, mover: Patch }
 
 // If the patch has parts, they're smaller patches of the list.
 spec fn is_linked(patch: Patch, patches: [Patch]) -> Bool {
@@ -116,7 +117,7 @@ fn survey(
       patch.in_sight = patches[first].in_sight + patches[second].in_sight
       patch.widest = max(patches[first].widest, patches[second].widest)
       patch.tallest = max(patches[first].tallest, patches[second].tallest)
-      patch.split = Split { axis: wall.axis, first, second }
+      patch.split = Split { axis: wall.axis, level: wall.group.size, first, second }
     }
   }
 
@@ -131,7 +132,14 @@ fn best_flip(patches: [Patch], room: Patch) -> Candidate? {
   split = try room.split
   var best: Candidate? = none
   for side in Side.all {
-    search = Search { room, axis: split.axis, side, mover: patches[split.on(side)] }
+    search = Search {
+      room,
+      axis: split.axis,
+      level: split.level,
+      side,
+      mover: patches[split.on(side)],
+    }
+
     search.try_hosts(patches, patches[split.opposite(side)], room.aspect, Outcome {}, edit best)
   }
 
@@ -167,7 +175,10 @@ fn Search.try_hosts(
     }
   }
 
+  // The mover can't enter a group that it isn't in.
   split = host.split else return
+  if split.level > @level { return }
+
   for side in Side.all {
     if split.axis == @axis and side != @side { continue }
 
