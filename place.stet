@@ -1,11 +1,12 @@
 // Gives newcomers their first places. Those that weigh 0 come last, so that they have no say in
 // where the others go.
 import ./core/admit { admit }
-import ./core/arrange { arrange, heaviest_first }
+import ./core/arrange { heaviest_first }
 import ./core/geometry { Rect, Room }
 import ./core/item_list { Item, can_be_shown }
 import ./core/reserve { reserve }
 import ./core/tree { Node, count_in, deepest_map }
+import ./fill { fill }
 import ./laws/depth
 import ./laws/rest { is_at_rest }
 import ./laws/sides { uses_of }
@@ -56,7 +57,7 @@ fn arrange_at_rest(items: [Item], frame: Rect, good_enough: F64) -> Node {
   claim result.depth() <= deepest_map and is_at_rest(result, frame, good_enough)
   claim every item: Item { result.count_of(item) == items.count_of(item) }
 
-  arranged = arrange(heaviest_first(items), Room.of(frame))
+  arranged = fill(items, [], Room.of(frame))
   proof depth.shrinkings_are_few(arranged.weight())
   proof depth.shrinkings_are_few(arranged.tile_count())
   settle(arranged, frame, good_enough)

@@ -4,11 +4,15 @@ import ./geometry { Room, Weight }
 import ./item_list { Item }
 import ./tree { Node, join }
 
-// Ties go by id, so that the order in which a caller lists the items makes no difference.
+// Ties go by id, so that the order in which a caller lists the items makes no difference. An
+// item may have the same id as a group's stand-in, and then the item comes first.
 pub fn heaviest_first(take items: List<Item>) -> List<Item> {
   claim is_permutation(result, old items) and is_heaviest_first(result)
 
-  items.sort_with((a, b) => a.weight > b.weight or (a.weight == b.weight and a.id < b.id))
+  items.sort_with(
+    (a, b) => a.weight > b.weight
+      or (a.weight == b.weight and (a.id < b.id or (a.id == b.id and a.group.size < b.group.size)))
+  )
   items
 }
 

@@ -34,6 +34,15 @@ pub fn random_items(edit rng: random.Rng, count: Size) -> List<Item> {
   numbered(List.filled_by(count, _ => random_weight(edit rng)))
 }
 
+// A path of up to three names. There are few names, and they're also the ids of some items.
+pub fn random_path(edit rng: random.Rng) -> GroupPath {
+  List.filled_by(rng.below(4), _ => "{rng.below(3)}")
+}
+
+pub fn in_random_groups(edit rng: random.Rng, items: [Item]) -> List<Item> {
+  items.map(item => Item { ..item, group: random_path(edit rng) })
+}
+
 pub fn rect(left: Int, top: Int, right: Int, bottom: Int) -> Rect {
   Rect { left, top, right, bottom }
 }
