@@ -1,20 +1,34 @@
 // Places newcomers in their groups, from the outside in. A group's members are placed as if each
 // were one tile, and then each inner group is filled in the room that it got.
+import ./core/admit { admit }
 import ./core/arrange { arrange, heaviest_first }
 import ./core/geometry { Room }
 import ./core/item_list { Item }
-import ./core/members { members_of }
+import ./core/members { Contents, InnerGroups, members_of }
 import ./core/tree { Node, join }
+import ./laws/depth
+import ./search/hosts { choose_hosts }
 
 // Returns the block of the group at `path`.
-pub fn fill(take items: List<Item>, path: [Text], room: Room) -> Node {
-  var members = members_of(items, path)
-  plan = arrange(heaviest_first(take members.newcomers), room)
+pub fn fill(take contents: Contents, path: [Text], room: Room) -> Node {
+  if contents.newcomers.is_empty() and contents.kept is some(block) { return block }
+
+  var members = members_of(contents, path)
+  plan = place(members.kept, heaviest_first(take members.newcomers), room)
   graft(plan, path, room, edit members.groups)
 }
 
+// Splits a tile for each newcomer, or arranges them afresh if there's none to split.
+fn place(kept: Node?, newcomers: [Item], room: Room) -> Node {
+  root = kept else return arrange(newcomers, room)
+  if newcomers.is_empty() { return root }
+
+  proof depth.shrinkings_are_few(root.tile_count())
+  admit(root, room, choose_hosts(root, room, newcomers))
+}
+
 // Replaces each stand-in of the plan by its group, which it takes out of `groups`.
-fn graft(plan: Node, path: [Text], room: Room, edit groups: Map<Text, List<Item>>) -> Node {
+fn graft(plan: Node, path: [Text], room: Room, edit groups: InnerGroups) -> Node {
   if plan.longest_path() <= path.size { return plan }
 
   match plan {

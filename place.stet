@@ -1,9 +1,8 @@
 // Gives newcomers their first places. Those that weigh 0 come last, so that they have no say in
 // where the others go.
-import ./core/admit { admit }
-import ./core/arrange { heaviest_first }
 import ./core/geometry { Rect, Room }
 import ./core/item_list { Item, can_be_shown }
+import ./core/members { Contents }
 import ./core/reserve { reserve }
 import ./core/tree { Node, count_in, deepest_map }
 import ./fill { fill }
@@ -15,7 +14,6 @@ import ./laws/splitting { only_splits }
 import ./laws/weightless { look_alike }
 import ./repair { settle }
 import ./search/expected { Forecast, expected_frame }
-import ./search/hosts { choose_hosts }
 
 // Makes a first map, in which no flip is left to make for a tile that's thinner than `good_enough`.
 pub fn first_map(items: [Item], frame: Rect, good_enough: F64) -> Node? {
@@ -33,7 +31,7 @@ pub fn first_map(items: [Item], frame: Rect, good_enough: F64) -> Node? {
   place_weightless(in_sight, expected, weightless, items)
 }
 
-// Splits a tile for each newcomer. `items` are those of the map and the newcomers together.
+// Splits a member for each newcomer. `items` are those of the map and the newcomers together.
 pub fn place_newcomers(root: Node, frame: Rect, newcomers: [Item], items: [Item]) -> Node {
   proved require not items.is_empty(), can_be_shown(items)
   proved require every item: Item {
@@ -52,18 +50,18 @@ pub fn place_newcomers(root: Node, frame: Rect, newcomers: [Item], items: [Item]
   filled
 }
 
-fn arrange_at_rest(items: [Item], frame: Rect, good_enough: F64) -> Node {
+fn arrange_at_rest(take items: List<Item>, frame: Rect, good_enough: F64) -> Node {
   proved require 0 < items.sum(item => item.weight) <= Int.max_value()
   claim result.depth() <= deepest_map and is_at_rest(result, frame, good_enough)
   claim every item: Item { result.count_of(item) == items.count_of(item) }
 
-  arranged = fill(items, [], Room.of(frame))
+  arranged = fill(Contents { kept: none, newcomers: items }, [], Room.of(frame))
   proof depth.shrinkings_are_few(arranged.weight())
   proof depth.shrinkings_are_few(arranged.tile_count())
   settle(arranged, frame, good_enough)
 }
 
-fn place(root: Node, frame: Rect, newcomers: [Item]) -> Node {
+fn place(root: Node, frame: Rect, take newcomers: List<Item>) -> Node {
   proved require not frame.is_empty(), root.tile_count() + newcomers.size <= 1 << 56
   proved require root.weight() + newcomers.sum(item => item.weight) <= Int.max_value()
   claim only_splits(root, result) and result.depth() <= max(root.depth(), deepest_map)
@@ -71,11 +69,7 @@ fn place(root: Node, frame: Rect, newcomers: [Item]) -> Node {
     result.count_of(item) == root.count_of(item) + newcomers.count_of(item)
   }
 
-  proof splitting.splits_itself(root)
-  if newcomers.is_empty() { return root }
-
-  proof depth.shrinkings_are_few(root.tile_count())
-  admit(root, Room.of(frame), choose_hosts(root, frame, heaviest_first(newcomers)))
+  fill(Contents { kept: root, newcomers }, [], Room.of(frame))
 }
 
 // Places newcomers that weigh 0 in the map as it's expected to be later. For now each of them takes
@@ -101,8 +95,9 @@ fn place_weightless(root: Node, frame: Rect, newcomers: [Item], items: [Item]) -
   expected = forecast.for_map(root)
   grown = newcomers.map(item => forecast.for_item(item))
   proof sum_bounds(grown, item => item.weight, 0, forecast.most)
+  spec planned = items_in(expected) + grown
   plan = place(expected, frame, grown)
-  proof soundness.has_just(plan, items_in(expected) + grown)
+  proof soundness.has_just(plan, planned)
   proof splitting.weights_dont_matter(root, expected, plan)
   prove every id: Text {
     uses_of(plan, id) == uses_of(root, id) + newcomers.count(item => item.id == id)

@@ -5,8 +5,8 @@ import ./item_list { Item, Listings, listed_weight, times_listed }
 import ./tree { Node, count_in, join }
 
 // Takes each tile's new weight out of `unplaced`, so that only the newcomers are left there. A tile
-// that has no new weight goes, and so does its wall, which leaves the room to the other side.
-// Returns none if every tile has gone.
+// whose item has left, or changed group, goes, and so does its wall, which leaves the room to the
+// other side. Returns none if every tile has gone.
 pub fn reweigh(node: Node, edit unplaced: Listings) -> Node? {
   proved require listed_weight(unplaced) <= Int.max_value()
   claim (result?.weight() else 0) + listed_weight(unplaced) == listed_weight(old unplaced)
@@ -35,6 +35,11 @@ pub fn reweigh(node: Node, edit unplaced: Listings) -> Node? {
   match node {
     :leaf(item) => {
       listing = try unplaced.swap_remove(item.id)
+      if listing.group != item.group {
+        unplaced[item.id] = listing
+        return none
+      }
+
       :leaf(Item { id: item.id, weight: listing.weight, group: listing.group })
     }
     :wall(wall) => {

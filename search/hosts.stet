@@ -1,10 +1,10 @@
 // Chooses the tile to split for each newcomer. Only looks depend on the choice, and no rule does.
 import random
 import ../core/admit { Guest }
-import ../core/geometry { Rect }
+import ../core/geometry { Room }
 import ../core/item_list { Item }
 import ../core/tree { Node }
-import ./estimate { Aspect, aspect_of, divide, mass_of, thinness }
+import ./estimate { Aspect, divide, mass_of, thinness }
 
 // Trying every tile for every newcomer would be quadratic, so a large map is sampled.
 const sample_size = 32
@@ -30,8 +30,7 @@ type Host {
 }
 
 // The newcomers have to be heaviest first. The guests are returned in order of their hosts.
-pub fn choose_hosts(root: Node, frame: Rect, newcomers: [Item]) -> List<Guest> {
-  proved require not frame.is_empty()
+pub fn choose_hosts(root: Node, room: Room, newcomers: [Item]) -> List<Guest> {
   claim every item: Item {
     result.count(guest => guest.item == item) == newcomers.count_of(item)
   }
@@ -40,7 +39,7 @@ pub fn choose_hosts(root: Node, frame: Rect, newcomers: [Item]) -> List<Guest> {
   claim result.sum(guest => guest.item.weight) == newcomers.sum(item => item.weight)
 
   var hosts = List<Host>()
-  add_hosts(root, aspect_of(frame), 1.0, edit hosts)
+  add_hosts(root, F64(room.width()) / F64(room.height()), 1.0, edit hosts)
   hosts.sort_by(host => host.mass)
 
   growth = 1.0 + newcomers.sum(item => F64(item.weight)) / mass_of(F64(root.weight()))

@@ -1,5 +1,6 @@
 import ../core/arrange { arrange }
-import ../core/geometry { Room }
+import ../core/geometry { Rect, Room }
+import ./estimate { aspect_of }
 import ../tests/helpers { numbered, ratio }
 
 type Count = Int where 0 <= it <= 3

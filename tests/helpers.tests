@@ -43,6 +43,22 @@ pub fn in_random_groups(edit rng: random.Rng, items: [Item]) -> List<Item> {
   items.map(item => Item { ..item, group: random_path(edit rng) })
 }
 
+// Some of the items leave and some change group, they all get new weights, and others arrive.
+pub fn shaken(edit rng: random.Rng, items: [Item]) -> List<Item> {
+  (leaving, regrouping) = (rng.below(10), rng.below(5))
+  var next = items.filter(_ => rng.below(10) >= leaving)
+  for edit item in next {
+    item.weight = random_weight(edit rng)
+    if rng.below(10) < regrouping { item.group = random_path(edit rng) }
+  }
+
+  for item in in_random_groups(edit rng, random_items(edit rng, 1 + rng.below(20))) {
+    if not next.any(other => other.id == item.id) { next.push(item) }
+  }
+
+  next
+}
+
 pub fn rect(left: Int, top: Int, right: Int, bottom: Int) -> Rect {
   Rect { left, top, right, bottom }
 }
