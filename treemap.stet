@@ -7,6 +7,7 @@ import ./core/flip
 import ./core/geometry { Room }
 import ./core/group_path
 import ./core/groups { groups_in }
+import ./core/heirs { heirs_of }
 import ./core/item_list { can_be_shown, items_of, by_id }
 import ./core/moves { compare }
 import ./core/reweigh { reweigh }
@@ -79,7 +80,8 @@ pub data Update {
   flips: List<Flip>,
 }
 
-// A map for new items, before an update's flips. `is_first` says that none of the old items stayed.
+// A map for new items, before an update's flips. `is_first` says that no item or group kept its
+// place.
 type Refit { root: Node?, is_first: Bool }
 
 // Makes a first layout, which an update with the same items and the default options leaves as it
@@ -300,7 +302,7 @@ fn refit(previous: Node?, frame: Rect, items: [Item]) -> Refit fails ItemError {
   }
 
   var unplaced = by_id(items)
-  kept = if previous is some(root) { reweigh(root, edit unplaced) } else { none }
+  kept = if previous is some(root) { reweigh(root, heirs_of(items), edit unplaced) } else { none }
   filled = match kept {
     some(root) => some(place_newcomers(root, frame, items_of(unplaced), items))
     none => first_map(items, frame, Options {}.good_enough)
