@@ -2,12 +2,11 @@
 import ../laws/sides { uses_of }
 import ../laws/splitting { only_splits }
 import ../laws/weightless { look_alike, weighty_tiles }
-import ./geometry { Room }
 import ./item_list { Item }
 import ./tree { Node, Tile, join }
 
-// `plan` is the map `node` with other weights, and with newcomers in some of its tiles. Returns the
-// plan with the real weights, which for a newcomer is 0.
+// `plan` is the map `node` with other weights, and with newcomers beside some of its tiles and
+// groups. Returns the plan with the real weights, which for a newcomer is 0.
 pub fn reserve(node: Node, plan: Node) -> Node {
   proved require only_splits(node, plan), every id: Text { uses_of(plan, id) <= 1 }
   claim look_alike(node, result)
@@ -21,36 +20,37 @@ pub fn reserve(node: Node, plan: Node) -> Node {
   if plan.tile_count() == node.tile_count() {
     proof splitting.nothing_is_split(node, plan)
     proof splitting.splits_itself(node)
-    return node
+    return copy node
   }
 
-  match node {
-    :leaf(host) => give_to(host, plan)
-    :wall(wall) => {
-      :wall(planned) = plan else never
-      join(wall.axis, reserve(wall.first, planned.first), reserve(wall.second, planned.second))
-    }
+  // A wall around a group, or around a tile, is a new one.
+  :wall(planned) = plan else never
+  if node is :wall(wall) and wall.group.size == planned.group.size {
+    join(wall.axis, reserve(wall.first, planned.first), reserve(wall.second, planned.second))
+  } else if has_id(planned.first, first_id(node)) {
+    join(planned.axis, reserve(node, planned.first), emptied(planned.second))
+  } else {
+    join(planned.axis, emptied(planned.first), reserve(node, planned.second))
   }
 }
 
-// Gives the whole of a split tile back to its host.
-fn give_to(host: Item, split: Node) -> Node {
-  proved require uses_of(split, host.id) <= 1
-  claim result.weight() == if uses_of(split, host.id) == 1 { host.weight } else { 0 }
-  claim result.tile_count() == split.tile_count() and result.depth() == split.depth()
-  claim every room: Room {
-    weighty_tiles(result.laid_out(room))
-      == if result.weight() > 0 { [Tile { item: host, rect: room.rounded() }] } else { [] }
+fn emptied(node: Node) -> Node {
+  match node {
+    :leaf(item) => :leaf(Item { ..item, weight: 0 })
+    :wall(wall) => join(wall.axis, emptied(wall.first), emptied(wall.second))
   }
+}
 
-  claim uses_of(result, host.id) == uses_of(split, host.id)
-  claim every item: Item {
-    weight = if item.id == host.id { host.weight } else { 0 }
-    result.count_of(item) == if item.weight == weight { uses_of(split, item.id) } else { 0 }
+fn first_id(node: Node) -> Str {
+  match node {
+    :leaf(item) => item.id
+    :wall(wall) => first_id(wall.first)
   }
+}
 
-  match split {
-    :leaf(item) => :leaf(if item.id == host.id { host } else { Item { id: item.id, weight: 0 } })
-    :wall(wall) => join(wall.axis, give_to(host, wall.first), give_to(host, wall.second))
+fn has_id(node: Node, id: Str) -> Bool {
+  match node {
+    :leaf(item) => item.id == id
+    :wall(wall) => has_id(wall.first, id) or has_id(wall.second, id)
   }
 }

@@ -32,7 +32,7 @@ pub fn Forecast.for_item(self, item: Item) -> Item {
   claim result.id == item.id and result.weight <= @most
 
   weight = if item.weight == 0 { @mean } else { F64(item.weight) }
-  Item { id: item.id, weight: (weight * @scale).to_int_clamped(1, @most) }
+  Item { ..item, weight: (weight * @scale).to_int_clamped(1, @most) }
 }
 
 pub fn Forecast.for_map(self, node: Node) -> Node {

@@ -1,0 +1,100 @@
+// What can't be seen, in groups.
+import random
+import treemap { Item, Layout, Options, Rect, Tile }
+import ./helpers { expect_sound, filed, group_rect, in_random_groups, numbered, rect, rows, shaken }
+
+const no_flips = Options { max_flips: 0 }
+
+fn weighted_tiles(layout: Layout) -> List<Tile> {
+  layout.tiles().filter(tile => tile.item.weight > 0)
+}
+
+const bills = filed([
+  ("home/rent", 300),
+  ("home/bills/power", 60),
+  ("home/bills/water", 40),
+  ("food/bread", 100),
+  ("food/bills/tab", 50),
+])
+
+const tips = filed([("gifts/tips", 0)])
+
+test "a budget is laid out in its groups, one of which weighs 0" {
+  (frame, tax) = (Rect.sized(600, 400), filed([("tax", 50)]))
+  items = bills + tips + tax
+  layout = Layout.new(frame, items)
+  expect_sound(layout, items)
+  expect layout.groups().map(group => "{group.path.join("/")} {group.weight}").sorted()
+    == ["food 150", "food/bills 50", "gifts 0", "home 400", "home/bills 100"]
+  expect group_rect(layout, "gifts").is_empty()
+  expect weighted_tiles(layout) == Layout.new(frame, bills + tax).tiles()
+  expect layout.update(items).moves.count(move => move.from == move.to) == 7
+  expect Layout.from_json(layout.to_json()) == layout
+}
+
+test "a path may have 100 names, and no more" {
+  layout = Layout.new(Rect.sized(600, 400), bills)
+  longest = bills + tips + filed([("x/".repeat(100) + "tax", 50)])
+  expect_sound(Layout.new(layout.frame, longest), longest)
+  expect_sound(layout.update(longest).layout, longest)
+
+  too_long = bills + tips + filed([("x/".repeat(101) + "tax", 50)])
+  expect Layout.new(layout.frame, too_long) fails :long_path("tax")
+  expect layout.update(too_long) fails :long_path("tax")
+}
+
+test "a group that weighs 0 for a while keeps its place" {
+  bottom = filed([("bottom/c", 1), ("bottom/d", 1)])
+  hidden = rows().update(filed([("top/a", 0), ("top/b", 0)]) + bottom).layout
+  expect group_rect(hidden, "top") == rect(0, 0, 400, 0)
+  expect hidden.update(filed([("top/a", 1), ("top/b", 1)]) + bottom).moves.map(move => move.to)
+    == rows().tiles().map(tile => tile.rect)
+}
+
+fn weightless(edit rng: random.Rng, count: Size) -> List<Item> {
+  in_random_groups(edit rng, List.filled_by(count, at => Item { id: "weightless {at}", weight: 0 }))
+}
+
+test "items that weigh 0 change nothing that can be seen in a first layout with groups" (
+  seed: u32,
+  frame: Rect,
+) {
+  var rng = random.new(seed)
+  weighty = shaken(edit rng, [])
+  items = weighty + weightless(edit rng, rng.below(30))
+  layout = Layout.new(frame, items)
+  expect_sound(layout, items)
+  expect weighted_tiles(layout) == Layout.new(frame, weighty).tiles()
+  expect layout.update(items).layout == layout
+}
+
+test "in groups too, an item that starts at 0 gets the place that it would with the mean weight" (
+  seed: u32,
+  frame: Rect,
+) {
+  var rng = random.new(seed)
+
+  // The mean of the whole map is 20, whatever that of a group is.
+  weighty = in_random_groups(edit rng, numbered([10, 30, 5, 35, 19, 21, 1, 39]))
+  newcomers = weightless(edit rng, rng.below(20))
+  grown = weighty + newcomers.map(item => Item { ..item, weight: 20 })
+  before = Layout.new(frame, weighty)
+  expect before.update(weighty + newcomers, no_flips).layout.update(grown, no_flips).layout
+    == before.update(grown, no_flips).layout
+}
+
+test "in groups too, whatever happens in an empty frame happens as it would in a square one" (
+  seed: u32,
+) {
+  var rng = random.new(seed), items = shaken(edit rng, [])
+  shown = Options { max_flips: 0, frame: Rect.sized(1000, 1000) }
+  var hidden = Layout.new(Rect.sized(each(0, 500), 0), items)
+  var in_sight = Layout.new(Rect.sized(1000, 1000), items)
+  for _ in 0..3 {
+    items = shaken(edit rng, items)
+    listed = items + weightless(edit rng, rng.below(5))
+    (hidden, in_sight) = (hidden.update(listed).layout, in_sight.update(listed, shown).layout)
+    expect_sound(hidden, listed)
+    expect hidden.update(listed, shown).layout == in_sight
+  }
+}
