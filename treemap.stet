@@ -9,7 +9,7 @@ import ./core/group_path
 import ./core/groups { groups_in }
 import ./core/heirs { heirs_of }
 import ./core/item_list { can_be_shown, items_of, by_id }
-import ./core/moves { compare }
+import ./core/moves { compare, compare_groups }
 import ./core/reweigh { reweigh }
 import ./core/saved
 import ./core/tree { Node, count_in, tiles_of }
@@ -42,6 +42,7 @@ pub type Item = item_list.Item
 pub type Tile = tree.Tile
 pub type Group = groups.Group
 pub type Move = moves.Move
+pub type GroupMove = moves.GroupMove
 pub type Flip = flip.Flip
 pub type Placement = adopt.Placement
 pub type ItemError = item_list.ItemError
@@ -69,7 +70,7 @@ pub data Options {
 pub data Update {
   layout: Layout,
 
-  // One for each item that stayed, even if its tile didn't move.
+  // One for each item that stayed, even if its tile didn't move, or it changed group.
   moves: List<Move>,
 
   // The newcomers' tiles in the new layout, and the departed items' tiles in the old one.
@@ -78,6 +79,11 @@ pub data Update {
 
   // In the order that they were made, which was after all the other changes.
   flips: List<Flip>,
+
+  // What became of the groups, reported in the same way as the tiles.
+  group_moves: List<GroupMove> = [],
+  group_arrivals: List<Group> = [],
+  group_departures: List<Group> = [],
 }
 
 // A map for new items, before an update's flips. `is_first` says that no item or group kept its
@@ -247,12 +253,16 @@ pub fn Layout.update(self, items: [Item], options: Options = Options {}) -> Upda
     @root, @frame, unflipped.root, layout.root, layout.frame, changes.moves,
   )
   proof stayers.moves_never_cross(@root, @frame, layout.tiles(), changes.moves)
+  group_changes = compare_groups(@groups(), layout.groups())
   Update {
     layout,
     moves: changes.moves,
     arrivals: changes.arrivals,
     departures: changes.departures,
     flips,
+    group_moves: group_changes.moves,
+    group_arrivals: group_changes.arrivals,
+    group_departures: group_changes.departures,
   }
 }
 

@@ -1,6 +1,9 @@
 // Walls slide and flip without breaking up a group.
-import treemap { Layout, Options, Rect }
-import ./helpers { expect_sound, filed, grid, group_rect, placed, rect, rect_of, rows }
+import random
+import treemap { Item, Layout, Move, Options, Rect }
+import ./helpers {
+  expect_sound, filed, grid, group_rect, median_ratio, placed, random_weight, rect, rect_of, rows,
+}
 
 const no_flips = Options { max_flips: 0 }
 
@@ -65,4 +68,41 @@ test "a flip that would take a tile into a group isn't made" {
   update = before.update(filed([("a", 4), (b, 4), (c, 1)]))
   expect update.flips.size == flips
   expect update.moves.all(move => move.from == move.to) == (flips == 0)
+}
+
+fn random_file(edit rng: random.Rng, id: Int) -> Item {
+  Item {
+    id: "{id}",
+    weight: 100 * random_weight(edit rng),
+    group: ["{rng.below(6)}", "{rng.below(5)}"],
+  }
+}
+
+test "over a long run, files in folders keep fair shapes, and move far less than if laid out afresh" {
+  set_time_limit(120s)
+  var rng = random.new(each(1, 2, 3))
+  frame = Rect.sized(1600, 900)
+  var files = List.filled_by(300, id => random_file(edit rng, id))
+  var layout = Layout.new(frame, files), afresh = layout, travel = 0.0, afresh_travel = 0.0
+  for step in 0..120 {
+    for edit file in files { file.weight = file.weight * (920 + rng.below(161)) / 1000 }
+    for count in 0..6 {
+      files[rng.below(300)] = random_file(edit rng, 300 + 6 * step + count)
+    }
+
+    update = layout.update(files)
+    travel += update.moves.sum(move => move.distance())
+    layout = update.layout
+
+    was = Map.of(afresh.tiles(), tile => (tile.item.id, tile.rect))
+    afresh = Layout.new(frame, files)
+    for tile in afresh.tiles() {
+      from = was.get(tile.item.id) else continue
+      afresh_travel += Move { id: tile.item.id, from, to: tile.rect }.distance()
+    }
+  }
+
+  expect_sound(layout, files)
+  expect median_ratio(layout) <= 2.5
+  expect travel * 3.0 < afresh_travel
 }
