@@ -14,17 +14,17 @@ pub fn fill(take contents: Contents, path: [Text], room: Room) -> Node {
   if contents.newcomers.is_empty() and contents.kept is some(block) { return block }
 
   var members = members_of(contents, path)
-  plan = place(members.kept, heaviest_first(take members.newcomers), room)
+  plan = place(members.kept, heaviest_first(take members.newcomers), path.size, room)
   graft(plan, path, room, edit members.groups)
 }
 
 // Splits a tile for each newcomer, or arranges them afresh if there's none to split.
-fn place(kept: Node?, newcomers: [Item], room: Room) -> Node {
+fn place(kept: Node?, newcomers: [Item], level: Size, room: Room) -> Node {
   root = kept else return arrange(newcomers, room)
   if newcomers.is_empty() { return root }
 
   proof depth.shrinkings_are_few(root.tile_count())
-  admit(root, room, choose_hosts(root, room, newcomers))
+  admit(root, room, choose_hosts(root, level, room, newcomers))
 }
 
 // Replaces each stand-in of the plan by its group, which it takes out of `groups`.

@@ -4,7 +4,7 @@ import ./core/geometry { Rect, Room }
 import ./core/item_list { Item, can_be_shown }
 import ./core/members { Contents }
 import ./core/reserve { reserve }
-import ./core/tree { Node, count_in, deepest_map }
+import ./core/tree { Node, count_in, deepest_map, join }
 import ./fill { fill }
 import ./laws/depth
 import ./laws/rest { is_at_rest }
@@ -31,8 +31,16 @@ pub fn first_map(items: [Item], frame: Rect, good_enough: F64) -> Node? {
   place_weightless(in_sight, expected, weightless, items)
 }
 
-// Splits a member for each newcomer. `items` are those of the map and the newcomers together.
-pub fn place_newcomers(root: Node, frame: Rect, newcomers: [Item], items: [Item]) -> Node {
+// Splits a member for each newcomer. `items` are those of the map and the newcomers together. With
+// `is_first`, those that weigh something get a first map, beside the old one.
+pub fn place_newcomers(
+  root: Node,
+  frame: Rect,
+  newcomers: [Item],
+  items: [Item],
+  is_first: Bool,
+  good_enough: F64,
+) -> Node {
   proved require not items.is_empty(), can_be_shown(items)
   proved require every item: Item {
     root.count_of(item) + newcomers.count_of(item) == items.count_of(item)
@@ -44,7 +52,13 @@ pub fn place_newcomers(root: Node, frame: Rect, newcomers: [Item], items: [Item]
 
   proof soundness.has_all_but(root, newcomers, items)
   expected = expected_frame(frame)
-  in_sight = place(root, expected, newcomers.filter(item => item.weight > 0))
+  weighty = newcomers.filter(item => item.weight > 0)
+  in_sight = if is_first {
+    join(Room.of(expected).crosswise(), arrange_at_rest(weighty, expected, good_enough), root)
+  } else {
+    place(root, expected, weighty)
+  }
+
   filled = place_weightless(in_sight, expected, newcomers.filter(item => item.weight == 0), items)
   proof splitting.splits_twice(root, in_sight, filled)
   filled

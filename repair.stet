@@ -8,6 +8,7 @@ import ./laws/improvement { are_needed, lead_to }
 import ./laws/locality { are_local, are_steps }
 import ./laws/rest { is_at_rest }
 import ./search/flips { propose_flips }
+import ./search/unseen { Unseen }
 
 // Makes every flip that can be found, so that none is left for an update to make. They run out,
 // since each improves the worst shape that it touches.
@@ -20,7 +21,13 @@ pub fn settle(root: Node, frame: Rect, good_enough: F64) -> Node {
 }
 
 // Returns the repaired map, and its flips in the order that they were made.
-pub fn repair(root: Node, frame: Rect, max_flips: Size, good_enough: F64) -> (Node, List<Flip>) {
+pub fn repair(
+  root: Node,
+  frame: Rect,
+  max_flips: Size,
+  good_enough: F64,
+  unseen: Unseen = none,
+) -> (Node, List<Flip>) {
   claim result.1.size <= max_flips
   claim result.1.size == max_flips or is_at_rest(result.0, frame, good_enough)
   claim if is_at_rest(root, frame, good_enough) { result.1.is_empty() }
@@ -47,7 +54,7 @@ pub fn repair(root: Node, frame: Rect, max_flips: Size, good_enough: F64) -> (No
     made_before = flips.size
     limit = made_before + (max_flips - made_before).ceil_div(2)
     var is_touched = List.filled(map.tile_count(), false)
-    proposals = propose_flips(map, frame, good_enough)
+    proposals = propose_flips(map, frame, good_enough, unseen)
     spec surveyed = map
     for done, proposal in proposals {
       // A round makes no flip only if it has tried every proposal.

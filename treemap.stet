@@ -27,6 +27,7 @@ import ./laws/splitting
 import ./laws/stayers
 import ./place { first_map, place_newcomers }
 import ./repair { repair }
+import ./search/unseen { Unseen, unseen_among, would_have_gone }
 
 // A whole number from 0 to 1,000,000. For fractions of a pixel, scale the frame up.
 pub type Coordinate = geometry.Coordinate
@@ -87,8 +88,8 @@ pub data Update {
 }
 
 // A map for new items, before an update's flips. `is_first` says that no item or group kept its
-// place.
-type Refit { root: Node?, is_first: Bool }
+// place, unless it was only for newcomers that weigh 0.
+type Refit { root: Node?, is_first: Bool, unseen: Unseen }
 
 // Makes a first layout, which an update with the same items and the default options leaves as it
 // is. With no items, it has no tiles.
@@ -241,12 +242,12 @@ pub fn Layout.update(self, items: [Item], options: Options = Options {}) -> Upda
   claim terminates
 
   new_frame = options.frame else @frame
-  Refit { root, is_first } = @refitted(new_frame, items)
+  Refit { root, is_first, unseen } = @refitted(new_frame, items)
   unflipped = Layout { frame: new_frame, root }
 
   // A first layout has had its flips already, and is the same whatever the options.
   max_flips = if is_first { 0 } else { options.max_flips }
-  (layout, flips) = unflipped.repaired(Options { ..options, max_flips })
+  (layout, flips) = unflipped.repaired(Options { ..options, max_flips }, unseen)
   proof locality.flips_keep_other_sides(@root, unflipped.root, layout.root, flips, layout.frame)
   changes = compare(@tiles(), layout.tiles())
   proof stayers.stayers_have_moves(
@@ -289,9 +290,9 @@ fn Layout.refitted(self, frame: Rect, items: [Item]) -> Refit fails ItemError {
   next
 }
 
-fn Layout.repaired(self, options: Options) -> (Layout, List<Flip>) {
+fn Layout.repaired(self, options: Options, unseen: Unseen) -> (Layout, List<Flip>) {
   root = @root else return (self, [])
-  (flipped, flips) = repair(root, @frame, options.max_flips, options.good_enough)
+  (flipped, flips) = repair(root, @frame, options.max_flips, options.good_enough, unseen)
   proof soundness.has_just(flipped, soundness.items_in(root))
   (Layout { frame: @frame, root: flipped }, flips)
 }
@@ -313,15 +314,19 @@ fn refit(previous: Node?, frame: Rect, items: [Item]) -> Refit fails ItemError {
 
   var unplaced = by_id(items)
   kept = if previous is some(root) { reweigh(root, heirs_of(items), edit unplaced) } else { none }
+  unseen = unseen_among(items, previous)
+  is_first = if kept is some(root) { would_have_gone(root, unseen, items) } else { true }
   filled = match kept {
-    some(root) => some(place_newcomers(root, frame, items_of(unplaced), items))
+    some(root) => some(
+      place_newcomers(root, frame, items_of(unplaced), items, is_first, Options {}.good_enough)
+    )
     none => first_map(items, frame, Options {}.good_enough)
   }
 
   proof if kept is some(root) and filled is some(now) { splitting.splits_keep_walls(root, now) }
   prove if kept is some(root) { stayers.holds(root, soundness.items_in(root)[0].id) }
   proof soundness.has_just(filled, items)
-  Refit { root: filled, is_first: kept is none }
+  Refit { root: filled, is_first, unseen }
 }
 
 // Each item has one tile, which carries its id and weight, and there are no other tiles.

@@ -109,8 +109,11 @@ fn move_in(mover: Node, node: Node, start: Size, old_wall: Wall, proposal: Propo
       and wall.group == old_wall.group {
     middle = start + wall.first.tile_count()
 
-    // Whatever is proposed, the mover doesn't jump a wall that runs alongside its old one.
-    is_first = if wall.axis == old_wall.axis {
+    // Whatever is proposed, the mover doesn't jump a wall that runs alongside its old one, unless
+    // what it passes weighs 0 and has a group in it. search/unseen says why.
+    near = if proposal.mover == :first { wall.first } else { wall.second }
+    is_clear = near.weight() == 0 and near.longest_path() > wall.group.size
+    is_first = if wall.axis == old_wall.axis and not is_clear {
       proposal.mover == :first
     } else {
       proposal.host.start < middle

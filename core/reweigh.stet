@@ -3,7 +3,7 @@ import ../laws/sides { has_same_walls, uses_of }
 import ../laws/stayers { holds, keeps_walls }
 import ./heirs { Heirs, take_heir }
 import ./item_list { Item, Listings, listed_weight, times_listed }
-import ./tree { Node, count_in, join }
+import ./tree { Node, count_in, join_either }
 
 // Takes each tile's new weight out of `unplaced`, so that only the newcomers are left there. A tile
 // whose item has left, or changed group, goes, and so does its wall, which leaves the room to the
@@ -39,11 +39,7 @@ pub fn reweigh(node: Node, heirs: Heirs, edit unplaced: Listings, level: Size = 
     :wall(wall) => {
       first = reweigh(wall.first, heirs, edit unplaced, wall.group.size)
       second = reweigh(wall.second, heirs, edit unplaced, wall.group.size)
-      if first is some(a) and second is some(b) {
-        some(join(wall.axis, a, b))
-      } else {
-        first else second
-      }
+      join_either(wall.axis, first, second)
     }
   }
 

@@ -77,6 +77,13 @@ pub fn join(axis: Axis, take first: Node, take second: Node) -> Node {
   :wall(Frozen.of(Wall { axis, first, second, weight, tile_count, depth, group, longest_path }))
 }
 
+// If a side has gone, so does the wall.
+pub fn join_either(axis: Axis, take first: Node?, take second: Node?) -> Node? {
+  one = first else return second
+  other = second else return one
+  join(axis, one, other)
+}
+
 // The rooms of `first` and `second`.
 pub fn Wall.divide(self, room: Room) -> (Room, Room) {
   room.divide(@axis, @first.weight(), @weight)

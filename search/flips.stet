@@ -6,6 +6,7 @@ import ../core/flip { Block, Proposal, Side }
 import ../core/geometry { Axis, Rect }
 import ../core/tree { Node }
 import ./estimate { Aspect, aspect_of, divide }
+import ./unseen { Unseen }
 
 // A flip's worth is the logarithm of the factor by which it improves the worst shape, less a charge
 // for each tile in sight that it stretches. The charge keeps flips local, and the minimum keeps a
@@ -15,7 +16,8 @@ const least_worth = 0.1
 
 // A node of the tree as it lies now. `widest` is the greatest width over height among its tiles,
 // and `tallest` the greatest height over width. `in_sight` counts its tiles, but one that's owed
-// less than a square unit only counts for the part that it's owed.
+// less than a square unit only counts for the part that it's owed. `is_unseen` says that they're
+// all newcomers which weigh 0.
 type Patch {
   block: Block,
   weight: F64,
@@ -23,6 +25,8 @@ type Patch {
   aspect: Aspect,
   widest: F64,
   tallest: F64,
+  is_unseen: Bool,
+  longest_path: Size,
   split: Split?,
 }
 
@@ -53,14 +57,26 @@ spec fn are_linked(patches: [Patch]) -> Bool {
 
 // Returns the best flip of each wall that has a tile thinner than `good_enough` in its room,
 // starting with those that help the thinnest tiles.
-pub fn propose_flips(root: Node, frame: Rect, good_enough: F64) -> List<Proposal> {
+pub fn propose_flips(
+  root: Node,
+  frame: Rect,
+  good_enough: F64,
+  unseen: Unseen = none,
+) -> List<Proposal> {
   claim every proposal in result { proposal.room.end() <= root.tile_count() }
   claim if frame.is_empty() { result.is_empty() }
 
   if frame.is_empty() { return [] }
 
   var patches = List<Patch>()
-  _ = survey(root, aspect_of(frame), 0, F64(root.weight()) / F64(frame.area()), edit patches)
+  _ = survey(
+    root,
+    aspect_of(frame),
+    0,
+    F64(root.weight()) / F64(frame.area()),
+    unseen,
+    edit patches,
+  )
   var candidates = patches.filter_map(room => if room.worst() > good_enough {
     best_flip(patches, room)
   } else {
@@ -78,6 +94,7 @@ fn survey(
   aspect: Aspect,
   start: Size,
   unit_weight: F64,
+  unseen: Unseen,
   edit patches: List<Patch>,
 ) -> Size {
   proved require start + node.tile_count() <= 1 << 56, are_linked(patches)
@@ -97,11 +114,14 @@ fn survey(
     aspect,
     widest: 0.0,
     tallest: 0.0,
+    is_unseen: false,
+    longest_path: node.longest_path(),
     split: none,
   }
 
   match node {
-    :leaf(_) => {
+    :leaf(item) => {
+      patch.is_unseen = item.weight == 0 and unseen is some(ids) and ids.has(item.id)
       patch.in_sight = min(patch.weight / unit_weight, 1.0)
       if patch.weight >= unit_weight {
         patch.widest = aspect
@@ -112,11 +132,12 @@ fn survey(
       (first_aspect, second_aspect) =
         divide(aspect, wall.axis, F64(wall.first.weight()), F64(wall.second.weight()))
       middle = start + wall.first.tile_count()
-      first = survey(wall.first, first_aspect, start, unit_weight, edit patches)
-      second = survey(wall.second, second_aspect, middle, unit_weight, edit patches)
+      first = survey(wall.first, first_aspect, start, unit_weight, unseen, edit patches)
+      second = survey(wall.second, second_aspect, middle, unit_weight, unseen, edit patches)
       patch.in_sight = patches[first].in_sight + patches[second].in_sight
       patch.widest = max(patches[first].widest, patches[second].widest)
       patch.tallest = max(patches[first].tallest, patches[second].tallest)
+      patch.is_unseen = patches[first].is_unseen and patches[second].is_unseen
       patch.split = Split { axis: wall.axis, level: wall.group.size, first, second }
     }
   }
@@ -146,7 +167,8 @@ fn best_flip(patches: [Patch], room: Patch) -> Candidate? {
   best
 }
 
-// Tries the mover beside `host`, and then beside each part of it that touches the old wall.
+// Tries the mover beside `host`, and then beside each part of it that touches the old wall, or
+// would if it weren't for groups that are unseen.
 // `aspect` is that of the host's room with the mover in it, and `outside` covers the tiles around
 // that room.
 fn Search.try_hosts(
@@ -180,9 +202,10 @@ fn Search.try_hosts(
   if split.level > @level { return }
 
   for side in Side.all {
-    if split.axis == @axis and side != @side { continue }
-
     (part, rest) = (patches[split.on(side)], patches[split.opposite(side)])
+    is_clear = rest.is_unseen and rest.longest_path > @level
+    if split.axis == @axis and side != @side and not is_clear { continue }
+
     (part_aspect, rest_aspect) =
       divide(aspect, split.axis, part.weight + @mover.weight, rest.weight)
 

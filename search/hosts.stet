@@ -1,9 +1,9 @@
-// Chooses the tile to split for each newcomer. Only looks depend on the choice, and no rule does.
+// Chooses the member to split for each newcomer. Only looks depend on the choice, and no rule does.
 import random
 import ../core/admit { Guest }
 import ../core/geometry { Room }
 import ../core/item_list { Item }
-import ../core/tree { Node }
+import ../core/tree { Node, join_either }
 import ./estimate { Aspect, divide, mass_of, thinness }
 
 // Trying every tile for every newcomer would be quadratic, so a large map is sampled.
@@ -29,8 +29,47 @@ type Host {
   lightest_guest: F64 = 0.0,
 }
 
-// The newcomers have to be heaviest first. The guests are returned in order of their hosts.
-pub fn choose_hosts(root: Node, room: Room, newcomers: [Item]) -> List<Guest> {
+// `root` has the members of a group that's `level` deep, with stand-ins for its inner groups. The
+// newcomers have to be heaviest first. The guests are returned in order of their hosts.
+//
+// A group that weighs 0 is passed over. It may be there only for items that weigh 0, and those must
+// have no say in where the others go.
+pub fn choose_hosts(root: Node, level: Size, room: Room, newcomers: [Item]) -> List<Guest> {
+  claim every item: Item {
+    result.count(guest => guest.item == item) == newcomers.count_of(item)
+  }
+
+  claim result.size == newcomers.size
+  claim result.sum(guest => guest.item.weight) == newcomers.sum(item => item.weight)
+
+  if root.longest_path() <= level { return choose_tiles(root, room, newcomers) }
+
+  var positions = List<Size>()
+  in_sight = without_empty_groups(root, level, 0, edit positions)
+    else return newcomers.map(item => Guest { host: 0, item })
+  choose_tiles(in_sight, room, newcomers)
+    .map(guest => Guest { ..guest, host: positions[guest.host] })
+}
+
+// Adds the position that each remaining tile had. The node's first tile is at `start`.
+fn without_empty_groups(node: Node, level: Size, start: Size, edit positions: List<Size>) -> Node? {
+  match node {
+    :leaf(item) => {
+      if item.weight == 0 and item.group.size > level { return none }
+
+      positions.push(start)
+      copy node
+    }
+    :wall(wall) => {
+      first = without_empty_groups(wall.first, level, start, edit positions)
+      second =
+        without_empty_groups(wall.second, level, start + wall.first.tile_count(), edit positions)
+      join_either(wall.axis, first, second)
+    }
+  }
+}
+
+fn choose_tiles(root: Node, room: Room, newcomers: [Item]) -> List<Guest> {
   claim every item: Item {
     result.count(guest => guest.item == item) == newcomers.count_of(item)
   }

@@ -1,7 +1,9 @@
 // What can't be seen, in groups.
 import random
 import treemap { Item, Layout, Options, Rect, Tile }
-import ./helpers { expect_sound, filed, group_rect, in_random_groups, numbered, rect, rows, shaken }
+import ./helpers {
+  expect_sound, filed, group_rect, in_random_groups, numbered, placed, rect, rect_of, rows, shaken,
+}
 
 const no_flips = Options { max_flips: 0 }
 
@@ -97,4 +99,52 @@ test "in groups too, whatever happens in an empty frame happens as it would in a
     expect_sound(hidden, listed)
     expect hidden.update(listed, shown).layout == in_sight
   }
+}
+
+test "newcomers that weigh 0 change nothing that can be seen, even if a group stays only for them" {
+  set_time_limit(120s)
+  var rng = random.new(each(0..400))
+  before = Layout.new(Rect.sized(1600, 900), shaken(edit rng, shaken(edit rng, [])))
+  was = before.tiles().map(tile => tile.item)
+  weighty = shaken(edit rng, was).first_items(1 + rng.below(30)).map(item => item)
+
+  // Some of them are old items that change group.
+  unseen = weightless(edit rng, rng.below(15))
+    + was
+      .filter(item => weighty.all(other => other.id != item.id) and rng.below(3) == 0)
+      .map(item => Item { ..item, weight: 0, group: item.group + ["0"] })
+  for max_flips in [0, 2, 50] {
+    update = before.update(weighty + unseen, Options { max_flips })
+    without = before.update(weighty, Options { max_flips })
+    expect_sound(update.layout, weighty + unseen)
+    expect weighted_tiles(update.layout) == without.layout.tiles()
+    expect update.flips.size == without.flips.size
+  }
+}
+
+test "groups that stay only for items that weigh 0 keep their sides, beside a first layout" {
+  weighty = filed([("x", 4), ("y", 4), ("z", 1)])
+  update = rows().update(weighty + filed([("top/e", 0), ("bottom/f", 0)]), no_flips)
+  expect weighted_tiles(update.layout) == Layout.new(Rect.sized(400, 400), weighty).tiles()
+  expect update.group_moves.size == 2 and update.flips.is_empty()
+
+  grown = update.layout.update(weighty + filed([("top/e", 1), ("bottom/f", 5)]), no_flips).layout
+  expect group_rect(grown, "top").bottom == group_rect(grown, "bottom").top
+}
+
+test "a flip passes a group that weighs 0 only if its items have all just arrived" {
+  before = Layout.adopt(
+    Rect.sized(100, 100),
+    placed([
+      ("m", rect(0, 0, 5, 100)),
+      ("between/e", rect(5, 0, 6, 100)),
+      ("a", rect(6, 0, 100, 20)),
+      ("b", rect(6, 20, 100, 100)),
+    ]),
+  )
+  (id, is_passed) = each(("between/e", false), ("between/new", true))
+  after =
+    before.update(filed([("m", 1), (id, 0), ("a", 4), ("b", 15)]), Options { max_flips: 1 }).layout
+  expect (rect_of(after, "m") == rect(0, 0, 20, 25)) == is_passed
+  expect (after.tiles()[0].item.id == "m") == not is_passed
 }

@@ -1,0 +1,47 @@
+// A group may stay only for newcomers that weigh 0. It keeps its place, but the other tiles have to
+// be those that there would have been if it had gone.
+import ../core/geometry { Rect, Room }
+import ../core/group_path { GroupPath }
+import ../core/groups { groups_in }
+import ../core/item_list { Item }
+import ../core/tree { Node }
+
+// The ids of an update's newcomers that weigh 0. It's none if none of them could keep a group.
+pub type Unseen = Set<Text>?
+
+pub fn unseen_among(items: [Item], previous: Node?) -> Unseen {
+  root = try previous
+  if root.longest_path() == 0 { return none }
+
+  var newcomers = Map.of(items.filter(item => item.weight == 0), item => (item.id, item.group))
+  if newcomers.is_empty() { return none }
+
+  remove_stayers(root, edit newcomers)
+  if newcomers.is_empty() { none } else { Set.of(newcomers.keys()) }
+}
+
+fn remove_stayers(node: Node, edit groups_by_id: Map<Text, GroupPath>) {
+  match node {
+    :leaf(item) => if groups_by_id.get(item.id) == item.group { groups_by_id.swap_remove(item.id) }
+    :wall(wall) => {
+      remove_stayers(wall.first, edit groups_by_id)
+      remove_stayers(wall.second, edit groups_by_id)
+    }
+  }
+}
+
+// Whether all that's kept of a map would have gone, if the unseen items hadn't been listed.
+pub fn would_have_gone(kept: Node, unseen: Unseen, items: [Item]) -> Bool {
+  if not is_unseen(kept, unseen) { return false }
+
+  paths = Set.of(groups_in(kept, Room.of(Rect.sized(0, 0))).map(group => group.path))
+  items.all(item => item.weight == 0 or not paths.has(item.group.first_items(1)))
+}
+
+fn is_unseen(node: Node, unseen: Unseen) -> Bool {
+  match node {
+    :leaf(item) => unseen is some(ids) and ids.has(item.id)
+    :wall(wall) =>
+      wall.weight == 0 and is_unseen(wall.first, unseen) and is_unseen(wall.second, unseen)
+  }
+}
