@@ -61,7 +61,9 @@ pub fn place_newcomers(
 
   filled = place_weightless(in_sight, expected, newcomers.filter(item => item.weight == 0), items)
   proof splitting.splits_twice(root, in_sight, filled)
-  filled
+
+  // The first newcomers may have taken the only places where those that weigh 0 would fit.
+  if filled.depth() <= deepest_map { filled } else { place(root, expected, newcomers) }
 }
 
 fn arrange_at_rest(take items: List<Item>, frame: Rect, good_enough: F64) -> Node {
@@ -83,7 +85,13 @@ fn place(root: Node, frame: Rect, take newcomers: List<Item>) -> Node {
     result.count_of(item) == root.count_of(item) + newcomers.count_of(item)
   }
 
-  fill(Contents { kept: root, newcomers }, [], Room.of(frame))
+  contents = Contents { kept: root, newcomers }
+  filled = fill(contents, [], Room.of(frame))
+  if filled.depth() <= deepest_map {
+    filled
+  } else {
+    fill(contents, [], Room.of(frame), deepest_map)
+  }
 }
 
 // Places newcomers that weigh 0 in the map as it's expected to be later. For now each of them takes

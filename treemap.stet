@@ -12,7 +12,7 @@ import ./core/item_list { can_be_shown, items_of, by_id }
 import ./core/moves { compare, compare_groups }
 import ./core/reweigh { reweigh }
 import ./core/saved
-import ./core/tree { Node, count_in, tiles_of }
+import ./core/tree { Node, count_in, deepest_map, tiles_of }
 import ./laws/adoption
 import ./laws/area
 import ./laws/cover
@@ -322,6 +322,8 @@ fn refit(previous: Node?, frame: Rect, items: [Item]) -> Refit fails ItemError {
     )
     none => first_map(items, frame, Options {}.good_enough)
   }
+
+  if filled is some(root) and root.depth() > deepest_map { fail :too_deep }
 
   proof if kept is some(root) and filled is some(now) { splitting.splits_keep_walls(root, now) }
   prove if kept is some(root) { stayers.holds(root, soundness.items_in(root)[0].id) }

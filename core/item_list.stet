@@ -2,6 +2,7 @@
 import json { Json }
 import ./geometry { Weight }
 import ./group_path { GroupPath, max_names }
+import ./tree { deepest_map }
 
 pub data Item { id: Text, weight: Weight, group: GroupPath = [] }
 
@@ -13,7 +14,7 @@ pub data Listing { weight: Weight, group: GroupPath }
 
 pub type Listings = Map<Text, Listing>
 
-pub type ItemError = duplicate_id(Text) | no_weight | too_much_weight | long_path(Text)
+pub type ItemError = duplicate_id(Text) | no_weight | too_much_weight | long_path(Text) | too_deep
 
 ItemError is Shown {
   fn text(self) -> Text {
@@ -22,6 +23,7 @@ ItemError is Shown {
       :no_weight => "every weight is 0, so no tile can cover the frame"
       :too_much_weight => "the weights add up to more than an Int holds"
       :long_path(id) => "the group of the item {id} has a path of over {max_names} names"
+      :too_deep => "the groups leave no way to keep the walls from nesting over {deepest_map} deep"
     }
   }
 }
