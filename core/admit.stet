@@ -35,7 +35,7 @@ pub fn admit(node: Node, room: Room, guests: [Guest], start: Int = 0, level: Siz
 
   match node {
     :leaf(host) => {
-      split = arrange(heaviest_first(guests.map(guest => guest.item) + [host]), room)
+      split = arrange(heaviest_first(guests.map(guest => guest.item) + [copy host]), room)
       proof stayers.holds_items(split)
       proof depth.shrinkings_are_few(split.weight())
       proof depth.shrinkings_are_few(split.tile_count())

@@ -127,7 +127,7 @@ fn move_in(mover: Node, node: Node, start: Size, old_wall: Wall, proposal: Propo
   }
 
   match proposal.mover {
-    :first => join(proposal.axis, mover, node)
-    :second => join(proposal.axis, node, mover)
+    :first => join(proposal.axis, copy mover, node)
+    :second => join(proposal.axis, node, copy mover)
   }
 }

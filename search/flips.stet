@@ -4,9 +4,9 @@
 // tallest tile of each block, a flip can be judged without laying anything out.
 import ../core/flip { Block, Proposal, Side }
 import ../core/geometry { Axis, Rect }
-import ../core/tree { Node }
+import ../core/tree { Node, Wall }
 import ./estimate { Aspect, aspect_of, divide }
-import ./unseen { Unseen }
+import ./unseen { Unseen, is_unseen }
 
 // A flip's worth is the logarithm of the factor by which it improves the worst shape, less a charge
 // for each tile in sight that it stretches. The charge keeps flips local, and the minimum keeps a
@@ -16,8 +16,7 @@ const least_worth = 0.1
 
 // A node of the tree as it lies now. `widest` is the greatest width over height among its tiles,
 // and `tallest` the greatest height over width. `in_sight` counts its tiles, but one that's owed
-// less than a square unit only counts for the part that it's owed. `is_unseen` says that they're
-// all newcomers which weigh 0.
+// less than a square unit only counts for the part that it's owed.
 type Patch {
   block: Block,
   weight: F64,
@@ -25,14 +24,12 @@ type Patch {
   aspect: Aspect,
   widest: F64,
   tallest: F64,
-  is_unseen: Bool,
-  longest_path: Size,
   split: Split?,
 }
 
-// `first` and `second` are positions in the list of patches, and `level` is how many groups the
-// wall is in.
-type Split { axis: Axis, level: Size, first: Size, second: Size }
+// `first` and `second` are positions in the list of patches. `is_group` says that the patch is a
+// group inside the one around it. `unseen` is a side that's there only for groups of unseen items.
+type Split { axis: Axis, is_group: Bool, unseen: Side?, first: Size, second: Size }
 
 // What a flip would do to the tiles that have been accounted for so far.
 type Outcome { worst: F64 = 0.0, stretch: F64 = 0.0 }
@@ -40,7 +37,7 @@ type Outcome { worst: F64 = 0.0, stretch: F64 = 0.0 }
 type Candidate { proposal: Proposal, worst_now: F64, worth: F64 }
 
 // The search for the best flip of one wall.
-type Search { room: Patch, axis: Axis, level: Size, side: Side, mover: Patch }
+type Search { room: Patch, axis: Axis, side: Side, mover: Patch }
 
 // If the patch has parts, they're smaller patches of the list.
 spec fn is_linked(patch: Patch, patches: [Patch]) -> Bool {
@@ -73,6 +70,7 @@ pub fn propose_flips(
     root,
     aspect_of(frame),
     0,
+    0,
     F64(root.weight()) / F64(frame.area()),
     unseen,
     edit patches,
@@ -88,11 +86,13 @@ pub fn propose_flips(
 }
 
 // Adds a patch for each node, and returns the position of this node's. A tile that weighs less than
-// `unit_weight` is owed less than a square unit, so no flip could give it a good shape.
+// `unit_weight` is owed less than a square unit, so no flip could give it a good shape. `level` is
+// how many groups the wall around the node is in.
 fn survey(
   node: Node,
   aspect: Aspect,
   start: Size,
+  level: Size,
   unit_weight: F64,
   unseen: Unseen,
   edit patches: List<Patch>,
@@ -114,14 +114,11 @@ fn survey(
     aspect,
     widest: 0.0,
     tallest: 0.0,
-    is_unseen: false,
-    longest_path: node.longest_path(),
     split: none,
   }
 
   match node {
-    :leaf(item) => {
-      patch.is_unseen = item.weight == 0 and unseen is some(ids) and ids.has(item.id)
+    :leaf(_) => {
       patch.in_sight = min(patch.weight / unit_weight, 1.0)
       if patch.weight >= unit_weight {
         patch.widest = aspect
@@ -132,18 +129,43 @@ fn survey(
       (first_aspect, second_aspect) =
         divide(aspect, wall.axis, F64(wall.first.weight()), F64(wall.second.weight()))
       middle = start + wall.first.tile_count()
-      first = survey(wall.first, first_aspect, start, unit_weight, unseen, edit patches)
-      second = survey(wall.second, second_aspect, middle, unit_weight, unseen, edit patches)
+      first =
+        survey(wall.first, first_aspect, start, wall.group.size, unit_weight, unseen, edit patches)
+      second = survey(
+        wall.second,
+        second_aspect,
+        middle,
+        wall.group.size,
+        unit_weight,
+        unseen,
+        edit patches,
+      )
       patch.in_sight = patches[first].in_sight + patches[second].in_sight
       patch.widest = max(patches[first].widest, patches[second].widest)
       patch.tallest = max(patches[first].tallest, patches[second].tallest)
-      patch.is_unseen = patches[first].is_unseen and patches[second].is_unseen
-      patch.split = Split { axis: wall.axis, level: wall.group.size, first, second }
+      patch.split = Split {
+        axis: wall.axis,
+        is_group: wall.group.size > level,
+        unseen: unseen_side(wall, unseen),
+        first,
+        second,
+      }
     }
   }
 
   patches.push(patch)
   patches.size - 1
+}
+
+fn unseen_side(wall: Wall, unseen: Unseen) -> Side? {
+  if unseen is none or wall.weight == 0 { return none }
+  if wall.first.longest_path() > wall.group.size and is_unseen(wall.first, unseen) { return :first }
+
+  if wall.second.longest_path() > wall.group.size and is_unseen(wall.second, unseen) {
+    :second
+  } else {
+    none
+  }
 }
 
 fn best_flip(patches: [Patch], room: Patch) -> Candidate? {
@@ -153,14 +175,7 @@ fn best_flip(patches: [Patch], room: Patch) -> Candidate? {
   split = try room.split
   var best: Candidate? = none
   for side in Side.all {
-    search = Search {
-      room,
-      axis: split.axis,
-      level: split.level,
-      side,
-      mover: patches[split.on(side)],
-    }
-
+    search = Search { room, axis: split.axis, side, mover: patches[split.on(side)] }
     search.try_hosts(patches, patches[split.opposite(side)], room.aspect, Outcome {}, edit best)
   }
 
@@ -168,9 +183,8 @@ fn best_flip(patches: [Patch], room: Patch) -> Candidate? {
 }
 
 // Tries the mover beside `host`, and then beside each part of it that touches the old wall, or
-// would if it weren't for groups that are unseen.
-// `aspect` is that of the host's room with the mover in it, and `outside` covers the tiles around
-// that room.
+// would if it weren't for groups that are unseen. `aspect` is that of the host's room with the
+// mover in it, and `outside` covers the tiles around that room.
 fn Search.try_hosts(
   self,
   patches: [Patch],
@@ -199,13 +213,12 @@ fn Search.try_hosts(
 
   // The mover can't enter a group that it isn't in.
   split = host.split else return
-  if split.level > @level { return }
+  if split.is_group { return }
 
   for side in Side.all {
-    (part, rest) = (patches[split.on(side)], patches[split.opposite(side)])
-    is_clear = rest.is_unseen and rest.longest_path > @level
-    if split.axis == @axis and side != @side and not is_clear { continue }
+    if split.axis == @axis and side != @side and split.unseen != @side { continue }
 
+    (part, rest) = (patches[split.on(side)], patches[split.opposite(side)])
     (part_aspect, rest_aspect) =
       divide(aspect, split.axis, part.weight + @mover.weight, rest.weight)
 

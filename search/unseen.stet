@@ -38,7 +38,7 @@ pub fn would_have_gone(kept: Node, unseen: Unseen, items: [Item]) -> Bool {
   items.all(item => item.weight == 0 or not paths.has(item.group.first_items(1)))
 }
 
-fn is_unseen(node: Node, unseen: Unseen) -> Bool {
+pub fn is_unseen(node: Node, unseen: Unseen) -> Bool {
   match node {
     :leaf(item) => unseen is some(ids) and ids.has(item.id)
     :wall(wall) =>
