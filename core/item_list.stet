@@ -66,6 +66,7 @@ pub fn by_id(items: [Item]) -> Listings fails ItemError {
   }
 
   var listings = Listings(), total = 0
+  listings.reserve(items.size)
   for done, item in items {
     invariant every id: Text {
       Int(listings.has(id)) == items[..done].count(other => other.id == id)

@@ -40,10 +40,12 @@ pub fn compare(before: [Tile], after: [Tile]) -> Changes {
   claim result.arrivals == only_in(after, before)
   claim result.departures == only_in(before, after)
 
-  var unmatched = Map<Text, Size>()
+  var unmatched = Map<Str, Size>()
+  unmatched.reserve(before.size)
   for at, tile in before { unmatched[tile.item.id] = at }
 
   var moves = List<Move>(), arrivals = List<Tile>()
+  moves.reserve(min(before.size, after.size))
   for done, tile in after {
     invariant every id: Text {
       unmatched.has(id) == (has_id(before, id) and not has_id(after[..done], id))

@@ -123,6 +123,7 @@ pub fn Node.tiles(self, room: Room) -> List<Tile> {
   claim result == @laid_out(room)
 
   var tiles = List<Tile>()
+  tiles.reserve(@tile_count())
   @add_tiles(room, edit tiles)
   tiles
 }
