@@ -4,6 +4,7 @@ import ./core/geometry { Rect, Room }
 import ./core/item_list { Item }
 import ./core/tree { Node, deepest_map }
 import ./laws/area
+import ./laws/grouping { is_whole }
 import ./laws/improvement { are_needed, lead_to }
 import ./laws/locality { are_local, are_steps }
 import ./laws/rest { is_at_rest }
@@ -14,6 +15,7 @@ import ./search/unseen { Unseen }
 // since each improves the worst shape that it touches.
 pub fn settle(root: Node, frame: Rect, good_enough: F64) -> Node {
   claim is_at_rest(result, frame, good_enough)
+  claim if is_whole(root) { is_whole(result) }
   claim result.depth() <= max(root.depth(), deepest_map)
   claim every item: Item { result.count_of(item) == root.count_of(item) }
 
@@ -29,9 +31,13 @@ pub fn repair(
   unseen: Unseen = none,
 ) -> (Node, List<Flip>) {
   claim result.1.size <= max_flips
-  claim result.1.size == max_flips or is_at_rest(result.0, frame, good_enough)
-  claim if is_at_rest(root, frame, good_enough) { result.1.is_empty() }
+  claim if unseen is none {
+    result.1.size == max_flips or is_at_rest(result.0, frame, good_enough)
+  }
+
+  claim if unseen is none and is_at_rest(root, frame, good_enough) { result.1.is_empty() }
   claim if result.1.is_empty() { identical(result.0, root) }
+  claim if is_whole(root) { is_whole(result.0) }
   claim result.0.depth() <= max(root.depth(), deepest_map)
   claim lead_to(result.1, root.laid_out(Room.of(frame)), result.0.laid_out(Room.of(frame)), frame)
   claim are_needed(result.1, root.laid_out(Room.of(frame)), frame, good_enough)
@@ -44,6 +50,7 @@ pub fn repair(
   while flips.size < max_flips {
     decreases max_flips - flips.size
     invariant map.weight() == root.weight()
+    invariant if is_whole(root) { is_whole(map) }
 
     // The flips so far account for every difference between the first map and this one.
     invariant lead_to(flips, root.laid_out(Room.of(frame)), map.laid_out(Room.of(frame)), frame)

@@ -161,7 +161,7 @@ pub fn Layout.tiles(self) -> List<Tile> {
   claim terminates
 
   root = @root else return []
-  proof cover.covers_frame(root, @frame)
+  proof cover.covers_room(root, Room.of(@frame))
   proof area.shares_frame(root, @frame)
   proof area.weightless_are_empty(root, Room.of(@frame))
   proof area.weights_add_up(root, Room.of(@frame))

@@ -1,9 +1,11 @@
 // Finds the walls of a map that's given as rectangles, such as one that another program made.
 import ../laws/adoption { could_cover, fits, has_area, is_filed, is_joined, is_row, reproduces }
+import ../laws/grouping { is_whole }
 import ../laws/soundness { is_sound }
-import ./floors { Floors, floors_of, walls_in }
+import ./floors { Floors, are_valid, floors_of, walls_in }
 import ./geometry { Axis, Coordinate, Rect, Room }
 import ./group_path { GroupPath, max_names }
+import ./groups { has_broken_group }
 import ./item_list { Item }
 import ./tree { Node, deepest_map, join }
 import ./wall_index { Run, Runs, leads_onward }
@@ -49,7 +51,7 @@ pub fn adopt(frame: Rect, placements: [Placement]) -> Node fails MapError {
     reproduces(result.laid_out(Room.of(frame)), placements) and is_sound(result)
   }
 
-  claim if succeeds { result.depth() <= deepest_map }
+  claim if succeeds { result.depth() <= deepest_map and is_whole(result) }
 
   check_cover(frame, placements)
   corners = Map.of(placements, tile => ((Int(tile.rect.left), Int(tile.rect.top)), tile))
@@ -58,6 +60,9 @@ pub fn adopt(frame: Rect, placements: [Placement]) -> Node fails MapError {
 
   // A row of strips nests only once, but takes several levels of the tree.
   if root.depth() > deepest_map { fail MapError.too_deep }
+
+  // The floors propose only walls that leave the groups whole, and this check is what's proved.
+  if has_broken_group(root) { fail MapError.interlocked(frame) }
 
   proof adoption.all_are_placed(root, frame, corners, placements)
   root
@@ -106,7 +111,7 @@ fn pair_corners(rect: Rect, edit unpaired: Set<(Int, Int)>) {
 // `room` is covered exactly by some of the tiles.
 fn node_in(room: Rect, corners: Corners, floors: Floors) -> Node {
   max_depth max_nesting
-  proved require is_filed(corners), has_area(room)
+  proved require is_filed(corners), are_valid(floors), has_area(room)
   claim if succeeds { fits(result, room, corners) }
   claim if fails MapError(error) { error is :gap_or_overlap | :interlocked(_) }
 

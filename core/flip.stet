@@ -9,9 +9,12 @@
 //
 // Nothing outside the old wall's room moves. Both blocks are made of members of the group that the
 // old wall was in, so a flip may carry a whole group, but takes no tile into or out of one.
+import ../laws/grouping { is_whole, share_only }
 import ../laws/improvement { has_thin_tile, improves_worst, is_only_change }
 import ../laws/locality { is_one_flip, moves_in }
+import ../laws/places { Place, holds }
 import ./geometry { Axis, Rect, Room, Weight }
+import ./group_path { is_within }
 import ./item_list { Item }
 import ./shape { improves, needs_flip }
 import ./tree { Node, Tile, Wall, deepest_map, join }
@@ -48,6 +51,8 @@ pub fn try_flip(root: Node, frame: Rect, proposal: Proposal, good_enough: F64) -
       and improves_worst(flip.before, flip.after, frame, root.weight())
   }
 
+  claim if result is some((flipped, _)) and is_whole(root) { is_whole(flipped) }
+
   (flipped, flip) = try flip_within(root, Room.of(frame), 0, proposal)
   if flipped.depth() > deepest_map { return none }
   if not needs_flip(flip.before, frame, root.weight(), good_enough) { return none }
@@ -69,6 +74,7 @@ fn flip_within(node: Node, room: Room, start: Size, proposal: Proposal) -> (Node
   }
 
   claim if result is some((flipped, flip)) { is_one_flip(flip, node, flipped, room) }
+  claim if result is some((flipped, _)) and is_whole(node) { is_whole(flipped) }
 
   :wall(wall) = node else return none
   middle = start + wall.first.tile_count()
@@ -84,9 +90,11 @@ fn flip_within(node: Node, room: Room, start: Size, proposal: Proposal) -> (Node
   (first_room, second_room) = wall.divide(room)
   if proposal.room.start < middle {
     (first, flip) = try flip_within(wall.first, first_room, start, proposal)
+    proof places.same_tiles(wall.first, first)
     (join(wall.axis, first, wall.second), flip)
   } else {
     (second, flip) = try flip_within(wall.second, second_room, middle, proposal)
+    proof places.same_tiles(wall.second, second)
     (join(wall.axis, wall.first, second), flip)
   }
 }
@@ -102,6 +110,20 @@ fn move_in(mover: Node, node: Node, start: Size, old_wall: Wall, proposal: Propo
   claim result.tile_count() == mover.tile_count() + node.tile_count()
   claim every item: Item {
     result.count_of(item) == mover.count_of(item) + node.count_of(item)
+  }
+
+  claim every place: Place {
+    holds(result, place) == (holds(mover, place) or holds(node, place))
+  }
+
+  spec are_members =
+    is_within(mover.group(), old_wall.group) and is_within(node.group(), old_wall.group)
+  claim if are_members { is_within(result.group(), old_wall.group) }
+  claim if are_members
+      and is_whole(mover)
+      and is_whole(node)
+      and share_only(mover, node, old_wall.group) {
+    is_whole(result)
   }
 
   if node is :wall(wall)

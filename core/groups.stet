@@ -1,4 +1,5 @@
 // Finds the groups in a map.
+import ../laws/grouping { around, is_whole, listed, uses_of_path }
 import ./geometry { Rect, Room, Weight }
 import ./group_path { GroupPath }
 import ./tree { Node }
@@ -7,6 +8,8 @@ pub data Group { path: GroupPath, weight: Weight, rect: Rect }
 
 // In the order of the tiles, with each group before those inside it.
 pub fn groups_in(root: Node, room: Room) -> List<Group> {
+  claim result == listed(root, room, 0)
+
   var groups = List<Group>()
   add_groups(root, room, 0, edit groups)
   groups
@@ -14,9 +17,15 @@ pub fn groups_in(root: Node, room: Room) -> List<Group> {
 
 // The first `level` of the groups around the node have been added already.
 fn add_groups(node: Node, room: Room, level: Size, edit groups: List<Group>) {
+  proved require level <= node.group().size
+  claim groups == old groups + listed(node, room, level)
+
+  proof grouping.none_are_listed(node, room, level)
   if node.longest_path() <= level { return }
 
   for last in level..node.group().size {
+    invariant groups == old groups + around(node, room, level, last)
+
     groups.push(Group {
       path: node.group()[..last + 1],
       weight: node.weight(),
@@ -33,6 +42,20 @@ fn add_groups(node: Node, room: Room, level: Size, edit groups: List<Group>) {
 
 // Whether some group's tiles aren't one block. Each of its pieces is then listed as a group.
 pub fn has_broken_group(root: Node) -> Bool {
-  paths = groups_in(root, Room.of(Rect.sized(0, 0))).map(group => group.path)
-  Set.of(paths).size < paths.size
+  claim result == not is_whole(root)
+
+  room = Room.of(Rect.sized(0, 0))
+  groups = groups_in(root, room)
+  proof grouping.listed_once(root, room, 0)
+  var paths = Set<GroupPath>()
+  for done, group in groups {
+    invariant every path: GroupPath { Int(paths.has(path)) == uses_of_path(groups[..done], path) }
+
+    prove uses_of_path(groups, group.path) > uses_of_path(groups[..done], group.path)
+    if paths.has(group.path) { return true }
+
+    paths.add(group.path)
+  }
+
+  false
 }

@@ -1,5 +1,7 @@
 // Compares two maps, and says what became of each tile and each group.
-import ../laws/reports { are_all_moves, are_true, has_id, only_in }
+import ../laws/reports {
+  are_all_moves, are_group_moves, are_true, groups_only_in, has_id, has_path, only_in,
+}
 import ./geometry { Rect }
 import ./group_path { GroupPath }
 import ./groups { Group }
@@ -42,7 +44,12 @@ pub fn compare(before: [Tile], after: [Tile]) -> Changes {
 
   var unmatched = Map<Str, Size>()
   unmatched.reserve(before.size)
-  for at, tile in before { unmatched[tile.item.id] = at }
+  for at, tile in before {
+    invariant every id: Text { unmatched.has(id) == has_id(before[..at], id) }
+    invariant every id, other in unmatched { other < before.size and before[other].item.id == id }
+
+    unmatched[tile.item.id] = at
+  }
 
   var moves = List<Move>(), arrivals = List<Tile>()
   moves.reserve(min(before.size, after.size))
@@ -52,6 +59,7 @@ pub fn compare(before: [Tile], after: [Tile]) -> Changes {
     }
 
     invariant are_all_moves(moves, before, after[..done])
+    invariant are_true(moves, before, after)
     invariant arrivals == only_in(after[..done], before)
     invariant every id, at in unmatched { at < before.size and before[at].item.id == id }
 
@@ -71,8 +79,14 @@ pub fn compare(before: [Tile], after: [Tile]) -> Changes {
 pub data GroupChanges { moves: List<GroupMove>, arrivals: List<Group>, departures: List<Group> }
 
 pub fn compare_groups(before: [Group], after: [Group]) -> GroupChanges {
+  claim are_group_moves(result.moves, before, after)
+  claim result.arrivals == groups_only_in(after, before)
+  claim result.departures == groups_only_in(before, after)
+
   was = Map.of(before, group => (group.path, group.rect))
   now = Map.of(after, group => (group.path, group.rect))
+  prove every path: GroupPath { was.has(path) == has_path(before, path) }
+  prove every path: GroupPath { now.has(path) == has_path(after, path) }
   GroupChanges {
     moves: after.filter_map(group => GroupMove {
       path: group.path,

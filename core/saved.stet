@@ -1,6 +1,7 @@
 // A map as JSON. Its rectangles wouldn't be enough, since they don't say where an empty tile
 // belongs, or which of two crossing walls goes through.
 import json { Json }
+import ../laws/grouping { are_whole }
 import ../laws/saving { depths_after, is_shallow, parts_in, parts_of }
 import ../laws/soundness { is_sound }
 import ./geometry { Axis, Rect }
@@ -51,12 +52,15 @@ fn add_parts(node: Node, edit parts: List<Part>) {
 
 pub fn load(text: Str) -> (Rect, Node?) fails BadSave {
   claim if succeeds {
-    holds_map(text, result.0, result.1) and is_sound(result.1) and is_shallow(result.1)
+    holds_map(text, result.0, result.1)
+      and is_sound(result.1)
+      and is_shallow(result.1)
+      and are_whole(result.1)
   }
 
   claim every frame: Rect {
     every root: Node? {
-      if holds_map(text, frame, root) and is_sound(root) and is_shallow(root) {
+      if holds_map(text, frame, root) and is_sound(root) and is_shallow(root) and are_whole(root) {
         succeeds and result.0 == frame and result.1 == root
       }
     }

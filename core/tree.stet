@@ -3,7 +3,7 @@
 //
 // A group has no node of its own. It's the block of all the tiles whose items are in it.
 import ./geometry { Axis, Rect, Room, Weight }
-import ./group_path { GroupPath, shared_path }
+import ./group_path { GroupPath, is_shared, shared_path }
 import ./item_list { Item }
 
 // The code recurses over the tree, so no map's walls may nest deeper than the stack allows.
@@ -14,20 +14,22 @@ pub data Tile { item: Item, rect: Rect }
 pub type Node = leaf(Item) | wall(Frozen<Wall>)
 
 // `first` is on the left of the wall, or above it.
-pub data Wall {
-  axis: Axis,
-  first: Node,
-  second: Node,
-  weight: Weight,
-  tile_count: Size,
-  depth: Size,
-  group: GroupPath,
-  longest_path: Size,
+pub type Wall {
+  pub readonly axis: Axis,
+  pub readonly first: Node,
+  pub readonly second: Node,
+  pub readonly weight: Weight,
+  pub readonly tile_count: Size,
+  pub readonly depth: Size,
+  pub readonly group: GroupPath,
+  pub readonly longest_path: Size,
 }
   where 1 <= depth < tile_count
     and weight == first.weight() + second.weight()
     and tile_count == first.tile_count() + second.tile_count()
     and depth == 1 + max(first.depth(), second.depth())
+    and longest_path == max(first.longest_path(), second.longest_path())
+  claim is_shared(@group, @first.group(), @second.group())
 
 pub fn Node.weight(self) -> Weight {
   match self {

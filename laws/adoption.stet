@@ -4,6 +4,7 @@ import ../core/geometry { Axis, Rect, Room, fine_per_unit }
 import ../core/tree { Node, Tile }
 import ./area
 import ./cover
+import ./places
 import ./sides { uses_of }
 import ./soundness { is_sound }
 
@@ -39,10 +40,11 @@ pub spec fn total_area(placements: [Placement]) -> Int {
   placements.sum(placement => area_of(placement.rect))
 }
 
-// The placements have different ids, none is empty, and together they're as large as the frame.
+// The placements have different ids, none is empty or has too long a path, and together they're as
+// large as the frame.
 pub spec fn could_cover(placements: [Placement], frame: Rect) -> Bool {
   (every id: Text { placements.count(placement => placement.id == id) <= 1 })
-    and (every placement in placements { has_area(placement.rect) })
+    and (every placement in placements { has_area(placement.rect) and placement.group.size <= 100 })
     and total_area(placements) == area_of(frame)
 }
 
@@ -205,6 +207,8 @@ pub proof fn all_are_placed(root: Node, frame: Rect, corners: Corners, placement
   prove total_area(placed) == tiles.sum(tile => tile.item.weight)
   none_is_missing(placed, placements)
   prove is_permutation(placed, placements)
+  prove every tile in tiles { tile.item.group.size <= 100 }
+  places.paths_of_tiles(root)
   sides.uses_are_tiles(root, Room.of(frame))
   prove every id: Text {
     uses_of(root, id) == placed.count(placement => placement.id == id)

@@ -23,16 +23,16 @@ pub spec fn is_inside(inner: Rect, outer: Rect) -> Bool {
     and inner.bottom <= outer.bottom
 }
 
-pub proof fn covers_frame(root: Node, frame: Rect) {
-  claim is_exact(root.laid_out(Room.of(frame)), frame)
+pub proof fn covers_room(node: Node, room: Room) {
+  claim is_exact(node.laid_out(room), room.rounded())
 
-  stays_inside(root, Room.of(frame))
+  stays_inside(node, room)
   prove every x: Int {
     every y: Int {
-      root.laid_out(Room.of(frame)).count(tile => has(tile.rect, x, y)) == Int(has(frame, x, y))
+      node.laid_out(room).count(tile => has(tile.rect, x, y)) == Int(has(room.rounded(), x, y))
     }
   } by {
-    covers_square(root, Room.of(frame), x, y)
+    covers_square(node, room, x, y)
   }
 }
 

@@ -62,6 +62,7 @@ pub spec fn is_one_flip(flip: Flip, was: Node, now: Node, room: Room) -> Bool {
 
 // `mover` was on one side of a wall on this axis, and `rest` on the other. `now` is `rest` with one
 // more wall, between the mover and a block that touched the old wall. Neither block has changed.
+// The mover may also have passed a block that weighs 0 and has a group in it.
 pub spec fn moves_in(mover: Node, side: Side, axis: Axis, rest: Node, now: Node) -> Bool {
   :wall(other) = now else return false
   (near, far) = if side == :first {
@@ -73,12 +74,14 @@ pub spec fn moves_in(mover: Node, side: Side, axis: Axis, rest: Node, now: Node)
   if identical(near, mover) and identical(far, rest) { return true }
 
   :wall(wall) = rest else return false
-  is_crosswise = wall.axis != axis
+  between = if side == :first { wall.first } else { wall.second }
+  is_open =
+    wall.axis != axis or (between.weight() == 0 and between.longest_path() > wall.group.size)
   other.axis == wall.axis
-    and (((is_crosswise or side == :first)
+    and (((is_open or side == :first)
         and identical(other.second, wall.second)
         and moves_in(mover, side, axis, wall.first, other.first))
-      or ((is_crosswise or side == :second)
+      or ((is_open or side == :second)
         and identical(other.first, wall.first)
         and moves_in(mover, side, axis, wall.second, other.second)))
 }

@@ -1,12 +1,23 @@
 // The moves, arrivals and departures that are reported are those that happened.
 import ../core/geometry { Rect }
-import ../core/moves { Move }
+import ../core/group_path { GroupPath }
+import ../core/groups { Group }
+import ../core/moves { GroupMove, Move }
 import ../core/tree { Tile }
 
-// Each move starts at its item's old tile, and ends at its new one.
+// Each move starts at its item's old tile, and ends at its new one. It's marked just if the two are
+// in different groups.
 pub spec fn are_true(moves: [Move], before: [Tile], after: [Tile]) -> Bool {
   every move in moves {
-    has_tile(before, move.id, move.from) and has_tile(after, move.id, move.to)
+    any was in before {
+      any now in after {
+        was.item.id == move.id
+          and was.rect == move.from
+          and now.item.id == move.id
+          and now.rect == move.to
+          and move.changed_group == (was.item.group != now.item.group)
+      }
+    }
   }
 }
 
@@ -23,6 +34,24 @@ pub spec fn only_in(tiles: [Tile], others: [Tile]) -> [Tile] {
 
 pub spec fn has_id(tiles: [Tile], id: Text) -> Bool { tiles.count(tile => tile.item.id == id) > 0 }
 
-pub spec fn has_tile(tiles: [Tile], id: Text, rect: Rect) -> Bool {
-  any tile in tiles { tile.item.id == id and tile.rect == rect }
+// There's one move for each group that's in both maps, in the order of the new one. It starts at
+// the group's old rectangle, and ends at its new one.
+pub spec fn are_group_moves(moves: [GroupMove], before: [Group], after: [Group]) -> Bool {
+  moves.map(move => move.path)
+      == after.filter(group => has_path(before, group.path)).map(group => group.path)
+    and every move in moves {
+      has_group(before, move.path, move.from) and has_group(after, move.path, move.to)
+    }
+}
+
+pub spec fn groups_only_in(groups: [Group], others: [Group]) -> [Group] {
+  groups.filter(group => not has_path(others, group.path))
+}
+
+pub spec fn has_path(groups: [Group], path: GroupPath) -> Bool {
+  any group in groups { group.path == path }
+}
+
+pub spec fn has_group(groups: [Group], path: GroupPath, rect: Rect) -> Bool {
+  any group in groups { group.path == path and group.rect == rect }
 }

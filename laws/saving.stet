@@ -2,6 +2,7 @@
 import ../core/item_list { Item, can_be_shown }
 import ../core/saved { Part }
 import ../core/tree { Node }
+import ./places
 import ./soundness { is_sound, items_in }
 
 const deepest_save = 50_000
@@ -130,5 +131,6 @@ pub proof fn parts_differ(before_a: [Part], a: Node, before_b: [Part], b: Node) 
       other.second,
     )
     parts_differ(before_a, one.first, before_b, other.first)
+    prove one.group.size == other.group.size
   }
 }

@@ -3,10 +3,10 @@ import ../core/item_list { Item, can_be_shown }
 import ../core/tree { Node, count_in }
 import ./sides { uses_of }
 
-// No two tiles share an id, and not all of them weigh 0.
+// No two tiles share an id, not all of them weigh 0, and no path has over 100 names.
 pub spec fn is_sound(root: Node?) -> Bool {
   node = root else return true
-  node.weight() > 0 and every id: Text { uses_of(node, id) <= 1 }
+  node.weight() > 0 and node.longest_path() <= 100 and every id: Text { uses_of(node, id) <= 1 }
 }
 
 // The tiles' items, in order.
@@ -15,6 +15,8 @@ pub spec fn items_in(node: Node) -> [Item] {
   claim result.sum(item => item.weight) == node.weight()
   claim every item: Item { result.count_of(item) == node.count_of(item) }
   claim every id: Text { result.count(item => item.id == id) == uses_of(node, id) }
+  claim every item in result { item.group.size <= node.longest_path() }
+  claim any item in result { item.group.size == node.longest_path() }
 
   match node {
     :leaf(item) => [item]

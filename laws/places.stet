@@ -1,0 +1,118 @@
+// Words for what's in a block of tiles, which serve for tiles and groups alike.
+import ../core/group_path { GroupPath, is_within }
+import ../core/item_list { Item }
+import ../core/tree { Node }
+
+// Something that can keep its place in a map. An item that changes group is another such thing.
+pub type Place = tile(Text, GroupPath) | group(GroupPath)
+
+pub spec fn place_of(item: Item) -> Place { :tile(item.id, item.group) }
+
+pub spec fn is_at(item: Item, place: Place) -> Bool {
+  match place {
+    :tile(id, path) => item.id == id and item.group == path
+    :group(path) => is_within(item.group, path)
+  }
+}
+
+// Neither is a group that holds the other.
+pub spec fn are_apart(a: Place, b: Place) -> Bool { not encloses(a, b) and not encloses(b, a) }
+
+spec fn encloses(outer: Place, inner: Place) -> Bool {
+  outer is :group(path) and is_within(path_of(inner), path)
+}
+
+pub spec fn path_of(place: Place) -> [Text] {
+  match place {
+    :tile(_, path) | :group(path) => path
+  }
+}
+
+// The node has the tile, or some tile of the group.
+pub spec fn holds(node: Node, place: Place) -> Bool {
+  match node {
+    :leaf(item) => is_at(item, place)
+    :wall(wall) => holds(wall.first, place) or holds(wall.second, place)
+  }
+}
+
+pub proof fn holds_items(node: Node) {
+  claim every place: Place {
+    holds(node, place) == any item: Item { node.count_of(item) > 0 and is_at(item, place) }
+  }
+
+  if node is :wall(wall) {
+    holds_items(wall.first)
+    holds_items(wall.second)
+  }
+}
+
+// What a node's `group` and `longest_path` say about its tiles.
+pub proof fn paths_of_tiles(node: Node) {
+  claim every path: GroupPath {
+    is_within(node.group(), path) == every item: Item {
+      if node.count_of(item) > 0 { is_within(item.group, path) }
+    }
+  }
+
+  claim every item: Item {
+    if node.count_of(item) > 0 {
+      is_within(item.group, node.group()) and item.group.size <= node.longest_path()
+    }
+  }
+
+  claim any item: Item {
+    node.count_of(item) > 0 and item.group.size == node.longest_path()
+  }
+
+  if node is :wall(wall) {
+    paths_of_tiles(wall.first)
+    paths_of_tiles(wall.second)
+  }
+}
+
+// A node holds the groups around it, and otherwise only what's inside those.
+pub proof fn holds_within(node: Node) {
+  claim every path: GroupPath {
+    if is_within(node.group(), path) { holds(node, :group(path)) }
+  }
+
+  claim every place: Place {
+    if holds(node, place) {
+      path_of(place).size <= node.longest_path()
+        and if place is :group(path) and path.size <= node.group().size {
+          is_within(node.group(), path)
+        } else {
+          is_within(path_of(place), node.group())
+        }
+    }
+  }
+
+  if node is :wall(wall) {
+    holds_within(wall.first)
+    holds_within(wall.second)
+  }
+}
+
+// A node that holds something holds the groups around it.
+pub proof fn holds_outer(node: Node, place: Place, path: GroupPath) {
+  claim if holds(node, place) and is_within(path_of(place), path) { holds(node, :group(path)) }
+
+  if node is :wall(wall) {
+    holds_outer(wall.first, place, path)
+    holds_outer(wall.second, place, path)
+  }
+}
+
+// How the tiles are arranged makes no difference to what a node holds.
+pub proof fn same_tiles(a: Node, b: Node) {
+  require every item: Item { a.count_of(item) == b.count_of(item) }
+  claim every place: Place { holds(a, place) == holds(b, place) }
+  claim a.group() == b.group() and a.longest_path() == b.longest_path()
+
+  holds_items(a)
+  holds_items(b)
+  paths_of_tiles(a)
+  paths_of_tiles(b)
+  prove is_within(a.group(), b.group()) and is_within(b.group(), a.group())
+}
