@@ -3,19 +3,48 @@
 import ./core/admit { admit }
 import ./core/arrange { arrange, heaviest_first }
 import ./core/geometry { Room }
+import ./core/group_path { is_within }
 import ./core/item_list { Item }
 import ./core/members { Contents, InnerGroups, members_of }
-import ./core/tree { Node, join }
-import ./laws/depth
+import ./core/tree { Node, deepest_map, join }
+import ./laws/depth { is_heaviest_first }
+import ./laws/filling {
+  all_belong, belong, can_be_joined, count_among, count_inside, grafts, has_all_of, is_flat,
+  is_plan, is_plan_for, most_items, size_of, tiles_under, total_size, weight_of,
+}
+import ./laws/grouping { is_whole }
+import ./laws/places
+import ./laws/splitting { splits_members }
 import ./pack { Depths }
 import ./search/hosts { choose_hosts }
 
 // Returns the block of the group at `path`. With a `limit`, which is slower, its walls nest no
 // deeper than that unless they have to.
 pub fn fill(take contents: Contents, path: [Text], room: Room, limit: Size? = none) -> Node {
-  if contents.newcomers.is_empty() and contents.kept is some(block) { return block }
+  proved require belong(contents, path), size_of(contents) <= most_items, path.size <= 100
+  spec given = old contents
+  claim every item: Item {
+    result.count_of(item) == count_among(given.kept, given.newcomers, item)
+  }
+
+  claim result.weight() == weight_of(given) and result.tile_count() == size_of(given)
+  claim is_whole(result) and is_within(result.group(), path)
+  claim if given.kept is some(block) { splits_members(block, result) }
+  claim if given.newcomers.is_empty() { identical(given.kept, some(result)) }
+  claim if limit is none and is_flat(given, path.size) {
+    result.depth() <= max(given.kept?.depth() else 0, deepest_map)
+  }
+
+  claim terminates
+  decreases (100 - path.size, 1, 0)
+
+  if contents.newcomers.is_empty() and contents.kept is some(block) {
+    proof splitting.splits_itself(block)
+    return block
+  }
 
   var members = members_of(contents, path)
+  spec sorted = members
   newcomers = heaviest_first(take members.newcomers)
   var plan = place(members.kept, newcomers, path.size, room)
   if limit is some(deepest) {
@@ -23,12 +52,26 @@ pub fn fill(take contents: Contents, path: [Text], room: Room, limit: Size? = no
     if depths.of_plan(plan) > deepest { plan = depths.pack(members.kept, newcomers, room) }
   }
 
-  graft(plan, path, room, limit, edit members.groups)
+  proof filling.any_arrangement(plan, sorted, given, path)
+  filled = graft(plan, path, room, limit, edit members.groups)
+  proof filling.holds_contents(filled, given)
+  proof if given.kept is some(block) and sorted.kept is some(outline) {
+    filling.keeps_block(block, outline, plan, filled, path.size, sorted.groups)
+  }
+
+  filled
 }
 
 // Splits a tile for each newcomer, or arranges them afresh if there's none to split.
 fn place(kept: Node?, newcomers: [Item], level: Size, room: Room) -> Node {
+  proved require can_be_joined(kept, newcomers), is_heaviest_first(newcomers)
+  claim is_plan_for(result, kept, newcomers)
+  claim result.depth() <= max(kept?.depth() else 0, deepest_map)
+
+  proof depth.shrinkings_are_few(newcomers.sum(item => item.weight))
+  proof depth.shrinkings_are_few(newcomers.size)
   root = kept else return arrange(newcomers, room)
+  proof splitting.splits_itself(root)
   if newcomers.is_empty() { return root }
 
   proof depth.shrinkings_are_few(root.tile_count())
@@ -37,16 +80,58 @@ fn place(kept: Node?, newcomers: [Item], level: Size, room: Room) -> Node {
 
 // Replaces each stand-in of the plan by its group, which it takes out of `groups`.
 fn graft(plan: Node, path: [Text], room: Room, limit: Size?, edit groups: InnerGroups) -> Node {
-  if plan.longest_path() <= path.size { return plan }
+  proved require is_plan(plan, path, groups), all_belong(groups, path), path.size <= 100
+  proved require every name: Text { tiles_under(plan, path.size, name) <= 1 }
+  proved require plan.tile_count() <= most_items, total_size(groups) <= most_items
+  claim has_all_of(old groups, groups) and every name: Text {
+    groups.has(name) == ((old groups).has(name) and tiles_under(plan, path.size, name) == 0)
+  }
+
+  claim every item: Item {
+    result.count_of(item)
+      == if item.group.size <= path.size {
+        plan.count_of(item)
+      } else if tiles_under(plan, path.size, item.group[path.size]) > 0 {
+        count_inside(old groups, path.size, item)
+      } else {
+        0
+      }
+  }
+
+  claim result.weight() == plan.weight() and 0 <= total_size(groups) <= total_size(old groups)
+  claim result.tile_count() + total_size(groups) <= plan.tile_count() + total_size(old groups)
+  claim is_whole(result)
+    and is_within(result.group(), path)
+    and grafts(plan, result, path.size, old groups)
+  claim if every name: Text { not (old groups).has(name) } { identical(result, plan) }
+  claim terminates
+  decreases (100 - path.size, 0, plan.tile_count())
+
+  proof places.paths_of_tiles(plan)
+  proof filling.flat_block(plan, path, groups)
+  if plan.longest_path() <= path.size { return copy plan }
 
   match plan {
-    :leaf(stand_in) => fill(groups.swap_remove(stand_in.id) else never, stand_in.group, room, limit)
+    :leaf(stand_in) => {
+      // allow(deep-input): it goes no deeper than the map does, and a path has at most 100 names.
+      filled = fill(groups.swap_remove(stand_in.id) else never, stand_in.group, room, limit)
+      proof places.paths_of_tiles(filled)
+      filled
+    }
     :wall(wall) => {
       (first_room, second_room) = wall.divide(room)
       inner_limit = limit.map(deepest => max(deepest - 1, 0))
+      proof filling.holds_under(wall.first, path)
+      proof filling.holds_under(wall.second, path)
       first = graft(wall.first, path, first_room, inner_limit, edit groups)
+      spec between = groups
       second = graft(wall.second, path, second_room, inner_limit, edit groups)
-      join(wall.axis, first, second)
+      proof filling.holds_under(first, path)
+      proof filling.holds_under(second, path)
+      proof filling.more_groups(wall.second, second, path.size, between, old groups)
+      filled = join(wall.axis, first, second)
+      proof filling.between_members(filled, path)
+      filled
     }
   }
 }

@@ -7,6 +7,10 @@ import ./core/item_list { Item }
 import ./core/members { Contents, InnerGroups, members_of }
 import ./core/tree { Node, deepest_map }
 import ./laws/depth
+import ./laws/filling {
+  all_belong, belong, can_be_joined, count_among, is_plan_for, most_items, size_of, total_size,
+}
+import ./laws/splitting { only_splits }
 
 // How deep the walls would nest inside each inner group of the group that's `level` deep, if that
 // were packed too.
@@ -16,12 +20,21 @@ pub type Depths { level: Size, by_name: Map<Text, Size> }
 data Nesting { outside: Size, inside: Size }
 
 pub fn Depths.new(groups: InnerGroups, path: [Text]) -> Depths {
+  proved require all_belong(groups, path), total_size(groups) <= most_items, path.size <= 100
+  claim terminates
+  decreases (100 - path.size, 0)
+
   var by_name = Map<Text, Size>()
+
+  // allow(deep-input): a path has at most 100 names.
   for name, contents in groups { by_name[name] = least_depth(copy contents, path + [name]) }
   Depths { level: path.size, by_name }
 }
 
 fn least_depth(take contents: Contents, path: [Text]) -> Size {
+  proved require belong(contents, path), size_of(contents) <= most_items, path.size <= 100
+  decreases (100 - path.size, 1)
+
   if contents.newcomers.is_empty() and contents.kept is some(block) { return block.depth() }
 
   members = members_of(contents, path)
@@ -33,20 +46,32 @@ fn least_depth(take contents: Contents, path: [Text]) -> Size {
 }
 
 // How deep the plan would be with its inner groups packed.
-pub fn Depths.of_plan(self, plan: Node) -> Size {
+pub fn Depths.of_plan(self, plan: Node) -> Int {
   @nestings(plan).map(tile => tile.outside + tile.inside).max() else never
 }
 
 // The deepest newcomers go first, each beside a member where it nests least. No other order or
 // choice of members gives a shallower plan.
 pub fn Depths.pack(self, kept: Node?, newcomers: [Item], room: Room) -> Node {
+  proved require can_be_joined(kept, newcomers)
+  claim is_plan_for(result, kept, newcomers)
+
   var waiting = heaviest_first(newcomers)
   waiting.sort_by_int(item => -@of_member(item))
   var plan = kept else Node.leaf(waiting.remove(0))
+  proof splitting.splits_itself(plan)
   while not waiting.is_empty() {
+    decreases waiting.size
+    invariant can_be_joined(plan, waiting) and if kept is some(node) { only_splits(node, plan) }
+    invariant every item: Item {
+      count_among(plan, waiting, item) == count_among(kept, newcomers, item)
+    }
+
+    spec before = plan
     guests = @take_guests(plan, edit waiting)
     proof depth.shrinkings_are_few(plan.tile_count())
     plan = admit(plan, room, guests)
+    proof if kept is some(node) { splitting.splits_twice(node, before, plan) }
   }
 
   plan
@@ -54,11 +79,18 @@ pub fn Depths.pack(self, kept: Node?, newcomers: [Item], room: Room) -> Node {
 
 // Takes one of the deepest newcomers for each of the members that suit them best.
 fn Depths.take_guests(self, plan: Node, edit waiting: List<Item>) -> List<Guest> {
+  proved require not waiting.is_empty()
+  claim not result.is_empty() and result.map(guest => guest.item) + waiting == old waiting
+
   deepest = @of_member(waiting[0])
   costs = @nestings(plan).map(tile => tile.outside + max(tile.inside, deepest))
   least = costs.min() else never
   var guests = List<Guest>()
   for host, cost in costs {
+    invariant guests.size <= waiting.size
+      and guests.map(guest => guest.item) == waiting[..guests.size]
+    invariant guests.size > 0 or not costs[..host].has(least)
+
     item = waiting.get(guests.size) else break
     if cost == least and @of_member(item) == deepest { guests.push(Guest { host, item }) }
   }
@@ -73,12 +105,17 @@ fn Depths.of_member(self, member: Item) -> Size {
 }
 
 fn Depths.nestings(self, plan: Node) -> List<Nesting> {
+  claim not result.is_empty()
+
   var nestings = List<Nesting>()
   @add_nestings(plan, 0, edit nestings)
   nestings
 }
 
 fn Depths.add_nestings(self, node: Node, outside: Size, edit nestings: List<Nesting>) {
+  proved require outside + node.depth() <= 1 << 56
+  claim not nestings.is_empty()
+
   match node {
     :leaf(member) => nestings.push(Nesting { outside, inside: @of_member(member) })
     :wall(wall) => {

@@ -6,11 +6,12 @@ import ./core/members { Contents }
 import ./core/reserve { reserve }
 import ./core/tree { Node, count_in, deepest_map, join }
 import ./fill { fill }
-import ./laws/depth
+import ./laws/filling { belong, have_no_groups, most_items }
+import ./laws/grouping { are_whole, is_whole }
 import ./laws/rest { is_at_rest }
 import ./laws/sides { uses_of }
 import ./laws/soundness { items_in }
-import ./laws/splitting { only_splits }
+import ./laws/splitting { keeps_places, splits_members }
 import ./laws/weightless { look_alike }
 import ./repair { settle }
 import ./search/expected { Forecast, expected_frame }
@@ -18,7 +19,7 @@ import ./search/expected { Forecast, expected_frame }
 // Makes a first map, in which no flip is left to make for a tile that's thinner than `good_enough`.
 pub fn first_map(items: [Item], frame: Rect, good_enough: F64) -> Node? {
   proved require can_be_shown(items)
-  claim (result?.depth() else 0) <= deepest_map
+  claim are_whole(result) and if have_no_groups(items) { (result?.depth() else 0) <= deepest_map }
   claim every item: Item { count_in(result, item) == items.count_of(item) }
   claim if every item in items { item.weight > 0 } { is_at_rest(result, frame, good_enough) }
 
@@ -41,12 +42,15 @@ pub fn place_newcomers(
   is_first: Bool,
   good_enough: F64,
 ) -> Node {
-  proved require not items.is_empty(), can_be_shown(items)
+  proved require not items.is_empty(), can_be_shown(items), is_whole(root)
   proved require every item: Item {
     root.count_of(item) + newcomers.count_of(item) == items.count_of(item)
   }
 
-  claim only_splits(root, result) and result.depth() <= max(root.depth(), deepest_map)
+  proved require if is_first { filling.stands_apart(root, items) }
+  claim is_whole(result) and keeps_places(root, result)
+  claim if have_no_groups(items) { result.depth() <= max(root.depth(), deepest_map) }
+
   claim every item: Item { result.count_of(item) == items.count_of(item) }
   claim if newcomers.is_empty() { identical(result, root) }
 
@@ -54,76 +58,94 @@ pub fn place_newcomers(
   expected = expected_frame(frame)
   weighty = newcomers.filter(item => item.weight > 0)
   in_sight = if is_first {
-    join(Room.of(expected).crosswise(), arrange_at_rest(weighty, expected, good_enough), root)
+    first = arrange_at_rest(weighty, expected, good_enough)
+    proof filling.shares_no_group(first, root, items)
+    join(Room.of(expected).crosswise(), first, root)
   } else {
     place(root, expected, weighty)
   }
 
   filled = place_weightless(in_sight, expected, newcomers.filter(item => item.weight == 0), items)
-  proof splitting.splits_twice(root, in_sight, filled)
 
   // The first newcomers may have taken the only places where those that weigh 0 would fit.
   if filled.depth() <= deepest_map { filled } else { place(root, expected, newcomers) }
 }
 
 fn arrange_at_rest(take items: List<Item>, frame: Rect, good_enough: F64) -> Node {
-  proved require 0 < items.sum(item => item.weight) <= Int.max_value()
-  claim result.depth() <= deepest_map and is_at_rest(result, frame, good_enough)
-  claim every item: Item { result.count_of(item) == items.count_of(item) }
+  proved require 0 < items.sum(item => item.weight) <= Int.max_value(),
+    every item in items { item.group.size <= 100 }
+  claim is_whole(result) and is_at_rest(result, frame, good_enough)
+  claim if have_no_groups(old items) { result.depth() <= deepest_map }
+  claim every item: Item { result.count_of(item) == (old items).count_of(item) }
+  claim result.weight() == (old items).sum(item => item.weight)
+    and result.tile_count() == (old items).size
 
-  arranged = fill(Contents { kept: none, newcomers: items }, [], Room.of(frame))
-  proof depth.shrinkings_are_few(arranged.weight())
-  proof depth.shrinkings_are_few(arranged.tile_count())
-  settle(arranged, frame, good_enough)
+  spec given = items
+  settled =
+    settle(fill(Contents { kept: none, newcomers: items }, [], Room.of(frame)), frame, good_enough)
+  proof soundness.has_just(settled, given)
+  settled
 }
 
+// Keeps within the limit on depth, unless the groups leave no way to.
 fn place(root: Node, frame: Rect, take newcomers: List<Item>) -> Node {
-  proved require not frame.is_empty(), root.tile_count() + newcomers.size <= 1 << 56
-  proved require root.weight() + newcomers.sum(item => item.weight) <= Int.max_value()
-  claim only_splits(root, result) and result.depth() <= max(root.depth(), deepest_map)
-  claim every item: Item {
-    result.count_of(item) == root.count_of(item) + newcomers.count_of(item)
+  proved require belong(Contents { kept: root, newcomers }, []),
+    root.tile_count() + newcomers.size <= most_items
+  claim is_whole(result) and splits_members(root, result) and keeps_places(root, result)
+  claim if root.longest_path() == 0 and have_no_groups(old newcomers) {
+    result.depth() <= max(root.depth(), deepest_map)
   }
 
-  contents = Contents { kept: root, newcomers }
-  filled = fill(contents, [], Room.of(frame))
-  if filled.depth() <= deepest_map {
-    filled
-  } else {
-    fill(contents, [], Room.of(frame), deepest_map)
+  claim every item: Item {
+    result.count_of(item) == root.count_of(item) + (old newcomers).count_of(item)
   }
+
+  claim if (old newcomers).is_empty() { identical(result, root) }
+
+  contents = Contents { kept: root, newcomers }
+  var filled = fill(contents, [], Room.of(frame))
+  if filled.depth() > max(root.depth(), deepest_map) {
+    filled = fill(contents, [], Room.of(frame), deepest_map)
+  }
+
+  proof splitting.splits_keep_walls(root, filled)
+  filled
 }
 
 // Places newcomers that weigh 0 in the map as it's expected to be later. For now each of them takes
-// nothing from the tile that it splits.
+// nothing from the member that it splits.
 fn place_weightless(root: Node, frame: Rect, newcomers: [Item], items: [Item]) -> Node {
-  proved require not frame.is_empty(), not items.is_empty(), can_be_shown(items)
+  proved require not items.is_empty(), can_be_shown(items), is_whole(root)
   proved require every item in newcomers { item.weight == 0 }
   proved require every item: Item {
     root.count_of(item) + newcomers.count_of(item) == items.count_of(item)
   }
 
-  claim only_splits(root, result) and result.depth() <= max(root.depth(), deepest_map)
+  claim is_whole(result) and keeps_places(root, result)
+  claim if have_no_groups(items) { result.depth() <= max(root.depth(), deepest_map) }
   claim every item: Item { result.count_of(item) == items.count_of(item) }
   claim look_alike(root, result)
   claim if newcomers.is_empty() { identical(result, root) }
 
-  proof splitting.splits_itself(root)
   if newcomers.is_empty() { return root }
 
   proof soundness.has_all_but(root, newcomers, items)
   proof soundness.distinct_ids(items)
   forecast = Forecast(items)
   expected = forecast.for_map(root)
+  proof sides.same_walls_same_places(root, expected)
   grown = newcomers.map(item => forecast.for_item(item))
   proof sum_bounds(grown, item => item.weight, 0, forecast.most)
-  spec planned = items_in(expected) + grown
+  spec guesses = grown
   plan = place(expected, frame, grown)
-  proof soundness.has_just(plan, planned)
+  proof soundness.has_just(plan, items_in(expected) + guesses)
   proof splitting.weights_dont_matter(root, expected, plan)
   prove every id: Text {
     uses_of(plan, id) == uses_of(root, id) + newcomers.count(item => item.id == id)
   }
 
-  reserve(root, plan)
+  filled = reserve(root, plan)
+  proof sides.same_walls_same_places(plan, filled)
+  proof weightless.are_reserved(root, expected, plan, newcomers, guesses)
+  filled
 }

@@ -16,14 +16,18 @@ import ./core/tree { Node, count_in, deepest_map, tiles_of }
 import ./laws/adoption
 import ./laws/area
 import ./laws/cover
+import ./laws/filling { have_no_groups }
+import ./laws/group_sides
+import ./laws/grouping { are_whole, groups_of }
 import ./laws/improvement { are_needed, lead_to }
+import ./laws/keeping
 import ./laws/locality { are_local, only_flips_cross }
-import ./laws/reports { are_all_moves, are_true, only_in }
+import ./laws/places
+import ./laws/reports { are_all_moves, are_group_moves, are_true, groups_only_in, only_in }
 import ./laws/rest { is_at_rest }
 import ./laws/saving
 import ./laws/sides { has_same_ids }
 import ./laws/soundness { is_sound }
-import ./laws/splitting
 import ./laws/stayers
 import ./place { first_map, place_newcomers }
 import ./repair { repair }
@@ -55,7 +59,7 @@ pub type Ratio = F64 where it >= 1.0
 
 // A frame that's divided among items. It never changes, and a copy shares its memory.
 pub type Layout { pub readonly frame: Rect, root: Node? }
-  claim is_sound(@root) and saving.is_shallow(@root)
+  claim is_sound(@root) and saving.is_shallow(@root) and are_whole(@root)
 
 pub data Options {
   // More flips give better shapes, and fewer give a steadier picture.
@@ -94,7 +98,8 @@ type Refit { root: Node?, is_first: Bool, unseen: Unseen }
 // Makes a first layout, which an update with the same items and the default options leaves as it
 // is. With no items, it has no tiles.
 pub fn Layout.new(frame: Rect, items: [Item]) -> Layout fails ItemError {
-  claim succeeds == can_be_shown(items)
+  claim if succeeds { can_be_shown(items) }
+  claim if fails error and can_be_shown(items) { error is :too_deep and may_be_too_deep(items) }
   claim if succeeds {
     result.frame == frame and shows_exactly(result.tiles(), items)
   }
@@ -173,16 +178,23 @@ pub fn Layout.tiles(self) -> List<Tile> {
 // One for each group that has an item in it. They're in the order of the tiles, and each comes
 // before those inside it.
 pub fn Layout.groups(self) -> List<Group> {
+  claim result == groups_of(@root, @frame)
+    and grouping.are_all_groups(result, tiles_of(@root, @frame))
+  claim every group in result { grouping.is_covered(group, tiles_of(@root, @frame)) }
+  claim every group in result { group.weight > 0 or group.rect.is_empty() }
   claim never panics except ["deep recursion"]
   claim terminates
 
   root = @root else return []
+  proof grouping.lists_all_groups(root, Room.of(@frame))
+  proof grouping.weightless_are_empty(root, Room.of(@frame), 0)
   groups_in(root, Room.of(@frame))
 }
 
 // Returns the layout for `items`, which lists everything that's to be shown, in any order.
 pub fn Layout.update(self, items: [Item], options: Options = Options {}) -> Update fails ItemError {
-  claim succeeds == can_be_shown(items)
+  claim if succeeds { can_be_shown(items) }
+  claim if fails error and can_be_shown(items) { error is :too_deep and may_be_too_deep(items) }
   claim if succeeds { result.layout.frame == (options.frame else @frame) }
   claim if succeeds { shows_exactly(result.layout.tiles(), items) }
   claim if succeeds {
@@ -191,6 +203,13 @@ pub fn Layout.update(self, items: [Item], options: Options = Options {}) -> Upda
       and are_all_moves(result.moves, before, after)
       and result.arrivals == only_in(after, before)
       and result.departures == only_in(before, after)
+  }
+
+  claim if succeeds {
+    (before, after) = (@groups(), result.layout.groups())
+    are_group_moves(result.group_moves, before, after)
+      and result.group_arrivals == groups_only_in(after, before)
+      and result.group_departures == groups_only_in(before, after)
   }
 
   claim if succeeds { result.flips.size <= options.max_flips }
@@ -228,7 +247,14 @@ pub fn Layout.update(self, items: [Item], options: Options = Options {}) -> Upda
     stayers.keep_sides(@root, result.layout.tiles()) and stayers.never_cross(result.moves)
   }
 
-  claim if succeeds and result.moves.is_empty() {
+  claim if succeeds and result.flips.is_empty() {
+    group_sides.keep_sides(@root, result.layout.tiles(), result.layout.groups())
+      and group_sides.never_cross(result.group_moves)
+  }
+
+  claim if succeeds
+      and result.group_moves.is_empty()
+      and every move in result.moves { move.changed_group } {
     result.flips.is_empty() and result.layout == Layout.new(result.layout.frame, items)
   }
 
@@ -250,11 +276,19 @@ pub fn Layout.update(self, items: [Item], options: Options = Options {}) -> Upda
   (layout, flips) = unflipped.repaired(Options { ..options, max_flips }, unseen)
   proof locality.flips_keep_other_sides(@root, unflipped.root, layout.root, flips, layout.frame)
   changes = compare(@tiles(), layout.tiles())
+  group_changes = compare_groups(@groups(), layout.groups())
   proof stayers.stayers_have_moves(
-    @root, @frame, unflipped.root, layout.root, layout.frame, changes.moves,
+    @root, @frame, unflipped.root, layout.root, layout.frame, changes.moves, group_changes.moves,
   )
   proof stayers.moves_never_cross(@root, @frame, layout.tiles(), changes.moves)
-  group_changes = compare_groups(@groups(), layout.groups())
+  proof group_sides.walls_keep_sides(@root, unflipped.root, new_frame)
+  proof group_sides.moves_never_cross(
+    @root,
+    @frame,
+    layout.tiles(),
+    layout.groups(),
+    group_changes.moves,
+  )
   Update {
     layout,
     moves: changes.moves,
@@ -268,15 +302,19 @@ pub fn Layout.update(self, items: [Item], options: Options = Options {}) -> Upda
 }
 
 fn Layout.refitted(self, frame: Rect, items: [Item]) -> Refit fails ItemError {
-  claim succeeds == can_be_shown(items)
-  claim if succeeds { is_sound(result.root) and saving.is_shallow(result.root) }
+  claim if succeeds { can_be_shown(items) }
+  claim if fails error and can_be_shown(items) { error is :too_deep and may_be_too_deep(items) }
+  claim if succeeds {
+    is_sound(result.root) and saving.is_shallow(result.root) and are_whole(result.root)
+  }
+
   claim if succeeds { shows_exactly(tiles_of(result.root, frame), items) }
   claim if succeeds and has_same_ids(tiles_of(@root, @frame), items) {
     sides.keeps_all_sides(@root, tiles_of(result.root, frame))
   }
 
   claim if succeeds and shows_exactly(tiles_of(@root, @frame), items) {
-    identical(result.root, @root)
+    identical(result.root, @root) and result.unseen is none
   }
 
   claim if succeeds { stayers.keeps_walls(@root, result.root) }
@@ -286,6 +324,7 @@ fn Layout.refitted(self, frame: Rect, items: [Item]) -> Refit fails ItemError {
   proof soundness.has_just(next.root, items)
   proof stayers.walls_keep_sides(@root, next.root, frame)
   proof sides.same_ids_keep_sides(@root, @frame, next.root, frame, items)
+  proof if @root is some(node) { places.holds_items(node) }
   proof rest.same_items_keep_map(@root, next.root, items)
   next
 }
@@ -294,26 +333,32 @@ fn Layout.repaired(self, options: Options, unseen: Unseen) -> (Layout, List<Flip
   root = @root else return (self, [])
   (flipped, flips) = repair(root, @frame, options.max_flips, options.good_enough, unseen)
   proof soundness.has_just(flipped, soundness.items_in(root))
+  proof places.same_tiles(root, flipped)
   (Layout { frame: @frame, root: flipped }, flips)
 }
 
 // Slides the walls, closes the spaces of departures, and splits a tile for each newcomer.
 fn refit(previous: Node?, frame: Rect, items: [Item]) -> Refit fails ItemError {
-  claim succeeds == can_be_shown(items)
+  proved require is_sound(previous), saving.is_shallow(previous), are_whole(previous)
+  claim if succeeds { can_be_shown(items) }
+  claim if fails error and can_be_shown(items) { error is :too_deep and may_be_too_deep(items) }
   claim if succeeds {
     every item: Item { count_in(result.root, item) == items.count_of(item) }
   }
 
-  claim if succeeds and saving.is_shallow(previous) { saving.is_shallow(result.root) }
+  claim if succeeds { saving.is_shallow(result.root) and are_whole(result.root) }
   claim if succeeds { sides.slides_if_it_can(previous, result.root, items) }
-  claim if succeeds and is_sound(previous) { stayers.keeps_walls(previous, result.root) }
-  claim if succeeds and not stayers.any_stays(previous, result.root) { result.is_first }
-  claim if succeeds and result.is_first {
-    identical(result.root, first_map(items, frame, Options {}.good_enough))
+  claim if succeeds { stayers.keeps_walls(previous, result.root) }
+  claim if succeeds and not stayers.any_stays(previous, result.root) {
+    result.is_first and identical(result.root, first_map(items, frame, Options {}.good_enough))
   }
 
+  claim if succeeds { identical(result.unseen, unseen_among(items, previous)) }
+
   var unplaced = by_id(items)
-  kept = if previous is some(root) { reweigh(root, heirs_of(items), edit unplaced) } else { none }
+  spec listings = unplaced
+  heirs = heirs_of(items)
+  kept = if previous is some(root) { reweigh(root, heirs, edit unplaced) } else { none }
   unseen = unseen_among(items, previous)
   is_first = if kept is some(root) { would_have_gone(root, unseen, items) } else { true }
   filled = match kept {
@@ -323,15 +368,19 @@ fn refit(previous: Node?, frame: Rect, items: [Item]) -> Refit fails ItemError {
     none => first_map(items, frame, Options {}.good_enough)
   }
 
+  proof soundness.has_just(filled, items)
   if filled is some(root) and root.depth() > deepest_map { fail :too_deep }
 
-  proof if kept is some(root) and filled is some(now) { splitting.splits_keep_walls(root, now) }
-  prove if kept is some(root) { stayers.holds(root, soundness.items_in(root)[0].id) }
-  proof soundness.has_just(filled, items)
+  proof keeping.keeps_all_walls(previous, kept, filled, items, heirs, listings)
   Refit { root: filled, is_first, unseen }
 }
 
-// Each item has one tile, which carries its id and weight, and there are no other tiles.
+// Walls can't be forced too deep without groups, or with fewer tiles than it takes to nest so deep.
+pub spec fn may_be_too_deep(items: [Item]) -> Bool {
+  not have_no_groups(items) and items.size > 50_001
+}
+
+// Each item has one tile, which carries its id, weight and group, and there are no other tiles.
 pub spec fn shows_exactly(tiles: [Tile], items: [Item]) -> Bool {
   every item: Item {
     tiles.count(tile => tile.item == item) == items.count_of(item)

@@ -1,7 +1,7 @@
 // Splits tiles to make room for newcomers.
 import ../laws/depth { most_shrinkings, shrinkings }
+import ../laws/places
 import ../laws/splitting { only_splits }
-import ../laws/stayers
 import ./arrange { arrange, heaviest_first }
 import ./geometry { Room }
 import ./item_list { Item }
@@ -36,7 +36,7 @@ pub fn admit(node: Node, room: Room, guests: [Guest], start: Int = 0, level: Siz
   match node {
     :leaf(host) => {
       split = arrange(heaviest_first(guests.map(guest => guest.item) + [copy host]), room)
-      proof stayers.holds_items(split)
+      proof places.holds_items(split)
       proof depth.shrinkings_are_few(split.weight())
       proof depth.shrinkings_are_few(split.tile_count())
       prove split.count_of(host) > 0

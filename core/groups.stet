@@ -1,7 +1,7 @@
 // Finds the groups in a map.
-import ../laws/grouping { around, is_whole, listed, uses_of_path }
+import ../laws/grouping { around, is_whole, listed, pieces }
 import ./geometry { Rect, Room, Weight }
-import ./group_path { GroupPath }
+import ./group_path { GroupPath, is_within }
 import ./tree { Node }
 
 pub data Group { path: GroupPath, weight: Weight, rect: Rect }
@@ -40,21 +40,50 @@ fn add_groups(node: Node, room: Room, level: Size, edit groups: List<Group>) {
   }
 }
 
-// Whether some group's tiles aren't one block. Each of its pieces is then listed as a group.
+// A node that's still to be looked at. The first `level` of the groups around it have been seen.
+type Visit { node: Node, level: Size }
+
+spec fn pieces_left(waiting: [Visit], path: GroupPath) -> Int {
+  waiting.sum(visit => pieces(visit.node, visit.level, path))
+}
+
+// Whether some group's tiles aren't one block. It doesn't recurse, so that restoring a save needs
+// no more stack however deep the map is.
 pub fn has_broken_group(root: Node) -> Bool {
   claim result == not is_whole(root)
 
-  room = Room.of(Rect.sized(0, 0))
-  groups = groups_in(root, room)
-  proof grouping.listed_once(root, room, 0)
-  var paths = Set<GroupPath>()
-  for done, group in groups {
-    invariant every path: GroupPath { Int(paths.has(path)) == uses_of_path(groups[..done], path) }
+  proof grouping.whole_in_one_piece(root)
+  var seen = Set<GroupPath>(), waiting: List<Visit> = [Visit { node: root, level: 0 }]
+  while not waiting.is_empty() {
+    decreases waiting.sum(visit => 2 * visit.node.tile_count() - 1)
+    invariant every path: GroupPath {
+      Int(seen.has(path)) + pieces_left(waiting, path) == pieces(root, 0, path)
+    }
 
-    prove uses_of_path(groups, group.path) > uses_of_path(groups[..done], group.path)
-    if paths.has(group.path) { return true }
+    Visit { node, level } = waiting.pop() else never
+    spec earlier = seen
+    for last in level..node.group().size {
+      invariant every path: GroupPath {
+        Int(seen.has(path))
+          == Int(earlier.has(path))
+            + Int(is_within(node.group(), path) and level < path.size <= last)
+      }
 
-    paths.add(group.path)
+      path: GroupPath = node.group()[..last + 1]
+      prove every other: GroupPath {
+        (other == path) == (is_within(node.group(), other) and other.size == last + 1)
+      }
+
+      prove pieces_left(waiting, path) >= 0
+      if seen.has(path) { return true }
+
+      seen.add(path)
+    }
+
+    if node is :wall(wall) and wall.longest_path > wall.group.size {
+      waiting.push(Visit { node: wall.first, level: wall.group.size })
+      waiting.push(Visit { node: wall.second, level: wall.group.size })
+    }
   }
 
   false

@@ -51,6 +51,16 @@ pub spec fn listed_weight(listings: Listings) -> Int {
   listings.values().sum(listing => listing.weight)
 }
 
+// The item, if there is one, is all that has been taken out of the listings.
+pub spec fn is_taken(taken: Item?, before: Listings, after: Listings) -> Bool {
+  (every id: Text {
+    after.get(id) == if taken?.id == id { none } else { before.get(id) }
+  })
+    and (if taken is some(item) { times_listed(before, item) == 1 })
+    and listed_weight(after) + (taken?.weight else 0) == listed_weight(before)
+    and after.size + Int(taken is not none) == before.size
+}
+
 pub fn by_id(items: [Item]) -> Listings fails ItemError {
   claim succeeds == can_be_shown(items)
   claim if succeeds {

@@ -71,6 +71,10 @@ pub fn Node.longest_path(self) -> Size {
 }
 
 pub fn join(axis: Axis, take first: Node, take second: Node) -> Node {
+  proved require first.weight() + second.weight() <= Int.max_value(),
+    first.tile_count() + second.tile_count() <= 1 << 56
+  claim never panics
+
   weight = first.weight() + second.weight()
   tile_count = first.tile_count() + second.tile_count()
   depth = 1 + max(first.depth(), second.depth())
@@ -81,6 +85,9 @@ pub fn join(axis: Axis, take first: Node, take second: Node) -> Node {
 
 // If a side has gone, so does the wall.
 pub fn join_either(axis: Axis, take first: Node?, take second: Node?) -> Node? {
+  proved require (first?.weight() else 0) + (second?.weight() else 0) <= Int.max_value(),
+    (first?.tile_count() else 0) + (second?.tile_count() else 0) <= 1 << 56
+
   one = first else return second
   other = second else return one
   join(axis, one, other)

@@ -202,3 +202,65 @@ pub proof fn groups_are_covered(node: Node, room: Room, level: Int, group: Group
     }
   }
 }
+
+pub proof fn lists_all_groups(root: Node, room: Room) {
+  require is_whole(root)
+  claim are_all_groups(listed(root, room, 0), root.laid_out(room))
+  claim every group in listed(root, room, 0) { is_covered(group, root.laid_out(room)) } by {
+    groups_are_covered(root, room, 0, group)
+  }
+
+  listed_once(root, room, 0)
+  holds_tiles(root, room)
+  prove every path: GroupPath {
+    holds(root, :group(path))
+      == any tile in root.laid_out(room) { is_within(tile.item.group, path) }
+  }
+}
+
+pub proof fn weightless_are_empty(node: Node, room: Room, level: Int) {
+  require node.weight() > 0 or room.left == room.right or room.top == room.bottom
+  claim every group in listed(node, room, level) { group.weight > 0 or group.rect.is_empty() }
+
+  if node is :wall(wall) {
+    weightless_are_empty(wall.first, wall.divide(room).0, wall.group.size)
+    weightless_are_empty(wall.second, wall.divide(room).1, wall.group.size)
+  }
+}
+
+// How many separate blocks of the node are in the group, if that's over `level` deep.
+pub spec fn pieces(node: Node, level: Int, path: GroupPath) -> Int {
+  claim result >= 0
+
+  own = Int(is_within(node.group(), path) and level < path.size)
+  :wall(wall) = node else return own
+  if wall.longest_path <= wall.group.size { return own }
+
+  own + pieces(wall.first, wall.group.size, path) + pieces(wall.second, wall.group.size, path)
+}
+
+pub proof fn whole_in_one_piece(root: Node) {
+  claim is_whole(root) == every path: GroupPath { pieces(root, 0, path) <= 1 }
+
+  room = Room { left: 0, top: 0, right: 0, bottom: 0 }
+  listed_once(root, room, 0)
+  prove every path: GroupPath {
+    uses_of_path(listed(root, room, 0), path) == pieces(root, 0, path)
+  } by {
+    pieces_are_listed(root, room, 0, path)
+  }
+}
+
+proof fn pieces_are_listed(node: Node, room: Room, level: Int, path: GroupPath) {
+  require 0 <= level
+  claim uses_of_path(listed(node, room, level), path) == pieces(node, level, path)
+
+  around_once(node, room, level, node.group().size, path)
+  if node is :wall(wall) {
+    (first, second) = wall.divide(room)
+    none_are_listed(wall.first, first, wall.group.size)
+    none_are_listed(wall.second, second, wall.group.size)
+    pieces_are_listed(wall.first, first, wall.group.size, path)
+    pieces_are_listed(wall.second, second, wall.group.size, path)
+  }
+}

@@ -2,8 +2,9 @@
 import ../core/flip { Flip, Side }
 import ../core/geometry { Axis, Rect, Room }
 import ../core/tree { Node, Tile, tiles_of }
-import ./reports { has_id }
-import ./sides { is_before, uses_of }
+import ./grouping
+import ./places { Place, holds, is_at, place_of }
+import ./sides { is_before }
 import ./soundness { is_sound }
 import ./stayers { keeps_walls, separates }
 
@@ -20,16 +21,20 @@ pub spec fn only_flips_cross(root: Node?, tiles: [Tile], flips: [Flip]) -> Bool 
   every a in tiles {
     every b in tiles {
       every axis: Axis {
-        if separates(node, a.item.id, b.item.id, axis) {
-          is_before(a.rect, b.rect, axis) or touch_both(flips, a.item.id, b.item.id)
+        if separates(node, place_of(a.item), place_of(b.item), axis) {
+          is_before(a.rect, b.rect, axis) or touch_both(flips, place_of(a.item), place_of(b.item))
         }
       }
     }
   }
 }
 
-spec fn touch_both(flips: [Flip], a: Text, b: Text) -> Bool {
-  any flip in flips { has_id(flip.before, a) and has_id(flip.before, b) }
+spec fn touch_both(flips: [Flip], a: Place, b: Place) -> Bool {
+  any flip in flips { touches(flip, a) and touches(flip, b) }
+}
+
+spec fn touches(flip: Flip, place: Place) -> Bool {
+  any tile in flip.before { is_at(tile.item, place) }
 }
 
 // `maps` has the map that each flip was made in.
@@ -108,8 +113,8 @@ pub proof fn flips_keep_other_sides(
 }
 
 spec fn keeps_other_walls(flips: [Flip], was: Node, now: Node) -> Bool {
-  (every id: Text { uses_of(now, id) == uses_of(was, id) }) and every a: Text {
-    every b: Text {
+  (every place: Place { holds(now, place) == holds(was, place) }) and every a: Place {
+    every b: Place {
       every axis: Axis {
         if separates(was, a, b, axis) { separates(now, a, b, axis) or touch_both(flips, a, b) }
       }
@@ -131,21 +136,23 @@ proof fn flip_keeps_walls(flip: Flip, was: Node, now: Node, room: Room) {
   claim if is_one_flip(flip, was, now, room) { keeps_other_walls([flip], was, now) }
 
   if was is :wall(wall) and now is :wall(other) {
-    sides.uses_are_tiles(was, room)
-    keeps_ids(wall.first, :first, wall.axis, wall.second, now)
-    keeps_ids(wall.second, :second, wall.axis, wall.first, now)
+    grouping.holds_tiles(was, room)
+    keeps_tiles(wall.first, :first, wall.axis, wall.second, now)
+    keeps_tiles(wall.second, :second, wall.axis, wall.first, now)
     flip_keeps_walls(flip, wall.first, other.first, wall.divide(room).0)
     flip_keeps_walls(flip, wall.second, other.second, wall.divide(room).1)
   }
 }
 
-proof fn keeps_ids(mover: Node, side: Side, axis: Axis, rest: Node, now: Node) {
+proof fn keeps_tiles(mover: Node, side: Side, axis: Axis, rest: Node, now: Node) {
   claim if moves_in(mover, side, axis, rest, now) {
-    every id: Text { uses_of(now, id) == uses_of(mover, id) + uses_of(rest, id) }
+    every place: Place {
+      holds(now, place) == (holds(mover, place) or holds(rest, place))
+    }
   }
 
   if rest is :wall(wall) and now is :wall(other) {
-    keeps_ids(mover, side, axis, wall.first, other.first)
-    keeps_ids(mover, side, axis, wall.second, other.second)
+    keeps_tiles(mover, side, axis, wall.first, other.first)
+    keeps_tiles(mover, side, axis, wall.second, other.second)
   }
 }

@@ -2,6 +2,7 @@
 import ../core/group_path { GroupPath, is_within }
 import ../core/item_list { Item }
 import ../core/tree { Node }
+import ./sides { uses_of }
 
 // Something that can keep its place in a map. An item that changes group is another such thing.
 pub type Place = tile(Text, GroupPath) | group(GroupPath)
@@ -30,6 +31,8 @@ pub spec fn path_of(place: Place) -> [Text] {
 
 // The node has the tile, or some tile of the group.
 pub spec fn holds(node: Node, place: Place) -> Bool {
+  claim if result and place is :tile(id, _) { uses_of(node, id) > 0 }
+
   match node {
     :leaf(item) => is_at(item, place)
     :wall(wall) => holds(wall.first, place) or holds(wall.second, place)
@@ -115,4 +118,48 @@ pub proof fn same_tiles(a: Node, b: Node) {
   paths_of_tiles(a)
   paths_of_tiles(b)
   prove is_within(a.group(), b.group()) and is_within(b.group(), a.group())
+}
+
+// It's a tile or a group that's directly in the group at `outer`.
+pub spec fn is_member(place: Place, outer: [Text]) -> Bool {
+  match place {
+    :tile(_, path) => path == outer
+    :group(path) => path.size == outer.size + 1 and is_within(path, outer)
+  }
+}
+
+// The member of the group at `outer` that the place is, or is in.
+pub spec fn member_around(place: Place, outer: [Text]) -> Place {
+  if path_of(place).size > outer.size { :group(path_of(place)[..outer.size + 1]) } else { place }
+}
+
+pub spec fn surrounds(place: Place, path: [Text]) -> Bool {
+  place is :group(outer) and is_within(path, outer)
+}
+
+pub proof fn holds_member(node: Node, outer: GroupPath) {
+  require is_within(node.group(), outer)
+  claim every place: Place {
+    if holds(node, place) and not surrounds(place, outer) {
+      holds(node, member_around(place, outer)) and is_member(member_around(place, outer), outer)
+    }
+  } by {
+    holds_within(node)
+    if path_of(place).size > outer.size {
+      holds_outer(node, place, path_of(place)[..outer.size + 1])
+    }
+  }
+}
+
+// If a node holds two things that are apart, neither is around the whole node.
+pub proof fn apart_are_inside(node: Node) {
+  claim every a: Place {
+    every b: Place {
+      if holds(node, a) and holds(node, b) and are_apart(a, b) {
+        not surrounds(a, node.group()) and not surrounds(b, node.group())
+      }
+    }
+  }
+
+  holds_within(node)
 }

@@ -4,14 +4,13 @@ import ../core/geometry { Rect }
 import ../core/item_list { Item, can_be_shown }
 import ../core/tree { Node, count_in }
 import ../search/flips { propose_flips }
-import ../treemap { Layout }
+import ../treemap { Layout, may_be_too_deep }
 import ./sides { has_same_walls, slides_if_it_can, uses_of }
 import ./soundness { is_sound }
-import ./stayers
 
 // The items may be listed in another order the second time.
 pub proof fn first_layout_stays_put(frame: Rect, items: [Item], again: [Item]) {
-  require can_be_shown(items), every item in items { item.weight > 0 }
+  require can_be_shown(items), not may_be_too_deep(items), every item in items { item.weight > 0 }
   require can_be_shown(again), is_permutation(items, again)
   claim Layout.new(frame, items).update(again).flips.is_empty()
   claim Layout.new(frame, items).update(again).layout == Layout.new(frame, items)
@@ -47,10 +46,11 @@ proof fn is_same_map(a: Node, b: Node) {
   if a is :wall(one) and b is :wall(other) {
     has_same_uses(one.first, other.first)
     has_same_uses(one.second, other.second)
-    stayers.holds_items(one.first)
-    stayers.holds_items(one.second)
-    stayers.holds_items(other.first)
-    stayers.holds_items(other.second)
+    soundness.uses_items(one.first)
+    soundness.uses_items(one.second)
+    soundness.uses_items(other.first)
+    soundness.uses_items(other.second)
+    sides.same_walls_same_places(a, b)
     is_same_map(one.first, other.first)
     is_same_map(one.second, other.second)
   }

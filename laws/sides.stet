@@ -3,12 +3,18 @@ import ../core/geometry { Axis, Rect, Room }
 import ../core/item_list { Item }
 import ../core/tree { Node, Tile, tiles_of }
 import ./cover
+import ./grouping { is_whole }
+import ./places { Place, holds, place_of }
+import ./splitting { keeps_places }
 
-// No item has come or gone.
+// No item has come, gone or changed group.
 pub spec fn has_same_ids(tiles: [Tile], items: [Item]) -> Bool {
-  every id: Text {
+  (every id: Text {
     tiles.count(tile => tile.item.id == id) == items.count(item => item.id == id)
-  }
+  })
+    and every tile in tiles {
+      any item in items { place_of(item) == place_of(tile.item) }
+    }
 }
 
 // Each of the tiles is on the same side of each wall as it is in the map `root`.
@@ -46,7 +52,7 @@ pub spec fn has_same_walls(a: Node, b: Node) -> Bool {
   claim if result { a.tile_count() == b.tile_count() }
 
   match a {
-    :leaf(item) => b is :leaf(other) and other.id == item.id
+    :leaf(item) => b is :leaf(other) and other.id == item.id and other.group == item.group
     :wall(wall) => b is :wall(other)
       and other.axis == wall.axis
       and has_same_walls(wall.first, other.first)
@@ -64,11 +70,16 @@ pub spec fn uses_of(node: Node, id: Text) -> Int {
   }
 }
 
-// If the items have just the ids of `before`, then `after` has its walls.
+// If the items have just the ids of `before`, in the same groups, then `after` has its walls.
 pub spec fn slides_if_it_can(before: Node?, after: Node?, items: [Item]) -> Bool {
   was = before else return items.size > 0 or after is none
   (after is some(now) and has_same_walls(was, now))
     or not every id: Text { uses_of(was, id) == items.count(item => item.id == id) }
+    or not every item: Item {
+      if was.count_of(item) > 0 {
+        any other in items { place_of(other) == place_of(item) }
+      }
+    }
 }
 
 pub proof fn same_ids_keep_sides(
@@ -127,7 +138,21 @@ pub proof fn keeps_own_sides(node: Node, room: Room) {
   same_walls_keep_sides(node, node, room)
 }
 
-proof fn has_own_walls(node: Node) {
+// Weights make no difference to the groups, or to which side of a wall anything is on.
+pub proof fn same_walls_same_places(a: Node, b: Node) {
+  require has_same_walls(a, b)
+  claim a.group() == b.group() and a.longest_path() == b.longest_path() and a.depth() == b.depth()
+  claim every place: Place { holds(a, place) == holds(b, place) }
+  claim is_whole(a) == is_whole(b) and keeps_places(a, b)
+
+  if a is :wall(one) and b is :wall(other) {
+    same_walls_same_places(one.first, other.first)
+    same_walls_same_places(one.second, other.second)
+    prove one.group.size == other.group.size
+  }
+}
+
+pub proof fn has_own_walls(node: Node) {
   claim has_same_walls(node, node)
 
   if node is :wall(wall) {

@@ -51,6 +51,9 @@ pub proof fn has_all_but(node: Node, newcomers: [Item], items: [Item]) {
     uses_of(node, id) + newcomers.count(item => item.id == id) == items.count(item => item.id == id)
   }
 
+  claim any item in items { item.group.size == node.longest_path() }
+  claim every item in newcomers { items.has(item) }
+
   prove is_permutation(items_in(node) + newcomers, items)
 }
 
@@ -69,5 +72,14 @@ pub proof fn distinct_ids(items: [Item]) {
     earlier = items[..items.size - 1]
     distinct_ids(earlier)
     count_range(earlier, item => item.id == last.id)
+  }
+}
+
+pub proof fn uses_items(node: Node) {
+  claim every item: Item { node.count_of(item) <= uses_of(node, item.id) }
+
+  if node is :wall(wall) {
+    uses_items(wall.first)
+    uses_items(wall.second)
   }
 }

@@ -29,7 +29,7 @@ pub fn Forecast.new(items: [Item]) -> Forecast {
 }
 
 pub fn Forecast.for_item(self, item: Item) -> Item {
-  claim result.id == item.id and result.weight <= @most
+  claim result.id == item.id and result.group == item.group and result.weight <= @most
 
   weight = if item.weight == 0 { @mean } else { F64(item.weight) }
   Item { ..item, weight: (weight * @scale).to_int_clamped(1, @most) }

@@ -47,12 +47,18 @@ pub fn choose_hosts(root: Node, level: Size, room: Room, newcomers: [Item]) -> L
   var positions = List<Size>()
   in_sight = without_empty_groups(root, level, 0, edit positions)
     else return newcomers.map(item => Guest { host: 0, item })
-  choose_tiles(in_sight, room, newcomers)
-    .map(guest => Guest { ..guest, host: positions[guest.host] })
+  guests = choose_tiles(in_sight, room, newcomers)
+  prove every guest in guests { guest.host < positions.size }
+  guests.map(guest => Guest { ..guest, host: positions[guest.host] })
 }
 
 // Adds the position that each remaining tile had. The node's first tile is at `start`.
 fn without_empty_groups(node: Node, level: Size, start: Size, edit positions: List<Size>) -> Node? {
+  proved require start + node.tile_count() <= 1 << 56
+  claim (result?.weight() else 0) <= node.weight()
+    and (result?.tile_count() else 0) <= node.tile_count()
+  claim positions.size == (old positions).size + (result?.tile_count() else 0)
+
   match node {
     :leaf(item) => {
       if item.weight == 0 and item.group.size > level { return none }
@@ -76,6 +82,7 @@ fn choose_tiles(root: Node, room: Room, newcomers: [Item]) -> List<Guest> {
 
   claim result.size == newcomers.size
   claim result.sum(guest => guest.item.weight) == newcomers.sum(item => item.weight)
+  claim every guest in result { guest.host < root.tile_count() }
 
   var hosts = List<Host>()
   add_hosts(root, F64(room.width()) / F64(room.height()), 1.0, edit hosts)
@@ -89,6 +96,8 @@ fn choose_tiles(root: Node, room: Room, newcomers: [Item]) -> List<Guest> {
     }
 
     invariant 0 <= best < hosts.size
+    invariant every host in hosts { host.position < root.tile_count() }
+    invariant every guest in guests { guest.host < root.tile_count() }
 
     mass = mass_of(F64(item.weight))
 
@@ -105,7 +114,10 @@ fn choose_tiles(root: Node, room: Room, newcomers: [Item]) -> List<Guest> {
 }
 
 fn add_hosts(node: Node, aspect: Aspect, depth_cost: F64, edit hosts: List<Host>) {
-  claim hosts.size > (old hosts).size
+  claim hosts.size == (old hosts).size + node.tile_count()
+  claim if every host in old hosts { host.position < (old hosts).size } {
+    every host in hosts { host.position < hosts.size }
+  }
 
   match node {
     :leaf(item) => {

@@ -5,11 +5,18 @@ import ../core/group_path { GroupPath }
 import ../core/groups { groups_in }
 import ../core/item_list { Item }
 import ../core/tree { Node }
+import ../laws/filling { stands_apart }
+import ../laws/grouping
+import ../laws/places { holds, place_of }
 
 // The ids of an update's newcomers that weigh 0. It's none if none of them could keep a group.
 pub type Unseen = Set<Text>?
 
 pub fn unseen_among(items: [Item], previous: Node?) -> Unseen {
+  claim if previous is some(node) and every item in items { holds(node, place_of(item)) } {
+    result is none
+  }
+
   root = try previous
   if root.longest_path() == 0 { return none }
 
@@ -21,6 +28,10 @@ pub fn unseen_among(items: [Item], previous: Node?) -> Unseen {
 }
 
 fn remove_stayers(node: Node, edit groups_by_id: Map<Text, GroupPath>) {
+  claim every id, path in groups_by_id {
+    (old groups_by_id).get(id) == path and not holds(node, :tile(id, path))
+  }
+
   match node {
     :leaf(item) => if groups_by_id.get(item.id) == item.group { groups_by_id.swap_remove(item.id) }
     :wall(wall) => {
@@ -32,15 +43,20 @@ fn remove_stayers(node: Node, edit groups_by_id: Map<Text, GroupPath>) {
 
 // Whether all that's kept of a map would have gone, if the unseen items hadn't been listed.
 pub fn would_have_gone(kept: Node, unseen: Unseen, items: [Item]) -> Bool {
-  if not is_unseen(kept, unseen) { return false }
+  claim if result { stands_apart(kept, items) }
+
+  proof grouping.listed_once(kept, Room.of(Rect.sized(0, 0)), 0)
+  if kept.longest_path() == 0 or not is_unseen(kept, unseen) { return false }
 
   paths = Set.of(groups_in(kept, Room.of(Rect.sized(0, 0))).map(group => group.path))
   items.all(item => item.weight == 0 or not paths.has(item.group.first_items(1)))
 }
 
 pub fn is_unseen(node: Node, unseen: Unseen) -> Bool {
+  claim if result { node.weight() == 0 }
+
   match node {
-    :leaf(item) => unseen is some(ids) and ids.has(item.id)
+    :leaf(item) => item.weight == 0 and unseen is some(ids) and ids.has(item.id)
     :wall(wall) =>
       wall.weight == 0 and is_unseen(wall.first, unseen) and is_unseen(wall.second, unseen)
   }
