@@ -74,7 +74,6 @@ fn place(kept: Node?, newcomers: [Item], level: Size, room: Room) -> Node {
   proof splitting.splits_itself(root)
   if newcomers.is_empty() { return root }
 
-  proof depth.shrinkings_are_few(root.tile_count())
   admit(root, room, choose_hosts(root, level, room, newcomers))
 }
 

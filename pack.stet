@@ -87,10 +87,6 @@ fn Depths.take_guests(self, plan: Node, edit waiting: List<Item>) -> List<Guest>
   least = costs.min() else never
   var guests = List<Guest>()
   for host, cost in costs {
-    invariant guests.size <= waiting.size
-      and guests.map(guest => guest.item) == waiting[..guests.size]
-    invariant guests.size > 0 or not costs[..host].has(least)
-
     item = waiting.get(guests.size) else break
     if cost == least and @of_member(item) == deepest { guests.push(Guest { host, item }) }
   }

@@ -50,7 +50,6 @@ pub fn repair(
   while flips.size < max_flips {
     decreases max_flips - flips.size
     invariant map.weight() == root.weight()
-    invariant if is_whole(root) { is_whole(map) }
 
     // The flips so far account for every difference between the first map and this one.
     invariant lead_to(flips, root.laid_out(Room.of(frame)), map.laid_out(Room.of(frame)), frame)

@@ -313,9 +313,9 @@ fn Layout.refitted(self, frame: Rect, items: [Item]) -> Refit fails ItemError {
     sides.keeps_all_sides(@root, tiles_of(result.root, frame))
   }
 
-  claim if succeeds and shows_exactly(tiles_of(@root, @frame), items) {
-    identical(result.root, @root) and result.unseen is none
-  }
+  spec is_unchanged = shows_exactly(tiles_of(@root, @frame), items)
+  claim if succeeds and is_unchanged { identical(result.root, @root) }
+  claim if succeeds and is_unchanged { result.unseen is none }
 
   claim if succeeds { stayers.keeps_walls(@root, result.root) }
   claim if succeeds { stayers.keep_sides(@root, tiles_of(result.root, frame)) }
@@ -325,6 +325,14 @@ fn Layout.refitted(self, frame: Rect, items: [Item]) -> Refit fails ItemError {
   proof stayers.walls_keep_sides(@root, next.root, frame)
   proof sides.same_ids_keep_sides(@root, @frame, next.root, frame, items)
   proof if @root is some(node) { places.holds_items(node) }
+  prove if is_unchanged {
+    every item: Item { count_in(@root, item) == items.count_of(item) }
+  }
+
+  prove if is_unchanged {
+    every item in items { count_in(@root, item) > 0 }
+  }
+
   proof rest.same_items_keep_map(@root, next.root, items)
   next
 }
@@ -337,7 +345,7 @@ fn Layout.repaired(self, options: Options, unseen: Unseen) -> (Layout, List<Flip
   (Layout { frame: @frame, root: flipped }, flips)
 }
 
-// Slides the walls, closes the spaces of departures, and splits a tile for each newcomer.
+// Slides the walls, closes the spaces of departures, and splits a member for each newcomer.
 fn refit(previous: Node?, frame: Rect, items: [Item]) -> Refit fails ItemError {
   proved require is_sound(previous), saving.is_shallow(previous), are_whole(previous)
   claim if succeeds { can_be_shown(items) }

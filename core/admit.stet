@@ -39,7 +39,6 @@ pub fn admit(node: Node, room: Room, guests: [Guest], start: Int = 0, level: Siz
       proof places.holds_items(split)
       proof depth.shrinkings_are_few(split.weight())
       proof depth.shrinkings_are_few(split.tile_count())
-      prove split.count_of(host) > 0
       split
     }
     :wall(wall) => {
@@ -52,7 +51,6 @@ pub fn admit(node: Node, room: Room, guests: [Guest], start: Int = 0, level: Siz
         0
       }
 
-      proof depth.shrinkings_are_few(wall.tile_count)
       proof depth.shrinks(wall.first.tile_count(), wall.tile_count)
       proof depth.shrinks(wall.second.tile_count(), wall.tile_count)
       (first_guests, second_guests) = (guests[..count], guests[count..])

@@ -134,11 +134,7 @@ fn node_in(room: Rect, corners: Corners, floors: Floors) -> Node {
     strips = strips_of(room, axis, walls.on(axis))
     if strips.size == 1 { continue }
 
-    for done, strip in strips {
-      invariant nodes.size == done and every i in 0..done { fits(nodes[i], strips[i], corners) }
-
-      nodes.push(node_in(strip, corners, floors))
-    }
+    for strip in strips { nodes.push(node_in(strip, corners, floors)) }
 
     proof adoption.row_adds_up(nodes, strips, room, axis, corners)
     node = join_all(axis, nodes)

@@ -74,7 +74,6 @@ pub fn has_broken_group(root: Node) -> Bool {
         (other == path) == (is_within(node.group(), other) and other.size == last + 1)
       }
 
-      prove pieces_left(waiting, path) >= 0
       if seen.has(path) { return true }
 
       seen.add(path)

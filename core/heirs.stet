@@ -31,9 +31,6 @@ pub fn heirs_of(items: [Item]) -> Heirs {
 
   var heirs = Heirs()
   for done, item in items {
-    invariant are_among(heirs, items)
-      and every other in items[..done] { has_heirs(heirs, other, other.group.size) }
-
     for last in 0..item.group.size {
       invariant are_among(heirs, items)
         and every other in items[..done] { has_heirs(heirs, other, other.group.size) }

@@ -27,6 +27,8 @@ pub proof fn covers_room(node: Node, room: Room) {
   claim is_exact(node.laid_out(room), room.rounded())
 
   stays_inside(node, room)
+
+  // At each wall, a unit square of the room is on just one side.
   prove every x: Int {
     every y: Int {
       node.laid_out(room).count(tile => has(tile.rect, x, y)) == Int(has(room.rounded(), x, y))

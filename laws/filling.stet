@@ -254,7 +254,6 @@ pub proof fn between_members(node: Node, path: GroupPath) {
   if node is :wall(wall) {
     holds_under(wall.first, path)
     holds_under(wall.second, path)
-    prove is_within(wall.group, path)
     if every name: Text {
       tiles_under(wall.first, path.size, name) == 0
         or tiles_under(wall.second, path.size, name) == 0
@@ -264,7 +263,6 @@ pub proof fn between_members(node: Node, path: GroupPath) {
       prove grouping.share_only(wall.first, wall.second, path)
       places.holds_within(wall.first)
       places.holds_within(wall.second)
-      prove is_within(path, wall.group)
     } else if is_whole(node) and node.group() == path {
       prove every name: Text {
         tiles_under(wall.first, path.size, name) == 0

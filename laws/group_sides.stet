@@ -74,7 +74,6 @@ pub proof fn walls_keep_sides(before: Node?, after: Node?, frame: Rect) {
       }
     } by {
       shown_is_held(now, Room.of(frame), 0, a)
-      shown_is_held(now, Room.of(frame), 0, b)
       wall_parts_pair(now, Room.of(frame), 0, a, b, axis)
     }
   }

@@ -92,10 +92,7 @@ proof fn around_once(node: Node, room: Room, level: Int, size: Int, path: GroupP
     == Int(is_within(node.group(), path) and level < path.size <= size)
   decreases max(size, 0)
 
-  if size > level {
-    around_once(node, room, level, size - 1, path)
-    prove (node.group()[..size] == path) == (is_within(node.group(), path) and path.size == size)
-  }
+  if size > level { around_once(node, room, level, size - 1, path) }
 }
 
 pub proof fn none_are_listed(node: Node, room: Room, level: Int) {
@@ -212,10 +209,6 @@ pub proof fn lists_all_groups(root: Node, room: Room) {
 
   listed_once(root, room, 0)
   holds_tiles(root, room)
-  prove every path: GroupPath {
-    holds(root, :group(path))
-      == any tile in root.laid_out(room) { is_within(tile.item.group, path) }
-  }
 }
 
 pub proof fn weightless_are_empty(node: Node, room: Room, level: Int) {
@@ -259,7 +252,6 @@ proof fn pieces_are_listed(node: Node, room: Room, level: Int, path: GroupPath) 
   if node is :wall(wall) {
     (first, second) = wall.divide(room)
     none_are_listed(wall.first, first, wall.group.size)
-    none_are_listed(wall.second, second, wall.group.size)
     pieces_are_listed(wall.first, first, wall.group.size, path)
     pieces_are_listed(wall.second, second, wall.group.size, path)
   }

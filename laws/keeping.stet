@@ -108,18 +108,7 @@ pub proof fn wall_is_kept(
       if second is some(b) { share_no_member(a, b, wall.group) }
     }
 
-    prove adds_no_member(node, kept, wall.group)
-    prove every place: Place {
-      if holds(wall.second, place)
-          and not surrounds(place, wall.group)
-          and is_due(place, heirs, before) {
-        is_due(place, heirs, between)
-      }
-    }
-
-    prove has_due(node, kept, wall.group, heirs, before)
     places.apart_are_inside(node)
-    prove parts_due(node, kept, heirs, before)
   }
 }
 
@@ -156,7 +145,6 @@ pub proof fn groups_are_kept(
   places.holds_within(node)
   if kept is some(now) { places.holds_within(now) }
   prove has_due(node, kept, outer, heirs, unplaced)
-  prove adds_no_member(node, kept, outer)
 }
 
 pub proof fn heir_is_kept(
@@ -184,8 +172,6 @@ pub proof fn heir_is_kept(
   claim keeps_due(node, heir, outer, heirs, unplaced)
 
   places.holds_within(node)
-  prove has_due(node, heir, outer, heirs, unplaced)
-  prove adds_no_member(node, heir, outer)
 }
 
 // Everything that the next map has was due, so it has been kept if the last map had it.
@@ -224,6 +210,5 @@ pub proof fn keeps_all_walls(
   if kept is some(node) {
     places.holds_member(node, [])
     prove holds(node, place_of(soundness.items_in(node)[0])) by { places.holds_items(node) }
-    prove holds(node, places.member_around(place_of(soundness.items_in(node)[0]), []))
   }
 }

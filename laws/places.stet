@@ -117,7 +117,6 @@ pub proof fn same_tiles(a: Node, b: Node) {
   holds_items(b)
   paths_of_tiles(a)
   paths_of_tiles(b)
-  prove is_within(a.group(), b.group()) and is_within(b.group(), a.group())
 }
 
 // It's a tile or a group that's directly in the group at `outer`.

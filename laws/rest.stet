@@ -50,7 +50,6 @@ proof fn is_same_map(a: Node, b: Node) {
     soundness.uses_items(one.second)
     soundness.uses_items(other.first)
     soundness.uses_items(other.second)
-    sides.same_walls_same_places(a, b)
     is_same_map(one.first, other.first)
     is_same_map(one.second, other.second)
   }

@@ -131,6 +131,5 @@ pub proof fn parts_differ(before_a: [Part], a: Node, before_b: [Part], b: Node) 
       other.second,
     )
     parts_differ(before_a, one.first, before_b, other.first)
-    prove one.group.size == other.group.size
   }
 }

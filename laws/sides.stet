@@ -148,7 +148,6 @@ pub proof fn same_walls_same_places(a: Node, b: Node) {
   if a is :wall(one) and b is :wall(other) {
     same_walls_same_places(one.first, other.first)
     same_walls_same_places(one.second, other.second)
-    prove one.group.size == other.group.size
   }
 }
 

@@ -220,8 +220,6 @@ pub proof fn stayers_have_moves(
       } by {
         grouping.listed_once(was, Room.of(old_frame), 0)
         grouping.listed_once(now, Room.of(frame), 0)
-        prove grouping.uses_of_path(groups_of(before, old_frame), path) > 0
-        prove grouping.uses_of_path(groups_of(after, frame), path) > 0
       }
 
       prove every id: Text {

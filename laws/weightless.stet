@@ -43,7 +43,6 @@ pub proof fn takes_nothing(node: Node, split: Node) {
       weighty_tiles(node.laid_out(room)) == weighty_tiles(split.laid_out(room))
     } by {
       (first, second) = wall.divide(room)
-      shows_nothing(node, room)
       shows_nothing(wall.first, first)
       shows_nothing(wall.second, second)
       prove if wall.weight > 0 and wall.second.weight() == 0 { first == room }
@@ -86,10 +85,6 @@ pub proof fn are_reserved(
   } by {
     places.holds_items(plan)
     places.holds_items(expected)
-    prove newcomers.count_of(item) <= newcomers.count(other => other.id == item.id)
     if newcomers.find(item) is some(at) { prove guesses.count_of(guesses[at]) > 0 }
-    if guesses.find_where(guess => place_of(guess) == place_of(item)) is some(at) {
-      prove item.weight > 0 or newcomers[at] == item
-    }
   }
 }

@@ -47,9 +47,8 @@ pub fn choose_hosts(root: Node, level: Size, room: Room, newcomers: [Item]) -> L
   var positions = List<Size>()
   in_sight = without_empty_groups(root, level, 0, edit positions)
     else return newcomers.map(item => Guest { host: 0, item })
-  guests = choose_tiles(in_sight, room, newcomers)
-  prove every guest in guests { guest.host < positions.size }
-  guests.map(guest => Guest { ..guest, host: positions[guest.host] })
+  choose_tiles(in_sight, room, newcomers)
+    .map(guest => Guest { ..guest, host: positions[guest.host] })
 }
 
 // Adds the position that each remaining tile had. The node's first tile is at `start`.
