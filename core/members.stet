@@ -1,9 +1,12 @@
 // Sorts what a group holds into its members, so that they can be placed as if each were one tile.
 import ../laws/filling {
-  all_belong, are_members, belong, block_belongs, count_inside, has_all_of, is_flat,
-  is_item_or_stand_in, is_plan, is_under, most_items, outlines, size_of, tiles_under, total_size,
+  are_members, belong, block_belongs, has_all_of, is_flat, is_item_or_stand_in, is_plan, is_under,
+  most_items, outlines, size_of, tiles_under,
 }
 import ../laws/places
+import ../laws/sorting {
+  are_filed, count_filed, is_sorted_out, size_arriving, size_filed, weight_arriving,
+}
 import ./group_path { is_within }
 import ./item_list { Item }
 import ./tree { Node, count_in, join }
@@ -19,30 +22,7 @@ pub type InnerGroups = Map<Text, Contents>
 pub data Members { kept: Node?, newcomers: List<Item>, groups: InnerGroups }
 
 // The newcomers to each inner group that has no stand-in yet, by its name.
-type Arriving = Map<Text, List<Item>>
-
-spec fn weight_arriving(arriving: Arriving) -> Int {
-  arriving.values().sum(items => items.sum(item => item.weight))
-}
-
-spec fn size_arriving(arriving: Arriving) -> Int { arriving.values().sum(items => items.size) }
-
-spec fn count_arriving(arriving: Arriving, level: Size, item: Item) -> Int {
-  if level < item.group.size and arriving.get(item.group[level]) is some(items) {
-    items.count_of(item)
-  } else {
-    0
-  }
-}
-
-// Each list is of items in the inner group that it's filed under, which isn't in `groups` yet.
-spec fn are_filed(arriving: Arriving, groups: InnerGroups, path: [Text]) -> Bool {
-  every name, items in arriving {
-    items.size > 0 and not groups.has(name) and every item in items {
-      is_within(item.group, path + [name]) and item.group.size <= 100
-    }
-  }
-}
+pub type Arriving = Map<Text, List<Item>>
 
 pub fn members_of(take contents: Contents, path: [Text]) -> Members {
   proved require belong(contents, path), size_of(contents) <= most_items
@@ -70,14 +50,12 @@ pub fn members_of(take contents: Contents, path: [Text]) -> Members {
   names = arriving.keys()
   for done, name in names {
     invariant every other: Text { arriving.has(other) == names[done..].has(other) }
-    invariant are_filed(arriving, groups, path)
-      and all_belong(groups, path)
-      and has_all_of(groups, outlined)
+    invariant are_filed(arriving, groups, path) and has_all_of(groups, outlined)
     invariant (kept?.weight() else 0)
         + newcomers.sum(item => item.weight)
         + weight_arriving(arriving)
       == filling.weight_of(old contents)
-    invariant total_size(groups) + size_arriving(arriving) <= size_of(old contents)
+    invariant size_filed(arriving, groups) <= size_of(old contents)
     invariant 0
       < (kept?.tile_count() else 0) + newcomers.size + size_arriving(arriving)
       <= size_of(old contents)
@@ -91,7 +69,7 @@ pub fn members_of(take contents: Contents, path: [Text]) -> Members {
       if item.group.size <= path.size {
         newcomers.count_of(item) == listed.count_of(item)
       } else {
-        count_inside(groups, path.size, item) + count_arriving(arriving, path.size, item)
+        count_filed(arriving, groups, path.size, item)
           == count_in(block, item) + listed.count_of(item)
       }
     }
@@ -127,34 +105,17 @@ fn sort_out(take items: List<Item>, path: [Text], edit arriving: Arriving) -> Li
   direct
 }
 
-spec fn is_sorted_out(items: [Item], path: [Text], direct: [Item], arriving: Arriving) -> Bool {
-  are_filed(arriving, InnerGroups(), path)
-    and (every item in direct { item.group == path })
-    and direct.sum(item => item.weight) + weight_arriving(arriving)
-      == items.sum(item => item.weight)
-    and direct.size + size_arriving(arriving) == items.size
-    and (arriving.size == 0 or any item in items { item.group.size > path.size })
-    and every item: Item {
-      direct.count_of(item) + count_arriving(arriving, path.size, item) == items.count_of(item)
-    }
-}
-
 // Returns the node with a stand-in for each inner group, which it adds to `groups`.
 fn outline(node: Node, path: [Text], edit arriving: Arriving, edit groups: InnerGroups) -> Node {
-  proved require block_belongs(node, path),
-    are_filed(arriving, groups, path),
-    all_belong(groups, path)
+  proved require block_belongs(node, path), are_filed(arriving, groups, path)
   proved require node.weight() + weight_arriving(arriving) <= Int.max_value()
   proved require every name: Text {
     tiles_under(node, path.size, name) == 0 or not groups.has(name)
   }
 
-  claim are_filed(arriving, groups, path)
-    and all_belong(groups, path)
-    and has_all_of(groups, old groups)
+  claim are_filed(arriving, groups, path) and has_all_of(groups, old groups)
   claim result.weight() + weight_arriving(arriving) == node.weight() + weight_arriving(old arriving)
-  claim total_size(groups) + size_arriving(arriving)
-    <= total_size(old groups) + size_arriving(old arriving) + node.tile_count()
+  claim size_filed(arriving, groups) <= size_filed(old arriving, old groups) + node.tile_count()
   claim result.tile_count() <= node.tile_count()
     and size_arriving(arriving) <= size_arriving(old arriving)
   claim is_plan(result, path, groups) and outlines(node, result, path.size, groups)
@@ -168,10 +129,8 @@ fn outline(node: Node, path: [Text], edit arriving: Arriving, edit groups: Inner
     if item.group.size <= path.size {
       result.count_of(item) == node.count_of(item)
     } else {
-      count_inside(groups, path.size, item) + count_arriving(arriving, path.size, item)
-        == count_inside(old groups, path.size, item)
-          + count_arriving(old arriving, path.size, item)
-          + node.count_of(item)
+      count_filed(arriving, groups, path.size, item)
+        == count_filed(old arriving, old groups, path.size, item) + node.count_of(item)
     }
   }
 
@@ -206,7 +165,7 @@ fn add_group(
   edit arriving: Arriving,
   edit groups: InnerGroups,
 ) -> Item {
-  proved require are_filed(arriving, groups, path), all_belong(groups, path), not groups.has(name)
+  proved require are_filed(arriving, groups, path), not groups.has(name)
   proved require if kept is some(node) {
     block_belongs(node, path + [name])
   } else {
@@ -214,9 +173,7 @@ fn add_group(
   }
 
   proved require (kept?.weight() else 0) + weight_arriving(arriving) <= Int.max_value()
-  claim are_filed(arriving, groups, path)
-    and all_belong(groups, path)
-    and has_all_of(groups, old groups)
+  claim are_filed(arriving, groups, path) and has_all_of(groups, old groups)
   claim every other: Text {
     groups.has(other) == (other == name or (old groups).has(other))
       and arriving.has(other) == (other != name and (old arriving).has(other))
@@ -228,14 +185,12 @@ fn add_group(
   claim groups.get(name) is some(contents) and identical(contents.kept, old kept)
   claim result.weight + weight_arriving(arriving)
     == ((old kept)?.weight() else 0) + weight_arriving(old arriving)
-  claim total_size(groups) + size_arriving(arriving)
-    == total_size(old groups) + size_arriving(old arriving) + ((old kept)?.tile_count() else 0)
+  claim size_filed(arriving, groups)
+    == size_filed(old arriving, old groups) + ((old kept)?.tile_count() else 0)
   claim 0 <= size_arriving(arriving) <= size_arriving(old arriving) - Int((old arriving).has(name))
   claim every item: Item {
-    count_inside(groups, path.size, item) + count_arriving(arriving, path.size, item)
-      == count_inside(old groups, path.size, item)
-        + count_arriving(old arriving, path.size, item)
-        + count_in(old kept, item)
+    count_filed(arriving, groups, path.size, item)
+      == count_filed(old arriving, old groups, path.size, item) + count_in(old kept, item)
   }
 
   proof if kept is some(node) { places.paths_of_tiles(node) }
