@@ -8,6 +8,11 @@ fn random_item(id: Int, edit rng: random.Rng) -> Item {
   Item { id: "item {id}", weight: 100 + rng.below(100).pow(2) }
 }
 
+// Folders of 100 subfolders, each of which has 10 items.
+fn in_folders(items: [Item]) -> List<Item> {
+  List.filled_by(items.size, at => Item { ..items[at], group: ["{at / 1000}", "{at / 10}"] })
+}
+
 fn timed<T: Owned, E>(label: Str, work: fn() -> T fails E) -> T fails E {
   start = Clock.monotonic()
   answer = work()
@@ -37,5 +42,9 @@ fn main() {
     placements = layout.tiles().map(tile => Placement { id: tile.item.id, rect: tile.rect })
     _ = timed("adopt", () => Layout.adopt(frame, placements))
     _ = timed("save and restore", () => Layout.from_json(layout.to_json()))
+
+    (filed, refiled) = (in_folders(items), in_folders(drifted))
+    grouped = timed("first layout, in groups", () => Layout.new(frame, filed))
+    _ = timed("update, 1% new, in groups", () => grouped.update(refiled))
   }
 }
