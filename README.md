@@ -38,15 +38,64 @@ To watch an updated map beside one that's laid out afresh each time, build the d
 
     stet build demo/main.stet -o tmp/demo && tmp/demo > tmp/demo.svg
 
+## Groups
+An item may name its group by a path of up to 100 names, outermost first. Each group has one rectangle, which its tiles cover exactly, with no margin or title bar.
+
+```stet
+import local/treemap { Item, Layout, Rect }
+
+fn main() {
+  layout = Layout.new(Rect.sized(600, 400), [
+    Item { id: "rent", weight: 300, group: ["home"] },
+    Item { id: "power", weight: 100, group: ["home", "bills"] },
+    Item { id: "bread", weight: 100, group: ["food"] },
+    Item { id: "tax", weight: 100 },
+  ])
+
+  update = layout.update([
+    Item { id: "rent", weight: 300, group: ["home"] },
+    Item { id: "power", weight: 100, group: ["home", "bills"] },
+    Item { id: "bread", weight: 100, group: ["food"] },
+    Item { id: "tax", weight: 100, group: ["home", "bills"] },
+  ])
+
+  for group in update.layout.groups() {
+    rect = group.rect
+    Console.print(
+      "{group.path.join("/")}: {rect.width()} x {rect.height()} at {rect.left},{rect.top}"
+    )
+  }
+
+  for move in update.moves {
+    if move.changed_group { Console.print("{move.id} changed group") }
+  }
+}
+```
+```text
+home: 500 x 400 at 0,0
+home/bills: 200 x 400 at 300,0
+food: 100 x 400 at 500,0
+tax changed group
+```
+
+- A group is known by its whole path, exists while any item is in it, and weighs their total. Its *members* are the items and groups directly in it. Ids are unique across the whole map, and may equal a group's name.
+- A new item or group splits off its space from a member of its own group. That may be a whole group, which shrinks as one block.
+- A group keeps its place even if all its members are replaced, or it weighs 0.
+- An item whose path changes is placed as a newcomer is. It's reported as one move, with `changed_group` set.
+- `max_flips` covers the whole map. A flip may carry whole groups, but never takes a tile into or out of one.
+
+A program that names no groups gets the layouts, reports and saves that it did before there were groups. If it has a `match` on every case of `ItemError` or `MapError`, or a pattern that lists every field of an `Item`, a `Placement`, a `Move` or an `Update`, that needs the new cases, or `..`.
+
 ## The calls
 | Call | What it does |
 |-|-|
 | `Layout.new(frame, items)` | Makes a first layout. It's at rest: an update with the same items and the default options moves nothing. |
-| `layout.update(items, options)` | Returns the next `layout`, with its `moves`, `arrivals`, `departures` and `flips`. `items` lists everything that's to be shown, in any order. The old layout is unchanged. |
+| `layout.update(items, options)` | Returns the next `layout`, with its `moves`, `arrivals`, `departures` and `flips`, and its `group_moves`, `group_arrivals` and `group_departures`. `items` lists everything that's to be shown, in any order. The old layout is unchanged. |
 | `layout.tiles()` | Returns each `item` with its `rect`. |
-| `move.distance()` | The mean distance that the tile's four corners traveled. `move.from` and `move.to` are what you'd animate between. |
-| `Layout.adopt(frame, placements)` | Takes over a map that another program made, from its ids and rectangles. They have to cover the frame, and come apart by straight cuts, so a pinwheel is refused. |
-| `layout.to_json()`, `Layout.from_json(text)` | Save a layout, and restore it exactly. |
+| `layout.groups()` | Returns each group's `path`, `weight` and `rect`, in the order of the tiles, each before those inside it. |
+| `move.distance()` | The mean distance that the tile's four corners traveled. `move.from` and `move.to` are what you'd animate between. A group's move has all three too. |
+| `Layout.adopt(frame, placements)` | Takes over a map that another program made, from its ids, rectangles and any groups. They have to cover the frame, and come apart by straight cuts that leave each group whole, so a pinwheel is refused. So is a group whose tiles don't fill one rectangle, which the error names. |
+| `layout.to_json()`, `Layout.from_json(text)` | Save a layout, and restore it exactly. A text in which a group is broken up is refused. |
 
 | Option | Default | Meaning |
 |-|-|-|
@@ -56,10 +105,10 @@ To watch an updated map beside one that's laid out afresh each time, build the d
 
 - Coordinates are whole numbers from 0 to 1,000,000. For fractions of a pixel, scale the frame up. A tile that weighs very little may be empty.
 - Weights are whole numbers that aren't negative. `Weight.of(n)` checks one that comes from outside. An item that weighs 0 has an empty tile, and keeps its place.
-- `new` and `update` fail with an `ItemError` if two items share an id, if all the weights are 0, or if their total doesn't fit in an Int. An empty list gives a layout with no tiles.
+- `new` and `update` fail with an `ItemError` if two items share an id, if a path has over 100 names, if all the weights are 0, or if their total doesn't fit in an Int. They also fail if the groups leave no way to keep the walls from nesting over 50,000 deep. An empty list gives a layout with no tiles.
 
 What can't be seen yet is placed for later, by a guess. Where a guess is far off, flips have to mend the shapes.
-- An item that weighs 0 when it's first placed, in a first layout or as a newcomer, is placed as if it will come to weigh the mean of the listed items that weigh something. Until then its tile is empty, and the other tiles are exactly those that you'd get without it.
+- An item that weighs 0 when it's first placed, in a first layout or as a newcomer, is placed as if it will come to weigh the mean of the listed items that weigh something, in any group. Until then its tile is empty, and the other tiles are exactly those that you'd get without it.
 - If the frame has no width or no height, a first layout is arranged, and newcomers are placed, exactly as in a frame of 1,000 by 1,000. The tiles are still empty, and inside the real frame.
 
 A flip takes out one wall and puts in another, and nothing outside the old wall's rectangle moves:
@@ -70,7 +119,7 @@ A flip takes out one wall and puts in another, and nothing outside the old wall'
     | |       |      |    a    |           | |   b   |      |    b    |
     +-+-------+      +---------+           +-+-------+      +---------+
 
-In bench/main.stet, an update takes under 1 ms for 1,000 tiles, 0.15 s for 100,000, and 2 s for a million. A first layout takes about half as long. Newcomers that weigh 0 can make either take up to twice its usual time.
+In bench/main.stet, an update takes about 1 ms for 1,000 tiles, 0.2 s for 100,000, and 2 s for a million. A first layout takes about half as long. Newcomers that weigh 0 can make either take up to twice its usual time. Groups that are a few levels deep make either take up to three or four times as long, and the most when many items arrive or change group.
 
 ## What's proved
 laws/ has the exact wording, and the claims are on the calls in treemap.stet.
@@ -79,31 +128,34 @@ Of every layout, however it was made:
 - Its tiles, if it has any, cover the frame exactly: no gap, no overlap and nothing outside. No two have the same id, and not all of them weigh 0.
 - A tile's area is its weight's share of the frame, give or take its width + its height + 2. That's about half a unit on each edge.
 - An item that weighs 0 has an empty tile.
+- Each group that has an item is listed once, with the total of its items' weights, and no other is. Its tiles cover its rectangle exactly, and no other tile overlaps it. A group that weighs 0 is empty. For `adopt` and `from_json`, that no group is broken up is checked on every call, and the check is proved right.
 - Its walls nest at most 50,000 deep.
 
 Of `new` and `update`:
-- Each item has exactly one tile, and there are no others. They refuse only the three kinds of list above.
-- Two tiles that stay, on opposite sides of a wall whose rectangle they're both in, keep those sides unless a flip touches them both. That holds whether or not they touch, and whatever else comes or goes. So with no flips, of any two tiles that stay, one was to the left of the other and still is, or was above it and still is.
-- Every tile is reported once, as a move, an arrival or a departure, in the order of the tiles. A move starts at its item's old tile and ends at its new one.
-- There are never more than `max_flips` flips. Each takes out one wall and puts in one. The block on one side of the old wall moves in with a block that faced it across that wall, every other wall keeps its tiles on their sides, and nothing outside the old wall's rectangle moves. That rectangle may be the whole frame.
+- Each item has exactly one tile, in its group, and there are no others. They refuse the four kinds of bad list above. They refuse no other list, except as too deep, and only if it has groups and over 50,001 items.
+- Two tiles that stay in their groups, on opposite sides of a wall whose rectangle they're both in, keep those sides unless a flip touches them both. That holds whether or not they touch, and whatever else comes or goes. So with no flips, of any two such tiles, one was to the left of the other and still is, or was above it and still is.
+- With no flips, a group that stays keeps its side of each wall too, against any such tile or group that isn't inside it or around it.
+- Every tile is reported once, as a move, an arrival or a departure, in the order of the tiles. A move starts at its item's old tile and ends at its new one, and is marked just if the item changed group. Every group is reported once too, in the same way.
+- There are never more than `max_flips` flips. Each takes out one wall and puts in one. The block on one side of the old wall moves in with a block that faced it across that wall, or across nothing more than blocks that weigh 0 and have a group in them. Every other wall keeps its tiles on their sides, and nothing outside the old wall's rectangle moves. That rectangle may be the whole frame.
 - The worst shape that a flip touches is thinner than `good_enough`, and the flip makes it strictly better. That leaves aside empty tiles that are owed less than one square unit. These two rules are checked on every flip, and what's proved is that the checks are right and that nothing gets around them.
-- In a layout from `new`, the items that weigh something have the same tiles as they would without those that weigh 0. In an update, the step that places newcomers which weigh 0 changes no tile that weighs something.
+- In a layout from `new`, the items that weigh something have the same tiles as they would without those that weigh 0. That leaves out lists that have groups and over 50,001 items. In an update, the step that splits members for newcomers which weigh 0 changes no tile that weighs something.
 - If every item weighs something, a layout from `new` is at rest. An update with the same items, in any order, and the default options makes no flip and returns the same layout.
-- If none of the old items stays, `update` returns the layout that `new` would, whatever its other options, and reports no flips.
+- If no item stays in its group, and no group stays, `update` returns the layout that `new` would, whatever its other options, and reports no flips.
 
 Of the other calls:
-- If `adopt` accepts a map, the layout has exactly the ids and rectangles that it was given, each weighing its area. If it blames a tile for a repeated id, no area or reaching outside the frame, it's right.
+- If `adopt` accepts a map, the layout has exactly the ids, rectangles and groups that it was given, each weighing its area. If it blames a tile for a repeated id, no area, too long a path or reaching outside the frame, it's right.
 - `from_json` restores exactly the layout that `to_json` saved. For any other text, it either fails or returns the layout that the text describes.
 
-None of the calls in the table above panics, unless it runs out of stack or memory. `new`, `update`, `tiles`, `adopt`, `to_json` and `from_json` always come to an end.
+None of the calls in the table above panics, unless it runs out of stack or memory. `new`, `update`, `tiles`, `groups`, `adopt`, `to_json` and `from_json` always come to an end.
 
 ## What's only tested
-- That `adopt` accepts every map that comes apart by straight cuts, and that it's right when it reports a gap, a pinwheel or too deep a map. The tests try every tiling of a 4 by 3 frame, and random larger ones. A script checks that a deep map takes about as long as a flat one.
+- That `adopt` accepts every map that comes apart by straight cuts that leave its groups whole, and that it's right when it reports a gap, a pinwheel, a broken group or too deep a map. The tests try every tiling of a 4 by 3 frame, with and without groups, and random larger ones. A script checks that a deep map takes about as long as a flat one.
 - That the stack is enough. The tests update the deepest maps that `adopt` and `from_json` allow, with the 64 MiB of stack that a native test gets. Where there's far less, as in a browser, a map that's thousands of walls deep may use it up.
-- That the distances are right.
+- That items are refused as too deep only if no choice of members would fit. The tests compare small maps with a search of every choice, and try maps at the limit.
+- That the distances are right, and the order in which groups are listed.
 - How good the choices are: that newcomers get suitable tiles, that flips are found and go to the thinnest tiles first, and that the map moves far less than one that's laid out afresh.
-- That newcomers which weigh 0 have no say in where an update puts the others, or in its flips, and that a first layout with such items is at rest too.
+- That newcomers which weigh 0 have no say in where an update puts the others, or in its flips, even if a group stays only for them, and that a flip passes no other empty group. Also that a first layout with such items is at rest too.
 - That both guesses are the ones described above, and that an update in an empty frame makes no flips.
-- That a first layout takes at most a few times as long as an update, which a script checks.
+- That a first layout takes at most a few times as long as an update, and an update with groups a few times as long as one without. Scripts check both.
 - That a stream of newcomers leaves a map shallow if they keep their weights or grow.
-- That a newcomer splits a tile that stays, and that the order of the items makes no difference.
+- That a newcomer splits a member that stays, that a group's new members are arranged afresh if none does, and that the order of the items makes no difference.
