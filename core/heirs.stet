@@ -31,15 +31,20 @@ pub fn heirs_of(items: [Item]) -> Heirs {
 
   var heirs = Heirs()
   for done, item in items {
+    invariant are_nested(heirs)
+
+    // An item that loses in its own group would lose in those around it too.
+    if item.group.is_empty() or is_outranked(item, heirs.get(item.group)) { continue }
+
     for last in 0..item.group.size {
       invariant are_among(heirs, items)
         and every other in items[..done] { has_heirs(heirs, other, other.group.size) }
-      invariant has_heirs(heirs, item, last)
+      invariant has_heirs(heirs, item, last) and are_nested(heirs)
 
       path = item.group[..last + 1]
-      if heirs.get(path) is some(heir) and not comes_before(item, heir) { continue }
-
-      heirs[path] = Heir { id: item.id, weight: item.weight }
+      if not is_outranked(item, heirs.get(path)) {
+        heirs[path] = Heir { id: item.id, weight: item.weight }
+      }
     }
   }
 
@@ -59,8 +64,18 @@ pub spec fn has_heirs(heirs: Heirs, item: Item, count: Int) -> Bool {
   }
 }
 
-fn comes_before(item: Item, heir: Heir) -> Bool {
-  item.weight > heir.weight or (item.weight == heir.weight and item.id < heir.id)
+// If a group has an heir, so have those around it.
+spec fn are_nested(heirs: Heirs) -> Bool {
+  every inner, _ in heirs {
+    every path: GroupPath {
+      if is_within(inner, path) and path.size > 0 { heirs.has(path) }
+    }
+  }
+}
+
+fn is_outranked(item: Item, rival: read Heir?) -> Bool {
+  rival is some(heir)
+    and (heir.weight > item.weight or (heir.weight == item.weight and heir.id < item.id))
 }
 
 // Nothing is left of the group at `path`, or of those around it that are over `level` groups deep.

@@ -39,7 +39,7 @@ pub fn reweigh(node: Node, heirs: Heirs, edit unplaced: Listings, outer: [Text] 
   spec before = unplaced
   kept = match node {
     :leaf(item) => {
-      stayer = take_stayer(item, edit unplaced).map(taken => Node.leaf(taken))
+      stayer = leaf_of(take_stayer(item, edit unplaced))
       proof keeping.leaf_is_kept(node, stayer, heirs, before)
       stayer
     }
@@ -60,7 +60,7 @@ pub fn reweigh(node: Node, heirs: Heirs, edit unplaced: Listings, outer: [Text] 
     return kept
   }
 
-  heir = take_heir(node.group(), outer.size, heirs, edit unplaced).map(taken => Node.leaf(taken))
+  heir = leaf_of(take_heir(node.group(), outer.size, heirs, edit unplaced))
   proof keeping.heir_is_kept(node, heir, outer, heirs, before)
   heir
 }
@@ -79,3 +79,6 @@ fn take_stayer(item: Item, edit unplaced: Listings) -> Item? {
 
   Item { id: item.id, weight: listing.weight, group: listing.group }
 }
+
+// Unlike `map`, this doesn't copy the item.
+fn leaf_of(take item: Item?) -> Node? { :leaf(try item) }
