@@ -5,7 +5,7 @@ import treemap { GroupPath, Item, Layout, Rect }
 
 const count = 100_000
 
-// It's about 2 while each level of groups goes over its own members a few times.
+// It's from 1.5 to 4 while each level of groups goes over its own members a few times.
 const most_slowdown = 6
 
 // Each tree of folders has about 10,000 groups.
@@ -45,29 +45,34 @@ fn changed(item: Item, at: Int, change: Change, folders: Folders, edit rng: rand
   }
 }
 
-// The best of two tries, since the machine may be busy.
-fn time_to_update(before: [Item], after: [Item]) -> Duration {
-  layout = Layout.new(Rect.sized(1_000_000, 600_000), before)
-  var best = forever
-  for _ in 0..2 {
-    start = Clock.monotonic()
-    _ = layout.update(after)
-    best = min(best, Clock.monotonic() - start)
-  }
-
-  best
+fn time_to_update(layout: Layout, items: [Item]) -> Duration {
+  start = Clock.monotonic()
+  _ = layout.update(items)
+  Clock.monotonic() - start
 }
 
-fn ungrouped(items: [Item]) -> List<Item> {
-  items.map(item => Item { id: item.id, weight: item.weight })
+// An item that changes group leaves its place and gets another. Without groups, that takes a new
+// id.
+fn ungrouped(item: Item, was: Item) -> Item {
+  Item { id: if item.group == was.group { item.id } else { "{item.id}+" }, weight: item.weight }
 }
 
 fn is_quick(folders: Folders, change: Change) -> Bool {
   var rng = random.new(1)
   before = List.filled_by(count, id => random_item(id, folders, edit rng))
   after = List.filled_by(count, at => changed(before[at], at, change, folders, edit rng))
-  (grouped, plain) =
-    (time_to_update(before, after), time_to_update(ungrouped(before), ungrouped(after)))
+  plain_after = List.filled_by(count, at => ungrouped(after[at], before[at]))
+  frame = Rect.sized(1_000_000, 600_000)
+  (layout, plain_layout) =
+    (Layout.new(frame, before), Layout.new(frame, before.map(item => ungrouped(item, item))))
+
+  // The best of three tries, taken in turn, since the machine may be busy.
+  var grouped = forever, plain = forever
+  for _ in 0..3 {
+    grouped = min(grouped, time_to_update(layout, after))
+    plain = min(plain, time_to_update(plain_layout, plain_after))
+  }
+
   Console.print("{change} in folders {folders}: {grouped}, and {plain} without")
   grouped < plain * most_slowdown
 }
