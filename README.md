@@ -119,7 +119,7 @@ A flip takes out one wall and puts in another, and nothing outside the old wall'
     | |       |      |    a    |           | |   b   |      |    b    |
     +-+-------+      +---------+           +-+-------+      +---------+
 
-In bench/main.stet, an update takes about 1 ms for 1,000 tiles, 0.2 s for 100,000, and 2 s for a million. A first layout takes about half as long. Newcomers that weigh 0 can make either take up to twice its usual time. Groups that are a few levels deep make either take up to three or four times as long, and the most when many items arrive or change group.
+In bench/main.stet, an update takes about 1 ms for 1,000 tiles, 0.2 s for 100,000, and 2 s for a million. A first layout takes about half as long. Newcomers that weigh 0 can make either take up to twice its usual time. Groups that are a few levels deep make either take about twice as long, or up to five times if every item is new.
 
 ## What's proved
 laws/ has the exact wording, and the claims are on the calls in treemap.stet.

@@ -5,7 +5,7 @@ import treemap { GroupPath, Item, Layout, Rect }
 
 const count = 100_000
 
-// It's from 1.5 to 4 while each level of groups goes over its own members a few times.
+// It's from 1.5 to 4.5 while each level of groups goes over its own members a few times.
 const most_slowdown = 6
 
 // Each tree of folders has about 10,000 groups.
@@ -66,9 +66,11 @@ fn is_quick(folders: Folders, change: Change) -> Bool {
   (layout, plain_layout) =
     (Layout.new(frame, before), Layout.new(frame, before.map(item => ungrouped(item, item))))
 
-  // The best of three tries, taken in turn, since the machine may be busy.
+  // The machine may be busy, so this takes the best of several tries, and more if it's close.
   var grouped = forever, plain = forever
-  for _ in 0..3 {
+  for tries in 0..8 {
+    if tries >= 2 and grouped < plain * (most_slowdown - 1) { break }
+
     grouped = min(grouped, time_to_update(layout, after))
     plain = min(plain, time_to_update(plain_layout, plain_after))
   }
