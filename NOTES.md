@@ -1,7 +1,7 @@
 # Notes
 
 ## Open questions about the spec
-- Is it enough that programs which name no groups compile, apart from those that list every field or every case? An item, a placement, a move and an update have new fields, with defaults, and `ItemError` and `MapError` have new cases. So a pattern that takes one of those records apart without `..`, or a `match` on one of those errors without `else`, needs one more line. Stet has no way around that but a second copy of every call and type, for maps with groups.
+- Is it right to refuse a new name that's in use? The ticket says that it may be any text. But if another item has that id, two tiles would share it, against rules 2 and 8. If another group has the new path, the two would become one, which breaks rule 12 unless they form one block, and rule 13 even then. So just those renamings are refused, even if the other item or group weighs 0. To swap two names, go by way of a third. To merge two groups, use an update.
 
 ## Rules that must always hold
 1. The tiles cover the frame exactly, with no gap, no overlap and nothing outside.
@@ -16,6 +16,8 @@
 10. If I update a first layout with the same items, frame and default options, nothing moves.
 11. An item that weighs 0 changes nothing that can be seen when it's placed.
 12. However a layout was made, each group's tiles cover its rectangle exactly, and no other tile overlaps it.
+13. Renaming moves nothing, and changes no weight.
+14. An update that lists a renamed item or group by its new name treats it as one that stayed, with no arrival, departure or change of group.
 
 ## Other rules that a user would notice
 - A wall divides one rectangle, its *room*, in two, and reaches no further. Only the tiles in that room have a side of it.
@@ -42,3 +44,4 @@
 - Where two walls cross in an adopted map, one goes through, and the other is two walls that slide separately. If both go right across their room, and neither would cut a group, it's the shorter that goes through.
 - If several groups of an adopted map don't fill a rectangle, the one whose path sorts first is named.
 - To protect the stack, `adopt` refuses rooms that nest more than 4,096 deep, and `from_json` walls that nest more than 50,000 deep. `update` stays within that limit too. Near it, a newcomer takes a shallower member than the one that suits it, and a flip that would pass it isn't made. That's so even if the tiles that would be too deep are newcomers that weigh 0, and there rule 8 outranks rule 11. If no choice of members keeps within the limit, the items are refused. Flips aren't used to make room.
+- A renaming of an id or a path that the layout doesn't have is refused as missing, even if the new name is the same, or is in use.
