@@ -10,6 +10,7 @@ import ./core/groups { groups_in }
 import ./core/heirs { heirs_of }
 import ./core/item_list { can_be_shown, items_of, by_id }
 import ./core/moves { compare, compare_groups }
+import ./core/rename
 import ./core/reweigh { reweigh }
 import ./core/saved
 import ./core/tree { Node, count_in, deepest_map, tiles_of }
@@ -53,6 +54,7 @@ pub type Placement = adopt.Placement
 pub type ItemError = item_list.ItemError
 pub type BadSave = saved.BadSave
 pub type MapError = adopt.MapError
+pub type RenameError = rename.RenameError
 
 // A rectangle's long side over its short one.
 pub type Ratio = F64 where it >= 1.0
@@ -189,6 +191,12 @@ pub fn Layout.groups(self) -> List<Group> {
   proof grouping.lists_all_groups(root, Room.of(@frame))
   proof grouping.weightless_are_empty(root, Room.of(@frame), 0)
   groups_in(root, Room.of(@frame))
+}
+
+// Returns the layout in which the item `id` is called `new_id`, which no other item may be. Nothing
+// moves, and an update that lists it by its new id treats it as one that stayed.
+pub fn Layout.rename_item(self, id: Str, new_id: Str) -> Layout fails RenameError {
+  Layout { frame: @frame, root: rename.rename_item(@root, id, new_id) }
 }
 
 // Returns the layout for `items`, which lists everything that's to be shown, in any order.
