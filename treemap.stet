@@ -199,6 +199,13 @@ pub fn Layout.rename_item(self, id: Str, new_id: Str) -> Layout fails RenameErro
   Layout { frame: @frame, root: rename.rename_item(@root, id, new_id) }
 }
 
+// Returns the layout in which `new_name` replaces the last name in the group's `path`, there and in
+// the paths of all that's inside it. No other group may have the new path. Nothing moves, and an
+// update that uses the new paths treats the group and its contents as having stayed.
+pub fn Layout.rename_group(self, path: [Text], new_name: Str) -> Layout fails RenameError {
+  Layout { frame: @frame, root: rename.rename_group(@root, path, new_name) }
+}
+
 // Returns the layout for `items`, which lists everything that's to be shown, in any order.
 pub fn Layout.update(self, items: [Item], options: Options = Options {}) -> Update fails ItemError {
   claim if succeeds { can_be_shown(items) }

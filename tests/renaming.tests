@@ -1,7 +1,7 @@
 // Renaming moves nothing, and what's renamed stays in the next update.
 import random
-import treemap { Item, Layout, Move, Options, Rect, RenameError, Update, Weight }
-import ./helpers { expect_sound, filed, random_weight, rect, rows, shaken }
+import treemap { Group, Item, Layout, Move, Options, Rect, RenameError, Update, Weight }
+import ./helpers { expect_sound, filed, grid, path_of, random_weight, rect, rect_of, rows, shaken }
 
 const no_flips = Options { max_flips: 0 }
 
@@ -64,7 +64,86 @@ test "an item may take the id that it has, or a group's name" {
   expect budget().rename_item("rent", "home").groups() == budget().groups()
 }
 
+test "a renamed group keeps its rectangle, and stays in an update that uses its new name" {
+  layout = rows().rename_group(["top"], "upper")
+  expect layout.tiles().map(tile => tile.item.id) == ["a", "b", "c", "d"]
+  expect rects_in(layout) == rects_in(rows())
+  expect layout.groups() == [
+    Group { path: ["upper"], weight: 80_000, rect: rect(0, 0, 400, 200) },
+    Group { path: ["bottom"], weight: 80_000, rect: rect(0, 200, 400, 400) },
+  ]
+
+  items = filed([("upper/a", 3), ("upper/b", 1), ("bottom/c", 1), ("bottom/d", 3)])
+  update = layout.update(items, no_flips)
+  expect rect_of(update.layout, "a") == rect(0, 0, 300, 200)
+  expect rect_of(update.layout, "d") == rect(100, 200, 400, 400)
+  expect update.moves.size == 4 and update.group_moves.size == 2
+  expect_all_stay(update)
+}
+
+test "the paths inside a renamed group change to match, and no others do" {
+  layout = budget().rename_group(["home", "bills"], "utilities").rename_group(["home"], "house")
+  expect_sound(layout, filed([
+    ("house/rent", 300),
+    ("house/utilities/power", 60),
+    ("house/utilities/water", 40),
+    ("food/bread", 100),
+    ("food/bills/tab", 50),
+    ("gifts/tips", 0),
+    ("tax", 50),
+  ]))
+  expect rects_in(layout) == rects_in(budget())
+  expect Layout.from_json(layout.to_json()) == layout
+
+  back = layout.rename_group(["house"], "home").rename_group(["home", "utilities"], "bills")
+  expect back == budget() and back.to_json() == budget().to_json()
+}
+
+test "a renamed item and group that weigh 0 keep their places" {
+  layout = budget().rename_group(["gifts"], "presents").rename_item("tips", "")
+  others = budget_items.filter(item => item.id != "tips")
+  update = layout.update(others + [Item { id: "", weight: 100, group: ["presents"] }], no_flips)
+  expect rects_in(update.layout)
+    == rects_in(budget().update(others + filed([("gifts/tips", 100)]), no_flips).layout)
+  expect_all_stay(update)
+}
+
+test "a path that the layout doesn't have is refused" {
+  path = path_of(each("bills", "tax", "", "home/rent", "home/bills/power", "bills/home"))
+  new_name = each("other", "bills", "food")
+  expect budget().rename_group(path, new_name) fails :unknown_group(path)
+  expect Layout.new(Rect.sized(600, 400), []).rename_group(path, new_name) fails :unknown_group(
+    path
+  )
+}
+
+test "a group can't take another's path, even if they're side by side or one weighs 0" {
+  expect rows().rename_group(["top"], "bottom") fails :path_in_use(["bottom"])
+  expect budget().rename_group(["home"], "gifts") fails :path_in_use(["gifts"])
+  expect budget().rename_group(["gifts"], "food") fails :path_in_use(["food"])
+  expect grid(["x/p/a", "x/q/b", "x/r/s/c", "x/d"])
+    .rename_group(["x", "p"], "r") fails :path_in_use(["x", "r"])
+}
+
+test "a group may take the name that it has, an item's id, or the name of a group elsewhere" {
+  expect budget().rename_group(["food"], "food") == budget()
+  (path, new_name) = each(("home", "tax"), ("home", "bills"), ("home/bills", "food"))
+  expect rects_in(budget().rename_group(path_of(path), new_name)) == rects_in(budget())
+}
+
+test "any name in the longest path may be replaced" {
+  layout = Layout.new(Rect.sized(600, 400), filed([("x/".repeat(100) + "a", 1), ("b", 1)]))
+  size = each(1, 50, 100)
+  expect_sound(
+    layout.rename_group(List.filled(size, Text("x")), "y"),
+    filed([("x/".repeat(size - 1) + "y/" + "x/".repeat(100 - size) + "a", 1), ("b", 1)]),
+  )
+}
+
 test "a refusal names what it's about" {
+  expect "{RenameError.unknown_group(["home", "tax"])}" == "no group has the path home/tax"
+  expect "{RenameError.unknown_group([])}" == "the empty path isn't a group"
+  expect "{RenameError.path_in_use(["food"])}" == "another group already has the path food"
   expect "{RenameError.unknown_id("home")}" == "no item has the id home"
   expect "{RenameError.id_in_use("rent")}" == "another item already has the id rent"
 }
@@ -119,4 +198,42 @@ test "any item may take any id that's free, and nothing else changes" (
     expect_renamed(before, after, renamed, edit rng)
     expect after.rename_item(new_id, id) == before
   }
+}
+
+test "any group may take any name that's free, and nothing else changes" (
+  seed: u32,
+  frame: Rect,
+  text: Text,
+) {
+  var rng = random.new(seed)
+  before = drawn_layout(edit rng, frame)
+  (items, groups) = (items_in(before), before.groups())
+  path = rng.choice(groups)?.path else return
+  for new_name in [text, "{rng.below(3)}"] {
+    new_path = path[..path.size - 1] + [new_name]
+    if new_path != path and groups.any(group => group.path == new_path) {
+      expect before.rename_group(path, new_name) fails :path_in_use(new_path)
+      continue
+    }
+
+    after = before.rename_group(path, new_name)
+    renamed = items.map(item => if item.group.starts_with(path) {
+      Item { ..item, group: new_path + item.group[path.size..] }
+    } else {
+      item
+    })
+
+    expect_renamed(before, after, renamed, edit rng)
+    expect after.rename_group(new_path, path[path.size - 1]) == before
+  }
+}
+
+test "a first layout is still at rest after renamings, though ties went by the old names" (
+  seed: u32,
+) {
+  var rng = random.new(seed)
+  items = shaken(edit rng, []).map(item => Item { ..item, weight: 1 + rng.below(2) })
+  var layout = Layout.new(Rect.sized(600, 400), items).rename_item("0", "z")
+  if layout.groups().first() is some(group) { layout = layout.rename_group(group.path, "z") }
+  expect layout.update(items_in(layout)).layout == layout
 }
