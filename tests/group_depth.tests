@@ -55,3 +55,11 @@ test "a newcomer takes a shallow member of its group if the one that suits it is
   (layout, items) = deep_row(filed([("g/a", 1), ("g/b", 1 << 30), ("g/c", 1 << 30)]), 0)
   expect_fits(layout, items + filed([("g/d", 1 << 30)]))
 }
+
+test "the deepest tile and group may be renamed" {
+  set_time_limit(120s)
+  (layout, items) = deep_row(filed([("g/a", 1)]), 0)
+  renamed = layout.rename_item("a", "b").rename_group(["g"], "h")
+  expect renamed.tiles().map(tile => tile.item) == items[..50_000] + filed([("h/b", 1)])
+  expect renamed.tiles().map(tile => tile.rect) == layout.tiles().map(tile => tile.rect)
+}
