@@ -24,7 +24,10 @@ import ./laws/improvement { are_needed, lead_to }
 import ./laws/keeping
 import ./laws/locality { are_local, only_flips_cross }
 import ./laws/places
-import ./laws/reports { are_all_moves, are_group_moves, are_true, groups_only_in, only_in }
+import ./laws/renaming { is_new_path, is_renamed }
+import ./laws/reports {
+  are_all_moves, are_group_moves, are_true, groups_only_in, has_id, has_path, only_in,
+}
 import ./laws/rest { is_at_rest }
 import ./laws/saving
 import ./laws/sides { has_same_ids }
@@ -196,14 +199,54 @@ pub fn Layout.groups(self) -> List<Group> {
 // Returns the layout in which the item `id` is called `new_id`, which no other item may be. Nothing
 // moves, and an update that lists it by its new id treats it as one that stayed.
 pub fn Layout.rename_item(self, id: Str, new_id: Str) -> Layout fails RenameError {
-  Layout { frame: @frame, root: rename.rename_item(@root, id, new_id) }
+  claim succeeds == (has_id(@tiles(), id) and (new_id == id or not has_id(@tiles(), new_id)))
+  claim if fails error {
+    error == if has_id(@tiles(), id) { :id_in_use(new_id) } else { :unknown_id(id) }
+  }
+
+  claim if succeeds and new_id == id { result == self }
+  claim if succeeds and new_id != id {
+    result.frame == @frame and is_renamed(@root, result.root, @frame, :item(id, new_id))
+  }
+
+  claim never panics except ["deep recursion"]
+  claim terminates
+
+  proof renaming.lists_what_it_holds(@root, @frame)
+  root = rename.rename_item(@root, id, new_id)
+  proof renaming.keeps_rules(@root, root, @frame, :item(id, new_id))
+  Layout { frame: @frame, root }
 }
 
 // Returns the layout in which `new_name` replaces the last name in the group's `path`, there and in
 // the paths of all that's inside it. No other group may have the new path. Nothing moves, and an
 // update that uses the new paths treats the group and its contents as having stayed.
 pub fn Layout.rename_group(self, path: [Text], new_name: Str) -> Layout fails RenameError {
-  Layout { frame: @frame, root: rename.rename_group(@root, path, new_name) }
+  spec is_taken = any group in @groups() {
+    group.path != path and is_new_path(path, group.path, :group(path, new_name))
+  }
+
+  claim succeeds == (has_path(@groups(), path) and not is_taken)
+  claim if fails error {
+    if has_path(@groups(), path) {
+      error is :path_in_use(other) and is_new_path(path, other, :group(path, new_name))
+    } else {
+      error == :unknown_group(path)
+    }
+  }
+
+  claim if succeeds and path.last() == new_name { result == self }
+  claim if succeeds and path.last() != new_name {
+    result.frame == @frame and is_renamed(@root, result.root, @frame, :group(path, new_name))
+  }
+
+  claim never panics except ["deep recursion"]
+  claim terminates
+
+  proof renaming.lists_what_it_holds(@root, @frame)
+  root = rename.rename_group(@root, path, new_name)
+  proof renaming.keeps_rules(@root, root, @frame, :group(path, new_name))
+  Layout { frame: @frame, root }
 }
 
 // Returns the layout for `items`, which lists everything that's to be shown, in any order.

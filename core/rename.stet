@@ -1,4 +1,7 @@
 // Gives an item a new id, or a group a new name. The walls and the weights stay, so nothing moves.
+import ../laws/places { holds }
+import ../laws/renaming { Renaming, is_free, is_new_map }
+import ../laws/sides { uses_of }
 import ./group_path { GroupPath }
 import ./item_list { Item }
 import ./tree { Node, join }
@@ -22,7 +25,14 @@ RenameError is Shown {
 }
 
 pub fn rename_item(root: Node?, id: Str, new_id: Str) -> Node fails RenameError {
+  claim if succeeds and new_id != id {
+    root is some(node)
+      and is_new_map(node, result, :item(id, new_id))
+      and is_free(node, :item(id, new_id))
+  }
+
   node = root else fail :unknown_id(id)
+  proof renaming.id_is_free(node, id, new_id)
   if not has_item(node, id) { fail :unknown_id(id) }
   if new_id == id { return node }
   if has_item(node, new_id) { fail :id_in_use(new_id) }
@@ -31,6 +41,8 @@ pub fn rename_item(root: Node?, id: Str, new_id: Str) -> Node fails RenameError 
 }
 
 fn has_item(node: Node, id: Str) -> Bool {
+  claim result == (uses_of(node, id) > 0)
+
   match node {
     :leaf(item) => item.id == id
     :wall(wall) => has_item(wall.first, id) or has_item(wall.second, id)
@@ -38,6 +50,8 @@ fn has_item(node: Node, id: Str) -> Bool {
 }
 
 fn with_id(node: Node, id: Str, new_id: Str) -> Node {
+  claim is_new_map(node, result, :item(id, new_id))
+
   match node {
     :leaf(item) => if item.id == id { :leaf(Item { ..item, id: new_id }) } else { node }
     :wall(wall) =>
@@ -46,6 +60,12 @@ fn with_id(node: Node, id: Str, new_id: Str) -> Node {
 }
 
 pub fn rename_group(root: Node?, path: [Text], new_name: Str) -> Node fails RenameError {
+  claim if succeeds and path.last() != new_name {
+    root is some(node)
+      and is_new_map(node, result, :group(path, new_name))
+      and is_free(node, :group(path, new_name))
+  }
+
   node = root else fail :unknown_group(path)
   if path.is_empty() or not has_group(node, path) { fail :unknown_group(path) }
 
@@ -55,10 +75,13 @@ pub fn rename_group(root: Node?, path: [Text], new_name: Str) -> Node fails Rena
   // The two groups would become one, whose tiles needn't even fill a rectangle.
   if has_group(node, new_path) { fail :path_in_use(new_path) }
 
+  proof renaming.path_is_free(node, path, new_name, new_path)
   with_name(node, path, new_name)
 }
 
 fn has_group(node: Node, path: [Text]) -> Bool {
+  claim result == holds(node, :group(path))
+
   match node {
     :leaf(item) => item.group.starts_with(path)
     :wall(wall) => has_group(wall.first, path) or has_group(wall.second, path)
@@ -66,6 +89,9 @@ fn has_group(node: Node, path: [Text]) -> Bool {
 }
 
 fn with_name(node: Node, path: [Text], new_name: Str) -> Node {
+  proved require not path.is_empty()
+  claim is_new_map(node, result, :group(path, new_name))
+
   match node {
     :leaf(item) => if item.group.starts_with(path) {
       :leaf(Item { ..item, group: with_name_at(item.group, path.size - 1, new_name) })
