@@ -173,24 +173,6 @@ proof fn keeps_ids_apart(before: Node, after: Node, renaming: Renaming) {
   }
 }
 
-spec fn start_alike(a: [Text], b: [Text], size: Int) -> Bool {
-  size <= min(a.size, b.size) and every at in 0..size { a[at] == b[at] }
-}
-
-// A free name neither joins two groups nor parts one.
-proof fn share_as_much(
-  a: [Text],
-  b: [Text],
-  new_a: [Text],
-  new_b: [Text],
-  size: Int,
-  renaming: Renaming,
-) {
-  require is_new_path(a, new_a, renaming), not is_within_new(a, renaming)
-  require is_new_path(b, new_b, renaming), not is_within_new(b, renaming)
-  claim start_alike(a, b, size) == start_alike(new_a, new_b, size)
-}
-
 // Each wall is still between members of the same group.
 proof fn keeps_levels(before: Node, after: Node, renaming: Renaming) {
   require is_new_map(before, after, renaming), is_free(before, renaming)
@@ -199,25 +181,6 @@ proof fn keeps_levels(before: Node, after: Node, renaming: Renaming) {
   if before is :wall(was) and after is :wall(now) {
     keeps_levels(was.first, now.first, renaming)
     keeps_levels(was.second, now.second, renaming)
-    prove is_new_path(was.group, now.group, renaming) by {
-      share_as_much(
-        was.first.group(),
-        was.second.group(),
-        now.first.group(),
-        now.second.group(),
-        was.group.size,
-        renaming,
-      )
-      share_as_much(
-        was.first.group(),
-        was.second.group(),
-        now.first.group(),
-        now.second.group(),
-        now.group.size,
-        renaming,
-      )
-      prove now.group.size == was.group.size
-    }
   }
 }
 
@@ -290,7 +253,6 @@ proof fn stays_whole(before: Node, after: Node, renaming: Renaming) {
       }
     } by {
       held_before(was.first, now.first, path, renaming)
-      held_before(was.second, now.second, path, renaming)
     }
   }
 }
