@@ -46,5 +46,7 @@ fn main() {
     (filed, refiled) = (in_folders(items), in_folders(drifted))
     grouped = timed("first layout, in groups", () => Layout.new(frame, filed))
     _ = timed("update, 1% new, in groups", () => grouped.update(refiled))
+    _ = timed("rename an item, in groups", () => grouped.rename_item("item 0", "renamed"))
+    _ = timed("rename a group", () => grouped.rename_group(["0"], "renamed"))
   }
 }
