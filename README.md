@@ -86,11 +86,52 @@ tax changed group
 
 A program that names no groups gets the layouts, reports and saves that it did before there were groups. If it has a `match` on every case of `ItemError` or `MapError`, or a pattern that lists every field of an `Item`, a `Placement`, a `Move` or an `Update`, that needs the new cases, or `..`.
 
+## Renaming
+An update can't tell a new name from a newcomer. So tell the layout first, and then update the layout that you get back.
+
+```stet
+import local/treemap { Item, Layout, Rect }
+
+fn main() {
+  layout = Layout.new(Rect.sized(600, 400), [
+    Item { id: "rent", weight: 300, group: ["home"] },
+    Item { id: "power", weight: 100, group: ["home", "bills"] },
+    Item { id: "tax", weight: 200 },
+  ])
+
+  renamed = layout.rename_item("tax", "income tax").rename_group(["home", "bills"], "utilities")
+  update = renamed.update([
+    Item { id: "rent", weight: 300, group: ["home"] },
+    Item { id: "power", weight: 100, group: ["home", "utilities"] },
+    Item { id: "income tax", weight: 200 },
+  ])
+
+  for move in update.moves { Console.print("{move.id} moved {move.distance()}") }
+  for move in update.group_moves { Console.print("{move.path.join("/")} moved {move.distance()}") }
+}
+```
+```text
+rent moved 0
+power moved 0
+income tax moved 0
+home moved 0
+home/utilities moved 0
+```
+
+Nothing moves, and from then on the layout and its saves know only the new name. That may be any text that's free, and the name that it already has gives the same layout. Otherwise the call fails with a `RenameError`:
+
+| Error | Meaning |
+|-|-|
+| `unknown_id(id)`, `unknown_group(path)` | The layout has no such item or group. The empty path isn't a group. |
+| `id_in_use(id)`, `path_in_use(path)` | Another item has the new id, or another group has the new path. To swap two names, go by way of a third. To merge two groups, use an update. |
+
 ## The calls
 | Call | What it does |
 |-|-|
 | `Layout.new(frame, items)` | Makes a first layout. It's at rest: an update with the same items and the default options moves nothing. |
 | `layout.update(items, options)` | Returns the next `layout`, with its `moves`, `arrivals`, `departures` and `flips`, and its `group_moves`, `group_arrivals` and `group_departures`. `items` lists everything that's to be shown, in any order. The old layout is unchanged. |
+| `layout.rename_item(id, new_id)` | Returns the layout in which the item has the new id. The old layout is unchanged. |
+| `layout.rename_group(path, new_name)` | The same for a group. The new name replaces the last one in its path, and the paths inside it change to match. |
 | `layout.tiles()` | Returns each `item` with its `rect`. |
 | `layout.groups()` | Returns each group's `path`, `weight` and `rect`, in the order of the tiles, each before those inside it. |
 | `move.distance()` | The mean distance that the tile's four corners traveled. `move.from` and `move.to` are what you'd animate between. A group's move has all three too. |
@@ -119,7 +160,7 @@ A flip takes out one wall and puts in another, and nothing outside the old wall'
     | |       |      |    a    |           | |   b   |      |    b    |
     +-+-------+      +---------+           +-+-------+      +---------+
 
-In bench/main.stet, an update takes about 1 ms for 1,000 tiles, 0.2 s for 100,000, and 2 s for a million. A first layout takes about half as long. Newcomers that weigh 0 can make either take up to twice its usual time. Groups that are a few levels deep make either take about twice as long, or up to five times if every item is new.
+In bench/main.stet, an update takes about 1 ms for 1,000 tiles, 0.2 s for 100,000, and 2 s for a million. A first layout takes about half as long. Newcomers that weigh 0 can make either take up to twice its usual time. Groups that are a few levels deep make either take about twice as long, or up to five times if every item is new. A renaming goes over the whole map, and takes from a tenth to a third as long as an update.
 
 ## What's proved
 laws/ has the exact wording, and the claims are on the calls in treemap.stet.
@@ -142,20 +183,26 @@ Of `new` and `update`:
 - If every item weighs something, a layout from `new` is at rest. An update with the same items, in any order, and the default options makes no flip and returns the same layout.
 - If no item stays in its group, and no group stays, `update` returns the layout that `new` would, whatever its other options, and reports no flips.
 
+Of `rename_item` and `rename_group`:
+- The frame and the walls stay as they are, and every tile and group keeps its rectangle, its weight and its place in the order. Only the one id changes, or the one name in the paths of the group and of all that's inside it. The name that it already has gives the same layout.
+- They refuse just what's missing and what's in use, and the error says which, and names it.
+- If the next update lists an item by its new id and path, it reports a move from the item's old tile, and no arrival, departure or change of group for it. So it does for a group that has an item under its new path.
+
 Of the other calls:
 - If `adopt` accepts a map, the layout has exactly the ids, rectangles and groups that it was given, each weighing its area. If it blames a tile for a repeated id, no area, too long a path or reaching outside the frame, it's right.
 - `from_json` restores exactly the layout that `to_json` saved. For any other text, it either fails or returns the layout that the text describes.
 
-None of the calls in the table above panics, unless it runs out of stack or memory. `new`, `update`, `tiles`, `groups`, `adopt`, `to_json` and `from_json` always come to an end.
+None of the calls in the table above panics, unless it runs out of stack or memory. `new`, `update`, `rename_item`, `rename_group`, `tiles`, `groups`, `adopt`, `to_json` and `from_json` always come to an end.
 
 ## What's only tested
 - That `adopt` accepts every map that comes apart by straight cuts that leave its groups whole, and that it's right when it reports a gap, a pinwheel, a broken group or too deep a map. The tests try every tiling of a 4 by 3 frame, with and without groups, and random larger ones. A script checks that a deep map takes about as long as a flat one.
-- That the stack is enough. The tests update the deepest maps that `adopt` and `from_json` allow, with the 64 MiB of stack that a native test gets. Where there's far less, as in a browser, a map that's thousands of walls deep may use it up.
+- That the stack is enough. The tests update the deepest maps that `adopt` and `from_json` allow, and rename in the deepest of all, with the 64 MiB of stack that a native test gets. Where there's far less, as in a browser, a map that's thousands of walls deep may use it up.
 - That items are refused as too deep only if no choice of members would fit. The tests compare small maps with a search of every choice, and try maps at the limit.
 - That the distances are right, and the order in which groups are listed.
 - How good the choices are: that newcomers get suitable tiles, that flips are found and go to the thinnest tiles first, and that the map moves far less than one that's laid out afresh.
 - That newcomers which weigh 0 have no say in where an update puts the others, or in its flips, even if a group stays only for them, and that a flip passes no other empty group. Also that a first layout with such items is at rest too.
 - That both guesses are the ones described above, and that an update in an empty frame makes no flips.
-- That a first layout takes at most a few times as long as an update, and an update with groups a few times as long as one without. Scripts check both.
+- That a first layout takes at most a few times as long as an update, an update with groups a few times as long as one without, and a renaming no longer than an update. Scripts check all three.
+- That after a renaming, an update with no newcomers gives the rectangles that it would have given under the old names, and that a first layout is still at rest.
 - That a stream of newcomers leaves a map shallow if they keep their weights or grow.
 - That a newcomer splits a member that stays, that a group's new members are arranged afresh if none does, and that the order of the items makes no difference.
