@@ -173,15 +173,22 @@ Of every layout, however it was made:
 - Its walls nest at most 50,000 deep.
 
 Of `new` and `update`:
-- Each item has exactly one tile, in its group, and there are no others. They refuse the four kinds of bad list above. They refuse no other list, except as too deep, and only if it has groups and over 50,001 items.
-- Two tiles that stay in their groups, on opposite sides of a wall whose rectangle they're both in, keep those sides unless a flip touches them both. That holds whether or not they touch, and whatever else comes or goes. So with no flips, of any two such tiles, one was to the left of the other and still is, or was above it and still is.
-- With no flips, a group that stays keeps its side of each wall too, against any such tile or group that isn't inside it or around it.
+- Each item has exactly one tile, in its group, and there are no others.
+- They refuse a list that has a repeated id, too long a path, only weights of 0 or too large a total, and accept any other, apart from the large lists below. Which error they give is only tested.
+- Two tiles that stay in their groups keep their sides of the wall between them, unless a flip touches them both. That holds however far apart they are, and whatever else comes or goes. So with no flips, one was to the left of the other and still is, or was above it and still is.
+- With no flips, a group that stays keeps its side too, against each tile or group that stays and isn't inside it or around it.
 - Every tile is reported once, as a move, an arrival or a departure, in the order of the tiles. A move starts at its item's old tile and ends at its new one, and is marked just if the item changed group. Every group is reported once too, in the same way.
-- There are never more than `max_flips` flips. Each takes out one wall and puts in one. The block on one side of the old wall moves in with a block that faced it across that wall, or across nothing more than blocks that weigh 0 and have a group in them. Every other wall keeps its tiles on their sides, and nothing outside the old wall's rectangle moves. That rectangle may be the whole frame.
-- The worst shape that a flip touches is thinner than `good_enough`, and the flip makes it strictly better. That leaves aside empty tiles that are owed less than one square unit. These two rules are checked on every flip, and what's proved is that the checks are right and that nothing gets around them.
-- In a layout from `new`, the items that weigh something have the same tiles as they would without those that weigh 0. That leaves out lists that have groups and over 50,001 items. In an update, the step that splits members for newcomers which weigh 0 changes no tile that weighs something.
+- Items that weigh 0 make no difference to the other tiles of a layout from `new`. For an update, it's only proved that making room for them changes no tile that weighs something.
 - If every item weighs something, a layout from `new` is at rest. An update with the same items, in any order, and the default options makes no flip and returns the same layout.
 - If no item stays in its group, and no group stays, `update` returns the layout that `new` would, whatever its other options, and reports no flips.
+
+Less is proved of a list that has groups and over 50,001 items. It may be refused as too deep, even by an update that changes nothing, and items that weigh 0 aren't proved to make no difference to it.
+
+Of flips:
+- An update never makes more than `max_flips`.
+- Each takes out one wall and puts in one. It *touches* the tiles in the rectangle that the old wall divided, which may be the whole frame, and no other tile moves.
+- The tiles on one side of the old wall move in, as one block, with a block that faced them across it. The only thing that they may pass is a block that weighs 0 and has a group in it. Every other wall keeps its tiles on their sides.
+- The worst shape that a flip touches isn't `good_enough`, and the flip makes it strictly better. An empty tile whose share of the frame is under one square unit doesn't count. This rule is checked on every flip, and what's proved is that the check is right and that nothing gets around it.
 
 Of `rename_item` and `rename_group`:
 - The frame and the walls stay as they are, and every tile and group keeps its rectangle, its weight and its place in the order. Only the one id changes, or the one name in the paths of the group and of all that's inside it. The name that it already has gives the same layout.
@@ -192,7 +199,7 @@ Of the other calls:
 - If `adopt` accepts a map, the layout has exactly the ids, rectangles and groups that it was given, each weighing its area. If it blames a tile for a repeated id, no area, too long a path or reaching outside the frame, it's right.
 - `from_json` restores exactly the layout that `to_json` saved. For any other text, it either fails or returns the layout that the text describes.
 
-None of the calls in the table above panics, unless it runs out of stack or memory. `new`, `update`, `rename_item`, `rename_group`, `tiles`, `groups`, `adopt`, `to_json` and `from_json` always come to an end.
+None of the calls in the table above panics, unless it runs out of stack or memory. `new`, `update`, `rename_item`, `rename_group`, `tiles`, `groups`, `adopt`, `to_json` and `from_json` always come to an end, though nothing is proved about how soon.
 
 ## What's only tested
 - That `adopt` accepts every map that comes apart by straight cuts that leave its groups whole, and that it's right when it reports a gap, a pinwheel, a broken group or too deep a map. The tests try every tiling of a 4 by 3 frame, with and without groups, and random larger ones. A script checks that a deep map takes about as long as a flat one.
