@@ -1,7 +1,7 @@
 # Notes
 
 ## Open questions about the spec
-- Is it right to refuse a new name that's in use? The ticket says that it may be any text. But if another item has that id, two tiles would share it, against rules 2 and 8. If another group has the new path, the two would become one, which breaks rule 12 unless they form one block, and rule 13 even then. So just those renamings are refused, even if the other item or group weighs 0. To swap two names, go by way of a third. To merge two groups, use an update.
+None.
 
 ## Rules that must always hold
 1. The tiles cover the frame exactly, with no gap, no overlap and nothing outside.

@@ -123,7 +123,7 @@ Nothing moves, and from then on the layout and its saves know only the new name.
 | Error | Meaning |
 |-|-|
 | `unknown_id(id)`, `unknown_group(path)` | The layout has no such item or group. The empty path isn't a group. |
-| `id_in_use(id)`, `path_in_use(path)` | Another item has the new id, or another group has the new path. To swap two names, go by way of a third. To merge two groups, use an update. |
+| `id_in_use(id)`, `path_in_use(path)` | Another item has the new id, or another group has the new path, even if it weighs 0. To swap two names, go by way of a third. To merge two groups, use an update. |
 
 ## The calls
 | Call | What it does |
