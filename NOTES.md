@@ -18,6 +18,7 @@ None.
 12. However a layout was made, each group's tiles cover its rectangle exactly, and no other tile overlaps it.
 13. Renaming moves nothing, and changes no weight.
 14. An update that lists a renamed item or group by its new name treats it as one that stayed, with no arrival, departure or change of group.
+15. No flip makes a tile thin for the sake of one under a twentieth of its weight, even in a first layout.
 
 ## Other rules that a user would notice
 - A wall divides one rectangle, its *room*, in two, and reaches no further. Only the tiles in that room have a side of it.

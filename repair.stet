@@ -5,7 +5,7 @@ import ./core/item_list { Item }
 import ./core/tree { Node, deepest_map }
 import ./laws/area
 import ./laws/grouping { is_whole }
-import ./laws/improvement { are_needed, lead_to }
+import ./laws/improvement { are_fair, are_needed, lead_to }
 import ./laws/locality { are_local, are_steps }
 import ./laws/rest { is_at_rest }
 import ./search/flips { propose_flips }
@@ -41,6 +41,7 @@ pub fn repair(
   claim result.0.depth() <= max(root.depth(), deepest_map)
   claim lead_to(result.1, root.laid_out(Room.of(frame)), result.0.laid_out(Room.of(frame)), frame)
   claim are_needed(result.1, root.laid_out(Room.of(frame)), frame, good_enough)
+  claim are_fair(result.1, root.laid_out(Room.of(frame)), frame, good_enough)
   claim are_local(result.1, root, result.0, frame)
   claim every item: Item { result.0.count_of(item) == root.count_of(item) }
 

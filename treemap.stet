@@ -20,7 +20,7 @@ import ./laws/cover
 import ./laws/filling { have_no_groups }
 import ./laws/group_sides
 import ./laws/grouping { are_whole, groups_of }
-import ./laws/improvement { are_needed, lead_to }
+import ./laws/improvement { are_fair, are_needed, lead_to }
 import ./laws/keeping
 import ./laws/locality { are_local, only_flips_cross }
 import ./laws/places
@@ -283,12 +283,9 @@ pub fn Layout.update(self, items: [Item], options: Options = Options {}) -> Upda
 
   claim if succeeds {
     frame = result.layout.frame
-    are_needed(
-      result.flips,
-      tiles_of(@refitted(frame, items).root, frame),
-      frame,
-      options.good_enough,
-    )
+    unflipped = tiles_of(@refitted(frame, items).root, frame)
+    are_needed(result.flips, unflipped, frame, options.good_enough)
+      and are_fair(result.flips, unflipped, frame, options.good_enough)
   }
 
   claim if succeeds {

@@ -10,7 +10,7 @@
 // Nothing outside the old wall's room moves. Both blocks are made of members of the group that the
 // old wall was in, so a flip may carry a whole group, but takes no tile into or out of one.
 import ../laws/grouping { is_whole, share_only }
-import ../laws/improvement { has_thin_tile, improves_worst, is_only_change }
+import ../laws/improvement { has_thin_tile, improves_worst, is_only_change, spares_heavy }
 import ../laws/locality { is_one_flip, moves_in }
 import ../laws/places { Place, holds }
 import ./geometry { Axis, Rect, Room, Weight }
@@ -49,6 +49,7 @@ pub fn try_flip(root: Node, frame: Rect, proposal: Proposal, good_enough: F64) -
       and is_one_flip(flip, root, flipped, Room.of(frame))
       and has_thin_tile(flip.before, frame, root.weight(), good_enough)
       and improves_worst(flip.before, flip.after, frame, root.weight())
+      and spares_heavy(flip.before, flip.after, frame, root.weight(), good_enough)
   }
 
   claim if result is some((flipped, _)) and is_whole(root) { is_whole(flipped) }

@@ -1,4 +1,5 @@
 // A flip is made only if the worst shape that it touches isn't good enough, and it improves that.
+// It makes no tile thin for the sake of one under a twentieth of its weight.
 import ../core/flip { Flip }
 import ../core/geometry { Rect }
 import ../core/tree { Tile }
@@ -25,6 +26,13 @@ pub spec fn are_needed(flips: [Flip], map: [Tile], frame: Rect, good_enough: F64
   }
 }
 
+// No flip made a tile thin for the sake of a far lighter one.
+pub spec fn are_fair(flips: [Flip], map: [Tile], frame: Rect, good_enough: F64) -> Bool {
+  every flip in flips {
+    spares_heavy(flip.before, flip.after, frame, map.sum(tile => tile.item.weight), good_enough)
+  }
+}
+
 // The flip's tiles are the only difference between `was` and `now`, and start at position `at`.
 pub spec fn is_only_change(flip: Flip, at: Int, was: [Tile], now: [Tile]) -> Bool {
   end = at + flip.after.size
@@ -43,13 +51,35 @@ pub spec fn improves_worst(before: [Tile], after: [Tile], frame: Rect, total: In
   }
 }
 
-// Some tile is empty, or has a long side that's more than `good_enough` times its short one.
+// For each tile that isn't good enough after the flip, one was at least as thin before it, and
+// weighs at least a twentieth as much.
+pub spec fn spares_heavy(
+  before: [Tile],
+  after: [Tile],
+  frame: Rect,
+  total: Int,
+  good_enough: F64,
+) -> Bool {
+  every tile in after {
+    if counts(tile, frame, total) and is_too_thin(tile.rect, good_enough) {
+      any other in before {
+        counts(other, frame, total)
+          and not is_thinner(tile.rect, other.rect)
+          and 20 * other.item.weight >= tile.item.weight
+      }
+    }
+  }
+}
+
 pub spec fn has_thin_tile(tiles: [Tile], frame: Rect, total: Int, good_enough: F64) -> Bool {
   any tile in tiles {
-    counts(tile, frame, total)
-      and (short_side(tile.rect) == 0
-        or F64(long_side(tile.rect)) / F64(short_side(tile.rect)) > good_enough)
+    counts(tile, frame, total) and is_too_thin(tile.rect, good_enough)
   }
+}
+
+// It's empty, or has a long side that's more than `good_enough` times its short one.
+pub spec fn is_too_thin(rect: Rect, good_enough: F64) -> Bool {
+  short_side(rect) == 0 or F64(long_side(rect)) / F64(short_side(rect)) > good_enough
 }
 
 // A tile counts if it can be seen, or is owed at least one square unit.

@@ -1,6 +1,6 @@
 // No flip makes a tile thin for the sake of one under a twentieth of its weight.
 import random
-import treemap { Item, Layout, Options, Rect }
+import treemap { Item, Layout, Options, Rect, Tile }
 import ./helpers { items_of, numbered, placed, ratio, rect, rect_of }
 
 const screen = Rect.sized(1600, 900)
@@ -44,4 +44,35 @@ test "few first layouts with one light item have a large tile that's a sliver" {
   }
 
   expect spoiled < 30
+}
+
+type Tenths = Int where 10 <= it <= 50
+
+// Weights that are up to 16,000 times apart.
+fn lopsided(edit rng: random.Rng) -> List<Item> {
+  numbered(List.filled_by(2 + rng.below(30), _ => (1 + rng.below(8)) << rng.below(12)))
+}
+
+fn counted(tiles: [Tile], frame: Rect, items: [Item]) -> List<Tile> {
+  total = items.sum(item => item.weight)
+  tiles.filter(tile => tile.rect.area() > 0 or tile.item.weight * frame.area() >= total)
+}
+
+test "a flip leaves a tile thin only if one that's not far lighter was at least as thin" (
+  seed: u32,
+  tenths: Tenths,
+) {
+  var rng = random.new(seed)
+  frame = each(screen, Rect.sized(1 + rng.below(100), 1 + rng.below(100)))
+  (before, items) = (Layout.new(frame, lopsided(edit rng)), lopsided(edit rng))
+  options = Options { max_flips: 100, good_enough: F64(tenths) / 10.0 }
+  for flip in before.update(items, options).flips {
+    for tile in counted(flip.after, frame, items) {
+      expect ratio(tile.rect) <= options.good_enough
+        or counted(flip.before, frame, items).any(
+          other => ratio(other.rect) >= ratio(tile.rect)
+            and 20 * other.item.weight >= tile.item.weight
+        )
+    }
+  }
 }
