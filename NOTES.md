@@ -38,7 +38,7 @@ None.
 - Newcomers that weigh 0 are placed after the others, and before an update's flips. For that, every item that weighs 0 is taken to weigh the mean, even one that was there already. That's the mean of the whole map, and not of the item's group. Other newcomers and flips go by the real weights.
 - An empty tile keeps its place, so no flip carries a neighbor past it to the tiles beyond.
 - A group whose items are all newcomers that weigh 0 keeps its place, but rule 11 says that the other tiles are those that I'd get if it had gone. So in that one update a flip may carry a neighbor past it, and if nothing else stays, the other tiles are those of a first layout.
-- An update may flip even if no weight has changed, since earlier updates may have run out of flips. So may the first update of an adopted or restored map, or of a first layout if `good_enough` is below the default.
+- An update may flip even if no weight has changed, since earlier updates may have run out of flips. So may the first update of an adopted or restored map, or of a first layout if `good_enough` isn't the default. Raising it can allow a flip too, since a tile that's left good enough doesn't count as made thin.
 - Tiles are listed with those left of or above a wall first, and moves and arrivals are in the same order.
 - A frame may be empty. Then so is every tile, and an update makes no flips.
 - `adopt` refuses an empty tile, since nothing says where it belongs. Leave it out, and it arrives with the next update.

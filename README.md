@@ -160,6 +160,8 @@ A flip takes out one wall and puts in another, and nothing outside the old wall'
     | |       |      |    a    |           | |   b   |      |    b    |
     +-+-------+      +---------+           +-+-------+      +---------+
 
+No flip makes a tile thin for the sake of a far lighter one. It may leave a tile worse than `good_enough` only if it touched one that was at least as thin, and that weighs at least a twentieth as much. That may be the same tile. So a light tile may stay thin, or empty. And since a flip has to improve the worst shape that it touches, a light tile may still prevent a flip that would help its neighbor.
+
 In bench/main.stet, an update takes about 1 ms for 1,000 tiles, 0.2 s for 100,000, and 2 s for a million. A first layout takes about half as long. Newcomers that weigh 0 can make either take up to twice its usual time. Groups that are a few levels deep make either take about twice as long, or up to five times if every item is new. A renaming goes over the whole map, and takes from a tenth to a third as long as an update.
 
 ## What's proved
@@ -188,7 +190,9 @@ Of flips:
 - An update never makes more than `max_flips`.
 - Each takes out one wall and puts in one. It *touches* the tiles in the rectangle that the old wall divided, which may be the whole frame, and no other tile moves.
 - The tiles on one side of the old wall move in, as one block, with a block that faced them across it. The only thing that they may pass is a block that weighs 0 and has a group in it. Every other wall keeps its tiles on their sides.
-- The worst shape that a flip touches isn't `good_enough`, and the flip makes it strictly better. An empty tile whose share of the frame is under one square unit doesn't count. This rule is checked on every flip, and what's proved is that the check is right and that nothing gets around it.
+- The worst shape that a flip touches isn't `good_enough`, and the flip makes it strictly better. An empty tile whose share of the frame is under one square unit doesn't count.
+- For each tile that a flip touches and leaves worse than `good_enough`, it touched one that was at least as thin, and that weighs at least a twentieth as much. The same tiles don't count.
+- Those two rules are checked on every flip, in a first layout too. What's proved is that the checks let through no flip that breaks them, and that no flip of an update gets around them.
 
 Of `rename_item` and `rename_group`:
 - The frame and the walls stay as they are, and every tile and group keeps its rectangle, its weight and its place in the order. Only the one id changes, or the one name in the paths of the group and of all that's inside it. The name that it already has gives the same layout.

@@ -16,7 +16,7 @@ import ../laws/places { Place, holds }
 import ./geometry { Axis, Rect, Room, Weight }
 import ./group_path { is_within }
 import ./item_list { Item }
-import ./shape { improves, needs_flip }
+import ./shape { improves, is_fair, needs_flip }
 import ./tree { Node, Tile, Wall, deepest_map, join }
 
 pub type Side = first | second
@@ -34,7 +34,7 @@ pub data Flip { start: Size, before: List<Tile>, after: List<Tile> }
 
 // Returns the flipped map, or none if the worst shape that the flip touches is good enough already,
 // or wouldn't improve. The search has asked both, but of shapes that weren't rounded. A flip is
-// also refused if it would leave the map too deep.
+// also refused if it would make a tile thin for a far lighter one, or leave the map too deep.
 pub fn try_flip(root: Node, frame: Rect, proposal: Proposal, good_enough: F64) -> (Node, Flip)? {
   claim if result is some((flipped, flip)) {
     flipped.weight() == root.weight()
@@ -57,8 +57,10 @@ pub fn try_flip(root: Node, frame: Rect, proposal: Proposal, good_enough: F64) -
   (flipped, flip) = try flip_within(root, Room.of(frame), 0, proposal)
   if flipped.depth() > deepest_map { return none }
   if not needs_flip(flip.before, frame, root.weight(), good_enough) { return none }
+  if not improves(flip.before, flip.after, frame, root.weight()) { return none }
+  if not is_fair(flip.before, flip.after, frame, root.weight(), good_enough) { return none }
 
-  if improves(flip.before, flip.after, frame, root.weight()) { (flipped, flip) } else { none }
+  (flipped, flip)
 }
 
 // `start` is the position of the node's first tile. Returns none if the proposal names no wall.

@@ -1,6 +1,8 @@
 // What it means for a flip to improve the worst shape that it touches. Shapes are judged on the
 // rounded tiles, since those are what a viewer sees.
-import ../laws/improvement { counts, has_thin_tile, improves_worst, is_thinner }
+import ../laws/improvement {
+  counts, has_thin_tile, improves_worst, is_thinner, is_too_thin, spares_heavy,
+}
 import ./geometry { Rect, Weight, max_coordinate }
 import ./tree { Tile }
 
@@ -8,6 +10,9 @@ import ./tree { Tile }
 // ratios never get the same thinness.
 const square = 1 << 40
 const endlessly_thin = max_coordinate * square + 1
+
+// A tile may be made thin for the sake of one that's up to this many times lighter.
+const most_times_lighter = 20
 
 // Whether the worst shape in `after` is better than the worst in `before`. `frame` and `total` are
 // those of the whole map.
@@ -32,7 +37,62 @@ pub fn needs_flip(tiles: [Tile], frame: Rect, total: Weight, good_enough: F64) -
   tiles.any(tile => has_shape(tile, frame, total) and is_thin(tile.rect, good_enough))
 }
 
+// Whether each tile in `after` that's thinner than `good_enough` has an excuse, which is a tile in
+// `before` that's at least as thin, and not far lighter.
+pub fn is_fair(
+  before: [Tile],
+  after: [Tile],
+  frame: Rect,
+  total: Weight,
+  good_enough: F64,
+) -> Bool {
+  claim if result { spares_heavy(before, after, frame, total, good_enough) }
+
+  excuses = best_excuses(before.filter(tile => has_shape(tile, frame, total)))
+  after.all(
+    tile => not has_shape(tile, frame, total)
+      or not is_thin(tile.rect, good_enough)
+      or has_excuse(tile, excuses)
+  )
+}
+
+// Heaviest first, and only those that are thinner than all before them.
+fn best_excuses(tiles: [Tile]) -> List<Tile> {
+  claim every tile in result { tiles.has(tile) }
+
+  var excuses = List<Tile>()
+  for tile in tiles.sorted_by(tile => -tile.item.weight) {
+    if excuses.last() is some(last) and not is_worse(tile.rect, last.rect) { continue }
+
+    excuses.push(tile)
+  }
+
+  excuses
+}
+
+fn has_excuse(tile: Tile, excuses: [Tile]) -> Bool {
+  claim if result {
+    any other in excuses {
+      not is_thinner(tile.rect, other.rect) and 20 * other.item.weight >= tile.item.weight
+    }
+  }
+
+  least = tile.item.weight.ceil_div(most_times_lighter)
+  heavy_enough = excuses[..excuses.partition_point(other => other.item.weight >= least)]
+  heavy_enough.last() is some(thinnest) and not is_worse(tile.rect, thinnest.rect)
+}
+
+fn is_worse(a: Rect, b: Rect) -> Bool {
+  claim result == is_thinner(a, b)
+
+  (long_a, short_a) = (max(a.width(), a.height()), min(a.width(), a.height()))
+  (long_b, short_b) = (max(b.width(), b.height()), min(b.width(), b.height()))
+  short_b > 0 and (short_a == 0 or long_a * short_b > long_b * short_a)
+}
+
 fn is_thin(rect: Rect, good_enough: F64) -> Bool {
+  claim result == is_too_thin(rect, good_enough)
+
   (long, short) = (max(rect.width(), rect.height()), min(rect.width(), rect.height()))
   short == 0 or F64(long) / F64(short) > good_enough
 }
