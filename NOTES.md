@@ -32,7 +32,7 @@ None.
 - Several newcomers may split the same member. They pass over a group that weighs 0, unless there's nothing else.
 - A newcomer that outweighs every tile splits one of the heaviest, since steadiness matters more there than shape. So if each such newcomer then shrinks, they gather in one part of the map.
 - A flip rearranges members of one group, or of the frame, and never takes a tile into or out of a group.
-- A flip touches every tile in the room of the wall that it takes out. Their shapes are judged after rounding, as the long side over the short one. An empty tile is the worst shape of all, unless it's owed less than one square unit, and then it doesn't count.
+- A flip touches every tile in the room of the wall that it takes out. Their shapes are judged after rounding, as the long side over the short one. An empty tile is worse than any that can be seen, unless it's owed less than one square unit, and then it doesn't count. Of two empty tiles, the one that's thinner before rounding is worse.
 - `good_enough` is judged on those same shapes, and one that equals it is good enough. A flip for a thinner tile may still move tiles that are good enough.
 - A flip has to promise a shape that's about 10% better, and more if it stretches many tiles that can be seen. So a thin tile may stay thin while there are flips to spare, as a very light one beside heavy ones must.
 - Newcomers that weigh 0 are placed after the others, and before an update's flips. For that, every item that weighs 0 is taken to weigh the mean, even one that was there already. That's the mean of the whole map, and not of the item's group. Other newcomers and flips go by the real weights.

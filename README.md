@@ -190,7 +190,7 @@ Of flips:
 - An update never makes more than `max_flips`.
 - Each takes out one wall and puts in one. It *touches* the tiles in the rectangle that the old wall divided, which may be the whole frame, and no other tile moves.
 - The tiles on one side of the old wall move in, as one block, with a block that faced them across it. The only thing that they may pass is a block that weighs 0 and has a group in it. Every other wall keeps its tiles on their sides.
-- The worst shape that a flip touches isn't `good_enough`, and the flip makes it strictly better. An empty tile whose share of the frame is under one square unit doesn't count.
+- The worst shape that a flip touches isn't `good_enough`, and the flip makes it strictly better. An empty tile is worse than any that can be seen, and of two empty tiles, the one that's thinner before rounding is worse. An empty tile whose share of the frame is under one square unit doesn't count.
 - For each tile that a flip touches and leaves worse than `good_enough`, it touched one that was at least as thin, and that weighs at least a twentieth as much. The same tiles don't count.
 - Those two rules are checked on every flip, in a first layout too. What's proved is that the checks let through no flip that breaks them, and that no flip of an update gets around them.
 

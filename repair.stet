@@ -5,7 +5,7 @@ import ./core/item_list { Item }
 import ./core/tree { Node, deepest_map }
 import ./laws/area
 import ./laws/grouping { is_whole }
-import ./laws/improvement { are_fair, are_needed, lead_to }
+import ./laws/improvement { are_improvements, each_improves, lead_to }
 import ./laws/locality { are_local, are_steps }
 import ./laws/rest { is_at_rest }
 import ./search/flips { propose_flips }
@@ -39,9 +39,8 @@ pub fn repair(
   claim if result.1.is_empty() { identical(result.0, root) }
   claim if is_whole(root) { is_whole(result.0) }
   claim result.0.depth() <= max(root.depth(), deepest_map)
-  claim lead_to(result.1, root.laid_out(Room.of(frame)), result.0.laid_out(Room.of(frame)), frame)
-  claim are_needed(result.1, root.laid_out(Room.of(frame)), frame, good_enough)
-  claim are_fair(result.1, root.laid_out(Room.of(frame)), frame, good_enough)
+  claim lead_to(result.1, root.laid_out(Room.of(frame)), result.0.laid_out(Room.of(frame)))
+  claim are_improvements(result.1, root, result.0, frame, good_enough)
   claim are_local(result.1, root, result.0, frame)
   claim every item: Item { result.0.count_of(item) == root.count_of(item) }
 
@@ -53,8 +52,9 @@ pub fn repair(
     invariant map.weight() == root.weight()
 
     // The flips so far account for every difference between the first map and this one.
-    invariant lead_to(flips, root.laid_out(Room.of(frame)), map.laid_out(Room.of(frame)), frame)
+    invariant lead_to(flips, root.laid_out(Room.of(frame)), map.laid_out(Room.of(frame)))
     invariant are_steps(flips, maps, root, map, frame)
+    invariant each_improves(flips, maps, map, frame, good_enough)
 
     // A round spends only half of what's left, since the thinnest tile may need several flips, and
     // it can only get one in each round.

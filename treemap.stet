@@ -20,7 +20,7 @@ import ./laws/cover
 import ./laws/filling { have_no_groups }
 import ./laws/group_sides
 import ./laws/grouping { are_whole, groups_of }
-import ./laws/improvement { are_fair, are_needed, lead_to }
+import ./laws/improvement { are_improvements, lead_to }
 import ./laws/keeping
 import ./laws/locality { are_local, only_flips_cross }
 import ./laws/places
@@ -273,19 +273,18 @@ pub fn Layout.update(self, items: [Item], options: Options = Options {}) -> Upda
   claim if succeeds { result.flips.size <= options.max_flips }
   claim if succeeds {
     frame = result.layout.frame
-    lead_to(
-      result.flips,
-      tiles_of(@refitted(frame, items).root, frame),
-      result.layout.tiles(),
-      frame,
-    )
+    lead_to(result.flips, tiles_of(@refitted(frame, items).root, frame), result.layout.tiles())
   }
 
   claim if succeeds {
     frame = result.layout.frame
-    unflipped = tiles_of(@refitted(frame, items).root, frame)
-    are_needed(result.flips, unflipped, frame, options.good_enough)
-      and are_fair(result.flips, unflipped, frame, options.good_enough)
+    are_improvements(
+      result.flips,
+      @refitted(frame, items).root,
+      result.layout.root,
+      frame,
+      options.good_enough,
+    )
   }
 
   claim if succeeds {

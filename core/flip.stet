@@ -10,7 +10,7 @@
 // Nothing outside the old wall's room moves. Both blocks are made of members of the group that the
 // old wall was in, so a flip may carry a whole group, but takes no tile into or out of one.
 import ../laws/grouping { is_whole, share_only }
-import ../laws/improvement { has_thin_tile, improves_worst, is_only_change, spares_heavy }
+import ../laws/improvement { is_improvement, is_only_change }
 import ../laws/locality { is_one_flip, moves_in }
 import ../laws/places { Place, holds }
 import ./geometry { Axis, Rect, Room, Weight }
@@ -32,6 +32,13 @@ pub data Proposal { room: Block, mover: Side, host: Block, axis: Axis }
 // All the tiles that a flip touched. They start at position `start` of the map's tiles.
 pub data Flip { start: Size, before: List<Tile>, after: List<Tile> }
 
+// What a room holds before a flip and after it. Its first tile is at position `start` of the map's.
+type Change { start: Size, room: Room, before: Node, after: Node }
+
+fn Change.flip(self) -> Flip {
+  Flip { start: @start, before: @before.tiles(@room), after: @after.tiles(@room) }
+}
+
 // Returns the flipped map, or none if the worst shape that the flip touches is good enough already,
 // or wouldn't improve. The search has asked both, but of shapes that weren't rounded. A flip is
 // also refused if it would make a tile thin for a far lighter one, or leave the map too deep.
@@ -40,43 +47,51 @@ pub fn try_flip(root: Node, frame: Rect, proposal: Proposal, good_enough: F64) -
     flipped.weight() == root.weight()
       and flipped.depth() <= deepest_map
       and (every item: Item { flipped.count_of(item) == root.count_of(item) })
-      and is_only_change(
-        flip,
-        flip.start,
-        root.laid_out(Room.of(frame)),
-        flipped.laid_out(Room.of(frame)),
-      )
       and is_one_flip(flip, root, flipped, Room.of(frame))
-      and has_thin_tile(flip.before, frame, root.weight(), good_enough)
-      and improves_worst(flip.before, flip.after, frame, root.weight())
-      and spares_heavy(flip.before, flip.after, frame, root.weight(), good_enough)
+      and is_improvement(flip, root, flipped, frame, good_enough)
   }
 
   claim if result is some((flipped, _)) and is_whole(root) { is_whole(flipped) }
 
-  (flipped, flip) = try flip_within(root, Room.of(frame), 0, proposal)
+  (flipped, change) = try flip_within(root, Room.of(frame), 0, proposal)
   if flipped.depth() > deepest_map { return none }
-  if not needs_flip(flip.before, frame, root.weight(), good_enough) { return none }
-  if not improves(flip.before, flip.after, frame, root.weight()) { return none }
-  if not is_fair(flip.before, flip.after, frame, root.weight(), good_enough) { return none }
 
-  (flipped, flip)
+  (before, after) = (change.before.plots(change.room), change.after.plots(change.room))
+  if not needs_flip(before, frame, root.weight(), good_enough) { return none }
+  if not improves(before, after, frame, root.weight()) { return none }
+  if not is_fair(before, after, frame, root.weight(), good_enough) { return none }
+
+  (flipped, change.flip())
 }
 
 // `start` is the position of the node's first tile. Returns none if the proposal names no wall.
-fn flip_within(node: Node, room: Room, start: Size, proposal: Proposal) -> (Node, Flip)? {
+fn flip_within(node: Node, room: Room, start: Size, proposal: Proposal) -> (Node, Change)? {
   proved require start + node.tile_count() <= 1 << 56
   claim if result is some((flipped, _)) {
     every item: Item { flipped.count_of(item) == node.count_of(item) }
   }
 
-  claim if result is some((flipped, flip)) {
+  claim if result is some((flipped, change)) {
     flipped.weight() == node.weight()
       and flipped.tile_count() == node.tile_count()
-      and is_only_change(flip, flip.start - start, node.laid_out(room), flipped.laid_out(room))
+      and is_only_change(
+        change.flip(),
+        change.start - start,
+        node.laid_out(room),
+        flipped.laid_out(room),
+      )
   }
 
-  claim if result is some((flipped, flip)) { is_one_flip(flip, node, flipped, room) }
+  claim if result is some((flipped, change)) {
+    (at, end) = (change.start - start, change.start - start + change.after.tile_count())
+    0 <= at
+      and end <= node.tile_count()
+      and end <= flipped.tile_count()
+      and node.plotted(room)[at..end] == change.before.plotted(change.room)
+      and flipped.plotted(room)[at..end] == change.after.plotted(change.room)
+  }
+
+  claim if result is some((flipped, change)) { is_one_flip(change.flip(), node, flipped, room) }
   claim if result is some((flipped, _)) and is_whole(node) { is_whole(flipped) }
 
   :wall(wall) = node else return none
@@ -87,18 +102,18 @@ fn flip_within(node: Node, room: Room, start: Size, proposal: Proposal) -> (Node
       :second => move_in(wall.second, wall.first, start, wall, proposal)
     }
 
-    return (flipped, Flip { start, before: node.tiles(room), after: flipped.tiles(room) })
+    return (flipped, Change { start, room, before: node, after: flipped })
   }
 
   (first_room, second_room) = wall.divide(room)
   if proposal.room.start < middle {
-    (first, flip) = try flip_within(wall.first, first_room, start, proposal)
+    (first, change) = try flip_within(wall.first, first_room, start, proposal)
     proof places.same_tiles(wall.first, first)
-    (join(wall.axis, first, wall.second), flip)
+    (join(wall.axis, first, wall.second), change)
   } else {
-    (second, flip) = try flip_within(wall.second, second_room, middle, proposal)
+    (second, change) = try flip_within(wall.second, second_room, middle, proposal)
     proof places.same_tiles(wall.second, second)
-    (join(wall.axis, wall.first, second), flip)
+    (join(wall.axis, wall.first, second), change)
   }
 }
 

@@ -58,6 +58,17 @@ test "a flip may bring back a tile that was rounded away" {
   expect outline(flip.before)[1] == "b 0,10 25x0" and outline(flip.after)[1] == "b 24,0 1x10"
 }
 
+test "a flip may leave an empty tile empty, if it's less thin before rounding" {
+  // a and b are a tenth of a unit wide, and would be a fifth if their wall were turned.
+  (root, frame) = (
+    join(:vertical, join(:vertical, leaf("a", 1), leaf("b", 1)), leaf("c", 98)),
+    Rect.sized(10, 100),
+  )
+  (flipped, flip) = try_flip(root, frame, turn(0, :horizontal), 2.0) else panic("it improves")
+  expect outline(flip.after) == ["a 0,0 0x50", "b 0,50 0x50"]
+  expect try_flip(flipped, frame, turn(0, each(Axis.all)), 2.0) is none
+}
+
 test "a tile that's too small to see doesn't prevent a flip" {
   root = join(
     :vertical,
@@ -82,14 +93,16 @@ test "a block doesn't jump over its neighbor, even if that's what is proposed" {
     axis: :horizontal,
   }
 
-  (_, flip) = flip_within(row, Room.of(Rect.sized(120, 90)), 0, proposal) else panic("it's a wall")
-  expect outline(flip.after) == ["m 0,0 90x30", "near 0,30 90x60", "far 90,0 30x90"]
+  (_, change) =
+    flip_within(row, Room.of(Rect.sized(120, 90)), 0, proposal) else panic("it's a wall")
+  expect outline(change.flip().after) == ["m 0,0 90x30", "near 0,30 90x60", "far 90,0 30x90"]
 }
 
 test "a block doesn't enter a group, even if that's what is proposed" {
   (a, b) = (Item { id: "a", weight: 1, group: ["g"] }, Item { id: "b", weight: 2, group: ["g"] })
   root = join(:vertical, leaf("m", 1), join(:horizontal, :leaf(a), :leaf(b)))
   proposal = Proposal { ..turn(0, :horizontal), room: Block { start: 0, tile_count: 3 } }
-  (_, flip) = flip_within(root, Room.of(Rect.sized(80, 80)), 0, proposal) else panic("it's a wall")
-  expect outline(flip.after) == ["m 0,0 80x20", "a 0,20 80x20", "b 0,40 80x40"]
+  (_, change) =
+    flip_within(root, Room.of(Rect.sized(80, 80)), 0, proposal) else panic("it's a wall")
+  expect outline(change.flip().after) == ["m 0,0 80x20", "a 0,20 80x20", "b 0,40 80x40"]
 }

@@ -1,11 +1,9 @@
-import ./item_list { Item }
-
-fn tile(weight: Weight, width: Int, height: Int) -> Tile {
-  Tile { item: Item { id: "", weight }, rect: Rect.sized(width, height) }
+fn tile(weight: Weight, width: Int, height: Int) -> Plot {
+  Plot { weight, room: Room.of(Rect.sized(width, height)) }
 }
 
 // A tile that weighs under 10 is owed less than a square unit.
-fn allows(before: [Tile], after: [Tile]) -> Bool {
+fn allows(before: [Plot], after: [Plot]) -> Bool {
   is_fair(before, after, Rect.sized(100, 100), 100_000, 2.0)
 }
 

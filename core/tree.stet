@@ -11,6 +11,9 @@ pub const deepest_map = 50_000
 
 pub data Tile { item: Item, rect: Rect }
 
+// A tile before its edges are rounded.
+pub data Plot { weight: Weight, room: Room }
+
 pub type Node = leaf(Item) | wall(Frozen<Wall>)
 
 // `first` is on the left of the wall, or above it.
@@ -146,6 +149,42 @@ fn Node.add_tiles(self, room: Room, edit tiles: List<Tile>) {
       (first_room, second_room) = wall.divide(room)
       wall.first.add_tiles(first_room, edit tiles)
       wall.second.add_tiles(second_room, edit tiles)
+    }
+  }
+}
+
+// What `plots` returns, in the form that the proofs use.
+pub spec fn Node.plotted(self, room: Room) -> [Plot] {
+  claim result.size == @tile_count()
+  claim every at, tile in @laid_out(room) {
+    result[at].weight == tile.item.weight and result[at].room.rounded() == tile.rect
+  }
+
+  match self {
+    :leaf(item) => [Plot { weight: item.weight, room }]
+    :wall(wall) =>
+      wall.first.plotted(wall.divide(room).0) + wall.second.plotted(wall.divide(room).1)
+  }
+}
+
+pub fn Node.plots(self, room: Room) -> List<Plot> {
+  claim result == @plotted(room)
+
+  var plots = List<Plot>()
+  plots.reserve(@tile_count())
+  @add_plots(room, edit plots)
+  plots
+}
+
+fn Node.add_plots(self, room: Room, edit plots: List<Plot>) {
+  claim plots == old plots + @plotted(room)
+
+  match self {
+    :leaf(item) => plots.push(Plot { weight: item.weight, room })
+    :wall(wall) => {
+      (first_room, second_room) = wall.divide(room)
+      wall.first.add_plots(first_room, edit plots)
+      wall.second.add_plots(second_room, edit plots)
     }
   }
 }

@@ -67,8 +67,14 @@ test "each flip improves the worst shape that it changes, and nothing else chang
   for flip in update.flips {
     end = flip.start + flip.before.size
     expect tiles[flip.start..end] == flip.before
-    expect worst_ratio(flip.after.filter(tile => not flip.before.has(tile)), frame, items)
-      < worst_ratio(flip.before.filter(tile => not flip.after.has(tile)), frame, items)
+    if worst_ratio(flip.after, frame, items).is_finite() {
+      expect worst_ratio(flip.after.filter(tile => not flip.before.has(tile)), frame, items)
+        < worst_ratio(flip.before.filter(tile => not flip.after.has(tile)), frame, items)
+    } else {
+      // The rectangles can't show which of two empty tiles is worse. squeezed.tests checks that.
+      expect not worst_ratio(flip.before, frame, items).is_finite()
+    }
+
     tiles = tiles[..flip.start] + flip.after + tiles[end..]
   }
 

@@ -1,7 +1,8 @@
 // Tiles that are squeezed well under one unit wide are empty, and flips bring them back.
+import json { Json }
 import random
-import treemap { Item, Layout, Options, Placement, Rect }
-import ./helpers { numbered, rect }
+import treemap { Flip, Item, Layout, Options, Placement, Rect }
+import ./helpers { numbered, ratio, rect }
 
 const opened = Options { max_flips: 1_000_000, frame: Rect.sized(1600, 900) }
 
@@ -50,4 +51,85 @@ test "tiles that are owed plenty all come back, however they were squeezed" (see
     ..opened,
     frame: Rect.sized(width, area.ceil_div(width)),
   })
+}
+
+data Saved is Json { parts: List<Part> }
+type Part = tile(Item) | wall(Axis)
+type Axis = vertical | horizontal
+
+// The weight of a block, and each of its tiles' width over height if the block is a square.
+data Block { weight: F64, aspects: List<F64> }
+
+// Each tile's long side over its short one before rounding, worked out from the save alone.
+fn exact_ratios(layout: Layout) -> List<F64> {
+  var blocks = List<Block>()
+  for part in json.decode<Saved>(layout.to_json()).parts {
+    match part {
+      :tile(item) => blocks.push(Block { weight: F64(item.weight), aspects: [1.0] })
+      :wall(axis) => {
+        sides = blocks.split_off(blocks.size - 2)
+        weight = sides.sum(side => side.weight)
+        power = if axis == :vertical { 1.0 } else { -1.0 }
+        aspects = sides.flat_map(
+          side => side.aspects.map(aspect => aspect * (side.weight / weight).pow(power))
+        )
+        blocks.push(Block { weight, aspects })
+      }
+    }
+  }
+
+  frame = F64(layout.frame.width()) / F64(layout.frame.height())
+  blocks[0].aspects.map(aspect => max(aspect * frame, 1.0 / (aspect * frame)))
+}
+
+data Shape { weight: Int, is_empty: Bool, thinness: F64 }
+
+fn touched_by(flip: Flip, layout: Layout) -> List<Shape> {
+  (tiles, exact) = (layout.tiles(), exact_ratios(layout))
+  total = tiles.sum(tile => tile.item.weight)
+  shapes = List.filled_by(tiles.size, at => Shape {
+    weight: tiles[at].item.weight,
+    is_empty: tiles[at].rect.is_empty(),
+    thinness: if tiles[at].rect.is_empty() { exact[at] } else { ratio(tiles[at].rect) },
+  })
+
+  shapes[flip.start..flip.start + flip.before.size].filter(
+    shape => not shape.is_empty or shape.weight * layout.frame.area() >= total
+  )
+}
+
+// It takes more than an error in the last digits.
+fn Shape.is_worse_than(self, other: Shape) -> Bool {
+  if @is_empty == other.is_empty { @thinness > other.thinness * (1.0 + 1.0e-12) } else { @is_empty }
+}
+
+// The weights are powers of two, of which there are `spread`.
+fn expect_good_flips(seed: u32, spread: Int) {
+  var rng = random.new(seed)
+  items = numbered(List.filled_by(10 + rng.below(60), _ => 1 << rng.below(spread)))
+  frame = Rect.sized(1 + rng.below(30), 5 + rng.below(60))
+  var layout = strips(items.size).update(items, Options { max_flips: 0, frame }).layout
+  loop {
+    update = layout.update(items, Options { max_flips: 1 })
+    flip = update.flips.first() else break
+    (before, after) = (touched_by(flip, layout), touched_by(flip, update.layout))
+    expect before.any(worst => after.all(shape => worst.is_worse_than(shape)))
+    for shape in after {
+      expect (not shape.is_empty and shape.thinness <= 2.0)
+        or before.any(other => not shape.is_worse_than(other) and 20 * other.weight >= shape.weight)
+    }
+
+    layout = update.layout
+  }
+}
+
+test "among empty tiles too, each flip improves the worst, and spares far heavier ones" (
+  seed: u32,
+) {
+  set_time_limit(120s)
+  expect_good_flips(seed, each(1, 3, 9))
+}
+
+test "an empty tile that keeps its shape isn't improved by an error in the last digits" {
+  expect_good_flips(3_185_082_891, 9)
 }
