@@ -133,3 +133,9 @@ test "among empty tiles too, each flip improves the worst, and spares far heavie
 test "an empty tile that keeps its shape isn't improved by an error in the last digits" {
   expect_good_flips(3_185_082_891, 9)
 }
+
+test "tiles come back even if that takes flips that stretch hundreds of them at once" {
+  set_time_limit(120s)
+  items = numbered(List.filled_by(10_000, at => 1 + at % 10))
+  expect_all_show(Layout.new(Rect.sized(1, 900), items), items, opened)
+}
