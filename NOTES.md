@@ -34,7 +34,7 @@ None.
 - A flip rearranges members of one group, or of the frame, and never takes a tile into or out of a group.
 - A flip touches every tile in the room of the wall that it takes out. Their shapes are judged after rounding, as the long side over the short one. An empty tile is worse than any that can be seen, unless it's owed less than one square unit, and then it doesn't count. Of two empty tiles, the one that's thinner before rounding is worse.
 - `good_enough` is judged on those same shapes, and one that equals it is good enough. A flip for a thinner tile may still move tiles that are good enough.
-- A flip has to promise a shape that's about 10% better, and more if it stretches many tiles that can be seen. So a thin tile may stay thin while there are flips to spare, as a very light one beside heavy ones must.
+- A flip has to promise a shape that's about 10% better, and more if it stretches many tiles that are at least one unit thick. So a thin tile may stay thin while there are flips to spare, as a very light one beside heavy ones must.
 - Newcomers that weigh 0 are placed after the others, and before an update's flips. For that, every item that weighs 0 is taken to weigh the mean, even one that was there already. That's the mean of the whole map, and not of the item's group. Other newcomers and flips go by the real weights.
 - An empty tile keeps its place, so no flip carries a neighbor past it to the tiles beyond.
 - A group whose items are all newcomers that weigh 0 keeps its place, but rule 11 says that the other tiles are those that I'd get if it had gone. So in that one update a flip may carry a neighbor past it, and if nothing else stays, the other tiles are those of a first layout.

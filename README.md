@@ -144,7 +144,7 @@ Nothing moves, and from then on the layout and its saves know only the new name.
 | `good_enough` | 2.0 | No flip is spent on a tile whose long side is at most this many times its short one. |
 | `frame` | none | A new frame to stretch the layout to. |
 
-- Coordinates are whole numbers from 0 to 1,000,000. For fractions of a pixel, scale the frame up. A tile that weighs very little may be empty.
+- Coordinates are whole numbers from 0 to 1,000,000. For fractions of a pixel, scale the frame up. A tile that weighs very little may be empty. So may one that's squeezed under a unit wide, until flips bring it back, which takes about one for each such tile.
 - Weights are whole numbers that aren't negative. `Weight.of(n)` checks one that comes from outside. An item that weighs 0 has an empty tile, and keeps its place.
 - `new` and `update` fail with an `ItemError` if two items share an id, if a path has over 100 names, if all the weights are 0, or if their total doesn't fit in an Int. They also fail if the groups leave no way to keep the walls from nesting over 50,000 deep. An empty list gives a layout with no tiles.
 
@@ -211,6 +211,7 @@ None of the calls in the table above panics, unless it runs out of stack or memo
 - That items are refused as too deep only if no choice of members would fit. The tests compare small maps with a search of every choice, and try maps at the limit.
 - That the distances are right, and the order in which groups are listed.
 - How good the choices are: that newcomers get suitable tiles, that flips are found and go to the thinnest tiles first, and that the map moves far less than one that's laid out afresh.
+- That enough flips bring back squeezed tiles. The tests try tiles that are owed at least 20 square units, and whose weights are within a factor of 10.
 - That newcomers which weigh 0 have no say in where an update puts the others, or in its flips, even if a group stays only for them, and that a flip passes no other empty group. Also that a first layout with such items is at rest too.
 - That both guesses are the ones described above, and that an update in an empty frame makes no flips.
 - That a first layout takes at most a few times as long as an update, an update with groups a few times as long as one without, and a renaming no longer than an update. Scripts check all three.

@@ -5,7 +5,7 @@
 import ../core/flip { Block, Proposal, Side }
 import ../core/geometry { Axis, Rect }
 import ../core/tree { Node, Wall }
-import ./estimate { Aspect, aspect_of, divide }
+import ./estimate { Aspect, aspect_of, divide, thinness }
 import ./unseen { Unseen, is_unseen }
 
 // A flip's worth is the logarithm of the factor by which it improves the worst shape, less a charge
@@ -15,8 +15,8 @@ const charge_per_stretch = 0.02
 const least_worth = 0.1
 
 // A node of the tree as it lies now. `widest` is the greatest width over height among its tiles,
-// and `tallest` the greatest height over width. `in_sight` counts its tiles, but one that's owed
-// less than a square unit only counts for the part that it's owed.
+// and `tallest` the greatest height over width. `in_sight` counts its tiles that are at least a
+// unit thick. The others can hardly be seen, and may have to be stretched in crowds to come back.
 type Patch {
   block: Block,
   weight: F64,
@@ -119,7 +119,7 @@ fn survey(
 
   match node {
     :leaf(_) => {
-      patch.in_sight = min(patch.weight / unit_weight, 1.0)
+      if patch.weight >= unit_weight * thinness(aspect) { patch.in_sight = 1.0 }
       if patch.weight >= unit_weight {
         patch.widest = aspect
         patch.tallest = 1.0 / aspect
