@@ -59,6 +59,24 @@ pub fn shaken(edit rng: random.Rng, items: [Item]) -> List<Item> {
   next
 }
 
+pub fn reweighed(items: [Item], weight: Weight) -> List<Item> { items.map(item => Item { ..item, weight }) }
+
+pub fn job(number: Int, has_own_group: Bool) -> Item {
+  Item { id: "job {number}", weight: 1000, group: if has_own_group { ["{number}"] } else { [] } }
+}
+
+// Each update adds a job, and lists the earlier ones with weight 0.
+pub fn run_in_turn(count: Size, have_own_groups: Bool) -> (Layout, List<Item>) {
+  var layout = Layout.new(Rect.sized(1600, 900), []), jobs = List<Item>()
+  for number in 0..count {
+    if number > 0 { jobs[number - 1].weight = 0 }
+    jobs.push(job(number, have_own_groups))
+    layout = layout.update(jobs).layout
+  }
+
+  (layout, jobs)
+}
+
 pub fn rect(left: Int, top: Int, right: Int, bottom: Int) -> Rect {
   Rect { left, top, right, bottom }
 }
