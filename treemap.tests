@@ -1,6 +1,6 @@
 // Tests that need to see a layout's tree. The rest are in tests/.
 import random
-import ./tests/helpers { median_ratio, numbered, random_weight }
+import ./tests/helpers { median_ratio, numbered, random_weight, run_in_turn }
 
 type Stream = weightless | equal | rising | falling
 
@@ -42,4 +42,9 @@ test "newcomers that grow spread over the map, however they start and end" {
 
   expect layout.depth() <= 70
   if max_flips > 0 { expect median_ratio(layout) < 2.5 }
+}
+
+test "jobs that run in turn leave the tree shallow" {
+  set_time_limit(120s)
+  expect run_in_turn(500, each(false, true)).0.depth() <= 70
 }

@@ -59,7 +59,9 @@ pub fn shaken(edit rng: random.Rng, items: [Item]) -> List<Item> {
   next
 }
 
-pub fn reweighed(items: [Item], weight: Weight) -> List<Item> { items.map(item => Item { ..item, weight }) }
+pub fn reweighed(items: [Item], weight: Weight) -> List<Item> {
+  items.map(item => Item { ..item, weight })
+}
 
 pub fn job(number: Int, has_own_group: Bool) -> Item {
   Item { id: "job {number}", weight: 1000, group: if has_own_group { ["{number}"] } else { [] } }
