@@ -29,13 +29,14 @@ None.
 - If no item or group keeps its place, the newcomers get a first layout. It's the same whatever that update's options, and no flips are reported or counted for it. An item that changes group doesn't keep its place.
 - Otherwise a new item or group splits a member of its own group that stays. It isn't handed a departed item's tile, where it could be mistaken for that item.
 - If none of a group's members stays, the new ones are arranged afresh in its place. Any flips there come out of the update's limit.
-- Several newcomers may split the same member. They pass over a group that weighs 0, unless there's nothing else.
+- Several newcomers may split the same member. They pass over a group that weighs 0, unless all the members that stay weigh 0.
+- If they do all weigh 0, the newcomers that weigh something are arranged afresh as one block, which splits one member. That's the member that would leave the best shapes if every item that weighs 0 weighed the mean. A group that stays and gets such a newcomer doesn't weigh 0.
 - A newcomer that outweighs every tile splits one of the heaviest, since steadiness matters more there than shape. So if each such newcomer then shrinks, they gather in one part of the map.
 - A flip rearranges members of one group, or of the frame, and never takes a tile into or out of a group.
 - A flip touches every tile in the room of the wall that it takes out. Their shapes are judged after rounding, as the long side over the short one. An empty tile is worse than any that can be seen, unless it's owed less than one square unit, and then it doesn't count. Of two empty tiles, the one that's thinner before rounding is worse.
 - `good_enough` is judged on those same shapes, and one that equals it is good enough. A flip for a thinner tile may still move tiles that are good enough.
 - A flip has to promise a shape that's about 10% better, and more if it stretches many tiles that are at least one unit thick. So a thin tile may stay thin while there are flips to spare, as a very light one beside heavy ones must.
-- Newcomers that weigh 0 are placed after the others, and before an update's flips. For that, every item that weighs 0 is taken to weigh the mean, even one that was there already. That's the mean of the whole map, and not of the item's group. Other newcomers and flips go by the real weights.
+- Newcomers that weigh 0 are placed after the others, and before an update's flips. For that, every item that weighs 0 is taken to weigh the mean, even one that was there already. That's the mean of the whole map, and not of the item's group. Flips go by the real weights, and so do other newcomers, unless all the members that stay weigh 0.
 - An empty tile keeps its place, so no flip carries a neighbor past it to the tiles beyond.
 - A group whose items are all newcomers that weigh 0 keeps its place, but rule 11 says that the other tiles are those that I'd get if it had gone. So in that one update a flip may carry a neighbor past it, and if nothing else stays, the other tiles are those of a first layout.
 - An update may flip even if no weight has changed, since earlier updates may have run out of flips. So may the first update of an adopted or restored map, or of a first layout if `good_enough` isn't the default. Raising it can allow a flip too, since a tile that's left good enough doesn't count as made thin.

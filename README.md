@@ -150,6 +150,7 @@ Nothing moves, and from then on the layout and its saves know only the new name.
 
 What can't be seen yet is placed for later, by a guess. Where a guess is far off, flips have to mend the shapes.
 - An item that weighs 0 when it's first placed, in a first layout or as a newcomer, is placed as if it will come to weigh the mean of the listed items that weigh something, in any group. Until then its tile is empty, and the other tiles are exactly those that you'd get without it.
+- If all the members that stay in a group, or in the frame, weigh 0, its newcomers are placed for the day that those come back, by the same guess. Those that arrive together are arranged as one block, so they're well shaped straight away. The block splits a single member, so on that day a few of its neighbors may be thin.
 - If the frame has no width or no height, a first layout is arranged, and newcomers are placed, exactly as in a frame of 1,000 by 1,000. The tiles are still empty, and inside the real frame.
 
 A flip takes out one wall and puts in another, and nothing outside the old wall's rectangle moves:
@@ -213,8 +214,8 @@ None of the calls in the table above panics, unless it runs out of stack or memo
 - How good the choices are: that newcomers get suitable tiles, that flips are found and go to the thinnest tiles first, and that the map moves far less than one that's laid out afresh.
 - That enough flips bring back squeezed tiles. The tests try tiles that are owed at least 20 square units, and whose weights are within a factor of 10.
 - That newcomers which weigh 0 have no say in where an update puts the others, or in its flips, even if a group stays only for them, and that a flip passes no other empty group. Also that a first layout with such items is at rest too.
-- That both guesses are the ones described above, and that an update in an empty frame makes no flips.
+- That the guesses are the ones described above, and that an update in an empty frame makes no flips.
 - That a first layout takes at most a few times as long as an update, an update with groups a few times as long as one without, and a renaming no longer than an update. Scripts check all three.
 - That after a renaming, an update with no newcomers gives the rectangles that it would have given under the old names, and that a first layout is still at rest.
-- That a stream of newcomers leaves a map shallow if they keep their weights or grow.
+- That a stream of newcomers leaves a map shallow if they keep their weights or grow, or run in turn and then weigh 0. Also that those which ran in turn come back in fair shape.
 - That a newcomer splits a member that stays, that a group's new members are arranged afresh if none does, and that the order of the items makes no difference.

@@ -4,7 +4,9 @@ import ./core/admit { admit }
 import ./core/arrange { arrange, heaviest_first }
 import ./core/geometry { Room }
 import ./core/group_path { is_within }
+import ./core/groups { all_keep_out }
 import ./core/item_list { Item }
+import ./core/lodge { lodge }
 import ./core/members { Contents, InnerGroups, members_of }
 import ./core/tree { Node, deepest_map, join }
 import ./laws/depth { is_heaviest_first }
@@ -17,10 +19,18 @@ import ./laws/places
 import ./laws/splitting { splits_members }
 import ./pack { Depths }
 import ./search/hosts { choose_hosts }
+import ./search/outlook { Outlook }
 
 // Returns the block of the group at `path`. With a `limit`, which is slower, its walls nest no
-// deeper than that unless they have to.
-pub fn fill(take contents: Contents, path: [Text], room: Room, limit: Size? = none) -> Node {
+// deeper than that unless they have to. With an `outlook`, newcomers among members that all weigh 0
+// are placed for the day that those come back.
+pub fn fill(
+  take contents: Contents,
+  path: [Text],
+  room: Room,
+  limit: Size? = none,
+  outlook: read Outlook? = none,
+) -> Node {
   proved require belong(contents, path), size_of(contents) <= most_items, path.size <= 100
   spec given = old contents
   claim every item: Item {
@@ -36,11 +46,22 @@ pub fn fill(take contents: Contents, path: [Text], room: Room, limit: Size? = no
   }
 
   claim terminates
-  decreases (100 - path.size, 1, 0)
+  decreases (100 - path.size, 1, Int(contents.kept is not none))
 
   if contents.newcomers.is_empty() and contents.kept is some(block) {
     proof splitting.splits_itself(block)
     return block
+  }
+
+  // They have the whole room for now, so they're arranged in it as if nothing had stayed.
+  if outlook is some(later)
+      and contents.kept is some(block)
+      and block.weight() == 0
+      and all_keep_out(contents.newcomers, block, path.size) {
+    fresh = fill(Contents { kept: none, newcomers: copy contents.newcomers }, path, room)
+    proof filling.shares_no_group(fresh, block, path)
+    lodged = lodge(block, fresh, path, later.lodging_for(fresh, block, path.size))
+    if lodged.depth() <= deepest_map { return lodged }
   }
 
   var members = members_of(contents, path)
@@ -53,7 +74,7 @@ pub fn fill(take contents: Contents, path: [Text], room: Room, limit: Size? = no
   }
 
   proof filling.any_arrangement(plan, sorted, given, path)
-  filled = graft(plan, path, room, limit, edit members.groups)
+  filled = graft(plan, path, room, limit, outlook, edit members.groups)
   proof filling.holds_contents(filled, given)
   proof if given.kept is some(block) and sorted.kept is some(outline) {
     filling.keeps_block(block, outline, plan, filled, path.size, sorted.groups)
@@ -78,7 +99,14 @@ fn place(kept: Node?, newcomers: [Item], level: Size, room: Room) -> Node {
 }
 
 // Replaces each stand-in of the plan by its group, which it takes out of `groups`.
-fn graft(plan: Node, path: [Text], room: Room, limit: Size?, edit groups: InnerGroups) -> Node {
+fn graft(
+  plan: Node,
+  path: [Text],
+  room: Room,
+  limit: Size?,
+  outlook: read Outlook?,
+  edit groups: InnerGroups,
+) -> Node {
   proved require is_plan(plan, path, groups), all_belong(groups, path), path.size <= 100
   proved require every name: Text { tiles_under(plan, path.size, name) <= 1 }
   proved require plan.tile_count() <= most_items, total_size(groups) <= most_items
@@ -113,7 +141,8 @@ fn graft(plan: Node, path: [Text], room: Room, limit: Size?, edit groups: InnerG
   match plan {
     :leaf(stand_in) => {
       // allow(deep-input): it goes no deeper than the map does, and a path has at most 100 names.
-      filled = fill(groups.swap_remove(stand_in.id) else never, stand_in.group, room, limit)
+      filled =
+        fill(groups.swap_remove(stand_in.id) else never, stand_in.group, room, limit, outlook)
       proof places.paths_of_tiles(filled)
       filled
     }
@@ -122,9 +151,9 @@ fn graft(plan: Node, path: [Text], room: Room, limit: Size?, edit groups: InnerG
       inner_limit = limit.map(deepest => max(deepest - 1, 0))
       proof filling.holds_under(wall.first, path)
       proof filling.holds_under(wall.second, path)
-      first = graft(wall.first, path, first_room, inner_limit, edit groups)
+      first = graft(wall.first, path, first_room, inner_limit, outlook, edit groups)
       spec between = groups
-      second = graft(wall.second, path, second_room, inner_limit, edit groups)
+      second = graft(wall.second, path, second_room, inner_limit, outlook, edit groups)
       proof filling.holds_under(first, path)
       proof filling.holds_under(second, path)
       proof filling.more_groups(wall.second, second, path.size, between, old groups)

@@ -2,9 +2,10 @@
 // where the others go.
 import ./core/geometry { Rect, Room }
 import ./core/item_list { Item, can_be_shown }
+import ./core/lodge { lodge }
 import ./core/members { Contents }
 import ./core/reserve { reserve }
-import ./core/tree { Node, count_in, deepest_map, join }
+import ./core/tree { Node, count_in, deepest_map }
 import ./fill { fill }
 import ./laws/filling { belong, have_no_groups, most_items }
 import ./laws/grouping { are_whole, is_whole }
@@ -15,6 +16,7 @@ import ./laws/splitting { keeps_places, splits_members }
 import ./laws/weightless { look_alike }
 import ./repair { settle }
 import ./search/expected { Forecast, expected_frame }
+import ./search/outlook { Outlook }
 
 // Makes a first map, in which no flip is left to make for a tile that's thinner than `good_enough`.
 pub fn first_map(items: [Item], frame: Rect, good_enough: F64) -> Node? {
@@ -55,14 +57,21 @@ pub fn place_newcomers(
   claim if newcomers.is_empty() { identical(result, root) }
 
   proof soundness.has_all_but(root, newcomers, items)
+  proof splitting.splits_itself(root)
+  proof splitting.splits_keep_walls(root, root)
+  if newcomers.is_empty() { return root }
+
   expected = expected_frame(frame)
+  outlook = Outlook(root, expected, items)
   weighty = newcomers.filter(item => item.weight > 0)
   in_sight = if is_first {
     first = arrange_at_rest(weighty, expected, good_enough)
-    proof filling.shares_no_group(first, root, items)
-    join(Room.of(expected).crosswise(), first, root)
+    proof filling.shares_no_group(first, root, [])
+    lodged = lodge(root, first, [], outlook.lodging_for(first, root, 0))
+    proof splitting.splits_keep_walls(root, lodged)
+    lodged
   } else {
-    place(root, expected, weighty)
+    place(root, expected, weighty, outlook)
   }
 
   filled = place_weightless(in_sight, expected, newcomers.filter(item => item.weight == 0), items)
@@ -88,7 +97,12 @@ fn arrange_at_rest(take items: List<Item>, frame: Rect, good_enough: F64) -> Nod
 }
 
 // Keeps within the limit on depth, unless the groups leave no way to.
-fn place(root: Node, frame: Rect, take newcomers: List<Item>) -> Node {
+fn place(
+  root: Node,
+  frame: Rect,
+  take newcomers: List<Item>,
+  outlook: read Outlook? = none,
+) -> Node {
   proved require belong(Contents { kept: root, newcomers }, []),
     root.tile_count() + newcomers.size <= most_items
   claim is_whole(result) and splits_members(root, result) and keeps_places(root, result)
@@ -103,7 +117,7 @@ fn place(root: Node, frame: Rect, take newcomers: List<Item>) -> Node {
   claim if (old newcomers).is_empty() { identical(result, root) }
 
   contents = Contents { kept: root, newcomers }
-  var filled = fill(contents, [], Room.of(frame))
+  var filled = fill(contents, [], Room.of(frame), outlook: outlook)
   if filled.depth() > max(root.depth(), deepest_map) {
     filled = fill(contents, [], Room.of(frame), deepest_map)
   }

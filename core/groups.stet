@@ -1,7 +1,9 @@
 // Finds the groups in a map.
+import ../laws/filling { keeps_out }
 import ../laws/grouping { around, is_whole, listed, pieces }
 import ./geometry { Rect, Room, Weight }
 import ./group_path { GroupPath, is_within }
+import ./item_list { Item }
 import ./tree { Node }
 
 pub data Group { path: GroupPath, weight: Weight, rect: Rect }
@@ -38,6 +40,17 @@ fn add_groups(node: Node, room: Room, level: Size, edit groups: List<Group>) {
     add_groups(wall.first, first_room, wall.group.size, edit groups)
     add_groups(wall.second, second_room, wall.group.size, edit groups)
   }
+}
+
+// Whether none of the items is in any of the node's groups that are inside one that's `level` deep.
+pub fn all_keep_out(items: [Item], node: Node, level: Size) -> Bool {
+  claim if result {
+    every item in items { keeps_out(item, node, level) }
+  }
+
+  proof grouping.listed_once(node, Room.of(Rect.sized(0, 0)), 0)
+  paths = Set.of(groups_in(node, Room.of(Rect.sized(0, 0))).map(group => group.path))
+  items.all(item => item.group.size <= level or not paths.has(item.group[..level + 1]))
 }
 
 // A node that's still to be looked at. The first `level` of the groups around it have been seen.

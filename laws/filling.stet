@@ -55,9 +55,14 @@ pub spec fn have_no_groups(items: [Item]) -> Bool {
 
 // The node weighs 0 and has groups, and no item that weighs something is in any of them.
 pub spec fn stands_apart(node: Node, items: [Item]) -> Bool {
-  node.weight() == 0 and node.longest_path() > 0 and every item in items {
-    item.weight == 0 or item.group.is_empty() or not holds(node, :group(item.group[..1]))
-  }
+  node.weight() == 0
+    and node.longest_path() > 0
+    and every item in items { item.weight == 0 or keeps_out(item, node, 0) }
+}
+
+// The item isn't in any of the node's groups that are inside one that's `level` deep.
+pub spec fn keeps_out(item: Item, node: Node, level: Size) -> Bool {
+  item.group.size <= level or not holds(node, :group(item.group[..level + 1]))
 }
 
 // The item is in the group with this name, among those inside a group that's `level` deep.
@@ -340,19 +345,22 @@ pub proof fn keeps_block(
   }
 }
 
-pub proof fn shares_no_group(weighty: Node, node: Node, items: [Item]) {
-  require stands_apart(node, items)
+pub proof fn shares_no_group(block: Node, node: Node, path: GroupPath) {
+  require is_within(node.group(), path), is_within(block.group(), path)
   require every item: Item {
-    if weighty.count_of(item) > 0 { item.weight > 0 and items.has(item) }
+    if block.count_of(item) > 0 { keeps_out(item, node, path.size) }
   }
 
-  claim grouping.share_only(weighty, node, [])
+  claim grouping.share_only(node, block, path)
 
-  places.holds_items(weighty)
-  places.holds_member(node, [])
-  prove every path: GroupPath {
+  places.holds_items(block)
+  places.holds_within(node)
+  places.holds_member(node, path)
+  prove every inner: GroupPath {
     every item: Item {
-      if is_within(item.group, path) and path.size > 0 { item.group[..1] == path[..1] }
+      if is_within(item.group, inner) and inner.size > path.size {
+        item.group[..path.size + 1] == inner[..path.size + 1]
+      }
     }
   }
 }

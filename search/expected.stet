@@ -13,7 +13,7 @@ pub fn expected_frame(frame: Rect) -> Rect {
 //
 // That mean may be a fraction, and the new total may not fit in an Int. So every expected weight is
 // multiplied by `scale`, which keeps it within `most`.
-pub type Forecast { mean: F64, scale: F64, pub readonly most: Weight } where most >= 1
+pub type Forecast { pub readonly mean: F64, scale: F64, pub readonly most: Weight } where most >= 1
 
 pub fn Forecast.new(items: [Item]) -> Forecast {
   proved require 0 < items.sum(item => item.weight) <= Int.max_value()

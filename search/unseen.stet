@@ -1,12 +1,10 @@
 // A group may stay only for newcomers that weigh 0. It keeps its place, but the other tiles have to
 // be those that there would have been if it had gone.
-import ../core/geometry { Rect, Room }
 import ../core/group_path { GroupPath }
-import ../core/groups { groups_in }
+import ../core/groups { all_keep_out }
 import ../core/item_list { Item }
 import ../core/tree { Node }
 import ../laws/filling { stands_apart }
-import ../laws/grouping
 import ../laws/places { holds, place_of }
 
 // The ids of an update's newcomers that weigh 0. It's none if none of them could keep a group.
@@ -45,11 +43,9 @@ fn remove_stayers(node: Node, edit groups_by_id: Map<Text, GroupPath>) {
 pub fn would_have_gone(kept: Node, unseen: Unseen, items: [Item]) -> Bool {
   claim if result { stands_apart(kept, items) }
 
-  proof grouping.listed_once(kept, Room.of(Rect.sized(0, 0)), 0)
-  if kept.longest_path() == 0 or not is_unseen(kept, unseen) { return false }
-
-  paths = Set.of(groups_in(kept, Room.of(Rect.sized(0, 0))).map(group => group.path))
-  items.all(item => item.weight == 0 or not paths.has(item.group.first_items(1)))
+  kept.longest_path() > 0
+    and is_unseen(kept, unseen)
+    and all_keep_out(items.filter(item => item.weight > 0), kept, 0)
 }
 
 pub fn is_unseen(node: Node, unseen: Unseen) -> Bool {
