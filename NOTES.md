@@ -12,7 +12,7 @@ None.
 6. I never get more flips than I allowed, and each takes out just one wall and puts in one.
 7. I'm told of every move, arrival and departure, of tiles and of groups, and of none that didn't happen.
 8. A map that I adopt, or save and restore, is exactly the map that I gave. Any layout that I save can be restored.
-9. Whatever I pass in, a call answers or refuses. It doesn't panic or run forever.
+9. Whatever I pass in, a call answers or refuses. It doesn't panic or run forever. Built as Wasm or JavaScript, that holds for maps whose walls nest at most 1,500 deep, before the call and after it.
 10. If I update a first layout with the same items, frame and default options, nothing moves.
 11. An item that weighs 0 changes nothing that can be seen when it's placed.
 12. However a layout was made, each group's tiles cover its rectangle exactly, and no other tile overlaps it.

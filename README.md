@@ -147,6 +147,7 @@ Nothing moves, and from then on the layout and its saves know only the new name.
 - Coordinates are whole numbers from 0 to 1,000,000. For fractions of a pixel, scale the frame up. A tile that weighs very little may be empty. So may one that's squeezed under a unit wide, until flips bring it back, which takes about one for each such tile.
 - Weights are whole numbers that aren't negative. `Weight.of(n)` checks one that comes from outside. An item that weighs 0 has an empty tile, and keeps its place.
 - `new` and `update` fail with an `ItemError` if two items share an id, if a path has over 100 names, if all the weights are 0, or if their total doesn't fit in an Int. They also fail if the groups leave no way to keep the walls from nesting over 50,000 deep. An empty list gives a layout with no tiles.
+- Built as Wasm or JavaScript, a map is safe if its walls nest at most 1,500 deep, before the call and after it. A deeper one may run out of stack, and then the call panics. It isn't refused, since the limits are the same in every build, so that every save opens. A spiral nests one wall deeper for each tile.
 
 What can't be seen yet is placed for later, by a guess. Where a guess is far off, flips have to mend the shapes.
 - An item that weighs 0 when it's first placed, in a first layout or as a newcomer, is placed as if it will come to weigh the mean of the listed items that weigh something, in any group. Until then its tile is empty, and the other tiles are exactly those that you'd get without it.
@@ -204,11 +205,11 @@ Of the other calls:
 - If `adopt` accepts a map, the layout has exactly the ids, rectangles and groups that it was given, each weighing its area. If it blames a tile for a repeated id, no area, too long a path or reaching outside the frame, it's right.
 - `from_json` restores exactly the layout that `to_json` saved. For any other text, it either fails or returns the layout that the text describes.
 
-None of the calls in the table above panics, unless it runs out of stack or memory. `new`, `update`, `rename_item`, `rename_group`, `tiles`, `groups`, `adopt`, `to_json` and `from_json` always come to an end, though nothing is proved about how soon.
+None of the calls in the table above panics, unless it runs out of stack or memory. Built as Wasm or JavaScript, the stack is enough for walls that nest 1,500 deep, which is only tested. `new`, `update`, `rename_item`, `rename_group`, `tiles`, `groups`, `adopt`, `to_json` and `from_json` always come to an end, though nothing is proved about how soon.
 
 ## What's only tested
 - That `adopt` accepts every map that comes apart by straight cuts that leave its groups whole, and that it's right when it reports a gap, a pinwheel, a broken group or too deep a map. The tests try every tiling of a 4 by 3 frame, with and without groups, and random larger ones. A script checks that a deep map takes about as long as a flat one.
-- That the stack is enough. The tests update the deepest maps that `adopt` and `from_json` allow, and rename in the deepest of all, with the 64 MiB of stack that a native test gets. Where there's far less, as in a browser, a map that's thousands of walls deep may use it up.
+- That the stack is enough. The tests update the deepest maps that `adopt` and `from_json` allow, and rename in the deepest of all, with the 64 MiB of stack that a native test gets. A script tries every call on maps that are 1,500 walls deep, and 2,000 jobs that run in turn, as Wasm and as JavaScript. No real browser is tried.
 - That items are refused as too deep only if no choice of members would fit. The tests compare small maps with a search of every choice, and try maps at the limit.
 - That the distances are right, and the order in which groups are listed.
 - How good the choices are: that newcomers get suitable tiles, that flips are found and go to the thinnest tiles first, and that the map moves far less than one that's laid out afresh.

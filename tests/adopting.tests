@@ -2,6 +2,7 @@ import random
 import treemap { GroupPath, Layout, Options, Placement, Rect }
 import ./helpers {
   expect_sound, grid, group_rect, mean_ratio, numbered, path_of, placed, rows, rect, rect_of,
+  staircase,
 }
 
 fn named(rects: [Rect]) -> List<Placement> {
@@ -183,20 +184,6 @@ test "a pinwheel is refused, and the error says where it is" {
     rect(3, 0, 5, 3),
   ]
   expect Layout.adopt(Rect.sized(5, 3), named(rects)) fails :interlocked(rect(0, 0, 3, 3))
-}
-
-// Each tile takes a strip from the left or the top of what's left, in turn.
-fn staircase(count: Size, side: Int) -> List<Rect> {
-  List.filled_by(count, at => {
-    (left, top) = ((at + 1) / 2, at / 2)
-    if at == count - 1 {
-      rect(left, top, side, side)
-    } else if at % 2 == 0 {
-      rect(left, top, left + 1, side)
-    } else {
-      rect(left, top, side, top + 1)
-    }
-  })
 }
 
 test "the deepest map that's allowed can be updated, and a deeper one is refused" {

@@ -136,6 +136,20 @@ pub fn squarified(frame: Rect, items: [Item]) -> List<Placement> {
   placements
 }
 
+// Each tile takes a strip from the left or the top of what's left, in turn.
+pub fn staircase(count: Size, side: Int) -> List<Rect> {
+  List.filled_by(count, at => {
+    (left, top) = ((at + 1) / 2, at / 2)
+    if at == count - 1 {
+      rect(left, top, side, side)
+    } else if at % 2 == 0 {
+      rect(left, top, left + 1, side)
+    } else {
+      rect(left, top, side, top + 1)
+    }
+  })
+}
+
 pub fn rect_of(layout: Layout, id: Str) -> Rect {
   tiles = layout.tiles()
   tiles.first_where(tile => tile.item.id == id)?.rect else panic("no tile for {id}")
