@@ -50,3 +50,6 @@ None of these breaks a rule in SPEC.md, README.md or NOTES.md.
 2. **Newcomers that arrive while all the others weigh 0 make a map of parallel strips.** Start with no items in 1600 by 900. In each update, add an item that weighs 1,000 and set the one before it to 0, as for jobs that run in turn. Then give them all 1,000. After 365 jobs the typical tile is 225:1, and mending them takes 342 flips. If each job has its own group, the walls also nest one deeper for each job: 2,000 jobs nest 2,000 deep, against 128 without groups. With 10,000 such jobs, 8,400 tiles are empty, and no flip is made. NOTES.md warns that newcomers which shrink gather in one part of the map, but not of this. If finished jobs weigh 10 and have no groups, 2,000 of them end at 1.45:1. Is it worth handling?
 3. **The stack runs out at about 2,000 walls in Wasm, and 3,000 in JavaScript.** README.md names this gap, and these are its numbers. An adopted or restored map that's 1,500 deep works in both, and 2,000 works in JavaScript. Beyond that the call panics, though `adopt` allows 4,096 and `from_json` 50,000. It needs no map from outside: the jobs with groups in limit 2 panic with 2,000 jobs in Wasm, and 3,000 in JavaScript. Do those targets need lower limits, so that the call is refused?
 4. **A large adopted map in a very thin frame takes minutes to flip.** Adopt a squarified map of a million similar items in 1,000,000 by 1,000,000, and update it with the same weights and 1,000 flips. That takes 1 s in 1600 by 900, 15 s in 20,000 by 100, 52 s in 100,000 by 20, and 188 s in 1,000,000 by 2. With the default of 4 flips, each takes about 3 s or less. I don't count it as a bug, since those frames are unlikely. Do they matter?
+
+### What the owner decided
+The light item in the first review, and limits 1 to 3 of the second, went into a ticket, and README.md says what holds now. The owner accepts the other three, which are about time.
