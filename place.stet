@@ -57,8 +57,6 @@ pub fn place_newcomers(
   claim if newcomers.is_empty() { identical(result, root) }
 
   proof soundness.has_all_but(root, newcomers, items)
-  proof splitting.splits_itself(root)
-  proof splitting.splits_keep_walls(root, root)
   if newcomers.is_empty() { return root }
 
   expected = expected_frame(frame)

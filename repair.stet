@@ -3,7 +3,6 @@ import ./core/flip { Flip, try_flip }
 import ./core/geometry { Rect, Room }
 import ./core/item_list { Item }
 import ./core/tree { Node, deepest_map }
-import ./laws/area
 import ./laws/grouping { is_whole }
 import ./laws/improvement { are_improvements, each_improves, lead_to }
 import ./laws/locality { are_local, are_steps }
@@ -46,10 +45,8 @@ pub fn repair(
 
   var map = root, flips = List<Flip>()
   spec var maps: [Node] = []
-  proof area.weights_add_up(root, Room.of(frame))
   while flips.size < max_flips {
     decreases max_flips - flips.size
-    invariant map.weight() == root.weight()
 
     // The flips so far account for every difference between the first map and this one.
     invariant lead_to(flips, root.laid_out(Room.of(frame)), map.laid_out(Room.of(frame)))

@@ -354,7 +354,6 @@ pub proof fn shares_no_group(block: Node, node: Node, path: GroupPath) {
   claim grouping.share_only(node, block, path)
 
   places.holds_items(block)
-  places.holds_within(node)
   places.holds_member(node, path)
   prove every inner: GroupPath {
     every item: Item {
