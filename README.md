@@ -193,7 +193,7 @@ Of flips:
 - Each takes out one wall and puts in one. It *touches* the tiles in the rectangle that the old wall divided, which may be the whole frame, and no other tile moves.
 - The tiles on one side of the old wall move in, as one block, with a block that faced them across it. The only thing that they may pass is a block that weighs 0 and has a group in it. Every other wall keeps its tiles on their sides.
 - The worst shape that a flip touches isn't `good_enough`, and the flip makes it strictly better. An empty tile is worse than any that can be seen, and of two empty tiles, the one that's thinner before rounding is worse. An empty tile whose share of the frame is under one square unit doesn't count.
-- For each tile that a flip touches and leaves worse than `good_enough`, it touched one that was at least as thin, and that weighs at least a twentieth as much. The same tiles don't count.
+- For each tile that a flip touches and leaves worse than `good_enough`, it touched one that was at least as thin, and that weighs at least a twentieth as much. Here too, an empty tile that's owed under one square unit doesn't count.
 - Those two rules are checked on every flip, in a first layout too. What's proved is that the checks let through no flip that breaks them, and that no flip of an update gets around them.
 
 Of `rename_item` and `rename_group`:
@@ -215,8 +215,8 @@ None of the calls in the table above panics, unless it runs out of stack or memo
 - How good the choices are: that newcomers get suitable tiles, that flips are found and go to the thinnest tiles first, and that the map moves far less than one that's laid out afresh.
 - That enough flips bring back squeezed tiles. The tests try tiles that are owed at least 20 square units, and whose weights are within a factor of 10.
 - That newcomers which weigh 0 have no say in where an update puts the others, or in its flips, even if a group stays only for them, and that a flip passes no other empty group. Also that a first layout with such items is at rest too.
-- That the guesses are the ones described above, and that an update in an empty frame makes no flips.
+- That the guesses for a newcomer that weighs 0 and for an empty frame are the ones described above, and that an update in an empty frame makes no flips.
 - That a first layout takes at most a few times as long as an update, an update with groups a few times as long as one without, and a renaming no longer than an update. Scripts check all three.
 - That after a renaming, an update with no newcomers gives the rectangles that it would have given under the old names, and that a first layout is still at rest.
-- That a stream of newcomers leaves a map shallow if they keep their weights or grow, or run in turn and then weigh 0. Also that those which ran in turn come back in fair shape.
+- That a stream of newcomers leaves a map shallow if they keep their weights or grow, or run in turn and then weigh 0. Also that those which ran in turn come back in fair shape, and that those which arrive together have it straight away.
 - That a newcomer splits a member that stays, that a group's new members are arranged afresh if none does, and that the order of the items makes no difference.

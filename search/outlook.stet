@@ -3,7 +3,6 @@
 //
 // A tile's lean is the logarithm of its aspect, and the choice keeps the sum of their squares low.
 // A block's tiles all stretch alike, so the sum of their leans says what a stretch adds to that.
-import arrays
 import ../core/geometry { Axis, Rect }
 import ../core/group_path { GroupPath }
 import ../core/item_list { Item }
@@ -77,15 +76,15 @@ fn Search.best_in(self, node: Node, start: Size, alone: Aspect, shared: Aspect) 
   }
 
   host = tiles_of(node, alone)
-  [one, other] = arrays.map(Axis.all, axis => {
-    (host_aspect, guests_aspect) = divide(shared, axis, @expected(node), @weight)
-    Choice {
-      lodging: Lodging { host: start, axis },
-      cost: host.cost_of(host_aspect) + @guests.cost_of(guests_aspect),
-    }
-  })
+  vertical = @splitting(host, Lodging { host: start, axis: :vertical }, shared)
+  horizontal = @splitting(host, Lodging { host: start, axis: :horizontal }, shared)
+  (host, cheaper(vertical, horizontal))
+}
 
-  (host, cheaper(one, other))
+// `shared` is the aspect of the room that the host and the newcomers divide.
+fn Search.splitting(self, host: Tiles, lodging: Lodging, shared: Aspect) -> Choice {
+  (host_aspect, guests_aspect) = divide(shared, lodging.axis, @mean * host.count, @weight)
+  Choice { lodging, cost: host.cost_of(host_aspect) + @guests.cost_of(guests_aspect) }
 }
 
 fn Search.expected(self, weightless: Node) -> F64 { @mean * F64(weightless.tile_count()) }
