@@ -1,8 +1,5 @@
 # Notes
 
-## Open questions about the spec
-- Should newcomers be placed for later if *nearly* all the others weigh 0? The ticket asks for it only when all do. So if one permanent item stands beside the jobs, or each job overlaps the next, they still come back as strips, at about 200 to 1 after 365 jobs. With a group for each, the walls then still nest one deeper for each job, and would pass the depth that's safe in a browser. Putting the jobs in a group of their own avoids the first case.
-
 ## Rules that must always hold
 1. The tiles cover the frame exactly, with no gap, no overlap and nothing outside.
 2. Each of my items has one tile, and no other tile is left over.

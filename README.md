@@ -151,7 +151,7 @@ Nothing moves, and from then on the layout and its saves know only the new name.
 
 What can't be seen yet is placed for later, by a guess. Where a guess is far off, flips have to mend the shapes.
 - An item that weighs 0 when it's first placed, in a first layout or as a newcomer, is placed as if it will come to weigh the mean of the listed items that weigh something, in any group. Until then its tile is empty, and the other tiles are exactly those that you'd get without it.
-- If all the members that stay in a group, or in the frame, weigh 0, its newcomers are placed for the day that those come back, by the same guess. Those that arrive together are arranged as one block, so they're well shaped straight away. The block splits a single member, so on that day a few of its neighbors may be thin. If even one member that stays weighs something, newcomers go by today's weights, so keep jobs that run in turn in a group of their own.
+- If all the members that stay in a group, or in the frame, weigh 0, its newcomers are placed for the day that those come back, by the same guess. Those that arrive together are arranged as one block, so they're well shaped straight away. The block splits a single member, so on that day a few of its neighbors may be thin. If even one member that stays weighs something, newcomers go by today's weights. So jobs that overlap, or that run beside a permanent item, come back as strips until flips mend them. With a group each, they also nest one wall deeper for each job, which matters in a browser.
 - If the frame has no width or no height, a first layout is arranged, and newcomers are placed, exactly as in a frame of 1,000 by 1,000. The tiles are still empty, and inside the real frame.
 
 A flip takes out one wall and puts in another, and nothing outside the old wall's rectangle moves:
