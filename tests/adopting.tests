@@ -1,8 +1,8 @@
 import random
 import treemap { GroupPath, Layout, Options, Placement, Rect }
 import ./helpers {
-  expect_sound, grid, group_rect, mean_ratio, numbered, path_of, placed, rows, rect, rect_of,
-  staircase,
+  expect_sound, filed, grid, group_rect, mean_ratio, numbered, path_of, placed, rows, rect, rect_of,
+  refusal, staircase,
 }
 
 fn named(rects: [Rect]) -> List<Placement> {
@@ -81,6 +81,14 @@ test "a map that isn't a cover is refused" {
   expect Layout.adopt(frame, named([left, rect(2, 0, 5, 2)])) fails :outside_frame("1")
   expect Layout.adopt(frame, named([frame, rect(4, 0, 4, 2)])) fails :empty_tile("1")
   expect Layout.adopt(frame, named([left]) + named([rect(2, 0, 4, 2)])) fails :duplicate_id("0")
+}
+
+test "a refusal says what's wrong with the map" {
+  (frame, a, b) = (Rect.sized(4, 2), rect(0, 0, 2, 2), rect(2, 0, 5, 2))
+  expect refusal(() => Layout.adopt(frame, placed([("a", a)])))
+    == "the tiles overlap, or leave a gap in the frame"
+  expect refusal(() => Layout.adopt(frame, placed([("a", a), ("b", b)])))
+    == "the tile b reaches outside the frame"
 }
 
 type Cell = Int where 0 <= it < 3
@@ -198,6 +206,13 @@ test "where two walls cross, the shorter one stays straight" {
   before = Layout.adopt(Rect.sized(120, 80), named(rects))
   after = before.update(numbered([1, 3, 1, 1]), Options { max_flips: 0 }).layout
   expect rect_of(after, "0") == rect(0, 0, 80, 20) and rect_of(after, "3") == rect(80, 40, 120, 80)
+}
+
+test "where two walls cross that are equally long, the vertical one stays straight" {
+  items = filed([("a", 3), ("b", 1), ("c", 1), ("d", 3)])
+  after = grid(["a", "b", "c", "d"]).update(items, Options { max_flips: 0 }).layout
+  expect rect_of(after, "a") == rect(0, 0, 200, 300)
+  expect rect_of(after, "d") == rect(200, 100, 400, 400)
 }
 
 test "where two walls cross, the one that would cut a group doesn't go through" {

@@ -16,6 +16,18 @@ test "a new map doesn't jump when it's updated with the same items" {
   expect update.flips.is_empty() and update.moves.map(move => move.distance()) == [0.0, 0.0, 0.0]
 }
 
+test "a first layout is at rest only by the default options, and a higher good_enough may flip it" {
+  items = items_of([("a", 50), ("b", 50), ("c", 2)])
+  first = Layout.new(frame, items)
+  expect rect_of(first, "c") == rect(294, 385, 600, 400) and first.update(items).flips.is_empty()
+
+  update = first.update(items, Options { good_enough: 4.0 })
+  expect update.flips.size == 1
+  expect rect_of(update.layout, "b") == rect(0, 0, 600, 196)
+  expect rect_of(update.layout, "a") == rect(0, 196, 577, 400)
+  expect rect_of(update.layout, "c") == rect(577, 196, 600, 400)
+}
+
 test "newcomers that replace every item are at rest, even if no flips are allowed" {
   update = Layout.new(frame, items_of([("x", 1)])).update(uneven, Options { max_flips: 0 })
   expect update.layout.tiles() == Layout.new(frame, uneven).tiles()

@@ -2,7 +2,7 @@ import random
 import treemap { Layout, Rect }
 import ./helpers {
   expect_sound, filed, group_rect, in_random_groups, items_of, mean_ratio, numbered, random_items,
-  rect, rect_of,
+  rect, rect_of, refusal,
 }
 
 test "the heaviest item comes first, and each wall crosses the longer side" {
@@ -10,6 +10,12 @@ test "the heaviest item comes first, and each wall crosses the longer side" {
   expect rect_of(layout, "a") == rect(0, 0, 100, 100)
   expect rect_of(layout, "b") == rect(100, 0, 150, 100)
   expect rect_of(layout, "c") == rect(150, 0, 200, 100)
+}
+
+test "a wall that falls halfway between two units is rounded up" {
+  layout = Layout.new(rect(10, 20, 15, 22), items_of([("a", 1), ("b", 1)]))
+  expect rect_of(layout, "a") == rect(10, 20, 13, 22)
+  expect rect_of(layout, "b") == rect(13, 20, 15, 22)
 }
 
 test "any weights in any frame are laid out soundly" (frame: Rect, weights: List<u32>) {
@@ -31,6 +37,14 @@ test "bad items are refused" {
   expect Layout.new(frame, items_of([("a", 1), ("b", 1), ("a", 1)])) fails :duplicate_id("a")
   expect Layout.new(frame, numbered([0, 0])) fails :no_weight
   expect Layout.new(frame, numbered([Int.max_value(), 1])) fails :too_much_weight
+}
+
+test "a refusal says what's wrong with the items" {
+  frame = Rect.sized(10, 10)
+  expect refusal(() => Layout.new(frame, numbered([0, 0])))
+    == "every weight is 0, so no tile can cover the frame"
+  expect refusal(() => Layout.new(frame, numbered([Int.max_value(), 1])))
+    == "the weights add up to more than an Int holds"
 }
 
 test "a first layout's tiles are close to square" {

@@ -39,6 +39,26 @@ test "a group arrives with its first item, and departs with its last" {
   expect update.layout.update(in_rows).group_departures == update.group_arrivals
 }
 
+test "if everything leaves, each tile and group departs from where it was, in the old frame" {
+  update = rows().update([], Options { frame: Rect.sized(30, 20) })
+  expect update.departures.map(tile => tile.item)
+    == filed([("top/a", 40_000), ("top/b", 40_000), ("bottom/c", 40_000), ("bottom/d", 40_000)])
+  expect update.departures.map(tile => tile.rect) == [
+    rect(0, 0, 200, 200),
+    rect(200, 0, 400, 200),
+    rect(0, 200, 200, 400),
+    rect(200, 200, 400, 400),
+  ]
+  expect update.group_departures == [
+    Group { path: ["top"], weight: 80_000, rect: rect(0, 0, 400, 200) },
+    Group { path: ["bottom"], weight: 80_000, rect: rect(0, 200, 400, 400) },
+  ]
+  expect update.moves.is_empty() and update.arrivals.is_empty()
+  expect update.group_moves.is_empty() and update.group_arrivals.is_empty()
+  expect update.layout.tiles().is_empty() and update.layout.groups().is_empty()
+  expect update.layout.frame == Rect.sized(30, 20)
+}
+
 test "each group is reported once, where it was and is" (seed: u32, frame: Rect) {
   var rng = random.new(seed)
   first = shaken(edit rng, [])

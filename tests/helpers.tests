@@ -160,6 +160,12 @@ pub fn group_rect(layout: Layout, path: Str) -> Rect {
   groups.first_where(group => group.path == path_of(path))?.rect else panic("no group {path}")
 }
 
+// The message that a call fails with, or none if it succeeds.
+pub fn refusal<E: Shown>(call: fn() -> Layout fails E) -> Text? {
+  _ = call() catch e { return "{e}" }
+  none
+}
+
 // The long side over the short one, which is infinite for an empty rectangle.
 pub fn ratio(r: Rect) -> F64 {
   (width, height) = (F64(r.right - r.left), F64(r.bottom - r.top))

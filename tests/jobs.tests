@@ -3,11 +3,28 @@
 import random
 import treemap { GroupPath, Item, Layout, Options, Rect }
 import ./helpers {
-  expect_sound, filed, in_random_groups, job, keep_sides, median_ratio, random_items, ratio,
-  rect_of, reweighed, run_in_turn, shaken,
+  expect_sound, filed, in_random_groups, job, keep_sides, median_ratio, placed, random_items, ratio,
+  rect, rect_of, reweighed, run_in_turn, shaken,
 }
 
 const no_flips = Options { max_flips: 0 }
+
+test "newcomers among items that weigh 0 have the whole frame, and split one of them as a block" {
+  before = Layout.adopt(
+    Rect.sized(600, 400),
+    placed([("a", rect(0, 0, 200, 400)), ("b", rect(200, 0, 600, 400))]),
+  )
+  items = filed([("a", 0), ("b", 0), ("x", 1), ("y", 1)])
+  layout = before.update(items).layout
+  expect rect_of(layout, "x") == rect(0, 0, 300, 400)
+  expect rect_of(layout, "y") == rect(300, 0, 600, 400)
+
+  back = layout.update(reweighed(items, 1), no_flips).layout
+  expect rect_of(back, "a") == rect(0, 0, 450, 133)
+  expect rect_of(back, "x") == rect(0, 133, 225, 400)
+  expect rect_of(back, "y") == rect(225, 133, 450, 400)
+  expect rect_of(back, "b") == rect(450, 0, 600, 400)
+}
 
 test "jobs that ran in turn have good shapes when they all come back" {
   set_time_limit(120s)

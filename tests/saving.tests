@@ -1,7 +1,9 @@
 import json
 import random
 import treemap { BadSave, Group, Item, Layout, Options, Rect }
-import ./helpers { expect_sound, filed, items_of, numbered, path_of, random_items, rect, rect_of }
+import ./helpers {
+  expect_sound, filed, items_of, numbered, path_of, random_items, rect, rect_of, refusal,
+}
 
 test "a restored layout has the same tiles, and the same future" (
   frame: Rect,
@@ -55,12 +57,23 @@ test "a damaged save is refused" {
 }
 
 test "a refusal says what's wrong with the save" {
-  _ = Layout.from_json(document([tile("a", 1), tile("a", 1), wall])) catch e {
-    expect "{e}" == "this isn't a saved layout: more than one item has the id a"
-    return
+  expect refusal(() => Layout.from_json(document([tile("a", 1), tile("a", 1), wall])))
+    == "this isn't a saved layout: more than one item has the id a"
+  expect Layout.from_json(document([wall])) fails BadSave { reason: "a wall has no sides" }
+  expect Layout.from_json(document([tile("a", 1), wall])) fails BadSave {
+    reason: "a wall has one side",
   }
 
-  expect false
+  expect Layout.from_json(document([tile("a", 1), tile("b", 1)])) fails BadSave {
+    reason: "a wall is missing",
+  }
+}
+
+test "a field that isn't known is ignored, and isn't saved again" {
+  layout = Layout.new(Rect.sized(4, 2), items_of([("a", 1)]))
+  noted = layout.to_json().replace(`"parts":`, `"note":"x","parts":`)
+  expect noted != layout.to_json()
+  expect Layout.from_json(noted) == layout and Layout.from_json(noted).to_json() == layout.to_json()
 }
 
 test "every short list of parts is restored if it's one map, and otherwise refused" {
