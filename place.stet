@@ -9,11 +9,11 @@ import ./core/tree { Node, count_in, deepest_map }
 import ./fill { fill }
 import ./laws/filling { belong, have_no_groups, most_items }
 import ./laws/grouping { are_whole, is_whole }
+import ./laws/reserving { look_alike }
 import ./laws/rest { is_at_rest }
 import ./laws/sides { uses_of }
 import ./laws/soundness { items_in }
 import ./laws/splitting { keeps_places, splits_members }
-import ./laws/weightless { look_alike }
 import ./repair { settle }
 import ./search/expected { Forecast, expected_frame }
 import ./search/outlook { Outlook }
@@ -28,10 +28,10 @@ pub fn first_map(items: [Item], frame: Rect, good_enough: F64) -> Node? {
   if items.is_empty() { return none }
 
   expected = expected_frame(frame)
-  in_sight = arrange_at_rest(items.filter(item => item.weight > 0), expected, good_enough)
+  weighty_map = arrange_at_rest(items.filter(item => item.weight > 0), expected, good_enough)
   weightless = items.filter(item => item.weight == 0)
   prove if weightless.first() is some(item) { items.count_of(item) > 0 }
-  place_weightless(in_sight, expected, weightless, items)
+  place_weightless(weighty_map, expected, weightless, items)
 }
 
 // Splits a member for each newcomer. `items` are those of the map and the newcomers together. With
@@ -62,7 +62,7 @@ pub fn place_newcomers(
   expected = expected_frame(frame)
   outlook = Outlook(root, expected, items)
   weighty = newcomers.filter(item => item.weight > 0)
-  in_sight = if is_first {
+  weighty_map = if is_first {
     first = arrange_at_rest(weighty, expected, good_enough)
     proof filling.shares_no_group(first, root, [])
     lodged = lodge(root, first, [], outlook.lodging_for(first, root, 0))
@@ -72,7 +72,8 @@ pub fn place_newcomers(
     place(root, expected, weighty, outlook)
   }
 
-  filled = place_weightless(in_sight, expected, newcomers.filter(item => item.weight == 0), items)
+  filled =
+    place_weightless(weighty_map, expected, newcomers.filter(item => item.weight == 0), items)
 
   // The first newcomers may have taken the only places where those that weigh 0 would fit.
   if filled.depth() <= deepest_map { filled } else { place(root, expected, newcomers) }
@@ -158,6 +159,6 @@ fn place_weightless(root: Node, frame: Rect, newcomers: [Item], items: [Item]) -
 
   filled = reserve(root, plan)
   proof sides.same_walls_same_places(plan, filled)
-  proof weightless.are_reserved(root, expected, plan, newcomers, guesses)
+  proof reserving.are_reserved(root, expected, plan, newcomers, guesses)
   filled
 }

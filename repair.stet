@@ -3,12 +3,12 @@ import ./core/flip { Flip, try_flip }
 import ./core/geometry { Rect, Room }
 import ./core/item_list { Item }
 import ./core/tree { Node, deepest_map }
+import ./core/weightless { Placeholders }
 import ./laws/grouping { is_whole }
 import ./laws/improvement { are_improvements, each_improves, lead_to }
 import ./laws/locality { are_local, are_steps }
 import ./laws/rest { is_at_rest }
 import ./search/flips { propose_flips }
-import ./search/unseen { Unseen }
 
 // Makes every flip that can be found, so that none is left for an update to make. They run out,
 // since each improves the worst shape that it touches.
@@ -27,14 +27,14 @@ pub fn repair(
   frame: Rect,
   max_flips: Size,
   good_enough: F64,
-  unseen: Unseen = none,
+  placeholders: Placeholders = none,
 ) -> (Node, List<Flip>) {
   claim result.1.size <= max_flips
-  claim if unseen is none {
+  claim if placeholders is none {
     result.1.size == max_flips or is_at_rest(result.0, frame, good_enough)
   }
 
-  claim if unseen is none and is_at_rest(root, frame, good_enough) { result.1.is_empty() }
+  claim if placeholders is none and is_at_rest(root, frame, good_enough) { result.1.is_empty() }
   claim if result.1.is_empty() { identical(result.0, root) }
   claim if is_whole(root) { is_whole(result.0) }
   claim result.0.depth() <= max(root.depth(), deepest_map)
@@ -58,7 +58,7 @@ pub fn repair(
     made_before = flips.size
     limit = made_before + (max_flips - made_before).ceil_div(2)
     var is_touched = List.filled(map.tile_count(), false)
-    proposals = propose_flips(map, frame, good_enough, unseen)
+    proposals = propose_flips(map, frame, good_enough, placeholders)
     spec surveyed = map
     for done, proposal in proposals {
       // A round makes no flip only if it has tried every proposal.

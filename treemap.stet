@@ -14,6 +14,7 @@ import ./core/rename
 import ./core/reweigh { reweigh }
 import ./core/saved
 import ./core/tree { Node, count_in, deepest_map, tiles_of }
+import ./core/weightless { Placeholders, has_only_placeholders, placeholders_among }
 import ./laws/adoption
 import ./laws/area
 import ./laws/cover
@@ -35,7 +36,6 @@ import ./laws/soundness { is_sound }
 import ./laws/stayers
 import ./place { first_map, place_newcomers }
 import ./repair { repair }
-import ./search/unseen { Unseen, unseen_among, would_have_gone }
 
 // A whole number from 0 to 1,000,000. For fractions of a pixel, scale the frame up.
 pub type Coordinate = geometry.Coordinate
@@ -98,7 +98,7 @@ pub data Update {
 
 // A map for new items, before an update's flips. `is_first` says that no item or group kept its
 // place, unless it was only for newcomers that weigh 0.
-type Refit { root: Node?, is_first: Bool, unseen: Unseen }
+type Refit { root: Node?, is_first: Bool, placeholders: Placeholders }
 
 // Makes a first layout, which an update with the same items and the default options leaves as it
 // is. With no items, it has no tiles.
@@ -322,12 +322,12 @@ pub fn Layout.update(self, items: [Item], options: Options = Options {}) -> Upda
   claim terminates
 
   new_frame = options.frame else @frame
-  Refit { root, is_first, unseen } = @refitted(new_frame, items)
+  Refit { root, is_first, placeholders } = @refitted(new_frame, items)
   unflipped = Layout { frame: new_frame, root }
 
   // A first layout has had its flips already, and is the same whatever the options.
   max_flips = if is_first { 0 } else { options.max_flips }
-  (layout, flips) = unflipped.repaired(Options { ..options, max_flips }, unseen)
+  (layout, flips) = unflipped.repaired(Options { ..options, max_flips }, placeholders)
   proof locality.flips_keep_other_sides(@root, unflipped.root, layout.root, flips, layout.frame)
   changes = compare(@tiles(), layout.tiles())
   group_changes = compare_groups(@groups(), layout.groups())
@@ -369,7 +369,7 @@ fn Layout.refitted(self, frame: Rect, items: [Item]) -> Refit fails ItemError {
 
   spec is_unchanged = shows_exactly(tiles_of(@root, @frame), items)
   claim if succeeds and is_unchanged { identical(result.root, @root) }
-  claim if succeeds and is_unchanged { result.unseen is none }
+  claim if succeeds and is_unchanged { result.placeholders is none }
 
   claim if succeeds { stayers.keeps_walls(@root, result.root) }
   claim if succeeds { stayers.keep_sides(@root, tiles_of(result.root, frame)) }
@@ -391,9 +391,9 @@ fn Layout.refitted(self, frame: Rect, items: [Item]) -> Refit fails ItemError {
   next
 }
 
-fn Layout.repaired(self, options: Options, unseen: Unseen) -> (Layout, List<Flip>) {
+fn Layout.repaired(self, options: Options, placeholders: Placeholders) -> (Layout, List<Flip>) {
   root = @root else return (self, [])
-  (flipped, flips) = repair(root, @frame, options.max_flips, options.good_enough, unseen)
+  (flipped, flips) = repair(root, @frame, options.max_flips, options.good_enough, placeholders)
   proof soundness.has_just(flipped, soundness.items_in(root))
   proof places.same_tiles(root, flipped)
   (Layout { frame: @frame, root: flipped }, flips)
@@ -415,14 +415,21 @@ fn refit(previous: Node?, frame: Rect, items: [Item]) -> Refit fails ItemError {
     result.is_first and identical(result.root, first_map(items, frame, Options {}.good_enough))
   }
 
-  claim if succeeds { identical(result.unseen, unseen_among(items, previous)) }
+  claim if succeeds {
+    identical(result.placeholders, placeholders_among(items, previous))
+  }
 
   var unplaced = by_id(items)
   spec listings = unplaced
   heirs = heirs_of(items)
   kept = if previous is some(root) { reweigh(root, heirs, edit unplaced) } else { none }
-  unseen = unseen_among(items, previous)
-  is_first = if kept is some(root) { would_have_gone(root, unseen, items) } else { true }
+  placeholders = placeholders_among(items, previous)
+  is_first = if kept is some(root) {
+    has_only_placeholders(root, placeholders, items)
+  } else {
+    true
+  }
+
   filled = match kept {
     some(root) => some(
       place_newcomers(root, frame, items_of(unplaced), items, is_first, Options {}.good_enough)
@@ -434,7 +441,7 @@ fn refit(previous: Node?, frame: Rect, items: [Item]) -> Refit fails ItemError {
   if filled is some(root) and root.depth() > deepest_map { fail :too_deep }
 
   proof keeping.keeps_all_walls(previous, kept, filled, items, heirs, listings)
-  Refit { root: filled, is_first, unseen }
+  Refit { root: filled, is_first, placeholders }
 }
 
 // Walls can't be forced too deep without groups, or with fewer tiles than it takes to nest so deep.

@@ -18,6 +18,7 @@ import ./group_path { is_within }
 import ./item_list { Item }
 import ./shape { improves, is_fair, needs_flip }
 import ./tree { Node, Tile, Wall, deepest_map, join }
+import ./weightless { could_be_placeholder }
 
 pub type Side = first | second
 
@@ -150,16 +151,16 @@ fn move_in(mover: Node, node: Node, start: Size, old_wall: Wall, proposal: Propo
     middle = start + wall.first.tile_count()
 
     // Whatever is proposed, the mover doesn't jump a wall that runs alongside its old one, unless
-    // what it passes weighs 0 and has a group in it. search/unseen says why.
+    // what it passes could be a placeholder.
     near = if proposal.mover == :first { wall.first } else { wall.second }
-    is_clear = near.weight() == 0 and near.longest_path() > wall.group.size
-    is_first = if wall.axis == old_wall.axis and not is_clear {
+    joins_first = if wall.axis == old_wall.axis
+        and not could_be_placeholder(near, wall.group.size) {
       proposal.mover == :first
     } else {
       proposal.host.start < middle
     }
 
-    return if is_first {
+    return if joins_first {
       join(wall.axis, move_in(mover, wall.first, start, old_wall, proposal), wall.second)
     } else {
       join(wall.axis, wall.first, move_in(mover, wall.second, middle, old_wall, proposal))

@@ -1,8 +1,8 @@
 // Keeps places for newcomers that weigh 0, without changing anything that can be seen.
 import ../laws/places { holds, place_of }
+import ../laws/reserving { look_alike }
 import ../laws/sides { has_same_walls, uses_of }
 import ../laws/splitting { splits_members }
-import ../laws/weightless { look_alike }
 import ./item_list { Item }
 import ./tree { Node, join }
 
@@ -39,7 +39,7 @@ pub fn reserve(node: Node, plan: Node) -> Node {
     join(planned.axis, emptied(planned.first), reserve(node, planned.second))
   }
 
-  proof weightless.takes_nothing(node, split)
+  proof reserving.takes_nothing(node, split)
   split
 }
 

@@ -5,22 +5,22 @@
 import ../core/flip { Block, Proposal, Side }
 import ../core/geometry { Axis, Rect }
 import ../core/tree { Node, Wall }
+import ../core/weightless { Placeholders, is_placeholder }
 import ./estimate { Aspect, aspect_of, divide, thinness }
-import ./unseen { Unseen, is_unseen }
 
 // A flip's worth is the logarithm of the factor by which it improves the worst shape, less a charge
-// for each tile in sight that it stretches. The charge keeps flips local, and the minimum keeps a
+// for each thick tile that it stretches. The charge keeps flips local, and the minimum keeps a
 // wall from flipping back and forth as weights waver.
 const charge_per_stretch = 0.02
 const least_worth = 0.1
 
 // A node of the tree as it lies now. `widest` is the greatest width over height among its tiles,
-// and `tallest` the greatest height over width. `in_sight` counts its tiles that are at least a
-// unit thick. The others can hardly be seen, and may have to be stretched in crowds to come back.
+// and `tallest` the greatest height over width. `thick_tiles` counts those that are at least a unit
+// thick. The others can hardly be seen, and may have to be stretched in crowds to come back.
 type Patch {
   block: Block,
   weight: F64,
-  in_sight: F64,
+  thick_tiles: F64,
   aspect: Aspect,
   widest: F64,
   tallest: F64,
@@ -28,8 +28,8 @@ type Patch {
 }
 
 // `first` and `second` are positions in the list of patches. `is_group` says that the patch is a
-// group inside the one around it. `unseen` is a side that's there only for groups of unseen items.
-type Split { axis: Axis, is_group: Bool, unseen: Side?, first: Size, second: Size }
+// group inside the one around it. `placeholder` is the side that's a placeholder, if one is.
+type Split { axis: Axis, is_group: Bool, placeholder: Side?, first: Size, second: Size }
 
 // What a flip would do to the tiles that have been accounted for so far.
 type Outcome { worst: F64 = 0.0, stretch: F64 = 0.0 }
@@ -58,7 +58,7 @@ pub fn propose_flips(
   root: Node,
   frame: Rect,
   good_enough: F64,
-  unseen: Unseen = none,
+  placeholders: Placeholders = none,
 ) -> List<Proposal> {
   claim every proposal in result { proposal.room.end() <= root.tile_count() }
   claim if frame.is_empty() { result.is_empty() }
@@ -72,7 +72,7 @@ pub fn propose_flips(
     0,
     0,
     F64(root.weight()) / F64(frame.area()),
-    unseen,
+    placeholders,
     edit patches,
   )
   var candidates = patches.filter_map(room => if room.worst() > good_enough {
@@ -94,7 +94,7 @@ fn survey(
   start: Size,
   level: Size,
   unit_weight: F64,
-  unseen: Unseen,
+  placeholders: Placeholders,
   edit patches: List<Patch>,
 ) -> Size {
   proved require start + node.tile_count() <= 1 << 56, are_linked(patches)
@@ -110,7 +110,7 @@ fn survey(
   var patch = Patch {
     block,
     weight: F64(node.weight()),
-    in_sight: 0.0,
+    thick_tiles: 0.0,
     aspect,
     widest: 0.0,
     tallest: 0.0,
@@ -119,7 +119,7 @@ fn survey(
 
   match node {
     :leaf(_) => {
-      if patch.weight >= unit_weight * thinness(aspect) { patch.in_sight = 1.0 }
+      if patch.weight >= unit_weight * thinness(aspect) { patch.thick_tiles = 1.0 }
       if patch.weight >= unit_weight {
         patch.widest = aspect
         patch.tallest = 1.0 / aspect
@@ -129,24 +129,31 @@ fn survey(
       (first_aspect, second_aspect) =
         divide(aspect, wall.axis, F64(wall.first.weight()), F64(wall.second.weight()))
       middle = start + wall.first.tile_count()
-      first =
-        survey(wall.first, first_aspect, start, wall.group.size, unit_weight, unseen, edit patches)
+      first = survey(
+        wall.first,
+        first_aspect,
+        start,
+        wall.group.size,
+        unit_weight,
+        placeholders,
+        edit patches,
+      )
       second = survey(
         wall.second,
         second_aspect,
         middle,
         wall.group.size,
         unit_weight,
-        unseen,
+        placeholders,
         edit patches,
       )
-      patch.in_sight = patches[first].in_sight + patches[second].in_sight
+      patch.thick_tiles = patches[first].thick_tiles + patches[second].thick_tiles
       patch.widest = max(patches[first].widest, patches[second].widest)
       patch.tallest = max(patches[first].tallest, patches[second].tallest)
       patch.split = Split {
         axis: wall.axis,
         is_group: wall.group.size > level,
-        unseen: unseen_side(wall, unseen),
+        placeholder: placeholder_side(wall, placeholders),
         first,
         second,
       }
@@ -157,15 +164,11 @@ fn survey(
   patches.size - 1
 }
 
-fn unseen_side(wall: Wall, unseen: Unseen) -> Side? {
-  if unseen is none or wall.weight == 0 { return none }
-  if wall.first.longest_path() > wall.group.size and is_unseen(wall.first, unseen) { return :first }
+fn placeholder_side(wall: Wall, placeholders: Placeholders) -> Side? {
+  if placeholders is none or wall.weight == 0 { return none }
+  if is_placeholder(wall.first, wall.group.size, placeholders) { return :first }
 
-  if wall.second.longest_path() > wall.group.size and is_unseen(wall.second, unseen) {
-    :second
-  } else {
-    none
-  }
+  if is_placeholder(wall.second, wall.group.size, placeholders) { :second } else { none }
 }
 
 fn best_flip(patches: [Patch], room: Patch) -> Candidate? {
@@ -183,8 +186,8 @@ fn best_flip(patches: [Patch], room: Patch) -> Candidate? {
 }
 
 // Tries the mover beside `host`, and then beside each part of it that touches the old wall, or
-// would if it weren't for groups that are unseen. `aspect` is that of the host's room with the
-// mover in it, and `outside` covers the tiles around that room.
+// would if it weren't for placeholders. `aspect` is that of the host's room with the mover in it,
+// and `outside` covers the tiles around that room.
 fn Search.try_hosts(
   self,
   patches: [Patch],
@@ -216,7 +219,7 @@ fn Search.try_hosts(
   if split.is_group { return }
 
   for side in Side.all {
-    if split.axis == @axis and side != @side and split.unseen != @side { continue }
+    if split.axis == @axis and side != @side and split.placeholder != @side { continue }
 
     (part, rest) = (patches[split.on(side)], patches[split.opposite(side)])
     (part_aspect, rest_aspect) =
@@ -238,7 +241,7 @@ fn Outcome.including(self, patch: Patch, aspect: Aspect) -> Outcome {
   widening = aspect / patch.aspect
   Outcome {
     worst: max(@worst, max(patch.widest * widening, patch.tallest / widening)),
-    stretch: @stretch + patch.in_sight * widening.ln().abs(),
+    stretch: @stretch + patch.thick_tiles * widening.ln().abs(),
   }
 }
 

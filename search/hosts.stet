@@ -4,6 +4,7 @@ import ../core/admit { Guest }
 import ../core/geometry { Room }
 import ../core/item_list { Item }
 import ../core/tree { Node, join_either }
+import ../core/weightless { could_be_placeholder }
 import ./estimate { Aspect, divide, mass_of, thinness }
 
 // Trying every tile for every newcomer would be quadratic, so a large map is sampled.
@@ -32,8 +33,7 @@ type Host {
 // `root` has the members of a group that's `level` deep, with stand-ins for its inner groups. The
 // newcomers have to be heaviest first. The guests are returned in order of their hosts.
 //
-// A group that weighs 0 is passed over. It may be there only for items that weigh 0, and those must
-// have no say in where the others go.
+// A group that could be a placeholder is passed over, unless there's no other member.
 pub fn choose_hosts(root: Node, level: Size, room: Room, newcomers: [Item]) -> List<Guest> {
   claim every item: Item {
     result.count(guest => guest.item == item) == newcomers.count_of(item)
@@ -45,30 +45,30 @@ pub fn choose_hosts(root: Node, level: Size, room: Room, newcomers: [Item]) -> L
   if root.longest_path() <= level { return choose_tiles(root, room, newcomers) }
 
   var positions = List<Size>()
-  in_sight = without_empty_groups(root, level, 0, edit positions)
+  others = without_placeholders(root, level, 0, edit positions)
     else return newcomers.map(item => Guest { host: 0, item })
-  choose_tiles(in_sight, room, newcomers)
-    .map(guest => Guest { ..guest, host: positions[guest.host] })
+  choose_tiles(others, room, newcomers).map(guest => Guest { ..guest, host: positions[guest.host] })
 }
 
-// Adds the position that each remaining tile had. The node's first tile is at `start`.
-fn without_empty_groups(node: Node, level: Size, start: Size, edit positions: List<Size>) -> Node? {
+// Leaves out each member that could be a placeholder, and adds the position that each remaining
+// one had. The node's first tile is at `start`.
+fn without_placeholders(node: Node, level: Size, start: Size, edit positions: List<Size>) -> Node? {
   proved require start + node.tile_count() <= 1 << 56
   claim (result?.weight() else 0) <= node.weight()
     and (result?.tile_count() else 0) <= node.tile_count()
   claim positions.size == (old positions).size + (result?.tile_count() else 0)
 
   match node {
-    :leaf(item) => {
-      if item.weight == 0 and item.group.size > level { return none }
+    :leaf(_) => {
+      if could_be_placeholder(node, level) { return none }
 
       positions.push(start)
       copy node
     }
     :wall(wall) => {
-      first = without_empty_groups(wall.first, level, start, edit positions)
+      first = without_placeholders(wall.first, level, start, edit positions)
       second =
-        without_empty_groups(wall.second, level, start + wall.first.tile_count(), edit positions)
+        without_placeholders(wall.second, level, start + wall.first.tile_count(), edit positions)
       join_either(wall.axis, first, second)
     }
   }
