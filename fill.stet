@@ -21,16 +21,22 @@ import ./pack { Depths }
 import ./search/hosts { choose_hosts }
 import ./search/outlook { Outlook }
 
-// Returns the block of the group at `path`. With a `limit`, which is slower, its walls nest no
-// deeper than that unless they have to. With an `outlook`, newcomers among members that all weigh 0
-// are placed for the day that those come back.
-pub fn fill(
-  take contents: Contents,
-  path: [Text],
-  room: Room,
-  limit: Size? = none,
-  outlook: read Outlook? = none,
-) -> Node {
+// What `fill` aims for as it chooses each newcomer's place.
+pub type Mode =
+  // Good shapes by today's weights.
+  | for_now
+  // The same, but newcomers among members that all weigh 0 are lodged for when those come back.
+  | for_later(read Outlook)
+  // Walls that nest no deeper than this, unless they have to. It's slower.
+  | within(Size)
+
+// The mode for what's on either side of a wall.
+fn Mode.inside_wall(self) -> Mode {
+  if self is :within(deepest) { :within(max(deepest - 1, 0)) } else { self }
+}
+
+// Returns the block of the group at `path`.
+pub fn fill(take contents: Contents, path: [Text], room: Room, mode: Mode) -> Node {
   proved require belong(contents, path), size_of(contents) <= most_items, path.size <= 100
   spec given = old contents
   claim every item: Item {
@@ -41,7 +47,7 @@ pub fn fill(
   claim is_whole(result) and is_within(result.group(), path)
   claim if given.kept is some(block) { splits_members(block, result) }
   claim if given.newcomers.is_empty() { identical(given.kept, some(result)) }
-  claim if limit is none and is_flat(given, path.size) {
+  claim if mode is not :within(_) and is_flat(given, path.size) {
     result.depth() <= max(given.kept?.depth() else 0, deepest_map)
   }
 
@@ -54,27 +60,27 @@ pub fn fill(
   }
 
   // They have the whole room for now, so they're arranged in it as if nothing had stayed.
-  if outlook is some(later)
+  if mode is :for_later(outlook)
       and contents.kept is some(block)
       and block.weight() == 0
       and all_keep_out(contents.newcomers, block, path.size) {
-    fresh = fill(Contents { kept: none, newcomers: copy contents.newcomers }, path, room)
+    fresh = fill(Contents { kept: none, newcomers: copy contents.newcomers }, path, room, :for_now)
     proof filling.shares_no_group(fresh, block, path)
-    lodged = lodge(block, fresh, path, later.lodging_for(fresh, block, path.size))
+    lodged = lodge(block, fresh, path, outlook.lodging_for(fresh, block, path.size))
     if lodged.depth() <= deepest_map { return lodged }
   }
 
   var members = members_of(contents, path)
   spec sorted = members
   newcomers = heaviest_first(take members.newcomers)
-  var plan = place(members.kept, newcomers, path.size, room)
-  if limit is some(deepest) {
+  var plan = plan_members(members.kept, newcomers, path.size, room)
+  if mode is :within(deepest) {
     depths = Depths(members.groups, path)
     if depths.of_plan(plan) > deepest { plan = depths.pack(members.kept, newcomers, room) }
   }
 
   proof filling.any_arrangement(plan, sorted, given, path)
-  filled = graft(plan, path, room, limit, outlook, edit members.groups)
+  filled = graft(plan, path, room, mode, edit members.groups)
   proof filling.holds_contents(filled, given)
   proof if given.kept is some(block) and sorted.kept is some(outline) {
     filling.keeps_block(block, outline, plan, filled, path.size, sorted.groups)
@@ -84,7 +90,7 @@ pub fn fill(
 }
 
 // Splits a tile for each newcomer, or arranges them afresh if there's none to split.
-fn place(kept: Node?, newcomers: [Item], level: Size, room: Room) -> Node {
+fn plan_members(kept: Node?, newcomers: [Item], level: Size, room: Room) -> Node {
   proved require can_be_joined(kept, newcomers), is_heaviest_first(newcomers)
   claim is_plan_for(result, kept, newcomers)
   claim result.depth() <= max(kept?.depth() else 0, deepest_map)
@@ -99,14 +105,7 @@ fn place(kept: Node?, newcomers: [Item], level: Size, room: Room) -> Node {
 }
 
 // Replaces each stand-in of the plan by its group, which it takes out of `groups`.
-fn graft(
-  plan: Node,
-  path: [Text],
-  room: Room,
-  limit: Size?,
-  outlook: read Outlook?,
-  edit groups: InnerGroups,
-) -> Node {
+fn graft(plan: Node, path: [Text], room: Room, mode: Mode, edit groups: InnerGroups) -> Node {
   proved require is_plan(plan, path, groups), all_belong(groups, path), path.size <= 100
   proved require every name: Text { tiles_under(plan, path.size, name) <= 1 }
   proved require plan.tile_count() <= most_items, total_size(groups) <= most_items
@@ -141,19 +140,18 @@ fn graft(
   match plan {
     :leaf(stand_in) => {
       // allow(deep-input): it goes no deeper than the map does, and a path has at most 100 names.
-      filled =
-        fill(groups.swap_remove(stand_in.id) else never, stand_in.group, room, limit, outlook)
+      filled = fill(groups.swap_remove(stand_in.id) else never, stand_in.group, room, mode)
       proof places.paths_of_tiles(filled)
       filled
     }
     :wall(wall) => {
       (first_room, second_room) = wall.divide(room)
-      inner_limit = limit.map(deepest => max(deepest - 1, 0))
+      inner_mode = mode.inside_wall()
       proof filling.holds_under(wall.first, path)
       proof filling.holds_under(wall.second, path)
-      first = graft(wall.first, path, first_room, inner_limit, outlook, edit groups)
+      first = graft(wall.first, path, first_room, inner_mode, edit groups)
       spec between = groups
-      second = graft(wall.second, path, second_room, inner_limit, outlook, edit groups)
+      second = graft(wall.second, path, second_room, inner_mode, edit groups)
       proof filling.holds_under(first, path)
       proof filling.holds_under(second, path)
       proof filling.more_groups(wall.second, second, path.size, between, old groups)

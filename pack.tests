@@ -58,7 +58,8 @@ test "a map keeps within any limit that some choice of members would keep within
   var rng = random.new(seed)
   (room, count) = (Room.of(Rect.sized(160, 90)), 1 + rng.below(8))
   items = in_random_groups(edit rng, random_items(edit rng, count + 1 + rng.below(7)))
-  kept = fill(Contents { kept: none, newcomers: items[..count] }, [], room)
+  kept = fill(Contents { kept: none, newcomers: items[..count] }, [], room, :for_now)
   least = least_of(kept, [], items[count..])
-  expect fill(Contents { kept, newcomers: items[count..] }, [], room, least).depth() == least
+  expect fill(Contents { kept, newcomers: items[count..] }, [], room, :within(least)).depth()
+    == least
 }

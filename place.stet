@@ -6,7 +6,7 @@ import ./core/lodge { lodge }
 import ./core/members { Contents }
 import ./core/reserve { reserve }
 import ./core/tree { Node, count_in, deepest_map }
-import ./fill { fill }
+import ./fill { Mode, fill }
 import ./laws/filling { belong, have_no_groups, most_items }
 import ./laws/grouping { are_whole, is_whole }
 import ./laws/reserving { look_alike }
@@ -69,14 +69,18 @@ pub fn place_newcomers(
     proof splitting.splits_keep_walls(root, lodged)
     lodged
   } else {
-    place(root, expected, weighty, outlook)
+    split_members(root, expected, weighty, :for_later(outlook))
   }
 
   filled =
     place_weightless(weighty_map, expected, newcomers.filter(item => item.weight == 0), items)
 
   // The first newcomers may have taken the only places where those that weigh 0 would fit.
-  if filled.depth() <= deepest_map { filled } else { place(root, expected, newcomers) }
+  if filled.depth() <= deepest_map {
+    filled
+  } else {
+    split_members(root, expected, newcomers, :for_now)
+  }
 }
 
 fn arrange_at_rest(take items: List<Item>, frame: Rect, good_enough: F64) -> Node {
@@ -89,19 +93,19 @@ fn arrange_at_rest(take items: List<Item>, frame: Rect, good_enough: F64) -> Nod
     and result.tile_count() == (old items).size
 
   spec given = items
-  settled =
-    settle(fill(Contents { kept: none, newcomers: items }, [], Room.of(frame)), frame, good_enough)
+  settled = settle(
+    fill(Contents { kept: none, newcomers: items }, [], Room.of(frame), :for_now),
+    frame,
+    good_enough,
+  )
   proof soundness.has_just(settled, given)
   settled
 }
 
-// Keeps within the limit on depth, unless the groups leave no way to.
-fn place(
-  root: Node,
-  frame: Rect,
-  take newcomers: List<Item>,
-  outlook: read Outlook? = none,
-) -> Node {
+// Splits a member for each newcomer. It keeps within the limit on depth, unless the groups leave no
+// way to.
+fn split_members(root: Node, frame: Rect, take newcomers: List<Item>, mode: Mode) -> Node {
+  proved require mode is not :within(_)
   proved require belong(Contents { kept: root, newcomers }, []),
     root.tile_count() + newcomers.size <= most_items
   claim is_whole(result) and splits_members(root, result) and keeps_places(root, result)
@@ -116,9 +120,9 @@ fn place(
   claim if (old newcomers).is_empty() { identical(result, root) }
 
   contents = Contents { kept: root, newcomers }
-  var filled = fill(contents, [], Room.of(frame), outlook: outlook)
+  var filled = fill(contents, [], Room.of(frame), mode)
   if filled.depth() > max(root.depth(), deepest_map) {
-    filled = fill(contents, [], Room.of(frame), deepest_map)
+    filled = fill(contents, [], Room.of(frame), :within(deepest_map))
   }
 
   proof splitting.splits_keep_walls(root, filled)
@@ -150,7 +154,7 @@ fn place_weightless(root: Node, frame: Rect, newcomers: [Item], items: [Item]) -
   grown = newcomers.map(item => forecast.for_item(item))
   proof sum_bounds(grown, item => item.weight, 0, forecast.most)
   spec guesses = grown
-  plan = place(expected, frame, grown)
+  plan = split_members(expected, frame, grown, :for_now)
   proof soundness.has_just(plan, items_in(expected) + guesses)
   proof splitting.weights_dont_matter(root, expected, plan)
   prove every id: Text {
