@@ -14,7 +14,7 @@ import ./laws/filling {
   all_belong, belong, can_be_joined, count_among, count_inside, grafts, has_all_of, is_flat,
   is_plan, is_plan_for, most_items, size_of, tiles_under, total_size, weight_of,
 }
-import ./laws/grouping { is_whole }
+import ./laws/grouping { is_whole, share_only }
 import ./laws/places
 import ./laws/splitting { splits_members }
 import ./pack { Depths }
@@ -59,15 +59,16 @@ pub fn fill(take contents: Contents, path: [Text], room: Room, mode: Mode) -> No
     return block
   }
 
-  // They have the whole room for now, so they're arranged in it as if nothing had stayed.
+  // If all that stays weighs 0, the newcomers have the whole room for now. So they're arranged in
+  // it as if nothing had stayed. They get no flips here, since those come out of the update's
+  // limit.
   if mode is :for_later(outlook)
       and contents.kept is some(block)
       and block.weight() == 0
       and all_keep_out(contents.newcomers, block, path.size) {
     fresh = fill(Contents { kept: none, newcomers: copy contents.newcomers }, path, room, :for_now)
     proof filling.shares_no_group(fresh, block, path)
-    lodged = lodge(block, fresh, path, outlook.lodging_for(fresh, block, path.size))
-    if lodged.depth() <= deepest_map { return lodged }
+    if lodge_for_later(block, fresh, path, outlook) is some(lodged) { return lodged }
   }
 
   var members = members_of(contents, path)
@@ -87,6 +88,17 @@ pub fn fill(take contents: Contents, path: [Text], room: Room, mode: Mode) -> No
   }
 
   filled
+}
+
+// `kept` is all that stays in the group at `path`, and weighs 0. Puts a block of newcomers beside
+// the member that suits the outlook, or returns none if the walls would then nest too deep.
+pub fn lodge_for_later(kept: Node, block: Node, path: [Text], outlook: Outlook) -> Node? {
+  proved require kept.weight() == 0, kept.tile_count() + block.tile_count() <= most_items
+  proved require is_within(kept.group(), path), is_within(block.group(), path)
+  proved require is_whole(kept), is_whole(block), share_only(kept, block, path)
+
+  lodged = lodge(kept, block, path, outlook.lodging_for(block, kept, path.size))
+  if lodged.depth() <= deepest_map { lodged } else { none }
 }
 
 // Splits a tile for each newcomer, or arranges them afresh if there's none to split.

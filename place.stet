@@ -1,13 +1,21 @@
-// Gives newcomers their first places. Those that weigh 0 come last, so that they have no say in
-// where the others go.
+// Gives newcomers their first places. Those that weigh something come first, and then those that
+// weigh 0. core/weightless.stet says why.
+//
+// No map's walls may nest deeper than `deepest_map`. To keep within that, as little as possible is
+// given up, in this order:
+//
+// 1. A block that's too deep to lodge is broken up (`lodge_for_later`).
+// 2. Shapes are ignored, and the groups that are too deep are packed (`split_members`).
+// 3. The newcomers that weigh 0 are placed along with the others, and so have a say (`complete`).
+//
+// If the map is still too deep, no choice of members would fit, and the caller refuses the items.
 import ./core/geometry { Rect, Room }
 import ./core/item_list { Item, can_be_shown }
-import ./core/lodge { lodge }
 import ./core/members { Contents }
 import ./core/reserve { reserve }
 import ./core/tree { Node, count_in, deepest_map }
-import ./fill { Mode, fill }
-import ./laws/filling { belong, have_no_groups, most_items }
+import ./fill { Mode, fill, lodge_for_later }
+import ./laws/filling { belong, completes, have_no_groups, lacks_only, most_items, stands_apart }
 import ./laws/grouping { are_whole, is_whole }
 import ./laws/reserving { look_alike }
 import ./laws/rest { is_at_rest }
@@ -34,53 +42,68 @@ pub fn first_map(items: [Item], frame: Rect, good_enough: F64) -> Node? {
   place_weightless(weighty_map, expected, weightless, items)
 }
 
-// Splits a member for each newcomer. `items` are those of the map and the newcomers together. With
-// `is_first`, those that weigh something get a first map, beside the old one.
-pub fn place_newcomers(
-  root: Node,
+// Makes the first map of the newcomers that weigh something, and keeps the places of `placeholders`
+// beside it. `items` are the placeholders' and the newcomers together.
+pub fn first_map_beside(
+  placeholders: Node,
   frame: Rect,
   newcomers: [Item],
   items: [Item],
-  is_first: Bool,
   good_enough: F64,
 ) -> Node {
-  proved require not items.is_empty(), can_be_shown(items), is_whole(root)
-  proved require every item: Item {
-    root.count_of(item) + newcomers.count_of(item) == items.count_of(item)
-  }
+  proved require lacks_only(placeholders, newcomers, items), stands_apart(placeholders, items)
+  claim completes(placeholders, result, items)
 
-  proved require if is_first { filling.stands_apart(root, items) }
-  claim is_whole(result) and keeps_places(root, result)
-  claim if have_no_groups(items) { result.depth() <= max(root.depth(), deepest_map) }
+  proof soundness.has_all_but(placeholders, newcomers, items)
+  expected = expected_frame(frame)
 
-  claim every item: Item { result.count_of(item) == items.count_of(item) }
-  claim if newcomers.is_empty() { identical(result, root) }
+  // Unlike a block that `fill` lodges, this one has had its flips, as any first map has.
+  first = arrange_at_rest(newcomers.filter(item => item.weight > 0), expected, good_enough)
+  proof filling.shares_no_group(first, placeholders, [])
+  lodged = lodge_for_later(placeholders, first, [], Outlook(placeholders, expected, items))
+  proof if lodged is some(map) { splitting.splits_keep_walls(placeholders, map) }
+  complete(placeholders, lodged, expected, newcomers, items)
+}
 
-  proof soundness.has_all_but(root, newcomers, items)
-  if newcomers.is_empty() { return root }
+// Splits a member of `kept` for each newcomer. `items` are the map's and the newcomers together.
+pub fn place_newcomers(kept: Node, frame: Rect, newcomers: [Item], items: [Item]) -> Node {
+  proved require lacks_only(kept, newcomers, items)
+  claim completes(kept, result, items)
+  claim if newcomers.is_empty() { identical(result, kept) }
+
+  proof soundness.has_all_but(kept, newcomers, items)
+  if newcomers.is_empty() { return kept }
 
   expected = expected_frame(frame)
-  outlook = Outlook(root, expected, items)
+  outlook = Outlook(kept, expected, items)
   weighty = newcomers.filter(item => item.weight > 0)
-  weighty_map = if is_first {
-    first = arrange_at_rest(weighty, expected, good_enough)
-    proof filling.shares_no_group(first, root, [])
-    lodged = lodge(root, first, [], outlook.lodging_for(first, root, 0))
-    proof splitting.splits_keep_walls(root, lodged)
-    lodged
-  } else {
-    split_members(root, expected, weighty, :for_later(outlook))
+  complete(
+    kept,
+    split_members(kept, expected, weighty, :for_later(outlook)),
+    expected,
+    newcomers,
+    items,
+  )
+}
+
+// Adds the newcomers that weigh 0 to `weighty_map`, which is `kept` with the other newcomers, or
+// none if they found no place.
+fn complete(kept: Node, weighty_map: Node?, frame: Rect, newcomers: [Item], items: [Item]) -> Node {
+  proved require lacks_only(kept, newcomers, items)
+  proved require if weighty_map is some(map) {
+    lacks_only(map, newcomers.filter(item => item.weight == 0), items) and keeps_places(kept, map)
   }
 
-  filled =
-    place_weightless(weighty_map, expected, newcomers.filter(item => item.weight == 0), items)
+  claim completes(kept, result, items)
+
+  proof soundness.has_all_but(kept, newcomers, items)
+  if weighty_map is some(map) {
+    filled = place_weightless(map, frame, newcomers.filter(item => item.weight == 0), items)
+    if filled.depth() <= deepest_map { return filled }
+  }
 
   // The first newcomers may have taken the only places where those that weigh 0 would fit.
-  if filled.depth() <= deepest_map {
-    filled
-  } else {
-    split_members(root, expected, newcomers, :for_now)
-  }
+  split_members(kept, frame, newcomers, :for_now)
 }
 
 fn arrange_at_rest(take items: List<Item>, frame: Rect, good_enough: F64) -> Node {
@@ -132,15 +155,8 @@ fn split_members(root: Node, frame: Rect, take newcomers: List<Item>, mode: Mode
 // Places newcomers that weigh 0 in the map as it's expected to be later. For now each of them takes
 // nothing from the member that it splits.
 fn place_weightless(root: Node, frame: Rect, newcomers: [Item], items: [Item]) -> Node {
-  proved require not items.is_empty(), can_be_shown(items), is_whole(root)
-  proved require every item in newcomers { item.weight == 0 }
-  proved require every item: Item {
-    root.count_of(item) + newcomers.count_of(item) == items.count_of(item)
-  }
-
-  claim is_whole(result) and keeps_places(root, result)
-  claim if have_no_groups(items) { result.depth() <= max(root.depth(), deepest_map) }
-  claim every item: Item { result.count_of(item) == items.count_of(item) }
+  proved require lacks_only(root, newcomers, items), every item in newcomers { item.weight == 0 }
+  claim completes(root, result, items)
   claim look_alike(root, result)
   claim if newcomers.is_empty() { identical(result, root) }
 

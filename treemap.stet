@@ -34,7 +34,7 @@ import ./laws/saving
 import ./laws/sides { has_same_ids }
 import ./laws/soundness { is_sound }
 import ./laws/stayers
-import ./place { first_map, place_newcomers }
+import ./place { first_map, first_map_beside, place_newcomers }
 import ./repair { repair }
 
 // A whole number from 0 to 1,000,000. For fractions of a pixel, scale the frame up.
@@ -96,9 +96,19 @@ pub data Update {
   group_departures: List<Group> = [],
 }
 
-// A map for new items, before an update's flips. `is_first` says that no item or group kept its
-// place, unless it was only for newcomers that weigh 0.
-type Refit { root: Node?, is_first: Bool, placeholders: Placeholders }
+// A map for an update's items, before its flips.
+type Refit =
+  // No item or group kept its place, unless it's a placeholder. The map has had its flips already,
+  // and is the same whatever the options.
+  | first_layout(Node?)
+  | unflipped(Node, Placeholders)
+
+fn Refit.root(self) -> Node? {
+  match self {
+    :first_layout(root) => root
+    :unflipped(root, _) => root
+  }
+}
 
 // Makes a first layout, which an update with the same items and the default options leaves as it
 // is. With no items, it has no tiles.
@@ -116,7 +126,7 @@ pub fn Layout.new(frame: Rect, items: [Item]) -> Layout fails ItemError {
   claim never panics except ["deep recursion"]
   claim terminates
 
-  root = refit(none, frame, items).root
+  root = refit(none, frame, items).root()
   proof soundness.has_just(root, items)
   Layout { frame, root }
 }
@@ -273,14 +283,14 @@ pub fn Layout.update(self, items: [Item], options: Options = Options {}) -> Upda
   claim if succeeds { result.flips.size <= options.max_flips }
   claim if succeeds {
     frame = result.layout.frame
-    lead_to(result.flips, tiles_of(@refitted(frame, items).root, frame), result.layout.tiles())
+    lead_to(result.flips, tiles_of(@refitted(frame, items).root(), frame), result.layout.tiles())
   }
 
   claim if succeeds {
     frame = result.layout.frame
     are_improvements(
       result.flips,
-      @refitted(frame, items).root,
+      @refitted(frame, items).root(),
       result.layout.root,
       frame,
       options.good_enough,
@@ -289,7 +299,7 @@ pub fn Layout.update(self, items: [Item], options: Options = Options {}) -> Upda
 
   claim if succeeds {
     frame = result.layout.frame
-    are_local(result.flips, @refitted(frame, items).root, result.layout.root, frame)
+    are_local(result.flips, @refitted(frame, items).root(), result.layout.root, frame)
   }
 
   claim if succeeds and result.flips.is_empty() and has_same_ids(@tiles(), items) {
@@ -322,20 +332,22 @@ pub fn Layout.update(self, items: [Item], options: Options = Options {}) -> Upda
   claim terminates
 
   new_frame = options.frame else @frame
-  Refit { root, is_first, placeholders } = @refitted(new_frame, items)
-  unflipped = Layout { frame: new_frame, root }
-
-  // A first layout has had its flips already, and is the same whatever the options.
-  max_flips = if is_first { 0 } else { options.max_flips }
-  (layout, flips) = unflipped.repaired(Options { ..options, max_flips }, placeholders)
-  proof locality.flips_keep_other_sides(@root, unflipped.root, layout.root, flips, layout.frame)
+  unflipped = @refitted(new_frame, items)
+  (layout, flips) = unflipped.repaired(new_frame, options)
+  proof locality.flips_keep_other_sides(@root, unflipped.root(), layout.root, flips, layout.frame)
   changes = compare(@tiles(), layout.tiles())
   group_changes = compare_groups(@groups(), layout.groups())
   proof stayers.stayers_have_moves(
-    @root, @frame, unflipped.root, layout.root, layout.frame, changes.moves, group_changes.moves,
+    @root,
+    @frame,
+    unflipped.root(),
+    layout.root,
+    layout.frame,
+    changes.moves,
+    group_changes.moves,
   )
   proof stayers.moves_never_cross(@root, @frame, layout.tiles(), changes.moves)
-  proof group_sides.walls_keep_sides(@root, unflipped.root, new_frame)
+  proof group_sides.walls_keep_sides(@root, unflipped.root(), new_frame)
   proof group_sides.moves_never_cross(
     @root,
     @frame,
@@ -359,25 +371,25 @@ fn Layout.refitted(self, frame: Rect, items: [Item]) -> Refit fails ItemError {
   claim if succeeds { can_be_shown(items) }
   claim if fails error and can_be_shown(items) { error is :too_deep and may_be_too_deep(items) }
   claim if succeeds {
-    is_sound(result.root) and saving.is_shallow(result.root) and are_whole(result.root)
+    is_sound(result.root()) and saving.is_shallow(result.root()) and are_whole(result.root())
   }
 
-  claim if succeeds { shows_exactly(tiles_of(result.root, frame), items) }
+  claim if succeeds { shows_exactly(tiles_of(result.root(), frame), items) }
   claim if succeeds and has_same_ids(tiles_of(@root, @frame), items) {
-    sides.keeps_all_sides(@root, tiles_of(result.root, frame))
+    sides.keeps_all_sides(@root, tiles_of(result.root(), frame))
   }
 
   spec is_unchanged = shows_exactly(tiles_of(@root, @frame), items)
-  claim if succeeds and is_unchanged { identical(result.root, @root) }
-  claim if succeeds and is_unchanged { result.placeholders is none }
+  claim if succeeds and is_unchanged { identical(result.root(), @root) }
+  claim if succeeds and is_unchanged { result is not :unflipped(_, some(_)) }
 
-  claim if succeeds { stayers.keeps_walls(@root, result.root) }
-  claim if succeeds { stayers.keep_sides(@root, tiles_of(result.root, frame)) }
+  claim if succeeds { stayers.keeps_walls(@root, result.root()) }
+  claim if succeeds { stayers.keep_sides(@root, tiles_of(result.root(), frame)) }
 
   next = refit(@root, frame, items)
-  proof soundness.has_just(next.root, items)
-  proof stayers.walls_keep_sides(@root, next.root, frame)
-  proof sides.same_ids_keep_sides(@root, @frame, next.root, frame, items)
+  proof soundness.has_just(next.root(), items)
+  proof stayers.walls_keep_sides(@root, next.root(), frame)
+  proof sides.same_ids_keep_sides(@root, @frame, next.root(), frame, items)
   proof if @root is some(node) { places.holds_items(node) }
   prove if is_unchanged {
     every item: Item { count_in(@root, item) == items.count_of(item) }
@@ -387,16 +399,35 @@ fn Layout.refitted(self, frame: Rect, items: [Item]) -> Refit fails ItemError {
     every item in items { count_in(@root, item) > 0 }
   }
 
-  proof rest.same_items_keep_map(@root, next.root, items)
+  proof rest.same_items_keep_map(@root, next.root(), items)
   next
 }
 
-fn Layout.repaired(self, options: Options, placeholders: Placeholders) -> (Layout, List<Flip>) {
-  root = @root else return (self, [])
-  (flipped, flips) = repair(root, @frame, options.max_flips, options.good_enough, placeholders)
+fn Refit.repaired(self, frame: Rect, options: Options) -> (Layout, List<Flip>) {
+  proved require is_sound(@root()), saving.is_shallow(@root()), are_whole(@root())
+  spec map = result.0.root
+  spec made = result.1
+  claim result.0.frame == frame and made.size <= options.max_flips
+  claim every item: Item { count_in(map, item) == count_in(@root(), item) }
+  claim if made.is_empty() { identical(map, @root()) }
+  claim lead_to(made, tiles_of(@root(), frame), tiles_of(map, frame))
+  claim are_improvements(made, @root(), map, frame, options.good_enough)
+  claim are_local(made, @root(), map, frame)
+  claim match self {
+    :first_layout(_) => made.is_empty()
+    :unflipped(root, none) => made.is_empty() or not is_at_rest(root, frame, options.good_enough)
+    :unflipped(_, some(_)) => true
+  }
+
+  :unflipped(root, placeholders) = self else {
+    proof improvement.no_flips_keep_rules(@root(), frame, options.good_enough)
+    return (Layout { frame, root: @root() }, [])
+  }
+
+  (flipped, flips) = repair(root, frame, options.max_flips, options.good_enough, placeholders)
   proof soundness.has_just(flipped, soundness.items_in(root))
   proof places.same_tiles(root, flipped)
-  (Layout { frame: @frame, root: flipped }, flips)
+  (Layout { frame, root: flipped }, flips)
 }
 
 // Slides the walls, closes the spaces of departures, and splits a member for each newcomer.
@@ -405,18 +436,22 @@ fn refit(previous: Node?, frame: Rect, items: [Item]) -> Refit fails ItemError {
   claim if succeeds { can_be_shown(items) }
   claim if fails error and can_be_shown(items) { error is :too_deep and may_be_too_deep(items) }
   claim if succeeds {
-    every item: Item { count_in(result.root, item) == items.count_of(item) }
-  }
-
-  claim if succeeds { saving.is_shallow(result.root) and are_whole(result.root) }
-  claim if succeeds { sides.slides_if_it_can(previous, result.root, items) }
-  claim if succeeds { stayers.keeps_walls(previous, result.root) }
-  claim if succeeds and not stayers.any_stays(previous, result.root) {
-    result.is_first and identical(result.root, first_map(items, frame, Options {}.good_enough))
+    every item: Item { count_in(result.root(), item) == items.count_of(item) }
   }
 
   claim if succeeds {
-    identical(result.placeholders, placeholders_among(items, previous))
+    saving.is_shallow(result.root()) and are_whole(result.root())
+  }
+
+  claim if succeeds { sides.slides_if_it_can(previous, result.root(), items) }
+  claim if succeeds { stayers.keeps_walls(previous, result.root()) }
+  claim if succeeds and not stayers.any_stays(previous, result.root()) {
+    result is :first_layout(root)
+      and identical(root, first_map(items, frame, Options {}.good_enough))
+  }
+
+  claim if succeeds and result is :unflipped(_, placeholders) {
+    identical(placeholders, placeholders_among(items, previous))
   }
 
   var unplaced = by_id(items)
@@ -424,24 +459,19 @@ fn refit(previous: Node?, frame: Rect, items: [Item]) -> Refit fails ItemError {
   heirs = heirs_of(items)
   kept = if previous is some(root) { reweigh(root, heirs, edit unplaced) } else { none }
   placeholders = placeholders_among(items, previous)
-  is_first = if kept is some(root) {
-    has_only_placeholders(root, placeholders, items)
-  } else {
-    true
+  good_enough = Options {}.good_enough
+  next: Refit = match kept {
+    none => :first_layout(first_map(items, frame, good_enough))
+    some(root) if has_only_placeholders(root, placeholders, items) =>
+      :first_layout(first_map_beside(root, frame, items_of(unplaced), items, good_enough))
+    some(root) => :unflipped(place_newcomers(root, frame, items_of(unplaced), items), placeholders)
   }
 
-  filled = match kept {
-    some(root) => some(
-      place_newcomers(root, frame, items_of(unplaced), items, is_first, Options {}.good_enough)
-    )
-    none => first_map(items, frame, Options {}.good_enough)
-  }
+  proof soundness.has_just(next.root(), items)
+  if next.root() is some(root) and root.depth() > deepest_map { fail :too_deep }
 
-  proof soundness.has_just(filled, items)
-  if filled is some(root) and root.depth() > deepest_map { fail :too_deep }
-
-  proof keeping.keeps_all_walls(previous, kept, filled, items, heirs, listings)
-  Refit { root: filled, is_first, placeholders }
+  proof keeping.keeps_all_walls(previous, kept, next.root(), items, heirs, listings)
+  next
 }
 
 // Walls can't be forced too deep without groups, or with fewer tiles than it takes to nest so deep.

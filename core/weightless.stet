@@ -18,8 +18,8 @@
 // - `could_be_placeholder`: no newcomer splits such a group while there's another member to split
 //   (search/hosts), and a flip is allowed to pass it (core/flip).
 // - `is_placeholder`: a flip is only proposed past a real one (search/flips).
-// - `has_only_placeholders`: if nothing else is kept, the newcomers get a first layout
-//   (treemap.stet).
+// - `has_only_placeholders`: if nothing else is kept, the newcomers get a first layout, which is
+//   lodged beside the placeholders (`first_map_beside` in place.stet).
 import ../laws/filling { stands_apart }
 import ../laws/places { holds, place_of }
 import ./group_path { GroupPath }

@@ -1,12 +1,12 @@
 // A group's members are placed as if each were one tile, so every inner group stays whole.
 import ../core/group_path { GroupPath, is_within }
-import ../core/item_list { Item }
+import ../core/item_list { Item, can_be_shown }
 import ../core/members { Contents, InnerGroups, Members }
-import ../core/tree { Node, count_in }
+import ../core/tree { Node, count_in, deepest_map }
 import ./grouping { is_whole }
 import ./places { holds, is_member, place_of }
 import ./soundness { items_in }
-import ./splitting { only_splits, splits_members }
+import ./splitting { keeps_places, only_splits, splits_members }
 
 // No list is longer, and twice as many tiles still make a Size.
 pub const most_items = 1 << 55
@@ -51,6 +51,22 @@ pub spec fn is_flat(contents: Contents, level: Int) -> Bool {
 
 pub spec fn have_no_groups(items: [Item]) -> Bool {
   every item in items { item.group.is_empty() }
+}
+
+// The items can be shown, and are just those of the map `node` and the newcomers.
+pub spec fn lacks_only(node: Node, newcomers: [Item], items: [Item]) -> Bool {
+  items.size > 0 and can_be_shown(items) and is_whole(node) and every item: Item {
+    node.count_of(item) + newcomers.count_of(item) == items.count_of(item)
+  }
+}
+
+// `filled` has just the items, and all that `node` has is in its place there. Only groups can have
+// made it too deep.
+pub spec fn completes(node: Node, filled: Node, items: [Item]) -> Bool {
+  is_whole(filled)
+    and keeps_places(node, filled)
+    and (if have_no_groups(items) { filled.depth() <= max(node.depth(), deepest_map) })
+    and every item: Item { filled.count_of(item) == items.count_of(item) }
 }
 
 // The node weighs 0 and has groups, and no item that weighs something is in any of them.

@@ -3,7 +3,7 @@
 import ../core/flip { Flip }
 import ../core/geometry { Rect, Room }
 import ../core/tree { Node, Plot, Tile }
-import ./locality { are_steps }
+import ./locality { are_local, are_steps }
 
 // The flips are all that lies between `first` and `last`.
 pub spec fn lead_to(flips: [Flip], first: [Tile], last: [Tile]) -> Bool {
@@ -133,3 +133,13 @@ spec fn long_side(rect: Rect) -> Int { max(rect.right - rect.left, rect.bottom -
 spec fn short_side(rect: Rect) -> Int { min(rect.right - rect.left, rect.bottom - rect.top) }
 spec fn fine_long_side(room: Room) -> Int { max(room.right - room.left, room.bottom - room.top) }
 spec fn fine_short_side(room: Room) -> Int { min(room.right - room.left, room.bottom - room.top) }
+
+pub proof fn no_flips_keep_rules(root: Node?, frame: Rect, good_enough: F64) {
+  claim are_local([], root, root, frame) and are_improvements([], root, root, frame, good_enough)
+
+  if root is some(node) {
+    maps: List<Node> = []
+    prove are_steps([], maps, node, node, frame)
+      and each_improves([], maps, node, frame, good_enough)
+  }
+}
