@@ -17,9 +17,10 @@ import ./core/tree { Node, count_in, deepest_map }
 import ./fill { Mode, fill, lodge_for_later }
 import ./laws/filling { belong, completes, have_no_groups, lacks_only, most_items, stands_apart }
 import ./laws/grouping { are_whole, is_whole }
+import ./laws/places { uses_of }
 import ./laws/reserving { look_alike }
 import ./laws/rest { is_at_rest }
-import ./laws/sides { uses_of }
+import ./laws/sliding
 import ./laws/soundness { items_in }
 import ./laws/splitting { keeps_places, splits_members }
 import ./repair { settle }
@@ -166,7 +167,7 @@ fn place_weightless(root: Node, frame: Rect, newcomers: [Item], items: [Item]) -
   proof soundness.distinct_ids(items)
   forecast = Forecast(items)
   expected = forecast.for_map(root)
-  proof sides.same_walls_same_places(root, expected)
+  proof sliding.same_walls_same_places(root, expected)
   grown = newcomers.map(item => forecast.for_item(item))
   proof sum_bounds(grown, item => item.weight, 0, forecast.most)
   spec guesses = grown
@@ -178,7 +179,7 @@ fn place_weightless(root: Node, frame: Rect, newcomers: [Item], items: [Item]) -
   }
 
   filled = reserve(root, plan)
-  proof sides.same_walls_same_places(plan, filled)
+  proof sliding.same_walls_same_places(plan, filled)
   proof reserving.are_reserved(root, expected, plan, newcomers, guesses)
   filled
 }

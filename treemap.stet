@@ -32,6 +32,7 @@ import ./laws/reports {
 import ./laws/rest { is_at_rest }
 import ./laws/saving
 import ./laws/sides { has_same_ids }
+import ./laws/sliding
 import ./laws/soundness { is_sound }
 import ./laws/stayers
 import ./place { first_map, first_map_beside, place_newcomers }
@@ -185,7 +186,7 @@ pub fn Layout.tiles(self) -> List<Tile> {
   proof area.shares_frame(root, @frame)
   proof area.weightless_are_empty(root, Room.of(@frame))
   proof area.weights_add_up(root, Room.of(@frame))
-  proof sides.uses_are_tiles(root, Room.of(@frame))
+  proof places.uses_are_tiles(root, Room.of(@frame))
   proof sides.keeps_own_sides(root, Room.of(@frame))
   root.tiles(Room.of(@frame))
 }
@@ -443,7 +444,7 @@ fn refit(previous: Node?, frame: Rect, items: [Item]) -> Refit fails ItemError {
     saving.is_shallow(result.root()) and are_whole(result.root())
   }
 
-  claim if succeeds { sides.slides_if_it_can(previous, result.root(), items) }
+  claim if succeeds { sliding.slides_if_it_can(previous, result.root(), items) }
   claim if succeeds { stayers.keeps_walls(previous, result.root()) }
   claim if succeeds and not stayers.any_stays(previous, result.root()) {
     result is :first_layout(root)

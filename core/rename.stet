@@ -1,7 +1,6 @@
 // Gives an item a new id, or a group a new name. The walls and the weights stay, so nothing moves.
-import ../laws/places { holds }
+import ../laws/places { holds, uses_of }
 import ../laws/renaming { Renaming, is_free, is_new_map }
-import ../laws/sides { uses_of }
 import ./group_path { GroupPath }
 import ./item_list { Item }
 import ./tree { Node, join }

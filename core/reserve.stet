@@ -1,7 +1,7 @@
 // Keeps places for newcomers that weigh 0, without changing anything that can be seen.
-import ../laws/places { holds, place_of }
+import ../laws/places { holds, place_of, uses_of }
 import ../laws/reserving { look_alike }
-import ../laws/sides { has_same_walls, uses_of }
+import ../laws/sliding { has_same_walls }
 import ../laws/splitting { splits_members }
 import ./item_list { Item }
 import ./tree { Node, join }
@@ -19,7 +19,7 @@ pub fn reserve(node: Node, plan: Node) -> Node {
 
   if plan.tile_count() == node.tile_count() {
     proof splitting.nothing_is_split(node, plan)
-    proof sides.same_walls_same_places(plan, node)
+    proof sliding.same_walls_same_places(plan, node)
     return copy node
   }
 

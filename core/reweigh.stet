@@ -1,8 +1,8 @@
 // Gives a map its new weights, and closes the spaces of the items that have left.
 import ../laws/grouping { are_whole, is_whole }
 import ../laws/keeping { keeps_due, takes_only }
-import ../laws/places { holds, place_of }
-import ../laws/sides { has_same_walls, uses_of }
+import ../laws/places { holds, place_of, uses_of }
+import ../laws/sliding { has_same_walls }
 import ../laws/soundness
 import ./group_path { is_within }
 import ./heirs { Heirs, are_in_groups, is_due, take_heir }

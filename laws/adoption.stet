@@ -4,8 +4,7 @@ import ../core/geometry { Axis, Rect, Room, fine_per_unit }
 import ../core/tree { Node, Tile }
 import ./area
 import ./cover
-import ./places
-import ./sides { uses_of }
+import ./places { uses_of }
 import ./soundness { is_sound }
 
 // Each placement has one tile, with its id, rectangle and group, and there are no other tiles. A
@@ -209,7 +208,7 @@ pub proof fn all_are_placed(root: Node, frame: Rect, corners: Corners, placement
   prove is_permutation(placed, placements)
   prove every tile in tiles { tile.item.group.size <= 100 }
   places.paths_of_tiles(root)
-  sides.uses_are_tiles(root, Room.of(frame))
+  places.uses_are_tiles(root, Room.of(frame))
   prove every id: Text {
     uses_of(root, id) == placed.count(placement => placement.id == id)
   }

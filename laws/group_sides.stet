@@ -5,9 +5,9 @@ import ../core/moves { GroupMove }
 import ../core/tree { Node, Tile, tiles_of }
 import ./cover
 import ./grouping { are_whole, groups_of, is_whole, listed }
-import ./places { Place, are_apart, holds, place_of, surrounds }
+import ./places { Place, are_apart, holds, place_of, surrounds, uses_of }
 import ./reports { are_group_moves, has_group }
-import ./sides { is_before, uses_of }
+import ./sides { is_before }
 import ./soundness { is_sound }
 import ./stayers { keeps_walls, separates }
 

@@ -5,8 +5,7 @@ import ../core/heirs { Heirs, are_among, has_heirs, is_due }
 import ../core/item_list { Item, Listings, times_listed }
 import ../core/tree { Node, count_in }
 import ./grouping { is_whole, share_only }
-import ./places { Place, are_apart, holds, is_member, place_of, surrounds }
-import ./sides { uses_of }
+import ./places { Place, are_apart, holds, is_member, place_of, surrounds, uses_of }
 import ./soundness
 import ./splitting { keeps_places }
 import ./stayers { any_stays, keeps_walls, separates }

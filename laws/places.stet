@@ -1,8 +1,8 @@
 // Words for what's in a block of tiles, which serve for tiles and groups alike.
+import ../core/geometry { Room }
 import ../core/group_path { GroupPath, is_within }
 import ../core/item_list { Item }
 import ../core/tree { Node }
-import ./sides { uses_of }
 
 // Something that can keep its place in a map. An item that changes group is another such thing.
 pub type Place = tile(Text, GroupPath) | group(GroupPath)
@@ -29,6 +29,16 @@ pub spec fn path_of(place: Place) -> [Text] {
   }
 }
 
+// How many of the node's tiles have this id.
+pub spec fn uses_of(node: Node, id: Text) -> Int {
+  claim result >= 0
+
+  match node {
+    :leaf(item) => Int(item.id == id)
+    :wall(wall) => uses_of(wall.first, id) + uses_of(wall.second, id)
+  }
+}
+
 // The node has the tile, or some tile of the group.
 pub spec fn holds(node: Node, place: Place) -> Bool {
   claim if result and place is :tile(id, _) { uses_of(node, id) > 0 }
@@ -36,6 +46,17 @@ pub spec fn holds(node: Node, place: Place) -> Bool {
   match node {
     :leaf(item) => is_at(item, place)
     :wall(wall) => holds(wall.first, place) or holds(wall.second, place)
+  }
+}
+
+pub proof fn uses_are_tiles(node: Node, room: Room) {
+  claim every id: Text {
+    node.laid_out(room).count(tile => tile.item.id == id) == uses_of(node, id)
+  }
+
+  if node is :wall(wall) {
+    uses_are_tiles(wall.first, wall.divide(room).0)
+    uses_are_tiles(wall.second, wall.divide(room).1)
   }
 }
 

@@ -5,10 +5,9 @@ import ../core/groups { Group }
 import ../core/item_list { Item }
 import ../core/tree { Node, Tile, tiles_of }
 import ./grouping { are_whole, around, groups_of, is_whole, listed }
-import ./places { holds }
+import ./places { holds, uses_of }
 import ./reports { has_id, has_path }
 import ./saving { is_shallow }
-import ./sides { uses_of }
 import ./soundness { is_sound }
 
 // An item's id and its new id, or a group's path and its new name.
@@ -142,7 +141,7 @@ pub proof fn lists_what_it_holds(root: Node?, frame: Rect) {
   }
 
   if root is some(node) {
-    sides.uses_are_tiles(node, Room.of(frame))
+    places.uses_are_tiles(node, Room.of(frame))
     grouping.listed_once(node, Room.of(frame), 0)
   }
 }

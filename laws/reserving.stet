@@ -4,8 +4,7 @@ import ../core/item_list { Item, can_be_shown }
 import ../core/tree { Node, Tile, tiles_of }
 import ../place { first_map }
 import ../treemap { Layout, Options, may_be_too_deep }
-import ./places { Place, holds, place_of }
-import ./sides { uses_of }
+import ./places { Place, holds, place_of, uses_of }
 
 pub proof fn first_layout_ignores_them(frame: Rect, items: [Item], weighty: [Item]) {
   require can_be_shown(items), can_be_shown(weighty), not may_be_too_deep(items)

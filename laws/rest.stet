@@ -5,7 +5,8 @@ import ../core/item_list { Item, can_be_shown }
 import ../core/tree { Node, count_in }
 import ../search/flips { propose_flips }
 import ../treemap { Layout, may_be_too_deep }
-import ./sides { has_same_walls, slides_if_it_can, uses_of }
+import ./places { uses_of }
+import ./sliding { has_same_walls, slides_if_it_can }
 import ./soundness { is_sound }
 
 // The items may be listed in another order the second time.

@@ -3,9 +3,8 @@ import ../core/geometry { Axis, Rect, Room }
 import ../core/item_list { Item }
 import ../core/tree { Node, Tile, tiles_of }
 import ./cover
-import ./grouping { is_whole }
-import ./places { Place, holds, place_of }
-import ./splitting { keeps_places }
+import ./places { place_of }
+import ./sliding { has_same_walls, slides_if_it_can }
 
 // No item has come, gone or changed group.
 pub spec fn has_same_ids(tiles: [Tile], items: [Item]) -> Bool {
@@ -47,41 +46,6 @@ pub spec fn is_before(a: Rect, b: Rect, axis: Axis) -> Bool {
   }
 }
 
-// The two trees differ in nothing but their weights.
-pub spec fn has_same_walls(a: Node, b: Node) -> Bool {
-  claim if result { a.tile_count() == b.tile_count() }
-
-  match a {
-    :leaf(item) => b is :leaf(other) and other.id == item.id and other.group == item.group
-    :wall(wall) => b is :wall(other)
-      and other.axis == wall.axis
-      and has_same_walls(wall.first, other.first)
-      and has_same_walls(wall.second, other.second)
-  }
-}
-
-// How many of the node's tiles have this id.
-pub spec fn uses_of(node: Node, id: Text) -> Int {
-  claim result >= 0
-
-  match node {
-    :leaf(item) => Int(item.id == id)
-    :wall(wall) => uses_of(wall.first, id) + uses_of(wall.second, id)
-  }
-}
-
-// If the items have just the ids of `before`, in the same groups, then `after` has its walls.
-pub spec fn slides_if_it_can(before: Node?, after: Node?, items: [Item]) -> Bool {
-  was = before else return items.size > 0 or after is none
-  (after is some(now) and has_same_walls(was, now))
-    or not every id: Text { uses_of(was, id) == items.count(item => item.id == id) }
-    or not every item: Item {
-      if was.count_of(item) > 0 {
-        any other in items { place_of(other) == place_of(item) }
-      }
-    }
-}
-
 pub proof fn same_ids_keep_sides(
   before: Node?,
   old_frame: Rect,
@@ -95,7 +59,7 @@ pub proof fn same_ids_keep_sides(
   }
 
   if before is some(was) {
-    uses_are_tiles(was, Room.of(old_frame))
+    places.uses_are_tiles(was, Room.of(old_frame))
     if after is some(now) and has_same_walls(was, now) {
       same_walls_keep_sides(was, now, Room.of(frame))
     }
@@ -103,17 +67,6 @@ pub proof fn same_ids_keep_sides(
     id = items[0].id
     prove items.count(item => item.id == id)
       != tiles_of(before, old_frame).count(tile => tile.item.id == id)
-  }
-}
-
-pub proof fn uses_are_tiles(node: Node, room: Room) {
-  claim every id: Text {
-    node.laid_out(room).count(tile => tile.item.id == id) == uses_of(node, id)
-  }
-
-  if node is :wall(wall) {
-    uses_are_tiles(wall.first, wall.divide(room).0)
-    uses_are_tiles(wall.second, wall.divide(room).1)
   }
 }
 
@@ -133,29 +86,7 @@ proof fn same_walls_keep_sides(before: Node, after: Node, room: Room) {
 pub proof fn keeps_own_sides(node: Node, room: Room) {
   claim keeps_sides(node, node.laid_out(room))
 
-  has_own_walls(node)
+  sliding.has_own_walls(node)
 
   same_walls_keep_sides(node, node, room)
-}
-
-// Weights make no difference to the groups, or to which side of a wall anything is on.
-pub proof fn same_walls_same_places(a: Node, b: Node) {
-  require has_same_walls(a, b)
-  claim a.group() == b.group() and a.longest_path() == b.longest_path() and a.depth() == b.depth()
-  claim every place: Place { holds(a, place) == holds(b, place) }
-  claim is_whole(a) == is_whole(b) and keeps_places(a, b)
-
-  if a is :wall(one) and b is :wall(other) {
-    same_walls_same_places(one.first, other.first)
-    same_walls_same_places(one.second, other.second)
-  }
-}
-
-pub proof fn has_own_walls(node: Node) {
-  claim has_same_walls(node, node)
-
-  if node is :wall(wall) {
-    has_own_walls(wall.first)
-    has_own_walls(wall.second)
-  }
 }

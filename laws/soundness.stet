@@ -1,7 +1,7 @@
 // What's true of every map, however it was made.
 import ../core/item_list { Item, can_be_shown }
 import ../core/tree { Node, count_in }
-import ./sides { uses_of }
+import ./places { uses_of }
 
 // No two tiles share an id, not all of them weigh 0, and no path has over 100 names.
 pub spec fn is_sound(root: Node?) -> Bool {

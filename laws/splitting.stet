@@ -1,8 +1,8 @@
 // Newcomers only split tiles and groups, so every wall that was there keeps its sides.
 import ../core/geometry { Axis }
 import ../core/tree { Node }
-import ./places { Place, holds, place_of }
-import ./sides { has_same_walls, uses_of }
+import ./places { Place, holds, place_of, uses_of }
+import ./sliding { has_same_walls }
 import ./stayers { separates }
 
 // Weights aside, `after` is `before` with each tile replaced by a block that holds that tile.
@@ -83,7 +83,7 @@ pub proof fn weights_dont_matter(before: Node, reweighed: Node, after: Node) {
   claim if splits_members(reweighed, after) { splits_members(before, after) }
   decreases after.tile_count()
 
-  sides.same_walls_same_places(before, reweighed)
+  sliding.same_walls_same_places(before, reweighed)
   if after is :wall(c) {
     weights_dont_matter(before, reweighed, c.first)
     weights_dont_matter(before, reweighed, c.second)

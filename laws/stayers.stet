@@ -6,9 +6,9 @@ import ../core/moves { GroupMove, Move }
 import ../core/tree { Node, Tile, count_in, tiles_of }
 import ./cover
 import ./grouping { are_whole, groups_of, listed }
-import ./places { Place, are_apart, holds, place_of }
+import ./places { Place, are_apart, holds, place_of, uses_of }
 import ./reports { are_all_moves, are_group_moves, are_true }
-import ./sides { is_before, uses_of }
+import ./sides { is_before }
 import ./soundness { is_sound, items_in }
 
 // If a wall of the map `root` had two of the tiles on opposite sides, they're on those sides still.
@@ -250,8 +250,8 @@ proof fn stayer_has_move(
   require holds(was, :tile(id, path)), holds(now, :tile(id, path))
   claim any move in moves { not move.changed_group }
 
-  sides.uses_are_tiles(was, old_room)
-  sides.uses_are_tiles(now, room)
+  places.uses_are_tiles(was, old_room)
+  places.uses_are_tiles(now, room)
   has_one_group(was, old_room, id, path)
   has_one_group(now, room, id, path)
   prove moves.map(move => move.id).has(id)

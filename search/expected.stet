@@ -2,7 +2,8 @@
 import ../core/geometry { Rect, Weight }
 import ../core/item_list { Item }
 import ../core/tree { Node, join }
-import ../laws/sides { has_same_walls, uses_of }
+import ../laws/places { uses_of }
+import ../laws/sliding { has_same_walls }
 
 // An empty frame is usually a panel that hasn't been shown yet.
 pub fn expected_frame(frame: Rect) -> Rect {
