@@ -19,11 +19,10 @@ import ./laws/adoption
 import ./laws/area
 import ./laws/cover
 import ./laws/filling { have_no_groups }
-import ./laws/group_sides
 import ./laws/grouping { are_whole, groups_of }
 import ./laws/improvement { are_improvements, lead_to }
 import ./laws/keeping
-import ./laws/locality { are_local, only_flips_cross }
+import ./laws/locality { are_local }
 import ./laws/places
 import ./laws/renaming { is_new_path, is_renamed }
 import ./laws/reports {
@@ -31,8 +30,8 @@ import ./laws/reports {
 }
 import ./laws/rest { is_at_rest }
 import ./laws/saving
-import ./laws/sides { has_same_ids }
-import ./laws/sliding
+import ./laws/sides { keep_sides, keeps_walls, never_cross }
+import ./laws/sliding { has_same_ids, keeps_order }
 import ./laws/soundness { is_sound }
 import ./laws/stayers
 import ./place { first_map, first_map_beside, place_newcomers }
@@ -168,7 +167,8 @@ pub fn Layout.to_json(self) -> Text {
 
 // One tile for each item. A tile whose item weighs little or nothing may be empty.
 pub fn Layout.tiles(self) -> List<Tile> {
-  claim result == tiles_of(@root, @frame) and sides.keeps_all_sides(@root, result)
+  claim result == tiles_of(@root, @frame) and keeps_order(@root, result)
+  claim keep_sides(@root, result, groups_of(@root, @frame), [])
   claim every item: Item {
     result.count(tile => tile.item == item) == count_in(@root, item)
   }
@@ -187,7 +187,8 @@ pub fn Layout.tiles(self) -> List<Tile> {
   proof area.weightless_are_empty(root, Room.of(@frame))
   proof area.weights_add_up(root, Room.of(@frame))
   proof places.uses_are_tiles(root, Room.of(@frame))
-  proof sides.keeps_own_sides(root, Room.of(@frame))
+  proof sliding.keeps_own_order(root, Room.of(@frame))
+  proof sides.keeps_own_sides(root, @frame)
   root.tiles(Room.of(@frame))
 }
 
@@ -303,18 +304,13 @@ pub fn Layout.update(self, items: [Item], options: Options = Options {}) -> Upda
     are_local(result.flips, @refitted(frame, items).root(), result.layout.root, frame)
   }
 
+  claim if succeeds {
+    keep_sides(@root, result.layout.tiles(), result.layout.groups(), result.flips)
+  }
+
+  claim if succeeds and result.flips.is_empty() { never_cross(result.moves, result.group_moves) }
   claim if succeeds and result.flips.is_empty() and has_same_ids(@tiles(), items) {
-    sides.keeps_all_sides(@root, result.layout.tiles())
-  }
-
-  claim if succeeds { only_flips_cross(@root, result.layout.tiles(), result.flips) }
-  claim if succeeds and result.flips.is_empty() {
-    stayers.keep_sides(@root, result.layout.tiles()) and stayers.never_cross(result.moves)
-  }
-
-  claim if succeeds and result.flips.is_empty() {
-    group_sides.keep_sides(@root, result.layout.tiles(), result.layout.groups())
-      and group_sides.never_cross(result.group_moves)
+    keeps_order(@root, result.layout.tiles())
   }
 
   claim if succeeds
@@ -335,7 +331,7 @@ pub fn Layout.update(self, items: [Item], options: Options = Options {}) -> Upda
   new_frame = options.frame else @frame
   unflipped = @refitted(new_frame, items)
   (layout, flips) = unflipped.repaired(new_frame, options)
-  proof locality.flips_keep_other_sides(@root, unflipped.root(), layout.root, flips, layout.frame)
+  proof sides.walls_keep_sides(@root, unflipped.root(), layout.root, flips, layout.frame)
   changes = compare(@tiles(), layout.tiles())
   group_changes = compare_groups(@groups(), layout.groups())
   proof stayers.stayers_have_moves(
@@ -347,13 +343,12 @@ pub fn Layout.update(self, items: [Item], options: Options = Options {}) -> Upda
     changes.moves,
     group_changes.moves,
   )
-  proof stayers.moves_never_cross(@root, @frame, layout.tiles(), changes.moves)
-  proof group_sides.walls_keep_sides(@root, unflipped.root(), new_frame)
-  proof group_sides.moves_never_cross(
+  proof sides.moves_never_cross(
     @root,
     @frame,
     layout.tiles(),
     layout.groups(),
+    changes.moves,
     group_changes.moves,
   )
   Update {
@@ -377,20 +372,18 @@ fn Layout.refitted(self, frame: Rect, items: [Item]) -> Refit fails ItemError {
 
   claim if succeeds { shows_exactly(tiles_of(result.root(), frame), items) }
   claim if succeeds and has_same_ids(tiles_of(@root, @frame), items) {
-    sides.keeps_all_sides(@root, tiles_of(result.root(), frame))
+    keeps_order(@root, tiles_of(result.root(), frame))
   }
 
   spec is_unchanged = shows_exactly(tiles_of(@root, @frame), items)
   claim if succeeds and is_unchanged { identical(result.root(), @root) }
   claim if succeeds and is_unchanged { result is not :unflipped(_, some(_)) }
 
-  claim if succeeds { stayers.keeps_walls(@root, result.root()) }
-  claim if succeeds { stayers.keep_sides(@root, tiles_of(result.root(), frame)) }
+  claim if succeeds { keeps_walls(@root, result.root()) }
 
   next = refit(@root, frame, items)
   proof soundness.has_just(next.root(), items)
-  proof stayers.walls_keep_sides(@root, next.root(), frame)
-  proof sides.same_ids_keep_sides(@root, @frame, next.root(), frame, items)
+  proof sliding.same_ids_keep_order(@root, @frame, next.root(), frame, items)
   proof if @root is some(node) { places.holds_items(node) }
   prove if is_unchanged {
     every item: Item { count_in(@root, item) == items.count_of(item) }
@@ -445,7 +438,7 @@ fn refit(previous: Node?, frame: Rect, items: [Item]) -> Refit fails ItemError {
   }
 
   claim if succeeds { sliding.slides_if_it_can(previous, result.root(), items) }
-  claim if succeeds { stayers.keeps_walls(previous, result.root()) }
+  claim if succeeds { keeps_walls(previous, result.root()) }
   claim if succeeds and not stayers.any_stays(previous, result.root()) {
     result is :first_layout(root)
       and identical(root, first_map(items, frame, Options {}.good_enough))

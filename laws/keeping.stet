@@ -6,9 +6,10 @@ import ../core/item_list { Item, Listings, times_listed }
 import ../core/tree { Node, count_in }
 import ./grouping { is_whole, share_only }
 import ./places { Place, are_apart, holds, is_member, place_of, surrounds, uses_of }
+import ./sides { keeps_walls, separates }
 import ./soundness
 import ./splitting { keeps_places }
-import ./stayers { any_stays, keeps_walls, separates }
+import ./stayers { any_stays }
 
 // Listings are only taken out, and only for places that are in `kept`.
 pub spec fn takes_only(kept: Node?, heirs: Heirs, before: Listings, after: Listings) -> Bool {

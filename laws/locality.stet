@@ -1,12 +1,10 @@
 // A flip is local. It takes out one wall and puts in one, and every other wall keeps its tiles.
 import ../core/flip { Flip, Side }
 import ../core/geometry { Axis, Rect, Room }
-import ../core/tree { Node, Tile, tiles_of }
+import ../core/tree { Node }
 import ./grouping
-import ./places { Place, holds, is_at, place_of }
-import ./sides { is_before }
-import ./soundness { is_sound }
-import ./stayers { keeps_walls, separates }
+import ./places { Place, holds, is_at }
+import ./sides { separates }
 
 // The flips turn the map `first` into `last`, one wall at a time.
 pub spec fn are_local(flips: [Flip], first: Node?, last: Node?, frame: Rect) -> Bool {
@@ -14,22 +12,7 @@ pub spec fn are_local(flips: [Flip], first: Node?, last: Node?, frame: Rect) -> 
   last is some(end) and any maps: List<Node> { are_steps(flips, maps, start, end, frame) }
 }
 
-// If a wall of the map `root` had two of the tiles on opposite sides, they're on those sides still,
-// unless a flip touched them both.
-pub spec fn only_flips_cross(root: Node?, tiles: [Tile], flips: [Flip]) -> Bool {
-  node = root else return true
-  every a in tiles {
-    every b in tiles {
-      every axis: Axis {
-        if separates(node, place_of(a.item), place_of(b.item), axis) {
-          is_before(a.rect, b.rect, axis) or touch_both(flips, place_of(a.item), place_of(b.item))
-        }
-      }
-    }
-  }
-}
-
-spec fn touch_both(flips: [Flip], a: Place, b: Place) -> Bool {
+pub spec fn touch_both(flips: [Flip], a: Place, b: Place) -> Bool {
   any flip in flips { touches(flip, a) and touches(flip, b) }
 }
 
@@ -91,19 +74,11 @@ pub spec fn moves_in(mover: Node, side: Side, axis: Axis, rest: Node, now: Node)
         and moves_in(mover, side, axis, wall.second, other.second)))
 }
 
-pub proof fn flips_keep_other_sides(
-  root: Node?,
-  first: Node?,
-  last: Node?,
-  flips: [Flip],
-  frame: Rect,
-) {
-  require keeps_walls(root, first), are_local(flips, first, last, frame), is_sound(last)
-  claim only_flips_cross(root, tiles_of(last, frame), flips)
+pub proof fn flips_keep_other_walls(flips: [Flip], first: Node?, last: Node?, frame: Rect) {
+  require are_local(flips, first, last, frame)
+  claim if first is some(start) and last is some(end) { keeps_other_walls(flips, start, end) }
 
   if first is some(start) and last is some(end) {
-    stayers.tiles_are_held(end, Room.of(frame))
-    stayers.own_walls_part_tiles(end, Room.of(frame))
     prove every maps: List<Node> {
       if are_steps(flips, maps, start, end, frame) { keeps_other_walls(flips, start, end) }
     } by {
@@ -112,7 +87,7 @@ pub proof fn flips_keep_other_sides(
   }
 }
 
-spec fn keeps_other_walls(flips: [Flip], was: Node, now: Node) -> Bool {
+pub spec fn keeps_other_walls(flips: [Flip], was: Node, now: Node) -> Bool {
   (every place: Place { holds(now, place) == holds(was, place) }) and every a: Place {
     every b: Place {
       every axis: Axis {

@@ -2,8 +2,8 @@
 import ../core/geometry { Axis }
 import ../core/tree { Node }
 import ./places { Place, holds, place_of, uses_of }
+import ./sides { separates }
 import ./sliding { has_same_walls }
-import ./stayers { separates }
 
 // Weights aside, `after` is `before` with each tile replaced by a block that holds that tile.
 pub spec fn only_splits(before: Node, after: Node) -> Bool {
