@@ -25,9 +25,7 @@ import ./laws/keeping
 import ./laws/locality { are_local }
 import ./laws/places
 import ./laws/renaming { is_new_path, is_renamed }
-import ./laws/reports {
-  are_all_moves, are_group_moves, are_true, groups_only_in, has_id, has_path, only_in,
-}
+import ./laws/reports { has_id, has_path, reports_groups, reports_tiles }
 import ./laws/rest { is_at_rest }
 import ./laws/saving
 import ./laws/sides { keep_sides, keeps_walls, never_cross }
@@ -263,25 +261,21 @@ pub fn Layout.rename_group(self, path: [Text], new_name: Str) -> Layout fails Re
 
 // Returns the layout for `items`, which lists everything that's to be shown, in any order.
 pub fn Layout.update(self, items: [Item], options: Options = Options {}) -> Update fails ItemError {
-  claim if succeeds { can_be_shown(items) }
-  claim if fails error and can_be_shown(items) { error is :too_deep and may_be_too_deep(items) }
+  // Any items that can be shown are, and no others.
+  claim if succeeds {
+    can_be_shown(items) and shows_exactly(result.layout.tiles(), items)
+  }
+
   claim if succeeds { result.layout.frame == (options.frame else @frame) }
-  claim if succeeds { shows_exactly(result.layout.tiles(), items) }
+  claim if fails error and can_be_shown(items) { error is :too_deep and may_be_too_deep(items) }
+
+  // Every move, arrival and departure is reported, and none that didn't happen.
   claim if succeeds {
-    (before, after) = (@tiles(), result.layout.tiles())
-    are_true(result.moves, before, after)
-      and are_all_moves(result.moves, before, after)
-      and result.arrivals == only_in(after, before)
-      and result.departures == only_in(before, after)
+    reports_tiles(result, @tiles(), result.layout.tiles())
+      and reports_groups(result, @groups(), result.layout.groups())
   }
 
-  claim if succeeds {
-    (before, after) = (@groups(), result.layout.groups())
-    are_group_moves(result.group_moves, before, after)
-      and result.group_arrivals == groups_only_in(after, before)
-      and result.group_departures == groups_only_in(before, after)
-  }
-
+  // Flips are limited, each improves the worst shape that it touches, and each changes one wall.
   claim if succeeds { result.flips.size <= options.max_flips }
   claim if succeeds {
     frame = result.layout.frame
@@ -289,21 +283,12 @@ pub fn Layout.update(self, items: [Item], options: Options = Options {}) -> Upda
   }
 
   claim if succeeds {
-    frame = result.layout.frame
-    are_improvements(
-      result.flips,
-      @refitted(frame, items).root(),
-      result.layout.root,
-      frame,
-      options.good_enough,
-    )
+    (frame, last) = (result.layout.frame, result.layout.root)
+    are_improvements(result.flips, @refitted(frame, items).root(), last, frame, options.good_enough)
+      and are_local(result.flips, @refitted(frame, items).root(), last, frame)
   }
 
-  claim if succeeds {
-    frame = result.layout.frame
-    are_local(result.flips, @refitted(frame, items).root(), result.layout.root, frame)
-  }
-
+  // What stays keeps its side of each wall, unless a flip moves it.
   claim if succeeds {
     keep_sides(@root, result.layout.tiles(), result.layout.groups(), result.flips)
   }
@@ -313,56 +298,38 @@ pub fn Layout.update(self, items: [Item], options: Options = Options {}) -> Upda
     keeps_order(@root, result.layout.tiles())
   }
 
+  // If nothing keeps its place, the newcomers get a first layout.
   claim if succeeds
       and result.group_moves.is_empty()
       and every move in result.moves { move.changed_group } {
     result.flips.is_empty() and result.layout == Layout.new(result.layout.frame, items)
   }
 
+  // A layout that's at rest stays as it is while nothing changes.
   claim if succeeds and shows_exactly(@tiles(), items) and result.layout.frame == @frame {
     if is_at_rest(@root, @frame, options.good_enough) {
       result.flips.is_empty() and result.layout == self
     }
   }
 
+  // It always answers or refuses.
   claim never panics except ["deep recursion"]
   claim terminates
 
-  new_frame = options.frame else @frame
-  unflipped = @refitted(new_frame, items)
-  (layout, flips) = unflipped.repaired(new_frame, options)
-  proof sides.walls_keep_sides(@root, unflipped.root(), layout.root, flips, layout.frame)
-  changes = compare(@tiles(), layout.tiles())
-  group_changes = compare_groups(@groups(), layout.groups())
+  frame = options.frame else @frame
+  unflipped = @refitted(frame, items)
+  (layout, flips) = unflipped.repaired(frame, options)
+  update = @report_change_to(layout, flips)
+
+  spec (first, last) = (unflipped.root(), update.layout.root)
+  proof sides.walls_keep_sides(@root, first, last, update.flips, frame)
   proof stayers.stayers_have_moves(
-    @root,
-    @frame,
-    unflipped.root(),
-    layout.root,
-    layout.frame,
-    changes.moves,
-    group_changes.moves,
+    @root, @frame, first, last, frame, update.moves, update.group_moves,
   )
-  proof sides.moves_never_cross(
-    @root,
-    @frame,
-    layout.tiles(),
-    layout.groups(),
-    changes.moves,
-    group_changes.moves,
-  )
-  Update {
-    layout,
-    moves: changes.moves,
-    arrivals: changes.arrivals,
-    departures: changes.departures,
-    flips,
-    group_moves: group_changes.moves,
-    group_arrivals: group_changes.arrivals,
-    group_departures: group_changes.departures,
-  }
+  update
 }
 
+// What `refit` makes of this layout, with its claims in terms of the tiles.
 fn Layout.refitted(self, frame: Rect, items: [Item]) -> Refit fails ItemError {
   claim if succeeds { can_be_shown(items) }
   claim if fails error and can_be_shown(items) { error is :too_deep and may_be_too_deep(items) }
@@ -397,6 +364,7 @@ fn Layout.refitted(self, frame: Rect, items: [Item]) -> Refit fails ItemError {
   next
 }
 
+// Spends the update's flips.
 fn Refit.repaired(self, frame: Rect, options: Options) -> (Layout, List<Flip>) {
   proved require is_sound(@root()), saving.is_shallow(@root()), are_whole(@root())
   spec map = result.0.root
@@ -422,6 +390,37 @@ fn Refit.repaired(self, frame: Rect, options: Options) -> (Layout, List<Flip>) {
   proof soundness.has_just(flipped, soundness.items_in(root))
   proof places.same_tiles(root, flipped)
   (Layout { frame, root: flipped }, flips)
+}
+
+// Says what became of each of this layout's tiles and groups in the next one.
+fn Layout.report_change_to(self, take layout: Layout, take flips: List<Flip>) -> Update {
+  claim identical(result.layout, old layout) and result.flips == old flips
+  claim reports_tiles(result, @tiles(), result.layout.tiles())
+  claim reports_groups(result, @groups(), result.layout.groups())
+  claim if keep_sides(@root, result.layout.tiles(), result.layout.groups(), []) {
+    never_cross(result.moves, result.group_moves)
+  }
+
+  changes = compare(@tiles(), layout.tiles())
+  group_changes = compare_groups(@groups(), layout.groups())
+  proof sides.moves_never_cross(
+    @root,
+    @frame,
+    layout.tiles(),
+    layout.groups(),
+    changes.moves,
+    group_changes.moves,
+  )
+  Update {
+    layout,
+    moves: changes.moves,
+    arrivals: changes.arrivals,
+    departures: changes.departures,
+    flips,
+    group_moves: group_changes.moves,
+    group_arrivals: group_changes.arrivals,
+    group_departures: group_changes.departures,
+  }
 }
 
 // Slides the walls, closes the spaces of departures, and splits a member for each newcomer.
@@ -461,6 +460,8 @@ fn refit(previous: Node?, frame: Rect, items: [Item]) -> Refit fails ItemError {
     some(root) => :unflipped(place_newcomers(root, frame, items_of(unplaced), items), placeholders)
   }
 
+  // With no newcomers, the walls have only slid.
+  prove if kept is not none and unplaced.size == 0 { identical(next.root(), kept) }
   proof soundness.has_just(next.root(), items)
   if next.root() is some(root) and root.depth() > deepest_map { fail :too_deep }
 

@@ -7,9 +7,7 @@ import ../core/tree { Tile }
 import ../treemap { Layout, Options, Update, shows_exactly }
 import ./grouping { are_all_groups, uses_of_path }
 import ./renaming { Renaming, are_new_groups, are_new_tiles, is_new_item, is_new_path }
-import ./reports {
-  are_all_moves, are_group_moves, are_true, groups_only_in, has_id, has_path, only_in,
-}
+import ./reports { has_id, has_path, reports_groups, reports_tiles }
 
 // Only the prover uses this, to make a claim about two calls. The update's items may have any
 // weights, and others may come and go.
@@ -84,8 +82,7 @@ proof fn listed_tiles_stay(
   require are_new_tiles(before, renamed, renaming), shows_exactly(after, items)
   require every id: Text { renamed.count(tile => tile.item.id == id) <= 1 }
   require every id: Text { after.count(tile => tile.item.id == id) <= 1 }
-  require are_true(update.moves, renamed, after), are_all_moves(update.moves, renamed, after)
-  require update.arrivals == only_in(after, renamed), update.departures == only_in(renamed, after)
+  require reports_tiles(update, renamed, after)
   claim tiles_stay(before, renaming, items, update)
 
   prove every was in renamed {
@@ -125,9 +122,7 @@ proof fn listed_groups_stay(
     shows_exactly(tiles, items),
     are_all_groups(after, tiles)
   require every path: GroupPath { uses_of_path(renamed, path) <= Int(path.size > 0) }
-  require are_group_moves(update.group_moves, renamed, after)
-  require update.group_arrivals == groups_only_in(after, renamed)
-  require update.group_departures == groups_only_in(renamed, after)
+  require reports_groups(update, renamed, after)
   claim groups_stay(before, renaming, items, update)
 
   prove every item in items {

@@ -4,6 +4,20 @@ import ../core/group_path { GroupPath }
 import ../core/groups { Group }
 import ../core/moves { GroupMove, Move }
 import ../core/tree { Tile }
+import ../treemap { Update }
+
+pub spec fn reports_tiles(update: Update, before: [Tile], after: [Tile]) -> Bool {
+  are_true(update.moves, before, after)
+    and are_all_moves(update.moves, before, after)
+    and update.arrivals == only_in(after, before)
+    and update.departures == only_in(before, after)
+}
+
+pub spec fn reports_groups(update: Update, before: [Group], after: [Group]) -> Bool {
+  are_group_moves(update.group_moves, before, after)
+    and update.group_arrivals == groups_only_in(after, before)
+    and update.group_departures == groups_only_in(before, after)
+}
 
 // Each move starts at its item's old tile, and ends at its new one. It's marked just if the two are
 // in different groups.
