@@ -1,8 +1,8 @@
 import random
 import treemap { GroupPath, Layout, Options, Placement, Rect }
 import ./helpers {
-  expect_sound, filed, grid, group_rect, mean_ratio, numbered, path_of, placed, rows, rect, rect_of,
-  refusal, staircase,
+  expect_sound, filed, grid, group_rect, mean_ratio, no_flips, numbered, path_of, placed, rect,
+  rect_of, refusal, rows, staircase,
 }
 
 fn named(rects: [Rect]) -> List<Placement> {
@@ -53,7 +53,7 @@ test "an adopted map's walls slide" {
     Rect.sized(90, 60),
     named([rect(0, 0, 90, 20), rect(0, 20, 30, 60), rect(30, 20, 90, 60)]),
   )
-  after = before.update(numbered([2, 1, 1]), Options { max_flips: 0 }).layout
+  after = before.update(numbered([2, 1, 1]), no_flips).layout
   expect rect_of(after, "0") == rect(0, 0, 90, 30) and rect_of(after, "2") == rect(45, 30, 90, 60)
 }
 
@@ -204,13 +204,13 @@ test "the deepest map that's allowed can be updated, and a deeper one is refused
 test "where two walls cross, the shorter one stays straight" {
   rects = [rect(0, 0, 60, 40), rect(0, 40, 60, 80), rect(60, 0, 120, 40), rect(60, 40, 120, 80)]
   before = Layout.adopt(Rect.sized(120, 80), named(rects))
-  after = before.update(numbered([1, 3, 1, 1]), Options { max_flips: 0 }).layout
+  after = before.update(numbered([1, 3, 1, 1]), no_flips).layout
   expect rect_of(after, "0") == rect(0, 0, 80, 20) and rect_of(after, "3") == rect(80, 40, 120, 80)
 }
 
 test "where two walls cross that are equally long, the vertical one stays straight" {
   items = filed([("a", 3), ("b", 1), ("c", 1), ("d", 3)])
-  after = grid(["a", "b", "c", "d"]).update(items, Options { max_flips: 0 }).layout
+  after = grid(["a", "b", "c", "d"]).update(items, no_flips).layout
   expect rect_of(after, "a") == rect(0, 0, 200, 300)
   expect rect_of(after, "d") == rect(200, 100, 400, 400)
 }

@@ -1,7 +1,10 @@
 // A first layout is at rest: if nothing changes, the next update has nothing to do.
 import random
 import treemap { Item, Layout, Options, Placement, Rect }
-import ./helpers { expect_sound, items_of, numbered, random_items, ratio, rect, rect_of }
+import ./helpers {
+  Tenths, expect_sound, from_tenths, items_of, no_flips, numbered, random_items, ratio, rect,
+  rect_of,
+}
 
 const frame = Rect.sized(600, 400)
 
@@ -29,7 +32,7 @@ test "a first layout is at rest only by the default options, and a higher good_e
 }
 
 test "newcomers that replace every item are at rest, even if no flips are allowed" {
-  update = Layout.new(frame, items_of([("x", 1)])).update(uneven, Options { max_flips: 0 })
+  update = Layout.new(frame, items_of([("x", 1)])).update(uneven, no_flips)
   expect update.layout.tiles() == Layout.new(frame, uneven).tiles()
   expect update.arrivals.size == 3 and update.departures.size == 1
   expect update.moves.is_empty() and update.flips.is_empty()
@@ -81,8 +84,6 @@ test "any first layout is at rest, in any frame" (seed: u32, drawn: Rect) {
   }
 }
 
-type Tenths = Int where 10 <= it <= 50
-
 test "if nothing stays, any options give the same first layout, and no flips" (
   seed: u32,
   max_flips: u8,
@@ -92,7 +93,7 @@ test "if nothing stays, any options give the same first layout, and no flips" (
   var rng = random.new(seed)
   gone = random_items(edit rng, rng.below(4)).map(item => Item { ..item, id: "gone {item.id}" })
   items = drawn_items(edit rng)
-  options = Options { max_flips, good_enough: F64(tenths) / 10.0, frame: new_frame }
+  options = Options { max_flips, good_enough: from_tenths(tenths), frame: new_frame }
   update = Layout.new(frame, gone).update(items, options)
   expect update.flips.is_empty()
   expect update.layout.to_json() == Layout.new(new_frame else frame, items).to_json()

@@ -1,8 +1,8 @@
 import random
 import treemap { Item, Layout, Options, Rect, Tile }
 import ./helpers {
-  cut_after, expect_sound, items_of, keep_sides, mean_ratio, numbered, random_items, random_weight,
-  ratio, rect, rect_of,
+  Tenths, cut_after, expect_sound, from_tenths, items_of, keep_sides, mean_ratio, no_flips,
+  numbered, random_items, random_weight, ratio, rect, rect_of,
 }
 
 fn with_flips(max_flips: Size) -> Options { Options { max_flips } }
@@ -10,7 +10,7 @@ fn with_flips(max_flips: Size) -> Options { Options { max_flips } }
 test "a tile that has become thin is flipped" {
   before = Layout.new(Rect.sized(120, 100), items_of([("a", 2), ("b", 1), ("c", 1)]))
   items = items_of([("b", 1), ("c", 1)])
-  expect rect_of(before.update(items, with_flips(0)).layout, "b") == rect(0, 0, 120, 50)
+  expect rect_of(before.update(items, no_flips).layout, "b") == rect(0, 0, 120, 50)
 
   update = before.update(items)
   expect update.flips.size == 1 and rect_of(update.layout, "b") == rect(0, 0, 60, 100)
@@ -63,7 +63,7 @@ test "each flip improves the worst shape that it changes, and nothing else chang
   expect_sound(update.layout, items)
   expect update.flips.size <= max_flips
 
-  var tiles = before.update(items, with_flips(0)).layout.tiles()
+  var tiles = before.update(items, no_flips).layout.tiles()
   for flip in update.flips {
     end = flip.start + flip.before.size
     expect tiles[flip.start..end] == flip.before
@@ -102,8 +102,6 @@ test "no flip is spent on a tile that rounding has made good enough" {
   expect update.layout.tiles().any(tile => ratio(tile.rect) == 71.0 / 24.0)
 }
 
-type Tenths = Int where 10 <= it <= 50
-
 test "every flip touches a tile that isn't good enough" (
   seed: u32,
   width: Length,
@@ -113,7 +111,7 @@ test "every flip touches a tile that isn't good enough" (
   var rng = random.new(seed)
   frame = Rect.sized(width, height)
   items = random_items(edit rng, 30)
-  options = Options { max_flips: 100, good_enough: F64(tenths) / 10.0 }
+  options = Options { max_flips: 100, good_enough: from_tenths(tenths) }
   for flip in Layout.new(frame, random_items(edit rng, 30)).update(items, options).flips {
     expect worst_ratio(flip.before, frame, items) > options.good_enough
   }
@@ -155,7 +153,7 @@ test "over a long run, flips keep shapes fair, and the map far steadier than sta
     update = flipped.update(items)
     travel += update.moves.sum(move => move.distance())
     flipped = update.layout
-    unflipped = unflipped.update(items, with_flips(0)).layout
+    unflipped = unflipped.update(items, no_flips).layout
 
     was = Map.of(afresh.tiles(), tile => (tile.item.id, tile.rect))
     afresh = Layout.new(frame, items)

@@ -1,9 +1,7 @@
 // A newcomer has to go in its own group, however deep that lies.
 import json
-import treemap { Item, Layout, Options }
-import ./helpers { filed, numbered }
-
-const no_flips = Options { max_flips: 0 }
+import treemap { Item, Layout }
+import ./helpers { filed, no_flips, numbered }
 
 // A row of tiles in no group, and then these ones. Each has one more wall around it than the one
 // before, except the last, which is `spare` levels from the limit.

@@ -1,9 +1,7 @@
 // What an update reports about groups.
 import random
 import treemap { Group, GroupMove, Layout, Move, Options, Rect }
-import ./helpers { filed, rect, rect_of, rows, shaken }
-
-const no_flips = Options { max_flips: 0 }
+import ./helpers { filed, no_flips, rect, rect_of, rows, shaken }
 
 test "a change of group is one move, which is marked" {
   items = filed([("top/a", 1), ("bottom/b", 1), ("bottom/c", 1), ("bottom/d", 1)])

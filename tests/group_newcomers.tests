@@ -2,11 +2,10 @@
 import random
 import treemap { GroupPath, Item, Layout, Options, Rect }
 import ./helpers {
-  expect_sound, filed, grid, group_rect, in_random_groups, mean_ratio, path_of, random_items, rect,
-  rect_of, rows, shaken,
+  expect_sound, filed, grid, group_rect, in_random_groups, mean_ratio, no_flips, path_of,
+  random_items, rect, rect_of, rows, shaken,
 }
 
-const no_flips = Options { max_flips: 0 }
 const in_rows = filed([("top/a", 1), ("top/b", 1), ("bottom/c", 1), ("bottom/d", 1)])
 
 test "a newcomer splits a member of its own group" {

@@ -2,10 +2,9 @@
 import random
 import treemap { Item, Layout, Move, Options, Rect }
 import ./helpers {
-  expect_sound, filed, grid, group_rect, median_ratio, placed, random_weight, rect, rect_of, rows,
+  expect_sound, filed, grid, group_rect, median_ratio, no_flips, placed, random_weight, rect,
+  rect_of, rows,
 }
-
-const no_flips = Options { max_flips: 0 }
 
 test "the wall between two groups slides as one" {
   in_rows = filed([("top/a", 3), ("top/b", 1), ("bottom/c", 1), ("bottom/d", 3)])

@@ -1,14 +1,9 @@
 // What can't be seen, in groups.
 import random
-import treemap { Item, Layout, Options, Rect, Tile }
+import treemap { Item, Layout, Options, Rect }
 import ./helpers {
-  expect_sound, filed, group_rect, in_random_groups, numbered, placed, rect, rect_of, rows, shaken,
-}
-
-const no_flips = Options { max_flips: 0 }
-
-fn weighted_tiles(layout: Layout) -> List<Tile> {
-  layout.tiles().filter(tile => tile.item.weight > 0)
+  expect_sound, filed, group_rect, in_random_groups, no_flips, numbered, placed, rect, rect_of,
+  rows, shaken, weighted_tiles,
 }
 
 const bills = filed([
@@ -53,7 +48,7 @@ test "a group that weighs 0 for a while keeps its place" {
     == rows().tiles().map(tile => tile.rect)
 }
 
-fn weightless(edit rng: random.Rng, count: Size) -> List<Item> {
+fn weightless_in_groups(edit rng: random.Rng, count: Size) -> List<Item> {
   in_random_groups(edit rng, List.filled_by(count, at => Item { id: "weightless {at}", weight: 0 }))
 }
 
@@ -63,7 +58,7 @@ test "items that weigh 0 change nothing that can be seen in a first layout with 
 ) {
   var rng = random.new(seed)
   weighty = shaken(edit rng, [])
-  items = weighty + weightless(edit rng, rng.below(30))
+  items = weighty + weightless_in_groups(edit rng, rng.below(30))
   layout = Layout.new(frame, items)
   expect_sound(layout, items)
   expect weighted_tiles(layout) == Layout.new(frame, weighty).tiles()
@@ -78,7 +73,7 @@ test "in groups too, an item that starts at 0 gets the place that it would with 
 
   // The mean of the whole map is 20, whatever that of a group is.
   weighty = in_random_groups(edit rng, numbered([10, 30, 5, 35, 19, 21, 1, 39]))
-  newcomers = weightless(edit rng, rng.below(20))
+  newcomers = weightless_in_groups(edit rng, rng.below(20))
   grown = weighty + newcomers.map(item => Item { ..item, weight: 20 })
   before = Layout.new(frame, weighty)
   expect before.update(weighty + newcomers, no_flips).layout.update(grown, no_flips).layout
@@ -91,13 +86,13 @@ test "in groups too, whatever happens in an empty frame happens as it would in a
   var rng = random.new(seed), items = shaken(edit rng, [])
   shown = Options { max_flips: 0, frame: Rect.sized(1000, 1000) }
   var hidden = Layout.new(Rect.sized(each(0, 500), 0), items)
-  var in_sight = Layout.new(Rect.sized(1000, 1000), items)
+  var in_square = Layout.new(Rect.sized(1000, 1000), items)
   for _ in 0..3 {
     items = shaken(edit rng, items)
-    listed = items + weightless(edit rng, rng.below(5))
-    (hidden, in_sight) = (hidden.update(listed).layout, in_sight.update(listed, shown).layout)
+    listed = items + weightless_in_groups(edit rng, rng.below(5))
+    (hidden, in_square) = (hidden.update(listed).layout, in_square.update(listed, shown).layout)
     expect_sound(hidden, listed)
-    expect hidden.update(listed, shown).layout == in_sight
+    expect hidden.update(listed, shown).layout == in_square
   }
 }
 
@@ -109,14 +104,14 @@ test "newcomers that weigh 0 change nothing that can be seen, even if a group st
   weighty = shaken(edit rng, was).first_items(1 + rng.below(30)).map(item => item)
 
   // Some of them are old items that change group.
-  unseen = weightless(edit rng, rng.below(15))
+  zeros = weightless_in_groups(edit rng, rng.below(15))
     + was
       .filter(item => weighty.all(other => other.id != item.id) and rng.below(3) == 0)
       .map(item => Item { ..item, weight: 0, group: item.group + ["0"] })
   for max_flips in [0, 2, 50] {
-    update = before.update(weighty + unseen, Options { max_flips })
+    update = before.update(weighty + zeros, Options { max_flips })
     without = before.update(weighty, Options { max_flips })
-    expect_sound(update.layout, weighty + unseen)
+    expect_sound(update.layout, weighty + zeros)
     expect weighted_tiles(update.layout) == without.layout.tiles()
     expect update.flips.size == without.flips.size
   }

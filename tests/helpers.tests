@@ -1,7 +1,15 @@
 // Inputs for the tests, and the spec's rules as checks on rectangles alone. The checks call nothing
 // that the package uses to place a tile.
 import random
-import treemap { GroupPath, Item, Layout, Placement, Rect, Tile, Weight }
+import treemap { GroupPath, Item, Layout, Options, Placement, Rect, Tile, Weight }
+
+pub const screen = Rect.sized(1600, 900)
+pub const no_flips = Options { max_flips: 0 }
+
+// For drawing a `good_enough` from 1 to 5.
+pub type Tenths = Int where 10 <= it <= 50
+
+pub fn from_tenths(tenths: Tenths) -> F64 { F64(tenths) / 10.0 }
 
 pub fn items_of(pairs: [(Str, Weight)]) -> List<Item> {
   pairs.map(((id, weight)) => Item { id, weight })
@@ -69,7 +77,7 @@ pub fn job(number: Int, has_own_group: Bool) -> Item {
 
 // Each update adds a job, and lists the earlier ones with weight 0.
 pub fn run_in_turn(count: Size, have_own_groups: Bool) -> (Layout, List<Item>) {
-  var layout = Layout.new(Rect.sized(1600, 900), []), jobs = List<Item>()
+  var layout = Layout.new(screen, []), jobs = List<Item>()
   for number in 0..count {
     if number > 0 { jobs[number - 1].weight = 0 }
     jobs.push(job(number, have_own_groups))
@@ -148,6 +156,12 @@ pub fn staircase(count: Size, side: Int) -> List<Rect> {
       rect(left, top, side, top + 1)
     }
   })
+}
+
+pub fn items_in(layout: Layout) -> List<Item> { layout.tiles().map(tile => tile.item) }
+
+pub fn weighted_tiles(layout: Layout) -> List<Tile> {
+  layout.tiles().filter(tile => tile.item.weight > 0)
 }
 
 pub fn rect_of(layout: Layout, id: Str) -> Rect {
@@ -243,8 +257,8 @@ fn overlaps(a: Rect, b: Rect) -> Bool {
 pub fn keep_sides(before: [Tile], after: [Tile]) -> Bool {
   before.size == 1 or before.any(at => [true, false].any(is_vertical => {
     (first, second) = cut_after(at, before, is_vertical) else return false
-    rects_in(after, first).all(
-      a => rects_in(after, second).all(b => end_of(a, is_vertical) <= start_of(b, is_vertical))
+    rects_now(after, first).all(
+      a => rects_now(after, second).all(b => end_of(a, is_vertical) <= start_of(b, is_vertical))
     )
       and keep_sides(first, after)
       and keep_sides(second, after)
@@ -259,8 +273,9 @@ pub fn cut_after(at: Tile, tiles: [Tile], is_vertical: Bool) -> (List<Tile>, Lis
   if second.is_empty() or first.size + second.size < tiles.size { none } else { (first, second) }
 }
 
-fn rects_in(tiles: [Tile], wanted: [Tile]) -> List<Rect> {
-  tiles.filter(tile => wanted.any(other => other.item.id == tile.item.id)).map(tile => tile.rect)
+// Where the tiles `earlier` are in `after`.
+fn rects_now(after: [Tile], earlier: [Tile]) -> List<Rect> {
+  after.filter(tile => earlier.any(other => other.item.id == tile.item.id)).map(tile => tile.rect)
 }
 
 fn start_of(r: Rect, is_vertical: Bool) -> Int {

@@ -39,15 +39,15 @@ test "whatever happens in an empty frame happens as it would in a square one, wi
 ) {
   frame = each(Rect { ..outline, right: outline.left }, Rect { ..outline, bottom: outline.top })
   var items = items_from(first)
-  var hidden = Layout.new(frame, items), in_sight = Layout.new(square, items)
+  var hidden = Layout.new(frame, items), in_square = Layout.new(square, items)
   expect_sound(hidden, items)
-  expect hidden.update(items, shown).layout.tiles() == in_sight.tiles()
+  expect hidden.update(items, shown).layout.tiles() == in_square.tiles()
   for weights in updates {
     items = items_from(weights)
     update = hidden.update(items)
-    (hidden, in_sight) = (update.layout, in_sight.update(items, shown).layout)
+    (hidden, in_square) = (update.layout, in_square.update(items, shown).layout)
     expect update.flips.is_empty() and hidden.frame == frame
     expect_sound(hidden, items)
-    expect hidden.update(items, shown).layout.tiles() == in_sight.tiles()
+    expect hidden.update(items, shown).layout.tiles() == in_square.tiles()
   }
 }

@@ -3,11 +3,9 @@
 import random
 import treemap { GroupPath, Item, Layout, Options, Rect }
 import ./helpers {
-  expect_sound, filed, in_random_groups, job, keep_sides, median_ratio, placed, random_items, ratio,
-  rect, rect_of, reweighed, run_in_turn, shaken,
+  expect_sound, filed, in_random_groups, job, keep_sides, median_ratio, no_flips, placed,
+  random_items, ratio, rect, rect_of, reweighed, run_in_turn, shaken, weighted_tiles,
 }
-
-const no_flips = Options { max_flips: 0 }
 
 test "newcomers among items that weigh 0 have the whole frame, and split one of them as a block" {
   before = Layout.adopt(
@@ -102,10 +100,8 @@ test "items that weigh 0 keep their sides, and newcomers that weigh 0 have no sa
   for max_flips in [0, 50] {
     layout = before.update(items + weightless, Options { max_flips }).layout
     expect_sound(layout, items + weightless)
-    expect layout.tiles().filter(tile => tile.item.weight > 0)
-      == before.update(items, Options { max_flips }).layout
-        .tiles()
-        .filter(tile => tile.item.weight > 0)
+    expect weighted_tiles(layout)
+      == weighted_tiles(before.update(items, Options { max_flips }).layout)
   }
 
   back = before.update(items, no_flips).layout.update(reweighed(items, 1000), no_flips).layout

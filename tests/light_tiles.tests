@@ -1,9 +1,7 @@
 // No flip makes a tile thin for the sake of one under a twentieth of its weight.
 import random
 import treemap { Item, Layout, Options, Rect, Tile }
-import ./helpers { items_of, numbered, placed, ratio, rect, rect_of }
-
-const screen = Rect.sized(1600, 900)
+import ./helpers { Tenths, from_tenths, items_of, numbered, placed, ratio, rect, rect_of, screen }
 
 test "a small fee doesn't turn the rest of a budget into slivers" {
   items = items_of([("rent", 1500), ("food", 400), ("travel", 200), ("fee", 1)])
@@ -46,8 +44,6 @@ test "few first layouts with one light item have a large tile that's a sliver" {
   expect spoiled < 30
 }
 
-type Tenths = Int where 10 <= it <= 50
-
 // Weights that are up to 16,000 times apart.
 fn lopsided(edit rng: random.Rng) -> List<Item> {
   numbered(List.filled_by(2 + rng.below(30), _ => (1 + rng.below(8)) << rng.below(12)))
@@ -65,7 +61,7 @@ test "a flip leaves a tile thin only if one that's not far lighter was at least 
   var rng = random.new(seed)
   frame = each(screen, Rect.sized(1 + rng.below(100), 1 + rng.below(100)))
   (before, items) = (Layout.new(frame, lopsided(edit rng)), lopsided(edit rng))
-  options = Options { max_flips: 100, good_enough: F64(tenths) / 10.0 }
+  options = Options { max_flips: 100, good_enough: from_tenths(tenths) }
   for flip in before.update(items, options).flips {
     for tile in counted(flip.after, frame, items) {
       expect ratio(tile.rect) <= options.good_enough

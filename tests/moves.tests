@@ -1,5 +1,5 @@
 import treemap { Item, Layout, Move, Options, Rect }
-import ./helpers { items_of, numbered, rect, rect_of }
+import ./helpers { items_of, no_flips, numbered, rect, rect_of }
 
 test "a distance is the mean of what the four corners traveled" {
   from = rect(10, 10, 20, 20)
@@ -15,7 +15,7 @@ test "only a tile that's exactly where it was has moved by 0" (from: Rect, to: R
 
 test "the same weights move nothing, unless there's a flip" (frame: Rect, weights: List<u32>) {
   items = numbered(weights.map(weight => Int(weight) + 1))
-  update = Layout.new(frame, items).update(items, Options { max_flips: 0 })
+  update = Layout.new(frame, items).update(items, no_flips)
   expect update.moves.size == items.size and update.moves.all(move => move.distance() == 0.0)
 }
 

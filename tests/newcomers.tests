@@ -1,11 +1,9 @@
 import random
 import treemap { Item, Layout, Options, Rect }
 import ./helpers {
-  expect_sound, items_of, keep_sides, mean_ratio, median_ratio, numbered, random_items,
+  expect_sound, items_of, keep_sides, mean_ratio, median_ratio, no_flips, numbered, random_items,
   random_weight, ratio, rect, rect_of, squarified,
 }
-
-const no_flips = Options { max_flips: 0 }
 
 test "a newcomer splits the tile that suits it, and the others keep their places" {
   before = Layout.new(Rect.sized(100, 100), items_of([("big", 8), ("small", 1)]))

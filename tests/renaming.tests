@@ -1,9 +1,10 @@
 // Renaming moves nothing, and what's renamed stays in the next update.
 import random
 import treemap { Group, Item, Layout, Move, Options, Rect, RenameError, Update, Weight }
-import ./helpers { expect_sound, filed, grid, path_of, random_weight, rect, rect_of, rows, shaken }
-
-const no_flips = Options { max_flips: 0 }
+import ./helpers {
+  expect_sound, filed, grid, items_in, no_flips, path_of, random_weight, rect, rect_of, rows,
+  shaken,
+}
 
 const budget_items = filed([
   ("home/rent", 300),
@@ -16,8 +17,6 @@ const budget_items = filed([
 ])
 
 fn budget() -> Layout { Layout.new(Rect.sized(600, 400), budget_items) }
-
-fn items_in(layout: Layout) -> List<Item> { layout.tiles().map(tile => tile.item) }
 
 // Those of the tiles, and then those of the groups.
 fn rects_in(layout: Layout) -> List<Rect> {
@@ -168,13 +167,13 @@ fn expect_renamed(before: Layout, after: Layout, items: [Item], edit rng: random
   // Once every item weighs something, this shows where the empty tiles were.
   weights = items.map(_ => random_weight(edit rng))
   options = Options { max_flips: rng.below(3) }
-  update = after.update(reweighed(items, weights), options)
+  update = after.update(with_weights(items, weights), options)
   expect_all_stay(update)
   expect rects_in(update.layout)
-    == rects_in(before.update(reweighed(items_in(before), weights), options).layout)
+    == rects_in(before.update(with_weights(items_in(before), weights), options).layout)
 }
 
-fn reweighed(items: [Item], weights: [Weight]) -> List<Item> {
+fn with_weights(items: [Item], weights: [Weight]) -> List<Item> {
   List.filled_by(items.size, at => Item { ..items[at], weight: weights[at] })
 }
 

@@ -2,7 +2,7 @@ import json
 import random
 import treemap { BadSave, Group, Item, Layout, Options, Rect }
 import ./helpers {
-  expect_sound, filed, items_of, numbered, path_of, random_items, rect, rect_of, refusal,
+  expect_sound, filed, items_of, no_flips, numbered, path_of, random_items, rect, rect_of, refusal,
 }
 
 test "a restored layout has the same tiles, and the same future" (
@@ -145,7 +145,7 @@ test "the deepest map can still be restored after newcomers have split its deepe
   // The last tiles of the row are its deepest, and they're its lightest and its heaviest.
   stayers = List.filled(49_980, 2) + [1] + List.filled(20, 3)
   items = numbered(List.filled_by(50_041, at => stayers.get(at) else (1 << (at - 49_990))))
-  layout = Layout.from_json(row(50_000)).update(items, Options { max_flips: 0 }).layout
+  layout = Layout.from_json(row(50_000)).update(items, no_flips).layout
   expect Layout.from_json(layout.to_json()).tiles() == layout.tiles()
 }
 
@@ -169,6 +169,6 @@ test "the deepest map can still be restored after newcomers that weigh 0 have fo
 
   // Only the row's deepest tiles are heavy enough to suit a newcomer of the mean weight.
   items = numbered(List.filled(49_980, 1) + List.filled(21, 1 << 40) + List.filled(500, 0))
-  layout = Layout.from_json(row(50_000)).update(items, Options { max_flips: 0 }).layout
+  layout = Layout.from_json(row(50_000)).update(items, no_flips).layout
   expect Layout.from_json(layout.to_json()).tiles() == layout.tiles()
 }

@@ -1,8 +1,6 @@
 import random
 import treemap { Layout, Options, Rect }
-import ./helpers { expect_sound, items_of, numbered, random_items, rect, rect_of }
-
-const no_flips = Options { max_flips: 0 }
+import ./helpers { expect_sound, items_of, no_flips, numbered, random_items, rect, rect_of }
 
 // a is on the left, and b is above c on the right.
 fn three_tiles() -> Layout {

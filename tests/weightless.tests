@@ -1,13 +1,12 @@
 // An item that weighs 0 can't be seen, so it mustn't decide how the other tiles look. It's placed
 // for the day when it weighs something.
 import random
-import treemap { Item, Layout, Options, Rect, Tile }
-import ./helpers { expect_sound, median_ratio, numbered, random_items, ratio }
+import treemap { Item, Layout, Options, Rect }
+import ./helpers {
+  expect_sound, median_ratio, no_flips, numbered, random_items, ratio, screen, weighted_tiles,
+}
 
-const screen = Rect.sized(1600, 900)
-const no_flips = Options { max_flips: 0 }
-
-fn worst_in_sight(layout: Layout) -> F64 {
+fn worst_shown(layout: Layout) -> F64 {
   ratios = layout.tiles().filter(tile => not tile.rect.is_empty()).map(tile => ratio(tile.rect))
   ratios.max_by(each_ratio => each_ratio) else panic("some tile can be seen")
 }
@@ -15,7 +14,7 @@ fn worst_in_sight(layout: Layout) -> F64 {
 test "an item that weighs nothing doesn't hide how thin a light neighbor is" {
   before = Layout.new(Rect.sized(120, 180), numbered([1, 1, 1, 1]))
   unit = each(100, 1)
-  expect worst_in_sight(before.update(numbered([2 * unit, unit, unit, 0])).layout) == 1.5
+  expect worst_shown(before.update(numbered([2 * unit, unit, unit, 0])).layout) == 1.5
 }
 
 test "a crowd of tiles that are too light to see doesn't prevent a flip" {
@@ -23,16 +22,12 @@ test "a crowd of tiles that are too light to see doesn't prevent a flip" {
   items = numbered([1 << 30, 1 << 30] + List.filled(200, each(0, 1)))
   before = Layout.new(Rect.sized(100, 100), items)
   after = before.update(items, Options { frame: Rect.sized(100, 200) }).layout
-  expect worst_in_sight(after) == 1.0
+  expect worst_shown(after) == 1.0
 }
 
 // Weights from 0 to 3, as counts of things often are.
 fn small_counts(edit rng: random.Rng, count: Size) -> List<Item> {
   numbered([1] + List.filled_by(count - 1, _ => rng.below(4)))
-}
-
-fn weighted_tiles(layout: Layout) -> List<Tile> {
-  layout.tiles().filter(tile => tile.item.weight > 0)
 }
 
 fn weightless(count: Size) -> List<Item> {
