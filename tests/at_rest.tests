@@ -5,6 +5,7 @@ import ./helpers {
   Tenths, expect_sound, from_tenths, items_of, no_flips, numbered, random_items, ratio, rect,
   rect_of,
 }
+import ./save_text { horizontal_wall, part_for, save_text, vertical_wall }
 
 const frame = Rect.sized(600, 400)
 
@@ -52,9 +53,7 @@ test "an adopted map is left as it's given, though the next update flips it" {
 
 test "a saved map is restored as it was, though the next update flips it" {
   // An earlier version saved this as its first layout of these items.
-  text = `{"frame":{"left":0,"top":0,"right":600,"bottom":400},"parts":[`
-    + `{"tile":{"id":"a","weight":4}},{"tile":{"id":"b","weight":4}},{"tile":{"id":"c","weight":1}},`
-    + `{"wall":"horizontal"},{"wall":"vertical"}]}`
+  text = save_text(frame, uneven.map(part_for) + [horizontal_wall, vertical_wall])
   restored = Layout.from_json(text)
   expect restored.to_json() == text and rect_of(restored, "c") == rect(267, 320, 600, 400)
   expect restored.update(uneven).flips.size == 1

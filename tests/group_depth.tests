@@ -1,20 +1,13 @@
 // A newcomer has to go in its own group, however deep that lies.
-import json
-import treemap { Item, Layout }
+import treemap { Item, Layout, Rect }
 import ./helpers { filed, no_flips, numbered }
+import ./save_text { row_parts, save_text }
 
 // A row of tiles in no group, and then these ones. Each has one more wall around it than the one
 // before, except the last, which is `spare` levels from the limit.
 fn deep_row(last: [Item], spare: Size) -> (Layout, List<Item>) {
   items = numbered(List.filled(50_001 - spare - last.size, 1)) + last
-  parts = items.map(item => `{"tile":` + json.encode(item) + "}")
-    + List.filled(items.size - 1, Text(`{"wall":"vertical"}`))
-  (
-    Layout.from_json(
-      `{"frame":{"left":0,"top":0,"right":900,"bottom":600},"parts":[` + parts.join(",") + "]}"
-    ),
-    items,
-  )
+  (Layout.from_json(save_text(Rect.sized(900, 600), row_parts(items))), items)
 }
 
 fn expect_fits(layout: Layout, items: [Item]) {

@@ -1,9 +1,10 @@
-import json
 import random
 import treemap { BadSave, Group, Item, Layout, Options, Rect }
 import ./helpers {
-  expect_sound, filed, items_of, no_flips, numbered, path_of, random_items, rect, rect_of, refusal,
+  expect_sound, filed, items_in, items_of, no_flips, numbered, path_of, random_items, rect, rect_of,
+  refusal,
 }
+import ./save_text { horizontal_wall, row_parts, save_text, tile_part, vertical_wall }
 
 test "a restored layout has the same tiles, and the same future" (
   frame: Rect,
@@ -25,16 +26,10 @@ test "any id is restored" (id: Text) {
   expect Layout.from_json(layout.to_json()).tiles() == layout.tiles()
 }
 
-fn document(parts: [Text]) -> Text {
-  `{"frame":{"left":0,"top":0,"right":4,"bottom":2},"parts":[` + parts.join(",") + "]}"
-}
-
-fn tile(id: Str, weight: Int) -> Text { `{"tile":{"id":"` + "{id}\",\"weight\":{weight}}}" }
-
-const wall = `{"wall":"vertical"}`
+fn document(parts: [Text]) -> Text { save_text(Rect.sized(4, 2), parts) }
 
 test "the format stays as it is" {
-  text = document([tile("a", 3), tile("b", 1), wall])
+  text = document([tile_part("a", 3), tile_part("b", 1), vertical_wall])
   expect Layout.new(Rect.sized(4, 2), items_of([("a", 3), ("b", 1)])).to_json() == text
   expect rect_of(Layout.from_json(text), "b") == rect(3, 0, 4, 2)
   expect Layout.new(Rect.sized(4, 2), []).to_json() == document([])
@@ -44,27 +39,30 @@ test "the format stays as it is" {
 test "a damaged save is refused" {
   text = each(
     "",
-    document([wall]),
-    document([tile("a", 1), wall]),
-    document([tile("a", 1), tile("b", 1)]),
-    document([tile("a", 1), tile("a", 1), wall]),
-    document([tile("a", 0)]),
-    document([tile("a", -1)]),
-    document([tile("a", Int.max_value()), tile("b", 1), wall]),
-    document([tile("a", 1)]).replace(`"left":0`, `"left":5`),
+    document([vertical_wall]),
+    document([tile_part("a", 1), vertical_wall]),
+    document([tile_part("a", 1), tile_part("b", 1)]),
+    document([tile_part("a", 1), tile_part("a", 1), vertical_wall]),
+    document([tile_part("a", 0)]),
+    document([tile_part("a", -1)]),
+    document([tile_part("a", Int.max_value()), tile_part("b", 1), vertical_wall]),
+    document([tile_part("a", 1)]).replace(`"left":0`, `"left":5`),
   )
   expect Layout.from_json(text) fails BadSave { .. }
 }
 
 test "a refusal says what's wrong with the save" {
-  expect refusal(() => Layout.from_json(document([tile("a", 1), tile("a", 1), wall])))
-    == "this isn't a saved layout: more than one item has the id a"
-  expect Layout.from_json(document([wall])) fails BadSave { reason: "a wall has no sides" }
-  expect Layout.from_json(document([tile("a", 1), wall])) fails BadSave {
+  expect refusal(() => Layout.from_json(document([
+    tile_part("a", 1),
+    tile_part("a", 1),
+    vertical_wall,
+  ]))) == "this isn't a saved layout: more than one item has the id a"
+  expect Layout.from_json(document([vertical_wall])) fails BadSave { reason: "a wall has no sides" }
+  expect Layout.from_json(document([tile_part("a", 1), vertical_wall])) fails BadSave {
     reason: "a wall has one side",
   }
 
-  expect Layout.from_json(document([tile("a", 1), tile("b", 1)])) fails BadSave {
+  expect Layout.from_json(document([tile_part("a", 1), tile_part("b", 1)])) fails BadSave {
     reason: "a wall is missing",
   }
 }
@@ -77,7 +75,7 @@ test "a field that isn't known is ignored, and isn't saved again" {
 }
 
 test "every short list of parts is restored if it's one map, and otherwise refused" {
-  choices: List<Text> = [tile("a", 0), tile("b", 1), tile("c", 2), wall]
+  choices: List<Text> = [tile_part("a", 0), tile_part("b", 1), tile_part("c", 2), vertical_wall]
   for size in 1..=5 {
     for number in 0..(4).pow(size) {
       picks = List.filled_by(size, at => (number >> (2 * at)) & 3)
@@ -99,12 +97,14 @@ test "every short list of parts is restored if it's one map, and otherwise refus
   }
 }
 
-fn tile_in(group: Str, id: Str, weight: Int) -> Text {
-  `{"tile":{"id":"` + "{id}\",\"weight\":{weight},\"group\":{json.encode(path_of(group))}}}"
-}
-
 test "a save keeps the groups" {
-  text = document([tile_in("x/y", "a", 1), tile_in("x", "b", 2), wall, tile("c", 1), wall])
+  text = document([
+    tile_part("a", 1, path_of("x/y")),
+    tile_part("b", 2, path_of("x")),
+    vertical_wall,
+    tile_part("c", 1),
+    vertical_wall,
+  ])
   layout = Layout.from_json(text)
   expect_sound(layout, filed([("x/y/a", 1), ("x/b", 2), ("c", 1)]))
   expect layout.to_json() == text
@@ -115,22 +115,29 @@ test "a save keeps the groups" {
 }
 
 test "a save in which a group is broken up is refused" {
-  (a, b, other) =
-    (tile_in("x/y", "a", 1), tile_in("x/y", "b", 1), tile_in(each("", "x", "y"), "c", each(0, 1)))
+  (a, b, other) = (
+    tile_part("a", 1, path_of("x/y")),
+    tile_part("b", 1, path_of("x/y")),
+    tile_part("c", each(0, 1), path_of(each("", "x", "y"))),
+  )
 
   // In the second, a and b are side by side, but only until a flip or a departure.
-  text = each(document([a, other, wall, b, wall]), document([a, b, other, wall, wall]))
+  text = each(
+    document([a, other, vertical_wall, b, vertical_wall]),
+    document([a, b, other, vertical_wall, vertical_wall]),
+  )
   expect Layout.from_json(text) fails BadSave { reason: "a group is broken up" }
 }
 
 test "a save may have a path of 100 names, and no more" {
-  expect Layout.from_json(document([tile_in("x/".repeat(99), "a", 1)])).groups().size == 100
-  expect Layout.from_json(document([tile_in("x/".repeat(100), "a", 1)])) fails BadSave { .. }
+  expect Layout.from_json(document([tile_part("a", 1, path_of("x/".repeat(99)))])).groups().size
+    == 100
+  expect Layout.from_json(document([tile_part("a", 1, path_of("x/".repeat(100)))])) fails BadSave {
+    ..,
+  }
 }
 
-fn row(walls: Size) -> Text {
-  document(List.filled_by(walls + 1, at => tile("{at}", 1)) + List.filled(walls, Text(wall)))
-}
+fn row(walls: Size) -> Text { document(row_parts(numbered(List.filled(walls + 1, 1)))) }
 
 test "the deepest save that's allowed can be updated, and a deeper one is refused" {
   set_time_limit(120s)
@@ -154,12 +161,10 @@ test "the deepest map can still be restored after an update that may flip" {
 
   // A thin column stands beside two wide rows, and would be squarer beside the upper one. But then
   // the weightless tiles that hang from the column would be one wall deeper.
-  column = [tile("0", 1)] + List.filled_by(49_999, at => tile("{at + 3}", 0))
-  rows: List<Text> = [tile("1", 4), tile("2", 15), `{"wall":"horizontal"}`]
-  before = Layout.from_json(document(column + List.filled(49_999, Text(wall)) + rows + [wall]))
-  layout = before.update(before.tiles().map(shown => shown.item), Options {
-    frame: Rect.sized(100, 100),
-  }).layout
+  column = items_of([("0", 1)]) + List.filled_by(49_999, at => Item { id: "{at + 3}", weight: 0 })
+  rows = row_parts(items_of([("1", 4), ("2", 15)]), horizontal_wall)
+  before = Layout.from_json(document(row_parts(column) + rows + [vertical_wall]))
+  layout = before.update(items_in(before), Options { frame: Rect.sized(100, 100) }).layout
 
   expect Layout.from_json(layout.to_json()).tiles() == layout.tiles()
 }

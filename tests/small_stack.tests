@@ -1,8 +1,8 @@
 // Wasm and JavaScript have far less stack than native code. test/browser_builds.sh runs these tests
 // in both.
-import json
 import treemap { GroupPath, Item, Layout, Options, Placement, Rect }
 import ./helpers { numbered, reweighed, run_in_turn, staircase }
+import ./save_text { horizontal_wall, part_for, row_parts, save_text, vertical_wall }
 
 // README.md promises this.
 const safe_depth = 1500
@@ -93,12 +93,8 @@ test "a flip can be found and made at the safe depth" {
   // The sliver lies along a stack of rows, and does best beside the last one, which is deepest.
   rows = numbered(List.filled(safe_depth - 1, 1000) + [10])
   items = [Item { id: "sliver", weight: 10 }] + rows
-  parts = items.map(item => `{"tile":` + json.encode(item) + "}")
-    + List.filled(safe_depth - 1, Text(`{"wall":"horizontal"}`))
-    + [`{"wall":"vertical"}`]
-  layout = Layout.from_json(
-    `{"frame":{"left":0,"top":0,"right":1000,"bottom":1000000},"parts":[` + parts.join(",") + "]}"
-  )
+  parts = [part_for(items[0])] + row_parts(rows, horizontal_wall) + [vertical_wall]
+  layout = Layout.from_json(save_text(Rect.sized(1000, 1_000_000), parts))
   expect depth_of(layout) == safe_depth
   flips = layout.update(items, Options { max_flips: 1 }).flips
   expect flips.size == 1 and flips[0].after[safe_depth - 1].item.id == "sliver"
