@@ -1,8 +1,8 @@
 import random
 import treemap { Item, Layout, Options, Rect, Tile }
 import ./helpers {
-  Tenths, cut_after, expect_sound, from_tenths, items_of, keep_sides, mean_ratio, no_flips,
-  numbered, random_items, random_weight, ratio, rect, rect_of,
+  Comparison, Tenths, counted, cut_after, expect_sound, from_tenths, items_of, keep_sides,
+  mean_ratio, no_flips, numbered, random_items, random_weight, ratio, rect, rect_of, screen,
 }
 
 fn with_flips(max_flips: Size) -> Options { Options { max_flips } }
@@ -36,13 +36,8 @@ test "a single flip goes to the thinnest tile" {
   expect update.flips.size == 1 and update.flips[0].before.any(tile => tile.item.id == thinnest)
 }
 
-// The worst ratio among tiles that can be seen, or that are owed a square unit.
 fn worst_ratio(tiles: [Tile], frame: Rect, items: [Item]) -> F64 {
-  total = items.sum(item => item.weight)
-  tiles
-      .filter(tile => tile.rect.area() > 0 or tile.item.weight * frame.area() >= total)
-      .map(tile => ratio(tile.rect))
-      .max_by(each_ratio => each_ratio)
+  counted(tiles, frame, items).map(tile => ratio(tile.rect)).max_by(each_ratio => each_ratio)
     else 0.0
 }
 
@@ -142,27 +137,16 @@ test "weights that waver don't keep walls flipping" {
 
 test "over a long run, flips keep shapes fair, and the map far steadier than starting afresh" {
   var rng = random.new(4)
-  frame = Rect.sized(1600, 900)
   var items = random_items(edit rng, 60)
-  var flipped = Layout.new(frame, items), unflipped = flipped, afresh = flipped
-  var travel = 0.0, afresh_travel = 0.0
+  var maps = Comparison(screen, items), unflipped = maps.updated
   for step in 0..200 {
     for edit item in items { item.weight = item.weight * (90 + rng.below(21)) / 100 + 1 }
     items[rng.below(60)] = Item { id: "new {step}", weight: random_weight(edit rng) }
 
-    update = flipped.update(items)
-    travel += update.moves.sum(move => move.distance())
-    flipped = update.layout
+    maps.show(items)
     unflipped = unflipped.update(items, no_flips).layout
-
-    was = Map.of(afresh.tiles(), tile => (tile.item.id, tile.rect))
-    afresh = Layout.new(frame, items)
-    for tile in afresh.tiles() {
-      from = was.get(tile.item.id) else continue
-      afresh_travel += treemap.Move { id: tile.item.id, from, to: tile.rect }.distance()
-    }
   }
 
-  expect mean_ratio(flipped) < 2.2 and mean_ratio(unflipped) > 3.0
-  expect travel * 5.0 < afresh_travel
+  expect mean_ratio(maps.updated) < 2.2 and mean_ratio(unflipped) > 3.0
+  expect maps.travel * 5.0 < maps.afresh_travel
 }

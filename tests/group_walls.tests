@@ -1,9 +1,9 @@
 // Walls slide and flip without breaking up a group.
 import random
-import treemap { Item, Layout, Move, Options, Rect }
+import treemap { Item, Layout, Options, Rect }
 import ./helpers {
-  expect_sound, filed, grid, group_rect, median_ratio, no_flips, placed, random_weight, rect,
-  rect_of, rows,
+  Comparison, expect_sound, filed, grid, group_rect, median_ratio, no_flips, placed, random_weight,
+  rect, rect_of, rows, screen,
 }
 
 test "the wall between two groups slides as one" {
@@ -80,28 +80,18 @@ fn random_file(edit rng: random.Rng, id: Int) -> Item {
 test "over a long run, files in folders keep fair shapes, and move far less than if laid out afresh" {
   set_time_limit(120s)
   var rng = random.new(each(1, 2, 3))
-  frame = Rect.sized(1600, 900)
   var files = List.filled_by(300, id => random_file(edit rng, id))
-  var layout = Layout.new(frame, files), afresh = layout, travel = 0.0, afresh_travel = 0.0
+  var maps = Comparison(screen, files)
   for step in 0..120 {
     for edit file in files { file.weight = file.weight * (920 + rng.below(161)) / 1000 }
     for count in 0..6 {
       files[rng.below(300)] = random_file(edit rng, 300 + 6 * step + count)
     }
 
-    update = layout.update(files)
-    travel += update.moves.sum(move => move.distance())
-    layout = update.layout
-
-    was = Map.of(afresh.tiles(), tile => (tile.item.id, tile.rect))
-    afresh = Layout.new(frame, files)
-    for tile in afresh.tiles() {
-      from = was.get(tile.item.id) else continue
-      afresh_travel += Move { id: tile.item.id, from, to: tile.rect }.distance()
-    }
+    maps.show(files)
   }
 
-  expect_sound(layout, files)
-  expect median_ratio(layout) <= 2.5
-  expect travel * 3.0 < afresh_travel
+  expect_sound(maps.updated, files)
+  expect median_ratio(maps.updated) <= 2.5
+  expect maps.travel * 3.0 < maps.afresh_travel
 }

@@ -1,7 +1,7 @@
 // Inputs for the tests, and the spec's rules as checks on rectangles alone. The checks call nothing
 // that the package uses to place a tile.
 import random
-import treemap { GroupPath, Item, Layout, Options, Placement, Rect, Tile, Weight }
+import treemap { GroupPath, Item, Layout, Move, Options, Placement, Rect, Tile, Weight }
 
 pub const screen = Rect.sized(1600, 900)
 pub const no_flips = Options { max_flips: 0 }
@@ -194,6 +194,38 @@ pub fn mean_ratio(layout: Layout) -> F64 {
 pub fn median_ratio(layout: Layout) -> F64 {
   ratios = layout.tiles().map(tile => ratio(tile.rect)).sorted_by(each_ratio => each_ratio)
   ratios[ratios.size / 2]
+}
+
+// A tile's shape counts if it can be seen, or is owed a square unit. `total` is the map's weight.
+pub fn counts(tile: Tile, frame: Rect, total: Int) -> Bool {
+  tile.rect.area() > 0 or tile.item.weight * frame.area() >= total
+}
+
+pub fn counted(tiles: [Tile], frame: Rect, items: [Item]) -> List<Tile> {
+  total = items.sum(item => item.weight)
+  tiles.filter(tile => counts(tile, frame, total))
+}
+
+// A map that's updated, and one that's laid out afresh each time, with how far the tiles of each
+// have moved in all.
+pub data Comparison { updated: Layout, afresh: Layout, travel: F64 = 0.0, afresh_travel: F64 = 0.0 }
+
+pub fn Comparison.new(frame: Rect, items: [Item]) -> Comparison {
+  layout = Layout.new(frame, items)
+  Comparison { updated: layout, afresh: layout }
+}
+
+pub fn Comparison.show(edit self, items: [Item]) {
+  update = @updated.update(items)
+  @travel += update.moves.sum(move => move.distance())
+  @updated = update.layout
+
+  was = Map.of(@afresh.tiles(), tile => (tile.item.id, tile.rect))
+  @afresh = Layout.new(@afresh.frame, items)
+  for tile in @afresh.tiles() {
+    from = was.get(tile.item.id) else continue
+    @afresh_travel += Move { id: tile.item.id, from, to: tile.rect }.distance()
+  }
 }
 
 // Rules 1 to 3 and 12 of NOTES.md.

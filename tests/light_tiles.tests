@@ -1,7 +1,9 @@
 // No flip makes a tile thin for the sake of one under a twentieth of its weight.
 import random
-import treemap { Item, Layout, Options, Rect, Tile }
-import ./helpers { Tenths, from_tenths, items_of, numbered, placed, ratio, rect, rect_of, screen }
+import treemap { Item, Layout, Options, Rect }
+import ./helpers {
+  Tenths, counted, from_tenths, items_of, numbered, placed, ratio, rect, rect_of, screen,
+}
 
 test "a small fee doesn't turn the rest of a budget into slivers" {
   items = items_of([("rent", 1500), ("food", 400), ("travel", 200), ("fee", 1)])
@@ -47,11 +49,6 @@ test "few first layouts with one light item have a large tile that's a sliver" {
 // Weights that are up to 16,000 times apart.
 fn lopsided(edit rng: random.Rng) -> List<Item> {
   numbered(List.filled_by(2 + rng.below(30), _ => (1 + rng.below(8)) << rng.below(12)))
-}
-
-fn counted(tiles: [Tile], frame: Rect, items: [Item]) -> List<Tile> {
-  total = items.sum(item => item.weight)
-  tiles.filter(tile => tile.rect.area() > 0 or tile.item.weight * frame.area() >= total)
 }
 
 test "a flip leaves a tile thin only if one that's not far lighter was at least as thin" (

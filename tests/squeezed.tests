@@ -2,7 +2,7 @@
 import json { Json }
 import random
 import treemap { Flip, Item, Layout, Options, Placement, Rect }
-import ./helpers { numbered, ratio, rect }
+import ./helpers { counts, numbered, ratio, rect }
 
 const opened = Options { max_flips: 1_000_000, frame: Rect.sized(1600, 900) }
 
@@ -87,15 +87,12 @@ data Shape { weight: Int, is_empty: Bool, thinness: F64 }
 fn touched_by(flip: Flip, layout: Layout) -> List<Shape> {
   (tiles, exact) = (layout.tiles(), exact_ratios(layout))
   total = tiles.sum(tile => tile.item.weight)
-  shapes = List.filled_by(tiles.size, at => Shape {
+  touched = List.filled_by(flip.before.size, at => flip.start + at)
+  touched.filter(at => counts(tiles[at], layout.frame, total)).map(at => Shape {
     weight: tiles[at].item.weight,
     is_empty: tiles[at].rect.is_empty(),
     thinness: if tiles[at].rect.is_empty() { exact[at] } else { ratio(tiles[at].rect) },
   })
-
-  shapes[flip.start..flip.start + flip.before.size].filter(
-    shape => not shape.is_empty or shape.weight * layout.frame.area() >= total
-  )
 }
 
 // It takes more than an error in the last digits.
