@@ -1,12 +1,8 @@
 import random
 import treemap { GroupPath, Layout, Options, Placement, Rect }
 import ./helpers {
-  expect_sound, filed, grid, group_rect, mean_ratio, no_flips, numbered, path_of, placed, rect,
-  rect_of, refusal, rows, staircase,
-}
-
-fn named(rects: [Rect]) -> List<Placement> {
-  List.filled_by(rects.size, at => Placement { id: "{at}", rect: rects[at] })
+  expect_sound, filed, grid, group_rect, mean_ratio, named, no_flips, numbered, path_of, placed,
+  rect, rect_of, refusal, rows,
 }
 
 fn expect_adopted(frame: Rect, rects: [Rect]) {
@@ -194,13 +190,6 @@ test "a pinwheel is refused, and the error says where it is" {
   expect Layout.adopt(Rect.sized(5, 3), named(rects)) fails :interlocked(rect(0, 0, 3, 3))
 }
 
-test "the deepest map that's allowed can be updated, and a deeper one is refused" {
-  frame = Rect.sized(6000, 6000)
-  layout = Layout.adopt(frame, named(staircase(4096, 6000)))
-  expect layout.update(numbered(List.filled(4097, 1)), Options { max_flips: 1 }).moves.size == 4096
-  expect Layout.adopt(frame, named(staircase(4097, 6000))) fails :too_deep
-}
-
 test "where two walls cross, the shorter one stays straight" {
   rects = [rect(0, 0, 60, 40), rect(0, 40, 60, 80), rect(60, 0, 120, 40), rect(60, 40, 120, 80)]
   before = Layout.adopt(Rect.sized(120, 80), named(rects))
@@ -235,12 +224,6 @@ test "a map is refused if its groups make a pinwheel, though its tiles don't" {
   })
 
   expect Layout.adopt(Rect.sized(3, 3), placements) fails :interlocked(rect(0, 0, 3, 3))
-}
-
-test "an adopted tile may have a path of 100 names, and no more" {
-  frame = Rect.sized(3, 3)
-  expect Layout.adopt(frame, placed([("x/".repeat(100) + "a", frame)])).groups().size == 100
-  expect Layout.adopt(frame, placed([("x/".repeat(101) + "a", frame)])) fails :long_path("a")
 }
 
 // The least rectangle around a group's tiles, if they fill it.

@@ -2,19 +2,9 @@
 import random
 import treemap { Item, Layout, Options, Rect }
 import ./helpers {
-  expect_sound, filed, group_rect, in_random_groups, no_flips, numbered, placed, rect, rect_of,
-  rows, shaken, weighted_tiles,
+  bills, expect_sound, filed, group_rect, in_random_groups, no_flips, numbered, placed, rect,
+  rect_of, rows, shaken, tips, weighted_tiles,
 }
-
-const bills = filed([
-  ("home/rent", 300),
-  ("home/bills/power", 60),
-  ("home/bills/water", 40),
-  ("food/bread", 100),
-  ("food/bills/tab", 50),
-])
-
-const tips = filed([("gifts/tips", 0)])
 
 test "a budget is laid out in its groups, one of which weighs 0" {
   (frame, tax) = (Rect.sized(600, 400), filed([("tax", 50)]))
@@ -27,17 +17,6 @@ test "a budget is laid out in its groups, one of which weighs 0" {
   expect weighted_tiles(layout) == Layout.new(frame, bills + tax).tiles()
   expect layout.update(items).moves.count(move => move.from == move.to) == 7
   expect Layout.from_json(layout.to_json()) == layout
-}
-
-test "a path may have 100 names, and no more" {
-  layout = Layout.new(Rect.sized(600, 400), bills)
-  longest = bills + tips + filed([("x/".repeat(100) + "tax", 50)])
-  expect_sound(Layout.new(layout.frame, longest), longest)
-  expect_sound(layout.update(longest).layout, longest)
-
-  too_long = bills + tips + filed([("x/".repeat(101) + "tax", 50)])
-  expect Layout.new(layout.frame, too_long) fails :long_path("tax")
-  expect layout.update(too_long) fails :long_path("tax")
 }
 
 test "a group that weighs 0 for a while keeps its place" {

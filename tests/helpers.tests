@@ -28,6 +28,17 @@ pub fn filed(pairs: [(Str, Weight)]) -> List<Item> {
   })
 }
 
+// A budget, and an item that weighs 0 in a group of its own.
+pub const bills = filed([
+  ("home/rent", 300),
+  ("home/bills/power", 60),
+  ("home/bills/water", 40),
+  ("food/bread", 100),
+  ("food/bills/tab", 50),
+])
+
+pub const tips = filed([("gifts/tips", 0)])
+
 // Items whose ids are their positions.
 pub fn numbered(weights: [Weight]) -> List<Item> {
   List.filled_by(weights.size, at => Item { id: "{at}", weight: weights[at] })
@@ -97,6 +108,11 @@ pub fn placed(pairs: [(Str, Rect)]) -> List<Placement> {
     item = filed([(text, 0)])[0]
     Placement { id: item.id, rect: place, group: item.group }
   })
+}
+
+// Placements whose ids are their positions.
+pub fn named(rects: [Rect]) -> List<Placement> {
+  List.filled_by(rects.size, at => Placement { id: "{at}", rect: rects[at] })
 }
 
 // Four squares, in reading order.

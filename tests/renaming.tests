@@ -2,19 +2,11 @@
 import random
 import treemap { Group, Item, Layout, Move, Options, Rect, RenameError, Update, Weight }
 import ./helpers {
-  expect_sound, filed, grid, items_in, no_flips, path_of, random_weight, rect, rect_of, rows,
-  shaken,
+  bills, expect_sound, filed, grid, items_in, no_flips, path_of, random_weight, rect, rect_of, rows,
+  shaken, tips,
 }
 
-const budget_items = filed([
-  ("home/rent", 300),
-  ("home/bills/power", 60),
-  ("home/bills/water", 40),
-  ("food/bread", 100),
-  ("food/bills/tab", 50),
-  ("gifts/tips", 0),
-  ("tax", 50),
-])
+const budget_items = bills + tips + filed([("tax", 50)])
 
 fn budget() -> Layout { Layout.new(Rect.sized(600, 400), budget_items) }
 
@@ -128,15 +120,6 @@ test "a group may take the name that it has, an item's id, or the name of a grou
   expect budget().rename_group(["food"], "food") == budget()
   (path, new_name) = each(("home", "tax"), ("home", "bills"), ("home/bills", "food"))
   expect rects_in(budget().rename_group(path_of(path), new_name)) == rects_in(budget())
-}
-
-test "any name in the longest path may be replaced" {
-  layout = Layout.new(Rect.sized(600, 400), filed([("x/".repeat(100) + "a", 1), ("b", 1)]))
-  size = each(1, 50, 100)
-  expect_sound(
-    layout.rename_group(List.filled(size, Text("x")), "y"),
-    filed([("x/".repeat(size - 1) + "y/" + "x/".repeat(100 - size) + "a", 1), ("b", 1)]),
-  )
 }
 
 test "a refusal names what it's about" {

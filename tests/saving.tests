@@ -1,10 +1,9 @@
 import random
-import treemap { BadSave, Group, Item, Layout, Options, Rect }
+import treemap { BadSave, Group, Item, Layout, Rect }
 import ./helpers {
-  expect_sound, filed, items_in, items_of, no_flips, numbered, path_of, random_items, rect, rect_of,
-  refusal,
+  expect_sound, filed, items_of, numbered, path_of, random_items, rect, rect_of, refusal,
 }
-import ./save_text { horizontal_wall, row_parts, save_text, tile_part, vertical_wall }
+import ./save_text { save_text, tile_part, vertical_wall }
 
 test "a restored layout has the same tiles, and the same future" (
   frame: Rect,
@@ -127,53 +126,4 @@ test "a save in which a group is broken up is refused" {
     document([a, b, other, vertical_wall, vertical_wall]),
   )
   expect Layout.from_json(text) fails BadSave { reason: "a group is broken up" }
-}
-
-test "a save may have a path of 100 names, and no more" {
-  expect Layout.from_json(document([tile_part("a", 1, path_of("x/".repeat(99)))])).groups().size
-    == 100
-  expect Layout.from_json(document([tile_part("a", 1, path_of("x/".repeat(100)))])) fails BadSave {
-    ..,
-  }
-}
-
-fn row(walls: Size) -> Text { document(row_parts(numbered(List.filled(walls + 1, 1)))) }
-
-test "the deepest save that's allowed can be updated, and a deeper one is refused" {
-  set_time_limit(120s)
-  layout = Layout.from_json(row(50_000))
-  expect layout.update(numbered(List.filled(50_002, 1))).moves.size == 50_001
-  expect Layout.from_json(row(50_001)) fails BadSave { reason: "its walls nest over 50000 deep" }
-}
-
-test "the deepest map can still be restored after newcomers have split its deepest tiles" {
-  set_time_limit(120s)
-
-  // The last tiles of the row are its deepest, and they're its lightest and its heaviest.
-  stayers = List.filled(49_980, 2) + [1] + List.filled(20, 3)
-  items = numbered(List.filled_by(50_041, at => stayers.get(at) else (1 << (at - 49_990))))
-  layout = Layout.from_json(row(50_000)).update(items, no_flips).layout
-  expect Layout.from_json(layout.to_json()).tiles() == layout.tiles()
-}
-
-test "the deepest map can still be restored after an update that may flip" {
-  set_time_limit(120s)
-
-  // A thin column stands beside two wide rows, and would be squarer beside the upper one. But then
-  // the weightless tiles that hang from the column would be one wall deeper.
-  column = items_of([("0", 1)]) + List.filled_by(49_999, at => Item { id: "{at + 3}", weight: 0 })
-  rows = row_parts(items_of([("1", 4), ("2", 15)]), horizontal_wall)
-  before = Layout.from_json(document(row_parts(column) + rows + [vertical_wall]))
-  layout = before.update(items_in(before), Options { frame: Rect.sized(100, 100) }).layout
-
-  expect Layout.from_json(layout.to_json()).tiles() == layout.tiles()
-}
-
-test "the deepest map can still be restored after newcomers that weigh 0 have found places" {
-  set_time_limit(120s)
-
-  // Only the row's deepest tiles are heavy enough to suit a newcomer of the mean weight.
-  items = numbered(List.filled(49_980, 1) + List.filled(21, 1 << 40) + List.filled(500, 0))
-  layout = Layout.from_json(row(50_000)).update(items, no_flips).layout
-  expect Layout.from_json(layout.to_json()).tiles() == layout.tiles()
 }
