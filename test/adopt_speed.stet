@@ -1,7 +1,7 @@
-// A deep map mustn't take much longer to adopt than a flat one with as many tiles. This is a script
-// because a test's clock is simulated.
+// A deep map mustn't take much longer to adopt than a flat one with as many tiles.
 import random
 import treemap { Layout, Placement, Rect }
+import ./timing { Tally }
 
 const levels = 2000
 
@@ -41,46 +41,38 @@ fn Drawing.add_strip(edit self, side: Side) {
   })
 }
 
-// The best of three tries, since the machine may be busy.
-fn Drawing.time_to_adopt(self) -> Duration {
-  placements = List.filled_by(@rects.size, at => Placement { id: "{at}", rect: @rects[at] })
-  var best = forever
-  for _ in 0..3 {
-    start = Clock.monotonic()
-    _ = Layout.adopt(@frame, placements)
-    best = min(best, Clock.monotonic() - start)
-  }
-
-  best
+fn Drawing.placements(self) -> List<Placement> {
+  List.filled_by(@rects.size, at => Placement { id: "{at}", rect: @rects[at] })
 }
 
-// Whether a grid is adopted about as quickly with strips around it as without. Their sides are
-// drawn from `across` and `down` in turn.
-fn is_quick(columns: Size, rows: Size, across: [Side], down: [Side]) -> Bool {
-  var drawing = Drawing.grid(columns, rows), rng = random.new(1)
-  flat = drawing.time_to_adopt()
+// Times a grid with strips around it against the grid alone. Their sides are drawn from `across`
+// and `down` in turn.
+fn time_strips(grid: Drawing, across: [Side], down: [Side], edit tally: Tally) {
+  var drawing = copy grid, rng = random.new(1)
   for level in 0..levels {
     sides = if level % 2 == 0 { across } else { down }
     drawing.add_strip(sides[rng.below(sides.size)])
   }
 
-  deep = drawing.time_to_adopt()
-  Console.print("{columns} by {rows}, strips at {across} and {down}: {deep}, and {flat} without")
-  deep < flat * most_slowdown
+  (deep, flat) = (drawing.placements(), grid.placements())
+  tally.compare(
+    "{grid.frame.width()} by {grid.frame.height()}, strips at {across} and {down}",
+    () => Layout.adopt(drawing.frame, deep),
+    () => Layout.adopt(grid.frame, flat),
+  )
 }
 
 fn main() -> u8 {
   acrosses: List<List<Side>> = [[:left], [:right], [:left, :right]]
   downs: List<List<Side>> = [[:top], [:bottom], [:top, :bottom]]
-  var slow = 0
+  var tally = Tally { most_slowdown }
   for (columns, rows) in [(200, 200), (40_000, 1), (1, 40_000)] {
     for across in acrosses {
       for down in downs {
-        if not is_quick(columns, rows, across, down) { slow += 1 }
+        time_strips(Drawing.grid(columns, rows), across, down, edit tally)
       }
     }
   }
 
-  Console.print("{slow} were too slow")
-  if slow == 0 { 0 } else { 1 }
+  tally.report()
 }

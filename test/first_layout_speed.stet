@@ -1,7 +1,7 @@
-// A first layout is brought to rest, and may take only a few times as long as an update does. This
-// is a script because a test's clock is simulated.
+// A first layout is brought to rest, and may take only a few times as long as an update does.
 import random
 import treemap { Item, Layout, Rect }
+import ./timing { Tally }
 
 const count = 50_000
 
@@ -19,32 +19,26 @@ fn weight_at(mix: Mix, at: Int, edit rng: random.Rng) -> Int {
   }
 }
 
-// Takes the best of three tries, since the machine may be busy.
-fn is_quick(frame: Rect, mix: Mix) -> Bool {
-  var rng = random.new(1), making = forever, updating = forever
+fn time_first_layout(frame: Rect, mix: Mix, edit tally: Tally) {
+  var rng = random.new(1)
   items = List.filled_by(count, at => Item { id: "{at}", weight: weight_at(mix, at, edit rng) })
-  for _ in 0..3 {
-    start = Clock.monotonic()
-    layout = Layout.new(frame, items)
-    middle = Clock.monotonic()
-    update = layout.update(items)
-    making = min(making, middle - start)
-    updating = min(updating, Clock.monotonic() - middle)
-    if not update.flips.is_empty() { panic("a first layout of {mix} weights isn't at rest") }
+  layout = Layout.new(frame, items)
+  if not layout.update(items).flips.is_empty() {
+    panic("a first layout of {mix} weights isn't at rest")
   }
 
-  Console.print("{mix} in {frame.width()} by {frame.height()}: {making}, and {updating} to update")
-  making < updating * most_slowdown
+  tally.compare(
+    "{mix} in {frame.width()} by {frame.height()}",
+    () => Layout.new(frame, items),
+    () => layout.update(items),
+  )
 }
 
 fn main() -> u8 {
-  var slow = 0
+  var tally = Tally { most_slowdown }
   for frame in [Rect.sized(1_000_000, 600_000), Rect.sized(1600, 900), Rect.sized(1_000_000, 30)] {
-    for mix in Mix.all {
-      if not is_quick(frame, mix) { slow += 1 }
-    }
+    for mix in Mix.all { time_first_layout(frame, mix, edit tally) }
   }
 
-  Console.print("{slow} were too slow")
-  if slow == 0 { 0 } else { 1 }
+  tally.report()
 }

@@ -1,7 +1,7 @@
 // With groups a few levels deep, an update may take only a few times as long as it does without.
-// This is a script because a test's clock is simulated.
 import random
 import treemap { GroupPath, Item, Layout, Rect }
+import ./timing { Tally }
 
 const count = 100_000
 
@@ -45,19 +45,13 @@ fn changed(item: Item, at: Int, change: Change, folders: Folders, edit rng: rand
   }
 }
 
-fn time_to_update(layout: Layout, items: [Item]) -> Duration {
-  start = Clock.monotonic()
-  _ = layout.update(items)
-  Clock.monotonic() - start
-}
-
 // An item that changes group leaves its place and gets another. Without groups, that takes a new
 // id.
 fn ungrouped(item: Item, was: Item) -> Item {
   Item { id: if item.group == was.group { item.id } else { "{item.id}+" }, weight: item.weight }
 }
 
-fn is_quick(folders: Folders, change: Change) -> Bool {
+fn time_update(folders: Folders, change: Change, edit tally: Tally) {
   var rng = random.new(1)
   before = List.filled_by(count, id => random_item(id, folders, edit rng))
   after = List.filled_by(count, at => changed(before[at], at, change, folders, edit rng))
@@ -66,27 +60,18 @@ fn is_quick(folders: Folders, change: Change) -> Bool {
   (layout, plain_layout) =
     (Layout.new(frame, before), Layout.new(frame, before.map(item => ungrouped(item, item))))
 
-  // The machine may be busy, so this takes the best of several tries, and more if it's close.
-  var grouped = forever, plain = forever
-  for tries in 0..8 {
-    if tries >= 2 and grouped < plain * (most_slowdown - 1) { break }
-
-    grouped = min(grouped, time_to_update(layout, after))
-    plain = min(plain, time_to_update(plain_layout, plain_after))
-  }
-
-  Console.print("{change} in folders {folders}: {grouped}, and {plain} without")
-  grouped < plain * most_slowdown
+  tally.compare(
+    "{change} in folders {folders}",
+    () => layout.update(after),
+    () => plain_layout.update(plain_after),
+  )
 }
 
 fn main() -> u8 {
-  var slow = 0
+  var tally = Tally { most_slowdown, tries: 2, most_tries: 8 }
   for folders in Folders.all {
-    for change in Change.all {
-      if not is_quick(folders, change) { slow += 1 }
-    }
+    for change in Change.all { time_update(folders, change, edit tally) }
   }
 
-  Console.print("{slow} were too slow")
-  if slow == 0 { 0 } else { 1 }
+  tally.report()
 }

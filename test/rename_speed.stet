@@ -1,7 +1,7 @@
-// A renaming of a large map moves nothing, and takes no longer than an update of that map. This is
-// a script because a test's clock is simulated.
+// A renaming of a large map moves nothing, and takes no longer than an update of that map.
 import random
 import treemap { GroupPath, Item, Layout, Options, Rect }
+import ./timing { Tally }
 
 // `three_deep` has 10 folders of 27, each of which has 36, so there are 10,000 in all.
 table Folders   | count: Size {
@@ -36,28 +36,22 @@ fn stays_put(before: Layout, items: [Item]) -> Bool {
     and update.group_moves.count(move => move.distance() == 0.0) == before.groups().size
 }
 
-fn time_of<T: Owned, E>(work: fn() -> T fails E) -> Duration fails E {
-  start = Clock.monotonic()
-  _ = work()
-  Clock.monotonic() - start
-}
-
-// Takes the best of three tries, since the machine may be busy.
-fn is_quick(layout: Layout, items: [Item]) -> Bool {
-  last = layout.tiles()[items.size - 1].item.id
-  var item = forever, group = forever, updating = forever
-  for _ in 0..3 {
-    item = min(item, time_of(() => layout.rename_item(last, "new")))
-    group = min(group, time_of(() => layout.rename_group(["folder 0"], "archive")))
-    updating = min(updating, time_of(() => layout.update(items, Options { max_flips: 0 })))
-  }
-
-  Console.print("  {item} to rename an item, {group} a group, and {updating} to update")
-  max(item, group) <= updating
+fn time_renamings(layout: Layout, items: [Item], edit tally: Tally) {
+  (last, options) = (layout.tiles()[items.size - 1].item.id, Options { max_flips: 0 })
+  tally.compare(
+    "  an item",
+    () => layout.rename_item(last, "new"),
+    () => layout.update(items, options),
+  )
+  tally.compare(
+    "  a group",
+    () => layout.rename_group(["folder 0"], "archive"),
+    () => layout.update(items, options),
+  )
 }
 
 fn main() -> u8 {
-  var slow = 0, rng = random.new(1)
+  var tally = Tally { most_slowdown: 1 }, rng = random.new(1)
   for folders in Folders.all {
     items = List.filled_by(folders.count, at => Item {
       id: "item {at}",
@@ -68,9 +62,8 @@ fn main() -> u8 {
     layout = Layout.new(Rect.sized(1_000_000, 600_000), items)
     Console.print("{folders}, with {layout.groups().size} groups")
     if not stays_put(layout, items) { panic("a renaming moved something in {folders}") }
-    if not is_quick(layout, items) { slow += 1 }
+    time_renamings(layout, items, edit tally)
   }
 
-  Console.print("{slow} were too slow")
-  if slow == 0 { 0 } else { 1 }
+  tally.report()
 }
