@@ -1,5 +1,5 @@
 // Gives an item a new id, or a group a new name. The walls and the weights stay, so nothing moves.
-import ../laws/places { holds, uses_of }
+import ../laws/places { holds }
 import ../laws/renaming { Renaming, is_free, is_new_map }
 import ./group_path { GroupPath }
 import ./item_list { Item }
@@ -32,20 +32,11 @@ pub fn rename_item(root: Node?, id: Str, new_id: Str) -> Node fails RenameError 
 
   node = root else fail :unknown_id(id)
   proof renaming.id_is_free(node, id, new_id)
-  if not has_item(node, id) { fail :unknown_id(id) }
+  if not node.has_id(id) { fail :unknown_id(id) }
   if new_id == id { return node }
-  if has_item(node, new_id) { fail :id_in_use(new_id) }
+  if node.has_id(new_id) { fail :id_in_use(new_id) }
 
   with_id(node, id, new_id)
-}
-
-fn has_item(node: Node, id: Str) -> Bool {
-  claim result == (uses_of(node, id) > 0)
-
-  match node {
-    :leaf(item) => item.id == id
-    :wall(wall) => has_item(wall.first, id) or has_item(wall.second, id)
-  }
 }
 
 fn with_id(node: Node, id: Str, new_id: Str) -> Node {

@@ -33,7 +33,7 @@ pub fn reserve(node: Node, plan: Node) -> Node {
 
   proof splitting.splits_keep_walls(node, planned.first)
   proof splitting.splits_keep_walls(node, planned.second)
-  split = if has_id(planned.first, first_id(node)) {
+  split = if planned.first.has_id(first_id(node)) {
     join(planned.axis, reserve(node, planned.first), emptied(planned.second))
   } else {
     join(planned.axis, emptied(planned.first), reserve(node, planned.second))
@@ -62,14 +62,5 @@ fn first_id(node: Node) -> Str {
   match node {
     :leaf(item) => item.id
     :wall(wall) => first_id(wall.first)
-  }
-}
-
-fn has_id(node: Node, id: Str) -> Bool {
-  claim result == (uses_of(node, id) > 0)
-
-  match node {
-    :leaf(item) => item.id == id
-    :wall(wall) => has_id(wall.first, id) or has_id(wall.second, id)
   }
 }

@@ -77,7 +77,7 @@ pub fn load(text: Str) -> (Rect, Node?) fails BadSave {
 }
 
 fn assemble(parts: [Part]) -> Node? fails BadSave {
-  claim succeeds == saving.is_whole(parts)
+  claim succeeds == saving.make_one_map(parts)
   claim if succeeds { parts_in(result) == parts and is_shallow(result) }
   claim never panics
 

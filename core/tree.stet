@@ -2,6 +2,7 @@
 // no positions. They follow from the weights, so changing a weight slides the walls.
 //
 // A group has no node of its own. It's the block of all the tiles whose items are in it.
+import ../laws/places { uses_of }
 import ./geometry { Axis, Rect, Room, Weight }
 import ./group_path { GroupPath, is_shared, shared_path }
 import ./item_list { Item }
@@ -73,6 +74,15 @@ pub fn Node.longest_path(self) -> Size {
   }
 }
 
+pub fn Node.has_id(self, id: Str) -> Bool {
+  claim result == (uses_of(self, id) > 0)
+
+  match self {
+    :leaf(item) => item.id == id
+    :wall(wall) => wall.first.has_id(id) or wall.second.has_id(id)
+  }
+}
+
 pub fn join(axis: Axis, take first: Node, take second: Node) -> Node {
   proved require first.weight() + second.weight() <= Int.max_value(),
     first.tile_count() + second.tile_count() <= 1 << 56
@@ -101,7 +111,7 @@ pub fn Wall.divide(self, room: Room) -> (Room, Room) {
   room.divide(@axis, @first.weight(), @weight)
 }
 
-// How many of the tiles have this id and weight.
+// How many of the tiles have this id, weight and group.
 pub spec fn Node.count_of(self, item: Item) -> Int {
   claim result >= 0
 

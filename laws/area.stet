@@ -13,7 +13,9 @@ const fine_square = i128(fine_per_unit) * i128(fine_per_unit)
 // Each tile's area is within its width + its height + 2 of its weight's share of the frame. That's
 // about what moving each edge by half a unit would add or take away.
 pub spec fn matches_weights(tiles: [Tile], frame: Rect) -> Bool {
-  every tile in tiles { is_fair(tile, tiles.sum(other => other.item.weight), frame) }
+  every tile in tiles {
+    has_its_share(tile, tiles.sum(other => other.item.weight), frame)
+  }
 }
 
 // An item that weighs 0 gets no area at all, not even by rounding.
@@ -23,7 +25,7 @@ pub spec fn hides_weightless(tiles: [Tile]) -> Bool {
   }
 }
 
-spec fn is_fair(tile: Tile, total: Int, frame: Rect) -> Bool {
+spec fn has_its_share(tile: Tile, total: Int, frame: Rect) -> Bool {
   (width, height) = (tile.rect.right - tile.rect.left, tile.rect.bottom - tile.rect.top)
   frame_area = (frame.right - frame.left) * (frame.bottom - frame.top)
   is_near(width * height * total, tile.item.weight * frame_area, (width + height + 2) * total)
@@ -38,7 +40,7 @@ pub proof fn shares_frame(root: Node, frame: Rect) {
   claim matches_weights(root.laid_out(Room.of(frame)), frame)
 
   weights_add_up(root, Room.of(frame))
-  tiles_are_fair(root, Room.of(frame), root.weight(), frame, 0)
+  tiles_have_shares(root, Room.of(frame), root.weight(), frame, 0)
 }
 
 pub proof fn weightless_are_empty(node: Node, room: Room) {
@@ -61,22 +63,23 @@ pub proof fn weights_add_up(node: Node, room: Room) {
 }
 
 // `error` is how far the room's area may already be from its share.
-proof fn tiles_are_fair(node: Node, room: Room, total: Int, frame: Rect, error: Int) {
+proof fn tiles_have_shares(node: Node, room: Room, total: Int, frame: Rect, error: Int) {
   require total >= 0, error >= 0
   require error + node.depth() * sliver <= fine_square
   require is_near(area(room) * total, node.weight() * area(Room.of(frame)), error * total)
-  claim every tile in node.laid_out(room) { is_fair(tile, total, frame) }
+  claim every tile in node.laid_out(room) { has_its_share(tile, total, frame) }
 
   match node {
-    :leaf(item) => rounding_is_fair(Tile { item, rect: room.rounded() }, room, total, frame, error)
+    :leaf(item) =>
+      rounding_keeps_share(Tile { item, rect: room.rounded() }, room, total, frame, error)
     :wall(wall) => {
       (first, second) = wall.divide(room)
       whole = area(Room.of(frame))
       wall_is_near(room, wall.axis, wall.first.weight(), wall.weight)
       error_grows(area(room), wall.weight, area(first), wall.first.weight(), total, whole, error)
       error_grows(area(room), wall.weight, area(second), wall.second.weight(), total, whole, error)
-      tiles_are_fair(wall.first, first, total, frame, error + sliver)
-      tiles_are_fair(wall.second, second, total, frame, error + sliver)
+      tiles_have_shares(wall.first, first, total, frame, error + sliver)
+      tiles_have_shares(wall.second, second, total, frame, error + sliver)
     }
   }
 }
@@ -124,10 +127,10 @@ proof fn error_grows(
   claim is_near(part_room * total, part * whole, (error + sliver) * total)
 }
 
-proof fn rounding_is_fair(tile: Tile, room: Room, total: Int, frame: Rect, error: Int) {
+proof fn rounding_keeps_share(tile: Tile, room: Room, total: Int, frame: Rect, error: Int) {
   require tile.rect == room.rounded(), total >= 0, error <= fine_square
   require is_near(area(room) * total, tile.item.weight * area(Room.of(frame)), error * total)
-  claim is_fair(tile, total, frame)
+  claim has_its_share(tile, total, frame)
 
   (width, height) = (tile.rect.right - tile.rect.left, tile.rect.bottom - tile.rect.top)
   frame_area = (frame.right - frame.left) * (frame.bottom - frame.top)

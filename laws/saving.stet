@@ -64,15 +64,15 @@ pub spec fn depths_after(parts: [Part]) -> [Int]? {
 }
 
 // The parts make one map, or none, and its items can be shown.
-pub spec fn is_whole(parts: [Part]) -> Bool {
+pub spec fn make_one_map(parts: [Part]) -> Bool {
   can_be_shown(items_among(parts)) and depths_after(parts) is some(depths) and depths.size <= 1
 }
 
 pub proof fn only_map(parts: [Part]) {
   claim every root: Node? {
     if parts_in(root) == parts {
-      (not is_whole(parts) or is_sound(root))
-        and (is_whole(parts) or not is_sound(root) or not is_shallow(root))
+      (not make_one_map(parts) or is_sound(root))
+        and (make_one_map(parts) or not is_sound(root) or not is_shallow(root))
     }
   } by {
     if root is some(node) {

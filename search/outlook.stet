@@ -53,7 +53,7 @@ fn add_groups(node: Node, aspect: Aspect, level: Size, edit groups: Map<GroupPat
 // `kept` is all that stays in a group that's `level` deep, and `block` has its newcomers.
 pub fn Outlook.lodging_for(self, block: Node, kept: Node, level: Size) -> Lodging {
   aspect = @groups.get(kept.group()) else @frame
-  guests = tiles_of(block, aspect)
+  guests = expected_tiles(block, aspect)
   search = Search { level, mean: @mean, guests, weight: F64(block.weight()) }
   search.best_in(kept, 0, aspect, aspect).1.lodging
 }
@@ -75,7 +75,7 @@ fn Search.best_in(self, node: Node, start: Size, alone: Aspect, shared: Aspect) 
     return (together(first, second, alone), Choice { ..best, cost: best.cost + cost_per_level })
   }
 
-  host = tiles_of(node, alone)
+  host = expected_tiles(node, alone)
   vertical = @splitting(host, Lodging { host: start, axis: :vertical }, shared)
   horizontal = @splitting(host, Lodging { host: start, axis: :horizontal }, shared)
   (host, cheaper(vertical, horizontal))
@@ -90,7 +90,7 @@ fn Search.splitting(self, host: Tiles, lodging: Lodging, shared: Aspect) -> Choi
 fn Search.expected(self, weightless: Node) -> F64 { @mean * F64(weightless.tile_count()) }
 
 // If the node weighs 0, its tiles are expected to be of one size.
-fn tiles_of(node: Node, aspect: Aspect) -> Tiles {
+fn expected_tiles(node: Node, aspect: Aspect) -> Tiles {
   :wall(wall) = node else return Tiles { count: 1.0, aspect, lean: aspect.ln() }
   (first, second) = if wall.weight == 0 {
     divide(aspect, wall.axis, F64(wall.first.tile_count()), F64(wall.second.tile_count()))
@@ -98,7 +98,7 @@ fn tiles_of(node: Node, aspect: Aspect) -> Tiles {
     divide(aspect, wall.axis, F64(wall.first.weight()), F64(wall.second.weight()))
   }
 
-  together(tiles_of(wall.first, first), tiles_of(wall.second, second), aspect)
+  together(expected_tiles(wall.first, first), expected_tiles(wall.second, second), aspect)
 }
 
 fn together(first: Tiles, second: Tiles, aspect: Aspect) -> Tiles {
