@@ -3,7 +3,7 @@
 import ./core/admit { admit }
 import ./core/arrange { arrange, heaviest_first }
 import ./core/geometry { Room }
-import ./core/group_path { is_within }
+import ./core/group_path { is_within, max_names }
 import ./core/groups { all_keep_out }
 import ./core/item_list { Item }
 import ./core/lodge { lodge }
@@ -37,7 +37,7 @@ fn Mode.inside_wall(self) -> Mode {
 
 // Returns the block of the group at `path`.
 pub fn fill(take contents: Contents, path: [Text], room: Room, mode: Mode) -> Node {
-  proved require belong(contents, path), size_of(contents) <= most_items, path.size <= 100
+  proved require belong(contents, path), size_of(contents) <= most_items, path.size <= max_names
   spec given = old contents
   claim every item: Item {
     result.count_of(item) == count_among(given.kept, given.newcomers, item)
@@ -52,7 +52,7 @@ pub fn fill(take contents: Contents, path: [Text], room: Room, mode: Mode) -> No
   }
 
   claim terminates
-  decreases (100 - path.size, 1, Int(contents.kept is not none))
+  decreases (max_names - path.size, 1, Int(contents.kept is not none))
 
   if contents.newcomers.is_empty() and contents.kept is some(block) {
     proof splitting.splits_itself(block)
@@ -118,7 +118,7 @@ fn plan_members(kept: Node?, newcomers: [Item], level: Size, room: Room) -> Node
 
 // Replaces each stand-in of the plan by its group, which it takes out of `groups`.
 fn graft(plan: Node, path: [Text], room: Room, mode: Mode, edit groups: InnerGroups) -> Node {
-  proved require is_plan(plan, path, groups), all_belong(groups, path), path.size <= 100
+  proved require is_plan(plan, path, groups), all_belong(groups, path), path.size <= max_names
   proved require every name: Text { tiles_under(plan, path.size, name) <= 1 }
   proved require plan.tile_count() <= most_items, total_size(groups) <= most_items
   claim has_all_of(old groups, groups) and every name: Text {
@@ -143,7 +143,7 @@ fn graft(plan: Node, path: [Text], room: Room, mode: Mode, edit groups: InnerGro
     and grafts(plan, result, path.size, old groups)
   claim if every name: Text { not (old groups).has(name) } { identical(result, plan) }
   claim terminates
-  decreases (100 - path.size, 0, plan.tile_count())
+  decreases (max_names - path.size, 0, plan.tile_count())
 
   proof places.paths_of_tiles(plan)
   proof filling.flat_block(plan, path, groups)
@@ -151,7 +151,7 @@ fn graft(plan: Node, path: [Text], room: Room, mode: Mode, edit groups: InnerGro
 
   match plan {
     :leaf(stand_in) => {
-      // allow(deep-input): it goes no deeper than the map does, and a path has at most 100 names.
+      // allow(deep-input): it goes no deeper than the map does, and a path has at most `max_names`.
       filled = fill(groups.swap_remove(stand_in.id) else never, stand_in.group, room, mode)
       proof places.paths_of_tiles(filled)
       filled

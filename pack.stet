@@ -3,9 +3,10 @@
 import ./core/admit { Guest, admit }
 import ./core/arrange { heaviest_first }
 import ./core/geometry { Rect, Room }
+import ./core/group_path { max_names }
 import ./core/item_list { Item }
 import ./core/members { Contents, InnerGroups, members_of }
-import ./core/tree { Node, deepest_map }
+import ./core/tree { Node, deepest_map, most_tiles }
 import ./laws/depth
 import ./laws/filling {
   all_belong, belong, can_be_joined, count_among, is_plan_for, most_items, size_of, total_size,
@@ -20,20 +21,20 @@ pub type Depths { level: Size, by_name: Map<Text, Size> }
 data Nesting { outside: Size, inside: Size }
 
 pub fn Depths.new(groups: InnerGroups, path: [Text]) -> Depths {
-  proved require all_belong(groups, path), total_size(groups) <= most_items, path.size <= 100
+  proved require all_belong(groups, path), total_size(groups) <= most_items, path.size <= max_names
   claim terminates
-  decreases (100 - path.size, 0)
+  decreases (max_names - path.size, 0)
 
   var by_name = Map<Text, Size>()
 
-  // allow(deep-input): a path has at most 100 names.
+  // allow(deep-input): a path has at most `max_names`.
   for name, contents in groups { by_name[name] = least_depth(copy contents, path + [name]) }
   Depths { level: path.size, by_name }
 }
 
 fn least_depth(take contents: Contents, path: [Text]) -> Size {
-  proved require belong(contents, path), size_of(contents) <= most_items, path.size <= 100
-  decreases (100 - path.size, 1)
+  proved require belong(contents, path), size_of(contents) <= most_items, path.size <= max_names
+  decreases (max_names - path.size, 1)
 
   if contents.newcomers.is_empty() and contents.kept is some(block) { return block.depth() }
 
@@ -109,7 +110,7 @@ fn Depths.nestings(self, plan: Node) -> List<Nesting> {
 }
 
 fn Depths.add_nestings(self, node: Node, outside: Size, edit nestings: List<Nesting>) {
-  proved require outside + node.depth() <= 1 << 56
+  proved require outside + node.depth() <= most_tiles
   claim not nestings.is_empty()
 
   match node {

@@ -10,6 +10,7 @@
 //
 // If the map is still too deep, no choice of members would fit, and the caller refuses the items.
 import ./core/geometry { Rect, Room }
+import ./core/group_path { max_names }
 import ./core/item_list { Item, can_be_shown }
 import ./core/members { Contents }
 import ./core/reserve { reserve }
@@ -109,7 +110,7 @@ fn complete(kept: Node, weighty_map: Node?, frame: Rect, newcomers: [Item], item
 
 fn arrange_at_rest(take items: List<Item>, frame: Rect, good_enough: F64) -> Node {
   proved require 0 < items.sum(item => item.weight) <= Int.max_value(),
-    every item in items { item.group.size <= 100 }
+    every item in items { item.group.size <= max_names }
   claim is_whole(result) and is_at_rest(result, frame, good_enough)
   claim if have_no_groups(old items) { result.depth() <= deepest_map }
   claim every item: Item { result.count_of(item) == (old items).count_of(item) }

@@ -36,7 +36,7 @@ fn main() {
     layout = timed("first layout", () => Layout.new(frame, items))
     _ = timed("update, 1% new", () => layout.update(drifted))
     _ = timed("update, half new, no flip limit", () => layout.update(shuffled, Options {
-      max_flips: 1 << 56,
+      max_flips: Size.largest(),
     }))
 
     placements = layout.tiles().map(tile => Placement { id: tile.item.id, rect: tile.rect })

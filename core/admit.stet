@@ -5,7 +5,7 @@ import ../laws/splitting { only_splits }
 import ./arrange { arrange, heaviest_first }
 import ./geometry { Room }
 import ./item_list { Item }
-import ./tree { Node, deepest_map, join }
+import ./tree { Node, deepest_map, join, most_tiles }
 
 // Below this level, guests go to the side with fewer tiles, whichever host they wanted. That leaves
 // enough levels to reach a tile, and to arrange any guests in it.
@@ -19,7 +19,7 @@ pub data Guest { host: Size, item: Item }
 pub fn admit(node: Node, room: Room, guests: [Guest], start: Int = 0, level: Size = 0) -> Node {
   spec weight = node.weight() + guests.sum(guest => guest.item.weight)
   spec tile_count = node.tile_count() + guests.size
-  proved require weight <= Int.max_value(), 0 <= start, start + tile_count <= 1 << 56
+  proved require weight <= Int.max_value(), 0 <= start, start + tile_count <= most_tiles
   proved require guests.is_empty()
     or level + shrinkings(node.tile_count()) <= deepest_choice + most_shrinkings
   claim level + result.depth() <= max(level + node.depth(), deepest_map)

@@ -7,7 +7,7 @@ import ./geometry { Axis, Coordinate, Rect, Room }
 import ./group_path { GroupPath, max_names }
 import ./groups { has_broken_group }
 import ./item_list { Item }
-import ./tree { Node, deepest_map, join }
+import ./tree { Node, deepest_map, join, most_tiles }
 import ./wall_index { Run, Runs, leads_onward }
 
 // The code recurses over the tree, so a map from outside has to be shallow enough for the stack. A
@@ -186,7 +186,7 @@ fn run_at(position: Coordinate, start: Coordinate, runs: Runs) -> Run {
 fn join_all(axis: Axis, nodes: [Node]) -> Node {
   require not nodes.is_empty()
   proved require nodes.sum(node => node.weight()) <= Int.max_value()
-  proved require nodes.sum(node => node.tile_count()) <= 1 << 56
+  proved require nodes.sum(node => node.tile_count()) <= most_tiles
   claim terminates
   claim is_joined(result, axis, nodes)
 

@@ -17,7 +17,7 @@ import ./geometry { Axis, Rect, Room, Weight }
 import ./group_path { is_within }
 import ./item_list { Item }
 import ./shape { improves, is_fair, needs_flip }
-import ./tree { Node, Tile, Wall, deepest_map, join }
+import ./tree { Node, Tile, Wall, deepest_map, join, most_tiles }
 import ./weightless { could_be_placeholder }
 
 pub type Side = first | second
@@ -67,7 +67,7 @@ pub fn try_flip(root: Node, frame: Rect, proposal: Proposal, good_enough: F64) -
 
 // `start` is the position of the node's first tile. Returns none if the proposal names no wall.
 fn flip_within(node: Node, room: Room, start: Size, proposal: Proposal) -> (Node, Change)? {
-  proved require start + node.tile_count() <= 1 << 56
+  proved require start + node.tile_count() <= most_tiles
   claim if result is some((flipped, _)) {
     every item: Item { flipped.count_of(item) == node.count_of(item) }
   }
@@ -122,8 +122,8 @@ fn flip_within(node: Node, room: Room, start: Size, proposal: Proposal) -> (Node
 // `old_wall` was between the two.
 fn move_in(mover: Node, node: Node, start: Size, old_wall: Wall, proposal: Proposal) -> Node {
   proved require mover.weight() + node.weight() <= Int.max_value()
-  proved require start + node.tile_count() <= 1 << 56,
-    mover.tile_count() + node.tile_count() <= 1 << 56
+  proved require start + node.tile_count() <= most_tiles,
+    mover.tile_count() + node.tile_count() <= most_tiles
   claim moves_in(mover, proposal.mover, old_wall.axis, node, result)
   claim result.weight() == mover.weight() + node.weight()
   claim result.tile_count() == mover.tile_count() + node.tile_count()

@@ -1,5 +1,6 @@
 // How groups are named.
 
+// The most names in a path. Placing newcomers recurses once for each, so there has to be a limit.
 pub const max_names = 100
 
 // Names, outermost first. The empty path is the frame's.

@@ -6,7 +6,7 @@ import ../laws/splitting { splits_members }
 import ./geometry { Axis }
 import ./group_path { GroupPath, is_within }
 import ./item_list { Item }
-import ./tree { Node, join }
+import ./tree { Node, join, most_tiles }
 
 // `host` is the position of the member's first tile, and `axis` is that of the new wall.
 pub data Lodging { host: Size, axis: Axis }
@@ -14,7 +14,7 @@ pub data Lodging { host: Size, axis: Axis }
 // Both the node and the block are in the group at `path`. The node's first tile is at `start`.
 pub fn lodge(node: Node, block: Node, path: [Text], lodging: Lodging, start: Size = 0) -> Node {
   proved require node.weight() + block.weight() <= Int.max_value()
-  proved require start + node.tile_count() + block.tile_count() <= 1 << 56
+  proved require start + node.tile_count() + block.tile_count() <= most_tiles
   proved require is_within(node.group(), path), is_within(block.group(), path)
   proved require is_whole(node), is_whole(block), share_only(node, block, path)
   claim result.weight() == node.weight() + block.weight()

@@ -7,7 +7,7 @@ import ../laws/places
 import ../laws/sorting {
   are_filed, count_filed, is_sorted_out, size_arriving, size_filed, weight_arriving,
 }
-import ./group_path { is_within }
+import ./group_path { is_within, max_names }
 import ./item_list { Item }
 import ./tree { Node, count_in, join }
 
@@ -88,7 +88,7 @@ pub fn members_of(take contents: Contents, path: [Text]) -> Members {
 // Returns the items that are directly in the group at `path`, and files the others.
 fn sort_out(take items: List<Item>, path: [Text], edit arriving: Arriving) -> List<Item> {
   proved require arriving.size == 0,
-    every item in items { is_within(item.group, path) and item.group.size <= 100 }
+    every item in items { is_within(item.group, path) and item.group.size <= max_names }
   claim is_sorted_out(old items, path, result, arriving)
 
   var direct = List<Item>()

@@ -10,6 +10,10 @@ import ./item_list { Item }
 // The code recurses over the tree, so no map's walls may nest deeper than the stack allows.
 pub const deepest_map = 50_000
 
+// A count of tiles, and a position among them, are Sizes. No map in memory comes near this, but the
+// proofs that those don't overflow need a bound.
+pub const most_tiles = Size.largest()
+
 pub data Tile { item: Item, rect: Rect }
 
 // A tile before its edges are rounded.
@@ -85,7 +89,7 @@ pub fn Node.has_id(self, id: Str) -> Bool {
 
 pub fn join(axis: Axis, take first: Node, take second: Node) -> Node {
   proved require first.weight() + second.weight() <= Int.max_value(),
-    first.tile_count() + second.tile_count() <= 1 << 56
+    first.tile_count() + second.tile_count() <= most_tiles
   claim never panics
 
   weight = first.weight() + second.weight()
@@ -99,7 +103,7 @@ pub fn join(axis: Axis, take first: Node, take second: Node) -> Node {
 // If a side has gone, so does the wall.
 pub fn join_either(axis: Axis, take first: Node?, take second: Node?) -> Node? {
   proved require (first?.weight() else 0) + (second?.weight() else 0) <= Int.max_value(),
-    (first?.tile_count() else 0) + (second?.tile_count() else 0) <= 1 << 56
+    (first?.tile_count() else 0) + (second?.tile_count() else 0) <= most_tiles
 
   one = first else return second
   other = second else return one

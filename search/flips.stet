@@ -4,7 +4,7 @@
 // tallest tile of each block, a flip can be judged without laying anything out.
 import ../core/flip { Block, Proposal, Side }
 import ../core/geometry { Axis, Rect }
-import ../core/tree { Node, Wall }
+import ../core/tree { Node, Wall, most_tiles }
 import ../core/weightless { Placeholders, is_placeholder }
 import ./estimate { Aspect, aspect_of, divide, thinness }
 
@@ -97,7 +97,7 @@ fn survey(
   placeholders: Placeholders,
   edit patches: List<Patch>,
 ) -> Size {
-  proved require start + node.tile_count() <= 1 << 56, are_linked(patches)
+  proved require start + node.tile_count() <= most_tiles, are_linked(patches)
   claim are_linked(patches) and result == patches.size - 1 and result >= (old patches).size
   claim every at in 0..(old patches).size { patches[at].block == (old patches)[at].block }
   claim every at in (old patches).size..patches.size {

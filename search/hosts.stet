@@ -3,7 +3,7 @@ import random
 import ../core/admit { Guest }
 import ../core/geometry { Room }
 import ../core/item_list { Item }
-import ../core/tree { Node, join_either }
+import ../core/tree { Node, join_either, most_tiles }
 import ../core/weightless { could_be_placeholder }
 import ./estimate { Aspect, divide, mass_of, thinness }
 
@@ -53,7 +53,7 @@ pub fn choose_hosts(root: Node, level: Size, room: Room, newcomers: [Item]) -> L
 // Leaves out each member that could be a placeholder, and adds the position that each remaining
 // one had. The node's first tile is at `start`.
 fn without_placeholders(node: Node, level: Size, start: Size, edit positions: List<Size>) -> Node? {
-  proved require start + node.tile_count() <= 1 << 56
+  proved require start + node.tile_count() <= most_tiles
   claim (result?.weight() else 0) <= node.weight()
     and (result?.tile_count() else 0) <= node.tile_count()
   claim positions.size == (old positions).size + (result?.tile_count() else 0)

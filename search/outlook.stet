@@ -7,7 +7,7 @@ import ../core/geometry { Axis, Rect }
 import ../core/group_path { GroupPath }
 import ../core/item_list { Item }
 import ../core/lodge { Lodging }
-import ../core/tree { Node }
+import ../core/tree { Node, most_tiles }
 import ./estimate { Aspect, aspect_of, divide }
 import ./expected { Forecast }
 
@@ -61,7 +61,7 @@ pub fn Outlook.lodging_for(self, block: Node, kept: Node, level: Size) -> Lodgin
 // Returns the node's tiles as they would be without the newcomers, and its best host. The node's
 // room has the aspect `alone` without them, and `shared` if they're in it.
 fn Search.best_in(self, node: Node, start: Size, alone: Aspect, shared: Aspect) -> (Tiles, Choice) {
-  proved require start + node.tile_count() <= 1 << 56
+  proved require start + node.tile_count() <= most_tiles
 
   if node is :wall(wall) and wall.group.size == @level {
     (first_weight, second_weight) = (@expected(wall.first), @expected(wall.second))

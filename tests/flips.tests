@@ -116,7 +116,7 @@ test "with no limit the flips run out, and then the map stands still" (seed: u32
   var rng = random.new(seed)
   before = Layout.new(Rect.sized(1600, 900), random_items(edit rng, 40))
   items = random_items(edit rng, 40)
-  options = Options { max_flips: 1 << 56, good_enough: each(1.0, 2.0) }
+  options = Options { max_flips: Size.largest(), good_enough: each(1.0, 2.0) }
   again = before.update(items, options).layout.update(items, options)
   expect again.flips.is_empty() and again.moves.all(move => move.distance() == 0.0)
 }

@@ -58,7 +58,7 @@ test "any weights that can be shown are, however lopsided" (
   for weights in updates {
     // Twelve of the largest weights still fit in an Int.
     items = weights.map((id, bits) => Item { id: "{id}", weight: 1 << bits })
-    layout = layout.update(items, Options { max_flips: 1 << 56, good_enough: 1.0 }).layout
+    layout = layout.update(items, Options { max_flips: Size.largest(), good_enough: 1.0 }).layout
     expect_sound(layout, items)
   }
 }
