@@ -244,7 +244,7 @@ pub fn Comparison.show(edit self, items: [Item]) {
   }
 }
 
-// Rules 1 to 3 and 12 of NOTES.md.
+// Rules 1 to 3 of NOTES.md, and that what weighs 0 is empty.
 pub fn expect_sound(layout: Layout, items: [Item]) {
   tiles = layout.tiles()
   expect tiles.map(tile => tile.item).sorted_by(item => item.id) == items.sorted_by(item => item.id)
