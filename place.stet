@@ -44,27 +44,27 @@ pub fn first_map(items: [Item], frame: Rect, good_enough: F64) -> Node? {
   place_weightless(weighty_map, expected, weightless, items)
 }
 
-// Makes the first map of the newcomers that weigh something, and keeps the places of `placeholders`
-// beside it. `items` are the placeholders' and the newcomers together.
+// `kept` has only placeholders. Makes a first map of the newcomers that weigh something, and lodges
+// it among them. `items` are the placeholders' and the newcomers together.
 pub fn first_map_beside(
-  placeholders: Node,
+  kept: Node,
   frame: Rect,
   newcomers: [Item],
   items: [Item],
   good_enough: F64,
 ) -> Node {
-  proved require lacks_only(placeholders, newcomers, items), stands_apart(placeholders, items)
-  claim completes(placeholders, result, items)
+  proved require lacks_only(kept, newcomers, items), stands_apart(kept, items)
+  claim completes(kept, result, items)
 
-  proof soundness.has_all_but(placeholders, newcomers, items)
+  proof soundness.has_all_but(kept, newcomers, items)
   expected = expected_frame(frame)
 
   // Unlike a block that `fill` lodges, this one has had its flips, as any first map has.
   first = arrange_at_rest(newcomers.filter(item => item.weight > 0), expected, good_enough)
-  proof filling.shares_no_group(first, placeholders, [])
-  lodged = lodge_for_later(placeholders, first, [], Outlook(placeholders, expected, items))
-  proof if lodged is some(map) { splitting.splits_keep_walls(placeholders, map) }
-  complete(placeholders, lodged, expected, newcomers, items)
+  proof filling.shares_no_group(first, kept, [])
+  lodged = lodge_for_later(kept, first, [], Outlook(kept, expected, items))
+  proof if lodged is some(map) { splitting.splits_keep_walls(kept, map) }
+  complete(kept, lodged, expected, newcomers, items)
 }
 
 // Splits a member of `kept` for each newcomer. `items` are the map's and the newcomers together.
@@ -79,13 +79,8 @@ pub fn place_newcomers(kept: Node, frame: Rect, newcomers: [Item], items: [Item]
   expected = expected_frame(frame)
   outlook = Outlook(kept, expected, items)
   weighty = newcomers.filter(item => item.weight > 0)
-  complete(
-    kept,
-    split_members(kept, expected, weighty, :for_later(outlook)),
-    expected,
-    newcomers,
-    items,
-  )
+  weighty_map = split_members(kept, expected, weighty, :for_later(outlook))
+  complete(kept, weighty_map, expected, newcomers, items)
 }
 
 // Adds the newcomers that weigh 0 to `weighty_map`, which is `kept` with the other newcomers, or
@@ -118,11 +113,8 @@ fn arrange_at_rest(take items: List<Item>, frame: Rect, good_enough: F64) -> Nod
     and result.tile_count() == (old items).size
 
   spec given = items
-  settled = settle(
-    fill(Contents { kept: none, newcomers: items }, [], Room.of(frame), :for_now),
-    frame,
-    good_enough,
-  )
+  arranged = fill(Contents { kept: none, newcomers: items }, [], Room.of(frame), :for_now)
+  settled = settle(arranged, frame, good_enough)
   proof soundness.has_just(settled, given)
   settled
 }
