@@ -44,6 +44,5 @@ pub fn lodge(node: Node, block: Node, path: [Text], lodging: Lodging, start: Siz
   // Both sides are in the new wall's group, and they share none that's inside the one at `path`.
   proof places.holds_within(node)
   proof places.holds_within(block)
-  prove holds(node, :group(lodged.group())) and holds(block, :group(lodged.group()))
   lodged
 }

@@ -26,6 +26,7 @@ pub spec fn is_inside(inner: Rect, outer: Rect) -> Bool {
 pub proof fn covers_room(node: Node, room: Room) {
   claim is_exact(node.laid_out(room), room.rounded())
 
+  // No tile reaches outside the room.
   stays_inside(node, room)
 
   // At each wall, a unit square of the room is on just one side.
@@ -34,6 +35,7 @@ pub proof fn covers_room(node: Node, room: Room) {
       node.laid_out(room).count(tile => has(tile.rect, x, y)) == Int(has(room.rounded(), x, y))
     }
   } by {
+    // By induction on the walls.
     covers_square(node, room, x, y)
   }
 }

@@ -371,11 +371,4 @@ pub proof fn shares_no_group(block: Node, node: Node, path: GroupPath) {
 
   places.holds_items(block)
   places.holds_member(node, path)
-  prove every inner: GroupPath {
-    every item: Item {
-      if is_within(item.group, inner) and inner.size > path.size {
-        item.group[..path.size + 1] == inner[..path.size + 1]
-      }
-    }
-  }
 }

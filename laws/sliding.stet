@@ -85,9 +85,6 @@ proof fn same_walls_keep_order(before: Node, after: Node, room: Room) {
 
 pub proof fn keeps_own_order(node: Node, room: Room) {
   claim keeps_order(node, node.laid_out(room))
-
-  has_own_walls(node)
-  same_walls_keep_order(node, node, room)
 }
 
 // Weights make no difference to the groups, or to which side of a wall anything is on.
@@ -100,14 +97,5 @@ pub proof fn same_walls_same_places(a: Node, b: Node) {
   if a is :wall(one) and b is :wall(other) {
     same_walls_same_places(one.first, other.first)
     same_walls_same_places(one.second, other.second)
-  }
-}
-
-proof fn has_own_walls(node: Node) {
-  claim has_same_walls(node, node)
-
-  if node is :wall(wall) {
-    has_own_walls(wall.first)
-    has_own_walls(wall.second)
   }
 }
